@@ -1,0 +1,28 @@
+// What growers and librarians type in. A form shows the message that follows each `where`.
+import unicode
+
+pub type Name = Text
+  where not unicode.trim(it).is_empty() and it.char_count() <= 60,
+    "Enter a name of up to 60 characters."
+
+pub type Note = Text where it.char_count() <= 500, "Keep this to 500 characters."
+
+// These limits are far beyond any garden, and keep the blend's arithmetic from overflowing.
+pub type SeedCount = Int where 1 <= it <= 100_000_000, "Enter from 1 to 100,000,000 seeds."
+pub type PlantCount = Int where 1 <= it <= 100_000, "Enter from 1 to 100,000 plants."
+
+pub data Variety { crop: Name, name: Name }
+
+// Two spellings of one variety have the same key.
+pub fn Variety.key(self) -> (Text, Text) { (name_key(@crop), name_key(@name)) }
+
+fn name_key(name: Str) -> Text {
+  unicode.name_key(name).split(' ').list().filter(word => not word.is_empty()).join(" ")
+}
+
+expect name_key(" Black  KRIM ") == name_key("Black Krim")
+expect name_key("Black Krim") != name_key("Black Cherry")
+
+// The size of a batch, and the fewest parent plants that it should represent.
+pub data Target { seeds: SeedCount, fewest_plants: PlantCount }
+  where fewest_plants <= seeds, "A batch needs at least one seed for each parent plant."

@@ -1,0 +1,40 @@
+// Opening a batch, and what every grower may know about one.
+import calls
+import unicode
+import server/backend { Staff, Tx, User }
+import ../share/seeds { Name, Note, Target, Variety }
+import ./access
+import ./state { Batch, State }
+
+pub data Summary { key id: Text, variety: Variety, target: Target, instructions: Note }
+
+fn summary(id: Str, batch: Batch) -> Summary {
+  Summary { id, variety: batch.variety, target: batch.target, instructions: batch.instructions }
+}
+
+// These are in order of crop, and then of variety.
+export query list_open(_: User, db: State) -> List<Summary> {
+  access.open_batches(db).map(((id, batch)) => summary(id, batch))
+}
+
+export mutation open(
+  _: Staff,
+  edit db: State,
+  edit tx: Tx,
+  variety: Variety,
+  target: Target,
+  instructions: Note,
+) -> Text {
+  if db.batches.find(it => it.open_variety, variety.key()) is not none {
+    fail calls.invalid("That variety already has an open batch.", field: "name")
+  }
+
+  id = tx.new_id()
+  tidy = Variety { crop: trimmed(variety.crop), name: trimmed(variety.name) }
+  db.batches.insert(id, Batch { variety: tidy, target, instructions, opened_at: tx.now })
+  id
+}
+
+fn trimmed(name: Name) -> Name {
+  Name.of(Text(unicode.trim(name))) else panic("a name is more than spaces")
+}
