@@ -10,10 +10,10 @@ fn is_allowed(user_id: Str, role: Int = 0, make_edit: fn(edit State)) -> Bool {
   tx.broken_rule is none  // It's an Error, whose text() is the rule's message, or else its name.
 }
 
-test "only staff can set someone else's name" {
+test "only a librarian can set someone else's name" {
   expect is_allowed("ann", current => current.names.put("ann", "Ann"))
   expect not is_allowed("bo", current => current.names.put("ann", "Ann"))
-  expect is_allowed("bo", Role.staff.rank(), current => current.names.put("ann", "Ann"))
+  expect is_allowed("bo", Role.librarian.rank(), current => current.names.put("ann", "Ann"))
 }
 
 test "only a librarian can open a batch" {
@@ -24,6 +24,6 @@ test "only a librarian can open a batch" {
     opened_at: Moment.epoch(),
   }
 
-  expect is_allowed("lib", Role.staff.rank(), current => current.batches.put("beans", batch))
+  expect is_allowed("lib", Role.librarian.rank(), current => current.batches.put("beans", batch))
   expect not is_allowed("ann", current => current.batches.put("beans", batch))
 }
