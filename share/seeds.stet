@@ -26,3 +26,7 @@ expect name_key("Black Krim") != name_key("Black Cherry")
 // The size of a batch, and the fewest parent plants that it should represent.
 pub data Target { seeds: SeedCount, fewest_plants: PlantCount }
   where fewest_plants <= seeds, "A batch needs at least one seed for each parent plant."
+
+// How many seeds a grower saved, and how many plants those came from.
+pub data Harvest { seeds: SeedCount, plants: PlantCount }
+  where plants <= seeds, "There can't be more plants than seeds. Count only the plants that you saved seed from."

@@ -1,0 +1,120 @@
+// Decides how many seeds to draw from each harvest.
+//
+// Every plant is asked for the same number of seeds, which is the *rate*. A harvest that's short of
+// that gives all that it has, and the rate rises until the others have made up the shortage. The
+// exact shares are then rounded to whole seeds.
+import ./seeds { Harvest }
+
+// So many seeds for so many plants. It's a fraction, so that nothing is rounded until the end.
+pub data Rate { seeds: Int, plants: Int } where seeds >= 0 and plants >= 1
+
+// Returns the number of seeds to draw from each harvest, for a batch of `size` seeds.
+pub fn draws(harvests: [Harvest], size: Size) -> List<Int> {
+  claim result.size == harvests.size
+  claim every i in 0..result.size { 0 <= result[i] <= harvests[i].seeds }
+  claim result.sum() == min(size, harvests.sum(it => it.seeds))
+
+  // Nobody gives more for each plant than someone who has seed left, give or take a seed each.
+  claim every i in 0..result.size {
+    every j in 0..result.size {
+      if result[i] < harvests[i].seeds {
+        (result[j] - 1) * harvests[i].plants < (result[i] + 1) * harvests[j].plants
+      }
+    }
+  }
+
+  if harvests.sum(it => it.seeds) <= size { return harvests.map(it => Int(it.seeds)) }
+
+  rate = fair_rate(harvests, size)
+  drawn = round_to_total(harvests.map(it => quota(it, rate)), rate.plants, size)
+  prove every i in 0..drawn.size {
+    every j in 0..drawn.size {
+      if drawn[i] < harvests[i].seeds {
+        (drawn[j] - 1) * harvests[i].plants < (drawn[i] + 1) * harvests[j].plants
+      }
+    }
+  } by {
+    nobody_gives_more(harvests[i], drawn[i], harvests[j], drawn[j], rate)
+  }
+
+  drawn
+}
+
+// A harvest's exact share at this rate, multiplied by `rate.plants` to keep it whole.
+fn quota(harvest: Harvest, rate: Rate) -> Int {
+  min(harvest.seeds * rate.plants, harvest.plants * rate.seeds)
+}
+
+fn is_short(harvest: Harvest, rate: Rate) -> Bool {
+  harvest.seeds * rate.plants < harvest.plants * rate.seeds
+}
+
+// Finds the rate at which the exact shares add up to `size`. Each round finds at least one more
+// harvest that's short, so there are no more rounds than harvests.
+pub fn fair_rate(harvests: [Harvest], size: Size) -> Rate {
+  require size < harvests.sum(it => it.seeds)
+  claim harvests.sum(it => quota(it, result)) == size * result.plants
+
+  var rate = Rate { seeds: 0, plants: 1 }
+  while harvests.sum(it => quota(it, rate)) != size * rate.plants {
+    rate = Rate {
+      seeds: size - harvests.filter(it => is_short(it, rate)).sum(it => it.seeds),
+      plants: harvests.filter(it => not is_short(it, rate)).sum(it => it.plants),
+    }
+  }
+
+  rate
+}
+
+// Divides each quota by `unit`, rounding down, and then rounds up those with the largest remainders
+// until they come to `total`. The earlier of two equal remainders goes first.
+fn round_to_total(quotas: [Int], unit: Int, total: Int) -> List<Int> {
+  proved require unit >= 1 and quotas.sum() == total * unit
+  proved require every exact in quotas { exact >= 0 }
+  claim result.size == quotas.size and result.sum() == total
+  claim every i in 0..result.size { (result[i] - 1) * unit < quotas[i] < (result[i] + 1) * unit }
+
+  var rounded = quotas.map(exact => exact / unit), remainders = quotas.map(exact => exact % unit)
+  for given in rounded.sum()..total {
+    invariant rounded.size == quotas.size and remainders.size == quotas.size
+    invariant rounded.sum() == given and remainders.sum() == (total - given) * unit
+    invariant every i in 0..quotas.size {
+      quotas[i] == rounded[i] * unit + remainders[i] and -unit < remainders[i] < unit
+    }
+
+    largest = position_of_largest(remainders)
+    prove remainders[largest] > 0
+    rounded[largest] += 1
+    remainders[largest] -= unit
+  }
+
+  rounded
+}
+
+fn position_of_largest(numbers: [Int]) -> Int {
+  claim if numbers.sum() > 0 { 0 <= result < numbers.size and numbers[result] > 0 }
+
+  var largest = 0
+  for i, number in numbers {
+    invariant 0 <= largest <= i and (largest == 0 or largest < numbers.size)
+    invariant numbers[..i].sum() <= 0 or numbers[largest] > 0
+
+    if number > numbers[largest] { largest = i }
+  }
+
+  largest
+}
+
+// If `a` has seed left, it wasn't short, so it was asked for the full rate. Nobody is asked for
+// more.
+proof fn nobody_gives_more(a: Harvest, from_a: Int, b: Harvest, from_b: Int, rate: Rate) {
+  require quota(a, rate) < (from_a + 1) * rate.plants
+  require (from_b - 1) * rate.plants < quota(b, rate)
+  claim if from_a < a.seeds { (from_b - 1) * a.plants < (from_a + 1) * b.plants }
+
+  if from_a < a.seeds {
+    prove a.plants * rate.seeds < (from_a + 1) * rate.plants
+    prove (from_b - 1) * rate.plants * a.plants < b.plants * rate.seeds * a.plants
+    prove a.plants * rate.seeds * b.plants < (from_a + 1) * rate.plants * b.plants
+  }
+}
