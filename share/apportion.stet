@@ -6,7 +6,7 @@
 import ./seeds { Harvest }
 
 // So many seeds for so many plants. It's a fraction, so that nothing is rounded until the end.
-pub data Rate { seeds: Int, plants: Int } where seeds >= 0 and plants >= 1
+data Rate { seeds: Int, plants: Int } where seeds >= 0 and plants >= 1
 
 // Returns the number of seeds to draw from each harvest, for a batch of `size` seeds.
 pub fn draws(harvests: [Harvest], size: Size) -> List<Int> {
@@ -51,7 +51,7 @@ fn is_short(harvest: Harvest, rate: Rate) -> Bool {
 
 // Finds the rate at which the exact shares add up to `size`. Each round finds at least one more
 // harvest that's short, so there are no more rounds than harvests.
-pub fn fair_rate(harvests: [Harvest], size: Size) -> Rate {
+fn fair_rate(harvests: [Harvest], size: Size) -> Rate {
   require size < harvests.sum(it => it.seeds)
   claim harvests.sum(it => quota(it, result)) == size * result.plants
 

@@ -1,0 +1,66 @@
+// A blend says how many of each grower's seeds go into a batch.
+import ./apportion
+import ./seeds { Harvest, Target }
+
+pub data Offer { grower_id: Text, harvest: Harvest }
+
+// The part of a grower's harvest that's drawn for the library. They keep the rest.
+pub data Share { grower_id: Text, harvest: Harvest, drawn: Int } where 0 <= drawn <= harvest.seeds
+
+pub data Blend { target: Target, shares: List<Share> }
+
+pub fn Blend.new(target: Target, offers: [Offer]) -> Blend {
+  claim result.target == target and result.shares.size == offers.size
+  claim every i in 0..offers.size {
+    result.shares[i].grower_id == offers[i].grower_id
+      and result.shares[i].harvest == offers[i].harvest
+  }
+
+  draws = apportion.draws(offers.map(offer => offer.harvest), target.seeds)
+  shares = List.filled_by(offers.size, i => Share {
+    grower_id: offers[i].grower_id,
+    harvest: offers[i].harvest,
+    drawn: draws[i],
+  })
+
+  Blend { target, shares }
+}
+
+pub fn Blend.seeds_saved(self) -> Int { @shares.sum(share => share.harvest.seeds) }
+pub fn Blend.seeds_drawn(self) -> Int { @shares.sum(share => share.drawn) }
+
+// Three seeds can't stand for more than three plants.
+fn Share.parent_plants(self) -> Int { min(@harvest.plants, @drawn) }
+
+pub fn Blend.parent_plants(self) -> Int { @shares.sum(share => share.parent_plants()) }
+
+pub fn Blend.missing_seeds(self) -> Int { @target.seeds - @seeds_drawn() }
+pub fn Blend.missing_plants(self) -> Int { max(0, @target.fewest_plants - @parent_plants()) }
+
+pub fn Blend.meets_target(self) -> Bool {
+  claim result
+    == (@shares.sum(share => share.drawn) == @target.seeds
+      and @shares.sum(share => min(share.harvest.plants, share.drawn)) >= @target.fewest_plants)
+
+  @missing_seeds() == 0 and @missing_plants() == 0
+}
+
+// How many plants, all counting equally, would make a batch as varied as this one. It's one over
+// the chance that two seeds from the jar have the same parent, and falls as a blend grows lopsided.
+pub fn Blend.effective_plants(self) -> Int {
+  var same_parent_pairs = 0.0
+  for share in @shares {
+    if share.drawn == 0 { continue }
+    same_parent_pairs += F64(share.drawn * share.drawn) / F64(share.parent_plants())
+  }
+
+  if same_parent_pairs == 0.0 { return 0 }
+  all_pairs = F64(@seeds_drawn() * @seeds_drawn())
+  (all_pairs / same_parent_pairs).round().to_int() else panic("it's at most the number of plants")
+}
+
+// The size of the largest batch for which nobody would be short.
+pub fn Blend.largest_even_size(self) -> Int {
+  plants = @shares.sum(share => share.harvest.plants)
+  @shares.map(share => share.harvest.seeds * plants / share.harvest.plants).min() else 0
+}
