@@ -26,6 +26,10 @@ pub fn Blend.new(target: Target, offers: [Offer]) -> Blend {
   Blend { target, shares }
 }
 
+pub fn Blend.drawn_from(self, grower_id: Str) -> Int {
+  @shares.first_where(share => share.grower_id == grower_id)?.drawn else 0
+}
+
 pub fn Blend.seeds_saved(self) -> Int { @shares.sum(share => share.harvest.seeds) }
 pub fn Blend.seeds_drawn(self) -> Int { @shares.sum(share => share.drawn) }
 

@@ -29,4 +29,5 @@ pub data Target { seeds: SeedCount, fewest_plants: PlantCount }
 
 // How many seeds a grower saved, and how many plants those came from.
 pub data Harvest { seeds: SeedCount, plants: PlantCount }
-  where plants <= seeds, "There can't be more plants than seeds. Count only the plants that you saved seed from."
+  where plants <= seeds,
+    "There can't be more plants than seeds. Count only the plants that you saved seed from."

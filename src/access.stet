@@ -1,8 +1,33 @@
 // Who may see what. Queries and mutations get their rows from these functions, and don't test the
 // user themselves. An export that takes `Staff` is only for librarians.
-import ./state { Batch, State }
+import calls
+import server/backend { User }
+import server/private_rows { Private }
+import ./roles { Role }
+import ./state { Batch, Return, State }
 
 // Everyone who is signed in may see which batches are open.
 pub fn open_batches(db: State) -> List<(Text, Batch)> {
   db.batches.all_by(it => it.open_variety).to_list()
+}
+
+pub fn batch(db: State, id: Str) -> Batch {
+  db.batches.get(id) else fail calls.not_found("There's no such batch.")
+}
+
+pub fn own_return(db: State, user: User, batch_id: Str) -> Return? {
+  db.returns.get((batch_id, user.id))
+}
+
+// The ids of the batches that this grower has a return for.
+pub fn own_batch_ids(db: State, user: User) -> List<Text> {
+  db.returns.all_with_key(it => it.grower, user.id).keys().map(key => key.0)
+}
+
+// What's written on a return is only for its grower and the librarians.
+pub fn read_private<T: Copy + Owned>(reader_id: Str, rank: Int, stored: Private<T>) -> T {
+  claim succeeds == (stored.owner == reader_id or rank >= Role.librarian.rank())
+
+  owner = if rank >= Role.librarian.rank() { stored.owner[..] } else { reader_id }
+  copy (stored.read(private_rows.read_as(owner)) else fail calls.not_found())
 }

@@ -2,8 +2,10 @@ import server/access_test { Customer }
 import server/scenarios { anonymous }
 import server/two_worlds
 import ./account { joined, signed_in }
+import ./batches { open_beans }
 import ./main { play }
 import ./people { invited }
+import ./returns { reporting, withdrawing }
 
 // This fails if a user can see or change what's another's, or use what's only for staff. It finds
 // each export by itself, so keep it when you replace the example. If the app is meant to share
@@ -14,12 +16,13 @@ test "each route keeps users apart" with scenarios {
     :shared("/_calls/account/join"),
     :shared("/_calls/reset/*"),
     :shared("/_calls/batches/list_open"),
+    // Every grower may report to the same batch, and see its totals.
+    :shared_input("/_calls/returns/*", "batch_id"),
   ])
 }
 
 // The test above lets a `:shared` route send anything. This one plays a scene twice, changing only
-// a secret, and fails if any route then sends an outsider something different. Copy it for each
-// thing that your app hides, such as a private title or a bid.
+// a secret, and fails if any route then sends an outsider something different.
 test "only a librarian can tell what a member's email address is" with scenarios {
   set_time_limit(5m)
   two_worlds.run(play, worlds => {
@@ -30,6 +33,22 @@ test "only a librarian can tell what a member's email address is" with scenarios
       () => admin.post_call(Server.people.invite("Ann", "ann@example.com", :grower)),
       () => admin.post_call(Server.people.invite("Ann", "amy@example.com", :grower)),
     )
+  })
+}
+
+test "a grower can't tell who else has a return, or what they wrote" with scenarios {
+  set_time_limit(5m)
+  two_worlds.run(play, worlds => {
+    (librarian, ann, bo, cy) = (signed_in("admin"), joined("ann"), joined("bo"), joined("cy"))
+    beans = open_beans(librarian)
+    cy.send(reporting(beans, 400, 10))
+    _ = worlds.secretly_either(
+      owner: ann,
+      outsiders: [cy, anonymous()],
+      () => ann.post_call(reporting(beans, 900, 30, note: "12 Elm Street")),
+      () => bo.post_call(reporting(beans, 900, 30, note: "Plot 7")),
+    )
+    cy.send(withdrawing(cy, beans))
   })
 }
 
@@ -46,6 +65,7 @@ fn set_up_users(name: Str) -> Customer {
   expect signed_out.post("/_calls/sign_out", "").status() == 204
   ((clerk, _), (leaver, leaver_id)) =
     (invited("clerk-{name}", :librarian), invited("left-{name}", :librarian))
+  user.send(reporting(open_beans(admin, name: "No. {name.size}"), 900, 30, note: "From {name}"))
   Customer {
     people: [user],
     staff: [copy admin, copy clerk],  // They may see every user's data.

@@ -2,19 +2,42 @@
 import calls
 import unicode
 import server/backend { Staff, Tx, User }
+import ../share/blend { Blend }
 import ../share/seeds { Name, Note, Target, Variety }
 import ./access
 import ./state { Batch, State }
 
-pub data Summary { key id: Text, variety: Variety, target: Target, instructions: Note }
+// A batch's totals, which say nothing of who grew what.
+pub data Totals { growers: Int, seeds_saved: Int, parent_plants: Int, meets_target: Bool }
 
-fn summary(id: Str, batch: Batch) -> Summary {
-  Summary { id, variety: batch.variety, target: batch.target, instructions: batch.instructions }
+pub data Summary {
+  key id: Text,
+  variety: Variety,
+  target: Target,
+  instructions: Note,
+  totals: Totals,
+}
+
+pub fn summary(id: Str, batch: Batch, blend: Blend) -> Summary {
+  totals = Totals {
+    growers: blend.shares.size,
+    seeds_saved: blend.seeds_saved(),
+    parent_plants: blend.parent_plants(),
+    meets_target: blend.meets_target(),
+  }
+
+  Summary {
+    id,
+    variety: batch.variety,
+    target: batch.target,
+    instructions: batch.instructions,
+    totals,
+  }
 }
 
 // These are in order of crop, and then of variety.
 export query list_open(_: User, db: State) -> List<Summary> {
-  access.open_batches(db).map(((id, batch)) => summary(id, batch))
+  access.open_batches(db).map(((id, batch)) => summary(id, batch, db.draft_blend(id, batch.target)))
 }
 
 export mutation open(

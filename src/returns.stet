@@ -1,0 +1,81 @@
+// A grower's own returns, and their share of each blend.
+import calls { Edit, Seen }
+import server/backend { User }
+import server/private_rows { Private }
+import ../share/seeds { Harvest, Note }
+import ./access
+import ./batches
+import ./state { Return, State }
+
+// What a grower types in.
+pub data Report { harvest: Harvest, note: Note }
+
+pub data OwnReturn { report: Report, hand_over: Int, keep: Int }
+
+// A batch as one grower sees it.
+pub data Standing { batch: batches.Summary, own: OwnReturn? }
+
+export query standing(user: User, db: State, batch_id: Text) -> Standing {
+  standing_in(db, user, batch_id)
+}
+
+// Every batch that this grower has a return for, with the newest first.
+export query mine(user: User, db: State) -> List<Standing> {
+  var standings = List<Standing>()
+  for id in reverse access.own_batch_ids(db, user) { standings.push(standing_in(db, user, id)) }
+  standings
+}
+
+export mutation report(user: User, edit db: State, batch_id: Text, typed: Report) {
+  if access.own_return(db, user, batch_id) is not none {
+    fail calls.invalid("You already have a return for this batch. Change that one instead.")
+  }
+
+  save(edit db, user, batch_id, typed)
+}
+
+export mutation change(user: User, edit db: State, batch_id: Text, typed: Edit<Report>) -> Report {
+  current = existing_report(db, user, batch_id)
+  changed = typed.over(current)
+  if changed != current { save(edit db, user, batch_id, changed) }
+  changed
+}
+
+export mutation withdraw(user: User, edit db: State, batch_id: Text, seen: Seen<Report>) {
+  _ = access.batch(db, batch_id)
+  seen.check_unchanged(existing_report(db, user, batch_id))
+  db.returns.remove((batch_id, user.id))
+}
+
+fn save(edit db: State, user: User, batch_id: Str, typed: Report) {
+  _ = access.batch(db, batch_id)
+  db.returns.put((batch_id, user.id), Return {
+    harvest: typed.harvest,
+    note: Private(user.id, typed.note),
+  })
+}
+
+fn existing_report(db: State, user: User, batch_id: Str) -> Report {
+  saved = access.own_return(db, user, batch_id)
+    else fail calls.not_found("You have no return for this batch.")
+  report_of(user, saved)
+}
+
+fn report_of(user: User, saved: Return) -> Report {
+  Report { harvest: saved.harvest, note: access.read_private(user.id, user.role, saved.note) }
+}
+
+fn standing_in(db: State, user: User, batch_id: Str) -> Standing {
+  batch = access.batch(db, batch_id)
+  blend = db.draft_blend(batch_id, batch.target)
+  summary = batches.summary(batch_id, batch, blend)
+  saved = access.own_return(db, user, batch_id) else return Standing { batch: summary, own: none }
+  hand_over = blend.drawn_from(user.id)
+  own = OwnReturn {
+    report: report_of(user, saved),
+    hand_over,
+    keep: saved.harvest.seeds - hand_over,
+  }
+
+  Standing { batch: summary, own }
+}

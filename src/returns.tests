@@ -1,0 +1,92 @@
+import calls { ExportCall }
+import server/scenarios { TestClient, kill, start }
+import ./account { joined, signed_in }
+import ./batches { open_beans }
+import ./main { play }
+
+pub fn reporting(batch_id: Str, seeds: Int, plants: Int, note: Str = "") -> ExportCall<()> {
+  Server.returns.report(batch_id, Report { harvest: Harvest { seeds, plants }, note })
+}
+
+pub fn own_return(grower: TestClient, batch_id: Str) -> OwnReturn {
+  grower.send(Server.returns.standing(batch_id)).own else panic("they have no return")
+}
+
+pub fn changing(
+  grower: TestClient,
+  batch_id: Str,
+  seeds: Int,
+  plants: Int,
+  note: Str = "",
+) -> ExportCall<Report> {
+  changed = Report { harvest: Harvest { seeds, plants }, note }
+  Server.returns.change(batch_id, Edit.of(own_return(grower, batch_id).report, changed))
+}
+
+pub fn withdrawing(grower: TestClient, batch_id: Str) -> ExportCall<()> {
+  Server.returns.withdraw(batch_id, Seen.of(own_return(grower, batch_id).report))
+}
+
+// Returns how many seeds they hand over, and how many they keep.
+pub fn split(grower: TestClient, batch_id: Str) -> (Int, Int) {
+  own = own_return(grower, batch_id)
+  (own.hand_over, own.keep)
+}
+
+test "a grower's share follows everyone's returns" with scenarios {
+  play(() => {
+    (beans, ann, bo) = (open_beans(signed_in("admin")), joined("ann"), joined("bo"))
+    ann.send(reporting(beans, 1_000, 10))
+    expect split(ann, beans) == (600, 400)
+    bo.send(reporting(beans, 500, 20))
+    expect split(ann, beans) == (200, 800) and split(bo, beans) == (400, 100)
+    _ = bo.send(changing(bo, beans, 250, 20))
+    expect split(ann, beans) == (350, 650) and split(bo, beans) == (250, 0)
+    bo.send(withdrawing(bo, beans))
+    expect split(ann, beans) == (600, 400) and bo.send(Server.returns.mine()).is_empty()
+  })
+}
+
+test "seed of another variety doesn't make up a shortage" with scenarios {
+  play(() => {
+    (librarian, ann) = (signed_in("admin"), joined("ann"))
+    (hidatsa, calypso) = (open_beans(librarian), open_beans(librarian, name: "Calypso"))
+    ann.send(reporting(hidatsa, 100, 5))
+    ann.send(reporting(calypso, 9_000, 50))
+    totals = ann.send(Server.returns.mine()).map(it => it.batch.totals)
+    expect totals.map(it => (it.seeds_saved, it.parent_plants, it.meets_target))
+      == [(9_000, 50, true), (100, 5, false)]
+  })
+}
+
+test "a second return, or one for no batch, is refused" with scenarios {
+  play(() => {
+    (beans, ann) = (open_beans(signed_in("admin")), joined("ann"))
+    ann.send(reporting(beans, 100, 5))
+    expect ann.send(reporting(beans, 200, 5)) fails e and e.message.contains("already have")
+    expect ann.send(reporting("peas", 200, 5)) fails e and e.message == "There's no such batch."
+  })
+}
+
+test "impossible counts are refused, even without the page" with scenarios {
+  (seeds, plants) = each((0, 0), (-5, 1), (5, 0), (5, 6), (100_000_001, 1))
+  play(() => {
+    (beans, ann) = (open_beans(signed_in("admin")), joined("ann"))
+    var call = reporting(beans, 77_777, 55_555)
+    call.body = call.body.replace("77777", "{seeds}").replace("55555", "{plants}")
+    expect ann.send(call) fails e and e.kind is :invalid
+    expect ann.send(Server.returns.mine()).is_empty()
+  })
+}
+
+test "a return that's sent again after a restart is saved once" with scenarios {
+  play(() => {
+    (beans, ann) = (open_beans(signed_in("admin")), joined("ann"))
+    same_call = ann.with_header("idempotency-key", "k1")
+    same_call.send(reporting(beans, 1_000, 10))
+    kill()
+    start([])
+    same_call.send(reporting(beans, 1_000, 10))
+    expect split(ann, beans) == (600, 400)
+  })
+}
