@@ -6,10 +6,22 @@
 :root {
   --font-heading: "Iowan Old Style", "Palatino Linotype", Palatino, Georgia, serif;
   --font-size: 15px;
+
+  /* Seed that goes to the library is always leaf green, and seed that stays at home is ochre. */
+  --leaf: light-dark(#527a2e, #93bd66);
+  --ochre: light-dark(#dfb35c, #b98f3e);
+  --ochre-text: light-dark(#96690f, #e0b862);
 }
+
+h1 { font-size: 1.9rem }
+h2 { font: 600 1.4rem/1.25 var(--font-heading) }
+.alert { max-width: none }
 
 .brand { font-family: var(--font-heading); font-size: 1.2rem }
 .account { color: inherit; text-decoration: none }
+.columns.top { align-items: start }
+.pair { display: grid; gap: 1rem; grid-template-columns: repeat(auto-fit, minmax(10rem, 1fr)); align-items: start }
+.written { white-space: pre-line; overflow-wrap: anywhere }
 .short-form { max-width: 28rem }
 
 .sign-in { width: 100%; max-width: 24rem; margin-inline: auto }

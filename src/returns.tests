@@ -1,5 +1,6 @@
 import calls { ExportCall }
-import server/scenarios { TestClient, kill, start }
+import test_tabs { css }
+import server/scenarios { TestClient, becomes_true, kill, start }
 import ./account { joined, signed_in }
 import ./batches { open_beans }
 import ./main { play }
@@ -88,5 +89,55 @@ test "a return that's sent again after a restart is saved once" with scenarios {
     start([])
     same_call.send(reporting(beans, 1_000, 10))
     expect split(ann, beans) == (600, 400)
+  })
+}
+
+// ## Through the page
+
+test "a grower reports their seed, and watches their share change" with scenarios, test_tabs {
+  play(() => {
+    (beans, tab) = (open_beans(signed_in("admin")), joined("ann").open_tab("/"))
+    tab.click("Hidatsa")
+    tab.type("Seeds saved", "1,000")
+    tab.type("Plants they came from", "10")
+    tab.set_network(each(:ok, :lost_reply(1)))
+    tab.click("Report my seed")
+    expect becomes_true(45s, () => tab.texts(css(".division dd")) == ["600", "400"])
+    expect tab.texts(css(".gauge .figure")) == ["10 of 20 needed", "1,000 of 600 needed"]
+    expect tab.attribute(css(".gauge:not(.met) .fill"), "style") == "width: 50%;"
+
+    joined("bo").send(reporting(beans, 500, 20))
+    expect becomes_true(15s, () => tab.texts(css(".division dd")) == ["200", "800"])
+    expect tab.count(css(".seed.given")) == 10 and tab.count(css(".seed")) == 50
+    expect tab.is_visible("You saved 1,000 seeds from 10 plants.")
+    tab.visit("/")
+    expect tab.texts(css(".packet .part")) == ["So far, you'd hand over 200 and keep 800."]
+    expect tab.is_visible("Bean · 2 growers")
+  })
+}
+
+test "swapped counts are explained, and what was typed stays" with scenarios, test_tabs {
+  play(() => {
+    tab = joined("ann").open_tab("/batches/{open_beans(signed_in("admin"))}")
+    tab.type("Seeds saved", "10")
+    tab.type("Plants they came from", "400")
+    tab.click("Report my seed")
+    expect tab.has_text(css("form"), "There can't be more plants than seeds.")
+    expect tab.value("Plants they came from") == "400"
+  })
+}
+
+test "a grower changes their return, and then withdraws it" with scenarios, test_tabs {
+  play(() => {
+    (beans, ann) = (open_beans(signed_in("admin")), joined("ann"))
+    ann.send(reporting(beans, 1_000, 10))
+    tab = ann.open_tab("/batches/{beans}")
+    tab.click("Change my return")
+    tab.type("Seeds saved", "750")
+    tab.click("Save")
+    expect tab.texts(css(".division dd")) == ["600", "150"]
+    tab.click("Withdraw")
+    tab.click("Withdraw it")
+    expect tab.is_visible("Report my seed") and tab.value("Seeds saved") == ""
   })
 }

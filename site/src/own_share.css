@@ -1,0 +1,10 @@
+.division { display: flex; flex-wrap: wrap; justify-content: space-between; gap: 1rem; margin: 0 }
+.division dt { color: var(--muted-foreground) }
+.division dd { margin: 0; font: 600 2.75rem/1.15 var(--font-heading) }
+.given dd { color: var(--leaf) }
+.kept { text-align: end }
+.kept dd { color: var(--ochre-text) }
+
+.seeds { display: grid; grid: auto auto / auto-flow 1fr; gap: 0.4rem 1.3% }
+.seed { aspect-ratio: 3 / 4; border-radius: 75% 15%; background: var(--ochre); transition: background 0.4s }
+.seed.given { background: var(--leaf) }

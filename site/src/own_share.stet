@@ -1,0 +1,71 @@
+// How much of a grower's return goes to the library, and how much they keep.
+import calls
+import widgets/dialog
+import ../../src/batches { Summary }
+import ../../src/returns { OwnReturn }
+import ./batch_parts { plants_text, seeds_text }
+import ./return_forms { ReturnEditor }
+
+pub view OwnShare(batch: Summary, own: OwnReturn) {
+  live harvest = own.report.harvest
+  live decision = calls.deciding_on(own.report)
+  var is_editing = false
+
+  action withdraw() {
+    skip if running
+
+    detail =
+      "None of your seed will go into this batch. You can report it again while the batch is open."
+    if await dialog.confirm(
+      "Withdraw your return?",
+      detail: detail,
+      accept: "Withdraw it",
+      is_destructive: true,
+    ) {
+      await Server.returns.withdraw(batch.id, @decision.seen)
+    }
+  }
+
+  if @is_editing {
+    <ReturnEditor batch={batch} report={own.report} on.close={@is_editing = false}/>
+  } else {
+    <hgroup>
+      <h2>"Your share"</h2>
+      <p>"You saved {seeds_text(@harvest.seeds)} from {plants_text(@harvest.plants)}."</p>
+    </hgroup>
+    <Division own={own}/>
+    <p class="alert">
+      "These figures move as others report, so keep all your seed until the blend is confirmed."
+    </p>
+    if not own.report.note.is_blank() {
+      <p class="written muted">"Your note: {own.report.note}"</p>
+    }
+    <div class="row">
+      <button on.click={@is_editing = true}>"Change my return"</button>
+      <button class="ghost" on.click={withdraw()}>"Withdraw"</button>
+    </div>
+  }
+}
+
+const seeds_pictured = 50
+
+// The two figures, over a row of seeds that's colored in the same proportion.
+view Division(own: OwnReturn) {
+  live given = seeds_to_color(own.hand_over, own.keep)
+
+  <dl class="division">
+    <div class="given"><dt>"You hand over"</dt><dd>{own.hand_over.with_commas()}</dd></div>
+    <div class="kept"><dt>"You keep"</dt><dd>{own.keep.with_commas()}</dd></div>
+  </dl>
+  <div class="seeds" aria-hidden="true">
+    for i in 0..seeds_pictured { <span class="seed" class.given={i < @given}></span> }
+  </div>
+}
+
+// A part that isn't empty always gets a seed, however small it is.
+fn seeds_to_color(hand_over: Int, keep: Int) -> Int {
+  max(hand_over * seeds_pictured / (hand_over + keep), min(1, hand_over))
+}
+
+expect seeds_to_color(1, 9_999) == 1 and seeds_to_color(9_999, 1) == 49
+expect seeds_to_color(0, 10) == 0 and seeds_to_color(10, 0) == 50

@@ -1,0 +1,59 @@
+// The forms that report a return and change one.
+import editing { Draft }
+import ../../src/batches { Summary }
+import ../../src/returns { Report }
+import ./layout { Field }
+
+pub view NewReturnForm(batch: Summary) {
+  var draft = Draft<Report>.blank()
+
+  <hgroup>
+    <h2>"Report your seed"</h2>
+    <p>"Count only {batch.variety.name}. Keep it at home until the blend is confirmed."</p>
+  </hgroup>
+  <form edits={edit @draft} key={batch.id} on.submit={await Server.returns.report(batch.id, form)}>
+    <ReportFields report={edit @draft}/>
+    <footer><button class="primary">"Report my seed"</button></footer>
+  </form>
+}
+
+pub view ReturnEditor(batch: Summary, report: Report, on.close) {
+  var draft = Draft.of(report)
+
+  <h2>"Change your return"</h2>
+  <form
+    edits={edit @draft}
+    key={batch.id}
+    on.submit={
+      await Server.returns.change(batch.id, form)
+      on.close()
+    }
+  >
+    <ReportFields report={edit @draft}/>
+    <footer>
+      <button type="button" on.click={on.close()}>"Cancel"</button>
+      <button class="primary">"Save"</button>
+    </footer>
+  </form>
+}
+
+view ReportFields(edit report: Draft<Report>) {
+  <div class="pair">
+    <Field label="Seeds saved" inputmode="numeric" required value={edit @report.harvest.seeds}/>
+    <Field
+      label="Plants they came from"
+      inputmode="numeric"
+      required
+      value={edit @report.harvest.plants}
+    />
+  </div>
+  <div>
+    <label>
+      "Note for the librarian"
+      <textarea
+        placeholder="Optional. How did they grow? Could they have crossed with anything?"
+        value={edit @report.note}
+      ></textarea>
+    </label>
+  </div>
+}
