@@ -1,7 +1,7 @@
 // Who may see what. Queries and mutations get their rows from these functions, and don't test the
 // user themselves. An export that takes `Staff` is only for librarians.
 import calls
-import server/backend { User }
+import server/backend { Staff, User }
 import server/private_rows { Private }
 import ./roles { Role }
 import ./state { Batch, Return, State }
@@ -9,6 +9,10 @@ import ./state { Batch, Return, State }
 // Everyone who is signed in may see which batches are open.
 pub fn open_batches(db: State) -> List<(Text, Batch)> {
   db.batches.all_by(it => it.open_variety).to_list()
+}
+
+pub fn all_batches(db: State, _librarian: Staff) -> List<(Text, Batch)> {
+  db.batches.all().reversed().to_list()
 }
 
 pub fn batch(db: State, id: Str) -> Batch {

@@ -7,6 +7,10 @@ import ../share/seeds { Name, Note, Target, Variety }
 import ./access
 import ./state { Batch, State }
 
+// What a librarian decides about a batch.
+pub data Plan { target: Target, instructions: Note }
+pub data NewBatch { variety: Variety, plan: Plan }
+
 // A batch's totals, which say nothing of who grew what.
 pub data Totals { growers: Int, seeds_saved: Int, parent_plants: Int, meets_target: Bool }
 
@@ -40,19 +44,14 @@ export query list_open(_: User, db: State) -> List<Summary> {
   access.open_batches(db).map(((id, batch)) => summary(id, batch, db.draft_blend(id, batch.target)))
 }
 
-export mutation open(
-  _: Staff,
-  edit db: State,
-  edit tx: Tx,
-  variety: Variety,
-  target: Target,
-  instructions: Note,
-) -> Text {
+export mutation open(_: Staff, edit db: State, edit tx: Tx, new: NewBatch) -> Text {
+  NewBatch { variety, plan } = new
   if db.batches.find(it => it.open_variety, variety.key()) is not none {
     fail calls.invalid("That variety already has an open batch.", field: "name")
   }
 
   id = tx.new_id()
+  Plan { target, instructions } = plan
   tidy = Variety { crop: trimmed(variety.crop), name: trimmed(variety.name) }
   db.batches.insert(id, Batch { variety: tidy, target, instructions, opened_at: tx.now })
   id

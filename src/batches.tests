@@ -10,8 +10,12 @@ pub fn open_beans(
   fewest_plants: Int = 20,
   name: Str = "Hidatsa",
 ) -> Text {
-  (variety, target) = (Variety { crop: "Bean", name }, Target { seeds, fewest_plants })
-  librarian.send(Server.batches.open(variety, target, "Leave it at the front desk."))
+  plan = Plan {
+    target: Target { seeds, fewest_plants },
+    instructions: "Leave it at the front desk.",
+  }
+
+  librarian.send(Server.batches.open(NewBatch { variety: Variety { crop: "Bean", name }, plan }))
 }
 
 test "only a librarian opens a batch, and a visitor sees none" with scenarios {

@@ -4,6 +4,7 @@ import server/http
 import ./account
 import ./account_mail
 import ./batches
+import ./desk
 import ./people
 import ./reset
 import ./returns
@@ -20,6 +21,7 @@ pub fn config() -> http.Config {
 pub fn add(edit router: backend.Router) {
   account.add_routes(edit router)
   batches.add_routes(edit router)
+  desk.add_routes(edit router)
   people.add_routes(edit router)
   reset.add_routes(edit router)
   returns.add_routes(edit router)

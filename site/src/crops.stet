@@ -1,5 +1,6 @@
 // Common crops, each with a picture and a usual number of parent plants. Any other can be typed in.
 import icons { Icon }
+import text_search
 import unicode
 
 table Family | color: Literal {
@@ -37,6 +38,10 @@ const common_crops: List<Crop> = [
 
 pub fn named(name: Str) -> Crop? {
   copy common_crops.first_where(crop => unicode.name_key(crop.name) == unicode.name_key(name))
+}
+
+pub fn names_like(typed: Str) -> List<Text> {
+  common_crops.filter(crop => text_search.contains(crop.name, typed)).map(crop => crop.name)
 }
 
 pub fn color(crop: Str) -> Literal { (named(crop)?.family else Family.other).color }

@@ -37,6 +37,9 @@ pub view Shell(children: view()) in Layout {
           <Icon name={icons.bean}/>"Your seed"
         </a>
         if @is_librarian {
+          <a href="/desk" aria-current={if @section == "desk" { "page" }}>
+            <Icon name={icons.blend}/>"Blending desk"
+          </a>
           <a href="/people" aria-current={if @section == "people" { "page" }}>
             <Icon name={icons.users}/>"People"
           </a>

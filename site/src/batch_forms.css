@@ -1,0 +1,1 @@
+.crop-field { --gap: 0.375rem }

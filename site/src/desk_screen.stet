@@ -1,0 +1,83 @@
+// The librarians' list of batches.
+import fields
+import icons { Icon }
+import extra/data_table
+import ../../src/batches { Summary }
+import ../../src/desk
+import ./batch_forms { NewBatchDialog }
+import ./crops { CropMark }
+import ./layout { Shell }
+
+data BatchRow {
+  id: Text,
+  name: Text,
+  crop: Text,
+  growers: Int,
+  plants: Int,
+  fewest_plants: Int,
+  seeds: Int,
+  size: Int,
+}
+
+BatchRow is fields.Fields
+
+fn BatchRow.new(batch: Summary) -> BatchRow {
+  BatchRow {
+    id: batch.id,
+    name: batch.variety.name,
+    crop: batch.variety.crop,
+    growers: batch.totals.growers,
+    plants: batch.totals.parent_plants,
+    fewest_plants: batch.target.fewest_plants,
+    seeds: batch.totals.seeds_saved,
+    size: batch.target.seeds,
+  }
+}
+
+view DeskScreen() at "/desk" in Shell {
+  live all_batches = await Server.desk.list()
+  live columns = [
+    data_table.column("name", "Variety"),
+    data_table.column("crop", "Crop", filter: true),
+    data_table.column("growers", "Growers"),
+    data_table.column("plants", "Parent plants"),
+    data_table.column("seeds", "Seeds saved"),
+  ]
+  live table = data_table.table(@all_batches.map(batch => BatchRow(batch)), row => row.id, @columns)
+  var is_adding = false
+
+  <title>"Blending desk · Seed Pool"</title>
+  <header>
+    <hgroup>
+      <h1>"Blending desk"</h1>
+      <p>"Open a batch for each variety, and blend it once enough has come back."</p>
+    </hgroup>
+    <button class="primary" on.click={@is_adding = true}>
+      <Icon name={icons.plus}/>"Open a batch"
+    </button>
+  </header>
+  <data_table.DataTable
+    table={@table}
+    label="Batches"
+    empty="Open your first batch, and growers can report their seed."
+  >
+    view cell(row, field) {
+      match field {
+        "name" => <a class="row-link variety" href="/batches/{row.id}">
+          <CropMark crop={row.crop}/>{row.name}
+        </a>
+        "plants" => <OutOf count={row.plants} goal={row.fewest_plants}/>
+        "seeds" => <OutOf count={row.seeds} goal={row.size}/>
+        else => "{@table.cell_text(row, field)}"
+      }
+    }
+  </data_table.DataTable>
+  if @is_adding { <NewBatchDialog on.close={@is_adding = false}/> }
+}
+
+view OutOf(count: Int, goal: Int) {
+  <span>
+    <span class.warning={count < goal}>{count.with_commas()}</span>
+    <span class="muted">" / {goal.with_commas()}"</span>
+  </span>
+}
