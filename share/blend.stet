@@ -31,6 +31,7 @@ pub fn Blend.drawn_from(self, grower_id: Str) -> Int {
 }
 
 pub fn Blend.seeds_saved(self) -> Int { @shares.sum(share => share.harvest.seeds) }
+pub fn Blend.plants_grown(self) -> Int { @shares.sum(share => share.harvest.plants) }
 pub fn Blend.seeds_drawn(self) -> Int { @shares.sum(share => share.drawn) }
 
 // Three seeds can't stand for more than three plants.
@@ -63,8 +64,15 @@ pub fn Blend.effective_plants(self) -> Int {
   (all_pairs / same_parent_pairs).round().to_int() else panic("it's at most the number of plants")
 }
 
+// Whether it has enough plants, but shortages have left it less varied than the target intends.
+pub fn Blend.is_lopsided(self) -> Bool {
+  @missing_plants() == 0
+    and @largest_even_size() < @seeds_drawn()
+    and @effective_plants() < @target.fewest_plants
+}
+
 // The size of the largest batch for which nobody would be short.
 pub fn Blend.largest_even_size(self) -> Int {
-  plants = @shares.sum(share => share.harvest.plants)
+  plants = @plants_grown()
   @shares.map(share => share.harvest.seeds * plants / share.harvest.plants).min() else 0
 }

@@ -30,6 +30,12 @@ test "a lopsided blend is worth fewer plants than it has" {
   expect lopsided.largest_even_size() == 110
 }
 
+test "rounding alone doesn't make a blend lopsided" {
+  expect not blend_of(List.filled(20, (100, 1)), 30, fewest_plants: 20).is_lopsided()
+  expect blend_of([(2_000, 5), (100, 50)], 1_000, fewest_plants: 7).is_lopsided()
+  expect not blend_of([(2_000, 5), (100, 50)], 1_000, fewest_plants: 6).is_lopsided()
+}
+
 test "a blend of nothing has no plants" {
   empty = blend_of([], 600, fewest_plants: 20)
   expect (empty.missing_seeds(), empty.missing_plants()) == (600, 20)

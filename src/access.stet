@@ -28,6 +28,11 @@ pub fn own_batch_ids(db: State, user: User) -> List<Text> {
   db.returns.all_with_key(it => it.grower, user.id).keys().map(key => key.0)
 }
 
+// Every return for a batch, with its grower's id.
+pub fn all_returns(db: State, _librarian: Staff, batch_id: Str) -> List<(Text, Return)> {
+  db.returns.all().under(batch_id).map(row => (row.key().1, row.value()))
+}
+
 // What's written on a return is only for its grower and the librarians.
 pub fn read_private<T: Copy + Owned>(reader_id: Str, rank: Int, stored: Private<T>) -> T {
   claim succeeds == (stored.owner == reader_id or rank >= Role.librarian.rank())

@@ -1,5 +1,5 @@
 // Opening a batch, and what every grower may know about one.
-import calls
+import calls { Edit }
 import unicode
 import server/backend { Staff, Tx, User }
 import ../share/blend { Blend }
@@ -55,6 +55,13 @@ export mutation open(_: Staff, edit db: State, edit tx: Tx, new: NewBatch) -> Te
   tidy = Variety { crop: trimmed(variety.crop), name: trimmed(variety.name) }
   db.batches.insert(id, Batch { variety: tidy, target, instructions, opened_at: tx.now })
   id
+}
+
+export mutation change_plan(_: Staff, edit db: State, id: Text, typed: Edit<Plan>) -> Plan {
+  batch = access.batch(db, id)
+  plan = typed.over(Plan { target: batch.target, instructions: batch.instructions })
+  db.batches.put(id, Batch { ..batch, target: plan.target, instructions: plan.instructions })
+  plan
 }
 
 fn trimmed(name: Name) -> Name {

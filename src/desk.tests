@@ -1,9 +1,27 @@
 import test_tabs { css }
-import server/scenarios
+import server/scenarios { TestClient }
 import ./account { joined, signed_in }
 import ./batches { open_beans }
 import ./main { play }
 import ./returns { reporting }
+
+pub data Season {
+  librarian: TestClient,
+  beans: Text,
+  ann: TestClient,
+  bo: TestClient,
+  cy: TestClient,
+}
+
+// The batch needs 600 seeds from 20 plants. Cy is short, so Ann, Bo and Cy give 150, 300 and 150.
+pub fn season() -> Season {
+  (librarian, ann, bo, cy) = (signed_in("admin"), joined("Ann"), joined("Bo"), joined("Cy"))
+  beans = open_beans(librarian)
+  ann.send(reporting(beans, 5_000, 10, note: "From the south plot."))
+  bo.send(reporting(beans, 400, 20))
+  cy.send(reporting(beans, 150, 30))
+  Season { librarian, beans, ann, bo, cy }
+}
 
 test "a librarian opens a batch, after a target that can't be met is explained"
     with scenarios, test_tabs {
@@ -33,5 +51,39 @@ test "the desk lists each batch's totals against its target" with scenarios, tes
       == ["Hidatsa", "Bean", "1", "12 / 20", "1,500 / 600"]
     expect not ann.open_tab("/").is_visible("Blending desk")
     expect ann.send(Server.desk.list()) fails e and e.kind is :forbidden
+  })
+}
+
+test "the sheet shows how each return is divided" with scenarios, test_tabs {
+  play(() => {
+    Season { librarian, beans, ann, .. } = season()
+    tab = librarian.open_tab("/desk/{beans}")
+    expect tab.texts(css(".grower b")) == ["Ann", "Bo", "Cy"]
+      and tab.is_visible("From the south plot.")
+    columns =
+      [2, 3, 4, 5, 6].map(n => tab.texts(css("tbody tr:has(.grower) > :nth-child({n})")).join(" "))
+    expect columns == ["10 20 30", "5,000 400 150", "150 300 150", "15.0 15.0 5.0", "4,850 100 0"]
+
+    // 600² / (150² / 10 + 300² / 20 + 150² / 30) is 48.
+    expect tab.texts(css(".stats dt + dd")) == ["600", "60", "48 plants", "4,950"]
+    expect tab.count(css(".lopsided")) == 0
+    expect ann.send(Server.desk.sheet(beans)) fails e and e.kind is :forbidden
+  })
+}
+
+test "a librarian who makes the batch too large is warned that it's lopsided"
+    with scenarios, test_tabs {
+  play(() => {
+    Season { librarian, beans, .. } = season()
+    tab = librarian.open_tab("/desk/{beans}")
+    tab.click("Edit batch")
+    expect tab.has_text(
+      css(".advice"),
+      "Growers have saved 5,550 seeds from 60 plants. Every plant counts equally in a batch of up to 300.",
+    )
+    tab.type("Batch size, in seeds", "5000")
+    tab.click("Save")
+    expect tab.texts(css(".hand-over")) == ["4,450", "400", "150"]
+    expect tab.has_text(css(".lopsided"), "only as varied as 13 plants. In a batch of 300 seeds")
   })
 }

@@ -5,6 +5,7 @@ import site
 import ./layout { Plain }
 import ./account_screen
 import ./batch_screen
+import ./blend_screen
 import ./desk_screen
 import ./home_screen
 import ./people_screen

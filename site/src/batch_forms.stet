@@ -4,6 +4,8 @@ import router
 import widgets/combobox
 import widgets/dialog
 import ../../src/batches { NewBatch, Plan }
+import ../../src/desk { Sheet }
+import ./batch_parts { plants_text, seeds_text }
 import ./crops
 import ./layout { Field }
 
@@ -18,7 +20,7 @@ pub view NewBatchDialog(on.close) {
       key={1}
       on.submit={
         id = await Server.batches.open(form)
-        router.push("/batches/{id}")
+        router.push("/desk/{id}")
       }
     >
       <div class="pair">
@@ -56,6 +58,34 @@ pub view NewBatchDialog(on.close) {
       <footer>
         <button type="button" on.click={on.close()}>"Cancel"</button>
         <button class="primary">"Open it"</button>
+      </footer>
+    </form>
+  </dialog.Dialog>
+}
+
+pub view PlanDialog(sheet: Sheet, on.close) {
+  var draft = Draft.of(Plan { target: sheet.batch.target, instructions: sheet.batch.instructions })
+  live blend = sheet.blend
+
+  <dialog.Dialog aria-label="Edit this batch" on.close={on.close()}>
+    <h2>"Edit this batch"</h2>
+    <form
+      edits={edit @draft}
+      key={sheet.batch.id}
+      on.submit={
+        await Server.batches.change_plan(sheet.batch.id, form)
+        on.close()
+      }
+    >
+      <PlanFields plan={edit @draft}>
+        if not @blend.shares.is_empty() {
+          "Growers have saved {seeds_text(@blend.seeds_saved())} from {plants_text(@blend.plants_grown())}. "
+          "Every plant counts equally in a batch of up to {@blend.largest_even_size().with_commas()}."
+        }
+      </PlanFields>
+      <footer>
+        <button type="button" on.click={on.close()}>"Cancel"</button>
+        <button class="primary">"Save"</button>
       </footer>
     </form>
   </dialog.Dialog>

@@ -63,7 +63,7 @@ view DeskScreen() at "/desk" in Shell {
   >
     view cell(row, field) {
       match field {
-        "name" => <a class="row-link variety" href="/batches/{row.id}">
+        "name" => <a class="row-link variety" href="/desk/{row.id}">
           <CropMark crop={row.crop}/>{row.name}
         </a>
         "plants" => <OutOf count={row.plants} goal={row.fewest_plants}/>

@@ -1,0 +1,66 @@
+// One batch as a librarian sees it, with every return and the blend that they make.
+import icons { Icon }
+import ../../share/blend { Blend }
+import ../../src/desk
+import ./batch_forms { PlanDialog }
+import ./batch_parts { BatchHeader, plants_text, seeds_text }
+import ./layout { Shell }
+import ./returns_table { ReturnsTable }
+
+view BlendScreen(id: Text) at "/desk/{id}" in Shell {
+  live sheet = await Server.desk.sheet(id)
+  var is_planning = false
+
+  <BatchHeader batch={@sheet.batch}>
+    <button class="ghost" on.click={@is_planning = true}>
+      <Icon name={icons.sliders_horizontal}/>"Edit batch"
+    </button>
+  </BatchHeader>
+  <Figures blend={@sheet.blend}/>
+  <LopsidedWarning blend={@sheet.blend}/>
+  <section>
+    <h2>"Returns"</h2>
+    <ReturnsTable sheet={@sheet}/>
+  </section>
+  if @is_planning {
+    <PlanDialog sheet={@sheet} on.close={@is_planning = false}/>
+  }
+}
+
+view Figures(blend: Blend) {
+  <dl class="stats">
+    <div>
+      <dt>"Seeds in the blend"</dt>
+      <dd>{blend.seeds_drawn().with_commas()}</dd>
+      <dd class.warning={blend.missing_seeds() > 0}>
+        "of {blend.target.seeds.with_commas()} needed"
+      </dd>
+    </div>
+    <div>
+      <dt>"Parent plants"</dt>
+      <dd>{blend.parent_plants().with_commas()}</dd>
+      <dd class.warning={blend.missing_plants() > 0}>
+        "of {blend.target.fewest_plants.with_commas()} needed"
+      </dd>
+    </div>
+    <div>
+      <dt>"As varied as"</dt>
+      <dd>{plants_text(blend.effective_plants())}</dd>
+      <dd>"that all count equally"</dd>
+    </div>
+    <div>
+      <dt>"Surplus"</dt>
+      <dd>{(blend.seeds_saved() - blend.seeds_drawn()).with_commas()}</dd>
+      <dd>"for the growers to keep"</dd>
+    </div>
+  </dl>
+}
+
+view LopsidedWarning(blend: Blend) {
+  if blend.is_lopsided() {
+    <p class="alert warning lopsided">
+      "This blend is lopsided. Some returns are so short that a few plants supply much of it, and it's only as varied as {plants_text(blend.effective_plants())}. "
+      "In a batch of {seeds_text(blend.largest_even_size())}, every plant would count equally."
+    </p>
+  }
+}

@@ -1,0 +1,70 @@
+// Every return for a batch, and how the blend divides it.
+import avatar { Avatar }
+import fields
+import extra/data_table
+import ../../src/desk { Line, Sheet }
+
+data ReturnRow {
+  grower_id: Text,
+  name: Text,
+  note: Text,
+  plants: Int,
+  seeds: Int,
+  hand_over: Int,
+  per_plant: F64,
+  keep: Int,
+}
+
+ReturnRow is fields.Fields
+
+fn ReturnRow.new(line: Line) -> ReturnRow {
+  ReturnRow {
+    grower_id: line.grower_id,
+    name: line.name,
+    note: line.note,
+    plants: line.harvest.plants,
+    seeds: line.harvest.seeds,
+    hand_over: line.hand_over,
+    per_plant: F64(line.hand_over) / F64(line.harvest.plants),
+    keep: line.harvest.seeds - line.hand_over,
+  }
+}
+
+pub view ReturnsTable(sheet: Sheet) {
+  live columns = [
+    data_table.column("name", "Grower", cell_class: "wrap"),
+    data_table.column("plants", "Plants"),
+    data_table.column("seeds", "Saved"),
+    data_table.column("hand_over", "Hands over"),
+    data_table.column("per_plant", "Per plant"),
+    data_table.column("keep", "Keeps"),
+  ]
+  live rows = sheet.lines.map(line => ReturnRow(line))
+  live table =
+    data_table.table(@rows, row => row.grower_id, @columns, default_sort: "name")
+
+  <data_table.Table table={@table} label="Returns" empty="Nobody has reported this variety yet.">
+    view cell(row, field) {
+      match field {
+        "name" => <Grower row={row}/>
+        "plants" => "{row.plants.with_commas()}"
+        "seeds" => "{row.seeds.with_commas()}"
+        "hand_over" => <b class="hand-over">{row.hand_over.with_commas()}</b>
+        "per_plant" => "{row.per_plant.to_fixed(1)}"
+        "keep" => "{row.keep.with_commas()}"
+        else => "{@table.cell_text(row, field)}"
+      }
+    }
+  </data_table.Table>
+  if @rows.size > 25 { <data_table.Footer table={@table}/> }
+}
+
+view Grower(row: ReturnRow) {
+  <div class="grower">
+    <Avatar name={row.name}/>
+    <div>
+      <b>{row.name}</b>
+      if not row.note.is_blank() { <small class="written muted">{row.note}</small> }
+    </div>
+  </div>
+}
