@@ -1,4 +1,4 @@
-import test_tabs { css }
+import test_tabs { BrowserTab, css }
 import server/scenarios { TestClient }
 import ./account { joined, signed_in }
 import ./batches { open_beans }
@@ -86,4 +86,22 @@ test "a librarian who makes the batch too large is warned that it's lopsided"
     expect tab.texts(css(".hand-over")) == ["4,450", "400", "150"]
     expect tab.has_text(css(".lopsided"), "only as varied as 13 plants. In a batch of 300 seeds")
   })
+}
+
+test "the chart draws each return to scale" with scenarios, test_tabs {
+  play(() => {
+    Season { librarian, beans, .. } = season()
+    tab = librarian.open_tab("/desk/{beans}")
+    expect tab.texts(css(".chart .name")) == ["Ann", "Bo", "Cy"]
+    expect tab.texts(css(".chart .rate")) == ["10 × 15.0", "20 × 15.0", "30 × 5.0"]
+    expect column_styles(tab, "") == "flex-grow: 10; flex-grow: 20; flex-grow: 30;"
+
+    // Fifteen seeds a plant is 70%, and they saved 500, 20 and 5 a plant.
+    expect column_styles(tab, " .drawn") == "height: 70%; height: 70%; height: 23%;"
+    expect column_styles(tab, " .kept") == "height: 100%; height: 93%; height: 23%;"
+  })
+}
+
+fn column_styles(tab: BrowserTab, part: Str) -> Text {
+  [1, 2, 3].map(n => tab.attribute(css(".column:nth-child({n}){part}"), "style") else "").join(" ")
 }

@@ -4,6 +4,7 @@ import ../../share/blend { Blend }
 import ../../src/desk
 import ./batch_forms { PlanDialog }
 import ./batch_parts { BatchHeader, plants_text, seeds_text }
+import ./blend_chart { BlendChart }
 import ./layout { Shell }
 import ./returns_table { ReturnsTable }
 
@@ -18,6 +19,7 @@ view BlendScreen(id: Text) at "/desk/{id}" in Shell {
   </BatchHeader>
   <Figures blend={@sheet.blend}/>
   <LopsidedWarning blend={@sheet.blend}/>
+  if not @sheet.lines.is_empty() { <BlendChart lines={@sheet.lines}/> }
   <section>
     <h2>"Returns"</h2>
     <ReturnsTable sheet={@sheet}/>

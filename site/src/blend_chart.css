@@ -1,0 +1,15 @@
+figure { display: grid; gap: 0.75rem; margin: 0; print-color-adjust: exact }
+figcaption { display: flex; flex-wrap: wrap; gap: 0.25rem 1.25rem; font-size: 0.85rem }
+.key { display: inline-flex; align-items: center; gap: 0.4rem }
+.key i { width: 0.85rem; height: 0.85rem; border-radius: 0.2rem }
+
+.chart { display: flex; min-width: 0 }
+.column { flex-basis: 0; min-width: 0; overflow: hidden; text-align: center }
+.bars { position: relative; height: 12rem; margin-bottom: 0.4rem }
+.bars > div { position: absolute; inset: auto min(2px, 10%) 0; border-radius: 0.25rem 0.25rem 0 0; transition: height 0.4s }
+.name, .rate { display: block; padding-inline: 0.15rem; overflow: hidden; font-size: 0.8rem; text-overflow: ellipsis; white-space: nowrap }
+
+.drawn { background: var(--leaf) }
+.kept { background: var(--ochre) }
+.kept.cut-off { background: linear-gradient(transparent, var(--ochre) 20%) }
+.shortage { background: repeating-linear-gradient(135deg, var(--input) 0 1px, transparent 1px 5px) }

@@ -1,0 +1,46 @@
+// A picture of a blend. Each grower's column is as wide as their plants and as tall as their seeds
+// per plant, so its area is their seeds, and an even blend is level.
+import ../../src/desk { Line }
+
+pub view BlendChart(lines: List<Line>) {
+  live columns = lines.sorted_by(line => (-line.harvest.seeds * 1_000 / line.harvest.plants, line.name[..]))
+  live level = highest_draw(lines)
+
+  <figure>
+    <div class="chart" role="img" aria-label="Seeds per plant from each grower, as in the table of returns">
+      for line in @columns { <Column line={line} level={@level}/> }
+    </div>
+    <figcaption class="muted">
+      <span class="key"><i class="drawn"></i>"Handed over"</span>
+      <span class="key"><i class="kept"></i>"Kept"</span>
+      <span class="key"><i class="shortage"></i>"Short"</span>
+      <span>"Width is plants, and height is seeds per plant. Level green means that every plant counts equally."</span>
+    </figcaption>
+  </figure>
+}
+
+// The highest draw comes this far up the chart, which leaves room for some of what's kept.
+const level_percent = 70.0
+
+view Column(line: Line, level: F64) {
+  live drawn = per_plant(line.hand_over, line)
+  live saved_percent = per_plant(line.harvest.seeds, line) / level * level_percent
+
+  <div class="column" style.flex-grow={line.harvest.plants} data-tip="{line.name}: {@drawn.to_fixed(1)} seeds per plant">
+    <div class="bars">
+      <div class="shortage" style.height="{level_percent}%"></div>
+      <div class="kept" class.cut-off={@saved_percent > 100.0} style.height="{min(@saved_percent, 100.0).round()}%"></div>
+      <div class="drawn" style.height="{(@drawn / level * level_percent).round()}%"></div>
+    </div>
+    <span class="name">{line.name}</span>
+    <span class="rate muted">"{line.harvest.plants.with_commas()} × {@drawn.to_fixed(1)}"</span>
+  </div>
+}
+
+fn per_plant(seeds: Int, line: Line) -> F64 { F64(seeds) / F64(line.harvest.plants) }
+
+fn highest_draw(lines: [Line]) -> F64 {
+  var highest = 0.0
+  for line in lines { highest = max(highest, per_plant(line.hand_over, line)) }
+  highest
+}
