@@ -4,7 +4,7 @@ import calls
 import server/backend { Staff, User }
 import server/private_rows { Private }
 import ./roles { Role }
-import ./state { Batch, Return, State }
+import ./state { Batch, Return, Review, State }
 
 // Everyone who is signed in may see which batches are open.
 pub fn open_batches(db: State) -> List<(Text, Batch)> {
@@ -17,6 +17,24 @@ pub fn all_batches(db: State, _librarian: Staff) -> List<(Text, Batch)> {
 
 pub fn batch(db: State, id: Str) -> Batch {
   db.batches.get(id) else fail calls.not_found("There's no such batch.")
+}
+
+// Returns the batch if it and its returns can still be changed.
+pub fn open_batch(db: State, id: Str) -> Batch {
+  found = batch(db, id)
+  match found.stage {
+    :collecting | :in_review(_) => found
+    :confirmed(_, _) => fail calls.invalid("This batch has been confirmed, so it can't be changed.")
+  }
+}
+
+// One librarian's review doesn't let another confirm.
+pub fn own_review(librarian: Staff, reviewed: Batch) -> Review? {
+  if reviewed.stage is :in_review(review) and review.librarian_id == librarian.id {
+    review
+  } else {
+    none
+  }
 }
 
 pub fn own_return(db: State, user: User, batch_id: Str) -> Return? {

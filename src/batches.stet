@@ -41,7 +41,7 @@ pub fn summary(id: Str, batch: Batch, blend: Blend) -> Summary {
 
 // These are in order of crop, and then of variety.
 export query list_open(_: User, db: State) -> List<Summary> {
-  access.open_batches(db).map(((id, batch)) => summary(id, batch, db.draft_blend(id, batch.target)))
+  access.open_batches(db).map(((id, batch)) => summary(id, batch, db.blend_of(id, batch)))
 }
 
 export mutation open(_: Staff, edit db: State, edit tx: Tx, new: NewBatch) -> Text {
@@ -58,8 +58,9 @@ export mutation open(_: Staff, edit db: State, edit tx: Tx, new: NewBatch) -> Te
 }
 
 export mutation change_plan(_: Staff, edit db: State, id: Text, typed: Edit<Plan>) -> Plan {
-  batch = access.batch(db, id)
+  var batch = access.open_batch(db, id)
   plan = typed.over(Plan { target: batch.target, instructions: batch.instructions })
+  if plan.target != batch.target { batch = batch.revised() }
   db.batches.put(id, Batch { ..batch, target: plan.target, instructions: plan.instructions })
   plan
 }

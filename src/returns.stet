@@ -42,13 +42,15 @@ export mutation change(user: User, edit db: State, batch_id: Text, typed: Edit<R
 }
 
 export mutation withdraw(user: User, edit db: State, batch_id: Text, seen: Seen<Report>) {
-  _ = access.batch(db, batch_id)
+  batch = access.open_batch(db, batch_id)
   seen.check_unchanged(existing_report(db, user, batch_id))
   db.returns.remove((batch_id, user.id))
+  db.batches.put(batch_id, batch.revised())
 }
 
 fn save(edit db: State, user: User, batch_id: Str, typed: Report) {
-  _ = access.batch(db, batch_id)
+  batch = access.open_batch(db, batch_id).revised()
+  db.batches.put(batch_id, batch)
   db.returns.put((batch_id, user.id), Return {
     harvest: typed.harvest,
     note: Private(user.id, typed.note),
@@ -67,7 +69,7 @@ fn report_of(user: User, saved: Return) -> Report {
 
 fn standing_in(db: State, user: User, batch_id: Str) -> Standing {
   batch = access.batch(db, batch_id)
-  blend = db.draft_blend(batch_id, batch.target)
+  blend = db.blend_of(batch_id, batch)
   summary = batches.summary(batch_id, batch, blend)
   saved = access.own_return(db, user, batch_id) else return Standing { batch: summary, own: none }
   hand_over = blend.drawn_from(user.id)

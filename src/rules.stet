@@ -1,6 +1,7 @@
 // The tests behind `State.rules`. Each is given the saved data as it was before a change and as it
 // is after, and looks only at the rows that changed.
 import server/saved_state { Tx }
+import ../share/blend { Blend }
 import ./roles { Role }
 import ./state { State }
 
@@ -12,15 +13,18 @@ pub fn names_are_own(before: State, after: State, tx: Tx) -> Bool {
   after.names.all_changes(before.names, (id, _, _) => id == tx.user_id or is_librarian(tx))
 }
 
+// All that a grower does to a batch is move its revision on.
 pub fn librarians_run_batches(before: State, after: State, tx: Tx) -> Bool {
-  after.batches.all_changes(before.batches, (_, _, _) => is_librarian(tx))
+  is_librarian(tx) or after.batches.all_changes(before.batches, (_, earlier, later) => {
+    earlier is some(batch) and later == batch.revised()
+  })
 }
 
 pub fn growers_own_returns(before: State, after: State, tx: Tx) -> Bool {
   after.returns.all_changes(before.returns, (key, _, _) => key.1 == tx.user_id)
 }
 
-// ## Varieties
+// ## What stays the same
 
 pub fn varieties_are_fixed(before: State, after: State) -> Bool {
   after.batches.all_changes(before.batches, (_, earlier, later) => {
@@ -28,6 +32,70 @@ pub fn varieties_are_fixed(before: State, after: State) -> Bool {
   })
 }
 
-pub fn returns_have_batches(before: State, after: State) -> Bool {
-  after.returns.all_changes(before.returns, (key, _, _) => after.batches.has(key.0))
+pub fn only_open_batches_change(before: State, after: State) -> Bool {
+  after.batches.all_old_rows(before.batches, batch => batch.is_open())
+    and after.returns.all_changes(before.returns, (key, _, _) => {
+      before.batches.get(key.0) is some(batch) and batch.is_open()
+    })
+}
+
+// ## Reviews
+
+pub fn changes_are_counted(before: State, after: State) -> Bool {
+  returns_count =
+    after.returns.all_changes(before.returns, (key, _, _) => is_revised(before, after, key.0))
+  targets_count = after.batches.all_changes(before.batches, (id, earlier, later) => {
+    earlier is none
+      or is_revised(before, after, id)
+      or (later?.target == earlier?.target and later?.revision == earlier?.revision)
+  })
+
+  returns_count and targets_count
+}
+
+fn is_revised(before: State, after: State, batch_id: Str) -> Bool {
+  before.batches.get(batch_id) is some(earlier)
+    and after.batches.get(batch_id) is some(later)
+    and later.revision > earlier.revision
+}
+
+pub fn confirmed_as_reviewed(before: State, after: State, tx: Tx) -> Bool {
+  after.batches.all_changes(before.batches, (_, earlier, later) => {
+    batch = later else return true
+    :confirmed(review, _) = batch.stage else return true
+    earlier is some(reviewed)
+      and reviewed.stage == :in_review(review)
+      and review.revision == batch.revision
+      and review.librarian_id == tx.user_id
+  })
+}
+
+// ## Confirmed blends
+
+pub fn draws_were_saved(before: State, after: State) -> Bool {
+  after.batches.all_changes(before.batches, (id, _, later) => {
+    some(:confirmed(review, _)) = later?.stage else return true
+    has_each_grower_once(review.blend) and review.blend.shares.all(share => {
+      after.returns.get((id, share.grower_id)) is some(saved)
+        and share.harvest == saved.harvest
+        and share.drawn <= saved.harvest.seeds
+    })
+  })
+}
+
+// The shares are in order of their growers' ids, so one that came twice would be next to itself.
+fn has_each_grower_once(blend: Blend) -> Bool {
+  for i in 1..blend.shares.size {
+    if blend.shares[i - 1].grower_id >= blend.shares[i].grower_id { return false }
+  }
+
+  true
+}
+
+pub fn targets_are_met(before: State, after: State) -> Bool {
+  after.batches.all_changes(before.batches, (_, _, later) => {
+    batch = later else return true
+    :confirmed(review, _) = batch.stage else return true
+    review.blend.target == batch.target and review.blend.meets_target()
+  })
 }

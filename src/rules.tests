@@ -1,8 +1,9 @@
 // These tests break each rule on purpose. The mutations never do, so nothing else would notice if a
 // rule were weakened or removed.
 import server/private_rows { Private }
+import ../share/blend { Share }
 import ../share/seeds { Harvest, Target, Variety }
-import ./state { Batch, Return }
+import ./state { Batch, Return, Review }
 
 // Ann has a return for the beans, and Bo has one for the peas.
 fn collecting() -> State {
@@ -26,6 +27,7 @@ fn batch_of(crop: Str) -> Batch {
 fn put_return(edit db: State, batch_id: Str, grower_id: Str, seeds: Int, plants: Int) {
   saved = Return { harvest: Harvest { seeds, plants }, note: Private(grower_id, "") }
   db.returns.put((batch_id, grower_id), saved)
+  _ = db.batches.update(batch_id, batch => { batch.revision += 1 })
 }
 
 // Returns the name of the rule that refuses this edit, or "" if none does. Lee and Liz are
@@ -44,7 +46,8 @@ test "only a librarian can set someone else's name" {
 }
 
 test "only a librarian can open or change a batch" {
-  (id, batch) = (each("beans", "more"), Batch { ..batch_of("Bean"), instructions: "Mail it." })
+  (id, batch) =
+    (each("beans", "more"), Batch { ..batch_of("Bean"), instructions: "Mail it.", revision: 2 })
   before = if id == "beans" { collecting() } else { State {} }
   expect refusal(before, "lee", db => db.batches.put(id, batch)) == ""
   expect refusal(before, "ann", db => db.batches.put(id, batch)).contains("only a librarian")
@@ -65,7 +68,81 @@ test "a batch is never removed, and keeps its variety" {
   expect refusal(collecting(), "lee", db => db.batches.remove("beans")).contains("variety")
 }
 
-test "a return is for a batch" {
+test "a change to a return or a target makes a new revision of a batch" {
   expect refusal(collecting(), "ann", db => put_return(edit db, "corn", "ann", 9, 1))
-    .contains("for a batch")
+    .contains("revision")
+  expect refusal(collecting(), "ann", db => db.returns.remove(("beans", "ann")))
+    .contains("revision")
+  expect refusal(collecting(), "lee", db => edit_beans(edit db, beans => { beans.revision = 0 }))
+    .contains("revision")
+  larger = Target { seeds: 200, fewest_plants: 10 }
+  expect refusal(collecting(), "lee", db => edit_beans(edit db, beans => { beans.target = larger }))
+    .contains("revision")
+}
+
+fn edit_beans(edit db: State, make_edit: fn(edit Batch)) {
+  _ = db.batches.update("beans", beans => make_edit(edit beans))
+}
+
+fn share(grower_id: Str, drawn: Int, seeds: Int = 500, plants: Int = 10) -> Share {
+  Share { grower_id, harvest: Harvest { seeds, plants }, drawn }
+}
+
+// Has Lee review the beans as a blend of these shares.
+fn reviewed(take db: State, shares: List<Share>) -> State {
+  edit_beans(edit db, beans => {
+    blend = Blend { target: beans.target, shares }
+    beans.stage = :in_review(Review { librarian_id: "lee", revision: beans.revision, blend })
+  })
+
+  db
+}
+
+fn confirm(edit db: State) {
+  edit_beans(edit db, beans => {
+    :in_review(review) = copy beans.stage else panic("it hasn't been reviewed")
+    beans.stage = :confirmed(review, Moment.epoch())
+  })
+}
+
+fn confirmed() -> State {
+  var db = reviewed(collecting(), [share("ann", 100)])
+  confirm(edit db)
+  db
+}
+
+test "a librarian confirms just the blend that they reviewed" {
+  var before = reviewed(collecting(), [share("ann", 100)])
+  expect refusal(before, "lee", confirm) == ""
+  expect refusal(before, "liz", confirm).contains("reviewed")
+  put_return(edit before, "beans", "bo", 500, 10)
+  expect refusal(before, "lee", confirm).contains("reviewed")
+
+  unreviewed = confirmed().batches.get("beans") else panic("there are beans")
+  expect refusal(collecting(), "lee", db => db.batches.put("beans", unreviewed))
+    .contains("reviewed")
+}
+
+test "a blend draws only on what was saved for its batch" {
+  with_peas: List<Share> = [share("ann", 50), share("bo", 50)]
+  twice: List<Share> = [share("ann", 50), share("ann", 50)]
+  overstated: List<Share> = [share("ann", 100, seeds: 501)]
+  before = reviewed(collecting(), each(with_peas, twice, overstated))
+  expect refusal(before, "lee", confirm).contains("what was saved")
+}
+
+test "a confirmed blend has its seeds and its parent plants" {
+  (drawn, plants) = each((99, 10), (101, 10), (100, 9))
+  var db = collecting()
+  put_return(edit db, "beans", "ann", 500, plants)
+  expect refusal(reviewed(db, [share("ann", drawn, plants: plants)]), "lee", confirm)
+    .contains("parent plants")
+}
+
+test "only an open batch and its returns can change" {
+  expect refusal(confirmed(), "ann", db => put_return(edit db, "beans", "ann", 50, 10))
+    .contains("only an open")
+  expect refusal(confirmed(), "lee", db => edit_beans(edit db, beans => {
+    beans.stage = :collecting
+  })).contains("only an open")
 }

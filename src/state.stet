@@ -13,13 +13,31 @@ import ./rules
 pub type UserName = Text
   where not it.is_blank() and it.char_count() <= 100, "Enter a name of up to 100 characters."
 
-// The library's next jar of one variety. `instructions` tell growers how to hand their seed over.
-pub data Batch { variety: Variety, target: Target, instructions: Note, opened_at: Moment }
+// The blend that a librarian is looking over, as it was at that revision of its batch.
+pub data Review { librarian_id: Text, revision: Int, blend: Blend }
+
+pub type Stage = collecting | in_review(Review) | confirmed(review: Review, at: Moment)
+
+// The library's next jar of one variety.
+pub data Batch {
+  variety: Variety,
+  target: Target,
+  instructions: Note,  // These tell growers how to hand their seed over.
+  opened_at: Moment,
+  revision: Int = 0,  // This goes up whenever the target or any of the returns changes.
+  stage: Stage = :collecting,
+}
+
+pub fn Batch.is_open(self) -> Bool { @stage is :collecting | :in_review(_) }
+
+pub fn Batch.revised(take self) -> Batch { Batch { ..self, revision: @revision + 1 } }
 
 pub data BatchIndexes { open_variety: store.Index<(Text, Text)> }
 
 pub BatchIndexes is store.Indexes<Text, Batch> {
-  fn add_keys(edit self, _id: Text, batch: Batch) { @open_variety.add_unique(batch.variety.key()) }
+  fn add_keys(edit self, _id: Text, batch: Batch) {
+    if batch.is_open() { @open_variety.add_unique(batch.variety.key()) }
+  }
 }
 
 // What one grower saved for one batch. It's of that batch's variety. A note may say where they live
@@ -89,8 +107,35 @@ pub State is saved_state.Stored {
     )
     proved require kept_variety
 
-    kept_open = tx.keeps_rule("a return is for a batch", rules.returns_have_batches(before, after))
-    proved require kept_open
+    kept_revisions = tx.keeps_rule(
+      "a change to a return or a target makes a new revision",
+      rules.changes_are_counted(before, after),
+    )
+    proved require kept_revisions
+
+    kept_closed = tx.keeps_rule(
+      "only an open batch and its returns can change",
+      rules.only_open_batches_change(before, after),
+    )
+    proved require kept_closed
+
+    kept_review = tx.keeps_rule(
+      "a librarian confirms just the blend that they reviewed",
+      rules.confirmed_as_reviewed(before, after, tx),
+    )
+    proved require kept_review
+
+    kept_draws = tx.keeps_rule(
+      "a blend draws only on what was saved for its batch",
+      rules.draws_were_saved(before, after),
+    )
+    proved require kept_draws
+
+    kept_target = tx.keeps_rule(
+      "a confirmed blend has its seeds and its parent plants",
+      rules.targets_are_met(before, after),
+    )
+    proved require kept_target
   }
 }
 
@@ -98,4 +143,10 @@ pub State is saved_state.Stored {
 pub fn State.draft_blend(self, batch_id: Str, target: Target) -> Blend {
   rows = @returns.all().under(batch_id).to_list()
   Blend(target, rows.map(((key, saved)) => Offer { grower_id: key.1, harvest: saved.harvest }))
+}
+
+// A batch's confirmed blend, or else its draft.
+pub fn State.blend_of(self, batch_id: Str, batch: Batch) -> Blend {
+  if batch.stage is :confirmed(review, _) { return review.blend }
+  @draft_blend(batch_id, batch.target)
 }

@@ -3,18 +3,25 @@
 import ../../src/desk { Line }
 
 pub view BlendChart(lines: List<Line>) {
-  live columns = lines.sorted_by(line => (-line.harvest.seeds * 1_000 / line.harvest.plants, line.name[..]))
+  live columns =
+    lines.sorted_by(line => (-line.harvest.seeds * 1_000 / line.harvest.plants, line.name[..]))
   live level = highest_draw(lines)
 
   <figure>
-    <div class="chart" role="img" aria-label="Seeds per plant from each grower, as in the table of returns">
+    <div
+      class="chart"
+      role="img"
+      aria-label="Seeds per plant from each grower, as in the table of returns"
+    >
       for line in @columns { <Column line={line} level={@level}/> }
     </div>
     <figcaption class="muted">
       <span class="key"><i class="drawn"></i>"Handed over"</span>
       <span class="key"><i class="kept"></i>"Kept"</span>
       <span class="key"><i class="shortage"></i>"Short"</span>
-      <span>"Width is plants, and height is seeds per plant. Level green means that every plant counts equally."</span>
+      <span>
+        "Width is plants, and height is seeds per plant. Level green means that every plant counts equally."
+      </span>
     </figcaption>
   </figure>
 }
@@ -26,10 +33,18 @@ view Column(line: Line, level: F64) {
   live drawn = per_plant(line.hand_over, line)
   live saved_percent = per_plant(line.harvest.seeds, line) / level * level_percent
 
-  <div class="column" style.flex-grow={line.harvest.plants} data-tip="{line.name}: {@drawn.to_fixed(1)} seeds per plant">
+  <div
+    class="column"
+    style.flex-grow={line.harvest.plants}
+    data-tip="{line.name}: {@drawn.to_fixed(1)} seeds per plant"
+  >
     <div class="bars">
       <div class="shortage" style.height="{level_percent}%"></div>
-      <div class="kept" class.cut-off={@saved_percent > 100.0} style.height="{min(@saved_percent, 100.0).round()}%"></div>
+      <div
+        class="kept"
+        class.cut-off={@saved_percent > 100.0}
+        style.height="{min(@saved_percent, 100.0).round()}%"
+      ></div>
       <div class="drawn" style.height="{(@drawn / level * level_percent).round()}%"></div>
     </div>
     <span class="name">{line.name}</span>

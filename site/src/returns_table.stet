@@ -40,8 +40,7 @@ pub view ReturnsTable(sheet: Sheet) {
     data_table.column("keep", "Keeps"),
   ]
   live rows = sheet.lines.map(line => ReturnRow(line))
-  live table =
-    data_table.table(@rows, row => row.grower_id, @columns, default_sort: "name")
+  live table = data_table.table(@rows, row => row.grower_id, @columns, default_sort: "name")
 
   <data_table.Table table={@table} label="Returns" empty="Nobody has reported this variety yet.">
     view cell(row, field) {

@@ -1,0 +1,61 @@
+// Reviewing a blend, and confirming it. Both name the revision that the librarian was looking at.
+import calls { Seen }
+import server/backend { Staff, Tx }
+import ../share/blend { Blend }
+import ./access
+import ./state { Batch, Review, State }
+
+export mutation start(librarian: Staff, edit db: State, id: Text, revision: Seen<Int>) {
+  batch = access.open_batch(db, id)
+  revision.check_unchanged(
+    batch.revision,
+    message: "This blend has just changed. Have another look at it.",
+  )
+  blend = db.draft_blend(id, batch.target)
+  check_meets_target(blend)
+
+  review = Review { librarian_id: librarian.id, revision: batch.revision, blend }
+  db.batches.put(id, Batch { ..batch, stage: :in_review(review) })
+}
+
+const must_review_again =
+  "A return or the target has changed since you reviewed this blend. Review it again."
+
+export mutation confirm(
+  librarian: Staff,
+  edit db: State,
+  edit tx: Tx,
+  id: Text,
+  revision: Seen<Int>,
+) {
+  batch = access.open_batch(db, id)
+  review = access.own_review(librarian, batch)
+    else fail calls.invalid("Review this blend yourself before you confirm it.")
+  revision.check_unchanged(batch.revision, message: must_review_again)
+
+  // The blends are compared too, in case a new release has changed how they're worked out.
+  blend = db.draft_blend(id, batch.target)
+  if review.revision != batch.revision or review.blend != blend {
+    fail calls.invalid(must_review_again)
+  }
+
+  check_meets_target(blend)
+
+  db.batches.put(id, Batch { ..batch, stage: :confirmed(review, tx.now) })
+}
+
+fn check_meets_target(blend: Blend) {
+  claim succeeds == blend.meets_target()
+
+  if blend.missing_plants() > 0 {
+    fail calls.invalid(
+      "This blend has too few parent plants. It needs {blend.missing_plants().with_commas()} more."
+    )
+  }
+
+  if blend.missing_seeds() != 0 {
+    fail calls.invalid(
+      "This blend has too few seeds. It needs {blend.missing_seeds().with_commas()} more."
+    )
+  }
+}

@@ -1,0 +1,153 @@
+import calls { Edit, ExportCall }
+import tasks
+import server/scenarios { TestClient, kill }
+import ../share/seeds { Target }
+import ./account { joined }
+import ./batches { Plan, open_beans }
+import ./desk { Season, season }
+import ./main { play }
+import ./people { invited }
+import ./returns { changing, reporting, split, withdrawing }
+
+fn seen_revision(librarian: TestClient, id: Str) -> Seen<Int> {
+  Seen.of(librarian.send(Server.desk.sheet(id)).revision)
+}
+
+pub fn reviewing(librarian: TestClient, id: Str) -> ExportCall<()> {
+  Server.reviews.start(id, seen_revision(librarian, id))
+}
+
+pub fn confirming(librarian: TestClient, id: Str) -> ExportCall<()> {
+  Server.reviews.confirm(id, seen_revision(librarian, id))
+}
+
+pub fn review_and_confirm(librarian: TestClient, id: Str) {
+  librarian.send(reviewing(librarian, id))
+  librarian.send(confirming(librarian, id))
+}
+
+fn set_target(librarian: TestClient, id: Str, seeds: Int, fewest_plants: Int) {
+  batch = librarian.send(Server.desk.sheet(id)).batch
+  was = Plan { target: batch.target, instructions: batch.instructions }
+  plan = Plan { target: Target { seeds, fewest_plants }, instructions: "Mail it." }
+  _ = librarian.send(Server.batches.change_plan(id, Edit.of(was, plan)))
+}
+
+test "a blend that's one plant or one seed short can't be reviewed or confirmed" with scenarios {
+  (seeds, plants, lacking) = each((5_550, 61, "parent plants"), (5_551, 60, "seeds"))
+  play(() => {
+    Season { librarian, beans, .. } = season()
+    set_target(librarian, beans, seeds, plants)
+    expect librarian.send(reviewing(librarian, beans)) fails e
+      and e.message == "This blend has too few {lacking}. It needs 1 more."
+    expect librarian.send(confirming(librarian, beans)) fails e and e.kind is :invalid
+    set_target(librarian, beans, 5_550, 60)
+    review_and_confirm(librarian, beans)
+  })
+}
+
+type Interruption = recount | note | there_and_back | withdrawal | newcomer | new_target
+
+test "any change during a review calls for another" with scenarios {
+  interruption = Interruption.all[each(0..Interruption.all.size)]
+  play(() => {
+    Season { librarian, beans, ann, cy, .. } = season()
+    (late_review, late_confirm) = (reviewing(librarian, beans), confirming(librarian, beans))
+    librarian.send(late_review)
+    match interruption {
+      :recount => _ = ann.send(changing(ann, beans, 4_999, 10))
+      :note => _ = cy.send(changing(cy, beans, 150, 30, note: "They may have crossed."))
+      :there_and_back => for seeds in [151, 150] { _ = cy.send(changing(cy, beans, seeds, 30)) }
+      :withdrawal => cy.send(withdrawing(cy, beans))
+      :newcomer => joined("Di").send(reporting(beans, 90, 3))
+      :new_target => set_target(librarian, beans, 601, 20)
+    }
+
+    expect librarian.send(late_review) fails e and e.message.contains("just changed")
+    for call in [late_confirm, confirming(librarian, beans)] {
+      expect librarian.send(call) fails e and e.message == must_review_again
+    }
+
+    // A new review doesn't bring the old press of Confirm back to life.
+    librarian.send(reviewing(librarian, beans))
+    expect librarian.send(late_confirm) fails e and e.message == must_review_again
+    librarian.send(confirming(librarian, beans))
+  })
+}
+
+test "a review outlasts a restart, new instructions, an unchanged save and other batches"
+    with scenarios {
+  play(() => {
+    Season { librarian, beans, bo, .. } = season()
+    librarian.send(reviewing(librarian, beans))
+    call = confirming(librarian, beans)
+    _ = bo.send(changing(bo, beans, 400, 20))
+    set_target(librarian, beans, 600, 20)
+    bo.send(reporting(open_beans(librarian, name: "Calypso"), 900, 9))
+    kill()
+    scenarios.start([])
+    librarian.send(call)
+    expect split(bo, beans) == (300, 100)
+  })
+}
+
+test "only the librarian who reviewed a blend confirms it" with scenarios {
+  play(() => {
+    Season { librarian, beans, ann, .. } = season()
+    (liz, _) = invited("liz", :librarian)
+    librarian.send(reviewing(librarian, beans))
+    expect ann.send(confirming(librarian, beans)) fails e and e.kind is :forbidden
+    expect liz.send(confirming(liz, beans)) fails e and e.message.contains("yourself")
+    review_and_confirm(liz, beans)
+  })
+}
+
+test "a confirmed batch is closed, and the variety's next batch starts empty" with scenarios {
+  play(() => {
+    Season { librarian, beans, ann, .. } = season()
+    review_and_confirm(librarian, beans)
+    closed = "This batch has been confirmed, so it can't be changed."
+    expect ann.send(changing(ann, beans, 20, 10)) fails e and e.message == closed
+    for call in [withdrawing(ann, beans), reporting(beans, 90, 3), reviewing(librarian, beans)] {
+      expect librarian.send(call) fails e and e.message == closed
+    }
+
+    expect set_target(librarian, beans, 700, 20) fails e and e.message == closed
+
+    next_year = open_beans(librarian)
+    ann.send(reporting(next_year, 700, 5))
+    expect split(ann, beans) == (150, 4_850) and split(ann, next_year) == (600, 100)
+  })
+}
+
+test "if a recount races a confirmation, just one of them goes through" with scenarios {
+  set_time_limit(2m)
+  play(() => {
+    Season { librarian, beans, bo, .. } = season()
+    librarian.send(reviewing(librarian, beans))
+    (confirmation, recount) = (confirming(librarian, beans), changing(bo, beans, 100, 20))
+    simulate(only: [], () => {
+      saved = tasks.map_index(2, i => {
+        reply = if i == 0 { librarian.post_call(confirmation) } else { bo.post_call(recount) }
+        reply.status() == 200
+      })
+
+      expect saved[0] != saved[1]
+      expect split(bo, beans) == if saved[0] { (300, 100) } else { (100, 0) }
+    })
+  })
+}
+
+test "a confirmation is saved once, even if the server crashes or its disk fails" with scenarios {
+  set_time_limit(2m)
+  play(() => {
+    Season { librarian, beans, bo, .. } = season()
+    librarian.send(reviewing(librarian, beans))
+    (same_press, call) =
+      (librarian.with_header("idempotency-key", "k1"), confirming(librarian, beans))
+    _ = simulate(() => same_press.post_call(call))
+    same_press.send(call)
+    expect split(bo, beans) == (300, 100)
+    expect bo.send(withdrawing(bo, beans)) fails e and e.message.contains("confirmed")
+  })
+}
