@@ -29,8 +29,8 @@ pub fn open_batch(db: State, id: Str) -> Batch {
 }
 
 // One librarian's review doesn't let another confirm.
-pub fn own_review(librarian: Staff, reviewed: Batch) -> Review? {
-  if reviewed.stage is :in_review(review) and review.librarian_id == librarian.id {
+pub fn own_review(librarian_id: Str, reviewed: Batch) -> Review? {
+  if reviewed.stage is :in_review(review) and review.librarian_id == librarian_id {
     review
   } else {
     none

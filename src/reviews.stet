@@ -21,15 +21,9 @@ export mutation start(librarian: Staff, edit db: State, id: Text, revision: Seen
 const must_review_again =
   "A return or the target has changed since you reviewed this blend. Review it again."
 
-export mutation confirm(
-  librarian: Staff,
-  edit db: State,
-  edit tx: Tx,
-  id: Text,
-  revision: Seen<Int>,
-) {
+export mutation confirm(_: Staff, edit db: State, edit tx: Tx, id: Text, revision: Seen<Int>) {
   batch = access.open_batch(db, id)
-  review = access.own_review(librarian, batch)
+  review = access.own_review(tx.user_id, batch)
     else fail calls.invalid("Review this blend yourself before you confirm it.")
   revision.check_unchanged(batch.revision, message: must_review_again)
 

@@ -85,6 +85,10 @@ pub fn draws_were_saved(before: State, after: State) -> Bool {
 
 // The shares are in order of their growers' ids, so one that came twice would be next to itself.
 fn has_each_grower_once(blend: Blend) -> Bool {
+  claim result == (every i in 1..blend.shares.size {
+    blend.shares[i - 1].grower_id < blend.shares[i].grower_id
+  })
+
   for i in 1..blend.shares.size {
     if blend.shares[i - 1].grower_id >= blend.shares[i].grower_id { return false }
   }

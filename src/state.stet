@@ -141,7 +141,18 @@ pub State is saved_state.Stored {
 
 // The blend that a batch's returns would make now.
 pub fn State.draft_blend(self, batch_id: Str, target: Target) -> Blend {
+  claim every share in result.shares {
+    @returns.row((batch_id, share.grower_id)) is some(saved) and saved.harvest == share.harvest
+  }
+
+  claim every i in 1..result.shares.size {
+    result.shares[i - 1].grower_id < result.shares[i].grower_id
+  }
+
   rows = @returns.all().under(batch_id).to_list()
+  prove every i in 0..rows.size { rows[i].0.0 == batch_id }
+  prove every i in 1..rows.size { rows[i - 1].0 < rows[i].0 }
+  prove every i in 1..rows.size { rows[i - 1].0.1 < rows[i].0.1 }
   Blend(target, rows.map(((key, saved)) => Offer { grower_id: key.1, harvest: saved.harvest }))
 }
 
