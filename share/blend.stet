@@ -26,9 +26,11 @@ pub fn Blend.new(target: Target, offers: [Offer]) -> Blend {
   Blend { target, shares }
 }
 
-pub fn Blend.drawn_from(self, grower_id: Str) -> Int {
-  @shares.first_where(share => share.grower_id == grower_id)?.drawn else 0
+pub fn Blend.share_of(self, grower_id: Str) -> Share? {
+  copy @shares.first_where(share => share.grower_id == grower_id)
 }
+
+pub fn Blend.drawn_from(self, grower_id: Str) -> Int { @share_of(grower_id)?.drawn else 0 }
 
 pub fn Blend.seeds_saved(self) -> Int { @shares.sum(share => share.harvest.seeds) }
 pub fn Blend.plants_grown(self) -> Int { @shares.sum(share => share.harvest.plants) }

@@ -4,6 +4,7 @@ import unicode
 import server/backend { Staff, Tx, User }
 import ../share/blend { Blend }
 import ../share/seeds { Name, Note, Target, Variety }
+import ../share/status { Status }
 import ./access
 import ./state { Batch, State }
 
@@ -12,13 +13,14 @@ pub data Plan { target: Target, instructions: Note }
 pub data NewBatch { variety: Variety, plan: Plan }
 
 // A batch's totals, which say nothing of who grew what.
-pub data Totals { growers: Int, seeds_saved: Int, parent_plants: Int, meets_target: Bool }
+pub data Totals { growers: Int, seeds_saved: Int, parent_plants: Int }
 
 pub data Summary {
   key id: Text,
   variety: Variety,
   target: Target,
   instructions: Note,
+  status: Status,
   totals: Totals,
 }
 
@@ -27,7 +29,6 @@ pub fn summary(id: Str, batch: Batch, blend: Blend) -> Summary {
     growers: blend.shares.size,
     seeds_saved: blend.seeds_saved(),
     parent_plants: blend.parent_plants(),
-    meets_target: blend.meets_target(),
   }
 
   Summary {
@@ -35,7 +36,16 @@ pub fn summary(id: Str, batch: Batch, blend: Blend) -> Summary {
     variety: batch.variety,
     target: batch.target,
     instructions: batch.instructions,
+    status: status_of(batch, blend),
     totals,
+  }
+}
+
+fn status_of(batch: Batch, blend: Blend) -> Status {
+  match batch.stage {
+    :collecting => if blend.meets_target() { :ready } else { :collecting }
+    :in_review(review) => if review.is_current(batch, blend) { :in_review } else { :changed }
+    :confirmed(_, _) => :confirmed
   }
 }
 

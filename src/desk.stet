@@ -5,12 +5,21 @@ import ../share/seeds { Harvest }
 import ./access
 import ./account
 import ./batches { Summary }
+import ./changes
 import ./state { State }
 
 pub data Line { key grower_id: Text, name: Text, harvest: Harvest, note: Text, hand_over: Int }
 
 // All that there is to know about one batch.
-pub data Sheet { batch: Summary, revision: Int, blend: Blend, lines: List<Line> }
+pub data Sheet {
+  batch: Summary,
+  revision: Int,
+  blend: Blend,
+  lines: List<Line>,
+  reviewer: Text = "",  // The name of whoever is reviewing the blend, or has confirmed it.
+  is_own_review: Bool = false,
+  changes: List<Text> = [],  // What has happened since the review began.
+}
 
 // Every batch, with the newest first.
 export query list(librarian: Staff, db: State) -> List<Summary> {
@@ -22,7 +31,17 @@ export query sheet(librarian: Staff, db: State, id: Text) -> Sheet {
   batch = access.batch(db, id)
   blend = db.blend_of(id, batch)
   lines = lines_for(db, librarian, id, blend)
-  Sheet { batch: batches.summary(id, batch, blend), revision: batch.revision, blend, lines }
+  summary = batches.summary(id, batch, blend)
+  var sheet = Sheet { batch: summary, revision: batch.revision, blend, lines }
+  if batch.stage is :in_review(review) | :confirmed(review, _) {
+    sheet.reviewer = account.name_of(db, review.librarian_id)
+    sheet.is_own_review = access.own_review(librarian.id, batch) is not none
+    if summary.status is :changed {
+      sheet.changes = changes.since(review, db, librarian, id, batch)
+    }
+  }
+
+  sheet
 }
 
 fn lines_for(db: State, librarian: Staff, batch_id: Str, blend: Blend) -> List<Line> {

@@ -54,6 +54,7 @@ fn save(edit db: State, user: User, batch_id: Str, typed: Report) {
   db.returns.put((batch_id, user.id), Return {
     harvest: typed.harvest,
     note: Private(user.id, typed.note),
+    revision: batch.revision,
   })
 }
 

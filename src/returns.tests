@@ -54,9 +54,9 @@ test "seed of another variety doesn't make up a shortage" with scenarios {
     (hidatsa, calypso) = (open_beans(librarian), open_beans(librarian, name: "Calypso"))
     ann.send(reporting(hidatsa, 100, 5))
     ann.send(reporting(calypso, 9_000, 50))
-    totals = ann.send(Server.returns.mine()).map(it => it.batch.totals)
-    expect totals.map(it => (it.seeds_saved, it.parent_plants, it.meets_target))
-      == [(9_000, 50, true), (100, 5, false)]
+    shown = ann.send(Server.returns.mine()).map(it => it.batch)
+    expect shown.map(it => (it.totals.seeds_saved, it.totals.parent_plants, it.status))
+      == [(9_000, 50, :ready), (100, 5, :collecting)]
   })
 }
 

@@ -27,12 +27,8 @@ export mutation confirm(_: Staff, edit db: State, edit tx: Tx, id: Text, revisio
     else fail calls.invalid("Review this blend yourself before you confirm it.")
   revision.check_unchanged(batch.revision, message: must_review_again)
 
-  // The blends are compared too, in case a new release has changed how they're worked out.
   blend = db.draft_blend(id, batch.target)
-  if review.revision != batch.revision or review.blend != blend {
-    fail calls.invalid(must_review_again)
-  }
-
+  if not review.is_current(batch, blend) { fail calls.invalid(must_review_again) }
   check_meets_target(blend)
 
   db.batches.put(id, Batch { ..batch, stage: :confirmed(review, tx.now) })

@@ -1,6 +1,7 @@
 import calls { Edit, ExportCall }
 import tasks
-import server/scenarios { TestClient, kill }
+import test_tabs { BrowserTab, css }
+import server/scenarios { TestClient, becomes_true, kill, wait }
 import ../share/seeds { Target }
 import ./account { joined }
 import ./batches { Plan, open_beans }
@@ -149,5 +150,86 @@ test "a confirmation is saved once, even if the server crashes or its disk fails
     same_press.send(call)
     expect split(bo, beans) == (300, 100)
     expect bo.send(withdrawing(bo, beans)) fails e and e.message.contains("confirmed")
+  })
+}
+
+// ## Through the page
+
+fn comes_to_show(tab: BrowserTab, text: Str) -> Bool {
+  becomes_true(45s, () => tab.is_visible(text))
+}
+
+test "a librarian is told what changed, reviews again, and confirms" with scenarios, test_tabs {
+  play(() => {
+    Season { librarian, beans, ann, bo, cy } = season()
+    tab = librarian.open_tab("/desk/{beans}")
+    tab.click("Review the blend")
+    expect tab.is_visible("Confirm the blend")
+
+    _ = ann.send(changing(ann, beans, 5_000, 10, note: "Some had rust."))
+    _ = bo.send(changing(bo, beans, 380, 18))
+    cy.send(withdrawing(cy, beans))
+    joined("Di").send(reporting(beans, 90, 2))
+    set_target(librarian, beans, 300, 25)
+    expect becomes_true(15s, () => tab.count(css(".changes li")) == 5)
+    expect tab.texts(css(".changes li")) == [
+      "Ann's return was edited. Its counts are the same, so check its note.",
+      "Bo changed 400 seeds from 20 plants to 380 seeds from 18 plants.",
+      "Di added 90 seeds from 2 plants.",
+      "Cy withdrew 150 seeds from 30 plants.",
+      "The target went from 600 seeds and 20 plants to 300 seeds and 25 plants.",
+    ]
+    expect not tab.is_visible("Confirm the blend")
+
+    tab.click("Review it again")
+    tab.click("Confirm the blend")
+    expect tab.has_text(css("dialog"), "It takes 300 seeds from 30 plants.")
+    tab.set_network(each(:ok, :lost_reply(1)))
+    tab.click("Confirm it")
+    expect comes_to_show(tab, "Confirmed by Admin") and not tab.is_visible("Edit batch")
+    expect tab.texts(css(".hand-over")) == ["100", "180", "20"]
+  })
+}
+
+test "a change that overtakes a press of Confirm stops it" with scenarios, test_tabs {
+  play(() => {
+    Season { librarian, beans, bo, .. } = season()
+    tab = librarian.open_tab("/desk/{beans}")
+    tab.click("Review the blend")
+    tab.click("Confirm the blend")
+    tab.set_network(:late_request(2s))
+    tab.click("Confirm it")
+    _ = bo.send(changing(bo, beans, 100, 20))
+    expect comes_to_show(tab, "Review it again")
+    wait(5s)
+    expect librarian.send(Server.desk.sheet(beans)).batch.status is :changed
+  })
+}
+
+test "a change while the librarian is being asked takes the question away"
+    with scenarios, test_tabs {
+  play(() => {
+    Season { librarian, beans, bo, .. } = season()
+    tab = librarian.open_tab("/desk/{beans}")
+    tab.click("Review the blend")
+    tab.click("Confirm the blend")
+    _ = bo.send(changing(bo, beans, 100, 20))
+    expect comes_to_show(tab, "Review it again") and not tab.is_visible("Confirm it")
+  })
+}
+
+test "a blend that falls short during its review says what it lacks" with scenarios, test_tabs {
+  play(() => {
+    Season { librarian, beans, ann, cy, .. } = season()
+    set_target(librarian, beans, 600, 25)
+    librarian.send(reviewing(librarian, beans))
+    for grower in [ann, cy] { grower.send(withdrawing(grower, beans)) }
+    tab = librarian.open_tab("/desk/{beans}")
+    expect tab.has_text(
+      css(".next-step"),
+      "It needs 5 more parent plants. It's 200 seeds short of its size.",
+    )
+    expect tab.count(css(".next-step button")) == 0
+    expect librarian.send(confirming(librarian, beans)) fails e and e.message == must_review_again
   })
 }

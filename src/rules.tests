@@ -25,7 +25,7 @@ fn batch_of(crop: Str) -> Batch {
 }
 
 fn put_return(edit db: State, batch_id: Str, grower_id: Str, seeds: Int, plants: Int) {
-  saved = Return { harvest: Harvest { seeds, plants }, note: Private(grower_id, "") }
+  saved = Return { harvest: Harvest { seeds, plants }, note: Private(grower_id, ""), revision: 0 }
   db.returns.put((batch_id, grower_id), saved)
   _ = db.batches.update(batch_id, batch => { batch.revision += 1 })
 }

@@ -32,6 +32,12 @@ pub fn Batch.is_open(self) -> Bool { @stage is :collecting | :in_review(_) }
 
 pub fn Batch.revised(take self) -> Batch { Batch { ..self, revision: @revision + 1 } }
 
+// Whether nothing has changed since the review began, given the batch's draft blend. The blends are
+// compared too, in case a new release has changed how they're worked out.
+pub fn Review.is_current(self, batch: Batch, draft: Blend) -> Bool {
+  @revision == batch.revision and @blend == draft
+}
+
 pub data BatchIndexes { open_variety: store.Index<(Text, Text)> }
 
 pub BatchIndexes is store.Indexes<Text, Batch> {
@@ -41,8 +47,8 @@ pub BatchIndexes is store.Indexes<Text, Batch> {
 }
 
 // What one grower saved for one batch. It's of that batch's variety. A note may say where they live
-// or garden, so it's private.
-pub data Return { harvest: Harvest, note: Private<Note> }
+// or garden, so it's private. `revision` is the batch's, as of this return's last change.
+pub data Return { harvest: Harvest, note: Private<Note>, revision: Int }
 
 pub data ReturnIndexes { grower: store.Index<Text> }
 

@@ -1,4 +1,5 @@
 // The pieces that describe a batch, on growers' screens and librarians' alike.
+import ../../share/status { Status }
 import ../../src/batches { Summary }
 import ./crops { CropMark }
 
@@ -21,6 +22,8 @@ pub view BatchHeader(batch: Summary, children: view()) {
     children()
   </header>
 }
+
+pub view StatusBadge(status: Status) { <span class="badge {status.tone}">{status.label}</span> }
 
 // How close the returns have come to the batch's target.
 pub view Progress(batch: Summary) {

@@ -7,16 +7,20 @@ import ./batch_parts { BatchHeader, plants_text, seeds_text }
 import ./blend_chart { BlendChart }
 import ./layout { Shell }
 import ./returns_table { ReturnsTable }
+import ./review_panel { ReviewPanel }
 
 view BlendScreen(id: Text) at "/desk/{id}" in Shell {
   live sheet = await Server.desk.sheet(id)
   var is_planning = false
 
   <BatchHeader batch={@sheet.batch}>
-    <button class="ghost" on.click={@is_planning = true}>
-      <Icon name={icons.sliders_horizontal}/>"Edit batch"
-    </button>
+    if @sheet.batch.status.is_open() {
+      <button class="ghost" on.click={@is_planning = true}>
+        <Icon name={icons.sliders_horizontal}/>"Edit batch"
+      </button>
+    }
   </BatchHeader>
+  <ReviewPanel sheet={@sheet}/>
   <Figures blend={@sheet.blend}/>
   <LopsidedWarning blend={@sheet.blend}/>
   if not @sheet.lines.is_empty() { <BlendChart lines={@sheet.lines}/> }

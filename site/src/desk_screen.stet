@@ -2,9 +2,11 @@
 import fields
 import icons { Icon }
 import extra/data_table
+import ../../share/status { Status }
 import ../../src/batches { Summary }
 import ../../src/desk
 import ./batch_forms { NewBatchDialog }
+import ./batch_parts { StatusBadge }
 import ./crops { CropMark }
 import ./layout { Shell }
 
@@ -12,6 +14,7 @@ data BatchRow {
   id: Text,
   name: Text,
   crop: Text,
+  status: Status,
   growers: Int,
   plants: Int,
   fewest_plants: Int,
@@ -26,6 +29,7 @@ fn BatchRow.new(batch: Summary) -> BatchRow {
     id: batch.id,
     name: batch.variety.name,
     crop: batch.variety.crop,
+    status: batch.status,
     growers: batch.totals.growers,
     plants: batch.totals.parent_plants,
     fewest_plants: batch.target.fewest_plants,
@@ -36,14 +40,21 @@ fn BatchRow.new(batch: Summary) -> BatchRow {
 
 view DeskScreen() at "/desk" in Shell {
   live all_batches = await Server.desk.list()
+  live statuses = Status.all.map(it => data_table.FilterOption { value: it.name, label: it.label })
   live columns = [
     data_table.column("name", "Variety"),
     data_table.column("crop", "Crop", filter: true),
+    data_table.column("status", "Status", options: @statuses),
     data_table.column("growers", "Growers"),
     data_table.column("plants", "Parent plants"),
     data_table.column("seeds", "Seeds saved"),
   ]
-  live table = data_table.table(@all_batches.map(batch => BatchRow(batch)), row => row.id, @columns)
+  live table = data_table.table(
+    @all_batches.map(batch => BatchRow(batch)),
+    row => row.id,
+    @columns,
+    default_sort: "status",
+  )
   var is_adding = false
 
   <title>"Blending desk · Seed Pool"</title>
@@ -66,6 +77,7 @@ view DeskScreen() at "/desk" in Shell {
         "name" => <a class="row-link variety" href="/desk/{row.id}">
           <CropMark crop={row.crop}/>{row.name}
         </a>
+        "status" => <StatusBadge status={row.status}/>
         "plants" => <OutOf count={row.plants} goal={row.fewest_plants}/>
         "seeds" => <OutOf count={row.seeds} goal={row.size}/>
         else => "{@table.cell_text(row, field)}"

@@ -1,0 +1,10 @@
+// How far a batch has come, in the order that a librarian should attend to them.
+pub table Status | label: Str        | tone: Literal {
+  changed        | "Review again"    | "warning"
+  in_review      | "In review"       | "hue-2"
+  ready          | "Ready to review" | "success"
+  collecting     | "Collecting"      | "neutral"
+  confirmed      | "Confirmed"       | "primary"
+}
+
+pub fn Status.is_open(self) -> Bool { self is :collecting | :ready | :in_review | :changed }

@@ -1,0 +1,95 @@
+// Says where a blend stands, and offers the librarian their next step.
+import calls { Seen }
+import widgets/dialog
+import ../../src/desk { Sheet }
+import ../../src/reviews
+import ./batch_parts { plants_text, seeds_text }
+
+pub view ReviewPanel(sheet: Sheet) {
+  live status = sheet.batch.status
+
+  <div class="card next-step" class.changed={@status is :changed}>
+    match @status {
+      :collecting => <Waiting sheet={sheet}/>
+      :ready => {
+        <Words title="Ready to review">
+          "There's enough seed, from enough plants. Growers can still report until you confirm."
+        </Words>
+        <ReviewButton sheet={sheet} label="Review the blend"/>
+      }
+      :in_review if sheet.is_own_review => {
+        <Words title="You're reviewing this blend">
+          "Check the returns and notes below. If any of them changes, you'll be asked to review again."
+        </Words>
+        <ConfirmButton sheet={sheet} key={sheet.revision}/>
+      }
+      :in_review => {
+        <Words title="{sheet.reviewer} is reviewing this blend">
+          "To confirm it yourself, take over the review."
+        </Words>
+        <ReviewButton sheet={sheet} label="Take over the review"/>
+      }
+      :changed => {
+        <Words title="This blend changed during its review">
+          <ul class="changes">
+            for i, sentence in sheet.changes key i { <li>{sentence}</li> }
+          </ul>
+        </Words>
+        if sheet.blend.meets_target() {
+          <ReviewButton sheet={sheet} label="Review it again"/>
+        } else {
+          <Waiting sheet={sheet}/>
+        }
+      }
+      :confirmed => <Words title="Confirmed by {sheet.reviewer}">
+        "Each grower can see how much to hand over."
+      </Words>
+    }
+  </div>
+}
+
+view Words(title: Str, children: view()) {
+  <div class="words" role="status"><h2>{title}</h2><div class="detail">children()</div></div>
+}
+
+view Waiting(sheet: Sheet) {
+  live plants = sheet.blend.missing_plants()
+  live seeds = sheet.blend.missing_seeds()
+
+  <Words title="Waiting for more returns">
+    if @plants > 0 {
+      "It needs {@plants.with_noun("more parent plant", "more parent plants")}. "
+    }
+    if @seeds > 0 { "It's {seeds_text(@seeds)} short of its size. " }
+    if @plants == 0 { "To blend it now, edit the batch and make it smaller." }
+  </Words>
+}
+
+view ReviewButton(sheet: Sheet, label: Str) {
+  <button
+    class="primary"
+    on.click={await Server.reviews.start(sheet.batch.id, Seen.of(sheet.revision))}
+  >
+    {label}
+  </button>
+}
+
+view ConfirmButton(sheet: Sheet) {
+  live decision = calls.deciding_on(sheet.revision)
+
+  action confirm() {
+    skip if running
+
+    blend = sheet.blend
+    detail = "It takes {seeds_text(blend.seeds_drawn())} from {plants_text(blend.parent_plants())}. Its returns can't be changed afterward."
+    if await dialog.confirm(
+      "Confirm {sheet.batch.variety.name}?",
+      detail: detail,
+      accept: "Confirm it",
+    ) {
+      await Server.reviews.confirm(sheet.batch.id, @decision.seen)
+    }
+  }
+
+  <button class="primary" on.click={confirm()}>"Confirm the blend"</button>
+}
