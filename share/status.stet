@@ -4,7 +4,8 @@ pub table Status | label: Str        | tone: Literal {
   in_review      | "In review"       | "hue-2"
   ready          | "Ready to review" | "success"
   collecting     | "Collecting"      | "neutral"
-  confirmed      | "Confirmed"       | "primary"
+  confirmed      | "Awaiting seed"   | "primary"
+  complete       | "In the library"  | "neutral"
 }
 
 pub fn Status.is_open(self) -> Bool { self is :collecting | :ready | :in_review | :changed }

@@ -21,10 +21,11 @@ pub data Summary {
   target: Target,
   instructions: Note,
   status: Status,
+  dated: Moment,  // When it was closed, or else when it was opened.
   totals: Totals,
 }
 
-pub fn summary(id: Str, batch: Batch, blend: Blend) -> Summary {
+pub fn summary(db: State, id: Str, batch: Batch, blend: Blend) -> Summary {
   totals = Totals {
     growers: blend.shares.size,
     seeds_saved: blend.seeds_saved(),
@@ -36,22 +37,26 @@ pub fn summary(id: Str, batch: Batch, blend: Blend) -> Summary {
     variety: batch.variety,
     target: batch.target,
     instructions: batch.instructions,
-    status: status_of(batch, blend),
+    status: status_of(db, id, batch, blend),
+    dated: if batch.stage is :confirmed(_, at) { at } else { batch.opened_at },
     totals,
   }
 }
 
-fn status_of(batch: Batch, blend: Blend) -> Status {
+fn status_of(db: State, id: Str, batch: Batch, blend: Blend) -> Status {
   match batch.stage {
     :collecting => if blend.meets_target() { :ready } else { :collecting }
     :in_review(review) => if review.is_current(batch, blend) { :in_review } else { :changed }
-    :confirmed(_, _) => :confirmed
+    :confirmed(_, _) => {
+      is_all_in = blend.shares.all(it => it.drawn == 0 or db.receipts.has((id, it.grower_id)))
+      if is_all_in { :complete } else { :confirmed }
+    }
   }
 }
 
 // These are in order of crop, and then of variety.
 export query list_open(_: User, db: State) -> List<Summary> {
-  access.open_batches(db).map(((id, batch)) => summary(id, batch, db.blend_of(id, batch)))
+  access.open_batches(db).map(((id, batch)) => summary(db, id, batch, db.blend_of(id, batch)))
 }
 
 export mutation open(_: Staff, edit db: State, edit tx: Tx, new: NewBatch) -> Text {

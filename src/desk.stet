@@ -8,7 +8,14 @@ import ./batches { Summary }
 import ./changes
 import ./state { State }
 
-pub data Line { key grower_id: Text, name: Text, harvest: Harvest, note: Text, hand_over: Int }
+pub data Line {
+  key grower_id: Text,
+  name: Text,
+  harvest: Harvest,
+  note: Text,
+  hand_over: Int,
+  is_received: Bool,
+}
 
 // All that there is to know about one batch.
 pub data Sheet {
@@ -24,14 +31,14 @@ pub data Sheet {
 // Every batch, with the newest first.
 export query list(librarian: Staff, db: State) -> List<Summary> {
   access.all_batches(db, librarian)
-    .map(((id, batch)) => batches.summary(id, batch, db.blend_of(id, batch)))
+    .map(((id, batch)) => batches.summary(db, id, batch, db.blend_of(id, batch)))
 }
 
 export query sheet(librarian: Staff, db: State, id: Text) -> Sheet {
   batch = access.batch(db, id)
   blend = db.blend_of(id, batch)
   lines = lines_for(db, librarian, id, blend)
-  summary = batches.summary(id, batch, blend)
+  summary = batches.summary(db, id, batch, blend)
   var sheet = Sheet { batch: summary, revision: batch.revision, blend, lines }
   if batch.stage is :in_review(review) | :confirmed(review, _) {
     sheet.reviewer = account.name_of(db, review.librarian_id)
@@ -53,6 +60,7 @@ fn lines_for(db: State, librarian: Staff, batch_id: Str, blend: Blend) -> List<L
       harvest: saved.harvest,
       note: access.read_private(librarian.id, librarian.role, saved.note),
       hand_over: blend.drawn_from(grower_id),
+      is_received: db.receipts.has((batch_id, grower_id)),
     })
   }
 

@@ -48,7 +48,7 @@ test "the desk lists each batch's totals against its target" with scenarios, tes
     (librarian, ann) = (signed_in("admin"), joined("ann"))
     ann.send(reporting(open_beans(librarian), 1_500, 12))
     expect librarian.open_tab("/desk").texts(css("tbody tr > *"))
-      == ["Hidatsa", "Bean", "Collecting", "1", "12 / 20", "1,500 / 600"]
+      == ["Hidatsa", "Bean", "Collecting", "1", "12 / 20", "1,500 / 600", "Mar 1, 2027"]
     expect not ann.open_tab("/").is_visible("Blending desk")
     expect ann.send(Server.desk.list()) fails e and e.kind is :forbidden
   })

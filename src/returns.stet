@@ -3,6 +3,7 @@ import calls { Edit, Seen }
 import server/backend { User }
 import server/private_rows { Private }
 import ../share/seeds { Harvest, Note }
+import ../share/status { Status }
 import ./access
 import ./batches
 import ./state { Return, State }
@@ -10,7 +11,10 @@ import ./state { Return, State }
 // What a grower types in.
 pub data Report { harvest: Harvest, note: Note }
 
-pub data OwnReturn { report: Report, hand_over: Int, keep: Int }
+// Where a grower's seed has got to.
+pub type Step = waiting | in_review | hand_over | received | not_needed
+
+pub data OwnReturn { report: Report, hand_over: Int, keep: Int, step: Step }
 
 // A batch as one grower sees it.
 pub data Standing { batch: batches.Summary, own: OwnReturn? }
@@ -71,14 +75,23 @@ fn report_of(user: User, saved: Return) -> Report {
 fn standing_in(db: State, user: User, batch_id: Str) -> Standing {
   batch = access.batch(db, batch_id)
   blend = db.blend_of(batch_id, batch)
-  summary = batches.summary(batch_id, batch, blend)
+  summary = batches.summary(db, batch_id, batch, blend)
   saved = access.own_return(db, user, batch_id) else return Standing { batch: summary, own: none }
   hand_over = blend.drawn_from(user.id)
   own = OwnReturn {
     report: report_of(user, saved),
     hand_over,
     keep: saved.harvest.seeds - hand_over,
+    step: step_for(summary.status, hand_over > 0, db.receipts.has((batch_id, user.id))),
   }
 
   Standing { batch: summary, own }
+}
+
+table step_for(status: Status, is_drawn_on: Bool, is_received: Bool) -> Step {
+  :collecting or :ready or :changed | _     | _     => :waiting
+  :in_review                        | _     | _     => :in_review
+  _                                 | false | _     => :not_needed
+  _                                 | true  | false => :hand_over
+  _                                 | true  | true  => :received
 }

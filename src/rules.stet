@@ -24,6 +24,12 @@ pub fn growers_own_returns(before: State, after: State, tx: Tx) -> Bool {
   after.returns.all_changes(before.returns, (key, _, _) => key.1 == tx.user_id)
 }
 
+pub fn receipts_follow_confirmation(before: State, after: State, tx: Tx) -> Bool {
+  after.receipts.all_changes(before.receipts, (key, _, _) => {
+    is_librarian(tx) and after.batches.get(key.0)?.stage is some(:confirmed(_, _))
+  })
+}
+
 // ## What stays the same
 
 pub fn varieties_are_fixed(before: State, after: State) -> Bool {

@@ -139,6 +139,14 @@ test "a confirmed blend has its seeds and its parent plants" {
     .contains("parent plants")
 }
 
+test "only a librarian ticks seed off, once its blend is confirmed" {
+  expect refusal(confirmed(), "lee", tick_off_ann) == ""
+  expect refusal(confirmed(), "ann", tick_off_ann).contains("ticks")
+  expect refusal(collecting(), "lee", tick_off_ann).contains("ticks")
+}
+
+fn tick_off_ann(edit db: State) { db.receipts.put(("beans", "ann"), Moment.epoch()) }
+
 test "only an open batch and its returns can change" {
   expect refusal(confirmed(), "ann", db => put_return(edit db, "beans", "ann", 50, 10))
     .contains("only an open")

@@ -62,6 +62,8 @@ pub type State {
   pub batches: store.Table<Text, Batch, store.InMemory, BatchIndexes> = store.Table(),  // by id
   // By batch id and grower id.
   pub returns: store.Table<(Text, Text), Return, store.InMemory, ReturnIndexes> = store.Table(),
+  // When each grower handed their share over, by batch id and grower id.
+  pub receipts: store.Table<(Text, Text), Moment> = store.Table(),
 }
 
 pub State is store.Tables
@@ -88,7 +90,7 @@ pub State is saved_state.Stored {
   // nothing is saved. A `proved require` has `stet prove` show that no mutation can break it.
   fn rules(before: State, after: State, edit tx: saved_state.Tx) {
     // A new table won't compile until it's listed here. Give it a rule first.
-    State { names: _, batches: _, returns: _ } = after
+    State { names: _, batches: _, returns: _, receipts: _ } = after
 
     tx.guard_rule(
       "only a librarian can set someone else's name",
@@ -106,6 +108,12 @@ pub State is saved_state.Stored {
       rules.growers_own_returns(before, after, tx),
     )
     proved require kept_returns
+
+    kept_receipts = tx.keeps_rule(
+      "only a librarian ticks seed off, once its blend is confirmed",
+      rules.receipts_follow_confirmation(before, after, tx),
+    )
+    proved require kept_receipts
 
     kept_variety = tx.keeps_rule(
       "a batch is never removed, and keeps its variety",

@@ -15,8 +15,10 @@ view BatchScreen(id: Text) at "/batches/{id}" in Shell {
     <div class="card stack wide">
       if @standing.own is some(own) {
         <OwnShare batch={@batch} own={own}/>
-      } else {
+      } else if @batch.status.is_open() {
         <NewReturnForm batch={@batch}/>
+      } else {
+        <p class="empty">"This batch has closed, so it isn't taking any more returns."</p>
       }
     </div>
     <AboutBatch batch={@batch}/>

@@ -1,6 +1,7 @@
 // The librarians' list of batches.
 import fields
 import icons { Icon }
+import locale
 import extra/data_table
 import ../../share/status { Status }
 import ../../src/batches { Summary }
@@ -20,6 +21,7 @@ data BatchRow {
   fewest_plants: Int,
   seeds: Int,
   size: Int,
+  dated: Moment,
 }
 
 BatchRow is fields.Fields
@@ -35,6 +37,7 @@ fn BatchRow.new(batch: Summary) -> BatchRow {
     fewest_plants: batch.target.fewest_plants,
     seeds: batch.totals.seeds_saved,
     size: batch.target.seeds,
+    dated: batch.dated,
   }
 }
 
@@ -48,6 +51,7 @@ view DeskScreen() at "/desk" in Shell {
     data_table.column("growers", "Growers"),
     data_table.column("plants", "Parent plants"),
     data_table.column("seeds", "Seeds saved"),
+    data_table.column("dated", "Date"),
   ]
   live table = data_table.table(
     @all_batches.map(batch => BatchRow(batch)),
@@ -80,6 +84,7 @@ view DeskScreen() at "/desk" in Shell {
         "status" => <StatusBadge status={row.status}/>
         "plants" => <OutOf count={row.plants} goal={row.fewest_plants}/>
         "seeds" => <OutOf count={row.seeds} goal={row.size}/>
+        "dated" => "{locale.moment_date(row.dated)}"
         else => "{@table.cell_text(row, field)}"
       }
     }

@@ -11,3 +11,5 @@
 
 .part { padding-top: 0.9rem; border-top: 1px dashed var(--border); font-size: 0.875rem }
 .invitation { color: var(--primary-text); font-weight: 500 }
+.due .part { font-size: 1.1rem }
+.past { --crop-size: 1rem }

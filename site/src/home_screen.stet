@@ -1,7 +1,7 @@
-// The first screen has the batches that the library is collecting for, and this grower's part in
-// each.
+// A grower's first screen has the seed that they owe, the open batches, and their past ones.
+import locale
 import ../../src/batches { Summary }
-import ../../src/returns { OwnReturn }
+import ../../src/returns { OwnReturn, Standing }
 import ./batch_parts { Progress }
 import ./crops { CropMark }
 import ./layout { Shell }
@@ -9,6 +9,8 @@ import ./layout { Shell }
 view HomeScreen() at "/" in Shell {
   live open_batches = await Server.batches.list_open()
   live mine = await Server.returns.mine()
+  live due = @mine.filter(is_due)
+  live past = @mine.filter(it => not it.batch.status.is_open() and not is_due(it))
 
   <header>
     <hgroup>
@@ -18,6 +20,14 @@ view HomeScreen() at "/" in Shell {
       </p>
     </hgroup>
   </header>
+  if not @due.is_empty() {
+    <h2>"Time to hand over"</h2>
+    <div class="packets due">
+      for standing in @due key standing.batch.id {
+        <Packet batch={standing.batch} own={standing.own}/>
+      }
+    </div>
+  }
   <h2>"Collecting now"</h2>
   if @open_batches.is_empty() {
     <p class="empty">"The library isn't collecting any seed just now."</p>
@@ -27,7 +37,18 @@ view HomeScreen() at "/" in Shell {
       <Packet batch={batch} own={@mine.first_where(it => it.batch.id == batch.id)?.own}/>
     }
   </div>
+  if not @past.is_empty() {
+    <h2>"Your past returns"</h2>
+    <ul class="list past">
+      for standing in @past key standing.batch.id {
+        own = standing.own else continue
+        <PastReturn batch={standing.batch} own={own}/>
+      }
+    </ul>
+  }
 }
+
+fn is_due(standing: Standing) -> Bool { standing.own?.step == :hand_over }
 
 // A batch, drawn as a seed packet.
 view Packet(batch: Summary, own: OwnReturn?) {
@@ -41,16 +62,31 @@ view Packet(batch: Summary, own: OwnReturn?) {
         </p>
       </div>
     </div>
-    <Progress batch={batch}/>
+    if batch.status.is_open() {
+      <Progress batch={batch}/>
+    } else {
+      <p class="written">{batch.instructions}</p>
+    }
     <p class="part">
       if own is some(saved) {
-        "So far, you'd hand over "
-        <b>{saved.hand_over.with_commas()}</b>
-        " and keep "
-        <b>{saved.keep.with_commas()}</b> "."
+        if batch.status.is_open() { "So far, you'd hand over " } else { "Hand over " }
+        <b>{saved.hand_over.with_commas()}</b> " and keep " <b>{saved.keep.with_commas()}</b> "."
       } else {
         <span class="invitation">"Grew this? Report your seed →"</span>
       }
     </p>
   </article>
+}
+
+view PastReturn(batch: Summary, own: OwnReturn) {
+  <li>
+    <CropMark crop={batch.variety.crop}/>
+    <div>
+      <a href="/batches/{batch.id}">{batch.variety.name}</a>
+      <small>"{batch.variety.crop} · {locale.moment_date(batch.dated)}"</small>
+    </div>
+    <span class="outcome">
+      "You gave {own.hand_over.with_commas()} and kept {own.keep.with_commas()}."
+    </span>
+  </li>
 }

@@ -2,7 +2,7 @@
 import calls
 import widgets/dialog
 import ../../src/batches { Summary }
-import ../../src/returns { OwnReturn }
+import ../../src/returns { OwnReturn, Step }
 import ./batch_parts { plants_text, seeds_text }
 import ./return_forms { ReturnEditor }
 
@@ -34,17 +34,29 @@ pub view OwnShare(batch: Summary, own: OwnReturn) {
       <p>"You saved {seeds_text(@harvest.seeds)} from {plants_text(@harvest.plants)}."</p>
     </hgroup>
     <Division own={own}/>
-    <p class="alert">
-      "These figures move as others report, so keep all your seed until the blend is confirmed."
-    </p>
+    <Advice step={own.step}/>
     if not own.report.note.is_blank() {
       <p class="written muted">"Your note: {own.report.note}"</p>
     }
-    <div class="row">
-      <button on.click={@is_editing = true}>"Change my return"</button>
-      <button class="ghost" on.click={withdraw()}>"Withdraw"</button>
-    </div>
+    if batch.status.is_open() {
+      <div class="row">
+        <button on.click={@is_editing = true}>"Change my return"</button>
+        <button class="ghost" on.click={withdraw()}>"Withdraw"</button>
+      </div>
+    }
   }
+}
+
+view Advice(step: Step) {
+  <p class="alert" class.success={step is :hand_over | :received} role="status">
+    match step {
+      :waiting => "These figures move as others report, so keep all your seed until the blend is confirmed."
+      :in_review => "A librarian is reviewing the blend. You can still change your return, and they'll review it again."
+      :hand_over => "The blend is confirmed, so these figures are final. Please bring your share in."
+      :received => "The library has your seed. Thank you!"
+      :not_needed => "None of your seed goes into this batch, so it's all yours."
+    }
+  </p>
 }
 
 const seeds_pictured = 50
@@ -54,7 +66,12 @@ view Division(own: OwnReturn) {
   live given = seeds_to_color(own.hand_over, own.keep)
 
   <dl class="division">
-    <div class="given"><dt>"You hand over"</dt><dd>{own.hand_over.with_commas()}</dd></div>
+    <div class="given">
+      <dt>
+        if own.step is :received { "You handed over" } else { "You hand over" }
+      </dt>
+      <dd>{own.hand_over.with_commas()}</dd>
+    </div>
     <div class="kept"><dt>"You keep"</dt><dd>{own.keep.with_commas()}</dd></div>
   </dl>
   <div class="seeds" aria-hidden="true">

@@ -3,6 +3,7 @@ import avatar { Avatar }
 import fields
 import extra/data_table
 import ../../src/desk { Line, Sheet }
+import ../../src/handover
 
 data ReturnRow {
   grower_id: Text,
@@ -13,6 +14,7 @@ data ReturnRow {
   hand_over: Int,
   per_plant: F64,
   keep: Int,
+  is_received: Bool,
 }
 
 ReturnRow is fields.Fields
@@ -27,10 +29,12 @@ fn ReturnRow.new(line: Line) -> ReturnRow {
     hand_over: line.hand_over,
     per_plant: F64(line.hand_over) / F64(line.harvest.plants),
     keep: line.harvest.seeds - line.hand_over,
+    is_received: line.is_received,
   }
 }
 
 pub view ReturnsTable(sheet: Sheet) {
+  live is_confirmed = sheet.batch.status is :confirmed | :complete
   live columns = [
     data_table.column("name", "Grower", cell_class: "wrap"),
     data_table.column("plants", "Plants"),
@@ -38,6 +42,7 @@ pub view ReturnsTable(sheet: Sheet) {
     data_table.column("hand_over", "Hands over"),
     data_table.column("per_plant", "Per plant"),
     data_table.column("keep", "Keeps"),
+    data_table.column("is_received", "Received", hidden: not @is_confirmed),
   ]
   live rows = sheet.lines.map(line => ReturnRow(line))
   live table = data_table.table(@rows, row => row.grower_id, @columns, default_sort: "name")
@@ -51,6 +56,7 @@ pub view ReturnsTable(sheet: Sheet) {
         "hand_over" => <b class="hand-over">{row.hand_over.with_commas()}</b>
         "per_plant" => "{row.per_plant.to_fixed(1)}"
         "keep" => "{row.keep.with_commas()}"
+        "is_received" => if row.hand_over > 0 { <ReceivedBox batch_id={sheet.batch.id} row={row}/> }
         else => "{@table.cell_text(row, field)}"
       }
     }
@@ -66,4 +72,18 @@ view Grower(row: ReturnRow) {
       if not row.note.is_blank() { <small class="written muted">{row.note}</small> }
     </div>
   </div>
+}
+
+view ReceivedBox(batch_id: Text, row: ReturnRow) {
+  // The box shows the value that's being saved until the server replies.
+  live pending = Server.handover.set_received.pending.last_where(
+    call => call.args.batch_id == batch_id and call.args.grower_id == row.grower_id
+  )?.args.is_received
+
+  <input
+    type="checkbox"
+    aria-label="Received from {row.name}"
+    checked={@pending else row.is_received}
+    on.change={Server.handover.set_received(batch_id, row.grower_id, checked)}
+  />
 }

@@ -1,6 +1,8 @@
 // Says where a blend stands, and offers the librarian their next step.
 import calls { Seen }
+import locale
 import widgets/dialog
+import ../../src/batches { Summary }
 import ../../src/desk { Sheet }
 import ../../src/reviews
 import ./batch_parts { plants_text, seeds_text }
@@ -41,9 +43,8 @@ pub view ReviewPanel(sheet: Sheet) {
           <Waiting sheet={sheet}/>
         }
       }
-      :confirmed => <Words title="Confirmed by {sheet.reviewer}">
-        "Each grower can see how much to hand over."
-      </Words>
+      :confirmed => <AwaitingSeed sheet={sheet}/>
+      :complete => <JarLabel batch={sheet.batch}/>
     }
   </div>
 }
@@ -62,6 +63,27 @@ view Waiting(sheet: Sheet) {
     }
     if @seeds > 0 { "It's {seeds_text(@seeds)} short of its size. " }
     if @plants == 0 { "To blend it now, edit the batch and make it smaller." }
+  </Words>
+}
+
+view AwaitingSeed(sheet: Sheet) {
+  live received = sheet.lines.filter(line => line.is_received).sum(line => line.hand_over)
+  live awaited = sheet.lines.filter(line => line.hand_over > 0 and not line.is_received)
+
+  <Words title="Confirmed by {sheet.reviewer}">
+    "{@received.with_commas()} of {seeds_text(sheet.blend.seeds_drawn())} have come in. "
+    "Still to come: {locale.list(@awaited.map(line => line.name))}."
+  </Words>
+}
+
+view JarLabel(batch: Summary) {
+  <Words title="All the seed is in">
+    "Mix it well, and label the jar: "
+    <b>
+      "{batch.variety.crop}, {batch.variety.name} · "
+      "{seeds_text(batch.target.seeds)} from {plants_text(batch.totals.parent_plants)} · "
+      "{batch.totals.growers.with_noun("grower", "growers")} · {locale.moment_date(batch.dated)}"
+    </b>
   </Words>
 }
 

@@ -1,0 +1,57 @@
+import test_tabs { css }
+import server/scenarios { becomes_true }
+import ./desk { Season, season }
+import ./main { play }
+import ./reviews { review_and_confirm, reviewing }
+
+test "a grower is told what to hand over, until the librarian ticks it off"
+    with scenarios, test_tabs {
+  play(() => {
+    Season { librarian, beans, bo, .. } = season()
+    review_and_confirm(librarian, beans)
+    (home, desk) = (bo.open_tab("/"), librarian.open_tab("/desk/{beans}"))
+    expect home.texts(css(".due .packet .part")) == ["Hand over 300 and keep 100."]
+    expect home.is_visible("Leave it at the front desk.")
+
+    desk.click("Received from Bo")
+    expect desk.has_text(
+      css(".next-step"),
+      "300 of 600 seeds have come in. Still to come: Ann and Cy.",
+    )
+    expect becomes_true(15s, () => home.count(css(".due")) == 0)
+    expect home.texts(css(".past .outcome")) == ["You gave 300 and kept 100."]
+    home.click("Hidatsa")
+    expect home.texts(css(".division dd")) == ["300", "100"]
+    expect home.is_visible("The library has your seed. Thank you!")
+      and not home.is_visible("Change my return")
+
+    for name in ["Ann", "Cy"] { desk.click("Received from {name}") }
+    expect desk.has_text(
+      css(".next-step"),
+      "Bean, Hidatsa · 600 seeds from 60 plants · 3 growers · Mar 1, 2027",
+    )
+    desk.click("Received from Cy")
+    expect desk.has_text(css(".next-step"), "450 of 600 seeds have come in. Still to come: Cy.")
+  })
+}
+
+test "a grower is warned that a change would restart the review" with scenarios, test_tabs {
+  play(() => {
+    Season { librarian, beans, bo, .. } = season()
+    librarian.send(reviewing(librarian, beans))
+    expect bo.open_tab("/batches/{beans}").has_text(css(".alert"), "they'll review it again")
+  })
+}
+
+test "only a librarian ticks seed off, and only what a confirmed blend takes" with scenarios {
+  play(() => {
+    Season { librarian, beans, ann, .. } = season()
+    ann_id = copy librarian.send(Server.desk.sheet(beans)).lines[0].grower_id
+    ticking = Server.handover.set_received(beans, ann_id, true)
+    expect librarian.send(ticking) fails e and e.message.contains("once its blend is confirmed")
+    review_and_confirm(librarian, beans)
+    expect ann.send(ticking) fails e and e.kind is :forbidden
+    expect librarian.send(Server.handover.set_received(beans, "nobody", true)) fails e
+      and e.message.contains("takes no seed")
+  })
+}
