@@ -7,6 +7,9 @@ pub type Name = Text
 
 pub type Note = Text where it.char_count() <= 500, "Keep this to 500 characters."
 
+pub type Reason = Text
+  where not it.is_blank() and it.char_count() <= 200, "Give a reason of up to 200 characters."
+
 // These limits are far beyond any garden, and keep the blend's arithmetic from overflowing.
 pub type SeedCount = Int where 1 <= it <= 100_000_000, "Enter from 1 to 100,000,000 seeds."
 pub type PlantCount = Int where 1 <= it <= 100_000, "Enter from 1 to 100,000 plants."

@@ -46,9 +46,17 @@ pub fn own_batch_ids(db: State, user: User) -> List<Text> {
   db.returns.all_with_key(it => it.grower, user.id).keys().map(key => key.0)
 }
 
+pub fn any_return(db: State, _librarian: Staff, batch_id: Str, grower_id: Str) -> Return {
+  db.returns.get((batch_id, grower_id)) else fail calls.not_found("That return has been withdrawn.")
+}
+
 // Every return for a batch, with its grower's id.
 pub fn all_returns(db: State, _librarian: Staff, batch_id: Str) -> List<(Text, Return)> {
   db.returns.all().under(batch_id).map(row => (row.key().1, row.value()))
+}
+
+pub fn why_set_aside(db: State, reader_id: Str, rank: Int, key: (Text, Text)) -> Text? {
+  read_private(reader_id, rank, try db.exclusions.get(key))
 }
 
 // What's written on a return is only for its grower and the librarians.

@@ -72,6 +72,7 @@ fn set_up_users(name: Str) -> Customer {
     staff_only: [
       "/_calls/people/*",
       "/_calls/desk/*",
+      "/_calls/exclusions/*",
       "/_calls/handover/*",
       "/_calls/reviews/*",
       "/_calls/batches/* except /_calls/batches/list_open",

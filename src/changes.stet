@@ -15,9 +15,9 @@ pub fn since(
   var sentences = List<Text>()
   returns = access.all_returns(db, librarian, batch_id)
   for (grower_id, saved) in returns {
-    if saved.revision <= review.revision { continue }
-    reviewed = review.blend.share_of(grower_id)?.harvest
-    sentences.push(about_return(account.name_of(db, grower_id), reviewed, saved))
+    name = account.name_of(db, grower_id)
+    is_set_aside = db.exclusions.has((batch_id, grower_id))
+    sentences.push(about_return(review, grower_id, name, saved, is_set_aside) else continue)
   }
 
   for share in review.blend.shares {
@@ -36,13 +36,24 @@ pub fn since(
   sentences
 }
 
-fn about_return(name: Str, reviewed: Harvest?, saved: Return) -> Text {
-  was = reviewed else return "{name} added {counts(saved.harvest)}."
-  if was == saved.harvest {
-    return "{name}'s return was edited. Its counts are the same, so check its note."
+fn about_return(
+  review: Review,
+  grower_id: Str,
+  name: Str,
+  saved: Return,
+  is_set_aside: Bool,
+) -> Text? {
+  is_edited = saved.revision > review.revision
+  match (review.blend.share_of(grower_id)?.harvest, is_set_aside) {
+    (some(_), true) => "{name}'s return was set aside."
+    (none, false) if not is_edited => "{name}'s return was put back."
+    (_, _) if not is_edited => none
+    (none, false) => "{name} added {counts(saved.harvest)}."
+    (none, true) => "{name}'s return was edited, and is still set aside."
+    (some(was), false) if was != saved.harvest =>
+      "{name} changed {counts(was)} to {counts(saved.harvest)}."
+    (some(_), false) => "{name}'s return was edited. Its counts are the same, so check its note."
   }
-
-  "{name} changed {counts(was)} to {counts(saved.harvest)}."
 }
 
 fn counts(harvest: Harvest) -> Text {

@@ -13,6 +13,8 @@ pub data Line {
   name: Text,
   harvest: Harvest,
   note: Text,
+  revision: Int,
+  why_set_aside: Text?,
   hand_over: Int,
   is_received: Bool,
 }
@@ -59,6 +61,8 @@ fn lines_for(db: State, librarian: Staff, batch_id: Str, blend: Blend) -> List<L
       name: account.name_of(db, grower_id),
       harvest: saved.harvest,
       note: access.read_private(librarian.id, librarian.role, saved.note),
+      revision: saved.revision,
+      why_set_aside: access.why_set_aside(db, librarian.id, librarian.role, (batch_id, grower_id)),
       hand_over: blend.drawn_from(grower_id),
       is_received: db.receipts.has((batch_id, grower_id)),
     })

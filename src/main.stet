@@ -17,7 +17,7 @@ import ./people
 import ./routes
 import ./state { database }
 
-// Only access.read_private can look inside a saved note.
+// Only access.read_private can look inside a saved note, or a reason for setting seed aside.
 claim never uses private_rows.read_as except [access.read_private]
 
 fn main() {

@@ -14,7 +14,7 @@ pub data Report { harvest: Harvest, note: Note }
 // Where a grower's seed has got to.
 pub type Step = waiting | in_review | hand_over | received | not_needed
 
-pub data OwnReturn { report: Report, hand_over: Int, keep: Int, step: Step }
+pub data OwnReturn { report: Report, hand_over: Int, keep: Int, step: Step, why_set_aside: Text? }
 
 // A batch as one grower sees it.
 pub data Standing { batch: batches.Summary, own: OwnReturn? }
@@ -82,6 +82,7 @@ fn standing_in(db: State, user: User, batch_id: Str) -> Standing {
     report: report_of(user, saved),
     hand_over,
     keep: saved.harvest.seeds - hand_over,
+    why_set_aside: access.why_set_aside(db, user.id, user.role, (batch_id, user.id)),
     step: step_for(summary.status, hand_over > 0, db.receipts.has((batch_id, user.id))),
   }
 

@@ -5,6 +5,7 @@ import ./account
 import ./account_mail
 import ./batches
 import ./desk
+import ./exclusions
 import ./handover
 import ./people
 import ./reset
@@ -24,6 +25,7 @@ pub fn add(edit router: backend.Router) {
   account.add_routes(edit router)
   batches.add_routes(edit router)
   desk.add_routes(edit router)
+  exclusions.add_routes(edit router)
   handover.add_routes(edit router)
   people.add_routes(edit router)
   reset.add_routes(edit router)

@@ -24,6 +24,10 @@ pub fn growers_own_returns(before: State, after: State, tx: Tx) -> Bool {
   after.returns.all_changes(before.returns, (key, _, _) => key.1 == tx.user_id)
 }
 
+pub fn librarians_set_aside(before: State, after: State, tx: Tx) -> Bool {
+  after.exclusions.all_changes(before.exclusions, (_, _, _) => is_librarian(tx))
+}
+
 pub fn receipts_follow_confirmation(before: State, after: State, tx: Tx) -> Bool {
   after.receipts.all_changes(before.receipts, (key, _, _) => {
     is_librarian(tx) and after.batches.get(key.0)?.stage is some(:confirmed(_, _))
@@ -40,9 +44,12 @@ pub fn varieties_are_fixed(before: State, after: State) -> Bool {
 
 pub fn only_open_batches_change(before: State, after: State) -> Bool {
   after.batches.all_old_rows(before.batches, batch => batch.is_open())
-    and after.returns.all_changes(before.returns, (key, _, _) => {
-      before.batches.get(key.0) is some(batch) and batch.is_open()
-    })
+    and after.returns.all_changes(before.returns, (key, _, _) => is_open(before, key.0))
+    and after.exclusions.all_changes(before.exclusions, (key, _, _) => is_open(before, key.0))
+}
+
+fn is_open(db: State, batch_id: Str) -> Bool {
+  db.batches.get(batch_id) is some(batch) and batch.is_open()
 }
 
 // ## Reviews
@@ -50,13 +57,15 @@ pub fn only_open_batches_change(before: State, after: State) -> Bool {
 pub fn changes_are_counted(before: State, after: State) -> Bool {
   returns_count =
     after.returns.all_changes(before.returns, (key, _, _) => is_revised(before, after, key.0))
+  exclusions_count =
+    after.exclusions.all_changes(before.exclusions, (key, _, _) => is_revised(before, after, key.0))
   targets_count = after.batches.all_changes(before.batches, (id, earlier, later) => {
     earlier is none
       or is_revised(before, after, id)
       or (later?.target == earlier?.target and later?.revision == earlier?.revision)
   })
 
-  returns_count and targets_count
+  returns_count and exclusions_count and targets_count
 }
 
 fn is_revised(before: State, after: State, batch_id: Str) -> Bool {
@@ -83,6 +92,7 @@ pub fn draws_were_saved(before: State, after: State) -> Bool {
     some(:confirmed(review, _)) = later?.stage else return true
     has_each_grower_once(review.blend) and review.blend.shares.all(share => {
       after.returns.get((id, share.grower_id)) is some(saved)
+        and not after.exclusions.has((id, share.grower_id))
         and share.harvest == saved.harvest
         and share.drawn <= saved.harvest.seeds
     })

@@ -147,6 +147,22 @@ test "only a librarian ticks seed off, once its blend is confirmed" {
 
 fn tick_off_ann(edit db: State) { db.receipts.put(("beans", "ann"), Moment.epoch()) }
 
+test "setting aside takes a librarian and an open batch, and keeps the return out" {
+  expect refusal(collecting(), "lee", set_ann_aside) == ""
+  expect refusal(collecting(), "bo", set_ann_aside).contains("aside")
+  expect refusal(confirmed(), "lee", set_ann_aside).contains("only an open")
+
+  var before = collecting()
+  set_ann_aside(edit before)
+  expect refusal(before, "lee", db => db.exclusions.remove(("beans", "ann"))).contains("revision")
+  expect refusal(reviewed(before, [share("ann", 100)]), "lee", confirm).contains("what was saved")
+}
+
+fn set_ann_aside(edit db: State) {
+  db.exclusions.put(("beans", "ann"), Private("ann", "Crossed"))
+  edit_beans(edit db, beans => { beans.revision += 1 })
+}
+
 test "only an open batch and its returns can change" {
   expect refusal(confirmed(), "ann", db => put_return(edit db, "beans", "ann", 50, 10))
     .contains("only an open")

@@ -5,7 +5,7 @@ import server/private_rows { Private }
 import server/saved_state
 import server/store
 import ../share/blend { Blend, Offer }
-import ../share/seeds { Harvest, Note, Target, Variety }
+import ../share/seeds { Harvest, Note, Reason, Target, Variety }
 import ./roles { Role }
 import ./rules
 
@@ -62,6 +62,9 @@ pub type State {
   pub batches: store.Table<Text, Batch, store.InMemory, BatchIndexes> = store.Table(),  // by id
   // By batch id and grower id.
   pub returns: store.Table<(Text, Text), Return, store.InMemory, ReturnIndexes> = store.Table(),
+  // Why a return is set aside, by batch id and grower id. This outlasts a withdrawal, so that
+  // reporting again doesn't undo it.
+  pub exclusions: store.Table<(Text, Text), Private<Reason>> = store.Table(),
   // When each grower handed their share over, by batch id and grower id.
   pub receipts: store.Table<(Text, Text), Moment> = store.Table(),
 }
@@ -90,7 +93,7 @@ pub State is saved_state.Stored {
   // nothing is saved. A `proved require` has `stet prove` show that no mutation can break it.
   fn rules(before: State, after: State, edit tx: saved_state.Tx) {
     // A new table won't compile until it's listed here. Give it a rule first.
-    State { names: _, batches: _, returns: _, receipts: _ } = after
+    State { names: _, batches: _, returns: _, exclusions: _, receipts: _ } = after
 
     tx.guard_rule(
       "only a librarian can set someone else's name",
@@ -108,6 +111,12 @@ pub State is saved_state.Stored {
       rules.growers_own_returns(before, after, tx),
     )
     proved require kept_returns
+
+    kept_exclusions = tx.keeps_rule(
+      "only a librarian sets a return aside or puts it back",
+      rules.librarians_set_aside(before, after, tx),
+    )
+    proved require kept_exclusions
 
     kept_receipts = tx.keeps_rule(
       "only a librarian ticks seed off, once its blend is confirmed",
@@ -153,17 +162,19 @@ pub State is saved_state.Stored {
   }
 }
 
-// The blend that a batch's returns would make now.
+// The blend that a batch's returns would make now, leaving out any that are set aside.
 pub fn State.draft_blend(self, batch_id: Str, target: Target) -> Blend {
   claim every share in result.shares {
-    @returns.row((batch_id, share.grower_id)) is some(saved) and saved.harvest == share.harvest
+    @returns.row((batch_id, share.grower_id)) is some(saved)
+      and saved.harvest == share.harvest
+      and @exclusions.row((batch_id, share.grower_id)) is none
   }
 
   claim every i in 1..result.shares.size {
     result.shares[i - 1].grower_id < result.shares[i].grower_id
   }
 
-  rows = @returns.all().under(batch_id).to_list()
+  rows = @returns.all().under(batch_id).to_list().filter(((key, _)) => not @exclusions.has(key))
   prove every i in 0..rows.size { rows[i].0.0 == batch_id }
   prove every i in 1..rows.size { rows[i - 1].0 < rows[i].0 }
   prove every i in 1..rows.size { rows[i - 1].0.1 < rows[i].0.1 }

@@ -11,6 +11,7 @@ import ./review_panel { ReviewPanel }
 
 view BlendScreen(id: Text) at "/desk/{id}" in Shell {
   live sheet = await Server.desk.sheet(id)
+  live counted = @sheet.lines.filter(line => line.why_set_aside is none)
   var is_planning = false
 
   <BatchHeader batch={@sheet.batch}>
@@ -23,7 +24,7 @@ view BlendScreen(id: Text) at "/desk/{id}" in Shell {
   <ReviewPanel sheet={@sheet}/>
   <Figures blend={@sheet.blend}/>
   <LopsidedWarning blend={@sheet.blend}/>
-  if not @sheet.lines.is_empty() { <BlendChart lines={@sheet.lines}/> }
+  if not @counted.is_empty() { <BlendChart lines={@counted}/> }
   <section>
     <h2>"Returns"</h2>
     <ReturnsTable sheet={@sheet}/>

@@ -68,7 +68,9 @@ view Packet(batch: Summary, own: OwnReturn?) {
       <p class="written">{batch.instructions}</p>
     }
     <p class="part">
-      if own is some(saved) {
+      if own?.why_set_aside is not none {
+        <span class="warning">"Your return has been set aside. See why →"</span>
+      } else if own is some(saved) {
         if batch.status.is_open() { "So far, you'd hand over " } else { "Hand over " }
         <b>{saved.hand_over.with_commas()}</b> " and keep " <b>{saved.keep.with_commas()}</b> "."
       } else {

@@ -34,7 +34,13 @@ pub view OwnShare(batch: Summary, own: OwnReturn) {
       <p>"You saved {seeds_text(@harvest.seeds)} from {plants_text(@harvest.plants)}."</p>
     </hgroup>
     <Division own={own}/>
-    <Advice step={own.step}/>
+    if own.why_set_aside is some(reason) {
+      <p class="alert warning written">
+        "A librarian has set your return aside, so it's all yours to keep. They said: {reason}"
+      </p>
+    } else {
+      <Advice step={own.step}/>
+    }
     if not own.report.note.is_blank() {
       <p class="written muted">"Your note: {own.report.note}"</p>
     }

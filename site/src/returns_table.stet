@@ -4,11 +4,13 @@ import fields
 import extra/data_table
 import ../../src/desk { Line, Sheet }
 import ../../src/handover
+import ./set_aside { SetAsideButton }
 
 data ReturnRow {
   grower_id: Text,
   name: Text,
   note: Text,
+  why_set_aside: Text?,
   plants: Int,
   seeds: Int,
   hand_over: Int,
@@ -24,6 +26,7 @@ fn ReturnRow.new(line: Line) -> ReturnRow {
     grower_id: line.grower_id,
     name: line.name,
     note: line.note,
+    why_set_aside: line.why_set_aside,
     plants: line.harvest.plants,
     seeds: line.harvest.seeds,
     hand_over: line.hand_over,
@@ -43,6 +46,10 @@ pub view ReturnsTable(sheet: Sheet) {
     data_table.column("per_plant", "Per plant"),
     data_table.column("keep", "Keeps"),
     data_table.column("is_received", "Received", hidden: not @is_confirmed),
+    data_table.Column {
+      ..data_table.actions_column("Set aside or put back", width: 110),
+      hidden: not sheet.batch.status.is_open(),
+    },
   ]
   live rows = sheet.lines.map(line => ReturnRow(line))
   live table = data_table.table(@rows, row => row.grower_id, @columns, default_sort: "name")
@@ -57,7 +64,9 @@ pub view ReturnsTable(sheet: Sheet) {
         "per_plant" => "{row.per_plant.to_fixed(1)}"
         "keep" => "{row.keep.with_commas()}"
         "is_received" => if row.hand_over > 0 { <ReceivedBox batch_id={sheet.batch.id} row={row}/> }
-        else => "{@table.cell_text(row, field)}"
+        else => if sheet.lines.first_where(line => line.grower_id == row.grower_id) is some(line) {
+          <SetAsideButton batch_id={sheet.batch.id} line={line}/>
+        }
       }
     }
   </data_table.Table>
@@ -69,6 +78,9 @@ view Grower(row: ReturnRow) {
     <Avatar name={row.name}/>
     <div>
       <b>{row.name}</b>
+      if row.why_set_aside is some(reason) {
+        <small class="written warning">"Set aside: {reason}"</small>
+      }
       if not row.note.is_blank() { <small class="written muted">{row.note}</small> }
     </div>
   </div>

@@ -90,6 +90,7 @@ view JarLabel(batch: Summary) {
 view ReviewButton(sheet: Sheet, label: Str) {
   <button
     class="primary"
+    // allow(unchecked-edit): Returns keep coming in until the review starts, and it decides nothing.
     on.click={await Server.reviews.start(sheet.batch.id, Seen.of(sheet.revision))}
   >
     {label}

@@ -1,0 +1,69 @@
+import calls { ExportCall }
+import test_tabs { css }
+import server/scenarios { TestClient }
+import ./desk { Season, season }
+import ./main { play }
+import ./returns { changing, reporting, split, withdrawing }
+import ./reviews { review_and_confirm }
+
+// Sets aside the return of whichever grower joined first.
+pub fn setting_aside(
+  librarian: TestClient,
+  batch_id: Str,
+  reason: Str = "Crossed",
+) -> ExportCall<()> {
+  line = copy librarian.send(Server.desk.sheet(batch_id)).lines[0]
+  Server.exclusions.set_aside(batch_id, line.grower_id, Seen.of(line.revision), reason)
+}
+
+test "a librarian sets a return aside, its grower is told why, and it's put back"
+    with scenarios, test_tabs {
+  play(() => {
+    Season { librarian, beans, bo, .. } = season()
+    tab = librarian.open_tab("/desk/{beans}")
+    tab.click("Review the blend")
+    tab.click("Set aside Bo's return")
+    tab.type("Reason", "These look like Calypso.")
+    tab.click("Set it aside")
+    expect tab.texts(css(".hand-over")) == ["450", "0", "150"]
+    expect tab.texts(css(".chart .name")) == ["Ann", "Cy"]
+    expect tab.texts(css(".stats dt + dd"))[1] == "40"
+    expect tab.texts(css(".changes li")) == ["Bo's return was set aside."]
+
+    theirs = bo.open_tab("/")
+    expect theirs.texts(css(".packet .part")) == ["Your return has been set aside. See why →"]
+    theirs.click("Hidatsa")
+    expect theirs.texts(css(".division dd")) == ["0", "400"]
+    expect theirs.has_text(css(".alert"), "These look like Calypso.")
+
+    tab.click("Review it again")
+    tab.click("Put back Bo's return")
+    expect tab.texts(css(".hand-over")) == ["150", "300", "150"]
+    expect tab.texts(css(".changes li")) == ["Bo's return was put back."]
+  })
+}
+
+test "a grower can't get round it by withdrawing and reporting again" with scenarios {
+  play(() => {
+    Season { librarian, beans, ann, bo, .. } = season()
+    librarian.send(setting_aside(librarian, beans))
+    ann.send(withdrawing(ann, beans))
+    ann.send(reporting(beans, 5_000, 10))
+    _ = bo.send(changing(bo, beans, 900, 20))
+    review_and_confirm(librarian, beans)
+    expect split(ann, beans) == (0, 5_000) and split(bo, beans) == (450, 450)
+  })
+}
+
+test "a return isn't set aside by a grower, unseen, or once it's confirmed" with scenarios {
+  play(() => {
+    Season { librarian, beans, ann, bo, .. } = season()
+    call = setting_aside(librarian, beans)
+    expect bo.send(call) fails e and e.kind is :forbidden
+    _ = ann.send(changing(ann, beans, 500, 10))
+    expect librarian.send(call) fails e and e.message == has_changed
+    review_and_confirm(librarian, beans)
+    expect librarian.send(setting_aside(librarian, beans)) fails e
+      and e.message.contains("confirmed")
+  })
+}
