@@ -26,6 +26,10 @@ pub fn Blend.new(target: Target, offers: [Offer]) -> Blend {
   Blend { target, shares }
 }
 
+pub fn Blend.with_nothing_drawn(self) -> Blend {
+  Blend { target: @target, shares: @shares.map(share => Share { ..share, drawn: 0 }) }
+}
+
 pub fn Blend.share_of(self, grower_id: Str) -> Share? {
   copy @shares.first_where(share => share.grower_id == grower_id)
 }

@@ -6,6 +6,7 @@ pub table Status | label: Str        | tone: Literal {
   collecting     | "Collecting"      | "neutral"
   confirmed      | "Awaiting seed"   | "primary"
   complete       | "In the library"  | "neutral"
+  called_off     | "Called off"      | "neutral"
 }
 
 pub fn Status.is_open(self) -> Bool { self is :collecting | :ready | :in_review | :changed }

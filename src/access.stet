@@ -25,6 +25,7 @@ pub fn open_batch(db: State, id: Str) -> Batch {
   match found.stage {
     :collecting | :in_review(_) => found
     :confirmed(_, _) => fail calls.invalid("This batch has been confirmed, so it can't be changed.")
+    :called_off(_) => fail calls.invalid("This batch has been called off, so it can't be changed.")
   }
 }
 

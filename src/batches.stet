@@ -1,5 +1,5 @@
-// Opening a batch, and what every grower may know about one.
-import calls { Edit }
+// Opening, editing and calling off a batch, and what every grower may know about one.
+import calls { Edit, Seen }
 import unicode
 import server/backend { Staff, Tx, User }
 import ../share/blend { Blend }
@@ -38,7 +38,7 @@ pub fn summary(db: State, id: Str, batch: Batch, blend: Blend) -> Summary {
     target: batch.target,
     instructions: batch.instructions,
     status: status_of(db, id, batch, blend),
-    dated: if batch.stage is :confirmed(_, at) { at } else { batch.opened_at },
+    dated: if batch.stage is :confirmed(_, at) | :called_off(at) { at } else { batch.opened_at },
     totals,
   }
 }
@@ -47,6 +47,7 @@ fn status_of(db: State, id: Str, batch: Batch, blend: Blend) -> Status {
   match batch.stage {
     :collecting => if blend.meets_target() { :ready } else { :collecting }
     :in_review(review) => if review.is_current(batch, blend) { :in_review } else { :changed }
+    :called_off(_) => :called_off
     :confirmed(_, _) => {
       is_all_in = blend.shares.all(it => it.drawn == 0 or db.receipts.has((id, it.grower_id)))
       if is_all_in { :complete } else { :confirmed }
@@ -78,6 +79,16 @@ export mutation change_plan(_: Staff, edit db: State, id: Text, typed: Edit<Plan
   if plan.target != batch.target { batch = batch.revised() }
   db.batches.put(id, Batch { ..batch, target: plan.target, instructions: plan.instructions })
   plan
+}
+
+// Closes a batch without a blend, so that every grower keeps all their seed.
+export mutation call_off(_: Staff, edit db: State, edit tx: Tx, id: Text, revision: Seen<Int>) {
+  batch = access.open_batch(db, id)
+  revision.check_unchanged(
+    batch.revision,
+    message: "This batch has just changed. Have another look at it.",
+  )
+  db.batches.put(id, Batch { ..batch, stage: :called_off(tx.now) })
 }
 
 fn trimmed(name: Name) -> Name {

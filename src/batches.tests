@@ -1,7 +1,10 @@
 import test_tabs { css }
 import server/scenarios { TestClient, anonymous }
 import ./account { joined, signed_in }
+import ./desk { Season, season }
 import ./main { play }
+import ./returns { withdrawing }
+import ./reviews { confirming, reviewing }
 
 // Opens a batch of beans, and returns its id.
 pub fn open_beans(
@@ -41,5 +44,30 @@ test "a grower sees the open batches in order" with scenarios, test_tabs {
     for name in ["Tiger's Eye", " Hidatsa"] { _ = open_beans(librarian, name: name) }
     tab.reload()
     expect tab.texts(css(".packet h3")) == ["Hidatsa", "Tiger's Eye"]
+  })
+}
+
+test "when a batch is called off, the growers keep everything" with scenarios, test_tabs {
+  play(() => {
+    Season { librarian, beans, bo, .. } = season()
+    librarian.send(reviewing(librarian, beans))
+    tab = librarian.open_tab("/desk/{beans}")
+    tab.click("Call off")
+    tab.click("Call it off")
+    expect tab.is_visible("Called off") and tab.texts(css(".hand-over")) == ["0", "0", "0"]
+    expect bo.open_tab("/").texts(css(".past .outcome")) == ["You gave 0 and kept 400."]
+
+    expect bo.send(withdrawing(bo, beans)) fails e and e.message.contains("called off")
+    expect librarian.send(confirming(librarian, beans)) fails e and e.message.contains("called off")
+    _ = open_beans(librarian)
+  })
+}
+
+test "a batch isn't called off by a grower, or from a page that's behind" with scenarios {
+  play(() => {
+    Season { librarian, beans, bo, .. } = season()
+    call = Server.batches.call_off(beans, Seen.of(0))
+    expect bo.send(call) fails e and e.kind is :forbidden
+    expect librarian.send(call) fails e and e.message.contains("just changed")
   })
 }

@@ -12,7 +12,7 @@ import ./state { Return, State }
 pub data Report { harvest: Harvest, note: Note }
 
 // Where a grower's seed has got to.
-pub type Step = waiting | in_review | hand_over | received | not_needed
+pub type Step = waiting | in_review | hand_over | received | not_needed | called_off
 
 pub data OwnReturn { report: Report, hand_over: Int, keep: Int, step: Step, why_set_aside: Text? }
 
@@ -90,6 +90,7 @@ fn standing_in(db: State, user: User, batch_id: Str) -> Standing {
 }
 
 table step_for(status: Status, is_drawn_on: Bool, is_received: Bool) -> Step {
+  :called_off                       | _     | _     => :called_off
   :collecting or :ready or :changed | _     | _     => :waiting
   :in_review                        | _     | _     => :in_review
   _                                 | false | _     => :not_needed

@@ -16,7 +16,11 @@ pub type UserName = Text
 // The blend that a librarian is looking over, as it was at that revision of its batch.
 pub data Review { librarian_id: Text, revision: Int, blend: Blend }
 
-pub type Stage = collecting | in_review(Review) | confirmed(review: Review, at: Moment)
+pub type Stage =
+  | collecting
+  | in_review(Review)
+  | confirmed(review: Review, at: Moment)
+  | called_off(at: Moment)
 
 // The library's next jar of one variety.
 pub data Batch {
@@ -181,8 +185,11 @@ pub fn State.draft_blend(self, batch_id: Str, target: Target) -> Blend {
   Blend(target, rows.map(((key, saved)) => Offer { grower_id: key.1, harvest: saved.harvest }))
 }
 
-// A batch's confirmed blend, or else its draft.
+// What a batch takes from each grower, or would if it were confirmed now.
 pub fn State.blend_of(self, batch_id: Str, batch: Batch) -> Blend {
-  if batch.stage is :confirmed(review, _) { return review.blend }
-  @draft_blend(batch_id, batch.target)
+  match batch.stage {
+    :collecting | :in_review(_) => @draft_blend(batch_id, batch.target)
+    :confirmed(review, _) => review.blend
+    :called_off(_) => @draft_blend(batch_id, batch.target).with_nothing_drawn()
+  }
 }

@@ -21,7 +21,7 @@ view BatchScreen(id: Text) at "/batches/{id}" in Shell {
         <p class="empty">"This batch has closed, so it isn't taking any more returns."</p>
       }
     </div>
-    <AboutBatch batch={@batch}/>
+    if @batch.status is not :called_off { <AboutBatch batch={@batch}/> }
   </div>
 }
 

@@ -1,7 +1,10 @@
 // One batch as a librarian sees it, with every return and the blend that they make.
+import calls
 import icons { Icon }
+import widgets/dialog
 import ../../share/blend { Blend }
-import ../../src/desk
+import ../../src/batches
+import ../../src/desk { Sheet }
 import ./batch_forms { PlanDialog }
 import ./batch_parts { BatchHeader, plants_text, seeds_text }
 import ./blend_chart { BlendChart }
@@ -16,15 +19,20 @@ view BlendScreen(id: Text) at "/desk/{id}" in Shell {
 
   <BatchHeader batch={@sheet.batch}>
     if @sheet.batch.status.is_open() {
-      <button class="ghost" on.click={@is_planning = true}>
-        <Icon name={icons.sliders_horizontal}/>"Edit batch"
-      </button>
+      <div class="row">
+        <button class="ghost" on.click={@is_planning = true}>
+          <Icon name={icons.sliders_horizontal}/>"Edit batch"
+        </button>
+        <CallOffButton sheet={@sheet}/>
+      </div>
     }
   </BatchHeader>
   <ReviewPanel sheet={@sheet}/>
-  <Figures blend={@sheet.blend}/>
-  <LopsidedWarning blend={@sheet.blend}/>
-  if not @counted.is_empty() { <BlendChart lines={@counted}/> }
+  if @sheet.blend.seeds_drawn() > 0 {
+    if @sheet.batch.status.is_open() { <LopsidedWarning blend={@sheet.blend}/> }
+    <Figures blend={@sheet.blend}/>
+    <BlendChart lines={@counted}/>
+  }
   <section>
     <h2>"Returns"</h2>
     <ReturnsTable sheet={@sheet}/>
@@ -32,6 +40,26 @@ view BlendScreen(id: Text) at "/desk/{id}" in Shell {
   if @is_planning {
     <PlanDialog sheet={@sheet} on.close={@is_planning = false}/>
   }
+}
+
+view CallOffButton(sheet: Sheet) {
+  live decision = calls.deciding_on(sheet.revision)
+
+  action call_off() {
+    skip if running
+
+    detail = "It closes for good, and the growers keep all their seed. You can then open a new batch of this variety."
+    if await dialog.confirm(
+      "Call off this batch?",
+      detail: detail,
+      accept: "Call it off",
+      is_destructive: true,
+    ) {
+      await Server.batches.call_off(sheet.batch.id, @decision.seen)
+    }
+  }
+
+  <button class="ghost" on.click={call_off()}><Icon name={icons.ban}/>"Call off"</button>
 }
 
 view Figures(blend: Blend) {

@@ -60,6 +60,7 @@ view Advice(step: Step) {
       :in_review => "A librarian is reviewing the blend. You can still change your return, and they'll review it again."
       :hand_over => "The blend is confirmed, so these figures are final. Please bring your share in."
       :received => "The library has your seed. Thank you!"
+      :called_off => "This batch was called off, so all your seed is yours to keep."
       :not_needed => "None of your seed goes into this batch, so it's all yours."
     }
   </p>

@@ -45,6 +45,9 @@ pub view ReviewPanel(sheet: Sheet) {
       }
       :confirmed => <AwaitingSeed sheet={sheet}/>
       :complete => <JarLabel batch={sheet.batch}/>
+      :called_off => <Words title="Called off">
+        "Nothing was blended, and the growers keep all their seed."
+      </Words>
     }
   </div>
 }
@@ -88,13 +91,14 @@ view JarLabel(batch: Summary) {
 }
 
 view ReviewButton(sheet: Sheet, label: Str) {
-  <button
-    class="primary"
-    // allow(unchecked-edit): Returns keep coming in until the review starts, and it decides nothing.
-    on.click={await Server.reviews.start(sheet.batch.id, Seen.of(sheet.revision))}
-  >
-    {label}
-  </button>
+  action start() {
+    skip if running
+
+    // allow(unchecked-edit): Returns keep coming in until a review starts, which decides nothing.
+    await Server.reviews.start(sheet.batch.id, Seen.of(sheet.revision))
+  }
+
+  <button class="primary" on.click={start()}>{label}</button>
 }
 
 view ConfirmButton(sheet: Sheet) {
