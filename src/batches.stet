@@ -6,6 +6,7 @@ import ../share/blend { Blend }
 import ../share/seeds { Name, Note, Target, Variety }
 import ../share/status { Status }
 import ./access
+import ./letters
 import ./state { Batch, State }
 
 // What a librarian decides about a batch.
@@ -89,6 +90,7 @@ export mutation call_off(_: Staff, edit db: State, edit tx: Tx, id: Text, revisi
     message: "This batch has just changed. Have another look at it.",
   )
   db.batches.put(id, Batch { ..batch, stage: :called_off(tx.now) })
+  letters.write_to_growers(db, edit tx, id)
 }
 
 fn trimmed(name: Name) -> Name {

@@ -6,13 +6,14 @@ import ./main { play }
 import ./returns { changing, reporting, split, withdrawing }
 import ./reviews { review_and_confirm }
 
-// Sets aside the return of whichever grower joined first.
 pub fn setting_aside(
   librarian: TestClient,
   batch_id: Str,
+  name: Str,
   reason: Str = "Crossed",
 ) -> ExportCall<()> {
-  line = copy librarian.send(Server.desk.sheet(batch_id)).lines[0]
+  sheet = librarian.send(Server.desk.sheet(batch_id))
+  line = sheet.lines.first_where(it => it.name == name) else panic("they have no return")
   Server.exclusions.set_aside(batch_id, line.grower_id, Seen.of(line.revision), reason)
 }
 
@@ -46,7 +47,7 @@ test "a librarian sets a return aside, its grower is told why, and it's put back
 test "a grower can't get round it by withdrawing and reporting again" with scenarios {
   play(() => {
     Season { librarian, beans, ann, bo, .. } = season()
-    librarian.send(setting_aside(librarian, beans))
+    librarian.send(setting_aside(librarian, beans, "Ann"))
     ann.send(withdrawing(ann, beans))
     ann.send(reporting(beans, 5_000, 10))
     _ = bo.send(changing(bo, beans, 900, 20))
@@ -58,12 +59,12 @@ test "a grower can't get round it by withdrawing and reporting again" with scena
 test "a return isn't set aside by a grower, unseen, or once it's confirmed" with scenarios {
   play(() => {
     Season { librarian, beans, ann, bo, .. } = season()
-    call = setting_aside(librarian, beans)
+    call = setting_aside(librarian, beans, "Ann")
     expect bo.send(call) fails e and e.kind is :forbidden
     _ = ann.send(changing(ann, beans, 500, 10))
     expect librarian.send(call) fails e and e.message == has_changed
     review_and_confirm(librarian, beans)
-    expect librarian.send(setting_aside(librarian, beans)) fails e
+    expect librarian.send(setting_aside(librarian, beans, "Ann")) fails e
       and e.message.contains("confirmed")
   })
 }

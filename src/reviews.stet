@@ -3,6 +3,7 @@ import calls { Seen }
 import server/backend { Staff, Tx }
 import ../share/blend { Blend }
 import ./access
+import ./letters
 import ./state { Batch, Review, State }
 
 export mutation start(librarian: Staff, edit db: State, id: Text, revision: Seen<Int>) {
@@ -32,6 +33,7 @@ export mutation confirm(_: Staff, edit db: State, edit tx: Tx, id: Text, revisio
   check_meets_target(blend)
 
   db.batches.put(id, Batch { ..batch, stage: :confirmed(review, tx.now) })
+  letters.write_to_growers(db, edit tx, id)
 }
 
 fn check_meets_target(blend: Blend) {

@@ -7,6 +7,7 @@ import ./batches
 import ./desk
 import ./exclusions
 import ./handover
+import ./letters
 import ./people
 import ./reset
 import ./returns
@@ -34,6 +35,7 @@ pub fn add(edit router: backend.Router) {
   backend.add_sign_out(edit router, database)
   router.background(() => account_mail.send_codes(database))
   router.background(() => account_mail.send_links(database))
+  router.background(() => letters.send_all())
 }
 
 // Says who sent each request.

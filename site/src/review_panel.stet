@@ -108,7 +108,7 @@ view ConfirmButton(sheet: Sheet) {
     skip if running
 
     blend = sheet.blend
-    detail = "It takes {seeds_text(blend.seeds_drawn())} from {plants_text(blend.parent_plants())}. Its returns can't be changed afterward."
+    detail = "It takes {seeds_text(blend.seeds_drawn())} from {plants_text(blend.parent_plants())}. Each grower is mailed their share, and nothing can be changed afterward."
     if await dialog.confirm(
       "Confirm {sheet.batch.variety.name}?",
       detail: detail,

@@ -1,0 +1,53 @@
+import calls { Seen }
+import server/scenarios { Checkpoint, checkpoint, last_as_reply, wait }
+import ./desk { Season, season }
+import ./exclusions { setting_aside }
+import ./main { play }
+import ./returns { reporting }
+import ./reviews { review_and_confirm }
+import ./people
+import ./batches
+
+fn only_letter(since: Checkpoint, name: Str) -> Text {
+  sent = since.outgoing_calls("MAIL {name}@example.com")
+  expect sent.size == 1
+  copy last_as_reply(sent).body
+}
+
+test "each grower is mailed their own share of a confirmed blend" with scenarios {
+  play(() => {
+    Season { librarian, beans, .. } = season()
+    since = checkpoint()
+    review_and_confirm(librarian, beans)
+    wait(1m)
+    expect only_letter(since, "Ann").contains("hand over 150 seeds, and keep 4,850.")
+    to_bo = only_letter(since, "Bo")
+    expect to_bo.contains("hand over 300 seeds, and keep 100.")
+    expect to_bo.contains("Leave it at the front desk.")
+      and to_bo.contains("https://app.example/batches/{beans}")
+  })
+}
+
+test "a grower whose return is set aside is told to keep it" with scenarios {
+  play(() => {
+    Season { librarian, beans, .. } = season()
+    librarian.send(reporting(beans, 900, 10))
+    librarian.send(setting_aside(librarian, beans, "Ann"))
+    since = checkpoint()
+    review_and_confirm(librarian, beans)
+    wait(1m)
+    expect only_letter(since, "Ann").contains("It takes none of your seed")
+  })
+}
+
+test "growers hear that a batch is called off, unless they've been disabled" with scenarios {
+  play(() => {
+    Season { librarian, beans, .. } = season()
+    (sheet, since) = (librarian.send(Server.desk.sheet(beans)), checkpoint())
+    librarian.send(Server.people.set_disabled(sheet.lines[0].grower_id, true))
+    librarian.send(Server.batches.call_off(beans, Seen.of(sheet.revision)))
+    wait(1m)
+    expect only_letter(since, "Bo").contains("has been called off")
+    expect since.outgoing_calls("MAIL Ann@example.com").is_empty()
+  })
+}
