@@ -2,7 +2,7 @@
 // import that file here.
 import calls { CallError }
 import site
-import ./layout { Plain }
+import ./layout { Layout }
 import ./account_screen
 import ./batch_screen
 import ./blend_screen
@@ -10,19 +10,21 @@ import ./desk_screen
 import ./home_screen
 import ./people_screen
 import ./reset_screens
-import ./sign_in { SignInForm }
+import ./welcome { Welcome }
 
 // The page's settings, which an ordinary app leaves as they are.
 const config = site.Config {}
 
 // This takes a screen's place if there's no such address, or if a query that the screen awaits is
 // refused.
-view ErrorPage(error: CallError) at else in Plain {
-  // If a session has just ended, the layout is already offering a sign-in.
-  if error.kind is :signed_out and not Server.session_ended {
-    <SignInForm/>
-  } else {
-    <h1>{error.message}</h1>
-    <a href="/">"Go to your seed"</a>
-  }
+view ErrorPage(error: CallError) at else in Layout {
+  <main class="flow">
+    // If a session has just ended, the layout is already offering a sign-in.
+    if error.kind is :signed_out and not Server.session_ended {
+      <Welcome/>
+    } else {
+      <h1>{error.message}</h1>
+      <a href="/">"Go to your seed"</a>
+    }
+  </main>
 }
