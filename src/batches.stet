@@ -64,7 +64,7 @@ export query list_open(_: User, db: State) -> List<Summary> {
 export mutation open(_: Staff, edit db: State, edit tx: Tx, new: NewBatch) -> Text {
   NewBatch { variety, plan } = new
   if db.batches.find(it => it.open_variety, variety.key()) is not none {
-    fail calls.invalid("That variety already has an open batch.", field: "name")
+    fail calls.invalid("That variety already has an open batch.", field: "variety.name")
   }
 
   id = tx.new_id()

@@ -94,6 +94,7 @@ test "the chart draws each return to scale" with scenarios, test_tabs {
     tab = librarian.open_tab("/desk/{beans}")
     expect tab.texts(css(".chart .name")) == ["Ann", "Bo", "Cy"]
     expect tab.texts(css(".chart .rate")) == ["10 × 15.0", "20 × 15.0", "30 × 5.0"]
+    expect tab.texts(css(".column:has(.shortage) .name")) == ["Cy"]
     expect column_styles(tab, "") == "flex-grow: 10; flex-grow: 20; flex-grow: 30;"
 
     // Fifteen seeds a plant is 70%, and they saved 500, 20 and 5 a plant.
@@ -104,4 +105,19 @@ test "the chart draws each return to scale" with scenarios, test_tabs {
 
 fn column_styles(tab: BrowserTab, part: Str) -> Text {
   [1, 2, 3].map(n => tab.attribute(css(".column:nth-child({n}){part}"), "style") else "").join(" ")
+}
+
+test "a second batch of a variety is refused at its name" with scenarios, test_tabs {
+  play(() => {
+    librarian = signed_in("admin")
+    _ = open_beans(librarian)
+    tab = librarian.open_tab("/desk")
+    tab.click("Open a batch")
+    tab.type("Kind of crop", "bean")
+    tab.type("Variety's name", "hidatsa")
+    tab.type("Batch size, in seeds", "100")
+    tab.type("Fewest parent plants", "10")
+    tab.click("Open it")
+    expect tab.texts(css(".pair .field-error")) == ["That variety already has an open batch."]
+  })
 }

@@ -28,7 +28,7 @@ test "a librarian sets a return aside, its grower is told why, and it's put back
     tab.click("Set it aside")
     expect tab.texts(css(".hand-over")) == ["450", "0", "150"]
     expect tab.texts(css(".chart .name")) == ["Ann", "Cy"]
-    expect tab.texts(css(".stats dt + dd"))[1] == "40"
+    expect tab.texts(css(".stats dt + dd")) == ["600", "40", "17 plants", "4,950"]
     expect tab.texts(css(".changes li")) == ["Bo's return was set aside."]
 
     theirs = bo.open_tab("/")

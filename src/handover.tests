@@ -55,3 +55,18 @@ test "only a librarian ticks seed off, and only what a confirmed blend takes" wi
       and e.message.contains("takes no seed")
   })
 }
+
+test "a grower who was still editing when the blend was confirmed is told so"
+    with scenarios, test_tabs {
+  play(() => {
+    Season { librarian, beans, bo, .. } = season()
+    tab = bo.open_tab("/batches/{beans}")
+    tab.click("Change my return")
+    tab.type("Seeds saved", "250")
+    review_and_confirm(librarian, beans)
+    tab.click("Save")
+    expect tab.is_visible("This batch has been confirmed, so it can't be changed.")
+    tab.click("Cancel")
+    expect tab.texts(css(".division dd")) == ["300", "100"]
+  })
+}

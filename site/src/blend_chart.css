@@ -1,7 +1,7 @@
-figure { display: grid; gap: 0.75rem; margin: 0; print-color-adjust: exact }
+figure { display: grid; gap: 0.75rem; margin: 1.5rem 0 0; print-color-adjust: exact }
 figcaption { display: flex; flex-wrap: wrap; gap: 0.25rem 1.25rem; font-size: 0.85rem }
 .key { display: inline-flex; align-items: center; gap: 0.4rem }
-.key i { width: 0.85rem; height: 0.85rem; border-radius: 0.2rem }
+.key i { flex: none; width: 0.85rem; height: 0.85rem; border-radius: 0.2rem }
 
 .chart { display: flex; min-width: 0 }
 .column { flex-basis: 0; min-width: 0; overflow: hidden; text-align: center }
@@ -12,4 +12,4 @@ figcaption { display: flex; flex-wrap: wrap; gap: 0.25rem 1.25rem; font-size: 0.
 .drawn { background: var(--leaf) }
 .kept { background: var(--ochre) }
 .kept.cut-off { background: linear-gradient(transparent, var(--ochre) 20%) }
-.shortage { background: repeating-linear-gradient(135deg, var(--input) 0 1px, transparent 1px 5px) }
+.shortage { background: repeating-linear-gradient(135deg, var(--border) 0 3px, transparent 3px 7px) }

@@ -16,7 +16,7 @@ pub view BlendChart(lines: List<Line>) {
       for line in @columns { <Column line={line} level={@level}/> }
     </div>
     <figcaption class="muted">
-      <span class="key"><i class="drawn"></i>"Handed over"</span>
+      <span class="key"><i class="drawn"></i>"For the library"</span>
       <span class="key"><i class="kept"></i>"Kept"</span>
       <span class="key"><i class="shortage"></i>"Short"</span>
       <span>
@@ -39,7 +39,9 @@ view Column(line: Line, level: F64) {
     data-tip="{line.name}: {@drawn.to_fixed(1)} seeds per plant"
   >
     <div class="bars">
-      <div class="shortage" style.height="{level_percent}%"></div>
+      if line.hand_over == line.harvest.seeds {
+        <div class="shortage" style.height="{level_percent}%"></div>
+      }
       <div
         class="kept"
         class.cut-off={@saved_percent > 100.0}

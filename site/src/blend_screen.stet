@@ -30,7 +30,10 @@ view BlendScreen(id: Text) at "/desk/{id}" in Shell {
   <ReviewPanel sheet={@sheet}/>
   if @sheet.blend.seeds_drawn() > 0 {
     if @sheet.batch.status.is_open() { <LopsidedWarning blend={@sheet.blend}/> }
-    <Figures blend={@sheet.blend}/>
+    <Figures
+      blend={@sheet.blend}
+      surplus={@sheet.lines.sum(line => line.harvest.seeds - line.hand_over)}
+    />
     <BlendChart lines={@counted}/>
   }
   <section>
@@ -62,7 +65,7 @@ view CallOffButton(sheet: Sheet) {
   <button class="ghost" on.click={call_off()}><Icon name={icons.ban}/>"Call off"</button>
 }
 
-view Figures(blend: Blend) {
+view Figures(blend: Blend, surplus: Int) {
   <dl class="stats">
     <div>
       <dt>"Seeds in the blend"</dt>
@@ -85,7 +88,7 @@ view Figures(blend: Blend) {
     </div>
     <div>
       <dt>"Surplus"</dt>
-      <dd>{(blend.seeds_saved() - blend.seeds_drawn()).with_commas()}</dd>
+      <dd>{surplus.with_commas()}</dd>
       <dd>"for the growers to keep"</dd>
     </div>
   </dl>

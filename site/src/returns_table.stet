@@ -43,7 +43,7 @@ pub view ReturnsTable(sheet: Sheet) {
     data_table.column("plants", "Plants"),
     data_table.column("seeds", "Saved"),
     data_table.column("hand_over", "Hands over"),
-    data_table.column("per_plant", "Per plant"),
+    data_table.column("per_plant", "Per plant", cell_class: "wide-only"),
     data_table.column("keep", "Keeps"),
     data_table.column("is_received", "Received", hidden: not @is_confirmed),
     data_table.Column {

@@ -1,0 +1,1 @@
+.stats { margin-top: 1.5rem }
