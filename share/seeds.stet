@@ -34,3 +34,6 @@ pub data Target { seeds: SeedCount, fewest_plants: PlantCount }
 pub data Harvest { seeds: SeedCount, plants: PlantCount }
   where plants <= seeds,
     "There can't be more plants than seeds. Count only the plants that you saved seed from."
+
+pub fn seeds_text(count: Int) -> Text { count.with_noun("seed", "seeds") }
+pub fn plants_text(count: Int) -> Text { count.with_noun("plant", "plants") }

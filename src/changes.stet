@@ -1,6 +1,6 @@
 // Tells a librarian what has happened to a batch since its blend was reviewed.
 import server/backend { Staff }
-import ../share/seeds { Harvest, Target }
+import ../share/seeds { Harvest, Target, plants_text, seeds_text }
 import ./access
 import ./account
 import ./state { Batch, Return, Review, State }
@@ -57,9 +57,9 @@ fn about_return(
 }
 
 fn counts(harvest: Harvest) -> Text {
-  "{harvest.seeds.with_noun("seed", "seeds")} from {harvest.plants.with_noun("plant", "plants")}"
+  "{seeds_text(harvest.seeds)} from {plants_text(harvest.plants)}"
 }
 
 fn goal(target: Target) -> Text {
-  "{target.seeds.with_noun("seed", "seeds")} and {target.fewest_plants.with_noun("plant", "plants")}"
+  "{seeds_text(target.seeds)} and {plants_text(target.fewest_plants)}"
 }

@@ -5,6 +5,7 @@ import smtp
 import server/jobs
 import server/mail
 import server/saved_state { Tx }
+import ../share/seeds { seeds_text }
 import ./mail_settings { Mailer }
 import ./state { Batch, State, database }
 
@@ -63,7 +64,7 @@ fn wording(batch: Batch, grower_id: Str) -> Text {
     kept = share.harvest.seeds - share.drawn
     return """
       The blend of {variety} is confirmed.
-      Please hand over {share.drawn.with_noun("seed", "seeds")}, and keep {kept.with_commas()}.
+      Please hand over {seeds_text(share.drawn)}, and keep {kept.with_commas()}.
 
       {batch.instructions}
       """

@@ -3,9 +3,9 @@ import editing { Draft }
 import router
 import widgets/combobox
 import widgets/dialog
+import ../../share/seeds { plants_text, seeds_text }
 import ../../src/batches { NewBatch, Plan }
 import ../../src/desk { Sheet }
-import ./batch_parts { plants_text, seeds_text }
 import ./crops
 import ./layout { Field }
 

@@ -1,10 +1,8 @@
 // The pieces that describe a batch, on growers' screens and librarians' alike.
+import ../../share/seeds { plants_text, seeds_text }
 import ../../share/status { Status }
 import ../../src/batches { Summary }
 import ./crops { CropMark }
-
-pub fn seeds_text(count: Int) -> Text { count.with_noun("seed", "seeds") }
-pub fn plants_text(count: Int) -> Text { count.with_noun("plant", "plants") }
 
 // `children` are the screen's buttons.
 pub view BatchHeader(batch: Summary, children: view()) {

@@ -3,10 +3,11 @@ import calls
 import icons { Icon }
 import widgets/dialog
 import ../../share/blend { Blend }
+import ../../share/seeds { plants_text, seeds_text }
 import ../../src/batches
 import ../../src/desk { Sheet }
 import ./batch_forms { PlanDialog }
-import ./batch_parts { BatchHeader, plants_text, seeds_text }
+import ./batch_parts { BatchHeader }
 import ./blend_chart { BlendChart }
 import ./layout { Shell }
 import ./returns_table { ReturnsTable }

@@ -1,9 +1,9 @@
 // How much of a grower's return goes to the library, and how much they keep.
 import calls
 import widgets/dialog
+import ../../share/seeds { plants_text, seeds_text }
 import ../../src/batches { Summary }
 import ../../src/returns { OwnReturn, Step }
-import ./batch_parts { plants_text, seeds_text }
 import ./return_forms { ReturnEditor }
 
 pub view OwnShare(batch: Summary, own: OwnReturn) {

@@ -2,10 +2,10 @@
 import calls { Seen }
 import locale
 import widgets/dialog
+import ../../share/seeds { plants_text, seeds_text }
 import ../../src/batches { Summary }
 import ../../src/desk { Sheet }
 import ../../src/reviews
-import ./batch_parts { plants_text, seeds_text }
 
 pub view ReviewPanel(sheet: Sheet) {
   live status = sheet.batch.status
