@@ -16,6 +16,8 @@ pub fn Blend.new(target: Target, offers: [Offer]) -> Blend {
       and result.shares[i].harvest == offers[i].harvest
   }
 
+  claim result.is_fair()
+
   draws = apportion.draws(offers.map(offer => offer.harvest), target.seeds)
   shares = List.filled_by(offers.size, i => Share {
     grower_id: offers[i].grower_id,
@@ -24,6 +26,17 @@ pub fn Blend.new(target: Target, offers: [Offer]) -> Blend {
   })
 
   Blend { target, shares }
+}
+
+// Nobody gives more for each plant than someone who has seed left, give or take a seed each.
+pub spec fn Blend.is_fair(self) -> Bool {
+  every a in @shares {
+    every b in @shares {
+      if a.drawn < a.harvest.seeds {
+        (b.drawn - 1) * a.harvest.plants < (a.drawn + 1) * b.harvest.plants
+      }
+    }
+  }
 }
 
 pub fn Blend.with_nothing_drawn(self) -> Blend {

@@ -1,11 +1,16 @@
+import calls { Seen }
 import server/access_test { Customer }
-import server/scenarios { anonymous }
+import server/request_search
+import server/scenarios { TestClient, anonymous }
 import server/two_worlds
 import ./account { joined, signed_in }
 import ./batches { open_beans }
+import ./desk
+import ./exclusions { setting_aside }
 import ./main { play }
 import ./people { invited }
-import ./returns { reporting, withdrawing }
+import ./returns { changing, reporting, withdrawing }
+import ./reviews { review_and_confirm, reviewing, set_target }
 
 // This fails if a user can see or change what's another's, or use what's only for staff. It finds
 // each export by itself, so keep it when you replace the example. If the app is meant to share
@@ -48,8 +53,14 @@ test "a grower can't tell who else has a return, or what they wrote" with scenar
       () => ann.post_call(reporting(beans, 900, 30, note: "12 Elm Street")),
       () => bo.post_call(reporting(beans, 900, 30, note: "Plot 7")),
     )
+    _ = cy.send(changing(cy, beans, 450, 10))
     cy.send(withdrawing(cy, beans))
   })
+}
+
+test "no request breaks a rule or panics" (seed: request_search.Seed) with scenarios {
+  set_time_limit(10m)
+  request_search.run(play, seed, set_up_users)
 }
 
 // List what a lower role may use after `except`, so that a route that's added later is refused too.
@@ -65,7 +76,7 @@ fn set_up_users(name: Str) -> Customer {
   expect signed_out.post("/_calls/sign_out", "").status() == 204
   ((clerk, _), (leaver, leaver_id)) =
     (invited("clerk-{name}", :librarian), invited("left-{name}", :librarian))
-  user.send(reporting(open_beans(admin, name: "No. {name.size}"), 900, 30, note: "From {name}"))
+  grow_two_batches(admin, user, name)
   Customer {
     people: [user],
     staff: [copy admin, copy clerk],  // They may see every user's data.
@@ -80,4 +91,22 @@ fn set_up_users(name: Str) -> Customer {
     refused: [(signed_out, "/_calls/account/my_name"), (clerk, only_for_admins)],
     leavers: [(leaver, admin.new_call(Server.people.set_disabled(leaver_id, true)))],
   }
+}
+
+// Leaves one batch confirmed and another in review. Every grower may see a variety's name, so that
+// mustn't have the user's name in it, which the test would take for a leak.
+fn grow_two_batches(librarian: TestClient, grower: TestClient, name: Str) {
+  last_year = open_beans(librarian, name: "No. {name.size}")
+  grower.send(reporting(last_year, 800, 25))
+  grower.send(withdrawing(grower, last_year))
+  grower.send(reporting(last_year, 900, 30, note: "From {name}"))
+  librarian.send(setting_aside(librarian, last_year, name, reason: "Ask {name}"))
+  line = copy librarian.send(Server.desk.sheet(last_year)).lines[0]
+  librarian.send(Server.exclusions.put_back(last_year, line.grower_id, Seen.of(line.revision)))
+  set_target(librarian, last_year, 500, 20)
+  review_and_confirm(librarian, last_year)
+
+  this_year = open_beans(librarian, name: "No. {name.size}")
+  grower.send(reporting(this_year, 900, 30, note: "From {name}"))
+  librarian.send(reviewing(librarian, this_year))
 }

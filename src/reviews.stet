@@ -23,6 +23,10 @@ const must_review_again =
   "A return or the target has changed since you reviewed this blend. Review it again."
 
 export mutation confirm(_: Staff, edit db: State, edit tx: Tx, id: Text, revision: Seen<Int>) {
+  claim if succeeds {
+    db.batches.row(id)?.stage is some(:confirmed(saved, _)) and saved.blend.is_fair()
+  }
+
   batch = access.open_batch(db, id)
   review = access.own_review(tx.user_id, batch)
     else fail calls.invalid("Review this blend yourself before you confirm it.")

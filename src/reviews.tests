@@ -27,7 +27,7 @@ pub fn review_and_confirm(librarian: TestClient, id: Str) {
   librarian.send(confirming(librarian, id))
 }
 
-fn set_target(librarian: TestClient, id: Str, seeds: Int, fewest_plants: Int) {
+pub fn set_target(librarian: TestClient, id: Str, seeds: Int, fewest_plants: Int) {
   batch = librarian.send(Server.desk.sheet(id)).batch
   was = Plan { target: batch.target, instructions: batch.instructions }
   plan = Plan { target: Target { seeds, fewest_plants }, instructions: "Mail it." }
@@ -188,6 +188,7 @@ test "a librarian is told what changed, reviews again, and confirms" with scenar
     tab.click("Confirm it")
     expect comes_to_show(tab, "Confirmed by Admin") and not tab.is_visible("Edit batch")
     expect tab.texts(css(".hand-over")) == ["100", "180", "20"]
+    expect tab.is_visible("Received from Di") and not tab.is_visible("Set aside Di's return")
   })
 }
 

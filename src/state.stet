@@ -32,7 +32,12 @@ pub data Batch {
   stage: Stage = :collecting,
 }
 
-pub fn Batch.is_open(self) -> Bool { @stage is :collecting | :in_review(_) }
+pub fn Batch.is_open(self) -> Bool {
+  // The rules rest on this, so only this claim would notice a mistake in it.
+  claim result != (@stage is :confirmed(_, _) | :called_off(_))
+
+  @stage is :collecting | :in_review(_)
+}
 
 pub fn Batch.revised(take self) -> Batch { Batch { ..self, revision: @revision + 1 } }
 
@@ -168,6 +173,7 @@ pub State is saved_state.Stored {
 
 // The blend that a batch's returns would make now, leaving out any that are set aside.
 pub fn State.draft_blend(self, batch_id: Str, target: Target) -> Blend {
+  claim result.is_fair()
   claim every share in result.shares {
     @returns.row((batch_id, share.grower_id)) is some(saved)
       and saved.harvest == share.harvest
