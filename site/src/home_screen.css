@@ -13,3 +13,5 @@
 .invitation { color: var(--primary-text); font-weight: 500 }
 .due .part { font-size: 1.1rem }
 .past { --crop-size: 1rem }
+.past small { white-space: normal }
+.outcome { max-width: 40%; text-align: end }
