@@ -4,6 +4,7 @@
 - **What does "divides the surplus" mean?** Here each grower keeps whatever the blend doesn't draw from their own return. The surplus isn't pooled and dealt out again, so nobody hands over seed that the batch doesn't need.
 - **May a batch be confirmed with fewer seeds than its size?** Here it may not. The librarian lowers the size, or waits for more returns.
 - **May a lopsided blend be confirmed?** Making up a large shortage can leave a few plants supplying most of a batch. Here the librarian is warned, and decides.
+- **What if confirmed seed never arrives?** Here the blend stands, since others may already have handed theirs over, and the batch goes on showing who is still to come.
 
 ## Rules that always hold
 ### Blends
@@ -19,3 +20,16 @@
 - **A grower** sees each batch and its totals, and their own returns and shares. Only they can report, change or withdraw their return. They never see another grower's name, note or return, though with few growers the totals give the counts away.
 - **A librarian** is a grower who also sees every return. Only a librarian opens a batch, sets its target, sets a return aside, reviews, confirms, calls a batch off and ticks off the seed that's handed over. They can invite and disable growers.
 - **An admin** is a librarian who also gives out roles.
+
+## Other rules
+- A variety has one open batch at a time, however its name is capitalized or spaced. Growers can only report to an open batch, and have one return each.
+- A batch's variety can't be edited, even to mend its spelling. Call it off and open another.
+- A return or a target has 1 to 100,000,000 seeds and 1 to 100,000 plants, and never more plants than seeds.
+- A return counts for no more parent plants than the seeds that are drawn from it.
+- Odd seeds are drawn from the largest remainders, and in a tie from whoever joined first.
+- A review can't begin until the blend meets its target. A batch has one reviewer at a time, and another librarian can take over.
+- A new or withdrawn return, an edited note, setting a return aside or putting it back, and a change that's then undone all call for a new review. Editing the instructions, or saving a return as it was, doesn't.
+- A blend is lopsided if it has enough plants, but shortages leave it less varied than the target's fewest plants would be if they counted equally.
+- A return that's set aside stays out until a librarian puts it back, even if its grower withdraws it and reports again. The grower sees the reason.
+- When a batch is confirmed or called off, each grower with a return for it is mailed. A disabled grower isn't, though their return counts until it's set aside.
+- The numbers of plants that are suggested for common crops are only advice.
