@@ -2,7 +2,7 @@ import test_tabs { css }
 import server/scenarios { becomes_true }
 import ./desk { Season, season }
 import ./main { play }
-import ./reviews { review_and_confirm, reviewing }
+import ./reviews { review_and_confirm, reviewing, set_target }
 
 test "a grower is told what to hand over, until the librarian ticks it off"
     with scenarios, test_tabs {
@@ -68,5 +68,17 @@ test "a grower who was still editing when the blend was confirmed is told so"
     expect tab.is_visible("This batch has been confirmed, so it can't be changed.")
     tab.click("Cancel")
     expect tab.texts(css(".division dd")) == ["300", "100"]
+  })
+}
+
+test "a batch doesn't wait for a grower whose share rounds to nothing" with scenarios, test_tabs {
+  play(() => {
+    Season { librarian, beans, ann, .. } = season()
+    set_target(librarian, beans, 2, 2)
+    review_and_confirm(librarian, beans)
+    desk = librarian.open_tab("/desk/{beans}")
+    for name in ["Bo", "Cy"] { desk.click("Received from {name}") }
+    expect desk.is_visible("All the seed is in") and not desk.is_visible("Received from Ann")
+    expect ann.open_tab("/batches/{beans}").has_text(css(".alert"), "None of your seed goes")
   })
 }

@@ -141,3 +141,17 @@ test "a grower changes their return, and then withdraws it" with scenarios, test
     expect tab.is_visible("Report my seed") and tab.value("Seeds saved") == ""
   })
 }
+
+test "each packet has the grower's share of its own batch" with scenarios, test_tabs {
+  play(() => {
+    (librarian, ann) = (signed_in("admin"), joined("ann"))
+    ann.send(reporting(open_beans(librarian, seeds: 100, name: "Calypso"), 350, 5))
+    ann.send(reporting(open_beans(librarian), 1_000, 10))
+    _ = open_beans(librarian, name: "Tiger's Eye")
+    expect ann.open_tab("/").texts(css(".packet .part")) == [
+      "So far, you'd hand over 100 and keep 250.",
+      "So far, you'd hand over 600 and keep 400.",
+      "Grew this? Report your seed →",
+    ]
+  })
+}

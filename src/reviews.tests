@@ -234,3 +234,16 @@ test "a blend that falls short during its review says what it lacks" with scenar
     expect librarian.send(confirming(librarian, beans)) fails e and e.message == must_review_again
   })
 }
+
+test "a second librarian takes over a review, and the first is told" with scenarios, test_tabs {
+  play(() => {
+    Season { librarian, beans, .. } = season()
+    first = librarian.open_tab("/desk/{beans}")
+    first.click("Review the blend")
+    second = invited("liz", :librarian).0.open_tab("/desk/{beans}")
+    expect second.is_visible("Admin is reviewing this blend")
+    second.click("Take over the review")
+    expect comes_to_show(first, "liz is reviewing this blend")
+    expect second.is_visible("Confirm the blend") and not first.is_visible("Confirm the blend")
+  })
+}
