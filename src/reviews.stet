@@ -6,7 +6,7 @@ import ./access
 import ./letters
 import ./state { Batch, Review, State }
 
-export mutation start(librarian: Staff, edit db: State, id: Text, revision: Seen<Int>) {
+export mutation start(_: Staff, edit db: State, edit tx: Tx, id: Text, revision: Seen<Int>) {
   batch = access.open_batch(db, id)
   revision.check_unchanged(
     batch.revision,
@@ -15,7 +15,7 @@ export mutation start(librarian: Staff, edit db: State, id: Text, revision: Seen
   blend = db.draft_blend(id, batch.target)
   check_meets_target(blend)
 
-  review = Review { librarian_id: librarian.id, revision: batch.revision, blend }
+  review = Review { librarian_id: tx.user_id, revision: batch.revision, blend }
   db.batches.put(id, Batch { ..batch, stage: :in_review(review) })
 }
 

@@ -74,6 +74,14 @@ fn is_revised(before: State, after: State, batch_id: Str) -> Bool {
     and later.revision > earlier.revision
 }
 
+pub fn reviews_begin_current(before: State, after: State, tx: Tx) -> Bool {
+  after.batches.all_changes(before.batches, (_, earlier, later) => {
+    some(:in_review(review)) = later?.stage else return true
+    earlier?.stage == later?.stage
+      or (earlier?.revision == review.revision and review.librarian_id == tx.user_id)
+  })
+}
+
 pub fn confirmed_as_reviewed(before: State, after: State, tx: Tx) -> Bool {
   after.batches.all_changes(before.batches, (_, earlier, later) => {
     batch = later else return true

@@ -111,6 +111,16 @@ fn confirmed() -> State {
   db
 }
 
+test "a librarian begins their own review, of the current revision" {
+  (user, revision) = (each("lee", "liz"), each(0, 1, 2))
+  reason = refusal(collecting(), user, db => edit_beans(edit db, beans => {
+    blend = Blend { target: beans.target, shares: [] }
+    beans.stage = :in_review(Review { librarian_id: "lee", revision, blend })
+  }))
+
+  expect if user == "lee" and revision == 1 { reason == "" } else { reason.contains("begins") }
+}
+
 test "a librarian confirms just the blend that they reviewed" {
   var before = reviewed(collecting(), [share("ann", 100)])
   expect refusal(before, "lee", confirm) == ""

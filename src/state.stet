@@ -151,6 +151,12 @@ pub State is saved_state.Stored {
     )
     proved require kept_closed
 
+    kept_start = tx.keeps_rule(
+      "a librarian begins their own review, of the current revision",
+      rules.reviews_begin_current(before, after, tx),
+    )
+    proved require kept_start
+
     kept_review = tx.keeps_rule(
       "a librarian confirms just the blend that they reviewed",
       rules.confirmed_as_reviewed(before, after, tx),
