@@ -10,6 +10,7 @@
 ### Blends
 - A blend never takes more than a grower saved.
 - A blend never mixes varieties.
+- A blend has a share for every return that isn't set aside, though a share may round to no seeds.
 - A blend isn't confirmed with too few parent plants, or with any number of seeds but the batch's size.
 - Nobody is asked for more seeds per plant than a grower who still has some left, apart from rounding to whole seeds.
 - A librarian only confirms the blend that they reviewed. If a return or the batch's target changes meanwhile, the blend has to be reviewed again.

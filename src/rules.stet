@@ -127,3 +127,35 @@ pub fn targets_are_met(before: State, after: State) -> Bool {
     review.blend.target == batch.target and review.blend.meets_target()
   })
 }
+
+pub fn no_return_is_left_out(before: State, after: State) -> Bool {
+  after.batches.all_changes(before.batches, (id, _, later) => {
+    some(:confirmed(review, _)) = later?.stage else return true
+    has_every_return(after, id, review.blend)
+  })
+}
+
+fn has_every_return(db: State, batch_id: Str, blend: Blend) -> Bool {
+  claim result == db.leaves_nobody_out(batch_id, blend)
+
+  db.returns.all().under(batch_id).keys().all(key => {
+    db.exclusions.has(key) or blend.shares.any(share => share.grower_id == key.1)
+  })
+}
+
+pub fn blends_are_fair(before: State, after: State) -> Bool {
+  after.batches.all_changes(before.batches, (_, _, later) => {
+    some(:confirmed(review, _)) = later?.stage else return true
+    is_fair(review.blend)
+  })
+}
+
+fn is_fair(blend: Blend) -> Bool {
+  claim result == blend.is_fair()
+
+  blend.shares.all(
+    a => a.drawn == a.harvest.seeds or blend.shares.all(b => {
+      (b.drawn - 1) * a.harvest.plants < (a.drawn + 1) * b.harvest.plants
+    })
+  )
+}

@@ -141,6 +141,27 @@ test "a blend draws only on what was saved for its batch" {
   expect refusal(before, "lee", confirm).contains("what was saved")
 }
 
+test "a blend leaves out no return, unless it's set aside" {
+  var db = collecting()
+  put_return(edit db, "beans", "bo", 500, 10)
+  expect refusal(reviewed(copy db, [share("ann", 50), share("bo", 50)]), "lee", confirm) == ""
+  expect refusal(reviewed(copy db, [share(each("ann", "bo"), 100)]), "lee", confirm)
+    .contains("leaves out")
+
+  set_ann_aside(edit db)
+  expect refusal(reviewed(db, [share("bo", 100)]), "lee", confirm) == ""
+}
+
+test "a confirmed blend is fair" {
+  (bo_saved, from_bo, is_fair) =
+    each((500, 50, true), (500, 49, false), (500, 0, false), (20, 20, true), (20, 19, false))
+  var db = collecting()
+  put_return(edit db, "beans", "bo", bo_saved, 10)
+  shares: List<Share> = [share("ann", 100 - from_bo), share("bo", from_bo, seeds: bo_saved)]
+  reason = refusal(reviewed(db, shares), "lee", confirm)
+  expect if is_fair { reason == "" } else { reason.contains("fair") }
+}
+
 test "a confirmed blend has its seeds and its parent plants" {
   (drawn, plants) = each((99, 10), (101, 10), (100, 9))
   var db = collecting()

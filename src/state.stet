@@ -174,12 +174,37 @@ pub State is saved_state.Stored {
       rules.targets_are_met(before, after),
     )
     proved require kept_target
+
+    kept_everyone = tx.keeps_rule(
+      "a blend leaves out no return, unless it's set aside",
+      rules.no_return_is_left_out(before, after),
+    )
+    proved require kept_everyone
+
+    kept_fair = tx.keeps_rule(
+      "a confirmed blend is fair",
+      rules.blends_are_fair(before, after),
+    )
+    proved require kept_fair
+  }
+}
+
+// Whether the grower has a return for this batch, and it isn't set aside.
+pub spec fn State.has_usable_return(self, batch_id: Str, grower_id: Str) -> Bool {
+  @returns.row((batch_id, grower_id)) is not none and @exclusions.row((batch_id, grower_id)) is none
+}
+
+pub spec fn State.leaves_nobody_out(self, batch_id: Str, blend: Blend) -> Bool {
+  every grower_id: Text {
+    if @has_usable_return(batch_id, grower_id) {
+      any share in blend.shares { share.grower_id == grower_id }
+    }
   }
 }
 
 // The blend that a batch's returns would make now, leaving out any that are set aside.
 pub fn State.draft_blend(self, batch_id: Str, target: Target) -> Blend {
-  claim result.is_fair()
+  claim result.is_fair() and @leaves_nobody_out(batch_id, result)
   claim every share in result.shares {
     @returns.row((batch_id, share.grower_id)) is some(saved)
       and saved.harvest == share.harvest
@@ -194,7 +219,16 @@ pub fn State.draft_blend(self, batch_id: Str, target: Target) -> Blend {
   prove every i in 0..rows.size { rows[i].0.0 == batch_id }
   prove every i in 1..rows.size { rows[i - 1].0 < rows[i].0 }
   prove every i in 1..rows.size { rows[i - 1].0.1 < rows[i].0.1 }
-  Blend(target, rows.map(((key, saved)) => Offer { grower_id: key.1, harvest: saved.harvest }))
+  prove every grower_id: Text {
+    if @has_usable_return(batch_id, grower_id) {
+      any i in 0..rows.size { rows[i].0.1 == grower_id }
+    }
+  }
+
+  blend =
+    Blend(target, rows.map(((key, saved)) => Offer { grower_id: key.1, harvest: saved.harvest }))
+  prove every i in 0..rows.size { blend.shares[i].grower_id == rows[i].0.1 }
+  blend
 }
 
 // What a batch takes from each grower, or would if it were confirmed now.
