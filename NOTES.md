@@ -26,6 +26,7 @@
 - A variety has one open batch at a time, however its name is capitalized or spaced. Growers can only report to an open batch, and have one return each.
 - A batch's variety can't be edited, even to mend its spelling. Call it off and open another.
 - A return or a target has 1 to 100,000,000 seeds and 1 to 100,000 plants, and never more plants than seeds.
+- A batch can be worked out for up to 900,000 returns. With more, its arithmetic could overflow, so the server gives an error.
 - A return counts for no more parent plants than the seeds that are drawn from it.
 - Odd seeds are drawn from the largest remainders, and in a tie from whoever joined first.
 - A review can't begin until the blend meets its target. A batch has one reviewer at a time, and another librarian can take over.

@@ -5,11 +5,22 @@
 // exact shares are then rounded to whole seeds.
 import ./seeds { Harvest }
 
+// The limits of SeedCount and PlantCount. If those are raised alone, the proofs here fail.
+const max_seeds = 100_000_000
+const max_plants = 100_000
+
+// With more harvests than this, the largest counts could overflow.
+pub const max_harvests = 900_000
+
 // So many seeds for so many plants. It's a fraction, so that nothing is rounded until the end.
-data Rate { seeds: Int, plants: Int } where seeds >= 0 and plants >= 1
+data Rate { seeds: Int, plants: Int }
+  where 0 <= seeds <= max_seeds and 1 <= plants <= max_harvests * max_plants
 
 // Returns the number of seeds to draw from each harvest, for a batch of `size` seeds.
 pub fn draws(harvests: [Harvest], size: Size) -> List<Int> {
+  require harvests.size <= max_harvests and size <= max_seeds
+  claim terminates
+  claim never panics
   claim result.size == harvests.size
   claim every i in 0..result.size { 0 <= result[i] <= harvests[i].seeds }
   claim result.sum() == min(size, harvests.sum(it => it.seeds))
@@ -52,15 +63,23 @@ fn is_short(harvest: Harvest, rate: Rate) -> Bool {
 // Finds the rate at which the exact shares add up to `size`. Each round finds at least one more
 // harvest that's short, so there are no more rounds than harvests.
 fn fair_rate(harvests: [Harvest], size: Size) -> Rate {
-  require size < harvests.sum(it => it.seeds)
+  proved require harvests.size <= max_harvests and size <= max_seeds
+  proved require size < harvests.sum(it => it.seeds)
   claim harvests.sum(it => quota(it, result)) == size * result.plants
 
   var rate = Rate { seeds: 0, plants: 1 }
   while harvests.sum(it => quota(it, rate)) != size * rate.plants {
-    rate = Rate {
+    invariant harvests.sum(it => quota(it, rate)) <= size * rate.plants
+    decreases rounds_left(harvests, size, rate)
+
+    proof seed_is_left(harvests, size, rate)
+    next = Rate {
       seeds: size - harvests.filter(it => is_short(it, rate)).sum(it => it.seeds),
       plants: harvests.filter(it => not is_short(it, rate)).sum(it => it.plants),
     }
+
+    proof each_round_gains(harvests, size, rate, next)
+    rate = next
   }
 
   rate
@@ -104,6 +123,94 @@ fn position_of_largest(numbers: [Int]) -> Int {
 
   largest
 }
+
+// ## Why the search for a rate ends
+
+spec fn short_seeds(harvests: [Harvest], rate: Rate) -> Int {
+  harvests.filter(it => is_short(it, rate)).sum(it => it.seeds)
+}
+
+spec fn other_plants(harvests: [Harvest], rate: Rate) -> Int {
+  harvests.filter(it => not is_short(it, rate)).sum(it => it.plants)
+}
+
+spec fn rounds_left(harvests: [Harvest], size: Int, rate: Rate) -> Int {
+  if harvests.sum(it => quota(it, rate)) == size * rate.plants { return 0 }
+  1 + harvests.count(it => not is_short(it, rate))
+}
+
+// A harvest's quota at `next`, if the same harvests were short there as at `rate`.
+spec fn expected_quota(harvest: Harvest, rate: Rate, next: Rate) -> Int {
+  if is_short(harvest, rate) { harvest.seeds * next.plants } else { harvest.plants * next.seeds }
+}
+
+proof fn expected_total(harvests: [Harvest], rate: Rate, next: Rate) {
+  claim harvests.sum(it => expected_quota(it, rate, next))
+    == short_seeds(harvests, rate) * next.plants + other_plants(harvests, rate) * next.seeds
+
+  if harvests.size > 0 { expected_total(harvests[..harvests.size - 1], rate, next) }
+}
+
+// While the quotas come to too little, someone isn't short, and there's seed left to ask them for.
+proof fn seed_is_left(harvests: [Harvest], size: Size, rate: Rate) {
+  require size < harvests.sum(it => it.seeds)
+  require harvests.sum(it => quota(it, rate)) < size * rate.plants
+  claim 0 <= short_seeds(harvests, rate) < size
+  claim 1 <= other_plants(harvests, rate) <= harvests.size * max_plants
+  claim other_plants(harvests, rate) * rate.seeds
+    < (size - short_seeds(harvests, rate)) * rate.plants
+
+  expected_total(harvests, rate, rate)
+  sum_same(harvests, it => quota(it, rate), it => expected_quota(it, rate, rate))
+  prove short_seeds(harvests, rate) >= 0 and other_plants(harvests, rate) >= 0
+  prove short_seeds(harvests, rate) < size
+  prove if other_plants(harvests, rate) == 0 {
+    every it in harvests { is_short(it, rate) }
+  }
+}
+
+// The next rate is higher, and never too high. Either it's the answer, or another harvest is short.
+proof fn each_round_gains(harvests: [Harvest], size: Size, rate: Rate, next: Rate) {
+  require harvests.sum(it => quota(it, rate)) < size * rate.plants
+  require next.seeds == size - short_seeds(harvests, rate)
+  require next.plants == other_plants(harvests, rate)
+  require next.plants * rate.seeds < next.seeds * rate.plants
+  claim harvests.sum(it => quota(it, next)) <= size * next.plants
+  claim rounds_left(harvests, size, next) < rounds_left(harvests, size, rate)
+
+  expected_total(harvests, rate, next)
+  prove harvests.sum(it => expected_quota(it, rate, next)) == size * next.plants
+  sum_le(harvests, it => quota(it, next), it => expected_quota(it, rate, next))
+  shortages_grow(harvests, rate, next)
+}
+
+proof fn shortages_grow(harvests: [Harvest], rate: Rate, next: Rate) {
+  require next.plants * rate.seeds < next.seeds * rate.plants
+
+  spec (before, after) =
+    (harvests.count(it => not is_short(it, rate)), harvests.count(it => not is_short(it, next)))
+  claim after <= before
+  claim if after == before {
+    harvests.sum(it => quota(it, next)) == harvests.sum(it => expected_quota(it, rate, next))
+  }
+
+  if harvests.last() is some(last) {
+    shortages_grow(harvests[..harvests.size - 1], rate, next)
+    stays_short(last, rate, next)
+  }
+}
+
+proof fn stays_short(harvest: Harvest, rate: Rate, next: Rate) {
+  require next.plants * rate.seeds < next.seeds * rate.plants
+  claim if is_short(harvest, rate) { is_short(harvest, next) }
+
+  if is_short(harvest, rate) {
+    prove harvest.seeds * rate.plants * next.plants < harvest.plants * rate.seeds * next.plants
+    prove harvest.plants * next.plants * rate.seeds < harvest.plants * next.seeds * rate.plants
+  }
+}
+
+// ## Why the draws are fair
 
 // If `a` has seed left, it wasn't short, so it was asked for the full rate. Nobody is asked for
 // more.

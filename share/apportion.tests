@@ -30,6 +30,11 @@ test "the largest counts don't overflow" {
   expect drawn(counts, 100_000_000) == List.filled(500, 200_000)
 }
 
+test "the most harvests that a batch may have don't overflow" {
+  counts = List.filled(max_harvests, (100_000_000, 100_000))
+  expect drawn(counts, max_harvests * 111) == List.filled(max_harvests, 111)
+}
+
 // The way that a librarian would do it by hand: share out the batch, take all of the first harvest
 // that falls short, and start again with the rest.
 fn shares_by_hand(harvests: [Harvest], size: Int) -> List<F64> {

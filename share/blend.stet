@@ -10,6 +10,9 @@ pub data Share { grower_id: Text, harvest: Harvest, drawn: Int } where 0 <= draw
 pub data Blend { target: Target, shares: List<Share> }
 
 pub fn Blend.new(target: Target, offers: [Offer]) -> Blend {
+  require offers.size <= apportion.max_harvests
+  claim terminates
+  claim never panics
   claim result.target == target and result.shares.size == offers.size
   claim every i in 0..offers.size {
     result.shares[i].grower_id == offers[i].grower_id
