@@ -34,6 +34,10 @@ pub fn draws(harvests: [Harvest], size: Size) -> List<Int> {
     }
   }
 
+  // Nobody gives more seeds than they have plants until everybody has given that many.
+  claim (every i in 0..result.size { result[i] >= harvests[i].plants })
+    or (every i in 0..result.size { result[i] <= harvests[i].plants })
+
   if harvests.sum(it => it.seeds) <= size { return harvests.map(it => Int(it.seeds)) }
 
   rate = fair_rate(harvests, size)
@@ -46,6 +50,16 @@ pub fn draws(harvests: [Harvest], size: Size) -> List<Int> {
     }
   } by {
     nobody_gives_more(harvests[i], drawn[i], harvests[j], drawn[j], rate)
+  }
+
+  prove every i in 0..drawn.size {
+    if rate.seeds >= rate.plants {
+      drawn[i] >= harvests[i].plants
+    } else {
+      drawn[i] <= harvests[i].plants
+    }
+  } by {
+    plants_come_first(harvests[i], drawn[i], rate)
   }
 
   drawn
@@ -224,4 +238,9 @@ proof fn nobody_gives_more(a: Harvest, from_a: Int, b: Harvest, from_b: Int, rat
     prove (from_b - 1) * rate.plants * a.plants < b.plants * rate.seeds * a.plants
     prove a.plants * rate.seeds * b.plants < (from_a + 1) * rate.plants * b.plants
   }
+}
+
+proof fn plants_come_first(harvest: Harvest, drawn: Int, rate: Rate) {
+  require (drawn - 1) * rate.plants < quota(harvest, rate) < (drawn + 1) * rate.plants
+  claim if rate.seeds >= rate.plants { drawn >= harvest.plants } else { drawn <= harvest.plants }
 }

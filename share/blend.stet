@@ -21,6 +21,11 @@ pub fn Blend.new(target: Target, offers: [Offer]) -> Blend {
 
   claim result.is_fair()
 
+  // It only falls short if the growers have too few seeds, or too few plants, between them.
+  claim result.is_on_target()
+    == (result.shares.sum(share => share.harvest.seeds) >= target.seeds
+      and result.shares.sum(share => share.harvest.plants) >= target.fewest_plants)
+
   draws = apportion.draws(offers.map(offer => offer.harvest), target.seeds)
   shares = List.filled_by(offers.size, i => Share {
     grower_id: offers[i].grower_id,
@@ -28,7 +33,25 @@ pub fn Blend.new(target: Target, offers: [Offer]) -> Blend {
     drawn: draws[i],
   })
 
+  prove shares.map(share => share.drawn) == draws
+  prove shares.map(share => share.harvest) == offers.map(offer => offer.harvest)
+  prove shares.sum(share => share.drawn)
+    == min(target.seeds, shares.sum(share => share.harvest.seeds))
+  proof no_plant_is_wasted(shares)
   Blend { target, shares }
+}
+
+proof fn no_plant_is_wasted(shares: [Share]) {
+  require (every share in shares { share.drawn >= share.harvest.plants })
+    or (every share in shares { share.drawn <= share.harvest.plants })
+  claim shares.sum(share => min(share.harvest.plants, share.drawn))
+    == min(shares.sum(share => share.harvest.plants), shares.sum(share => share.drawn))
+}
+
+// It has exactly the batch's size in seeds, and at least its fewest parent plants.
+pub spec fn Blend.is_on_target(self) -> Bool {
+  @shares.sum(share => share.drawn) == @target.seeds
+    and @shares.sum(share => min(share.harvest.plants, share.drawn)) >= @target.fewest_plants
 }
 
 // Nobody gives more for each plant than someone who has seed left, give or take a seed each.
@@ -65,9 +88,7 @@ pub fn Blend.missing_seeds(self) -> Int { @target.seeds - @seeds_drawn() }
 pub fn Blend.missing_plants(self) -> Int { max(0, @target.fewest_plants - @parent_plants()) }
 
 pub fn Blend.meets_target(self) -> Bool {
-  claim result
-    == (@shares.sum(share => share.drawn) == @target.seeds
-      and @shares.sum(share => min(share.harvest.plants, share.drawn)) >= @target.fewest_plants)
+  claim result == @is_on_target()
 
   @missing_seeds() == 0 and @missing_plants() == 0
 }

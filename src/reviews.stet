@@ -7,6 +7,9 @@ import ./letters
 import ./state { Batch, Review, State }
 
 export mutation start(_: Staff, edit db: State, edit tx: Tx, id: Text, revision: Seen<Int>) {
+  claim succeeds == is_ready(old db, id, revision.value)
+  claim if succeeds { is_reviewing(db, tx.user_id, id) }
+
   batch = access.open_batch(db, id)
   revision.check_unchanged(
     batch.revision,
@@ -23,6 +26,7 @@ const must_review_again =
   "A return or the target has changed since you reviewed this blend. Review it again."
 
 export mutation confirm(_: Staff, edit db: State, edit tx: Tx, id: Text, revision: Seen<Int>) {
+  claim succeeds == (is_ready(old db, id, revision.value) and is_reviewing(old db, tx.user_id, id))
   claim if succeeds {
     db.batches.row(id)?.stage is some(:confirmed(saved, _)) and saved.blend.is_fair()
   }
@@ -40,8 +44,26 @@ export mutation confirm(_: Staff, edit db: State, edit tx: Tx, id: Text, revisio
   letters.write_to_growers(db, edit tx, id)
 }
 
+// The batch is open, it's still as the librarian saw it, and its blend meets its target.
+spec fn is_ready(db: State, id: Str, seen_revision: Int) -> Bool {
+  db.batches.row(id) is some(batch)
+    and batch.stage is :collecting | :in_review(_)
+    and batch.revision == seen_revision
+    and db.draft_blend(id, batch.target).is_on_target()
+}
+
+// The librarian's review is of the batch as it is now.
+spec fn is_reviewing(db: State, librarian_id: Str, id: Str) -> Bool {
+  db.batches.row(id) is some(batch)
+    and batch.stage == :in_review(Review {
+      librarian_id,
+      revision: batch.revision,
+      blend: db.draft_blend(id, batch.target),
+    })
+}
+
 fn check_meets_target(blend: Blend) {
-  claim succeeds == blend.meets_target()
+  claim succeeds == blend.is_on_target()
 
   if blend.missing_plants() > 0 {
     fail calls.invalid(

@@ -181,10 +181,7 @@ pub State is saved_state.Stored {
     )
     proved require kept_everyone
 
-    kept_fair = tx.keeps_rule(
-      "a confirmed blend is fair",
-      rules.blends_are_fair(before, after),
-    )
+    kept_fair = tx.keeps_rule("a confirmed blend is fair", rules.blends_are_fair(before, after))
     proved require kept_fair
   }
 }
