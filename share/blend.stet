@@ -65,6 +65,16 @@ pub spec fn Blend.is_fair(self) -> Bool {
   }
 }
 
+// The shares are in order of their growers' ids, so one that came twice would be next to itself.
+pub spec fn Blend.has_each_grower_once(self) -> Bool {
+  every i in 1..@shares.size { @shares[i - 1].grower_id < @shares[i].grower_id }
+}
+
+// All the seed that it takes from one grower.
+pub spec fn Blend.taken_from(self, grower_id: Str) -> Int {
+  @shares.sum(share => if share.grower_id == grower_id { share.drawn } else { 0 })
+}
+
 pub fn Blend.with_nothing_drawn(self) -> Blend {
   Blend { target: @target, shares: @shares.map(share => Share { ..share, drawn: 0 }) }
 }
@@ -73,7 +83,12 @@ pub fn Blend.share_of(self, grower_id: Str) -> Share? {
   copy @shares.first_where(share => share.grower_id == grower_id)
 }
 
-pub fn Blend.drawn_from(self, grower_id: Str) -> Int { @share_of(grower_id)?.drawn else 0 }
+pub fn Blend.drawn_from(self, grower_id: Str) -> Int {
+  claim if @has_each_grower_once() { result == @taken_from(grower_id) }
+  claim result == 0 or any share in @shares { share.grower_id == grower_id and share.drawn == result }
+
+  @share_of(grower_id)?.drawn else 0
+}
 
 pub fn Blend.seeds_saved(self) -> Int { @shares.sum(share => share.harvest.seeds) }
 pub fn Blend.plants_grown(self) -> Int { @shares.sum(share => share.harvest.plants) }

@@ -98,20 +98,36 @@ pub fn confirmed_as_reviewed(before: State, after: State, tx: Tx) -> Bool {
 pub fn draws_were_saved(before: State, after: State) -> Bool {
   after.batches.all_changes(before.batches, (id, _, later) => {
     some(:confirmed(review, _)) = later?.stage else return true
-    has_each_grower_once(review.blend) and review.blend.shares.all(share => {
-      after.returns.get((id, share.grower_id)) is some(saved)
-        and not after.exclusions.has((id, share.grower_id))
-        and share.harvest == saved.harvest
-        and share.drawn <= saved.harvest.seeds
-    })
+    draws_on_returns(after, id, review.blend)
   })
 }
 
-// The shares are in order of their growers' ids, so one that came twice would be next to itself.
-fn has_each_grower_once(blend: Blend) -> Bool {
-  claim result == (every i in 1..blend.shares.size {
-    blend.shares[i - 1].grower_id < blend.shares[i].grower_id
+// A blend's draws are tested as it's confirmed, and this keeps them right afterward.
+pub fn confirmed_returns_stay(before: State, after: State) -> Bool {
+  after.returns.all_changes(before.returns, (key, _, _) => not is_confirmed(before, key.0))
+    and after.exclusions.all_changes(
+      before.exclusions,
+      (key, _, _) => not is_confirmed(before, key.0),
+    )
+}
+
+fn is_confirmed(db: State, batch_id: Str) -> Bool {
+  db.batches.get(batch_id)?.stage is some(:confirmed(_, _))
+}
+
+fn draws_on_returns(db: State, batch_id: Str, blend: Blend) -> Bool {
+  claim result == db.backs(batch_id, blend)
+
+  has_each_grower_once(blend) and blend.shares.all(share => {
+    db.returns.get((batch_id, share.grower_id)) is some(saved)
+      and not db.exclusions.has((batch_id, share.grower_id))
+      and share.harvest == saved.harvest
+      and share.drawn <= saved.harvest.seeds
   })
+}
+
+fn has_each_grower_once(blend: Blend) -> Bool {
+  claim result == blend.has_each_grower_once()
 
   for i in 1..blend.shares.size {
     if blend.shares[i - 1].grower_id >= blend.shares[i].grower_id { return false }

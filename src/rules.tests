@@ -201,3 +201,21 @@ test "only an open batch and its returns can change" {
     beans.stage = :collecting
   })).contains("only an open")
 }
+
+// A start has no change to look at, so it tests every row as if it were new.
+test "a stored blend that takes more than was saved is noticed at a start" {
+  var db = confirmed()
+  expect draws_were_saved(State {}, db) and confirmed_returns_stay(State {}, db)
+  put_return(edit db, "beans", "ann", 50, 10)
+  expect not draws_were_saved(State {}, db)
+}
+
+// `refusal` only names the first rule that's broken, and another comes before this one.
+test "a confirmed blend's returns stay as they were" {
+  before = confirmed()
+  var after = copy before
+  put_return(edit after, "peas", "bo", 50, 10)
+  expect confirmed_returns_stay(before, after)
+  if each(true, false) { after.returns.remove(("beans", "ann")) } else { set_ann_aside(edit after) }
+  expect not confirmed_returns_stay(before, after)
+}

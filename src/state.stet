@@ -163,12 +163,6 @@ pub State is saved_state.Stored {
     )
     proved require kept_review
 
-    kept_draws = tx.keeps_rule(
-      "a blend draws only on what was saved for its batch",
-      rules.draws_were_saved(before, after),
-    )
-    proved require kept_draws
-
     kept_target = tx.keeps_rule(
       "a confirmed blend has its seeds and its parent plants",
       rules.targets_are_met(before, after),
@@ -183,6 +177,42 @@ pub State is saved_state.Stored {
 
     kept_fair = tx.keeps_rule("a confirmed blend is fair", rules.blends_are_fair(before, after))
     proved require kept_fair
+  }
+
+  // These run after every change too. A new release also tests them on all the rows that it finds,
+  // so other proofs can rest on `is_valid`.
+  fn invariants(before: State, after: State, edit checks: saved_state.Checks) {
+    are_saved = rules.draws_were_saved(before, after)
+    kept_draws = checks.keeps_rule("a blend draws only on what was saved for its batch", are_saved)
+    proved require kept_draws
+
+    kept_returns = checks.keeps_rule(
+      "a confirmed blend's returns stay as they were",
+      rules.confirmed_returns_stay(before, after),
+    )
+    proved require kept_returns
+
+    // `have_passed` implies `are_saved`, but the proof for a start only finds that if it's named.
+    proved require if before.is_valid() and checks.have_passed() and are_saved { after.is_valid() }
+  }
+}
+
+// What's true of the saved data at all times.
+pub spec fn State.is_valid(self) -> Bool {
+  every id: Text {
+    if @batches.row(id)?.stage is some(:confirmed(review, _)) { @backs(id, review.blend) }
+  }
+}
+
+pub proof fn new_state_is_valid() { claim State {}.is_valid() }
+
+// Whether each share is of a different one of the batch's returns, and takes no more than that has.
+pub spec fn State.backs(self, batch_id: Str, blend: Blend) -> Bool {
+  blend.has_each_grower_once() and every share in blend.shares {
+    @has_usable_return(batch_id, share.grower_id)
+      and @returns.row((batch_id, share.grower_id)) is some(saved)
+      and share.harvest == saved.harvest
+      and share.drawn <= saved.harvest.seeds
   }
 }
 
@@ -201,16 +231,8 @@ pub spec fn State.leaves_nobody_out(self, batch_id: Str, blend: Blend) -> Bool {
 
 // The blend that a batch's returns would make now, leaving out any that are set aside.
 pub fn State.draft_blend(self, batch_id: Str, target: Target) -> Blend {
-  claim result.is_fair() and @leaves_nobody_out(batch_id, result)
-  claim every share in result.shares {
-    @returns.row((batch_id, share.grower_id)) is some(saved)
-      and saved.harvest == share.harvest
-      and @exclusions.row((batch_id, share.grower_id)) is none
-  }
-
-  claim every i in 1..result.shares.size {
-    result.shares[i - 1].grower_id < result.shares[i].grower_id
-  }
+  claim result.target == target and result.is_fair()
+  claim @backs(batch_id, result) and @leaves_nobody_out(batch_id, result)
 
   rows = @returns.all().under(batch_id).to_list().filter(((key, _)) => not @exclusions.has(key))
   prove every i in 0..rows.size { rows[i].0.0 == batch_id }
