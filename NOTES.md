@@ -15,6 +15,7 @@
 - Nobody is asked for more seeds per plant than a grower who still has some left, apart from rounding to whole seeds.
 - A librarian only confirms the blend that they reviewed. If a return or the batch's target changes meanwhile, the blend has to be reviewed again.
 - Once a batch is confirmed or called off, its blend and its returns never change.
+- Seed is only ticked off once its blend is confirmed, and only for a grower whom that takes seed from.
 
 ### Who may see and do what
 - **A visitor** sees nothing, and may join as a grower.

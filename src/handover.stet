@@ -12,6 +12,13 @@ export mutation set_received(
   grower_id: Text,
   is_received: Bool,
 ) {
+  claim succeeds
+    == (old db.batches.row(batch_id)?.stage is some(:confirmed(saved, _))
+      and saved.blend.drawn_from(grower_id) > 0)
+  claim if succeeds {
+    (db.receipts.row((batch_id, grower_id)) is not none) == is_received
+  }
+
   :confirmed(review, _) = access.batch(db, batch_id).stage
     else fail calls.invalid("Seed is only handed over once its blend is confirmed.")
   if review.blend.drawn_from(grower_id) == 0 {

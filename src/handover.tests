@@ -76,6 +76,10 @@ test "a batch doesn't wait for a grower whose share rounds to nothing" with scen
     Season { librarian, beans, ann, .. } = season()
     set_target(librarian, beans, 2, 2)
     review_and_confirm(librarian, beans)
+    ann_id = copy librarian.send(Server.desk.sheet(beans)).lines[0].grower_id
+    expect librarian.send(Server.handover.set_received(beans, ann_id, true)) fails e
+      and e.message.contains("takes no seed")
+
     desk = librarian.open_tab("/desk/{beans}")
     for name in ["Bo", "Cy"] { desk.click("Received from {name}") }
     expect desk.is_visible("All the seed is in") and not desk.is_visible("Received from Ann")

@@ -34,6 +34,14 @@ pub fn receipts_follow_confirmation(before: State, after: State, tx: Tx) -> Bool
   })
 }
 
+pub fn receipts_are_for_seed_drawn(before: State, after: State) -> Bool {
+  after.receipts.all_changes(before.receipts, (key, _, later) => {
+    later is none
+      or (after.batches.get(key.0)?.stage is some(:confirmed(review, _))
+        and review.blend.shares.any(share => share.grower_id == key.1 and share.drawn > 0))
+  })
+}
+
 // ## What stays the same
 
 pub fn varieties_are_fixed(before: State, after: State) -> Bool {

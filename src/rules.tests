@@ -176,6 +176,18 @@ test "only a librarian ticks seed off, once its blend is confirmed" {
   expect refusal(collecting(), "lee", tick_off_ann).contains("ticks")
 }
 
+test "seed is only ticked off for a grower whom the blend draws on" {
+  var before = collecting()
+  put_return(edit before, "beans", "cy", 5, 1)
+  before = reviewed(before, [share("ann", 100), share("cy", 0, seeds: 5, plants: 1)])
+  confirm(edit before)
+  expect refusal(before, "lee", tick_off_ann) == ""
+
+  // Bo has no share of the beans, and Cy's is of no seeds.
+  key = ("beans", each("bo", "cy"))
+  expect refusal(before, "lee", db => db.receipts.put(key, Moment.epoch())).contains("draws on")
+}
+
 fn tick_off_ann(edit db: State) { db.receipts.put(("beans", "ann"), Moment.epoch()) }
 
 test "setting aside takes a librarian and an open batch, and keeps the return out" {

@@ -133,6 +133,12 @@ pub State is saved_state.Stored {
     )
     proved require kept_receipts
 
+    kept_ticks = tx.keeps_rule(
+      "seed is only ticked off for a grower whom the blend draws on",
+      rules.receipts_are_for_seed_drawn(before, after),
+    )
+    proved require kept_ticks
+
     kept_variety = tx.keeps_rule(
       "a batch is never removed, and keeps its variety",
       rules.varieties_are_fixed(before, after),
