@@ -76,6 +76,8 @@ pub spec fn Blend.taken_from(self, grower_id: Str) -> Int {
 }
 
 pub fn Blend.with_nothing_drawn(self) -> Blend {
+  claim every grower_id: Text { result.taken_from(grower_id) == 0 }
+
   Blend { target: @target, shares: @shares.map(share => Share { ..share, drawn: 0 }) }
 }
 
@@ -85,7 +87,8 @@ pub fn Blend.share_of(self, grower_id: Str) -> Share? {
 
 pub fn Blend.drawn_from(self, grower_id: Str) -> Int {
   claim if @has_each_grower_once() { result == @taken_from(grower_id) }
-  claim result == 0 or any share in @shares { share.grower_id == grower_id and share.drawn == result }
+  claim result == 0
+    or any share in @shares { share.grower_id == grower_id and share.drawn == result }
 
   @share_of(grower_id)?.drawn else 0
 }

@@ -37,6 +37,18 @@ export query list(librarian: Staff, db: State) -> List<Summary> {
 }
 
 export query sheet(librarian: Staff, db: State, id: Text) -> Sheet {
+  // A librarian who starts a review at this revision has been shown the blend that it saves.
+  claim if succeeds {
+    db.batches.row(id) is some(saved)
+      and result.revision == saved.revision
+      and if saved.is_open() { result.blend == db.draft_blend(id, saved.target) }
+  }
+
+  // They expect from each grower what that grower is asked for.
+  claim if succeeds and db.is_valid() {
+    every line in result.lines { line.hand_over == db.asked_of(id, line.grower_id) }
+  }
+
   batch = access.batch(db, id)
   blend = db.blend_of(id, batch)
   lines = lines_for(db, librarian, id, blend)
@@ -54,6 +66,10 @@ export query sheet(librarian: Staff, db: State, id: Text) -> Sheet {
 }
 
 fn lines_for(db: State, librarian: Staff, batch_id: Str, blend: Blend) -> List<Line> {
+  claim if succeeds and blend.has_each_grower_once() {
+    every line in result { line.hand_over == blend.taken_from(line.grower_id) }
+  }
+
   var lines = List<Line>()
   for (grower_id, saved) in access.all_returns(db, librarian, batch_id) {
     lines.push(Line {

@@ -19,12 +19,46 @@ pub data OwnReturn { report: Report, hand_over: Int, keep: Int, step: Step, why_
 // A batch as one grower sees it.
 pub data Standing { batch: batches.Summary, own: OwnReturn? }
 
+// The grower is shown their own return, divided between just their share and what they keep.
+// They're told to bring that in only while a confirmed blend is waiting for it.
+spec fn is_truthful(db: State, grower_id: Str, shown: Standing) -> Bool {
+  batch_id = shown.batch.id
+  saved = db.returns.row((batch_id, grower_id)) else return shown.own is none
+  own = shown.own else return false
+  is_awaited = db.batches.row(batch_id)?.stage is some(:confirmed(_, _))
+    and own.hand_over > 0
+    and db.receipts.row((batch_id, grower_id)) is none
+
+  own.report.harvest == saved.harvest
+    and own.hand_over == db.asked_of(batch_id, grower_id)
+    and own.hand_over >= 0
+    and own.keep >= 0
+    and own.hand_over + own.keep == saved.harvest.seeds
+    and (own.step is :hand_over) == is_awaited
+}
+
 export query standing(user: User, db: State, batch_id: Text) -> Standing {
+  claim if succeeds and db.is_valid() {
+    result.batch.id == batch_id and is_truthful(db, user.id, result)
+  }
+
   standing_in(db, user, batch_id)
 }
 
 // Every batch that this grower has a return for, with the newest first.
 export query mine(user: User, db: State) -> List<Standing> {
+  claim if succeeds and db.is_valid() {
+    every shown in result { is_truthful(db, user.id, shown) }
+  }
+
+  claim if succeeds and db.is_valid() {
+    every id: Text {
+      if db.returns.row((id, user.id)) is not none {
+        any shown in result { shown.batch.id == id }
+      }
+    }
+  }
+
   var standings = List<Standing>()
   for id in reverse access.own_batch_ids(db, user) { standings.push(standing_in(db, user, id)) }
   standings
@@ -73,6 +107,10 @@ fn report_of(user: User, saved: Return) -> Report {
 }
 
 fn standing_in(db: State, user: User, batch_id: Str) -> Standing {
+  claim if succeeds and db.is_valid() {
+    result.batch.id == batch_id and is_truthful(db, user.id, result)
+  }
+
   batch = access.batch(db, batch_id)
   blend = db.blend_of(batch_id, batch)
   summary = batches.summary(db, batch_id, batch, blend)

@@ -258,9 +258,23 @@ pub fn State.draft_blend(self, batch_id: Str, target: Target) -> Blend {
 
 // What a batch takes from each grower, or would if it were confirmed now.
 pub fn State.blend_of(self, batch_id: Str, batch: Batch) -> Blend {
+  claim if @is_valid() and @batches.row(batch_id) == batch {
+    @backs(batch_id, result) and every grower_id: Text {
+      result.taken_from(grower_id) == @asked_of(batch_id, grower_id)
+    }
+  }
+
   match batch.stage {
     :collecting | :in_review(_) => @draft_blend(batch_id, batch.target)
     :confirmed(review, _) => review.blend
     :called_off(_) => @draft_blend(batch_id, batch.target).with_nothing_drawn()
   }
+}
+
+// How many seeds a grower is asked to hand over. Until the batch closes, that may still change.
+pub spec fn State.asked_of(self, batch_id: Str, grower_id: Str) -> Int {
+  batch = @batches.row(batch_id) else return 0
+  if batch.stage is :called_off(_) { return 0 }
+  if batch.stage is :confirmed(review, _) { return review.blend.taken_from(grower_id) }
+  @draft_blend(batch_id, batch.target).taken_from(grower_id)
 }
