@@ -84,6 +84,8 @@ export mutation change_plan(_: Staff, edit db: State, id: Text, typed: Edit<Plan
 
 // Closes a batch without a blend, so that every grower keeps all their seed.
 export mutation call_off(_: Staff, edit db: State, edit tx: Tx, id: Text, revision: Seen<Int>) {
+  claim if succeeds { letters.write_to_growers(batch_id: id) returned _ }
+
   batch = access.open_batch(db, id)
   revision.check_unchanged(
     batch.revision,

@@ -7,7 +7,7 @@ import server/mail
 import server/saved_state { Tx }
 import ../share/seeds { seeds_text }
 import ./mail_settings { Mailer }
-import ./state { Batch, State, database }
+import ./state { State, database }
 
 data Letter { batch_id: Text, grower_id: Text }
 Letter is Json { is_saved = true }
@@ -21,6 +21,8 @@ Letters is jobs.Queue {
 
 // Call this in the change that closes the batch, so that a crash can't lose the letters.
 pub fn write_to_growers(db: State, edit tx: Tx, batch_id: Str) {
+  proved require db.batches.row(batch_id)?.stage is some(:confirmed(_, _) | :called_off(_))
+
   for (_, grower_id) in db.returns.all().under(batch_id).keys() {
     Letters {}.add(edit tx, batch_id, Letter { batch_id, grower_id })
   }
@@ -34,20 +36,23 @@ pub fn send_all() {
 
 // If this fails, it's called again later.
 fn send(mailer: Mailer, site_url: Href, job: jobs.Job<Letter>) {
+  claim before mail.try_send(_, sent) {
+    last wording(_, job.value.batch_id, job.value.grower_id) returned words
+      and words.bytes.is_prefix_of(sent.text.bytes)
+  }
+
   Letter { batch_id, grower_id } = job.value
   member = database.members().get(grower_id) else return
   if member.disabled { return }
   address =
     smtp.Address.parse_international(member.name) else fail jobs.give_up(error.other("bad address"))
 
-  db = database.state()
-  batch = db.batches.get(batch_id) else panic("a batch is never removed")
   link: Href = "{site_url}/batches/{batch_id}"
   message = smtp.Mail {
     sender: smtp.Mailbox { name: "Seed Pool", address: mailer.sender },
     to: [smtp.Mailbox { name: "", address }],
     subject: "What to do with your saved seed",
-    text: "{wording(batch, grower_id).trim()}\n\n{link}\n",
+    text: "{wording(database.state(), batch_id, grower_id)}\n\n{link}\n",
   }
 
   with mail.Transport = mailer.relay {
@@ -55,20 +60,46 @@ fn send(mailer: Mailer, site_url: Href, job: jobs.Job<Letter>) {
   }
 }
 
-fn wording(batch: Batch, grower_id: Str) -> Text {
+fn wording(db: State, batch_id: Str, grower_id: Str) -> Text {
+  claim if db.is_valid() { is_truthful(db, batch_id, grower_id, result) }
+
+  batch = db.batches.get(batch_id) else panic("a batch is never removed")
   variety: Text = "{batch.variety.name} ({batch.variety.crop})"
   :confirmed(review, _) = batch.stage
     else return "The batch of {variety} has been called off, so all your seed is yours to keep."
 
   if review.blend.share_of(grower_id) is some(share) and share.drawn > 0 {
     kept = share.harvest.seeds - share.drawn
-    return """
+    request: Text = """
       The blend of {variety} is confirmed.
       Please hand over {seeds_text(share.drawn)}, and keep {kept.with_commas()}.
-
-      {batch.instructions}
       """
+    instructions = batch.instructions.trim_end()
+    return if instructions.is_empty() { request } else { "{request}\n\n{instructions}" }
   }
 
   "The blend of {variety} is confirmed. It takes none of your seed, so that's all yours to keep."
+}
+
+// The letter asks for just the grower's share, and has them keep the rest of what they saved.
+spec fn is_truthful(db: State, batch_id: Str, grower_id: Str, letter: Str) -> Bool {
+  batch = db.batches.row(batch_id) else return false
+  variety = batch.variety.name.bytes + " (" + batch.variety.crop.bytes + ")"
+  if batch.stage is not :confirmed(_, _) {
+    return letter.bytes
+      == "The batch of " + variety + " has been called off, so all your seed is yours to keep."
+  }
+
+  opening = "The blend of " + variety + " is confirmed."
+  asked = db.asked_of(batch_id, grower_id)
+  if asked == 0 {
+    return letter.bytes == opening + " It takes none of your seed, so that's all yours to keep."
+  }
+
+  saved = db.returns.row((batch_id, grower_id)) else return false
+  request = "\nPlease hand over "
+    + decimal_with_commas(asked)
+    + (if asked == 1 { " seed" } else { " seeds" })
+  rest = ", and keep " + decimal_with_commas(saved.harvest.seeds - asked) + "."
+  0 < asked <= saved.harvest.seeds and (opening + request + rest).is_prefix_of(letter.bytes)
 }

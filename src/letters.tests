@@ -1,12 +1,12 @@
-import calls { Seen }
-import server/scenarios { Checkpoint, checkpoint, last_as_reply, wait }
+import calls { Edit, Seen }
+import server/scenarios { Checkpoint, checkpoint, last_as_reply, power_loss, set_peer, start, wait }
 import ./desk { Season, season }
 import ./exclusions { setting_aside }
 import ./main { play }
 import ./returns { reporting }
 import ./reviews { review_and_confirm }
 import ./people
-import ./batches
+import ./batches { Plan }
 
 fn only_letter(since: Checkpoint, name: Str) -> Text {
   sent = since.outgoing_calls("MAIL {name}@example.com")
@@ -25,6 +25,46 @@ test "each grower is mailed their own share of a confirmed blend" with scenarios
     expect to_bo.contains("hand over 300 seeds, and keep 100.")
     expect to_bo.contains("Leave it at the front desk.")
       and to_bo.contains("https://app.example/batches/{beans}")
+  })
+}
+
+test "a letter has its batch's instructions, if there are any, and then a link" with scenarios {
+  (instructions, shown) = each((" By Friday.\n", " By Friday.\n\n"), ("", ""), (" \n", ""))
+  play(() => {
+    Season { librarian, beans, .. } = season()
+    batch = librarian.send(Server.desk.sheet(beans)).batch
+    was = Plan { target: batch.target, instructions: batch.instructions }
+    _ = librarian.send(Server.batches.change_plan(beans, Edit.of(was, Plan {
+      ..was,
+      instructions,
+    })))
+
+    since = checkpoint()
+    review_and_confirm(librarian, beans)
+    wait(1m)
+    expect only_letter(since, "Cy").replace("\r", "") == """
+      The blend of Hidatsa (Bean) is confirmed.
+      Please hand over 150 seeds, and keep 0.
+
+      {shown}https://app.example/batches/{beans}
+
+      """
+  })
+}
+
+test "every letter arrives after the relay has been down and the power has failed" with scenarios {
+  play(() => {
+    Season { librarian, beans, .. } = season()
+    set_peer("smtp", :down)
+    review_and_confirm(librarian, beans)
+    power_loss()
+    since = checkpoint()
+    set_peer("smtp", :ok)
+    start([])
+    wait(15m)
+    for (name, share) in [("Ann", 150), ("Bo", 300), ("Cy", 150)] {
+      expect only_letter(since, name).contains("hand over {share} seeds")
+    }
   })
 }
 

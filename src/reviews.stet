@@ -31,6 +31,8 @@ export mutation confirm(_: Staff, edit db: State, edit tx: Tx, id: Text, revisio
     db.batches.row(id)?.stage is some(:confirmed(saved, _)) and saved.blend.is_fair()
   }
 
+  claim if succeeds { letters.write_to_growers(batch_id: id) returned _ }
+
   batch = access.open_batch(db, id)
   review = access.own_review(tx.user_id, batch)
     else fail calls.invalid("Review this blend yourself before you confirm it.")
