@@ -56,14 +56,15 @@ pub fn all_returns(db: State, _librarian: Staff, batch_id: Str) -> List<(Text, R
   db.returns.all().under(batch_id).map(row => (row.key().1, row.value()))
 }
 
-pub fn why_set_aside(db: State, reader_id: Str, rank: Int, key: (Text, Text)) -> Text? {
-  read_private(reader_id, rank, try db.exclusions.get(key))
+pub fn why_set_aside(db: State, reader: User, key: (Text, Text)) -> Text? {
+  read_private(reader, try db.exclusions.get(key))
 }
 
-// What's written on a return is only for its grower and the librarians.
-pub fn read_private<T: Copy + Owned>(reader_id: Str, rank: Int, stored: Private<T>) -> T {
-  claim succeeds == (stored.owner == reader_id or rank >= Role.librarian.rank())
+// What's written on a return is only for its grower and the librarians. Only signing in makes a
+// User, so no caller can read as someone else.
+pub fn read_private<T: Copy + Owned>(reader: User, stored: Private<T>) -> T {
+  claim succeeds == (stored.owner == reader.id or reader.role >= Role.librarian.rank())
 
-  owner = if rank >= Role.librarian.rank() { stored.owner[..] } else { reader_id }
+  owner = if reader.role >= Role.librarian.rank() { stored.owner[..] } else { reader.id[..] }
   copy (stored.read(private_rows.read_as(owner)) else fail calls.not_found())
 }

@@ -1,16 +1,18 @@
-import calls { Seen }
+import calls { Edit, Seen }
 import server/access_test { Customer }
 import server/request_search
-import server/scenarios { TestClient, anonymous }
+import server/scenarios { TestClient, anonymous, checkpoint, wait }
 import server/two_worlds
-import ./account { joined, signed_in }
-import ./batches { open_beans }
-import ./desk
+import ./account { joined, mailed_code, signed_in }
+import ./batches { Plan, open_beans }
+import ./desk { Season, season }
 import ./exclusions { setting_aside }
+import ./handover
 import ./main { play }
 import ./people { invited }
+import ./reset
 import ./returns { changing, reporting, withdrawing }
-import ./reviews { review_and_confirm, reviewing, set_target }
+import ./reviews { confirming, review_and_confirm, reviewing, set_target }
 
 // This fails if a user can see or change what's another's, or use what's only for staff. It finds
 // each export by itself, so keep it when you replace the example. If the app is meant to share
@@ -55,6 +57,74 @@ test "a grower can't tell who else has a return, or what they wrote" with scenar
     )
     _ = cy.send(changing(cy, beans, 450, 10))
     cy.send(withdrawing(cy, beans))
+    for (outsider, name) in [(cy, "cy"), (anonymous(), "nobody")] {
+      pry(outsider, name, librarian, beans)
+    }
+  })
+}
+
+// Cy's own return is set aside too, so that Cy is sent a reason, and could be sent the wrong one.
+test "a grower can't tell why another's return was set aside" with scenarios {
+  set_time_limit(5m)
+  is_confirmed = each(false, true)
+  two_worlds.run(play, worlds => {
+    Season { librarian, beans, bo, cy, .. } = season()
+    librarian.send(setting_aside(librarian, beans, "Cy", reason: "Weevils"))
+    (moldy, crossed) = (
+      setting_aside(librarian, beans, "Ann", reason: "Moldy"),
+      setting_aside(librarian, beans, "Ann", reason: "Crossed with a neighbor's beans"),
+    )
+    _ = worlds.secretly_either(
+      owner: librarian,
+      outsiders: [bo, cy, anonymous()],
+      () => librarian.post_call(moldy),
+      () => librarian.post_call(crossed),
+    )
+    for grower in [bo, cy] {
+      _ = grower.send(changing(grower, beans, 450, 10))
+      grower.send(withdrawing(grower, beans))
+      grower.send(reporting(beans, 900, 30))
+    }
+
+    if is_confirmed { review_and_confirm(librarian, beans) }
+    for (outsider, name) in [(bo, "Bo"), (cy, "Cy"), (anonymous(), "nobody")] {
+      pry(outsider, name, librarian, beans)
+    }
+  })
+}
+
+// Sends the writes that two_worlds can't make up arguments for, so that it compares their replies.
+fn pry(outsider: TestClient, name: Str, librarian: TestClient, batch_id: Str) {
+  sheet = librarian.send(Server.desk.sheet(batch_id))
+  plan = Plan { target: sheet.batch.target, instructions: sheet.batch.instructions }
+  _ = outsider.post_call(Server.batches.change_plan(batch_id, Edit.of(plan, plan)))
+  _ = outsider.post_call(reviewing(librarian, batch_id))
+  _ = outsider.post_call(confirming(librarian, batch_id))
+  line = sheet.lines[0]
+  _ = outsider.post_call(
+    Server.exclusions.put_back(batch_id, line.grower_id, Seen.of(line.revision))
+  )
+  _ = outsider.post_call(Server.handover.set_received(batch_id, line.grower_id, true))
+  _ = outsider.post_call(Server.account.rename(Edit.of(name, name)))
+
+  (guest, since) = ("guest-of-{name.lower_ascii()}", checkpoint())
+  librarian.send(Server.people.invite("Guest", "{guest}@example.com", :grower))
+  outsider.send(Server.reset.set_password(mailed_code(guest, since), "a-password"))
+}
+
+// The tests above only compare replies.
+test "a note or a reason is never mailed or logged" with scenarios {
+  play(() => {
+    since = checkpoint()
+    Season { librarian, beans, .. } = season()
+    librarian.send(setting_aside(librarian, beans, "Cy", reason: "Full of weevils"))
+    review_and_confirm(librarian, beans)
+    wait(1m)
+    for secret in ["From the south plot.", "Full of weevils"] {
+      expect since.places_reached(secret).is_empty()
+    }
+
+    expect not since.places_reached("Leave it at the front desk.").is_empty()
   })
 }
 

@@ -1,5 +1,5 @@
 // What librarians see.
-import server/backend { Staff }
+import server/backend { Staff, User }
 import ../share/blend { Blend }
 import ../share/seeds { Harvest }
 import ./access
@@ -70,15 +70,16 @@ fn lines_for(db: State, librarian: Staff, batch_id: Str, blend: Blend) -> List<L
     every line in result { line.hand_over == blend.taken_from(line.grower_id) }
   }
 
+  reader = User.of_staff(librarian)
   var lines = List<Line>()
   for (grower_id, saved) in access.all_returns(db, librarian, batch_id) {
     lines.push(Line {
       grower_id,
       name: account.name_of(db, grower_id),
       harvest: saved.harvest,
-      note: access.read_private(librarian.id, librarian.role, saved.note),
+      note: access.read_private(reader, saved.note),
       revision: saved.revision,
-      why_set_aside: access.why_set_aside(db, librarian.id, librarian.role, (batch_id, grower_id)),
+      why_set_aside: access.why_set_aside(db, reader, (batch_id, grower_id)),
       hand_over: blend.drawn_from(grower_id),
       is_received: db.receipts.has((batch_id, grower_id)),
     })

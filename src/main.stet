@@ -14,11 +14,13 @@ import server/private_rows
 import server/saved_state
 import ./access
 import ./people
+import ./privacy
 import ./routes
 import ./state { database }
 
 // Only access.read_private can look inside a saved note, or a reason for setting seed aside.
 claim never uses private_rows.read_as except [access.read_private]
+claim never uses private_rows.Private.read_for_index
 
 fn main() {
   system.private_file_modes()  // so that this machine's other users can't read what it saves

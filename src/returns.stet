@@ -103,7 +103,7 @@ fn existing_report(db: State, user: User, batch_id: Str) -> Report {
 }
 
 fn report_of(user: User, saved: Return) -> Report {
-  Report { harvest: saved.harvest, note: access.read_private(user.id, user.role, saved.note) }
+  Report { harvest: saved.harvest, note: access.read_private(user, saved.note) }
 }
 
 fn standing_in(db: State, user: User, batch_id: Str) -> Standing {
@@ -120,7 +120,7 @@ fn standing_in(db: State, user: User, batch_id: Str) -> Standing {
     report: report_of(user, saved),
     hand_over,
     keep: saved.harvest.seeds - hand_over,
-    why_set_aside: access.why_set_aside(db, user.id, user.role, (batch_id, user.id)),
+    why_set_aside: access.why_set_aside(db, user, (batch_id, user.id)),
     step: step_for(summary.status, hand_over > 0, db.receipts.has((batch_id, user.id))),
   }
 

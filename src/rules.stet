@@ -3,7 +3,7 @@
 import server/saved_state { Tx }
 import ../share/blend { Blend }
 import ./roles { Role }
-import ./state { State }
+import ./state { Batch, State }
 
 // ## Who may change what
 
@@ -13,10 +13,11 @@ pub fn names_are_own(before: State, after: State, tx: Tx) -> Bool {
   after.names.all_changes(before.names, (id, _, _) => id == tx.user_id or is_librarian(tx))
 }
 
-// All that a grower does to a batch is move its revision on.
+// All that a grower does to a batch is move its revision on. This doesn't call `revised`, or a
+// slip there would change the rule too.
 pub fn librarians_run_batches(before: State, after: State, tx: Tx) -> Bool {
   is_librarian(tx) or after.batches.all_changes(before.batches, (_, earlier, later) => {
-    earlier is some(batch) and later == batch.revised()
+    earlier is some(batch) and later == Batch { ..batch, revision: batch.revision + 1 }
   })
 }
 
@@ -26,6 +27,19 @@ pub fn growers_own_returns(before: State, after: State, tx: Tx) -> Bool {
 
 pub fn librarians_set_aside(before: State, after: State, tx: Tx) -> Bool {
   after.exclusions.all_changes(before.exclusions, (_, _, _) => is_librarian(tx))
+}
+
+// A note or a reason can be read by its owner, so that has to be the grower whom it's about.
+pub fn growers_own_private_texts(before: State, after: State) -> Bool {
+  notes = after.returns.all_changes(before.returns, (key, _, later) => {
+    later is none or later?.note.owner == key.1
+  })
+
+  reasons = after.exclusions.all_changes(before.exclusions, (key, _, later) => {
+    later is none or later?.owner == key.1
+  })
+
+  notes and reasons
 }
 
 pub fn receipts_follow_confirmation(before: State, after: State, tx: Tx) -> Bool {

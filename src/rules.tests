@@ -3,7 +3,7 @@
 import server/private_rows { Private }
 import ../share/blend { Share }
 import ../share/seeds { Harvest, Target, Variety }
-import ./state { Batch, Return, Review }
+import ./state { Return, Review }
 
 // Ann has a return for the beans, and Bo has one for the peas.
 fn collecting() -> State {
@@ -199,6 +199,18 @@ test "setting aside takes a librarian and an open batch, and keeps the return ou
   set_ann_aside(edit before)
   expect refusal(before, "lee", db => db.exclusions.remove(("beans", "ann"))).contains("revision")
   expect refusal(reviewed(before, [share("ann", 100)]), "lee", confirm).contains("what was saved")
+}
+
+test "a note or a reason belongs to the grower whom it's about" {
+  expect refusal(collecting(), "lee", db => {
+    set_ann_aside(edit db)
+    db.exclusions.put(("beans", "ann"), Private("lee", "Crossed"))
+  }).contains("belongs")
+
+  expect refusal(collecting(), "ann", db => {
+    put_return(edit db, "beans", "ann", 900, 10)
+    _ = db.returns.update(("beans", "ann"), saved => { saved.note = Private("bo", "") })
+  }).contains("belongs")
 }
 
 fn set_ann_aside(edit db: State) {

@@ -198,6 +198,12 @@ pub State is saved_state.Stored {
     )
     proved require kept_returns
 
+    kept_owners = checks.keeps_rule(
+      "a note or a reason belongs to the grower whom it's about",
+      rules.growers_own_private_texts(before, after),
+    )
+    proved require kept_owners
+
     // `have_passed` implies `are_saved`, but the proof for a start only finds that if it's named.
     proved require if before.is_valid() and checks.have_passed() and are_saved { after.is_valid() }
   }
