@@ -6,10 +6,10 @@ import server/two_worlds
 import ./account { joined, mailed_code, signed_in }
 import ./batches { Plan, open_beans }
 import ./desk { Season, season }
-import ./exclusions { setting_aside }
+import ./exclusions { putting_back, setting_aside }
 import ./handover
 import ./main { play }
-import ./people { invited }
+import ./people { id_of, invited }
 import ./reset
 import ./returns { changing, reporting, withdrawing }
 import ./reviews { confirming, review_and_confirm, reviewing, set_target }
@@ -130,7 +130,17 @@ test "a note or a reason is never mailed or logged" with scenarios {
 
 test "no request breaks a rule or panics" (seed: request_search.Seed) with scenarios {
   set_time_limit(10m)
-  request_search.run(play, seed, set_up_users)
+  request_search.run(play, seed, set_up_search)
+}
+
+// Gives the search a role that it can change, and an invitation that it can withdraw.
+fn set_up_search(name: Str) -> Customer {
+  (customer, admin, guest) = (set_up_users(name), signed_in("admin"), "guest-{name}")
+  admin.send(Server.people.invite("Guest", "{guest}@example.com", :grower))
+  admin.send(Server.people.set_role(id_of(admin, guest), :librarian))
+  admin.send(Server.people.withdraw(id_of(admin, guest)))
+  admin.send(Server.people.invite("Guest", "{guest}@example.com", :grower))
+  customer
 }
 
 // List what a lower role may use after `except`, so that a route that's added later is refused too.
@@ -163,20 +173,21 @@ fn set_up_users(name: Str) -> Customer {
   }
 }
 
-// Leaves one batch confirmed and another in review. Every grower may see a variety's name, so that
+// Leaves one batch in review and another confirmed. Every grower may see a variety's name, so that
 // mustn't have the user's name in it, which the test would take for a leak.
 fn grow_two_batches(librarian: TestClient, grower: TestClient, name: Str) {
-  last_year = open_beans(librarian, name: "No. {name.size}")
-  grower.send(reporting(last_year, 800, 25))
-  grower.send(withdrawing(grower, last_year))
-  grower.send(reporting(last_year, 900, 30, note: "From {name}"))
-  librarian.send(setting_aside(librarian, last_year, name, reason: "Ask {name}"))
-  line = copy librarian.send(Server.desk.sheet(last_year)).lines[0]
-  librarian.send(Server.exclusions.put_back(last_year, line.grower_id, Seen.of(line.revision)))
-  set_target(librarian, last_year, 500, 20)
-  review_and_confirm(librarian, last_year)
+  late = open_beans(librarian, name: "Late No. {name.size}")
+  grower.send(reporting(late, 800, 25))
+  grower.send(withdrawing(grower, late))
+  grower.send(reporting(late, 900, 30, note: "From {name}"))
+  librarian.send(setting_aside(librarian, late, name, reason: "Ask {name}"))
+  librarian.send(putting_back(librarian, late, name))
+  set_target(librarian, late, 500, 20)
+  librarian.send(reviewing(librarian, late))
 
-  this_year = open_beans(librarian, name: "No. {name.size}")
-  grower.send(reporting(this_year, 900, 30, note: "From {name}"))
-  librarian.send(reviewing(librarian, this_year))
+  // The first batch stays open, so that the test can send its requests again. Confirm only works
+  // once, and is only tried as other people if it's the set-up's last request.
+  early = open_beans(librarian, name: "Early No. {name.size}")
+  grower.send(reporting(early, 900, 30, note: "From {name}"))
+  review_and_confirm(librarian, early)
 }

@@ -17,6 +17,12 @@ pub fn setting_aside(
   Server.exclusions.set_aside(batch_id, line.grower_id, Seen.of(line.revision), reason)
 }
 
+pub fn putting_back(librarian: TestClient, batch_id: Str, name: Str) -> ExportCall<()> {
+  sheet = librarian.send(Server.desk.sheet(batch_id))
+  line = sheet.lines.first_where(it => it.name == name) else panic("they have no return")
+  Server.exclusions.put_back(batch_id, line.grower_id, Seen.of(line.revision))
+}
+
 test "a librarian sets a return aside, its grower is told why, and it's put back"
     with scenarios, test_tabs {
   play(() => {
@@ -66,5 +72,20 @@ test "a return isn't set aside by a grower, unseen, or once it's confirmed" with
     review_and_confirm(librarian, beans)
     expect librarian.send(setting_aside(librarian, beans, "Ann")) fails e
       and e.message.contains("confirmed")
+  })
+}
+
+test "a return isn't put back by a grower, unseen, or once it's confirmed" with scenarios {
+  play(() => {
+    Season { librarian, beans, ann, bo, .. } = season()
+    librarian.send(setting_aside(librarian, beans, "Bo"))
+    call = putting_back(librarian, beans, "Bo")
+    for grower in [ann, bo] { expect grower.send(call) fails e and e.kind is :forbidden }
+    _ = bo.send(changing(bo, beans, 500, 20))
+    expect librarian.send(call) fails e and e.message == has_changed
+    review_and_confirm(librarian, beans)
+    expect librarian.send(putting_back(librarian, beans, "Bo")) fails e
+      and e.message.contains("confirmed")
+    expect split(bo, beans) == (0, 500)
   })
 }

@@ -92,6 +92,28 @@ test "a review outlasts a restart, new instructions, an unchanged save and other
   })
 }
 
+test "a grower can't start a review, or take one over" with scenarios {
+  play(() => {
+    Season { librarian, beans, ann, .. } = season()
+    call = reviewing(librarian, beans)
+    expect ann.send(call) fails e and e.kind is :forbidden
+    expect librarian.send(Server.desk.sheet(beans)).batch.status is :ready
+    librarian.send(call)
+    expect ann.send(call) fails e and e.kind is :forbidden
+    librarian.send(confirming(librarian, beans))
+  })
+}
+
+test "a librarian who is made a grower can't confirm what they reviewed" with scenarios {
+  play(() => {
+    Season { librarian, beans, .. } = season()
+    (liz, liz_id) = invited("liz", :librarian)
+    liz.send(reviewing(liz, beans))
+    librarian.send(Server.people.set_role(liz_id, :grower))
+    expect liz.send(confirming(librarian, beans)) fails e and e.kind is :forbidden
+  })
+}
+
 test "only the librarian who reviewed a blend confirms it" with scenarios {
   play(() => {
     Season { librarian, beans, ann, .. } = season()
