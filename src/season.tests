@@ -1,0 +1,210 @@
+// Plays generated seasons on the server, and on a plain model that's written from NOTES.md.
+import calls { Seen }
+import server/scenarios { TestClient, kill, start }
+import ../share/status { Status }
+import ./account { joined, signed_in }
+import ./batches { open_beans }
+import ./exclusions { putting_back, setting_aside }
+import ./handover
+import ./main { play }
+import ./people { invited }
+import ./returns { changing, reporting, withdrawing }
+import ./reviews { confirming, reviewing, set_target }
+
+// These are in the order that they join.
+type Grower = ann | bo | cy
+type Librarian = admin | liz
+
+// The numbers are small, so that shortages, ties and shares of nothing are common.
+type Count = Int where 1 <= it <= 6
+
+type Action =
+  | save(Grower, plants: Count, spare_seeds: Count)
+  | withdraw(Grower)
+  | set_aside(Grower)
+  | put_back(Grower)
+  | retarget(plants: Count, spare_seeds: Count)
+  | review(Librarian)
+  | confirm(Librarian)
+  | tick(Grower, is_received: Bool)
+  | restart
+
+type Actions = List<Action> where it.size <= 12
+
+data Saved { seeds: Int, plants: Int }
+
+data Model {
+  size: Int = 4,
+  fewest_plants: Int = 2,
+  saved: List<Saved?> = [none, none, none],  // by grower, as the next two are
+  is_aside: List<Bool> = [false, false, false],
+  is_received: List<Bool> = [false, false, false],
+  reviewer: Librarian? = none,
+  has_changed: Bool = false,  // since the review began
+  is_confirmed: Bool = false,
+}
+
+// Takes all the seed of each grower who is short, divides the rest of the batch by plants, and
+// gives each odd seed to the largest remainder.
+fn Model.shares(self) -> List<Int> {
+  var shares: List<Int> = [0, 0, 0], left = @size, others = List<(Int, Saved)>()
+  for i, saved in @saved {
+    if saved is some(it) and not @is_aside[i] { others.push((i, it)) }
+  }
+
+  loop {
+    total = others.sum(it => it.1.plants)
+    short = others.find_where(it => it.1.seeds * total < it.1.plants * left) else break
+    (i, saved) = others.remove(short)
+    shares[i] = saved.seeds
+    left -= saved.seeds
+  }
+
+  if others.is_empty() { return shares }
+  plants = others.sum(it => it.1.plants)
+  for (i, saved) in others { shares[i] = left * saved.plants / plants }
+  odd_seeds = @size - shares.sum()
+  in_line = others.sorted_by(it => (-(left * it.1.plants % plants), it.0))
+  for (i, _) in in_line[..odd_seeds] { shares[i] += 1 }
+  shares
+}
+
+fn Model.parent_plants(self) -> Int {
+  shares = @shares()
+  [0, 1, 2].sum(i => min(shares[i], @saved[i]?.plants else 0))
+}
+
+fn Model.is_enough(self) -> Bool {
+  @shares().sum() == @size and @parent_plants() >= @fewest_plants
+}
+
+fn Model.status(self) -> Status {
+  if @is_confirmed {
+    shares = @shares()
+    is_all_in = [0, 1, 2].all(i => shares[i] == 0 or @is_received[i])
+    return if is_all_in { :complete } else { :confirmed }
+  }
+
+  if @reviewer is none {
+    return if @is_enough() { :ready } else { :collecting }
+  }
+
+  if @has_changed { :changed } else { :in_review }
+}
+
+// Returns whether the action is accepted.
+fn Model.apply(edit self, action: Action) -> Bool {
+  was = copy self
+  match action {
+    :save(grower, plants, spare) => @saved[Int(grower)] = Saved {
+      seeds: plants + spare - 1,
+      plants,
+    }
+    :withdraw(grower) => @saved[Int(grower)] = none
+    :set_aside(grower) => @is_aside[Int(grower)] = true
+    :put_back(grower) => @is_aside[Int(grower)] = false
+    :retarget(plants, spare) => (@size, @fewest_plants) = (plants + spare - 1, plants)
+    :review(librarian) => {
+      if @is_confirmed or not @is_enough() { return false }
+      (@reviewer, @has_changed) = (some(librarian), false)
+      return true
+    }
+    :confirm(librarian) => {
+      if @is_confirmed or @reviewer != librarian or @has_changed { return false }
+      @is_confirmed = true
+      return true
+    }
+    :tick(grower, is_received) => {
+      if not @is_confirmed or @shares()[Int(grower)] == 0 { return false }
+      @is_received[Int(grower)] = is_received
+      return true
+    }
+    :restart => return true
+  }
+
+  if @is_confirmed {
+    is_same_return = action is :save(_, _, _) and self == was
+    self = was
+    return is_same_return
+  }
+
+  // Setting a return aside again gives it a new reason.
+  if self != was or action is :set_aside(_) { @has_changed = true }
+  true
+}
+
+data Library { beans: Text, growers: List<TestClient>, librarians: List<TestClient> }
+
+fn Library.send(self, action: Action, before: Model) {
+  admin = @librarians[0]
+  match action {
+    :save(grower, plants, spare) => {
+      (client, seeds) = (@growers[Int(grower)], plants + spare - 1)
+      if before.saved[Int(grower)] is none { return client.send(reporting(@beans, seeds, plants)) }
+      _ = client.send(changing(client, @beans, seeds, plants))
+    }
+    :withdraw(grower) => @growers[Int(grower)].send(withdrawing(@growers[Int(grower)], @beans))
+    :set_aside(grower) => admin.send(setting_aside(admin, @beans, grower.name))
+    :put_back(grower) => admin.send(putting_back(admin, @beans, grower.name))
+    :retarget(plants, spare) => set_target(admin, @beans, plants + spare - 1, plants)
+    :review(librarian) => @librarians[Int(librarian)].send(reviewing(admin, @beans))
+    :confirm(librarian) => @librarians[Int(librarian)].send(confirming(admin, @beans))
+    :tick(grower, is_received) => {
+      people = admin.send(Server.people.list())
+      person = people.first_where(it => it.name == grower.name) else panic("they've joined")
+      admin.send(Server.handover.set_received(@beans, person.id, is_received))
+    }
+    :restart => {
+      kill()
+      start([])
+    }
+  }
+}
+
+fn Library.play_out(self, edit model: Model, action: Action) {
+  // The page only offers these beside a return.
+  if action is :withdraw(grower) | :set_aside(grower) | :put_back(grower)
+      and model.saved[Int(grower)] is none {
+    return
+  }
+
+  before = copy model
+  if model.apply(action) {
+    @send(action, before)
+  } else {
+    expect @send(action, before) fails e and e.kind is :invalid
+  }
+
+  shares = model.shares()
+  for i, grower in @growers {
+    shown = grower.send(Server.returns.standing(@beans))
+    expect shown.batch.status == model.status()
+    expect shown.batch.totals.parent_plants == model.parent_plants()
+    expect shown.own.map(own => (own.hand_over, own.keep, own.why_set_aside is not none))
+      == model.saved[i].map(saved => (shares[i], saved.seeds - shares[i], model.is_aside[i]))
+  }
+}
+
+// Chance seldom confirms a blend, so each season has a review and a Confirm between its parts.
+test "the server agrees with a plain model of a season" (
+  counts: [(Count, Count); 3],
+  collecting: Actions,
+  interruption: Action?,
+  afterward: Actions,
+) with scenarios {
+  set_time_limit(2m)
+  play(() => {
+    librarians: List<TestClient> = [signed_in("admin"), invited("liz", :librarian).0]
+    beans = open_beans(librarians[0], seeds: 4, fewest_plants: 2)
+    library = Library { beans, growers: Grower.all.map(it => joined(it.name)), librarians }
+
+    var actions = List<Action>(), model = Model {}
+    for i, (plants, spare) in counts { actions.push(:save(Grower.all[i], plants, spare)) }
+    actions.extend(collecting)
+    actions.push(:review(:liz))
+    if interruption is some(action) { actions.push(action) }
+    actions.push(:confirm(:liz))
+    actions.extend(afterward)
+    for action in actions { library.play_out(edit model, action) }
+  })
+}
