@@ -185,7 +185,8 @@ fn Library.play_out(self, edit model: Model, action: Action) {
   }
 }
 
-// Chance seldom confirms a blend, so each season has a review and a Confirm between its parts.
+// Chance seldom takes a batch to its end, so each season also has a review, a Confirm and its
+// ticks.
 test "the server agrees with a plain model of a season" (
   counts: [(Count, Count); 3],
   collecting: Actions,
@@ -205,6 +206,7 @@ test "the server agrees with a plain model of a season" (
     if interruption is some(action) { actions.push(action) }
     actions.push(:confirm(:liz))
     actions.extend(afterward)
+    for grower in Grower.all { actions.push(:tick(grower, true)) }
     for action in actions { library.play_out(edit model, action) }
   })
 }
