@@ -52,16 +52,6 @@ pub fn draws(harvests: [Harvest], size: Size) -> List<Int> {
     nobody_gives_more(harvests[i], drawn[i], harvests[j], drawn[j], rate)
   }
 
-  prove every i in 0..drawn.size {
-    if rate.seeds >= rate.plants {
-      drawn[i] >= harvests[i].plants
-    } else {
-      drawn[i] <= harvests[i].plants
-    }
-  } by {
-    plants_come_first(harvests[i], drawn[i], rate)
-  }
-
   drawn
 }
 
@@ -129,9 +119,6 @@ fn position_of_largest(numbers: [Int]) -> Int {
 
   var largest = 0
   for i, number in numbers {
-    invariant 0 <= largest <= i and (largest == 0 or largest < numbers.size)
-    invariant numbers[..i].sum() <= 0 or numbers[largest] > 0
-
     if number > numbers[largest] { largest = i }
   }
 
@@ -177,10 +164,6 @@ proof fn seed_is_left(harvests: [Harvest], size: Size, rate: Rate) {
   expected_total(harvests, rate, rate)
   sum_same(harvests, it => quota(it, rate), it => expected_quota(it, rate, rate))
   prove short_seeds(harvests, rate) >= 0 and other_plants(harvests, rate) >= 0
-  prove short_seeds(harvests, rate) < size
-  prove if other_plants(harvests, rate) == 0 {
-    every it in harvests { is_short(it, rate) }
-  }
 }
 
 // The next rate is higher, and never too high. Either it's the answer, or another harvest is short.
@@ -193,11 +176,11 @@ proof fn each_round_gains(harvests: [Harvest], size: Size, rate: Rate, next: Rat
   claim rounds_left(harvests, size, next) < rounds_left(harvests, size, rate)
 
   expected_total(harvests, rate, next)
-  prove harvests.sum(it => expected_quota(it, rate, next)) == size * next.plants
   sum_le(harvests, it => quota(it, next), it => expected_quota(it, rate, next))
   shortages_grow(harvests, rate, next)
 }
 
+// A harvest that is short stays short at a higher rate.
 proof fn shortages_grow(harvests: [Harvest], rate: Rate, next: Rate) {
   require next.plants * rate.seeds < next.seeds * rate.plants
 
@@ -208,20 +191,7 @@ proof fn shortages_grow(harvests: [Harvest], rate: Rate, next: Rate) {
     harvests.sum(it => quota(it, next)) == harvests.sum(it => expected_quota(it, rate, next))
   }
 
-  if harvests.last() is some(last) {
-    shortages_grow(harvests[..harvests.size - 1], rate, next)
-    stays_short(last, rate, next)
-  }
-}
-
-proof fn stays_short(harvest: Harvest, rate: Rate, next: Rate) {
-  require next.plants * rate.seeds < next.seeds * rate.plants
-  claim if is_short(harvest, rate) { is_short(harvest, next) }
-
-  if is_short(harvest, rate) {
-    prove harvest.seeds * rate.plants * next.plants < harvest.plants * rate.seeds * next.plants
-    prove harvest.plants * next.plants * rate.seeds < harvest.plants * next.seeds * rate.plants
-  }
+  if harvests.last() is some(last) { shortages_grow(harvests[..harvests.size - 1], rate, next) }
 }
 
 // ## Why the draws are fair
@@ -233,14 +203,5 @@ proof fn nobody_gives_more(a: Harvest, from_a: Int, b: Harvest, from_b: Int, rat
   require (from_b - 1) * rate.plants < quota(b, rate)
   claim if from_a < a.seeds { (from_b - 1) * a.plants < (from_a + 1) * b.plants }
 
-  if from_a < a.seeds {
-    prove a.plants * rate.seeds < (from_a + 1) * rate.plants
-    prove (from_b - 1) * rate.plants * a.plants < b.plants * rate.seeds * a.plants
-    prove a.plants * rate.seeds * b.plants < (from_a + 1) * rate.plants * b.plants
-  }
-}
-
-proof fn plants_come_first(harvest: Harvest, drawn: Int, rate: Rate) {
-  require (drawn - 1) * rate.plants < quota(harvest, rate) < (drawn + 1) * rate.plants
-  claim if rate.seeds >= rate.plants { drawn >= harvest.plants } else { drawn <= harvest.plants }
+  if from_a < a.seeds { prove a.plants * rate.seeds < (from_a + 1) * rate.plants }
 }

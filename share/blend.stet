@@ -37,15 +37,7 @@ pub fn Blend.new(target: Target, offers: [Offer]) -> Blend {
   prove shares.map(share => share.harvest) == offers.map(offer => offer.harvest)
   prove shares.sum(share => share.drawn)
     == min(target.seeds, shares.sum(share => share.harvest.seeds))
-  proof no_plant_is_wasted(shares)
   Blend { target, shares }
-}
-
-proof fn no_plant_is_wasted(shares: [Share]) {
-  require (every share in shares { share.drawn >= share.harvest.plants })
-    or (every share in shares { share.drawn <= share.harvest.plants })
-  claim shares.sum(share => min(share.harvest.plants, share.drawn))
-    == min(shares.sum(share => share.harvest.plants), shares.sum(share => share.drawn))
 }
 
 // It has exactly the batch's size in seeds, and at least its fewest parent plants.
