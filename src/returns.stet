@@ -65,6 +65,10 @@ export query mine(user: User, db: State) -> List<Standing> {
 }
 
 export mutation report(user: User, edit db: State, batch_id: Text, typed: Report) {
+  claim if succeeds {
+    db.returns.row((batch_id, user.id))?.harvest == typed.harvest
+  }
+
   if access.own_return(db, user, batch_id) is not none {
     fail calls.invalid("You already have a return for this batch. Change that one instead.")
   }
@@ -73,6 +77,10 @@ export mutation report(user: User, edit db: State, batch_id: Text, typed: Report
 }
 
 export mutation change(user: User, edit db: State, batch_id: Text, typed: Edit<Report>) -> Report {
+  claim if succeeds {
+    db.returns.row((batch_id, user.id))?.harvest == result.harvest
+  }
+
   current = existing_report(db, user, batch_id)
   changed = typed.over(current)
   if changed != current { save(edit db, user, batch_id, changed) }
@@ -80,6 +88,8 @@ export mutation change(user: User, edit db: State, batch_id: Text, typed: Edit<R
 }
 
 export mutation withdraw(user: User, edit db: State, batch_id: Text, seen: Seen<Report>) {
+  claim if succeeds { db.returns.row((batch_id, user.id)) is none }
+
   batch = access.open_batch(db, batch_id)
   seen.check_unchanged(existing_report(db, user, batch_id))
   db.returns.remove((batch_id, user.id))
