@@ -14,12 +14,14 @@
 - A blend isn't confirmed with too few parent plants, or with any number of seeds but the batch's size.
 - Nobody is asked for more seeds per plant than a grower who still has some left, apart from rounding to whole seeds.
 - A librarian only confirms the blend that they reviewed. If a return or the batch's target changes meanwhile, the blend has to be reviewed again.
+- A blend that meets its target can be reviewed, and then confirmed if nothing has changed.
 - Once a batch is confirmed or called off, its blend and its returns never change.
+- A grower is shown and mailed just their share of the blend. That and what they keep add up to what they saved.
 - Seed is only ticked off once its blend is confirmed, and only for a grower whom that takes seed from.
 
 ### Who may see and do what
 - **A visitor** sees nothing, and may join as a grower.
-- **A grower** sees each batch and its totals, and their own returns and shares. Only they can report, change or withdraw their return. They never see another grower's name, note or return, though with few growers the totals give the counts away.
+- **A grower** sees each batch and its totals, and their own returns and shares. Only they can report, change or withdraw their return. They never see another grower's name, note or return, or why that was set aside, though with few growers the totals give the counts away.
 - **A librarian** is a grower who also sees every return. Only a librarian opens a batch, sets its target, sets a return aside, reviews, confirms, calls a batch off and ticks off the seed that's handed over. They can invite and disable growers.
 - **An admin** is a librarian who also gives out roles.
 

@@ -10,22 +10,40 @@ Open http://127.0.0.1:8081, sign in with those, and open a batch at the Blending
 `stet prove` shows that no call to the server can break these, and they're also checked at every save:
 - A confirmed blend never takes more than a grower saved, and takes nothing that's set aside.
 - It draws only on the returns for its own batch, and a batch never changes its variety.
+- It has a share for every return that isn't set aside, though a share may round to no seeds.
+- It's fair: nobody gives more per plant than a grower who has seed left, give or take one seed each.
 - It has exactly the batch's size in seeds, and at least its fewest parent plants.
 - A librarian confirms only the blend that they reviewed, and only if no return or target has changed since.
 - A closed batch and its returns never change.
 - Only its grower changes a return. Only a librarian runs a batch, sets a return aside or ticks seed off.
+- Seed is only ticked off for a grower whom a confirmed blend takes seed from.
 
-It's also proved that Confirm saves a fair blend: nobody in it gives more per plant than a grower who has seed left, give or take one seed each.
+Those proofs are about this release's changes. On data that another release saved, a start checks that each confirmed blend takes only what was saved for its batch and isn't set aside, and that each note and reason belongs to its grower. It doesn't check the other rules.
+
+These are proved too, each as far as it says:
+
+| Proved | Where the proof stops |
+|-|-|
+| Working out a blend always finishes, with no panic or overflow. The blend meets its target whenever its growers have enough seeds and plants between them. | It's for up to 900,000 returns in a batch, which is checked on every call. Fetching the returns, and adding up the blend's figures, are only tested to finish. |
+| A review can be started exactly when the batch is open, is as the librarian saw it, and meets its target. It can be confirmed exactly when that's still so, and the review is their own and current. | Signing in and saving to disk are only tested. |
+| A new report saves the counts that were sent, and a withdrawal removes them. | That an edit saves what was typed is only tested. |
+| A grower is sent each of their returns, with just their share of its blend to hand over. That and what they keep add up to what they saved. They're told to bring it in exactly while a confirmed blend is waiting for it. A librarian is sent the same shares, and the blend that a review would save. | It's about the server's replies. That the server does reply, and that the page draws those figures, are only tested. |
+| A letter about a confirmed blend begins by asking for just its grower's share, and has them keep the rest of what they saved. If that share is nothing, or the batch is called off, it tells them to keep it all. | That every grower gets one, at their own address, is only tested. |
+| A note, or a reason for setting a return aside, can only be opened for its grower or a librarian. What a grower is sent about batches and returns doesn't depend on anyone's name. | Code could still compare two notes without opening them. That no reply to a grower depends on another's note, reason or email address, or on who else has a return, is only tested. So is keeping notes and reasons out of mail and logs. |
+
+The proofs take Stet's own store, sign-in and mail libraries to work as their authors say.
 
 The rest is only tested:
-- That a blend includes every return that isn't set aside, that working it out always finishes, and that a good one can be confirmed. Its shares are compared with a plain version's, on generated returns.
-- That a grower can't see another's name or note. The one function that opens a note is proved to refuse all but its grower and librarians, but that it's told the real caller is tested.
-- Every screen, the mail and the warning about lopsided blends, and what happens with stale pages, races, lost replies and crashes.
+- Exactly how shares are rounded, each batch's totals and status, and which changes don't call for a new review. The server is compared with a plain model, over generated seasons.
+- That a grower is refused each librarian's route, and that no request panics. The request search can't choose a password, since that takes a mailed code, so only scenes do.
+- That a variety has one open batch, which is also checked at every save.
+- Accounts, every screen and the warning about lopsided blends.
+- What happens with stale pages, races, lost replies and crashes. The simulations try only some orders and faults.
 
 ## Finding your way
 - NOTES.md has the rules, and the questions that the brief leaves open.
 - share/apportion.stet is the arithmetic, and share/blend.stet measures a blend.
-- src/ is the server. state.stet is what's saved, rules.stet how it may change, and access.stet who may see it. Run `stet accept` after changing a saved type.
+- src/ is the server. state.stet is what's saved, rules.stet how it may change, and access.stet who may see it. privacy.stet is only a proof. Run `stet accept` after changing a saved type.
 - site/ is the page, which starts in site/src/app.stet.
 
 The page uses Stet's look, data tables, dialogs, menus, combobox, tooltips, toasts, avatars and icons. Tabs were left out, since a librarian should see a blend's figures, chart and returns together while reviewing it. The chart is drawn by hand, as Stet has no part for one.
