@@ -1,9 +1,10 @@
 import calls { ExportCall }
 import test_tabs { css }
-import server/scenarios { TestClient }
+import server/scenarios { TestClient, wait }
 import ./desk { Season, season }
 import ./main { play }
-import ./returns { changing, reporting, split, withdrawing }
+import ./people { invited }
+import ./returns { changing, own_return, reporting, split, withdrawing }
 import ./reviews { review_and_confirm }
 
 pub fn setting_aside(
@@ -87,5 +88,37 @@ test "a return isn't put back by a grower, unseen, or once it's confirmed" with 
     expect librarian.send(putting_back(librarian, beans, "Bo")) fails e
       and e.message.contains("confirmed")
     expect split(bo, beans) == (0, 500)
+  })
+}
+
+test "a late Put back doesn't undo another librarian's newer reason" with scenarios {
+  play(() => {
+    Season { librarian, beans, bo, .. } = season()
+    (liz, _) = invited("liz", :librarian)
+    librarian.send(setting_aside(librarian, beans, "Bo", reason: "The count looks high"))
+    late = putting_back(librarian, beans, "Bo")
+    liz.send(putting_back(liz, beans, "Bo"))
+    liz.send(setting_aside(liz, beans, "Bo", reason: "Crossed with Calypso"))
+    expect librarian.send(late) fails e and e.message == has_changed
+    expect split(bo, beans) == (0, 400)
+  })
+}
+
+test "a librarian who is typing a reason is told that another has just given one"
+    with scenarios, test_tabs {
+  play(() => {
+    Season { librarian, beans, bo, .. } = season()
+    (liz, _) = invited("liz", :librarian)
+    tab = librarian.open_tab("/desk/{beans}")
+    tab.click("Set aside Bo's return")
+    tab.type("Reason", "The count looks high")
+    liz.send(setting_aside(liz, beans, "Bo", reason: "Crossed with Calypso"))
+    wait(15s)
+    tab.click("Set it aside")
+    expect own_return(bo, beans).why_set_aside == "Crossed with Calypso"
+
+    // Once they've been told, they may still replace it.
+    tab.click("Set it aside")
+    expect own_return(bo, beans).why_set_aside == "The count looks high"
   })
 }
