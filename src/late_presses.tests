@@ -1,0 +1,83 @@
+// A page may be behind, and a request may arrive late. This tries each of a librarian's decisions
+// after each thing that someone else could have done meanwhile.
+import calls { ExportCall, Seen }
+import server/scenarios { TestClient }
+import ../share/seeds { Harvest, Target }
+import ./desk { Season, season }
+import ./exclusions { putting_back, setting_aside }
+import ./main { play }
+import ./people { invited }
+import ./returns { changing, withdrawing }
+import ./reviews { confirming, reviewing, set_target }
+import ./batches
+
+type Press = set_bo_aside | put_bo_back | review | confirm | call_off
+
+type Meanwhile =
+  | nothing
+  | bo_recounts
+  | bo_adds_a_note
+  | bo_withdraws
+  | bo_is_set_aside
+  | bo_is_put_back
+  | ann_recounts
+  | new_target
+
+// What a press is a decision about. Each return is its counts, its note and why it's set aside.
+data Subject { target: Target?, returns: List<(Harvest, Text, Text?)> }
+
+fn subject_of(press: Press, librarian: TestClient, batch_id: Str) -> Subject {
+  sheet = librarian.send(Server.desk.sheet(batch_id))
+  is_about_bo = press is :set_bo_aside | :put_bo_back
+  lines = sheet.lines.filter(line => not is_about_bo or line.name == "Bo")
+  Subject {
+    target: if is_about_bo { none } else { sheet.batch.target },
+    returns: lines.map(line => (line.harvest, line.note, line.why_set_aside)),
+  }
+}
+
+fn call_for(press: Press, librarian: TestClient, batch_id: Str) -> ExportCall<()> {
+  match press {
+    :set_bo_aside => setting_aside(librarian, batch_id, "Bo", reason: "Weevils")
+    :put_bo_back => putting_back(librarian, batch_id, "Bo")
+    :review => reviewing(librarian, batch_id)
+    :confirm => confirming(librarian, batch_id)
+    :call_off => Server.batches.call_off(
+      batch_id,
+      Seen.of(librarian.send(Server.desk.sheet(batch_id)).revision),
+    )
+  }
+}
+
+test "a late press goes through exactly when what it's about is as it was shown" with scenarios {
+  set_time_limit(3m)
+  press = Press.all[each(0..Press.all.size)]
+  meanwhile = Meanwhile.all[each(0..Meanwhile.all.size)]
+  starts_set_aside = each(false, true)
+  play(() => {
+    Season { librarian, beans, ann, bo, .. } = season()
+    (liz, _) = invited("liz", :librarian)
+    if starts_set_aside {
+      librarian.send(setting_aside(librarian, beans, "Bo", reason: "Damp"))
+    }
+
+    librarian.send(reviewing(librarian, beans))
+    (shown, call) = (subject_of(press, librarian, beans), call_for(press, librarian, beans))
+
+    match meanwhile {
+      :nothing => {}
+      :bo_recounts => _ = bo.send(changing(bo, beans, 450, 20))
+      :bo_adds_a_note => _ = bo.send(changing(bo, beans, 400, 20, note: "Some had rust."))
+      :bo_withdraws => bo.send(withdrawing(bo, beans))
+      :bo_is_set_aside => liz.send(setting_aside(liz, beans, "Bo", reason: "Crossed"))
+      :bo_is_put_back => liz.send(putting_back(liz, beans, "Bo"))
+      :ann_recounts => _ = ann.send(changing(ann, beans, 4_000, 10))
+      :new_target => set_target(liz, beans, 500, 20)
+    }
+
+    if subject_of(press, librarian, beans) == shown { return librarian.send(call) }
+    before = librarian.send(Server.desk.sheet(beans))
+    expect librarian.send(call) fails e and e.kind is :invalid | :not_found
+    expect librarian.send(Server.desk.sheet(beans)) == before
+  })
+}
