@@ -6,7 +6,7 @@ import server/two_worlds
 import ./account { joined, mailed_code, signed_in }
 import ./batches { Plan, open_beans }
 import ./desk { Season, season }
-import ./exclusions { putting_back, setting_aside }
+import ./exclusions { as_seen, putting_back, setting_aside }
 import ./handover
 import ./main { play }
 import ./people { id_of, invited }
@@ -101,9 +101,7 @@ fn pry(outsider: TestClient, name: Str, librarian: TestClient, batch_id: Str) {
   _ = outsider.post_call(reviewing(librarian, batch_id))
   _ = outsider.post_call(confirming(librarian, batch_id))
   line = sheet.lines[0]
-  _ = outsider.post_call(
-    Server.exclusions.put_back(batch_id, line.grower_id, Seen.of(line.revision))
-  )
+  _ = outsider.post_call(Server.exclusions.put_back(batch_id, line.grower_id, as_seen(line)))
   _ = outsider.post_call(Server.handover.set_received(batch_id, line.grower_id, true))
   _ = outsider.post_call(Server.account.rename(Edit.of(name, name)))
 

@@ -1,25 +1,26 @@
-// Setting a return aside, as when its seed may have crossed, and putting it back. Each names the
-// revision of the return that the librarian saw.
+// Setting a return aside, as when its seed may have crossed, and putting it back. Each says how the
+// return stood when the librarian decided.
 import calls { Seen }
-import server/backend { Staff }
+import server/backend { Staff, User }
 import server/private_rows { Private }
 import ../share/seeds { Reason }
 import ./access
 import ./state { State }
+
+// Only the grower moves a return's revision on, so it's the reason that shows what another
+// librarian has decided.
+pub data ReturnState { revision: Int, why_set_aside: Text? }
 
 export mutation set_aside(
   librarian: Staff,
   edit db: State,
   batch_id: Text,
   grower_id: Text,
-  revision: Seen<Int>,
+  seen: Seen<ReturnState>,
   reason: Reason,
 ) {
   batch = access.open_batch(db, batch_id)
-  revision.check_unchanged(
-    access.any_return(db, librarian, batch_id, grower_id).revision,
-    message: has_changed,
-  )
+  seen.check_unchanged(state_of(db, librarian, batch_id, grower_id), message: has_changed)
   db.exclusions.put((batch_id, grower_id), Private(grower_id, reason))
   db.batches.put(batch_id, batch.revised())
 }
@@ -29,16 +30,20 @@ export mutation put_back(
   edit db: State,
   batch_id: Text,
   grower_id: Text,
-  revision: Seen<Int>,
+  seen: Seen<ReturnState>,
 ) {
   batch = access.open_batch(db, batch_id)
-  revision.check_unchanged(
-    access.any_return(db, librarian, batch_id, grower_id).revision,
-    message: has_changed,
-  )
+  seen.check_unchanged(state_of(db, librarian, batch_id, grower_id), message: has_changed)
   if not db.exclusions.has((batch_id, grower_id)) { return }
   db.exclusions.remove((batch_id, grower_id))
   db.batches.put(batch_id, batch.revised())
 }
 
-const has_changed = "The grower has just changed this return. Have another look at it."
+fn state_of(db: State, librarian: Staff, batch_id: Str, grower_id: Str) -> ReturnState {
+  ReturnState {
+    revision: access.any_return(db, librarian, batch_id, grower_id).revision,
+    why_set_aside: access.why_set_aside(db, User.of_staff(librarian), (batch_id, grower_id)),
+  }
+}
+
+const has_changed = "Someone has just changed this return. Have another look at it."

@@ -2,11 +2,12 @@
 import calls
 import widgets/dialog
 import ../../src/desk { Line }
-import ../../src/exclusions
+import ../../src/exclusions { ReturnState }
 import ./layout { Field }
 
 pub view SetAsideButton(batch_id: Text, line: Line) {
-  live decision = calls.deciding_on(line.revision)
+  live decision =
+    calls.deciding_on(ReturnState { revision: line.revision, why_set_aside: line.why_set_aside })
   var is_asking = false
 
   if line.why_set_aside is none {
