@@ -1,6 +1,7 @@
 import calls { ExportCall }
 import test_tabs { css }
 import server/scenarios { TestClient, wait }
+import ./account { joined }
 import ./desk { Line, Season, season }
 import ./main { play }
 import ./people { invited }
@@ -124,5 +125,23 @@ test "a librarian who is typing a reason is told that another has just given one
     // Once they've been told, they may still replace it.
     tab.click("Set it aside")
     expect own_return(bo, beans).why_set_aside == "The count looks high"
+  })
+}
+
+test "a reason that's being typed stays when its row moves to the next page"
+    with scenarios, test_tabs {
+  set_time_limit(2m)
+  play(() => {
+    Season { librarian, beans, cy, .. } = season()
+    for i in 0..22 { joined("Al{i}").send(reporting(beans, 90, 3)) }
+    tab = librarian.open_tab("/desk/{beans}")
+    tab.click("Set aside Cy's return")
+    tab.type("Reason", "These look like Calypso.")
+    joined("Abe").send(reporting(beans, 90, 3))
+    wait(15s)
+    expect not tab.texts(css(".grower b")).has("Cy")
+    expect tab.is_visible("Set it aside")
+    tab.click("Set it aside")
+    expect own_return(cy, beans).why_set_aside == "These look like Calypso."
   })
 }
