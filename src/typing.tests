@@ -1,0 +1,67 @@
+// Screens follow other people's changes, and that mustn't take away what someone is typing.
+import calls { Seen }
+import test_tabs { BrowserTab }
+import server/scenarios { wait }
+import ./account { joined }
+import ./batches
+import ./desk { Season, season }
+import ./exclusions { setting_aside }
+import ./main { play }
+import ./people { invited }
+import ./returns { reporting, withdrawing }
+import ./reviews { review_and_confirm, set_target }
+
+table Form   | field: Str {
+  new_batch  | "Variety's name"
+  plan       | "How to hand seed over"
+  reason     | "Reason"
+  new_return | "Note for the librarian"
+  own_return | "Note for the librarian"
+}
+
+type Meanwhile = page_fills | cy_withdraws | cy_is_set_aside | new_target | confirmed | called_off
+
+fn tab_with(form: Form, library: Season) -> BrowserTab {
+  Season { librarian, beans, bo, .. } = library
+  (tab, button) = match form {
+    :new_batch => (librarian.open_tab("/desk"), "Open a batch")
+    :plan => (librarian.open_tab("/desk/{beans}"), "Edit batch")
+    :reason => (librarian.open_tab("/desk/{beans}"), "Set aside Cy's return")
+    :new_return => return joined("Di").open_tab("/batches/{beans}")
+    :own_return => (bo.open_tab("/batches/{beans}"), "Change my return")
+  }
+
+  tab.click(button)
+  tab
+}
+
+test "what's typed in a form stays, whatever others do" with scenarios, test_tabs {
+  set_time_limit(5m)
+  form = Form.all[each(0..Form.all.size)]
+  meanwhile = Meanwhile.all[each(0..Meanwhile.all.size)]
+  play(() => {
+    (library, (liz, _)) = (season(), invited("liz", :librarian))
+    Season { beans, cy, .. } = library
+    tab = tab_with(form, library)
+    tab.type(form.field, "Half a thought")
+
+    match meanwhile {
+      :page_fills => for i in 0..25 { joined("Al{i}").send(reporting(beans, 90, 3)) }
+      :cy_withdraws => cy.send(withdrawing(cy, beans))
+      :cy_is_set_aside => liz.send(setting_aside(liz, beans, "Cy"))
+      :new_target => set_target(liz, beans, 500, 20)
+      :confirmed => review_and_confirm(liz, beans)
+      :called_off => liz.send(
+        Server.batches.call_off(beans, Seen.of(liz.send(Server.desk.sheet(beans)).revision))
+      )
+    }
+
+    wait(15s)
+    if form is :new_return and meanwhile is :confirmed | :called_off {
+      // It can never be sent now, and the page says why in its place.
+      expect tab.is_visible("This batch has closed, so it isn't taking any more returns.")
+    } else {
+      expect tab.is_visible(form.field) and tab.value(form.field) == "Half a thought"
+    }
+  })
+}
