@@ -119,6 +119,7 @@ test "a librarian who is typing a reason is told that another has just given one
     tab.type("Reason", "The count looks high")
     liz.send(setting_aside(liz, beans, "Bo", reason: "Crossed with Calypso"))
     wait(15s)
+    expect tab.is_visible("It's already set aside: Crossed with Calypso")
     tab.click("Set it aside")
     expect own_return(bo, beans).why_set_aside == "Crossed with Calypso"
 
@@ -143,5 +144,20 @@ test "a reason that's being typed stays when its row moves to the next page"
     expect tab.is_visible("Set it aside")
     tab.click("Set it aside")
     expect own_return(cy, beans).why_set_aside == "These look like Calypso."
+  })
+}
+
+test "a return that's withdrawn while a reason is typed isn't set aside" with scenarios, test_tabs {
+  play(() => {
+    Season { librarian, beans, ann, .. } = season()
+    tab = librarian.open_tab("/desk/{beans}")
+    tab.click("Set aside Ann's return")
+    expect tab.is_visible("They saved 5,000 seeds from 10 plants.")
+      and tab.is_visible("Their note: From the south plot.")
+    tab.type("Reason", "Crossed")
+    ann.send(withdrawing(ann, beans))
+    wait(15s)
+    tab.click("Set it aside")
+    expect tab.has_text(css("dialog"), "That return has been withdrawn.")
   })
 }

@@ -4,7 +4,7 @@ import fields
 import extra/data_table
 import ../../src/desk { Line, Sheet }
 import ../../src/handover
-import ./set_aside { SetAsideButton }
+import ./set_aside { SetAsideButton, SetAsideDialog }
 
 data ReturnRow {
   grower_id: Text,
@@ -53,6 +53,7 @@ pub view ReturnsTable(sheet: Sheet) {
   ]
   live rows = sheet.lines.map(line => ReturnRow(line))
   live table = data_table.table(@rows, row => row.grower_id, @columns, default_sort: "name")
+  var asking_about: Line? = none
 
   <data_table.Table table={@table} label="Returns" empty="Nobody has reported this variety yet.">
     view cell(row, field) {
@@ -65,12 +66,25 @@ pub view ReturnsTable(sheet: Sheet) {
         "keep" => "{row.keep.with_commas()}"
         "is_received" => if row.hand_over > 0 { <ReceivedBox batch_id={sheet.batch.id} row={row}/> }
         else => if sheet.lines.first_where(line => line.grower_id == row.grower_id) is some(line) {
-          <SetAsideButton batch_id={sheet.batch.id} line={line}/>
+          <SetAsideButton
+            batch_id={sheet.batch.id}
+            line={line}
+            on.set_aside={@asking_about = line}
+          />
         }
       }
     }
   </data_table.Table>
   if @rows.size > 25 { <data_table.Footer table={@table}/> }
+
+  // This isn't in the return's row, which someone else's change can take off the page.
+  if @asking_about is some(asked) {
+    <SetAsideDialog
+      batch_id={sheet.batch.id}
+      line={sheet.lines.first_where(line => line.grower_id == asked.grower_id) else asked}
+      on.close={@asking_about = none}
+    />
+  }
 }
 
 view Grower(row: ReturnRow) {

@@ -1,20 +1,23 @@
-// The button that sets a return aside or puts it back.
+// Setting a return aside, and putting it back.
 import calls
 import widgets/dialog
+import ../../share/seeds { plants_text, seeds_text }
 import ../../src/desk { Line }
 import ../../src/exclusions { ReturnState }
 import ./layout { Field }
 
-pub view SetAsideButton(batch_id: Text, line: Line) {
-  live decision =
-    calls.deciding_on(ReturnState { revision: line.revision, why_set_aside: line.why_set_aside })
-  var is_asking = false
+fn state_of(line: Line) -> ReturnState {
+  ReturnState { revision: line.revision, why_set_aside: line.why_set_aside }
+}
+
+pub view SetAsideButton(batch_id: Text, line: Line, on.set_aside) {
+  live decision = calls.deciding_on(state_of(line))
 
   if line.why_set_aside is none {
     <button
       class="ghost small"
       aria-label="Set aside {line.name}'s return"
-      on.click={@is_asking = true}
+      on.click={on.set_aside()}
     >
       "Set aside"
     </button>
@@ -27,32 +30,37 @@ pub view SetAsideButton(batch_id: Text, line: Line) {
       "Put back"
     </button>
   }
-  if @is_asking {
-    <dialog.Dialog
-      aria-label="Set this return aside"
-      class="in-table"
-      on.close={@is_asking = false}
+}
+
+// This shows all that the decision rests on, since it may outlast the return's row in the table.
+pub view SetAsideDialog(batch_id: Text, line: Line, on.close) {
+  live decision = calls.deciding_on(state_of(line))
+
+  <dialog.Dialog aria-label="Set this return aside" on.close={on.close()}>
+    <h2>"Set aside {line.name}'s seed?"</h2>
+    <p>"They saved {seeds_text(line.harvest.seeds)} from {plants_text(line.harvest.plants)}."</p>
+    if not line.note.is_blank() { <p class="written muted">"Their note: {line.note}"</p> }
+    if line.why_set_aside is some(reason) {
+      <p class="written warning">"It's already set aside: {reason}"</p>
+    }
+    <p>"None of it will go into the blend. They'll see your reason, and keep all their seed."</p>
+    <form
+      on.submit={
+        await Server.exclusions.set_aside(batch_id, line.grower_id, @decision.seen, form)
+        on.close()
+      }
     >
-      <h2>"Set aside {line.name}'s seed?"</h2>
-      <p>"None of it will go into the blend. They'll see your reason, and keep all their seed."</p>
-      <form
-        on.submit={
-          await Server.exclusions.set_aside(batch_id, line.grower_id, @decision.seen, form)
-          @is_asking = false
-        }
-      >
-        <Field
-          label="Reason"
-          name="reason"
-          placeholder="It may have crossed with another variety."
-          required
-          autocomplete="off"
-        />
-        <footer>
-          <button type="button" on.click={@is_asking = false}>"Cancel"</button>
-          <button class="primary">"Set it aside"</button>
-        </footer>
-      </form>
-    </dialog.Dialog>
-  }
+      <Field
+        label="Reason"
+        name="reason"
+        placeholder="It may have crossed with another variety."
+        required
+        autocomplete="off"
+      />
+      <footer>
+        <button type="button" on.click={on.close()}>"Cancel"</button>
+        <button class="primary">"Set it aside"</button>
+      </footer>
+    </form>
+  </dialog.Dialog>
 }
