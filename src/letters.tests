@@ -5,7 +5,8 @@ import ./exclusions { setting_aside }
 import ./main { play }
 import ./returns { reporting }
 import ./reviews { review_and_confirm }
-import ./people
+import ./people { id_of }
+import ./handover
 import ./batches { Plan }
 
 fn only_letter(since: Checkpoint, name: Str) -> Text {
@@ -65,6 +66,20 @@ test "every letter arrives after the relay has been down and the power has faile
     for (name, share) in [("Ann", 150), ("Bo", 300), ("Cy", 150)] {
       expect only_letter(since, name).contains("hand over {share} seeds")
     }
+  })
+}
+
+test "a late letter doesn't ask for seed that the library already has" with scenarios {
+  play(() => {
+    Season { librarian, beans, .. } = season()
+    set_peer("smtp", :down)
+    review_and_confirm(librarian, beans)
+    librarian.send(Server.handover.set_received(beans, id_of(librarian, "Ann"), true))
+    since = checkpoint()
+    set_peer("smtp", :ok)
+    wait(15m)
+    expect since.outgoing_calls("MAIL Ann@example.com").is_empty()
+    expect only_letter(since, "Bo").contains("hand over 300 seeds")
   })
 }
 
