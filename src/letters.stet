@@ -81,7 +81,8 @@ fn wording(db: State, batch_id: Str, grower_id: Str) -> Text {
   "The blend of {variety} is confirmed. It takes none of your seed, so that's all yours to keep."
 }
 
-// The letter asks for just the grower's share, and has them keep the rest of what they saved.
+// The letter asks for just the grower's share, and has them keep the rest of what they saved. It
+// only asks for seed that the library is still waiting for.
 spec fn is_truthful(db: State, batch_id: Str, grower_id: Str, letter: Str) -> Bool {
   batch = db.batches.row(batch_id) else return false
   variety = batch.variety.name.bytes + " (" + batch.variety.crop.bytes + ")"
@@ -101,5 +102,7 @@ spec fn is_truthful(db: State, batch_id: Str, grower_id: Str, letter: Str) -> Bo
     + decimal_with_commas(asked)
     + (if asked == 1 { " seed" } else { " seeds" })
   rest = ", and keep " + decimal_with_commas(saved.harvest.seeds - asked) + "."
-  0 < asked <= saved.harvest.seeds and (opening + request + rest).is_prefix_of(letter.bytes)
+  db.receipts.row((batch_id, grower_id)) is none
+    and 0 < asked <= saved.harvest.seeds
+    and (opening + request + rest).is_prefix_of(letter.bytes)
 }
