@@ -37,13 +37,14 @@ pub fn send_all() {
 // If this fails, it's called again later.
 fn send(mailer: Mailer, site_url: Href, job: jobs.Job<Letter>) {
   claim before mail.try_send(_, sent) {
-    last wording(_, job.value.batch_id, job.value.grower_id) returned words
-      and words.bytes.is_prefix_of(sent.text.bytes)
+    last wording(_, job.value.batch_id, job.value.grower_id) returned some(checked)
+      and checked.bytes.is_prefix_of(sent.text.bytes)
   }
 
   Letter { batch_id, grower_id } = job.value
   member = database.members().get(grower_id) else return
   if member.disabled { return }
+  words = wording(database.state(), batch_id, grower_id) else return
   address =
     smtp.Address.parse_international(member.name) else fail jobs.give_up(error.other("bad address"))
 
@@ -52,7 +53,7 @@ fn send(mailer: Mailer, site_url: Href, job: jobs.Job<Letter>) {
     sender: smtp.Mailbox { name: "Seed Pool", address: mailer.sender },
     to: [smtp.Mailbox { name: "", address }],
     subject: "What to do with your saved seed",
-    text: "{wording(database.state(), batch_id, grower_id)}\n\n{link}\n",
+    text: "{words}\n\n{link}\n",
   }
 
   with mail.Transport = mailer.relay {
@@ -60,9 +61,12 @@ fn send(mailer: Mailer, site_url: Href, job: jobs.Job<Letter>) {
   }
 }
 
-fn wording(db: State, batch_id: Str, grower_id: Str) -> Text {
-  claim if db.is_valid() { is_truthful(db, batch_id, grower_id, result) }
+// Mail can be late, so this returns none if the grower has handed their seed over meanwhile.
+fn wording(db: State, batch_id: Str, grower_id: Str) -> Text? {
+  claim (result is none) == (db.receipts.row((batch_id, grower_id)) is not none)
+  claim if db.is_valid() and result is some(letter) { is_truthful(db, batch_id, grower_id, letter) }
 
+  if db.receipts.has((batch_id, grower_id)) { return none }
   batch = db.batches.get(batch_id) else panic("a batch is never removed")
   variety: Text = "{batch.variety.name} ({batch.variety.crop})"
   :confirmed(review, _) = batch.stage
