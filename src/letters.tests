@@ -69,6 +69,19 @@ test "every letter arrives after the relay has been down and the power has faile
   })
 }
 
+test "a letter still goes after the relay has refused it for an hour" with scenarios {
+  play(() => {
+    Season { librarian, beans, .. } = season()
+    set_peer("smtp", :status(550))  // as some relays word a sending limit
+    review_and_confirm(librarian, beans)
+    wait(1h)
+    since = checkpoint()
+    set_peer("smtp", :ok)
+    wait(1h)
+    expect only_letter(since, "Ann").contains("hand over 150 seeds")
+  })
+}
+
 test "a late letter doesn't ask for seed that the library already has" with scenarios {
   play(() => {
     Season { librarian, beans, .. } = season()
