@@ -1,5 +1,7 @@
 import calls { Edit, Seen }
-import server/scenarios { Checkpoint, checkpoint, last_as_reply, power_loss, set_peer, start, wait }
+import server/scenarios {
+  Checkpoint, PeerResponse, checkpoint, last_as_reply, power_loss, set_peer, start, wait,
+}
 import ./desk { Season, season }
 import ./exclusions { setting_aside }
 import ./main { play }
@@ -79,6 +81,25 @@ test "a letter still goes after the relay has refused it for an hour" with scena
     set_peer("smtp", :ok)
     wait(1h)
     expect only_letter(since, "Ann").contains("hand over 150 seeds")
+  })
+}
+
+test "every letter goes once the relay recovers, however and however long it failed"
+    with scenarios {
+  set_time_limit(5m)
+  trouble: PeerResponse = each(:down, :stall, :drop, :status(421), :status(452), :status(554))
+  length = each(10m, 240h)
+  play(() => {
+    Season { librarian, beans, .. } = season()
+    set_peer("smtp", trouble)
+    review_and_confirm(librarian, beans)
+    wait(length)
+    since = checkpoint()
+    set_peer("smtp", :ok)
+    wait(1h)
+    for (name, share) in [("Ann", 150), ("Bo", 300), ("Cy", 150)] {
+      expect only_letter(since, name).contains("hand over {share} seeds")
+    }
   })
 }
 
