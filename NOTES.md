@@ -38,4 +38,5 @@
 - A return that's set aside stays out until a librarian puts it back, even if its grower withdraws it and reports again. The grower sees the reason.
 - A librarian is stopped from setting a return aside or putting it back if its grower has changed it since it was shown, or if another librarian has put it back or given a reason that they haven't seen.
 - When a batch is confirmed or called off, each grower with a return for it is mailed. A disabled grower isn't, though their return counts until it's set aside. Nor is one whose seed is ticked off before their letter goes.
+- A letter that the relay refuses is tried again, every ten minutes or so, until it's taken. To stop that for a dead address, disable its grower.
 - The numbers of plants that are suggested for common crops are only advice.
