@@ -37,6 +37,15 @@ test "a variety has one open batch, however it's typed" with scenarios {
   })
 }
 
+test "a pasted no-break space doesn't make another variety" with scenarios {
+  play(() => {
+    librarian = signed_in("admin")
+    _ = open_beans(librarian, name: "Black Turtle")
+    expect open_beans(librarian, name: "Black\u{a0}Turtle") fails e
+      and e.message == "That variety already has an open batch."
+  })
+}
+
 test "a grower sees the open batches in order" with scenarios, test_tabs {
   play(() => {
     (librarian, tab) = (signed_in("admin"), joined("ann").open_tab("/"))
