@@ -26,7 +26,7 @@
 - **An admin** is a librarian who also gives out roles.
 
 ## Other rules
-- A variety has one open batch at a time, however its name is capitalized or spaced. Growers can only report to an open batch, and have one return each.
+- A variety has one open batch at a time, however its name is capitalized or spaced. Accents and punctuation do count, even a curly apostrophe for a straight one. Growers can only report to an open batch, and have one return each.
 - A batch's variety can't be edited, even to mend its spelling. Call it off and open another.
 - A return or a target has 1 to 100,000,000 seeds and 1 to 100,000 plants, and never more plants than seeds.
 - A batch can be worked out for up to 900,000 returns. With more, its arithmetic could overflow, so the server gives an error.

@@ -16,11 +16,12 @@ pub type PlantCount = Int where 1 <= it <= 100_000, "Enter from 1 to 100,000 pla
 
 pub data Variety { crop: Name, name: Name }
 
-// Two spellings of one variety have the same key.
+// Capitals, spaces and invisible marks make no difference to a key.
 pub fn Variety.key(self) -> (Text, Text) { (name_key(@crop), name_key(@name)) }
 
 fn name_key(name: Str) -> Text {
-  unicode.name_key(name).split(' ').list().filter(word => not word.is_empty()).join(" ")
+  visible = unicode.split_where(name, c => c.is_space() or unicode.is_default_ignorable(c))
+  unicode.name_key(visible.join(""))
 }
 
 expect name_key(" Black  KRIM ") == name_key("Black Krim")
