@@ -86,3 +86,15 @@ test "a batch doesn't wait for a grower whose share rounds to nothing" with scen
     expect ann.open_tab("/batches/{beans}").has_text(css(".alert"), "None of your seed goes")
   })
 }
+
+test "a jar's label only counts the growers whose seed is in it" with scenarios, test_tabs {
+  play(() => {
+    Season { librarian, beans, ann, .. } = season()
+    set_target(librarian, beans, 2, 2)
+    review_and_confirm(librarian, beans)
+    desk = librarian.open_tab("/desk/{beans}")
+    for name in ["Bo", "Cy"] { desk.click("Received from {name}") }
+    expect desk.has_text(css(".next-step"), "2 seeds from 2 plants · 2 growers")
+    expect ann.open_tab("/batches/{beans}").has_text(css("aside"), "2 growers have seed in it.")
+  })
+}
