@@ -3,7 +3,7 @@ import calls { Seen }
 import server/scenarios { TestClient, kill, start }
 import ../share/status { Status }
 import ./account { joined, signed_in }
-import ./batches { open_beans }
+import ./batches { Totals, open_beans }
 import ./exclusions { putting_back, setting_aside }
 import ./handover
 import ./main { play }
@@ -72,6 +72,14 @@ fn Model.shares(self) -> List<Int> {
 fn Model.parent_plants(self) -> Int {
   shares = @shares()
   [0, 1, 2].sum(i => min(shares[i], @saved[i]?.plants else 0))
+}
+
+fn Model.totals(self) -> Totals {
+  Totals {
+    growers: @shares().count(share => share > 0),
+    seeds_saved: [0, 1, 2].sum(i => if @is_aside[i] { 0 } else { @saved[i]?.seeds else 0 }),
+    parent_plants: @parent_plants(),
+  }
 }
 
 fn Model.is_enough(self) -> Bool {
@@ -179,7 +187,7 @@ fn Library.play_out(self, edit model: Model, action: Action) {
   for i, grower in @growers {
     shown = grower.send(Server.returns.standing(@beans))
     expect shown.batch.status == model.status()
-    expect shown.batch.totals.parent_plants == model.parent_plants()
+    expect shown.batch.totals == model.totals()
     expect shown.own.map(own => (own.hand_over, own.keep, own.why_set_aside is not none))
       == model.saved[i].map(saved => (shares[i], saved.seeds - shares[i], model.is_aside[i]))
   }
