@@ -31,6 +31,7 @@
 - A return or a target has 1 to 100,000,000 seeds and 1 to 100,000 plants, and never more plants than seeds.
 - A batch can be worked out for up to 900,000 returns. With more, its arithmetic could overflow, so the server gives an error.
 - A return counts for no more parent plants than the seeds that are drawn from it.
+- A batch's count of growers, which goes on its jar's label, is of those whom it takes seed from.
 - Odd seeds are drawn from the largest remainders, and in a tie from whoever joined first.
 - A review can't begin until the blend meets its target. A batch has one reviewer at a time, and another librarian can take over.
 - A new or withdrawn return, an edited note, setting a return aside or putting it back, and a change that's then undone all call for a new review. Editing the instructions, or saving a return as it was, doesn't.

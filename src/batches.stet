@@ -28,7 +28,7 @@ pub data Summary {
 
 pub fn summary(db: State, id: Str, batch: Batch, blend: Blend) -> Summary {
   totals = Totals {
-    growers: blend.shares.size,
+    growers: blend.shares.count(share => share.drawn > 0),
     seeds_saved: blend.seeds_saved(),
     parent_plants: blend.parent_plants(),
   }
