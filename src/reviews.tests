@@ -6,6 +6,7 @@ import ../share/seeds { Target }
 import ./account { joined }
 import ./batches { Plan, open_beans }
 import ./desk { Season, season }
+import ./exclusions { putting_back, setting_aside }
 import ./main { play }
 import ./people { invited }
 import ./returns { changing, reporting, split, withdrawing }
@@ -172,6 +173,31 @@ test "a confirmation is saved once, even if the server crashes or its disk fails
     same_press.send(call)
     expect split(bo, beans) == (300, 100)
     expect bo.send(withdrawing(bo, beans)) fails e and e.message.contains("confirmed")
+  })
+}
+
+test "a librarian isn't told that a withdrawal was undone" with scenarios {
+  play(() => {
+    Season { librarian, beans, bo, .. } = season()
+    librarian.send(setting_aside(librarian, beans, "Bo"))
+    librarian.send(reviewing(librarian, beans))
+    bo.send(withdrawing(bo, beans))
+    expect librarian.send(Server.desk.sheet(beans)).changes == [
+      "The blend has the same returns. Perhaps a change was undone, or was to one that's set aside.",
+    ]
+  })
+}
+
+test "a librarian isn't told that a grower added seed which a colleague put back" with scenarios {
+  play(() => {
+    Season { librarian, beans, bo, .. } = season()
+    librarian.send(setting_aside(librarian, beans, "Bo"))
+    librarian.send(reviewing(librarian, beans))
+    _ = bo.send(changing(bo, beans, 380, 20))
+    (liz, _) = invited("liz", :librarian)
+    liz.send(putting_back(liz, beans, "Bo"))
+    expect librarian.send(Server.desk.sheet(beans)).changes
+      == ["Bo's 380 seeds from 20 plants came into the blend."]
   })
 }
 
