@@ -1,6 +1,7 @@
 // Plays generated seasons on the server, and on a plain model that's written from NOTES.md.
 import calls { Seen }
 import server/scenarios { TestClient, kill, start }
+import ../share/seeds { plants_text, seeds_text }
 import ../share/status { Status }
 import ./account { joined, signed_in }
 import ./batches { Totals, open_beans }
@@ -10,6 +11,7 @@ import ./main { play }
 import ./people { invited }
 import ./returns { changing, reporting, withdrawing }
 import ./reviews { confirming, reviewing, set_target }
+import ./desk
 
 // These are in the order that they join.
 type Grower = ann | bo | cy
@@ -193,6 +195,61 @@ fn Library.play_out(self, edit model: Model, action: Action) {
   }
 }
 
+// ## What a librarian is told has changed
+
+fn Saved.words(self) -> Text { "{seeds_text(@seeds)} from {plants_text(@plants)}" }
+
+fn Model.in_blend(self, grower: Grower) -> Saved? {
+  if @is_aside[Int(grower)] { none } else { @saved[Int(grower)] }
+}
+
+fn Model.goal(self) -> Text { "{seeds_text(@size)} and {plants_text(@fewest_plants)}" }
+
+// Each thing that could be said about a grower, and whether it's so.
+fn statements(grower: Grower, reviewed: Model, now: Model) -> List<(Text, Bool)> {
+  (name, i) = (grower.name, Int(grower))
+  (was, saved) = (reviewed.saved[i]?.words() else "", now.saved[i]?.words() else "")
+  (was_aside, is_aside) = (reviewed.is_aside[i], now.is_aside[i])
+  [
+    ("{name} added {saved}.", was == ""),
+    ("{name} changed {was} to {saved}.", was != saved),
+    ("{name} withdrew {was}.", saved == ""),
+    ("{name}'s return was edited. Its counts are the same, so check its note.", was == saved),
+    ("{name}'s return was set aside.", is_aside and not was_aside),
+    ("{name}'s return was put back.", was_aside and not is_aside),
+    ("{name}'s return was edited, and is still set aside.", was_aside and is_aside),
+  ]
+}
+
+fn check_changes(told: [Text], reviewed: Model, now: Model) {
+  new_target: Text = "The target went from {reviewed.goal()} to {now.goal()}."
+  var possible = Grower.all.flat_map(grower => statements(grower, reviewed, now))
+  possible.push((new_target, true))
+  possible.push(
+    (
+      "Something was changed, and then changed back.",
+      reviewed.saved == now.saved and reviewed.is_aside == now.is_aside,
+    )
+  )
+
+  // All that's said is so, and all that alters the blend is said.
+  for sentence in told { expect possible.has((sentence, true)) }
+  expect told.is_empty() == (now.status() is not :changed)
+  expect told.has(new_target) == (reviewed.goal() != now.goal())
+  for grower in Grower.all {
+    if reviewed.in_blend(grower) == now.in_blend(grower) { continue }
+    expect told.any(sentence => sentence.starts_with(grower.name))
+  }
+}
+
+// ## Seasons
+
+fn open_library() -> Library {
+  librarians: List<TestClient> = [signed_in("admin"), invited("liz", :librarian).0]
+  beans = open_beans(librarians[0], seeds: 4, fewest_plants: 2)
+  Library { beans, growers: Grower.all.map(it => joined(it.name)), librarians }
+}
+
 // Chance seldom takes a batch to its end, so each season also has a review, a Confirm and its
 // ticks.
 test "the server agrees with a plain model of a season" (
@@ -203,10 +260,7 @@ test "the server agrees with a plain model of a season" (
 ) with scenarios {
   set_time_limit(2m)
   play(() => {
-    librarians: List<TestClient> = [signed_in("admin"), invited("liz", :librarian).0]
-    beans = open_beans(librarians[0], seeds: 4, fewest_plants: 2)
-    library = Library { beans, growers: Grower.all.map(it => joined(it.name)), librarians }
-
+    library = open_library()
     var actions = List<Action>(), model = Model {}
     for i, (plants, spare) in counts { actions.push(:save(Grower.all[i], plants, spare)) }
     actions.extend(collecting)
@@ -216,5 +270,39 @@ test "the server agrees with a plain model of a season" (
     actions.extend(afterward)
     for grower in Grower.all { actions.push(:tick(grower, true)) }
     for action in actions { library.play_out(edit model, action) }
+  })
+}
+
+// Ann can meet the target alone, so the review begins however Bo's return stands.
+test "a librarian is told just what changed, after any two changes to a return" with scenarios {
+  set_time_limit(5m)
+  past: [List<Action>] = [
+    [],
+    [:save(:bo, 2, 3)],
+    [:save(:bo, 2, 3), :set_aside(:bo)],
+    [:save(:bo, 2, 3), :set_aside(:bo), :withdraw(:bo)],
+  ]
+  changes: [Action] = [
+    :save(:bo, 2, 3),
+    :save(:bo, 3, 3),
+    :withdraw(:bo),
+    :set_aside(:bo),
+    :put_back(:bo),
+    :retarget(3, 3),
+  ]
+  before_review = past[each(0..past.size)]
+  during_review = [changes[each(0..changes.size)], changes[each(0..changes.size)]]
+  play(() => {
+    library = open_library()
+    var model = Model {}
+    library.play_out(edit model, :save(:ann, 6, 6))
+    for action in before_review { library.play_out(edit model, action) }
+    library.play_out(edit model, :review(:liz))
+    reviewed = copy model
+    for action in during_review {
+      library.play_out(edit model, action)
+      told = library.librarians[1].send(Server.desk.sheet(library.beans)).changes
+      check_changes(told, reviewed, model)
+    }
   })
 }
