@@ -1,4 +1,5 @@
-// Tells a librarian what has happened to a batch since its blend was reviewed.
+// Tells a librarian what has happened to a batch since its blend was reviewed. A review only
+// records the returns that were in its blend, so this can't say how any other stood.
 import server/backend { Staff }
 import ../share/seeds { Harvest, Target, plants_text, seeds_text }
 import ./access
@@ -30,7 +31,9 @@ pub fn since(
   }
 
   if sentences.is_empty() {
-    sentences.push("Something was changed, and then changed back.")
+    sentences.push(
+      "The blend has the same returns. Perhaps a change was undone, or was to one that's set aside."
+    )
   }
 
   sentences
@@ -48,8 +51,8 @@ fn about_return(
     (some(_), true) => "{name}'s return was set aside."
     (none, false) if not is_edited => "{name}'s return was put back."
     (_, _) if not is_edited => none
-    (none, false) => "{name} added {counts(saved.harvest)}."
-    (none, true) => "{name}'s return was edited, and is still set aside."
+    (none, false) => "{name}'s {counts(saved.harvest)} came into the blend."
+    (none, true) => "{name}'s return is new or edited, and is set aside."
     (some(was), false) if was != saved.harvest =>
       "{name} changed {counts(was)} to {counts(saved.harvest)}."
     (some(_), false) => "{name}'s return was edited. Its counts are the same, so check its note."

@@ -223,7 +223,7 @@ test "a librarian is told what changed, reviews again, and confirms" with scenar
     expect tab.texts(css(".changes li")) == [
       "Ann's return was edited. Its counts are the same, so check its note.",
       "Bo changed 400 seeds from 20 plants to 380 seeds from 18 plants.",
-      "Di added 90 seeds from 2 plants.",
+      "Di's 90 seeds from 2 plants came into the blend.",
       "Cy withdrew 150 seeds from 30 plants.",
       "The target went from 600 seeds and 20 plants to 300 seeds and 25 plants.",
     ]

@@ -211,13 +211,16 @@ fn statements(grower: Grower, reviewed: Model, now: Model) -> List<(Text, Bool)>
   (was, saved) = (reviewed.saved[i]?.words() else "", now.saved[i]?.words() else "")
   (was_aside, is_aside) = (reviewed.is_aside[i], now.is_aside[i])
   [
-    ("{name} added {saved}.", was == ""),
+    (
+      "{name}'s {saved} came into the blend.",
+      reviewed.in_blend(grower) is none and now.in_blend(grower) is not none,
+    ),
     ("{name} changed {was} to {saved}.", was != saved),
     ("{name} withdrew {was}.", saved == ""),
     ("{name}'s return was edited. Its counts are the same, so check its note.", was == saved),
     ("{name}'s return was set aside.", is_aside and not was_aside),
     ("{name}'s return was put back.", was_aside and not is_aside),
-    ("{name}'s return was edited, and is still set aside.", was_aside and is_aside),
+    ("{name}'s return is new or edited, and is set aside.", is_aside),
   ]
 }
 
@@ -227,8 +230,8 @@ fn check_changes(told: [Text], reviewed: Model, now: Model) {
   possible.push((new_target, true))
   possible.push(
     (
-      "Something was changed, and then changed back.",
-      reviewed.saved == now.saved and reviewed.is_aside == now.is_aside,
+      "The blend has the same returns. Perhaps a change was undone, or was to one that's set aside.",
+      Grower.all.all(grower => reviewed.in_blend(grower) == now.in_blend(grower)),
     )
   )
 
