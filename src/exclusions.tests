@@ -161,3 +161,25 @@ test "a return that's withdrawn while a reason is typed isn't set aside" with sc
     expect tab.has_text(css("dialog"), "That return has been withdrawn.")
   })
 }
+
+test "a reason that was begun for one grower isn't offered for another" with scenarios, test_tabs {
+  leaving = each("cancel", "reload", "back")
+  play(() => {
+    Season { librarian, beans, .. } = season()
+    tab = librarian.open_tab("/desk/{beans}")
+    tab.click("Set aside Ann's return")
+    tab.type("Reason", "Ann's shed is damp.")
+    wait(5s)
+    match leaving {
+      "cancel" => tab.click("Cancel")
+      "reload" => tab.reload()
+      else => {
+        tab.visit("/desk")
+        tab.back()
+      }
+    }
+
+    tab.click("Set aside Bo's return")
+    expect tab.value("Reason") == ""
+  })
+}
