@@ -24,20 +24,23 @@ These are proved too, each as far as it says:
 
 | Proved | Where the proof stops |
 |-|-|
-| Working out a blend always finishes, with no panic or overflow. The blend meets its target whenever its growers have enough seeds and plants between them. | It's for up to 900,000 returns in a batch, which is checked on every call. Fetching the returns, and adding up the blend's figures, are only tested to finish. |
+| Working out a blend always finishes, with no panic or overflow. The blend meets its target whenever its growers have enough seeds and plants between them. | It's for up to 900,000 returns in a batch, which is checked on every call. It says nothing of time, which grows with the square of the returns: Confirm took 0.14 seconds for 5,000, and the server stops a request after 10. Fetching the returns, and adding up the blend's figures, are only tested to finish. |
 | A review can be started exactly when the batch is open, is as the librarian saw it, and meets its target. It can be confirmed exactly when that's still so, and the review is their own and current. | Signing in and saving to disk are only tested. |
 | A new report saves the counts that were sent, and a withdrawal removes them. | That an edit saves what was typed is only tested. |
 | A grower is sent each of their returns, with just their share of its blend to hand over. That and what they keep add up to what they saved. They're told to bring it in exactly while a confirmed blend is waiting for it. A librarian is sent the same shares, and the blend that a review would save. | It's about the server's replies. That the server does reply, and that the page draws those figures, are only tested. |
-| A letter about a confirmed blend begins by asking for just its grower's share, and has them keep the rest of what they saved. If that share is nothing, or the batch is called off, it tells them to keep it all. | That every grower gets one, at their own address, is only tested. |
+| A letter about a confirmed blend begins by asking for just its grower's share, and has them keep the rest of what they saved. If that share is nothing, or the batch is called off, it tells them to keep it all. None is written for seed that's been ticked off. | That every other grower gets one, at their own address, is only tested, through outages and refusals. Whether the relay then delivers it isn't known. |
 | A note, or a reason for setting a return aside, can only be opened for its grower or a librarian. What a grower is sent about batches and returns doesn't depend on anyone's name. | Code could still compare two notes without opening them. That no reply to a grower depends on another's note, reason or email address, or on who else has a return, is only tested. So is keeping notes and reasons out of mail and logs. |
+
+Seeds and plants are as growers report them, and a batch's parent plants are the most that its seeds could come from. Nothing can check that a return is the variety that it's said to be.
 
 The proofs take Stet's own store, sign-in and mail libraries to work as their authors say.
 
 The rest is only tested:
 - Exactly how shares are rounded, each batch's totals and status, and which changes don't call for a new review. The server is compared with a plain model, over generated seasons.
+- What a librarian is told has changed during a review, and that Set aside, Put back and Call off are refused from a page that's behind.
 - That a grower is refused each librarian's route, and that no request panics. The request search can't choose a password, since that takes a mailed code, so only scenes do.
 - That a variety has one open batch, which is also checked at every save.
-- Accounts, every screen and the warning about lopsided blends.
+- Accounts, every screen and the warning about lopsided blends, and that others' changes don't take away what's being typed.
 - What happens with stale pages, races, lost replies and crashes. The simulations try only some orders and faults.
 
 ## Finding your way
