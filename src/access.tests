@@ -6,7 +6,7 @@ import server/two_worlds
 import ./account { joined, mailed_code, signed_in }
 import ./batches { Plan, open_beans }
 import ./desk { Season, season }
-import ./exclusions { as_seen, putting_back, setting_aside }
+import ./exclusions { putting_back, setting_aside }
 import ./handover
 import ./main { play }
 import ./people { id_of, invited }
@@ -101,7 +101,7 @@ fn pry(outsider: TestClient, name: Str, librarian: TestClient, batch_id: Str) {
   _ = outsider.post_call(reviewing(librarian, batch_id))
   _ = outsider.post_call(confirming(librarian, batch_id))
   line = sheet.lines[0]
-  _ = outsider.post_call(Server.exclusions.put_back(batch_id, line.grower_id, as_seen(line)))
+  _ = outsider.post_call(Server.exclusions.put_back(batch_id, line.grower_id, Seen.of(line.state)))
   _ = outsider.post_call(Server.handover.set_received(batch_id, line.grower_id, true))
   _ = outsider.post_call(Server.account.rename(Edit.of(name, name)))
 
@@ -178,14 +178,14 @@ fn grow_two_batches(librarian: TestClient, grower: TestClient, name: Str) {
   grower.send(reporting(late, 800, 25))
   grower.send(withdrawing(grower, late))
   grower.send(reporting(late, 900, 30, note: "From {name}"))
-  librarian.send(setting_aside(librarian, late, name, reason: "Ask {name}"))
-  librarian.send(putting_back(librarian, late, name))
   set_target(librarian, late, 500, 20)
   librarian.send(reviewing(librarian, late))
 
-  // The first batch stays open, so that the test can send its requests again. Confirm only works
-  // once, and is only tried as other people if it's the set-up's last request.
+  // The first batch stays open, so that the test can send its requests again. Put back and Confirm
+  // only work once, and are only tried as other people if they come after the grower's requests.
   early = open_beans(librarian, name: "Early No. {name.size}")
   grower.send(reporting(early, 900, 30, note: "From {name}"))
+  librarian.send(setting_aside(librarian, early, name, reason: "Ask {name}"))
+  librarian.send(putting_back(librarian, early, name))
   review_and_confirm(librarian, early)
 }

@@ -6,6 +6,7 @@ import ./access
 import ./account
 import ./batches { Summary }
 import ./changes
+import ./exclusions { ReturnState }
 import ./state { State }
 
 pub data Line {
@@ -13,8 +14,7 @@ pub data Line {
   name: Text,
   harvest: Harvest,
   note: Text,
-  revision: Int,
-  why_set_aside: Text?,
+  state: ReturnState,
   hand_over: Int,
   is_received: Bool,
 }
@@ -78,8 +78,7 @@ fn lines_for(db: State, librarian: Staff, batch_id: Str, blend: Blend) -> List<L
       name: account.name_of(db, grower_id),
       harvest: saved.harvest,
       note: access.read_private(reader, saved.note),
-      revision: saved.revision,
-      why_set_aside: access.why_set_aside(db, reader, (batch_id, grower_id)),
+      state: exclusions.state_of(db, librarian, batch_id, grower_id),
       hand_over: blend.drawn_from(grower_id),
       is_received: db.receipts.has((batch_id, grower_id)),
     })

@@ -39,7 +39,7 @@ export mutation put_back(
   db.batches.put(batch_id, batch.revised())
 }
 
-fn state_of(db: State, librarian: Staff, batch_id: Str, grower_id: Str) -> ReturnState {
+pub fn state_of(db: State, librarian: Staff, batch_id: Str, grower_id: Str) -> ReturnState {
   ReturnState {
     revision: access.any_return(db, librarian, batch_id, grower_id).revision,
     why_set_aside: access.why_set_aside(db, User.of_staff(librarian), (batch_id, grower_id)),

@@ -2,15 +2,11 @@ import calls { ExportCall }
 import test_tabs { css }
 import server/scenarios { TestClient, wait }
 import ./account { joined }
-import ./desk { Line, Season, season }
+import ./desk { Season, season }
 import ./main { play }
 import ./people { invited }
 import ./returns { changing, own_return, reporting, split, withdrawing }
 import ./reviews { review_and_confirm }
-
-pub fn as_seen(line: Line) -> Seen<ReturnState> {
-  Seen.of(ReturnState { revision: line.revision, why_set_aside: line.why_set_aside })
-}
 
 pub fn setting_aside(
   librarian: TestClient,
@@ -20,13 +16,13 @@ pub fn setting_aside(
 ) -> ExportCall<()> {
   sheet = librarian.send(Server.desk.sheet(batch_id))
   line = sheet.lines.first_where(it => it.name == name) else panic("they have no return")
-  Server.exclusions.set_aside(batch_id, line.grower_id, as_seen(line), reason)
+  Server.exclusions.set_aside(batch_id, line.grower_id, Seen.of(line.state), reason)
 }
 
 pub fn putting_back(librarian: TestClient, batch_id: Str, name: Str) -> ExportCall<()> {
   sheet = librarian.send(Server.desk.sheet(batch_id))
   line = sheet.lines.first_where(it => it.name == name) else panic("they have no return")
-  Server.exclusions.put_back(batch_id, line.grower_id, as_seen(line))
+  Server.exclusions.put_back(batch_id, line.grower_id, Seen.of(line.state))
 }
 
 test "a librarian sets a return aside, its grower is told why, and it's put back"

@@ -32,7 +32,7 @@ fn subject_of(press: Press, librarian: TestClient, batch_id: Str) -> Subject {
   lines = sheet.lines.filter(line => not is_about_bo or line.name == "Bo")
   Subject {
     target: if is_about_bo { none } else { sheet.batch.target },
-    returns: lines.map(line => (line.harvest, line.note, line.why_set_aside)),
+    returns: lines.map(line => (line.harvest, line.note, line.state.why_set_aside)),
   }
 }
 

@@ -15,7 +15,7 @@ import ./review_panel { ReviewPanel }
 
 view BlendScreen(id: Text) at "/desk/{id}" in Shell {
   live sheet = await Server.desk.sheet(id)
-  live counted = @sheet.lines.filter(line => line.why_set_aside is none)
+  live counted = @sheet.lines.filter(line => line.state.why_set_aside is none)
   var is_planning = false
 
   <BatchHeader batch={@sheet.batch}>

@@ -26,7 +26,7 @@ fn ReturnRow.new(line: Line) -> ReturnRow {
     grower_id: line.grower_id,
     name: line.name,
     note: line.note,
-    why_set_aside: line.why_set_aside,
+    why_set_aside: line.state.why_set_aside,
     plants: line.harvest.plants,
     seeds: line.harvest.seeds,
     hand_over: line.hand_over,

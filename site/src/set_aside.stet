@@ -3,17 +3,13 @@ import calls
 import widgets/dialog
 import ../../share/seeds { plants_text, seeds_text }
 import ../../src/desk { Line }
-import ../../src/exclusions { ReturnState }
+import ../../src/exclusions
 import ./layout { Field }
 
-fn state_of(line: Line) -> ReturnState {
-  ReturnState { revision: line.revision, why_set_aside: line.why_set_aside }
-}
-
 pub view SetAsideButton(batch_id: Text, line: Line, on.set_aside) {
-  live decision = calls.deciding_on(state_of(line))
+  live decision = calls.deciding_on(line.state)
 
-  if line.why_set_aside is none {
+  if line.state.why_set_aside is none {
     <button
       class="ghost small"
       aria-label="Set aside {line.name}'s return"
@@ -34,13 +30,13 @@ pub view SetAsideButton(batch_id: Text, line: Line, on.set_aside) {
 
 // This shows all that the decision rests on, since it may outlast the return's row in the table.
 pub view SetAsideDialog(batch_id: Text, line: Line, on.close) {
-  live decision = calls.deciding_on(state_of(line))
+  live decision = calls.deciding_on(line.state)
 
   <dialog.Dialog aria-label="Set this return aside" on.close={on.close()}>
     <h2>"Set aside {line.name}'s seed?"</h2>
     <p>"They saved {seeds_text(line.harvest.seeds)} from {plants_text(line.harvest.plants)}."</p>
     if not line.note.is_blank() { <p class="written muted">"Their note: {line.note}"</p> }
-    if line.why_set_aside is some(reason) {
+    if line.state.why_set_aside is some(reason) {
       <p class="written warning">"It's already set aside: {reason}"</p>
     }
     <p>"None of it will go into the blend. They'll see your reason, and keep all their seed."</p>
