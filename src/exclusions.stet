@@ -1,5 +1,5 @@
-// Setting a return aside, as when its seed may have crossed, and putting it back. Each says how the
-// return stood when the librarian decided.
+// Setting a return aside, as when its seed may have crossed, and putting it back. Each export says
+// how the return stood when the librarian decided.
 import calls { Seen }
 import server/backend { Staff, User }
 import server/private_rows { Private }
@@ -38,6 +38,18 @@ export mutation put_back(
   db.exclusions.remove((batch_id, grower_id))
   db.batches.put(batch_id, batch.revised())
 }
+
+// Takes a grower who has just been disabled out of every open blend.
+pub fn set_aside_disabled(edit db: State, grower_id: Str) {
+  for key in db.returns.all_with_key(it => it.grower, grower_id).keys() {
+    batch = db.batches.get(key.0) else panic("a batch is never removed")
+    if not batch.is_open() or db.exclusions.has(key) { continue }
+    db.exclusions.put(key, Private(grower_id, account_disabled))
+    db.batches.put(key.0, batch.revised())
+  }
+}
+
+const account_disabled: Reason = "This account was disabled."
 
 pub fn state_of(db: State, librarian: Staff, batch_id: Str, grower_id: Str) -> ReturnState {
   ReturnState {

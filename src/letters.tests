@@ -7,7 +7,7 @@ import ./exclusions { setting_aside }
 import ./main { play }
 import ./returns { reporting }
 import ./reviews { review_and_confirm }
-import ./people { id_of }
+import ./people { disabling, id_of }
 import ./handover
 import ./batches { Plan }
 
@@ -132,8 +132,8 @@ test "a grower whose return is set aside is told to keep it" with scenarios {
 test "growers hear that a batch is called off, unless they've been disabled" with scenarios {
   play(() => {
     Season { librarian, beans, .. } = season()
+    librarian.send(disabling(librarian, "Ann"))
     (sheet, since) = (librarian.send(Server.desk.sheet(beans)), checkpoint())
-    librarian.send(Server.people.set_disabled(sheet.lines[0].grower_id, true))
     librarian.send(Server.batches.call_off(beans, Seen.of(sheet.revision)))
     wait(1m)
     expect only_letter(since, "Bo").contains("has been called off")

@@ -1,3 +1,4 @@
+import calls { ExportCall }
 import test_tabs { open_tab }
 import server/scenarios { TestClient, anonymous, checkpoint }
 import ./account { mailed_code, signed_in }
@@ -17,6 +18,14 @@ pub fn invited(name: Str, role: Role = :grower) -> (TestClient, Text) {
 pub fn id_of(staff: TestClient, name: Str) -> Text {
   everyone = staff.send(Server.people.list())
   copy (everyone.first_where(it => it.email == "{name}@example.com") else panic("not listed")).id
+}
+
+pub fn disabling(staff: TestClient, name: Str) -> ExportCall<()> {
+  Server.people.set_disabled(id_of(staff, name), true)
+}
+
+pub fn enabling(staff: TestClient, name: Str) -> ExportCall<()> {
+  Server.people.set_disabled(id_of(staff, name), false)
 }
 
 test "an admin invites a librarian, demotes them, and disables them" with scenarios, test_tabs {

@@ -8,7 +8,7 @@ import ./batches { Totals, open_beans }
 import ./exclusions { putting_back, setting_aside }
 import ./handover
 import ./main { play }
-import ./people { invited }
+import ./people { disabling, enabling, invited }
 import ./returns { changing, reporting, withdrawing }
 import ./reviews { confirming, reviewing, set_target }
 import ./desk
@@ -25,6 +25,8 @@ type Action =
   | withdraw(Grower)
   | set_aside(Grower)
   | put_back(Grower)
+  | disable(Grower)
+  | enable(Grower)
   | retarget(plants: Count, spare_seeds: Count)
   | review(Librarian)
   | confirm(Librarian)
@@ -38,9 +40,10 @@ data Saved { seeds: Int, plants: Int }
 data Model {
   size: Int = 4,
   fewest_plants: Int = 2,
-  saved: List<Saved?> = [none, none, none],  // by grower, as the next two are
+  saved: List<Saved?> = [none, none, none],  // by grower, as the next three are
   is_aside: List<Bool> = [false, false, false],
   is_received: List<Bool> = [false, false, false],
+  is_disabled: List<Bool> = [false, false, false],
   reviewer: Librarian? = none,
   has_changed: Bool = false,  // since the review began
   is_confirmed: Bool = false,
@@ -129,6 +132,20 @@ fn Model.apply(edit self, action: Action) -> Bool {
       @is_received[Int(grower)] = is_received
       return true
     }
+    :disable(grower) => {
+      i = Int(grower)
+      if not @is_disabled[i] and not @is_confirmed and @in_blend(grower) is not none {
+        @is_aside[i] = true
+        @has_changed = true
+      }
+
+      @is_disabled[i] = true
+      return true
+    }
+    :enable(grower) => {
+      @is_disabled[Int(grower)] = false
+      return true
+    }
     :restart => return true
   }
 
@@ -145,8 +162,8 @@ fn Model.apply(edit self, action: Action) -> Bool {
 
 data Library { beans: Text, growers: List<TestClient>, librarians: List<TestClient> }
 
-fn Library.send(self, action: Action, before: Model) {
-  admin = @librarians[0]
+fn Library.send(edit self, action: Action, before: Model) {
+  admin = copy @librarians[0]
   match action {
     :save(grower, plants, spare) => {
       (client, seeds) = (@growers[Int(grower)], plants + spare - 1)
@@ -156,6 +173,11 @@ fn Library.send(self, action: Action, before: Model) {
     :withdraw(grower) => @growers[Int(grower)].send(withdrawing(@growers[Int(grower)], @beans))
     :set_aside(grower) => admin.send(setting_aside(admin, @beans, grower.name))
     :put_back(grower) => admin.send(putting_back(admin, @beans, grower.name))
+    :disable(grower) => admin.send(disabling(admin, grower.name))
+    :enable(grower) => {
+      admin.send(enabling(admin, grower.name))
+      if before.is_disabled[Int(grower)] { @growers[Int(grower)] = signed_in(grower.name) }
+    }
     :retarget(plants, spare) => set_target(admin, @beans, plants + spare - 1, plants)
     :review(librarian) => @librarians[Int(librarian)].send(reviewing(admin, @beans))
     :confirm(librarian) => @librarians[Int(librarian)].send(confirming(admin, @beans))
@@ -171,12 +193,15 @@ fn Library.send(self, action: Action, before: Model) {
   }
 }
 
-fn Library.play_out(self, edit model: Model, action: Action) {
+fn Library.play_out(edit self, edit model: Model, action: Action) {
   // The page only offers these beside a return.
   if action is :withdraw(grower) | :set_aside(grower) | :put_back(grower)
       and model.saved[Int(grower)] is none {
     return
   }
+
+  // A disabled grower can't reach the page at all, as the loop below checks.
+  if action is :save(grower, _, _) | :withdraw(grower) and model.is_disabled[Int(grower)] { return }
 
   before = copy model
   if model.apply(action) {
@@ -187,11 +212,24 @@ fn Library.play_out(self, edit model: Model, action: Action) {
 
   shares = model.shares()
   for i, grower in @growers {
+    if model.is_disabled[i] {
+      expect grower.send(Server.returns.standing(@beans)) fails e and e.kind is :signed_out
+      continue
+    }
+
     shown = grower.send(Server.returns.standing(@beans))
     expect shown.batch.status == model.status()
     expect shown.batch.totals == model.totals()
     expect shown.own.map(own => (own.hand_over, own.keep, own.why_set_aside is not none))
       == model.saved[i].map(saved => (shares[i], saved.seeds - shares[i], model.is_aside[i]))
+  }
+
+  sheet = @librarians[0].send(Server.desk.sheet(@beans))
+  expect sheet.batch.status == model.status()
+  for i, grower in Grower.all {
+    line = sheet.lines.first_where(it => it.name == grower.name)
+    expect line.map(it => (it.hand_over, it.state.why_set_aside is not none))
+      == model.saved[i].map(_ => (shares[i], model.is_aside[i]))
   }
 }
 
@@ -263,7 +301,7 @@ test "the server agrees with a plain model of a season" (
 ) with scenarios {
   set_time_limit(2m)
   play(() => {
-    library = open_library()
+    var library = open_library()
     var actions = List<Action>(), model = Model {}
     for i, (plants, spare) in counts { actions.push(:save(Grower.all[i], plants, spare)) }
     actions.extend(collecting)
@@ -291,12 +329,13 @@ test "a librarian is told just what changed, after any two changes to a return" 
     :withdraw(:bo),
     :set_aside(:bo),
     :put_back(:bo),
+    :disable(:bo),
     :retarget(3, 3),
   ]
   before_review = past[each(0..past.size)]
   during_review = [changes[each(0..changes.size)], changes[each(0..changes.size)]]
   play(() => {
-    library = open_library()
+    var library = open_library()
     var model = Model {}
     library.play_out(edit model, :save(:ann, 6, 6))
     for action in before_review { library.play_out(edit model, action) }

@@ -1,0 +1,164 @@
+// What disabling a grower, and enabling them again, does to the batches that they have seed in.
+import calls { Seen }
+import tasks
+import test_tabs { css }
+import server/scenarios { TestClient, checkpoint, wait }
+import ./account { joined, signed_in }
+import ./batches { open_beans }
+import ./desk { Season, season }
+import ./exclusions { putting_back, setting_aside }
+import ./handover
+import ./main { play }
+import ./people { disabling, enabling, id_of, invited }
+import ./returns { own_return, reporting, split }
+import ./reviews { confirming, review_and_confirm, reviewing }
+
+data Pair { librarian: TestClient, beans: Text, ann: TestClient, bo: TestClient }
+
+// The batch needs 600 seeds from 50 plants, and Ann and Bo have 30 plants each.
+fn pair_in_review() -> Pair {
+  (librarian, ann, bo) = (signed_in("admin"), joined("Ann"), joined("Bo"))
+  beans = open_beans(librarian, fewest_plants: 50)
+  for grower in [ann, bo] { grower.send(reporting(beans, 900, 30)) }
+  librarian.send(reviewing(librarian, beans))
+  Pair { librarian, beans, ann, bo }
+}
+
+test "disabling a grower during a review takes their plants out of the blend"
+    with scenarios, test_tabs {
+  play(() => {
+    Pair { librarian, beans, ann, .. } = pair_in_review()
+    late = confirming(librarian, beans)
+    librarian.send(disabling(librarian, "Bo"))
+    for call in [late, confirming(librarian, beans)] {
+      expect librarian.send(call) fails e and e.message.contains("Review it again.")
+    }
+
+    tab = librarian.open_tab("/desk/{beans}")
+    expect tab.texts(css(".changes li")) == ["Bo's return was set aside."]
+    expect tab.is_visible("Set aside: This account was disabled.")
+    expect tab.has_text(css(".next-step"), "It needs 20 more parent plants.")
+    expect split(ann, beans) == (600, 300)
+  })
+}
+
+test "a disabled grower's seed can be put back and blended, though they aren't mailed"
+    with scenarios, test_tabs {
+  play(() => {
+    Pair { librarian, beans, .. } = pair_in_review()
+    librarian.send(disabling(librarian, "Bo"))
+    tab = librarian.open_tab("/desk/{beans}")
+    tab.click("Put back Bo's return")
+    expect tab.texts(css(".hand-over")) == ["300", "300"]
+
+    put_back = librarian.send(Server.desk.sheet(beans))
+    librarian.send(disabling(librarian, "Bo"))
+    expect librarian.send(Server.desk.sheet(beans)) == put_back
+
+    since = checkpoint()
+    tab.click("Review it again")
+    tab.click("Confirm the blend")
+    tab.click("Confirm it")
+    wait(1m)
+    expect since.outgoing_calls("MAIL Ann@example.com").size == 1
+    expect since.outgoing_calls("MAIL Bo@example.com").is_empty()
+
+    for name in ["Ann", "Bo"] { tab.click("Received from {name}") }
+    expect tab.texts(css(".next-step b"))
+      == ["Bean, Hidatsa · 600 seeds from 60 plants · 2 growers · Mar 1, 2027"]
+  })
+}
+
+test "disabling leaves closed batches and earlier reasons alone, and enabling puts nothing back"
+    with scenarios, test_tabs {
+  play(() => {
+    (librarian, ann, cy) = (signed_in("admin"), joined("Ann"), joined("Cy"))
+    ids = ["Confirmed", "Weevily", "Drawn on", "Also drawn on", "Called off"].map(
+      name => open_beans(librarian, name: name)
+    )
+    for id in ids {
+      for grower in [ann, cy] { grower.send(reporting(id, 900, 30)) }
+    }
+
+    review_and_confirm(librarian, ids[0])
+    librarian.send(setting_aside(librarian, ids[1], "Cy", reason: "Weevils"))
+    librarian.send(reviewing(librarian, ids[1]))
+    revision = librarian.send(Server.desk.sheet(ids[4])).revision
+    librarian.send(Server.batches.call_off(ids[4], Seen.of(revision)))
+
+    disabled: Text? = "This account was disabled."
+    expected: List<(Int, Text?)> = [
+      (300, none),
+      (0, "Weevils"),
+      (0, disabled),
+      (0, disabled),
+      (0, none),
+    ]
+    for call in [disabling(librarian, "Cy"), enabling(librarian, "Cy")] {
+      librarian.send(call)
+      sheets = ids.map(id => librarian.send(Server.desk.sheet(id)))
+      expect sheets.map(it => (it.lines[1].hand_over, it.lines[1].state.why_set_aside)) == expected
+      expect sheets.map(it => it.batch.status)
+        == [:confirmed, :in_review, :ready, :ready, :called_off]
+    }
+
+    theirs = signed_in("Cy").open_tab("/batches/{ids[2]}")
+    expect theirs.texts(css(".division dd")) == ["0", "900"]
+    expect theirs.has_text(css(".alert"), "This account was disabled.")
+  })
+}
+
+test "nothing is set aside if the disabling is refused" with scenarios {
+  play(() => {
+    Season { librarian, beans, ann, .. } = season()
+    (liz, _) = invited("liz", :librarian)
+    librarian.send(reporting(beans, 900, 30))
+    before = librarian.send(Server.desk.sheet(beans))
+    expect liz.send(disabling(liz, "admin")) fails e and e.kind is :forbidden
+    expect ann.send(disabling(liz, "Bo")) fails e and e.kind is :forbidden
+    expect librarian.send(Server.desk.sheet(beans)) == before
+  })
+}
+
+test "if a disabling races a confirmation, the blend is either confirmed first or not at all"
+    with scenarios {
+  set_time_limit(2m)
+  play(() => {
+    Pair { librarian, beans, ann, .. } = pair_in_review()
+    (liz, _) = invited("liz", :librarian)
+    (confirmation, removal) = (confirming(librarian, beans), disabling(liz, "Bo"))
+    simulate(only: [], () => {
+      saved = tasks.map_index(2, i => {
+        reply = if i == 0 { librarian.post_call(confirmation) } else { liz.post_call(removal) }
+        reply.status() == 200
+      })
+
+      expect saved[1]
+      expect split(ann, beans) == if saved[0] { (300, 600) } else { (600, 300) }
+    })
+  })
+}
+
+test "a report that races its grower's disabling doesn't get into the blend" with scenarios {
+  set_time_limit(2m)
+  is_slow = each(false, true)
+  play(() => {
+    (librarian, bo) = (signed_in("admin"), joined("Bo"))
+    (beans, removal) = (open_beans(librarian), disabling(librarian, "Bo"))
+    sender = if is_slow { bo.with_slow_body(2s) } else { bo }
+    simulate(only: [], () => {
+      saved = tasks.map_index(2, i => {
+        if i == 0 {
+          return sender.post_call(reporting(beans, 900, 30)).status() == 200
+        }
+
+        if is_slow { wait(1s) }
+        librarian.post_call(removal).status() == 200
+      })
+
+      sheet = librarian.send(Server.desk.sheet(beans))
+      expect saved[1] and sheet.lines.size == if saved[0] { 1 } else { 0 }
+      expect sheet.blend.shares.is_empty()
+    })
+  })
+}
