@@ -2,6 +2,7 @@
 // user themselves. An export that takes `Staff` is only for librarians.
 import calls
 import server/backend { Staff, User }
+import server/members { Member, Members }
 import server/private_rows { Private }
 import ./roles { Role }
 import ./state { Batch, Return, Review, State }
@@ -54,6 +55,11 @@ pub fn any_return(db: State, _librarian: Staff, batch_id: Str, grower_id: Str) -
 // Every return for a batch, with its grower's id.
 pub fn all_returns(db: State, _librarian: Staff, batch_id: Str) -> List<(Text, Return)> {
   db.returns.all().under(batch_id).map(row => (row.key().1, row.value()))
+}
+
+// Only a librarian may know a grower's email address, or whether they're disabled.
+pub fn account_of(accounts: Members, _librarian: Staff, grower_id: Str) -> Member {
+  accounts.get(grower_id) else panic("only an account that was never used can be removed")
 }
 
 pub fn why_set_aside(db: State, reader: User, key: (Text, Text)) -> Text? {

@@ -1,5 +1,6 @@
 // What librarians see.
-import server/backend { Staff, User }
+import server/backend { Request, Staff, User }
+import server/members { Members }
 import ../share/blend { Blend }
 import ../share/seeds { Harvest }
 import ./access
@@ -7,7 +8,7 @@ import ./account
 import ./batches { Summary }
 import ./changes
 import ./exclusions { ReturnState }
-import ./state { State }
+import ./state { State, database }
 
 pub data Line {
   key grower_id: Text,
@@ -36,7 +37,13 @@ export query list(librarian: Staff, db: State) -> List<Summary> {
     .map(((id, batch)) => batches.summary(db, id, batch, db.blend_of(id, batch)))
 }
 
-export query sheet(librarian: Staff, db: State, id: Text) -> Sheet {
+// The accounts aren't part of State, and a query that reads them can't take `db`.
+export query sheet(librarian: Staff, request: Request, id: Text) -> Sheet {
+  accounts = database.members()
+  database.read(request, db => sheet_for(db, accounts, librarian, id))
+}
+
+fn sheet_for(db: State, accounts: Members, librarian: Staff, id: Str) -> Sheet {
   // A librarian who starts a review at this revision has been shown the blend that it saves.
   claim if succeeds {
     db.batches.row(id) is some(saved)
@@ -51,7 +58,7 @@ export query sheet(librarian: Staff, db: State, id: Text) -> Sheet {
 
   batch = access.batch(db, id)
   blend = db.blend_of(id, batch)
-  lines = lines_for(db, librarian, id, blend)
+  lines = lines_for(db, accounts, librarian, id, blend)
   summary = batches.summary(db, id, batch, blend)
   var sheet = Sheet { batch: summary, revision: batch.revision, blend, lines }
   if batch.stage is :in_review(review) | :confirmed(review, _) {
@@ -65,7 +72,7 @@ export query sheet(librarian: Staff, db: State, id: Text) -> Sheet {
   sheet
 }
 
-fn lines_for(db: State, librarian: Staff, batch_id: Str, blend: Blend) -> List<Line> {
+fn lines_for(db: State, accounts: Members, librarian: Staff, batch_id: Str, blend: Blend) -> List<Line> {
   claim if succeeds and blend.has_each_grower_once() {
     every line in result { line.hand_over == blend.taken_from(line.grower_id) }
   }
@@ -78,7 +85,7 @@ fn lines_for(db: State, librarian: Staff, batch_id: Str, blend: Blend) -> List<L
       name: account.name_of(db, grower_id),
       harvest: saved.harvest,
       note: access.read_private(reader, saved.note),
-      state: exclusions.state_of(db, librarian, batch_id, grower_id),
+      state: exclusions.state_of(db, accounts, librarian, batch_id, grower_id),
       hand_over: blend.drawn_from(grower_id),
       is_received: db.receipts.has((batch_id, grower_id)),
     })

@@ -2,7 +2,7 @@
 import calls { Seen }
 import tasks
 import test_tabs { css }
-import server/scenarios { TestClient, checkpoint, wait }
+import server/scenarios { TestClient, becomes_true, checkpoint, wait }
 import ./account { joined, signed_in }
 import ./batches { open_beans }
 import ./desk { Season, season }
@@ -10,8 +10,8 @@ import ./exclusions { putting_back, setting_aside }
 import ./handover
 import ./main { play }
 import ./people { disabling, enabling, id_of, invited }
-import ./returns { own_return, reporting, split }
-import ./reviews { confirming, review_and_confirm, reviewing }
+import ./returns { changing, reporting, split }
+import ./reviews { confirming, review_and_confirm, reviewing, set_target }
 
 data Pair { librarian: TestClient, beans: Text, ann: TestClient, bo: TestClient }
 
@@ -36,7 +36,9 @@ test "disabling a grower during a review takes their plants out of the blend"
 
     tab = librarian.open_tab("/desk/{beans}")
     expect tab.texts(css(".changes li")) == ["Bo's return was set aside."]
-    expect tab.is_visible("Set aside: This account was disabled.")
+    expect tab.texts(css(".grower:has(.badge) b")) == ["Bo"]
+    expect tab.is_visible("Account disabled")
+      and tab.is_visible("Set aside: This account was disabled.")
     expect tab.has_text(css(".next-step"), "It needs 20 more parent plants.")
     expect split(ann, beans) == (600, 300)
   })
@@ -58,6 +60,7 @@ test "a disabled grower's seed can be put back and blended, though they aren't m
     since = checkpoint()
     tab.click("Review it again")
     tab.click("Confirm the blend")
+    expect tab.has_text(css("dialog"), "Bo won't be mailed, since their account is disabled.")
     tab.click("Confirm it")
     wait(1m)
     expect since.outgoing_calls("MAIL Ann@example.com").size == 1
@@ -86,6 +89,7 @@ test "disabling leaves closed batches and earlier reasons alone, and enabling pu
     revision = librarian.send(Server.desk.sheet(ids[4])).revision
     librarian.send(Server.batches.call_off(ids[4], Seen.of(revision)))
 
+    tab = librarian.open_tab("/desk")
     disabled: Text? = "This account was disabled."
     expected: List<(Int, Text?)> = [
       (300, none),
@@ -94,17 +98,64 @@ test "disabling leaves closed batches and earlier reasons alone, and enabling pu
       (0, disabled),
       (0, none),
     ]
-    for call in [disabling(librarian, "Cy"), enabling(librarian, "Cy")] {
-      librarian.send(call)
+    for is_disabled in [true, false] {
+      librarian.send(Server.people.set_disabled(id_of(librarian, "Cy"), is_disabled))
       sheets = ids.map(id => librarian.send(Server.desk.sheet(id)))
       expect sheets.map(it => (it.lines[1].hand_over, it.lines[1].state.why_set_aside)) == expected
       expect sheets.map(it => it.batch.status)
         == [:confirmed, :in_review, :ready, :ready, :called_off]
+      for id in ids {
+        tab.visit("/desk/{id}")
+        expect tab.texts(css(".grower:has(.badge) b")).join(" ")
+          == if is_disabled { "Cy" } else { "" }
+      }
     }
 
     theirs = signed_in("Cy").open_tab("/batches/{ids[2]}")
     expect theirs.texts(css(".division dd")) == ["0", "900"]
     expect theirs.has_text(css(".alert"), "This account was disabled.")
+  })
+}
+
+test "an open page follows a disabling and an enabling that change no return"
+    with scenarios, test_tabs {
+  play(() => {
+    Season { librarian, beans, .. } = season()
+    review_and_confirm(librarian, beans)
+    tab = librarian.open_tab("/desk/{beans}")
+    librarian.send(disabling(librarian, "Bo"))
+    expect becomes_true(15s, () => tab.is_visible("Account disabled"))
+    librarian.send(enabling(librarian, "Bo"))
+    expect becomes_true(15s, () => not tab.is_visible("Account disabled"))
+  })
+}
+
+test "the question before Confirm names just the disabled growers whom it takes seed from"
+    with scenarios, test_tabs {
+  // Ann's share of two seeds is nothing.
+  (size, put_back, said) = each(
+    (600, "", "Each grower"),
+    (600, "Ann", "Ann won't be mailed, since their account is disabled. Each other grower"),
+    (
+      600,
+      "Ann Bo",
+      "Ann and Bo won't be mailed, since their accounts are disabled. Each other grower",
+    ),
+    (2, "Ann Bo", "Bo won't be mailed, since their account is disabled. Each other grower"),
+  )
+  play(() => {
+    Season { librarian, beans, cy, .. } = season()
+    _ = cy.send(changing(cy, beans, 900, 30))
+    set_target(librarian, beans, size, 2)
+    for name in ["Ann", "Bo"] {
+      librarian.send(disabling(librarian, name))
+      if put_back.contains(name) { librarian.send(putting_back(librarian, beans, name)) }
+    }
+
+    tab = librarian.open_tab("/desk/{beans}")
+    tab.click("Review the blend")
+    tab.click("Confirm the blend")
+    expect tab.has_text(css("dialog"), "plants. {said} is mailed their share, and nothing can")
   })
 }
 

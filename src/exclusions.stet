@@ -1,26 +1,29 @@
 // Setting a return aside, as when its seed may have crossed, and putting it back. Each export says
 // how the return stood when the librarian decided.
 import calls { Seen }
-import server/backend { Staff, User }
+import server/backend { Staff, Tx, User }
+import server/members { Members }
 import server/private_rows { Private }
 import ../share/seeds { Reason }
 import ./access
 import ./state { State }
 
-// Only the grower moves a return's revision on, so it's the reason that shows what another
-// librarian has decided.
-pub data ReturnState { revision: Int, why_set_aside: Text? }
+// Only the grower moves a return's revision on, so it's the rest that shows what another librarian
+// has decided. Disabling a grower keeps an earlier reason, and a late Put back mustn't undo it.
+pub data ReturnState { revision: Int, why_set_aside: Text?, is_disabled: Bool }
 
 export mutation set_aside(
   librarian: Staff,
   edit db: State,
+  edit tx: Tx,
   batch_id: Text,
   grower_id: Text,
   seen: Seen<ReturnState>,
   reason: Reason,
 ) {
   batch = access.open_batch(db, batch_id)
-  seen.check_unchanged(state_of(db, librarian, batch_id, grower_id), message: has_changed)
+  current = state_of(db, tx.members, librarian, batch_id, grower_id)
+  seen.check_unchanged(current, message: has_changed)
   db.exclusions.put((batch_id, grower_id), Private(grower_id, reason))
   db.batches.put(batch_id, batch.revised())
 }
@@ -28,12 +31,14 @@ export mutation set_aside(
 export mutation put_back(
   librarian: Staff,
   edit db: State,
+  edit tx: Tx,
   batch_id: Text,
   grower_id: Text,
   seen: Seen<ReturnState>,
 ) {
   batch = access.open_batch(db, batch_id)
-  seen.check_unchanged(state_of(db, librarian, batch_id, grower_id), message: has_changed)
+  current = state_of(db, tx.members, librarian, batch_id, grower_id)
+  seen.check_unchanged(current, message: has_changed)
   if not db.exclusions.has((batch_id, grower_id)) { return }
   db.exclusions.remove((batch_id, grower_id))
   db.batches.put(batch_id, batch.revised())
@@ -51,10 +56,17 @@ pub fn set_aside_disabled(edit db: State, grower_id: Str) {
 
 const account_disabled: Reason = "This account was disabled."
 
-pub fn state_of(db: State, librarian: Staff, batch_id: Str, grower_id: Str) -> ReturnState {
+pub fn state_of(
+  db: State,
+  accounts: Members,
+  librarian: Staff,
+  batch_id: Str,
+  grower_id: Str,
+) -> ReturnState {
   ReturnState {
     revision: access.any_return(db, librarian, batch_id, grower_id).revision,
     why_set_aside: access.why_set_aside(db, User.of_staff(librarian), (batch_id, grower_id)),
+    is_disabled: access.account_of(accounts, librarian, grower_id).disabled,
   }
 }
 

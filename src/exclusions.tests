@@ -4,7 +4,7 @@ import server/scenarios { TestClient, wait }
 import ./account { joined }
 import ./desk { Season, season }
 import ./main { play }
-import ./people { invited }
+import ./people { disabling, invited }
 import ./returns { changing, own_return, reporting, split, withdrawing }
 import ./reviews { review_and_confirm }
 
@@ -102,6 +102,18 @@ test "a late Put back doesn't undo another librarian's newer reason" with scenar
     liz.send(setting_aside(liz, beans, "Bo", reason: "Crossed with Calypso"))
     expect librarian.send(late) fails e and e.message == has_changed
     expect split(bo, beans) == (0, 400)
+  })
+}
+
+test "a late Put back doesn't bring back a grower who has just been disabled" with scenarios {
+  play(() => {
+    Season { librarian, beans, ann, .. } = season()
+    (liz, _) = invited("liz", :librarian)
+    librarian.send(setting_aside(librarian, beans, "Bo", reason: "The count looks high"))
+    late = putting_back(librarian, beans, "Bo")
+    liz.send(disabling(liz, "Bo"))
+    expect librarian.send(late) fails e and e.message == has_changed
+    expect split(ann, beans) == (450, 4_550)
   })
 }
 

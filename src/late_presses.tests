@@ -6,7 +6,7 @@ import ../share/seeds { Harvest, Target }
 import ./desk { Season, season }
 import ./exclusions { putting_back, setting_aside }
 import ./main { play }
-import ./people { invited }
+import ./people { disabling, invited }
 import ./returns { changing, withdrawing }
 import ./reviews { confirming, reviewing, set_target }
 import ./batches
@@ -20,11 +20,12 @@ type Meanwhile =
   | bo_withdraws
   | bo_is_set_aside
   | bo_is_put_back
+  | bo_is_disabled
   | ann_recounts
   | new_target
 
 // What a press is a decision about. Each return is its counts, its note and why it's set aside.
-data Subject { target: Target?, returns: List<(Harvest, Text, Text?)> }
+data Subject { target: Target?, returns: List<(Harvest, Text, Text?)>, is_about_disabled: Bool }
 
 fn subject_of(press: Press, librarian: TestClient, batch_id: Str) -> Subject {
   sheet = librarian.send(Server.desk.sheet(batch_id))
@@ -33,6 +34,7 @@ fn subject_of(press: Press, librarian: TestClient, batch_id: Str) -> Subject {
   Subject {
     target: if is_about_bo { none } else { sheet.batch.target },
     returns: lines.map(line => (line.harvest, line.note, line.state.why_set_aside)),
+    is_about_disabled: is_about_bo and lines.any(line => line.state.is_disabled),
   }
 }
 
@@ -71,6 +73,7 @@ test "a late press goes through exactly when what it's about is as it was shown"
       :bo_withdraws => bo.send(withdrawing(bo, beans))
       :bo_is_set_aside => liz.send(setting_aside(liz, beans, "Bo", reason: "Crossed"))
       :bo_is_put_back => liz.send(putting_back(liz, beans, "Bo"))
+      :bo_is_disabled => liz.send(disabling(liz, "Bo"))
       :ann_recounts => _ = ann.send(changing(ann, beans, 4_000, 10))
       :new_target => set_target(liz, beans, 500, 20)
     }

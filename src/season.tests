@@ -228,8 +228,8 @@ fn Library.play_out(edit self, edit model: Model, action: Action) {
   expect sheet.batch.status == model.status()
   for i, grower in Grower.all {
     line = sheet.lines.first_where(it => it.name == grower.name)
-    expect line.map(it => (it.hand_over, it.state.why_set_aside is not none))
-      == model.saved[i].map(_ => (shares[i], model.is_aside[i]))
+    expect line.map(it => (it.hand_over, it.state.why_set_aside is not none, it.state.is_disabled))
+      == model.saved[i].map(_ => (shares[i], model.is_aside[i], model.is_disabled[i]))
   }
 }
 

@@ -7,7 +7,7 @@ import ./batches
 import ./desk { Season, season }
 import ./exclusions { setting_aside }
 import ./main { play }
-import ./people { invited }
+import ./people { disabling, invited }
 import ./returns { reporting, withdrawing }
 import ./reviews { review_and_confirm, set_target }
 
@@ -19,7 +19,14 @@ table Form   | field: Str {
   own_return | "Note for the librarian"
 }
 
-type Meanwhile = page_fills | cy_withdraws | cy_is_set_aside | new_target | confirmed | called_off
+type Meanwhile =
+  | page_fills
+  | cy_withdraws
+  | cy_is_set_aside
+  | cy_is_disabled
+  | new_target
+  | confirmed
+  | called_off
 
 fn tab_with(form: Form, library: Season) -> BrowserTab {
   Season { librarian, beans, bo, .. } = library
@@ -49,6 +56,7 @@ test "what's typed in a form stays, whatever others do" with scenarios, test_tab
       :page_fills => for i in 0..25 { joined("Al{i}").send(reporting(beans, 90, 3)) }
       :cy_withdraws => cy.send(withdrawing(cy, beans))
       :cy_is_set_aside => liz.send(setting_aside(liz, beans, "Cy"))
+      :cy_is_disabled => liz.send(disabling(liz, "Cy"))
       :new_target => set_target(liz, beans, 500, 20)
       :confirmed => review_and_confirm(liz, beans)
       :called_off => liz.send(

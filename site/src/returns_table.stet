@@ -11,6 +11,7 @@ data ReturnRow {
   name: Text,
   note: Text,
   why_set_aside: Text?,
+  is_disabled: Bool,
   plants: Int,
   seeds: Int,
   hand_over: Int,
@@ -27,6 +28,7 @@ fn ReturnRow.new(line: Line) -> ReturnRow {
     name: line.name,
     note: line.note,
     why_set_aside: line.state.why_set_aside,
+    is_disabled: line.state.is_disabled,
     plants: line.harvest.plants,
     seeds: line.harvest.seeds,
     hand_over: line.hand_over,
@@ -92,6 +94,7 @@ view Grower(row: ReturnRow) {
     <Avatar name={row.name}/>
     <div>
       <b>{row.name}</b>
+      if row.is_disabled { <span class="badge danger">"Account disabled"</span> }
       if row.why_set_aside is some(reason) {
         <small class="written warning">"Set aside: {reason}"</small>
       }

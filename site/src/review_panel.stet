@@ -107,11 +107,9 @@ view ConfirmButton(sheet: Sheet) {
   action confirm() {
     skip if running
 
-    blend = sheet.blend
-    detail = "It takes {seeds_text(blend.seeds_drawn())} from {plants_text(blend.parent_plants())}. Each grower is mailed their share, and nothing can be changed afterward."
     if await dialog.confirm(
       "Confirm {sheet.batch.variety.name}?",
-      detail: detail,
+      detail: what_confirming_does(sheet),
       accept: "Confirm it",
     ) {
       await Server.reviews.confirm(sheet.batch.id, @decision.seen)
@@ -119,4 +117,21 @@ view ConfirmButton(sheet: Sheet) {
   }
 
   <button class="primary" on.click={confirm()}>"Confirm the blend"</button>
+}
+
+fn what_confirming_does(sheet: Sheet) -> Text {
+  blend = sheet.blend
+  var words: Text =
+    "It takes {seeds_text(blend.seeds_drawn())} from {plants_text(blend.parent_plants())}. "
+
+  unmailed = sheet.lines.filter(line => line.hand_over > 0 and line.state.is_disabled)
+  if unmailed.is_empty() {
+    words.add("Each grower")
+  } else {
+    accounts = if unmailed.size == 1 { "account is" } else { "accounts are" }
+    names = locale.list(unmailed.map(line => line.name))
+    words.add("{names} won't be mailed, since their {accounts} disabled. Each other grower")
+  }
+
+  "{words} is mailed their share, and nothing can be changed afterward."
 }

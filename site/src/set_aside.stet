@@ -36,6 +36,7 @@ pub view SetAsideDialog(batch_id: Text, line: Line, on.close) {
     <h2>"Set aside {line.name}'s seed?"</h2>
     <p>"They saved {seeds_text(line.harvest.seeds)} from {plants_text(line.harvest.plants)}."</p>
     if not line.note.is_blank() { <p class="written muted">"Their note: {line.note}"</p> }
+    if line.state.is_disabled { <p class="warning">"Their account is disabled."</p> }
     if line.state.why_set_aside is some(reason) {
       <p class="written warning">"It's already set aside: {reason}"</p>
     }
