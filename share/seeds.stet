@@ -19,7 +19,7 @@ pub data Variety { crop: Name, name: Name }
 // Capitals, spaces and invisible marks make no difference to a key.
 pub fn Variety.key(self) -> (Text, Text) { (name_key(@crop), name_key(@name)) }
 
-fn name_key(name: Str) -> Text {
+pub fn name_key(name: Str) -> Text {
   visible = unicode.split_where(name, c => c.is_space() or unicode.is_default_ignorable(c))
   unicode.name_key(visible.join(""))
 }

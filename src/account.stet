@@ -1,7 +1,10 @@
 // Joining, signing in, and a user's own account.
 import calls { Edit }
-import server/backend { Password, Session, User }
+import server/backend { Password, Session, Staff, User }
+import server/members { Members }
 import ../share/joining { anyone_may_join }
+import ../share/seeds { name_key }
+import ./access
 import ./account_mail
 import ./roles { Role }
 import ./state { database, State }
@@ -9,6 +12,13 @@ import ./state { database, State }
 pub type UserName = state.UserName
 
 pub fn name_of(db: State, user_id: Str) -> Text { db.names.get(user_id) else "" }
+
+// What a sentence calls a grower, so that a librarian can't take them for another of that name.
+pub fn distinct_name(db: State, accounts: Members, librarian: Staff, grower_id: Str) -> Text {
+  name = name_of(db, grower_id)
+  if db.names.count_by(it => it.namesakes, name_key(name)) <= 1 { return name }
+  "{name} ({access.account_of(accounts, librarian, grower_id).name})"
+}
 
 export query my_name(user: User, db: State) -> UserName {
   db.names.get(user.id) else panic("every account is saved with a name")

@@ -1,6 +1,7 @@
 // Tells a librarian what has happened to a batch since its blend was reviewed. A review only
 // records the returns that were in its blend, so this can't say how any other stood.
 import server/backend { Staff }
+import server/members { Members }
 import ../share/seeds { Harvest, Target, plants_text, seeds_text }
 import ./access
 import ./account
@@ -9,6 +10,7 @@ import ./state { Batch, Return, Review, State }
 pub fn since(
   review: Review,
   db: State,
+  accounts: Members,
   librarian: Staff,
   batch_id: Str,
   batch: Batch,
@@ -16,14 +18,15 @@ pub fn since(
   var sentences = List<Text>()
   returns = access.all_returns(db, librarian, batch_id)
   for (grower_id, saved) in returns {
-    name = account.name_of(db, grower_id)
+    name = account.distinct_name(db, accounts, librarian, grower_id)
     is_set_aside = db.exclusions.has((batch_id, grower_id))
     sentences.push(about_return(review, grower_id, name, saved, is_set_aside) else continue)
   }
 
   for share in review.blend.shares {
     if returns.any(((grower_id, _)) => grower_id == share.grower_id) { continue }
-    sentences.push("{account.name_of(db, share.grower_id)} withdrew {counts(share.harvest)}.")
+    name = account.distinct_name(db, accounts, librarian, share.grower_id)
+    sentences.push("{name} withdrew {counts(share.harvest)}.")
   }
 
   if batch.target != review.blend.target {

@@ -13,6 +13,8 @@ import ./state { State, database }
 pub data Line {
   key grower_id: Text,
   name: Text,
+  email: Text,
+  distinct_name: Text,  // This has their address too, if another account has their name.
   harvest: Harvest,
   note: Text,
   state: ReturnState,
@@ -65,14 +67,20 @@ fn sheet_for(db: State, accounts: Members, librarian: Staff, id: Str) -> Sheet {
     sheet.reviewer = account.name_of(db, review.librarian_id)
     sheet.is_own_review = access.own_review(librarian.id, batch) is not none
     if summary.status is :changed {
-      sheet.changes = changes.since(review, db, librarian, id, batch)
+      sheet.changes = changes.since(review, db, accounts, librarian, id, batch)
     }
   }
 
   sheet
 }
 
-fn lines_for(db: State, accounts: Members, librarian: Staff, batch_id: Str, blend: Blend) -> List<Line> {
+fn lines_for(
+  db: State,
+  accounts: Members,
+  librarian: Staff,
+  batch_id: Str,
+  blend: Blend,
+) -> List<Line> {
   claim if succeeds and blend.has_each_grower_once() {
     every line in result { line.hand_over == blend.taken_from(line.grower_id) }
   }
@@ -83,6 +91,8 @@ fn lines_for(db: State, accounts: Members, librarian: Staff, batch_id: Str, blen
     lines.push(Line {
       grower_id,
       name: account.name_of(db, grower_id),
+      email: access.account_of(accounts, librarian, grower_id).name,
+      distinct_name: account.distinct_name(db, accounts, librarian, grower_id),
       harvest: saved.harvest,
       note: access.read_private(reader, saved.note),
       state: exclusions.state_of(db, accounts, librarian, batch_id, grower_id),

@@ -5,13 +5,19 @@ import server/private_rows { Private }
 import server/saved_state
 import server/store
 import ../share/blend { Blend, Offer }
-import ../share/seeds { Harvest, Note, Reason, Target, Variety }
+import ../share/seeds { Harvest, Note, Reason, Target, Variety, name_key }
 import ./roles { Role }
 import ./rules
 
 // A form shows the message that follows each `where`.
 pub type UserName = Text
   where not it.is_blank() and it.char_count() <= 100, "Enter a name of up to 100 characters."
+
+pub data NameIndexes { namesakes: store.Index<Text> }
+
+pub NameIndexes is store.Indexes<Text, UserName> {
+  fn add_keys(edit self, _id: Text, name: UserName) { @namesakes.add(name_key(name)) }
+}
 
 // The blend that a librarian is looking over, as it was at that revision of its batch.
 pub data Review { librarian_id: Text, revision: Int, blend: Blend }
@@ -66,8 +72,8 @@ pub ReturnIndexes is store.Indexes<(Text, Text), Return> {
 }
 
 pub type State {
-  // By user id. Show these to others, and not email addresses.
-  pub names: store.Table<Text, UserName> = store.Table(),
+  // By user id. Only librarians see another's, and two may be the same.
+  pub names: store.Table<Text, UserName, store.InMemory, NameIndexes> = store.Table(),
   pub batches: store.Table<Text, Batch, store.InMemory, BatchIndexes> = store.Table(),  // by id
   // By batch id and grower id.
   pub returns: store.Table<(Text, Text), Return, store.InMemory, ReturnIndexes> = store.Table(),

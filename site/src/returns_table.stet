@@ -9,6 +9,8 @@ import ./set_aside { SetAsideButton, SetAsideDialog }
 data ReturnRow {
   grower_id: Text,
   name: Text,
+  email: Text,
+  distinct_name: Text,
   note: Text,
   why_set_aside: Text?,
   is_disabled: Bool,
@@ -26,6 +28,8 @@ fn ReturnRow.new(line: Line) -> ReturnRow {
   ReturnRow {
     grower_id: line.grower_id,
     name: line.name,
+    email: line.email,
+    distinct_name: line.distinct_name,
     note: line.note,
     why_set_aside: line.state.why_set_aside,
     is_disabled: line.state.is_disabled,
@@ -94,6 +98,7 @@ view Grower(row: ReturnRow) {
     <Avatar name={row.name}/>
     <div>
       <b>{row.name}</b>
+      <small class="email written muted">{row.email}</small>
       if row.is_disabled { <span class="badge danger">"Account disabled"</span> }
       if row.why_set_aside is some(reason) {
         <small class="written warning">"Set aside: {reason}"</small>
@@ -111,7 +116,7 @@ view ReceivedBox(batch_id: Text, row: ReturnRow) {
 
   <input
     type="checkbox"
-    aria-label="Received from {row.name}"
+    aria-label="Received from {row.distinct_name}"
     checked={@pending else row.is_received}
     on.change={Server.handover.set_received(batch_id, row.grower_id, checked)}
   />

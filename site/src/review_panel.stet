@@ -75,7 +75,7 @@ view AwaitingSeed(sheet: Sheet) {
 
   <Words title="Confirmed by {sheet.reviewer}">
     "{@received.with_commas()} of {seeds_text(sheet.blend.seeds_drawn())} have come in. "
-    "Still to come: {locale.list(@awaited.map(line => line.name))}."
+    "Still to come: {locale.list(@awaited.map(line => line.distinct_name))}."
   </Words>
 }
 
@@ -129,7 +129,7 @@ fn what_confirming_does(sheet: Sheet) -> Text {
     words.add("Each grower")
   } else {
     accounts = if unmailed.size == 1 { "account is" } else { "accounts are" }
-    names = locale.list(unmailed.map(line => line.name))
+    names = locale.list(unmailed.map(line => line.distinct_name))
     words.add("{names} won't be mailed, since their {accounts} disabled. Each other grower")
   }
 

@@ -12,7 +12,7 @@ pub view SetAsideButton(batch_id: Text, line: Line, on.set_aside) {
   if line.state.why_set_aside is none {
     <button
       class="ghost small"
-      aria-label="Set aside {line.name}'s return"
+      aria-label="Set aside {line.distinct_name}'s return"
       on.click={on.set_aside()}
     >
       "Set aside"
@@ -20,7 +20,7 @@ pub view SetAsideButton(batch_id: Text, line: Line, on.set_aside) {
   } else {
     <button
       class="ghost small"
-      aria-label="Put back {line.name}'s return"
+      aria-label="Put back {line.distinct_name}'s return"
       on.click={await Server.exclusions.put_back(batch_id, line.grower_id, @decision.seen)}
     >
       "Put back"
@@ -33,7 +33,10 @@ pub view SetAsideDialog(batch_id: Text, line: Line, on.close) {
   live decision = calls.deciding_on(line.state)
 
   <dialog.Dialog aria-label="Set this return aside" on.close={on.close()}>
-    <h2>"Set aside {line.name}'s seed?"</h2>
+    <hgroup>
+      <h2>"Set aside {line.name}'s seed?"</h2>
+      <p class="written">{line.email}</p>
+    </hgroup>
     <p>"They saved {seeds_text(line.harvest.seeds)} from {plants_text(line.harvest.plants)}."</p>
     if not line.note.is_blank() { <p class="written muted">"Their note: {line.note}"</p> }
     if line.state.is_disabled { <p class="warning">"Their account is disabled."</p> }
