@@ -1,7 +1,10 @@
 import test_tabs { css }
-import server/scenarios { becomes_true }
+import server/scenarios { TestClient, becomes_true }
+import ./account { joined, signed_in }
+import ./batches { open_beans }
 import ./desk { Season, season }
 import ./main { play }
+import ./returns { reporting }
 import ./reviews { review_and_confirm, reviewing, set_target }
 
 test "a grower is told what to hand over, until the librarian ticks it off"
@@ -96,5 +99,56 @@ test "a jar's label only counts the growers whose seed is in it" with scenarios,
     for name in ["Bo", "Cy"] { desk.click("Received from {name}") }
     expect desk.has_text(css(".next-step"), "2 seeds from 2 plants · 2 growers")
     expect ann.open_tab("/batches/{beans}").has_text(css("aside"), "2 growers have seed in it.")
+  })
+}
+
+pub data Lopsided { librarian: TestClient, beans: Text, ann: TestClient, bo: TestClient }
+
+// The batch needs 1,000 seeds from 20 plants. Ann's one plant gives 981, and Bo's 19 give one each.
+pub fn lopsided() -> Lopsided {
+  (librarian, ann, bo) = (signed_in("admin"), joined("Ann"), joined("Bo"))
+  beans = open_beans(librarian, seeds: 1_000)
+  ann.send(reporting(beans, 5_000, 1))
+  bo.send(reporting(beans, 19, 19))
+  Lopsided { librarian, beans, ann, bo }
+}
+
+test "a lopsided blend is confirmed and labeled as what it is" with scenarios, test_tabs {
+  play(() => {
+    Lopsided { librarian, beans, .. } = lopsided()
+    desk = librarian.open_tab("/desk/{beans}")
+    expect desk.texts(css(".hand-over")) == ["981", "19"]
+    expect desk.has_text(css(".lopsided"), "only as varied as 1 plant.")
+    desk.click("Review the blend")
+    desk.click("Confirm the blend")
+    expect desk.has_text(
+      css("dialog"),
+      "It takes 1,000 seeds from 20 plants. It's lopsided, and only as varied as 1 plant. Each",
+    )
+    desk.click("Confirm it")
+    for name in ["Ann", "Bo"] { desk.click("Received from {name}") }
+    expect desk.texts(css(".next-step b")) == [
+      "Bean, Hidatsa · 1,000 seeds from 20 plants · as varied as 1 plant · 2 growers · Mar 1, 2027",
+    ]
+  })
+}
+
+// Cy's shortage leaves the season's 60 plants as varied as 48.
+test "an uneven blend is only called lopsided if it's less varied than its target"
+    with scenarios, test_tabs {
+  (fewest_plants, in_question, on_label) = each(
+    (48, "", ""),
+    (49, "It's lopsided, and only as varied as 48 plants. ", "as varied as 48 plants · "),
+  )
+  play(() => {
+    Season { librarian, beans, .. } = season()
+    set_target(librarian, beans, 600, fewest_plants)
+    desk = librarian.open_tab("/desk/{beans}")
+    desk.click("Review the blend")
+    desk.click("Confirm the blend")
+    expect desk.has_text(css("dialog"), "from 60 plants. {in_question}Each grower")
+    desk.click("Confirm it")
+    for name in ["Ann", "Bo", "Cy"] { desk.click("Received from {name}") }
+    expect desk.has_text(css(".next-step"), "600 seeds from 60 plants · {on_label}3 growers")
   })
 }

@@ -2,6 +2,7 @@
 import calls { Seen }
 import locale
 import widgets/dialog
+import ../../share/blend { Blend }
 import ../../share/seeds { plants_text, seeds_text }
 import ../../src/batches { Summary }
 import ../../src/desk { Sheet }
@@ -44,7 +45,7 @@ pub view ReviewPanel(sheet: Sheet) {
         }
       }
       :confirmed => <AwaitingSeed sheet={sheet}/>
-      :complete => <JarLabel batch={sheet.batch}/>
+      :complete => <JarLabel batch={sheet.batch} blend={sheet.blend}/>
       :called_off => <Words title="Called off">
         "Nothing was blended, and the growers keep all their seed."
       </Words>
@@ -79,12 +80,13 @@ view AwaitingSeed(sheet: Sheet) {
   </Words>
 }
 
-view JarLabel(batch: Summary) {
+view JarLabel(batch: Summary, blend: Blend) {
   <Words title="All the seed is in">
     "Mix it well, and label the jar: "
     <b>
       "{batch.variety.crop}, {batch.variety.name} · "
       "{seeds_text(batch.target.seeds)} from {plants_text(batch.totals.parent_plants)} · "
+      if blend.is_lopsided() { "as varied as {plants_text(blend.effective_plants())} · " }
       "{batch.totals.growers.with_noun("grower", "growers")} · {locale.moment_date(batch.dated)}"
     </b>
   </Words>
@@ -123,6 +125,9 @@ fn what_confirming_does(sheet: Sheet) -> Text {
   blend = sheet.blend
   var words: Text =
     "It takes {seeds_text(blend.seeds_drawn())} from {plants_text(blend.parent_plants())}. "
+  if blend.is_lopsided() {
+    words.add("It's lopsided, and only as varied as {plants_text(blend.effective_plants())}. ")
+  }
 
   unmailed = sheet.lines.filter(line => line.hand_over > 0 and line.state.is_disabled)
   if unmailed.is_empty() {
