@@ -36,5 +36,15 @@ pub data Harvest { seeds: SeedCount, plants: PlantCount }
   where plants <= seeds,
     "There can't be more plants than seeds. Count only the plants that you saved seed from."
 
+// What a grower who is asked for seed is told, so that each plant that's counted is in their share.
+pub fn Harvest.how_to_take(self) -> Text? {
+  if @plants == 1 { return none }
+  "Take them as evenly as you can from your {@plants.with_commas()} plants. If your seed is already mixed, stir it well first."
+}
+
+expect Harvest { seeds: 9, plants: 1 }.how_to_take() is none
+expect Harvest { seeds: 9, plants: 2 }.how_to_take()?.contains("your 2 plants.") == true
+expect Harvest { seeds: 9_000, plants: 1_200 }.how_to_take()?.contains("your 1,200 plants.") == true
+
 pub fn seeds_text(count: Int) -> Text { count.with_noun("seed", "seeds") }
 pub fn plants_text(count: Int) -> Text { count.with_noun("plant", "plants") }

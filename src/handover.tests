@@ -87,6 +87,7 @@ test "a batch doesn't wait for a grower whose share rounds to nothing" with scen
     for name in ["Bo", "Cy"] { desk.click("Received from {name}") }
     expect desk.is_visible("All the seed is in") and not desk.is_visible("Received from Ann")
     expect ann.open_tab("/batches/{beans}").has_text(css(".alert"), "None of your seed goes")
+    expect advice_at(ann, "/batches/{beans}").is_empty()
   })
 }
 
@@ -151,4 +152,28 @@ test "an uneven blend is only called lopsided if it's less varied than its targe
     for name in ["Ann", "Bo", "Cy"] { desk.click("Received from {name}") }
     expect desk.has_text(css(".next-step"), "600 seeds from 60 plants · {on_label}3 growers")
   })
+}
+
+test "a grower's page says to take seed from each plant, while that seed is awaited"
+    with scenarios, test_tabs {
+  is_home = each(false, true)
+  play(() => {
+    Lopsided { librarian, beans, ann, bo } = lopsided()
+    address: Text = if is_home { "/" } else { "/batches/{beans}" }
+    expect advice_at(bo, address).is_empty()
+    review_and_confirm(librarian, beans)
+    expect advice_at(bo, address) == [
+      "Take them as evenly as you can from your 19 plants. If your seed is already mixed, stir it well first.",
+    ]
+    expect advice_at(ann, address).is_empty()
+    librarian.open_tab("/desk/{beans}").click("Received from Bo")
+    expect advice_at(bo, address).is_empty()
+  })
+}
+
+fn advice_at(grower: TestClient, address: Str) -> List<Text> {
+  tab = grower.open_tab(address)
+  advice = tab.texts(css(".how-to-take"))
+  tab.close()
+  advice
 }

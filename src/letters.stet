@@ -77,10 +77,11 @@ fn wording(db: State, batch_id: Str, grower_id: Str) -> Text? {
 
   if review.blend.share_of(grower_id) is some(share) and share.drawn > 0 {
     kept = share.harvest.seeds - share.drawn
-    request: Text = """
+    var request: Text = """
       The blend of {variety} is confirmed.
       Please hand over {seeds_text(share.drawn)}, and keep {kept.with_commas()}.
       """
+    if share.harvest.how_to_take() is some(advice) { request.add("\n{advice}") }
     instructions = batch.instructions.trim_end()
     return if instructions.is_empty() { request } else { "{request}\n\n{instructions}" }
   }
@@ -89,7 +90,8 @@ fn wording(db: State, batch_id: Str, grower_id: Str) -> Text? {
 }
 
 // The letter asks for just the grower's share, and has them keep the rest of what they saved. It
-// only asks for seed that the library is still waiting for.
+// only asks for seed that the library is still waiting for, and from each of the plants that they
+// reported.
 spec fn is_truthful(db: State, batch_id: Str, grower_id: Str, letter: Str) -> Bool {
   batch = db.batches.row(batch_id) else return false
   variety = batch.variety.name.bytes + " (" + batch.variety.crop.bytes + ")"
@@ -109,7 +111,13 @@ spec fn is_truthful(db: State, batch_id: Str, grower_id: Str, letter: Str) -> Bo
     + decimal_with_commas(asked)
     + (if asked == 1 { " seed" } else { " seeds" })
   rest = ", and keep " + decimal_with_commas(saved.harvest.seeds - asked) + "."
+  evenly = "\nTake them as evenly as you can from your "
+    + decimal_with_commas(saved.harvest.plants)
+    + " plants. If your seed is already mixed, stir it well first."
   db.receipts.row((batch_id, grower_id)) is none
     and 0 < asked <= saved.harvest.seeds
     and (opening + request + rest).is_prefix_of(letter.bytes)
+    and if saved.harvest.plants > 1 {
+      (opening + request + rest + evenly).is_prefix_of(letter.bytes)
+    }
 }

@@ -8,7 +8,7 @@ import ./main { play }
 import ./returns { reporting }
 import ./reviews { review_and_confirm }
 import ./people { disabling, id_of }
-import ./handover
+import ./handover { Lopsided, lopsided }
 import ./batches { Plan }
 
 fn only_letter(since: Checkpoint, name: Str) -> Text {
@@ -48,10 +48,29 @@ test "a letter has its batch's instructions, if there are any, and then a link" 
     expect only_letter(since, "Cy").replace("\r", "") == """
       The blend of Hidatsa (Bean) is confirmed.
       Please hand over 150 seeds, and keep 0.
+      Take them as evenly as you can from your 30 plants. If your seed is already mixed, stir it well first.
 
       {shown}https://app.example/batches/{beans}
 
       """
+  })
+}
+
+test "only a grower with several plants is told to take seed from each" with scenarios {
+  play(() => {
+    Lopsided { librarian, beans, .. } = lopsided()
+    since = checkpoint()
+    review_and_confirm(librarian, beans)
+    wait(1m)
+    expect only_letter(since, "Bo").replace("\r", "").contains("""
+      Please hand over 19 seeds, and keep 0.
+      Take them as evenly as you can from your 19 plants. If your seed is already mixed, stir it well first.
+
+      Leave it at the front desk.
+      """)
+    expect only_letter(since, "Ann")
+      .replace("\r", "")
+      .contains("Please hand over 981 seeds, and keep 4,019.\n\nLeave it at the front desk.")
   })
 }
 
@@ -125,7 +144,8 @@ test "a grower whose return is set aside is told to keep it" with scenarios {
     since = checkpoint()
     review_and_confirm(librarian, beans)
     wait(1m)
-    expect only_letter(since, "Ann").contains("It takes none of your seed")
+    letter = only_letter(since, "Ann")
+    expect letter.contains("It takes none of your seed") and not letter.contains("Take them")
   })
 }
 

@@ -98,6 +98,7 @@ test "a grower reports their seed, and watches their share change" with scenario
   play(() => {
     (beans, tab) = (open_beans(signed_in("admin")), joined("ann").open_tab("/"))
     tab.click("Hidatsa")
+    expect tab.is_visible("If you can, keep each plant's seed apart.")
     tab.type("Seeds saved", "1,000")
     tab.type("Plants they came from", "10")
     tab.set_network(each(:ok, :lost_reply(1)))

@@ -5,6 +5,7 @@ import ../../src/returns { OwnReturn, Standing }
 import ./batch_parts { Progress }
 import ./crops { CropMark }
 import ./layout { Shell }
+import ./own_share { HowToTake }
 
 view HomeScreen() at "/" in Shell {
   live open_batches = await Server.batches.list_open()
@@ -77,6 +78,7 @@ view Packet(batch: Summary, own: OwnReturn?) {
         <span class="invitation">"Grew this? Report your seed →"</span>
       }
     </p>
+    if own is some(saved) { <HowToTake own={saved}/> }
   </article>
 }
 

@@ -40,6 +40,7 @@ pub view OwnShare(batch: Summary, own: OwnReturn) {
       </p>
     } else {
       <Advice step={own.step}/>
+      <HowToTake own={own}/>
     }
     if not own.report.note.is_blank() {
       <p class="written muted">"Your note: {own.report.note}"</p>
@@ -64,6 +65,12 @@ view Advice(step: Step) {
       :not_needed => "None of your seed goes into this batch, so it's all yours."
     }
   </p>
+}
+
+pub view HowToTake(own: OwnReturn) {
+  if own.step is :hand_over and own.report.harvest.how_to_take() is some(advice) {
+    <p class="how-to-take">{advice}</p>
+  }
 }
 
 const seeds_pictured = 50

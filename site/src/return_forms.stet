@@ -10,6 +10,7 @@ pub view NewReturnForm(batch: Summary) {
   <hgroup>
     <h2>"Report your seed"</h2>
     <p>"Count only {batch.variety.name}. Keep it at home until the blend is confirmed."</p>
+    <p>"If you can, keep each plant's seed apart."</p>
   </hgroup>
   <form edits={edit @draft} key={batch.id} on.submit={await Server.returns.report(batch.id, form)}>
     <ReportFields report={edit @draft}/>
