@@ -103,6 +103,48 @@ test "the chart draws each return to scale" with scenarios, test_tabs {
   })
 }
 
+// The texts of the labels that are in their slots. One that's partly out of its slot fails the
+// test.
+fn labels_in_sight(tab: BrowserTab, label: Str) -> List<Text> {
+  (texts, boxes) = (tab.texts(css(label)), tab.bounding_boxes(css(label)))
+  slots = tab.bounding_boxes(css(".slot:has({label})"))
+  var shown = List<Text>()
+  for i, box in boxes {
+    if box.y >= slots[i].y + slots[i].height - 0.1 { continue }
+    expect box.width <= slots[i].width + 0.1
+    shown.push(texts[i])
+  }
+
+  shown
+}
+
+test "a narrow column shows its figures whole or not at all, and never a name's first letter alone"
+    with scenarios, test_tabs {
+  set_time_limit(2m)
+  play(() => {
+    librarian = signed_in("admin")
+    beans = open_beans(librarian, seeds: 1_005)
+    growers: [(Text, Int)] = [
+      ("Bo", 6), ("Dolores", 5), ("Wilhelmina-Margarethe", 16), ("Yan", 10), ("Zoe", 30),
+    ]
+    for (name, plants) in growers { joined(name).send(reporting(beans, plants * 100, plants)) }
+    tab = librarian.open_tab("/desk/{beans}")
+    expect labels_in_sight(tab, ".name") == growers.map(it => it.0)
+    expect labels_in_sight(tab, ".rate") == growers.map(it => "{it.1} × 15.0")
+
+    tab.resize(390, 800)
+    expect labels_in_sight(tab, ".name") == ["Bo", "Wilhelmina-Margarethe", "Yan", "Zoe"]
+    expect labels_in_sight(tab, ".rate") == ["16 × 15.0", "30 × 15.0"]
+    expect not tab.overflows_horizontally(css(".rate"))
+    for n in [1, 4, 5] {
+      expect not tab.overflows_horizontally(css(".column:nth-child({n}) .name"))
+    }
+
+    // The name that's cut short has room for several letters.
+    expect tab.bounding_box(css(".name", text: "Wilhelmina-Margarethe")).width >= 45.0
+  })
+}
+
 fn column_styles(tab: BrowserTab, part: Str) -> Text {
   [1, 2, 3].map(n => tab.attribute(css(".column:nth-child({n}){part}"), "style") else "").join(" ")
 }

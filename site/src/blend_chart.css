@@ -7,7 +7,14 @@ figcaption { display: flex; flex-wrap: wrap; gap: 0.25rem 1.25rem; font-size: 0.
 .column { flex-basis: 0; min-width: 0; overflow: hidden; text-align: center }
 .bars { position: relative; height: 12rem; margin-bottom: 0.4rem }
 .bars > div { position: absolute; inset: auto min(2px, 10%) 0; border-radius: 0.25rem 0.25rem 0 0; transition: height 0.4s }
-.name, .rate { display: block; padding-inline: 0.15rem; overflow: hidden; font-size: 0.8rem; text-overflow: ellipsis; white-space: nowrap }
+
+/* A slot is one line high. A label that's too wide wraps past the empty item, and so out of sight. */
+.slot { display: flex; flex-wrap: wrap; justify-content: center; height: 1.5em; margin-inline: 0.15rem; overflow: hidden; font-size: 0.8rem; line-height: 1.5; white-space: nowrap }
+.slot::before { content: ""; height: 100% }
+.rate { flex: none }
+
+/* A name may be cut short, but needs room for all of it, or for about three letters and an ellipsis. */
+.name { flex: 1 0 4em; max-width: max-content; overflow: hidden; text-overflow: ellipsis }
 
 .drawn { background: var(--leaf) }
 .kept { background: var(--ochre) }

@@ -49,8 +49,10 @@ view Column(line: Line, level: F64) {
       ></div>
       <div class="drawn" style.height="{(@drawn / level * level_percent).round()}%"></div>
     </div>
-    <span class="name">{line.name}</span>
-    <span class="rate muted">"{line.harvest.plants.with_commas()} × {@drawn.to_fixed(1)}"</span>
+    <div class="slot"><span class="name">{line.name}</span></div>
+    <div class="slot">
+      <span class="rate muted">"{line.harvest.plants.with_commas()} × {@drawn.to_fixed(1)}"</span>
+    </div>
   </div>
 }
 
