@@ -22,6 +22,7 @@ h2 { font: 600 1.4rem/1.25 var(--font-heading) }
 .columns.top { align-items: start }
 .pair { display: grid; gap: 1rem; grid-template-columns: repeat(auto-fit, minmax(10rem, 1fr)); align-items: start }
 .written { white-space: pre-line; overflow-wrap: anywhere }
+dialog.confirm { overflow-wrap: anywhere }
 .short-form { max-width: 28rem }
 
 .sign-in { width: 100%; max-width: 24rem; margin-inline: auto }

@@ -128,3 +128,26 @@ test "the longest name can be shared too" with scenarios {
     expect called(librarian, beans) == ["{name} (Ann@example.com)", "{name} (Bo@example.com)", "Cy"]
   })
 }
+
+test "a long address is wrapped to fit a phone" with scenarios, test_tabs {
+  set_time_limit(2m)
+  play(() => {
+    Season { librarian, beans, .. } = season()
+    mailbox = "annabel".repeat(8)
+    namesake = joined(mailbox)
+    rename(namesake, "Ann")
+    namesake.send(reporting(beans, 900, 30))
+    librarian.send(reviewing(librarian, beans))
+    librarian.send(disabling(librarian, mailbox))
+    tab = librarian.open_tab("/desk/{beans}")
+    tab.resize(390, 800)
+    expect not tab.overflows_horizontally(css("html, .next-step, .grower"))
+    tab.click("Put back Ann ({mailbox}@example.com)'s return")
+    tab.click("Review it again")
+    tab.click("Confirm the blend")
+    expect not tab.overflows_horizontally(css("dialog"))
+    tab.click("Confirm it")
+    expect tab.has_text(css(".next-step"), "Still to come")
+    expect not tab.overflows_horizontally(css("html, .next-step, .grower"))
+  })
+}
