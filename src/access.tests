@@ -9,7 +9,7 @@ import ./desk { Season, season }
 import ./exclusions { putting_back, setting_aside }
 import ./handover
 import ./main { play }
-import ./people { id_of, invited }
+import ./people { disabling, id_of, invited }
 import ./reset
 import ./returns { changing, reporting, withdrawing }
 import ./reviews { confirming, review_and_confirm, reviewing, set_target }
@@ -88,6 +88,57 @@ test "a grower can't tell why another's return was set aside" with scenarios {
 
     if is_confirmed { review_and_confirm(librarian, beans) }
     for (outsider, name) in [(bo, "Bo"), (cy, "Cy"), (anonymous(), "nobody")] {
+      pry(outsider, name, librarian, beans)
+    }
+  })
+}
+
+// The totals move either way, and mustn't show which it was. Ann's own password does tell, and
+// two_worlds would try it, so the scene signs in with a wrong one instead.
+test "a grower can't tell that another was disabled, and not just set aside" with scenarios {
+  set_time_limit(5m)
+  is_confirmed = each(false, true)
+  two_worlds.run(
+    play,
+    worlds => {
+      Season { librarian, beans, bo, .. } = season()
+      (disabled, crossed) = (disabling(librarian, "Ann"), setting_aside(librarian, beans, "Ann"))
+      _ = worlds.secretly_either(
+        owner: librarian,
+        outsiders: [bo, anonymous()],
+        () => librarian.post_call(disabled),
+        () => librarian.post_call(crossed),
+      )
+
+      // Ann is then in the blend, whether or not she's disabled.
+      if is_confirmed {
+        librarian.send(putting_back(librarian, beans, "Ann"))
+        review_and_confirm(librarian, beans)
+      }
+
+      for (outsider, name) in [(bo, "Bo"), (anonymous(), "nobody")] {
+        _ = outsider.post_call(Server.reset.send_link("Ann@example.com"))
+        _ = outsider.post_call(Server.account.join("Ann", "Ann@example.com", "a-guess-at-it", none))
+        expect outsider.send(Server.account.sign_in("Ann@example.com", "a-guess-at-it")) fails e
+          and e.message == "Those details don't match an account."
+        pry(outsider, name, librarian, beans)
+      }
+    },
+    except: ["POST /_calls/account/sign_in"],
+  )
+}
+
+test "a grower can't tell that they have a namesake" with scenarios {
+  set_time_limit(5m)
+  two_worlds.run(play, worlds => {
+    Season { librarian, beans, ann, bo, cy } = season()
+    _ = worlds.secretly_either(
+      owner: cy,
+      outsiders: [ann, bo, anonymous()],
+      () => cy.post_call(Server.account.rename(Edit.of("Cy", "Ann"))),
+      () => cy.post_call(Server.account.rename(Edit.of("Cy", "Cyd"))),
+    )
+    for (outsider, name) in [(ann, "Ann"), (bo, "Bo"), (anonymous(), "nobody")] {
       pry(outsider, name, librarian, beans)
     }
   })
