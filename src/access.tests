@@ -121,6 +121,7 @@ test "a grower can't tell that another was disabled, and not just set aside" wit
         _ = outsider.post_call(Server.account.join("Ann", "Ann@example.com", "a-guess-at-it", none))
         expect outsider.send(Server.account.sign_in("Ann@example.com", "a-guess-at-it")) fails e
           and e.message == "Those details don't match an account."
+        _ = outsider.post_call(setting_aside(librarian, beans, "Cy"))
         pry(outsider, name, librarian, beans)
       }
     },

@@ -39,7 +39,8 @@ export query list(librarian: Staff, db: State) -> List<Summary> {
     .map(((id, batch)) => batches.summary(db, id, batch, db.blend_of(id, batch)))
 }
 
-// The accounts aren't part of State, and a query that reads them can't take `db`.
+// The accounts aren't part of State, and a query that reads them can't take `db`. If someone
+// joins and reports between these two reads, the query fails, and the page asks again.
 export query sheet(librarian: Staff, request: Request, id: Text) -> Sheet {
   accounts = database.members()
   database.read(request, db => sheet_for(db, accounts, librarian, id))

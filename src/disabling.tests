@@ -7,7 +7,6 @@ import ./account { joined, signed_in }
 import ./batches { open_beans }
 import ./desk { Season, season }
 import ./exclusions { putting_back, setting_aside }
-import ./handover
 import ./main { play }
 import ./people { disabling, enabling, id_of, invited }
 import ./returns { changing, reporting, split }

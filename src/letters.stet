@@ -5,7 +5,7 @@ import smtp
 import server/jobs
 import server/mail
 import server/saved_state { Tx }
-import ../share/seeds { seeds_text }
+import ../share/seeds { Harvest, seeds_text }
 import ./mail_settings { Mailer }
 import ./state { State, database }
 
@@ -77,16 +77,21 @@ fn wording(db: State, batch_id: Str, grower_id: Str) -> Text? {
 
   if review.blend.share_of(grower_id) is some(share) and share.drawn > 0 {
     kept = share.harvest.seeds - share.drawn
-    var request: Text = """
+    request: Text = """
       The blend of {variety} is confirmed.
-      Please hand over {seeds_text(share.drawn)}, and keep {kept.with_commas()}.
+      Please hand over {seeds_text(share.drawn)}, and keep {kept.with_commas()}.{advice_line(share.harvest)}
       """
-    if share.harvest.how_to_take() is some(advice) { request.add("\n{advice}") }
     instructions = batch.instructions.trim_end()
     return if instructions.is_empty() { request } else { "{request}\n\n{instructions}" }
   }
 
   "The blend of {variety} is confirmed. It takes none of your seed, so that's all yours to keep."
+}
+
+fn advice_line(harvest: Harvest) -> Text {
+  claim result.bytes == from_each_plant(harvest.plants)
+
+  if harvest.how_to_take() is some(advice) { "\n{advice}" } else { "" }
 }
 
 // The letter asks for just the grower's share, and has them keep the rest of what they saved. It
@@ -111,13 +116,16 @@ spec fn is_truthful(db: State, batch_id: Str, grower_id: Str, letter: Str) -> Bo
     + decimal_with_commas(asked)
     + (if asked == 1 { " seed" } else { " seeds" })
   rest = ", and keep " + decimal_with_commas(saved.harvest.seeds - asked) + "."
-  evenly = "\nTake them as evenly as you can from your "
-    + decimal_with_commas(saved.harvest.plants)
-    + " plants. If your seed is already mixed, stir it well first."
   db.receipts.row((batch_id, grower_id)) is none
     and 0 < asked <= saved.harvest.seeds
-    and (opening + request + rest).is_prefix_of(letter.bytes)
-    and if saved.harvest.plants > 1 {
-      (opening + request + rest + evenly).is_prefix_of(letter.bytes)
-    }
+    and (opening + request + rest + from_each_plant(saved.harvest.plants)).is_prefix_of(
+      letter.bytes
+    )
+}
+
+spec fn from_each_plant(plants: Int) -> [u8] {
+  if plants <= 1 { return [] }
+  "\nTake them as evenly as you can from your "
+    + decimal_with_commas(plants)
+    + " plants. If your seed is already mixed, stir it well first."
 }

@@ -10,6 +10,7 @@ import server/compression
 import server/config
 import server/earlier_pages
 import server/http
+import server/members
 import server/private_rows
 import server/saved_state
 import ./access
@@ -21,6 +22,9 @@ import ./state { database }
 // Only access.read_private can look inside a saved note, or a reason for setting seed aside.
 claim never uses private_rows.read_as except [access.read_private]
 claim never uses private_rows.Private.read_for_index
+
+// Any other way of disabling a grower would leave their seed in open blends.
+claim never uses members.disable except [people.set_disabled]
 
 fn main() {
   system.private_file_modes()  // so that this machine's other users can't read what it saves

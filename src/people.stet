@@ -89,6 +89,13 @@ export mutation set_disabled(
   id: Text,
   is_disabled: Bool,
 ) {
+  spec is_newly_disabled = is_disabled and old tx.members.get(id)?.disabled != true
+  claim if succeeds and is_newly_disabled {
+    exclusions.is_out_of_open_blends(db, id) and exclusions.only_sets_aside(old db, db, id)
+  }
+
+  claim if not is_newly_disabled { identical(db, old db) }
+
   if is_disabled {
     was_disabled = tx.members.get(id)?.disabled == true
     members.disable(edit tx, id, members.as_staff(staff), database)
