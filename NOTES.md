@@ -40,7 +40,7 @@
 - A blend is lopsided if it has enough plants, but shortages leave it less varied than the target's fewest plants would be if they counted equally. It can still be confirmed. A warning, the question before Confirm and the jar's label each say how many plants it's as varied as.
 - A return that's set aside stays out until a librarian puts it back, even if its grower withdraws it and reports again. The grower sees the reason.
 - A librarian is stopped from setting a return aside or putting it back if its grower has changed it since it was shown, if they've been disabled or enabled since, or if another librarian has put it back or given a reason that they haven't seen.
-- Disabling someone sets aside their return in every open batch, with the reason "This account was disabled." One that's already set aside keeps its reason, and calls for no new review. Disabling someone who is already disabled changes nothing.
+- Disabling someone sets aside their return in every open batch, with the reason "This account was disabled." One that's already set aside keeps its reason, and calls for no new review. Disabling someone who is already disabled changes nothing, and the returns of anyone whom an earlier release disabled stay as they were.
 - Enabling someone puts nothing back. A librarian does that, and may do it while they're still disabled.
 - In every batch, open or closed, librarians see "Account disabled" on a grower's row for as long as that's so. If the blend takes seed from disabled growers, the question before Confirm names them, and says that they won't be mailed.
 - Names needn't be unique. The table of returns and the Set aside dialog always show the grower's email address. Who is still to come, what changed, the question before Confirm, and what a screen reader calls a row's controls add it in brackets if any other account has the same name, however that's capitalized or spaced.

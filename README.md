@@ -6,6 +6,8 @@ A web app for a seed library. Growers report how many seeds of a variety they sa
 
 Open http://127.0.0.1:8081, sign in with those, and open a batch at the Blending desk. Growers join with a mailed code, which `stet run` prints. The admin makes librarians on the People screen, and any admin can demote or disable another. This and `stet test` need Node 22.15 or later.
 
+Anyone may join, with no quota. So one account can hold up a review by editing its return, or use about 300 MB of memory by saving nonstop. The remedy is for a librarian to disable it on the People screen, which signs it out and sets aside its returns in every open batch.
+
 ## What's proved and what's tested
 `stet prove` shows that no call to the server can break these, and they're also checked at every save:
 - A confirmed blend never takes more than a grower saved, and takes nothing that's set aside.
@@ -14,7 +16,7 @@ Open http://127.0.0.1:8081, sign in with those, and open a batch at the Blending
 - It's fair: nobody gives more per plant than a grower who has seed left, give or take one seed each.
 - It has exactly the batch's size in seeds, and at least its fewest parent plants.
 - A librarian confirms only the blend that they reviewed, and only if no return or target has changed since.
-- A closed batch and its returns never change.
+- A closed batch and its returns never change, even when someone is disabled or enabled.
 - Only its grower changes a return. Only a librarian runs a batch, sets a return aside or ticks seed off.
 - Seed is only ticked off for a grower whom a confirmed blend takes seed from.
 
@@ -26,10 +28,11 @@ These are proved too, each as far as it says:
 |-|-|
 | Working out a blend always finishes, with no panic or overflow. The blend meets its target whenever its growers have enough seeds and plants between them. | It's for up to 900,000 returns in a batch, which is checked on every call. It says nothing of time, which grows with the square of the returns: Confirm took 0.14 seconds for 5,000, and the server stops a request after 10. Fetching the returns, and adding up the blend's figures, are only tested to finish. |
 | A review can be started exactly when the batch is open, is as the librarian saw it, and meets its target. It can be confirmed exactly when that's still so, and the review is their own and current. | Signing in and saving to disk are only tested. |
+| Disabling a grower who wasn't already disabled takes them out of every open blend, and each blend that they leave has to be reviewed again. It sets nobody else aside, and replaces no earlier reason. Enabling someone, or disabling them again, changes no batch or return. | The reason's words are only tested, and so is that a report which is on its way as they're disabled doesn't get in. Someone whom an earlier release disabled stays in a blend until a librarian sets them aside. |
 | A new report saves the counts that were sent, and a withdrawal removes them. | That an edit saves what was typed is only tested. |
 | A grower is sent each of their returns, with just their share of its blend to hand over. That and what they keep add up to what they saved. They're told to bring it in exactly while a confirmed blend is waiting for it. A librarian is sent the same shares, and the blend that a review would save. | It's about the server's replies. That the server does reply, and that the page draws those figures, are only tested. |
-| A letter about a confirmed blend begins by asking for just its grower's share, and has them keep the rest of what they saved. If that share is nothing, or the batch is called off, it tells them to keep it all. None is written for seed that's been ticked off. | That every other grower gets one, at their own address, is only tested, through outages and refusals. Whether the relay then delivers it isn't known. |
-| A note, or a reason for setting a return aside, can only be opened for its grower or a librarian. What a grower is sent about batches and returns doesn't depend on anyone's name. | Code could still compare two notes without opening them. That no reply to a grower depends on another's note, reason or email address, or on who else has a return, is only tested. So is keeping notes and reasons out of mail and logs. |
+| A letter about a confirmed blend begins by asking for just its grower's share, and has them keep the rest of what they saved. If they reported several plants, it next tells them to take it evenly from that many. If that share is nothing, or the batch is called off, it tells them to keep it all. None is written for seed that's been ticked off. | What follows those words is only tested. So is that every other grower who isn't disabled gets one, at their own address, through outages and refusals. Whether the relay then delivers it isn't known. |
+| A note, or a reason for setting a return aside, can only be opened for its grower or a librarian. What a grower is sent about batches and returns doesn't depend on anyone's name. | Code could still compare two notes without opening them. That no reply to a grower depends on another's note, reason or email address, on who is disabled, or on who else has a return, is only tested. So is keeping notes and reasons out of mail and logs. |
 
 Seeds and plants are as growers report them, and a batch's parent plants are the most that its seeds could come from. Nothing can check that a return is the variety that it's said to be.
 
@@ -38,6 +41,7 @@ The proofs take Stet's own store, sign-in and mail libraries to work as their au
 The rest is only tested:
 - Exactly how shares are rounded, each batch's totals and status, and which changes don't call for a new review. The server is compared with a plain model, over generated seasons.
 - What a librarian is told has changed during a review, and that Set aside, Put back and Call off are refused from a page that's behind.
+- The addresses and the "Account disabled" that a librarian is shown, which names have an address added, and what the question before Confirm and the jar's label say.
 - That a grower is refused each librarian's route, and that no request panics. The request search can't choose a password, since that takes a mailed code, so only scenes do.
 - That a variety has one open batch, which is also checked at every save.
 - Accounts, every screen and the warning about lopsided blends, and that others' changes don't take away what's being typed.
