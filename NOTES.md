@@ -1,7 +1,8 @@
 # Notes
 
 ## Open questions
-- **What if confirmed seed never arrives?** Here the blend stands, since others may already have handed theirs over, and the batch goes on showing who is still to come. The jar may then have too few parent plants, and nobody can be asked to make it up.
+- **Should a grower be warned that a top-up may follow?** Someone whose share rounds to nothing is still told that their seed is all theirs, and the others to keep the rest. They may have sown it or given it away by the time that they're asked. Here they're then counted as 0, and the next top-up asks someone else.
+- **What if seed turns up after its count is final?** Here it can't be recorded, and its grower is shown as keeping it. It should stay out of the jar, or the label won't be true.
 
 ## Rules that always hold
 ### Blends
@@ -14,13 +15,21 @@
 - A blend that meets its target can be reviewed, and then confirmed if nothing has changed.
 - Disabling a grower takes them out of every open blend, until a librarian puts them back.
 - Once a batch is confirmed or called off, its blend and its returns never change, even if someone is disabled or enabled.
-- A grower is shown and mailed just their share of the blend. That and what they keep add up to what they saved. They aren't asked for it once it's ticked off.
-- Seed is only ticked off once its blend is confirmed, and only for a grower whom that takes seed from.
+- A grower is shown and mailed just what the blend, or a top-up, asks of them. What they've handed over, what's still asked and what they keep add up to what they saved. They aren't asked for seed once it's ticked off or counted.
+
+### Jars
+- Seed is only ticked off or counted once its blend is confirmed, only for a grower who was asked for it, and never as more than was asked.
+- A jar's label never counts seed that didn't come in.
+- However often a jar is topped up, nobody gives more than they saved, and it never exceeds the batch's size.
+- Counts and top-ups never alter the confirmed blend or its returns.
+- A jar is only topped up or finished while it's short, and only as the librarian was shown it.
+- A top-up would bring the jar to the batch's size, with at least its fewest parent plants. It asks nothing of anyone who is set aside, is disabled, or has come short in that batch.
+- A top-up makes every earlier tick and count final.
 
 ### Who may see and do what
 - **A visitor** sees nothing, and may join as a grower.
-- **A grower** sees each batch and its totals, and their own returns and shares. Only they can report, change or withdraw their return. They never see another grower's name, email address, note or return, why that was set aside, or whose account is disabled, though someone who watches the totals can work out each return's counts.
-- **A librarian** is a grower who also sees every return. Only a librarian opens a batch, sets its target, sets a return aside, reviews, confirms, calls a batch off and ticks off the seed that's handed over. They can invite and disable growers.
+- **A grower** sees each batch and its totals, and their own returns and shares. Only they can report, change or withdraw their return. They never see another grower's name, email address, note or return, why that was set aside, who came short, or whose account is disabled, though someone who watches the totals can work out each return's counts.
+- **A librarian** is a grower who also sees every return. Only a librarian opens a batch, sets its target, sets a return aside, reviews, confirms, calls a batch off, ticks off or counts the seed that's handed over, and tops up or finishes a jar. They can invite and disable growers.
 - **An admin** is a librarian who also gives out roles.
 
 ## Other rules
@@ -31,9 +40,9 @@
 - A batch's variety can't be edited, even to mend its spelling. Call it off and open another.
 - A return or a target has 1 to 100,000,000 seeds and 1 to 100,000 plants, and never more plants than seeds.
 - A batch is meant for up to several thousand returns. With tens of thousands, a request may run past the server's time limit. Beyond 900,000 its arithmetic could overflow, so the server gives an error.
-- A return counts for no more parent plants than the seeds that are drawn from it.
-- The form for reporting asks growers to keep each plant's seed apart. Once a confirmed blend asks for seed from a grower who reported more than one plant, they're told to take it evenly from all of those. That's in their letter, between their share and the librarian's instructions. It's also on the batch's page and on their first screen, until they're ticked off.
-- A batch's count of growers, which goes on its jar's label, is of those whom it takes seed from.
+- A return counts for no more parent plants than the seeds that are drawn from it, or once it's confirmed, than its seeds in the jar.
+- The form for reporting asks growers to keep each plant's seed apart. Once a confirmed blend or a top-up asks for seed from a grower who reported more than one plant, they're told to take it evenly from all of those. That's in their letter, between their share and the librarian's instructions. It's also on the batch's page and on their first screen, until they're ticked off or counted.
+- A batch's count of growers, which goes on its jar's label, is of those whom it takes seed from. Once it's confirmed, that's those whose seed has come in or is awaited.
 - Odd seeds are drawn from the largest remainders, and in a tie from whoever joined first.
 - A review can't begin until the blend meets its target. A batch has one reviewer at a time, and another librarian can take over.
 - A new or withdrawn return, an edited note, setting a return aside or putting it back, and a change that's then undone all call for a new review. Editing the instructions, or saving a return as it was, doesn't.
@@ -43,8 +52,20 @@
 - Disabling someone sets aside their return in every open batch, with the reason "This account was disabled." One that's already set aside keeps its reason, and calls for no new review. Disabling someone who is already disabled changes nothing, and the returns of anyone whom an earlier release disabled stay as they were.
 - Enabling someone puts nothing back. A librarian does that, and may do it while they're still disabled.
 - In every batch, open or closed, librarians see "Account disabled" on a grower's row for as long as that's so. If the blend takes seed from disabled growers, the question before Confirm names them, and says that they won't be mailed.
-- Names needn't be unique. The table of returns and the Set aside dialog always show the grower's email address. Who is still to come, what changed, the question before Confirm, and what a screen reader calls a row's controls add it in brackets if any other account has the same name, however that's capitalized or spaced.
-- When a batch is confirmed or called off, each grower with a return for it is mailed. A disabled grower isn't, even if their return is in the blend. Nor is one whose seed is ticked off before their letter goes.
+- Names needn't be unique. The table of returns and the Set aside dialog always show the grower's email address. Who is still to come, whom a top-up would ask, what changed, the question before Confirm, and what a screen reader calls a row's controls add it in brackets if any other account has the same name, however that's capitalized or spaced.
+- When a batch is confirmed or called off, each grower with a return for it is mailed. A disabled grower isn't, even if their return is in the blend. Nor is one whose seed is ticked off or counted before their letter goes, or whom a top-up has asked for seed by then.
 - A letter that the relay refuses is tried again, every ten minutes or so, until it's taken. To stop that for a dead address, disable its grower.
 - The chart shows a column's figures whole or leaves them out. It cuts a long name short, but leaves it out if there's only room for a letter or two.
 - The numbers of plants that are suggested for common crops are only advice.
+
+### Counting in, topping up and finishing
+- A tick means that all that was asked for came. A librarian can instead enter a smaller count, or 0. That grower has come short, and is no longer awaited. Entering the whole amount is a tick.
+- Ticks and counts can be corrected or cleared until a later top-up is confirmed. One from a page that hasn't shown the latest top-up is refused. Otherwise the last to arrive stands.
+- Once nobody is awaited, a jar with fewer seeds than the batch's size is "Short". Any librarian can top it up, or finish it as it is.
+- A top-up draws the missing seeds as a blend's are drawn, by reported plants. Each grower's limit is what they saved, less what they've handed over. Someone whose share rounded to nothing can be asked. If it can't meet the target, the sheet says how many seeds or plants would be lacking.
+- The question before a top-up warns that earlier counts become final, and says how varied the jar would be. Only those whom it asks are mailed, and the batch then awaits them. If one comes short, there can be another.
+- The question before finishing gives the jar's seeds and plants. The batch is then "In the library", and nobody is mailed. Changing a tick or count undoes that, but entering it again as it was doesn't.
+- Topping up and finishing are both refused if any count differs from what was shown, or the top-up on offer does, as when one of its growers has been disabled.
+- A confirmed batch's figures, chart and totals of plants and growers count what has come in, plus what's awaited. Its seeds saved stay as reported. A grower's row shows their original share, any top-ups and what came.
+- A grower isn't told that their figures are final. A top-up appears under "Time to hand over".
+- A label is of what came in, and has the date when the blend was confirmed. If anyone came short, it says how many plants it's as varied as. With too few plants, it says how many were wanted. An empty jar has "No seed came in" and no label.
