@@ -30,7 +30,7 @@ These are proved too, each as far as it says:
 | A review can be started exactly when the batch is open, is as the librarian saw it, and meets its target. It can be confirmed exactly when that's still so, and the review is their own and current. | Signing in and saving to disk are only tested. |
 | Disabling a grower who wasn't already disabled takes them out of every open blend, and each blend that they leave has to be reviewed again. It sets nobody else aside, and replaces no earlier reason. Enabling someone, or disabling them again, changes no batch or return. | The reason's words are only tested, and so is that a report which is on its way as they're disabled doesn't get in. Someone whom an earlier release disabled stays in a blend until a librarian sets them aside. |
 | A new report saves the counts that were sent, and a withdrawal removes them. | That an edit saves what was typed is only tested. |
-| A grower is sent each of their returns, with just their share of its blend to hand over. That and what they keep add up to what they saved. They're told to bring it in exactly while a confirmed blend is waiting for it. A librarian is sent the same shares, and the blend that a review would save. | It's about the server's replies. That the server does reply, that a librarian's route passes on the sheet that was worked out, and that the page draws those figures, are only tested. |
+| A grower is sent each of their returns, with just their share of its blend to hand over. That and what they keep add up to what they saved. They're told to bring it in exactly while a confirmed blend is waiting for it. A librarian is sent the same shares, and the blend that a review would save. | It's about the server's replies. That the server does reply, and that the page draws those figures, are only tested. |
 | A letter about a confirmed blend begins by asking for just its grower's share, and has them keep the rest of what they saved. If they reported several plants, it next tells them to take it evenly from that many. If that share is nothing, or the batch is called off, it tells them to keep it all. None is written for seed that's been ticked off. | What follows those words is only tested. So is that every other grower who isn't disabled gets one, at their own address, through outages and refusals. Whether the relay then delivers it isn't known. |
 | A note, or a reason for setting a return aside, can only be opened for its grower or a librarian. What a grower is sent about batches and returns doesn't depend on anyone's name. | Code could still compare two notes without opening them. That no reply to a grower depends on another's note, reason or email address, on who is disabled, or on who else has a return, is only tested. So is keeping notes and reasons out of mail and logs. |
 

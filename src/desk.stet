@@ -42,22 +42,31 @@ export query list(librarian: Staff, db: State) -> List<Summary> {
 // The accounts aren't part of State, and a query that reads them can't take `db`. If someone
 // joins and reports between these two reads, the query fails, and the page asks again.
 export query sheet(librarian: Staff, request: Request, id: Text) -> Sheet {
+  // A claim can't name what `read` passes to its closure, so this takes it from the call inside.
+  claim if succeeds {
+    any sheet_for(db, _, _, _) returned _ { is_truthful(db, id, result) }
+  }
+
   accounts = database.members()
   database.read(request, db => sheet_for(db, accounts, librarian, id))
 }
 
-fn sheet_for(db: State, accounts: Members, librarian: Staff, id: Str) -> Sheet {
+spec fn is_truthful(db: State, id: Str, shown: Sheet) -> Bool {
+  saved = db.batches.row(id) else return false
+
   // A librarian who starts a review at this revision has been shown the blend that it saves.
-  claim if succeeds {
-    db.batches.row(id) is some(saved)
-      and result.revision == saved.revision
-      and if saved.is_open() { result.blend == db.draft_blend(id, saved.target) }
-  }
+  is_reviewable = shown.revision == saved.revision
+    and if saved.is_open() { shown.blend == db.draft_blend(id, saved.target) }
 
   // They expect from each grower what that grower is asked for.
-  claim if succeeds and db.is_valid() {
-    every line in result.lines { line.hand_over == db.asked_of(id, line.grower_id) }
-  }
+  is_reviewable
+    and if db.is_valid() {
+      every line in shown.lines { line.hand_over == db.asked_of(id, line.grower_id) }
+    }
+}
+
+fn sheet_for(db: State, accounts: Members, librarian: Staff, id: Str) -> Sheet {
+  claim if succeeds { is_truthful(db, id, result) }
 
   batch = access.batch(db, id)
   blend = db.blend_of(id, batch)
