@@ -1,5 +1,5 @@
 // A blend says how many of each grower's seeds go into a batch.
-import ./apportion
+import ./apportion { Stock }
 import ./seeds { Harvest, Target }
 
 pub data Offer { grower_id: Text, harvest: Harvest }
@@ -10,7 +10,7 @@ pub data Share { grower_id: Text, harvest: Harvest, drawn: Int } where 0 <= draw
 pub data Blend { target: Target, shares: List<Share> }
 
 pub fn Blend.new(target: Target, offers: [Offer]) -> Blend {
-  require offers.size <= apportion.max_harvests
+  require offers.size <= apportion.max_stocks
   claim terminates
   claim never panics
   claim result.target == target and result.shares.size == offers.size
@@ -26,7 +26,8 @@ pub fn Blend.new(target: Target, offers: [Offer]) -> Blend {
     == (result.shares.sum(share => share.harvest.seeds) >= target.seeds
       and result.shares.sum(share => share.harvest.plants) >= target.fewest_plants)
 
-  draws = apportion.draws(offers.map(offer => offer.harvest), target.seeds)
+  stocks = offers.map(offer => Stock { seeds: offer.harvest.seeds, plants: offer.harvest.plants })
+  draws = apportion.draws(stocks, target.seeds)
   shares = List.filled_by(offers.size, i => Share {
     grower_id: offers[i].grower_id,
     harvest: offers[i].harvest,
@@ -34,7 +35,7 @@ pub fn Blend.new(target: Target, offers: [Offer]) -> Blend {
   })
 
   prove shares.map(share => share.drawn) == draws
-  prove shares.map(share => share.harvest) == offers.map(offer => offer.harvest)
+  prove shares.map(share => Int(share.harvest.seeds)) == stocks.map(stock => stock.seeds)
   prove shares.sum(share => share.drawn)
     == min(target.seeds, shares.sum(share => share.harvest.seeds))
   Blend { target, shares }
