@@ -14,6 +14,9 @@ pub type Reason = Text
 pub type SeedCount = Int where 1 <= it <= 100_000_000, "Enter from 1 to 100,000,000 seeds."
 pub type PlantCount = Int where 1 <= it <= 100_000, "Enter from 1 to 100,000 plants."
 
+// How many of the seeds that were asked for have come.
+pub type SeedsCame = Int where 0 <= it, "Enter a whole number of seeds, or 0 if none are coming."
+
 pub data Variety { crop: Name, name: Name }
 
 // Capitals, spaces and invisible marks make no difference to a key.

@@ -1,6 +1,7 @@
 // How far a batch has come, in the order that a librarian should attend to them.
 pub table Status | label: Str        | tone: Literal {
   changed        | "Review again"    | "warning"
+  short          | "Short"           | "warning"
   in_review      | "In review"       | "hue-2"
   ready          | "Ready to review" | "success"
   collecting     | "Collecting"      | "neutral"
@@ -10,3 +11,4 @@ pub table Status | label: Str        | tone: Literal {
 }
 
 pub fn Status.is_open(self) -> Bool { self is :collecting | :ready | :in_review | :changed }
+pub fn Status.is_confirmed(self) -> Bool { self is :confirmed | :short | :complete }

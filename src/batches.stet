@@ -3,6 +3,7 @@ import calls { Edit, Seen }
 import unicode
 import server/backend { Staff, Tx, User }
 import ../share/blend { Blend }
+import ../share/jar { Jar }
 import ../share/seeds { Name, Note, Target, Variety }
 import ../share/status { Status }
 import ./access
@@ -27,32 +28,34 @@ pub data Summary {
 }
 
 pub fn summary(db: State, id: Str, batch: Batch, blend: Blend) -> Summary {
-  totals = Totals {
-    growers: blend.shares.count(share => share.drawn > 0),
-    seeds_saved: blend.seeds_saved(),
-    parent_plants: blend.parent_plants(),
-  }
-
+  jar = db.jar_of(id, batch)
+  totals = if jar is some(filling) { totals_of(filling.contents()) } else { totals_of(blend) }
   Summary {
     id,
     variety: batch.variety,
     target: batch.target,
     instructions: batch.instructions,
-    status: status_of(db, id, batch, blend),
+    status: status_of(batch, blend, jar),
     dated: if batch.stage is :confirmed(_, at) | :called_off(at) { at } else { batch.opened_at },
     totals,
   }
 }
 
-fn status_of(db: State, id: Str, batch: Batch, blend: Blend) -> Status {
+fn totals_of(blend: Blend) -> Totals {
+  Totals {
+    growers: blend.shares.count(share => share.drawn > 0),
+    seeds_saved: blend.seeds_saved(),
+    parent_plants: blend.parent_plants(),
+  }
+}
+
+fn status_of(batch: Batch, blend: Blend, jar: Jar?) -> Status {
   match batch.stage {
     :collecting => if blend.meets_target() { :ready } else { :collecting }
     :in_review(review) => if review.is_current(batch, blend) { :in_review } else { :changed }
     :called_off(_) => :called_off
-    :confirmed(_, _) => {
-      is_all_in = blend.shares.all(it => it.drawn == 0 or db.receipts.has((id, it.grower_id)))
-      if is_all_in { :complete } else { :confirmed }
-    }
+    :confirmed(_, _) if jar?.is_waiting() == true => :confirmed
+    :confirmed(_, _) => if jar?.is_short() == true { :short } else { :complete }
   }
 }
 

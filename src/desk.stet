@@ -2,6 +2,7 @@
 import server/backend { Request, Staff, User }
 import server/members { Members }
 import ../share/blend { Blend }
+import ../share/jar { Jar, Tally }
 import ../share/seeds { Harvest }
 import ./access
 import ./account
@@ -18,15 +19,15 @@ pub data Line {
   harvest: Harvest,
   note: Text,
   state: ReturnState,
-  hand_over: Int,
-  is_received: Bool,
+  hand_over: Int,  // This is their share of the blend, whatever has come.
+  tally: Tally?,   // They have one if they're in a confirmed blend.
 }
 
 // All that there is to know about one batch.
 pub data Sheet {
   batch: Summary,
   revision: Int,
-  blend: Blend,
+  blend: Blend,  // Once that's confirmed, this is what has come in, plus what's awaited.
   lines: List<Line>,
   reviewer: Text = "",  // The name of whoever is reviewing the blend, or has confirmed it.
   is_own_review: Bool = false,
@@ -70,9 +71,16 @@ fn sheet_for(db: State, accounts: Members, librarian: Staff, id: Str) -> Sheet {
 
   batch = access.batch(db, id)
   blend = db.blend_of(id, batch)
-  lines = lines_for(db, accounts, librarian, id, blend)
+  jar = db.jar_of(id, batch)
+  lines = lines_for(db, accounts, librarian, id, blend, jar)
   summary = batches.summary(db, id, batch, blend)
-  var sheet = Sheet { batch: summary, revision: batch.revision, blend, lines }
+  var sheet = Sheet {
+    batch: summary,
+    revision: batch.revision,
+    blend: jar?.contents() else blend,
+    lines,
+  }
+
   if batch.stage is :in_review(review) | :confirmed(review, _) {
     sheet.reviewer = account.name_of(db, review.librarian_id)
     sheet.is_own_review = access.own_review(librarian.id, batch) is not none
@@ -90,12 +98,14 @@ fn lines_for(
   librarian: Staff,
   batch_id: Str,
   blend: Blend,
+  jar: Jar?,
 ) -> List<Line> {
   claim if succeeds and blend.has_each_grower_once() {
     every line in result { line.hand_over == blend.taken_from(line.grower_id) }
   }
 
   reader = User.of_staff(librarian)
+  tallies = Map.of(jar?.parts else [], part => (part.share.grower_id, part.tally))
   var lines = List<Line>()
   for (grower_id, saved) in access.all_returns(db, librarian, batch_id) {
     lines.push(Line {
@@ -107,7 +117,7 @@ fn lines_for(
       note: access.read_private(reader, saved.note),
       state: exclusions.state_of(db, accounts, librarian, batch_id, grower_id),
       hand_over: blend.drawn_from(grower_id),
-      is_received: db.receipts.has((batch_id, grower_id)),
+      tally: tallies.get(grower_id),
     })
   }
 

@@ -1,11 +1,23 @@
+import calls { ExportCall, Seen }
 import test_tabs { css }
 import server/scenarios { TestClient, becomes_true }
 import ./account { joined, signed_in }
 import ./batches { open_beans }
-import ./desk { Season, season }
+import ./desk { Line, Season, season }
 import ./main { play }
+import ./people { id_of }
 import ./returns { reporting }
 import ./reviews { review_and_confirm, reviewing, set_target }
+
+// The call that the librarian's page would make now. A count of none clears one.
+pub fn counting(librarian: TestClient, batch_id: Str, name: Str, came: Int?) -> ExportCall<()> {
+  Server.handover.count_in(batch_id, id_of(librarian, name), came.map(seeds => SeedsCame(seeds)))
+}
+
+pub fn line_of(librarian: TestClient, batch_id: Str, name: Str) -> Line {
+  lines = librarian.send(Server.desk.sheet(batch_id)).lines
+  copy (lines.first_where(it => it.name == name) else panic("they have no return"))
+}
 
 test "a grower is told what to hand over, until the librarian ticks it off"
     with scenarios, test_tabs {
@@ -24,7 +36,7 @@ test "a grower is told what to hand over, until the librarian ticks it off"
     expect becomes_true(15s, () => home.count(css(".due")) == 0)
     expect home.texts(css(".past .outcome")) == ["You gave 300 and kept 100."]
     home.click("Hidatsa")
-    expect home.texts(css(".division dd")) == ["300", "100"]
+    expect home.texts(css(".division dd")) == ["300", "0", "100"]
     expect home.is_visible("The library has your seed. Thank you!")
       and not home.is_visible("Change my return")
 
@@ -49,12 +61,11 @@ test "a grower is warned that a change would restart the review" with scenarios,
 test "only a librarian ticks seed off, and only what a confirmed blend takes" with scenarios {
   play(() => {
     Season { librarian, beans, ann, .. } = season()
-    ann_id = copy librarian.send(Server.desk.sheet(beans)).lines[0].grower_id
-    ticking = Server.handover.set_received(beans, ann_id, true)
+    ticking = counting(librarian, beans, "Ann", 150)
     expect librarian.send(ticking) fails e and e.message.contains("once its blend is confirmed")
     review_and_confirm(librarian, beans)
     expect ann.send(ticking) fails e and e.kind is :forbidden
-    expect librarian.send(Server.handover.set_received(beans, "nobody", true)) fails e
+    expect librarian.send(Server.handover.count_in(beans, "nobody", 1)) fails e
       and e.message.contains("takes no seed")
   })
 }
@@ -70,7 +81,7 @@ test "a grower who was still editing when the blend was confirmed is told so"
     tab.click("Save")
     expect tab.is_visible("This batch has been confirmed, so it can't be changed.")
     tab.click("Cancel")
-    expect tab.texts(css(".division dd")) == ["300", "100"]
+    expect tab.texts(css(".division dd")) == ["0", "300", "100"]
   })
 }
 
@@ -79,8 +90,7 @@ test "a batch doesn't wait for a grower whose share rounds to nothing" with scen
     Season { librarian, beans, ann, .. } = season()
     set_target(librarian, beans, 2, 2)
     review_and_confirm(librarian, beans)
-    ann_id = copy librarian.send(Server.desk.sheet(beans)).lines[0].grower_id
-    expect librarian.send(Server.handover.set_received(beans, ann_id, true)) fails e
+    expect librarian.send(counting(librarian, beans, "Ann", 0)) fails e
       and e.message.contains("takes no seed")
 
     desk = librarian.open_tab("/desk/{beans}")
@@ -176,4 +186,86 @@ fn advice_at(grower: TestClient, address: Str) -> List<Text> {
   advice = tab.texts(css(".how-to-take"))
   tab.close()
   advice
+}
+
+// ## Seed that comes short
+
+// The batch needs 600 seeds, and is confirmed with shares of 150, 300 and 150. Ann has 4,850 to
+// spare, Bo 80 and Cy none.
+pub fn confirmed_season(fewest_plants: Int = 20) -> Season {
+  (librarian, ann, bo, cy) = (signed_in("admin"), joined("Ann"), joined("Bo"), joined("Cy"))
+  beans = open_beans(librarian, fewest_plants: fewest_plants)
+  ann.send(reporting(beans, 5_000, 10))
+  bo.send(reporting(beans, 380, 20))
+  cy.send(reporting(beans, 150, 30))
+  review_and_confirm(librarian, beans)
+  Season { librarian, beans, ann, bo, cy }
+}
+
+pub fn count_all(librarian: TestClient, batch_id: Str, counts: [(Str, Int)]) {
+  for (name, came) in counts { librarian.send(counting(librarian, batch_id, name, came)) }
+}
+
+// What a grower's page says that they've handed over, are still asked for, and keep.
+pub fn figures_for(grower: TestClient, batch_id: Str) -> Text {
+  tab = grower.open_tab("/batches/{batch_id}")
+  figures = tab.texts(css(".division dd")).join(" ")
+  tab.close()
+  figures
+}
+
+test "a grower who comes short is no longer awaited, and the totals follow what came"
+    with scenarios, test_tabs {
+  play(() => {
+    Season { librarian, beans, bo, cy, .. } = confirmed_season()
+    count_all(librarian, beans, [("Ann", 150), ("Cy", 0)])
+    desk = librarian.open_tab("/desk/{beans}")
+    expect desk.has_text(css(".next-step"), "150 of 600 seeds have come in. Still to come: Bo.")
+    expect figures_for(bo, beans) == "0 300 80" and figures_for(cy, beans) == "0 0 150"
+    expect not bo.open_tab("/batches/{beans}").screen().contains("final")
+    expect cy.open_tab("/").texts(css(".past .outcome")) == ["You gave 0 and kept 150."]
+
+    desk.click("Received from Bo")
+    expect desk.has_text(css(".next-step"), "450 of 600 seeds have come in, from 30 plants.")
+    expect librarian.open_tab("/desk").texts(css("tbody tr > *"))
+      == ["Hidatsa", "Bean", "Short", "2", "30 / 20", "5,530 / 600", "Mar 1, 2027"]
+
+    // Twelve seeds can't stand for more than twelve of Cy's plants.
+    count_all(librarian, beans, [("Cy", 12)])
+    expect figures_for(cy, beans) == "12 0 138"
+    expect bo.open_tab("/batches/{beans}").texts(css("aside .gauge b")) == ["42", "5,530"]
+
+    librarian.send(counting(librarian, beans, "Cy", none))
+    expect figures_for(cy, beans) == "0 150 0"
+    expect librarian.send(Server.desk.sheet(beans)).batch.status is :confirmed
+  })
+}
+
+test "a count is of no more than was asked for, and the whole amount is a tick"
+    with scenarios, test_tabs {
+  play(() => {
+    Season { librarian, beans, cy, .. } = confirmed_season()
+    expect librarian.send(counting(librarian, beans, "Cy", 151)) fails e
+      and e.message == "They were only asked for 150 seeds."
+    expect cy.send(counting(librarian, beans, "Cy", 100)) fails e and e.kind is :forbidden
+    expect line_of(librarian, beans, "Cy").tally?.came is none
+
+    count_all(librarian, beans, [("Cy", 100), ("Cy", 150), ("Ann", 150), ("Bo", 300)])
+    expect librarian.send(Server.desk.sheet(beans)).batch.status is :complete
+    desk = librarian.open_tab("/desk/{beans}")
+    expect desk.is_checked("Received from Cy")
+    expect desk.texts(css(".next-step b"))
+      == ["Bean, Hidatsa · 600 seeds from 60 plants · 3 growers · Mar 1, 2027"]
+  })
+}
+
+test "nothing is counted in a batch that's open or called off" with scenarios {
+  (is_called_off, came) = (each(false, true), each(some(0), some(100), none))
+  play(() => {
+    Season { librarian, beans, .. } = season()
+    revision = Seen.of(librarian.send(Server.desk.sheet(beans)).revision)
+    if is_called_off { librarian.send(Server.batches.call_off(beans, revision)) }
+    expect librarian.send(counting(librarian, beans, "Cy", came)) fails e
+      and e.message.contains("once its blend is confirmed")
+  })
 }

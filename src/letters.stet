@@ -64,12 +64,15 @@ fn send(mailer: Mailer, site_url: Href, job: jobs.Job<Letter>) {
   }
 }
 
-// Mail can be late, so this returns none if the grower has handed their seed over meanwhile.
+// Mail can be late, so this returns none if the grower's seed has been ticked off or counted
+// meanwhile.
 fn wording(db: State, batch_id: Str, grower_id: Str) -> Text? {
-  claim (result is none) == (db.receipts.row((batch_id, grower_id)) is not none)
+  claim (result is none)
+    == (db.receipts.row((batch_id, grower_id)) is not none
+      or db.counts.row((batch_id, grower_id)) is not none)
   claim if db.is_valid() and result is some(letter) { is_truthful(db, batch_id, grower_id, letter) }
 
-  if db.receipts.has((batch_id, grower_id)) { return none }
+  if db.receipts.has((batch_id, grower_id)) or db.counts.has((batch_id, grower_id)) { return none }
   batch = db.batches.get(batch_id) else panic("a batch is never removed")
   variety: Text = "{batch.variety.name} ({batch.variety.crop})"
   :confirmed(review, _) = batch.stage

@@ -7,8 +7,8 @@ import ./exclusions { setting_aside }
 import ./main { play }
 import ./returns { reporting }
 import ./reviews { review_and_confirm }
-import ./people { disabling, id_of }
-import ./handover { Lopsided, lopsided }
+import ./people { disabling }
+import ./handover { Lopsided, counting, lopsided }
 import ./batches { Plan }
 
 fn only_letter(since: Checkpoint, name: Str) -> Text {
@@ -122,12 +122,13 @@ test "every letter goes once the relay recovers, however and however long it fai
   })
 }
 
-test "a late letter doesn't ask for seed that the library already has" with scenarios {
+test "a late letter doesn't ask for seed that's been ticked off or counted" with scenarios {
+  came = each(150, 149, 0)
   play(() => {
     Season { librarian, beans, .. } = season()
     set_peer("smtp", :down)
     review_and_confirm(librarian, beans)
-    librarian.send(Server.handover.set_received(beans, id_of(librarian, "Ann"), true))
+    librarian.send(counting(librarian, beans, "Ann", came))
     since = checkpoint()
     set_peer("smtp", :ok)
     wait(15m)

@@ -2,6 +2,7 @@
 import calls { Edit, Seen }
 import server/backend { User }
 import server/private_rows { Private }
+import ../share/jar { Tally }
 import ../share/seeds { Harvest, Note }
 import ../share/status { Status }
 import ./access
@@ -14,26 +15,34 @@ pub data Report { harvest: Harvest, note: Note }
 // Where a grower's seed has got to.
 pub type Step = waiting | in_review | hand_over | received | not_needed | called_off
 
-pub data OwnReturn { report: Report, hand_over: Int, keep: Int, step: Step, why_set_aside: Text? }
+pub data OwnReturn {
+  report: Report,
+  handed_over: Int,
+  hand_over: Int,  // What's still asked of them.
+  keep: Int,
+  step: Step,
+  why_set_aside: Text?,
+}
 
 // A batch as one grower sees it.
 pub data Standing { batch: batches.Summary, own: OwnReturn? }
 
-// The grower is shown their own return, divided between just their share and what they keep.
-// They're told to bring that in only while a confirmed blend is waiting for it.
+// The grower is shown their own return, divided between just what they've handed over, what's still
+// asked of them and what they keep. They're told to bring seed in only while a jar is waiting for
+// it.
 spec fn is_truthful(db: State, grower_id: Str, shown: Standing) -> Bool {
   batch_id = shown.batch.id
   saved = db.returns.row((batch_id, grower_id)) else return shown.own is none
   own = shown.own else return false
-  is_awaited = db.batches.row(batch_id)?.stage is some(:confirmed(_, _))
-    and own.hand_over > 0
-    and db.receipts.row((batch_id, grower_id)) is none
+  is_awaited = db.batches.row(batch_id)?.stage is some(:confirmed(_, _)) and own.hand_over > 0
 
   own.report.harvest == saved.harvest
-    and own.hand_over == db.asked_of(batch_id, grower_id)
+    and own.handed_over == db.handed_over_by(batch_id, grower_id)
+    and own.hand_over == db.still_asked_of(batch_id, grower_id)
+    and own.handed_over >= 0
     and own.hand_over >= 0
     and own.keep >= 0
-    and own.hand_over + own.keep == saved.harvest.seeds
+    and own.handed_over + own.hand_over + own.keep == saved.harvest.seeds
     and (own.step is :hand_over) == is_awaited
 }
 
@@ -125,23 +134,29 @@ fn standing_in(db: State, user: User, batch_id: Str) -> Standing {
   blend = db.blend_of(batch_id, batch)
   summary = batches.summary(db, batch_id, batch, blend)
   saved = access.own_return(db, user, batch_id) else return Standing { batch: summary, own: none }
-  hand_over = blend.drawn_from(user.id)
+  tally = if batch.stage is :confirmed(_, _) {
+    db.tally_of(batch_id, blend, user.id)
+  } else {
+    Tally { asked: blend.drawn_from(user.id) }
+  }
+
   own = OwnReturn {
     report: report_of(user, saved),
-    hand_over,
-    keep: saved.harvest.seeds - hand_over,
+    handed_over: tally.handed_over(),
+    hand_over: tally.awaited(),
+    keep: saved.harvest.seeds - tally.in_or_awaited(),
     why_set_aside: access.why_set_aside(db, user, (batch_id, user.id)),
-    step: step_for(summary.status, hand_over > 0, db.receipts.has((batch_id, user.id))),
+    step: step_for(summary.status, tally.awaited() > 0, tally.handed_over() > 0),
   }
 
   Standing { batch: summary, own }
 }
 
-table step_for(status: Status, is_drawn_on: Bool, is_received: Bool) -> Step {
+table step_for(status: Status, is_awaited: Bool, has_given: Bool) -> Step {
   :called_off                       | _     | _     => :called_off
   :collecting or :ready or :changed | _     | _     => :waiting
   :in_review                        | _     | _     => :in_review
-  _                                 | false | _     => :not_needed
-  _                                 | true  | false => :hand_over
-  _                                 | true  | true  => :received
+  _                                 | true  | _     => :hand_over
+  _                                 | false | true  => :received
+  _                                 | false | false => :not_needed
 }

@@ -56,6 +56,14 @@ pub fn receipts_are_for_seed_drawn(before: State, after: State) -> Bool {
   })
 }
 
+pub fn counts_are_of_seed_asked_for(before: State, after: State, tx: Tx) -> Bool {
+  after.counts.all_changes(before.counts, (key, _, later) => {
+    some(:confirmed(review, _)) = after.batches.get(key.0)?.stage else return false
+    asked = review.blend.drawn_from(key.1)
+    is_librarian(tx) and asked > 0 and (later else 0) <= asked
+  })
+}
+
 // ## What stays the same
 
 pub fn varieties_are_fixed(before: State, after: State) -> Bool {

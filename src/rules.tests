@@ -188,6 +188,17 @@ test "seed is only ticked off for a grower whom the blend draws on" {
   expect refusal(before, "lee", db => db.receipts.put(key, Moment.epoch())).contains("draws on")
 }
 
+test "only a librarian counts seed in, and no more than was asked for" {
+  expect refusal(confirmed(), "lee", db => db.counts.put(("beans", "ann"), each(0, 99))) == ""
+  (user, key, came) = each(
+    ("ann", ("beans", "ann"), 99),
+    ("lee", ("beans", "ann"), 101),
+    ("lee", ("beans", "bo"), 0),
+    ("lee", ("peas", "bo"), 0),
+  )
+  expect refusal(confirmed(), user, db => db.counts.put(key, came)).contains("counts seed in")
+}
+
 fn tick_off_ann(edit db: State) { db.receipts.put(("beans", "ann"), Moment.epoch()) }
 
 test "setting aside takes a librarian and an open batch, and keeps the return out" {

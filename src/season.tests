@@ -6,7 +6,7 @@ import ../share/status { Status }
 import ./account { joined, signed_in }
 import ./batches { Totals, open_beans }
 import ./exclusions { putting_back, setting_aside }
-import ./handover
+import ./handover { counting }
 import ./main { play }
 import ./people { disabling, enabling, invited }
 import ./returns { changing, reporting, withdrawing }
@@ -182,9 +182,8 @@ fn Library.send(edit self, action: Action, before: Model) {
     :review(librarian) => @librarians[Int(librarian)].send(reviewing(admin, @beans))
     :confirm(librarian) => @librarians[Int(librarian)].send(confirming(admin, @beans))
     :tick(grower, is_received) => {
-      people = admin.send(Server.people.list())
-      person = people.first_where(it => it.name == grower.name) else panic("they've joined")
-      admin.send(Server.handover.set_received(@beans, person.id, is_received))
+      came = if is_received { some(before.shares()[Int(grower)]) } else { none }
+      admin.send(counting(admin, @beans, grower.name, came))
     }
     :restart => {
       kill()
@@ -220,8 +219,9 @@ fn Library.play_out(edit self, edit model: Model, action: Action) {
     shown = grower.send(Server.returns.standing(@beans))
     expect shown.batch.status == model.status()
     expect shown.batch.totals == model.totals()
-    expect shown.own.map(own => (own.hand_over, own.keep, own.why_set_aside is not none))
-      == model.saved[i].map(saved => (shares[i], saved.seeds - shares[i], model.is_aside[i]))
+    expect shown.own.map(
+      own => (own.handed_over + own.hand_over, own.keep, own.why_set_aside is not none)
+    ) == model.saved[i].map(saved => (shares[i], saved.seeds - shares[i], model.is_aside[i]))
   }
 
   sheet = @librarians[0].send(Server.desk.sheet(@beans))

@@ -5,7 +5,8 @@ import server/private_rows { Private }
 import server/saved_state
 import server/store
 import ../share/blend { Blend, Offer }
-import ../share/seeds { Harvest, Note, Reason, Target, Variety, name_key }
+import ../share/jar { Jar, Tally }
+import ../share/seeds { Harvest, Note, Reason, SeedsCame, Target, Variety, name_key }
 import ./roles { Role }
 import ./rules
 
@@ -80,8 +81,10 @@ pub type State {
   // Why a return is set aside, by batch id and grower id. This outlasts a withdrawal, so that
   // reporting again doesn't undo it.
   pub exclusions: store.Table<(Text, Text), Private<Reason>> = store.Table(),
-  // When each grower handed their share over, by batch id and grower id.
+  // When each grower handed all of their share over, by batch id and grower id.
   pub receipts: store.Table<(Text, Text), Moment> = store.Table(),
+  // How many seeds came, where there's no receipt. By batch id and grower id.
+  pub counts: store.Table<(Text, Text), SeedsCame> = store.Table(),
 }
 
 pub State is store.Tables
@@ -108,7 +111,7 @@ pub State is saved_state.Stored {
   // nothing is saved. A `proved require` has `stet prove` show that no mutation can break it.
   fn rules(before: State, after: State, edit tx: saved_state.Tx) {
     // A new table won't compile until it's listed here. Give it a rule first.
-    State { names: _, batches: _, returns: _, exclusions: _, receipts: _ } = after
+    State { names: _, batches: _, returns: _, exclusions: _, receipts: _, counts: _ } = after
 
     tx.guard_rule(
       "only a librarian can set someone else's name",
@@ -144,6 +147,12 @@ pub State is saved_state.Stored {
       rules.receipts_are_for_seed_drawn(before, after),
     )
     proved require kept_ticks
+
+    kept_counts = tx.keeps_rule(
+      "only a librarian counts seed in, and no more than was asked for",
+      rules.counts_are_of_seed_asked_for(before, after, tx),
+    )
+    proved require kept_counts
 
     kept_variety = tx.keeps_rule(
       "a batch is never removed, and keeps its variety",
@@ -289,4 +298,43 @@ pub spec fn State.asked_of(self, batch_id: Str, grower_id: Str) -> Int {
   if batch.stage is :called_off(_) { return 0 }
   if batch.stage is :confirmed(review, _) { return review.blend.taken_from(grower_id) }
   @draft_blend(batch_id, batch.target).taken_from(grower_id)
+}
+
+// ## Jars
+
+// A confirmed batch's jar, with all that has been ticked off or counted.
+pub fn State.jar_of(self, batch_id: Str, batch: Batch) -> Jar? {
+  :confirmed(review, _) = batch.stage else return none
+  var jar = Jar(review.blend)
+  for edit part in jar.parts {
+    part.tally = @counted(batch_id, part.share.grower_id, part.tally)
+  }
+
+  jar
+}
+
+// One grower's tally in a confirmed batch's jar, without looking up everyone else's.
+pub fn State.tally_of(self, batch_id: Str, confirmed: Blend, grower_id: Str) -> Tally {
+  @counted(batch_id, grower_id, Tally { asked: confirmed.drawn_from(grower_id) })
+}
+
+fn State.counted(self, batch_id: Str, grower_id: Str, tally: Tally) -> Tally {
+  if @receipts.has((batch_id, grower_id)) { return Tally { ..tally, came: tally.asked } }
+  Tally { ..tally, came: @counts.get((batch_id, grower_id)).map(came => Int(came)) }
+}
+
+// How many of the seeds that a grower was asked for came, if they've been ticked off or counted.
+pub spec fn State.came_from(self, batch_id: Str, grower_id: Str) -> Int? {
+  if @batches.row(batch_id)?.stage is not some(:confirmed(_, _)) { return none }
+  if @receipts.row((batch_id, grower_id)) is not none { return @asked_of(batch_id, grower_id) }
+  came = try @counts.row((batch_id, grower_id))
+  some(came)
+}
+
+pub spec fn State.handed_over_by(self, batch_id: Str, grower_id: Str) -> Int {
+  @came_from(batch_id, grower_id) else 0
+}
+
+pub spec fn State.still_asked_of(self, batch_id: Str, grower_id: Str) -> Int {
+  if @came_from(batch_id, grower_id) is none { @asked_of(batch_id, grower_id) } else { 0 }
 }

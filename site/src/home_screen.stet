@@ -90,7 +90,7 @@ view PastReturn(batch: Summary, own: OwnReturn) {
       <small>"{batch.variety.crop} · {locale.moment_date(batch.dated)}"</small>
     </div>
     <span class="outcome">
-      "You gave {own.hand_over.with_commas()} and kept {own.keep.with_commas()}."
+      "You gave {own.handed_over.with_commas()} and kept {own.keep.with_commas()}."
     </span>
   </li>
 }

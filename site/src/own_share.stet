@@ -33,7 +33,7 @@ pub view OwnShare(batch: Summary, own: OwnReturn) {
       <h2>"Your share"</h2>
       <p>"You saved {seeds_text(@harvest.seeds)} from {plants_text(@harvest.plants)}."</p>
     </hgroup>
-    <Division own={own}/>
+    <Division own={own} is_confirmed={batch.status.is_confirmed()}/>
     if own.why_set_aside is some(reason) {
       <p class="alert warning written">
         "A librarian has set your return aside, so it's all yours to keep. They said: {reason}"
@@ -59,7 +59,7 @@ view Advice(step: Step) {
     match step {
       :waiting => "These figures move as others report, so keep all your seed until the blend is confirmed."
       :in_review => "A librarian is reviewing the blend. You can still change your return, and they'll review it again."
-      :hand_over => "The blend is confirmed, so these figures are final. Please bring your share in."
+      :hand_over => "The blend is confirmed. Please bring your share in."
       :received => "The library has your seed. Thank you!"
       :called_off => "This batch was called off, so all your seed is yours to keep."
       :not_needed => "None of your seed goes into this batch, so it's all yours."
@@ -75,14 +75,17 @@ pub view HowToTake(own: OwnReturn) {
 
 const seeds_pictured = 50
 
-// The two figures, over a row of seeds that's colored in the same proportion.
-view Division(own: OwnReturn) {
-  live given = seeds_to_color(own.hand_over, own.keep)
+// The figures, over a row of seeds that's colored in the same proportion.
+view Division(own: OwnReturn, is_confirmed: Bool) {
+  live given = seeds_to_color(own.handed_over + own.hand_over, own.keep)
 
   <dl class="division">
+    if is_confirmed {
+      <div class="given"><dt>"You've handed over"</dt><dd>{own.handed_over.with_commas()}</dd></div>
+    }
     <div class="given">
       <dt>
-        if own.step is :received { "You handed over" } else { "You hand over" }
+        if is_confirmed { "Still asked for" } else { "You hand over" }
       </dt>
       <dd>{own.hand_over.with_commas()}</dd>
     </div>

@@ -38,12 +38,12 @@ fn ReturnRow.new(line: Line) -> ReturnRow {
     hand_over: line.hand_over,
     per_plant: F64(line.hand_over) / F64(line.harvest.plants),
     keep: line.harvest.seeds - line.hand_over,
-    is_received: line.is_received,
+    is_received: line.tally?.came == line.hand_over,
   }
 }
 
 pub view ReturnsTable(sheet: Sheet) {
-  live is_confirmed = sheet.batch.status is :confirmed | :complete
+  live is_confirmed = sheet.batch.status.is_confirmed()
   live columns = [
     data_table.column("name", "Grower", cell_class: "wrap"),
     data_table.column("plants", "Plants"),
@@ -110,14 +110,18 @@ view Grower(row: ReturnRow) {
 
 view ReceivedBox(batch_id: Text, row: ReturnRow) {
   // The box shows the value that's being saved until the server replies.
-  live pending = Server.handover.set_received.pending.last_where(
-    call => call.args.batch_id == batch_id and call.args.grower_id == row.grower_id
-  )?.args.is_received
+  live pending = Server.handover.count_in.pending
+    .last_where(call => call.args.batch_id == batch_id and call.args.grower_id == row.grower_id)
+    .map(call => call.args.came == row.hand_over)
 
   <input
     type="checkbox"
     aria-label="Received from {row.distinct_name}"
     checked={@pending else row.is_received}
-    on.change={Server.handover.set_received(batch_id, row.grower_id, checked)}
+    on.change={Server.handover.count_in(
+      batch_id,
+      row.grower_id,
+      if checked { row.hand_over } else { none },
+    )}
   />
 }

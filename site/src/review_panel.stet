@@ -45,6 +45,9 @@ pub view ReviewPanel(sheet: Sheet) {
         }
       }
       :confirmed => <AwaitingSeed sheet={sheet}/>
+      :short => <Words title="The jar is short">
+        "{sheet.blend.seeds_drawn().with_commas()} of {seeds_text(sheet.batch.target.seeds)} have come in, from {plants_text(sheet.blend.parent_plants())}."
+      </Words>
       :complete => <JarLabel batch={sheet.batch} blend={sheet.blend}/>
       :called_off => <Words title="Called off">
         "Nothing was blended, and the growers keep all their seed."
@@ -71,11 +74,11 @@ view Waiting(sheet: Sheet) {
 }
 
 view AwaitingSeed(sheet: Sheet) {
-  live received = sheet.lines.filter(line => line.is_received).sum(line => line.hand_over)
-  live awaited = sheet.lines.filter(line => line.hand_over > 0 and not line.is_received)
+  live received = sheet.lines.sum(line => line.tally?.handed_over() else 0)
+  live awaited = sheet.lines.filter(line => line.tally is some(tally) and tally.awaited() > 0)
 
   <Words title="Confirmed by {sheet.reviewer}">
-    "{@received.with_commas()} of {seeds_text(sheet.blend.seeds_drawn())} have come in. "
+    "{@received.with_commas()} of {seeds_text(sheet.batch.target.seeds)} have come in. "
     "Still to come: {locale.list(@awaited.map(line => line.distinct_name))}."
   </Words>
 }
