@@ -1,5 +1,5 @@
 import calls { ExportCall, Seen }
-import test_tabs { css }
+import test_tabs { BrowserTab, css }
 import server/scenarios { TestClient, becomes_true }
 import ./account { joined, signed_in }
 import ./batches { open_beans }
@@ -267,5 +267,61 @@ test "nothing is counted in a batch that's open or called off" with scenarios {
     if is_called_off { librarian.send(Server.batches.call_off(beans, revision)) }
     expect librarian.send(counting(librarian, beans, "Cy", came)) fails e
       and e.message.contains("once its blend is confirmed")
+  })
+}
+
+pub fn enter_count(desk: BrowserTab, name: Str, typed: Str) {
+  desk.click("Count {name}'s seed")
+  desk.type("Seeds that came", typed)
+  desk.click("Save the count")
+}
+
+test "a librarian enters a count, corrects it and clears it, and the sheet follows"
+    with scenarios, test_tabs {
+  play(() => {
+    Season { librarian, beans, .. } = confirmed_season()
+    desk = librarian.open_tab("/desk/{beans}")
+    desk.click("Received from Ann")
+    enter_count(desk, "Cy", "12")
+    expect desk.texts(css(".hand-over")) == ["150", "300", "150"]
+    expect desk.texts(css(".came")) == ["150", "0", "12"]
+    expect desk.texts(css("tbody tr:has(.badge.warning) .grower b")) == ["Cy"]
+    expect not desk.is_checked("Received from Cy")
+
+    // Bo's 300 are awaited, so they count. 462² / (150² / 10 + 300² / 20 + 12² / 12) is 31.6.
+    expect desk.texts(css(".stats dt + dd")) == ["462", "42", "32 plants", "5,068"]
+    expect desk.texts(css(".chart .rate")) == ["10 × 15.0", "20 × 15.0", "30 × 0.4"]
+    expect desk.texts(css("tbody tr:has(.grower) > :nth-child(7)")) == ["4,850", "80", "138"]
+
+    enter_count(desk, "Cy", "150")
+    expect desk.is_checked("Received from Cy") and not desk.is_visible("Came short")
+
+    enter_count(desk, "Cy", "0")
+    desk.click("Count Cy's seed")
+    expect desk.has_text(css(".asked"), "They were asked for 150 seeds. It's recorded that 0 came.")
+    desk.click("Clear the count")
+    expect desk.has_text(
+      css(".next-step"),
+      "150 of 600 seeds have come in. Still to come: Bo and Cy.",
+    )
+    expect desk.count(css("dialog")) == 0
+  })
+}
+
+test "a count that's too large, negative, a fraction or blank is refused"
+    with scenarios, test_tabs {
+  (typed, message) = each(
+    ("151", "They were only asked for 150 seeds."),
+    ("-1", "Enter a whole number of seeds, or 0 if none are coming."),
+    ("1.5", "whole number"),
+    (" ", ""),
+  )
+  play(() => {
+    Season { librarian, beans, .. } = confirmed_season()
+    count_all(librarian, beans, [("Cy", 100)])
+    desk = librarian.open_tab("/desk/{beans}")
+    enter_count(desk, "Cy", typed)
+    expect desk.has_text(css("dialog .field-error"), message)
+    expect line_of(librarian, beans, "Cy").tally?.came == 100
   })
 }

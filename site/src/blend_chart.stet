@@ -1,6 +1,7 @@
 // A picture of a blend. Each grower's column is as wide as their plants and as tall as their seeds
 // per plant, so its area is their seeds, and an even blend is level.
 import ../../src/desk { Line }
+import ./lines { seeds_given }
 
 pub view BlendChart(lines: List<Line>) {
   live columns =
@@ -30,7 +31,7 @@ pub view BlendChart(lines: List<Line>) {
 const level_percent = 70.0
 
 view Column(line: Line, level: F64) {
-  live drawn = per_plant(line.hand_over, line)
+  live drawn = per_plant(seeds_given(line), line)
   live saved_percent = per_plant(line.harvest.seeds, line) / level * level_percent
 
   <div
@@ -39,7 +40,7 @@ view Column(line: Line, level: F64) {
     data-tip="{line.name}: {@drawn.to_fixed(1)} seeds per plant"
   >
     <div class="bars">
-      if line.hand_over == line.harvest.seeds {
+      if seeds_given(line) == line.harvest.seeds {
         <div class="shortage" style.height="{level_percent}%"></div>
       }
       <div
@@ -60,6 +61,6 @@ fn per_plant(seeds: Int, line: Line) -> F64 { F64(seeds) / F64(line.harvest.plan
 
 fn highest_draw(lines: [Line]) -> F64 {
   var highest = 0.0
-  for line in lines { highest = max(highest, per_plant(line.hand_over, line)) }
+  for line in lines { highest = max(highest, per_plant(seeds_given(line), line)) }
   highest
 }

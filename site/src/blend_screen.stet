@@ -10,6 +10,7 @@ import ./batch_forms { PlanDialog }
 import ./batch_parts { BatchHeader }
 import ./blend_chart { BlendChart }
 import ./layout { Shell }
+import ./lines { seeds_given }
 import ./returns_table { ReturnsTable }
 import ./review_panel { ReviewPanel }
 
@@ -33,7 +34,7 @@ view BlendScreen(id: Text) at "/desk/{id}" in Shell {
     if @sheet.batch.status.is_open() { <LopsidedWarning blend={@sheet.blend}/> }
     <Figures
       blend={@sheet.blend}
-      surplus={@sheet.lines.sum(line => line.harvest.seeds - line.hand_over)}
+      surplus={@sheet.lines.sum(line => line.harvest.seeds - seeds_given(line))}
     />
     <BlendChart lines={@counted}/>
   }

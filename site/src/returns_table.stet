@@ -3,7 +3,8 @@ import avatar { Avatar }
 import fields
 import extra/data_table
 import ../../src/desk { Line, Sheet }
-import ../../src/handover
+import ./count_in { CountDialog, Received }
+import ./lines { seeds_given }
 import ./set_aside { SetAsideButton, SetAsideDialog }
 
 data ReturnRow {
@@ -14,9 +15,11 @@ data ReturnRow {
   note: Text,
   why_set_aside: Text?,
   is_disabled: Bool,
+  has_come_short: Bool,
   plants: Int,
   seeds: Int,
   hand_over: Int,
+  came: Int,
   per_plant: F64,
   keep: Int,
   is_received: Bool,
@@ -33,12 +36,14 @@ fn ReturnRow.new(line: Line) -> ReturnRow {
     note: line.note,
     why_set_aside: line.state.why_set_aside,
     is_disabled: line.state.is_disabled,
+    has_come_short: line.tally?.has_come_short() == true,
     plants: line.harvest.plants,
     seeds: line.harvest.seeds,
     hand_over: line.hand_over,
-    per_plant: F64(line.hand_over) / F64(line.harvest.plants),
-    keep: line.harvest.seeds - line.hand_over,
-    is_received: line.tally?.came == line.hand_over,
+    came: line.tally?.handed_over() else 0,
+    per_plant: F64(seeds_given(line)) / F64(line.harvest.plants),
+    keep: line.harvest.seeds - seeds_given(line),
+    is_received: line.tally is some(tally) and tally.came == tally.asked,
   }
 }
 
@@ -48,7 +53,8 @@ pub view ReturnsTable(sheet: Sheet) {
     data_table.column("name", "Grower", cell_class: "wrap"),
     data_table.column("plants", "Plants"),
     data_table.column("seeds", "Saved"),
-    data_table.column("hand_over", "Hands over"),
+    data_table.column("hand_over", if @is_confirmed { "Share" } else { "Hands over" }),
+    data_table.column("came", "Came", hidden: not @is_confirmed),
     data_table.column("per_plant", "Per plant", cell_class: "wide-only"),
     data_table.column("keep", "Keeps"),
     data_table.column("is_received", "Received", hidden: not @is_confirmed),
@@ -60,6 +66,7 @@ pub view ReturnsTable(sheet: Sheet) {
   live rows = sheet.lines.map(line => ReturnRow(line))
   live table = data_table.table(@rows, row => row.grower_id, @columns, default_sort: "name")
   var asking_about: Line? = none
+  var counting_id: Text? = none
 
   <data_table.Table table={@table} label="Returns" empty="Nobody has reported this variety yet.">
     view cell(row, field) {
@@ -68,10 +75,20 @@ pub view ReturnsTable(sheet: Sheet) {
         "plants" => "{row.plants.with_commas()}"
         "seeds" => "{row.seeds.with_commas()}"
         "hand_over" => <b class="hand-over">{row.hand_over.with_commas()}</b>
+        "came" => <span class="came">{row.came.with_commas()}</span>
         "per_plant" => "{row.per_plant.to_fixed(1)}"
         "keep" => "{row.keep.with_commas()}"
-        "is_received" => if row.hand_over > 0 { <ReceivedBox batch_id={sheet.batch.id} row={row}/> }
-        else => if sheet.lines.first_where(line => line.grower_id == row.grower_id) is some(line) {
+        "is_received" => if line_for(sheet, row.grower_id) is some(line)
+            and line.tally is some(tally)
+            and tally.asked > 0 {
+          <Received
+            batch_id={sheet.batch.id}
+            line={line}
+            tally={tally}
+            on.count={@counting_id = line.grower_id}
+          />
+        }
+        else => if line_for(sheet, row.grower_id) is some(line) {
           <SetAsideButton
             batch_id={sheet.batch.id}
             line={line}
@@ -83,14 +100,27 @@ pub view ReturnsTable(sheet: Sheet) {
   </data_table.Table>
   if @rows.size > 25 { <data_table.Footer table={@table}/> }
 
-  // This isn't in the return's row, which someone else's change can take off the page.
+  // These aren't in the return's row, which someone else's change can take off the page.
   if @asking_about is some(asked) {
     <SetAsideDialog
       batch_id={sheet.batch.id}
-      line={sheet.lines.first_where(line => line.grower_id == asked.grower_id) else asked}
+      line={line_for(sheet, asked.grower_id) else asked}
       on.close={@asking_about = none}
     />
   }
+  if @counting_id is some(id) and line_for(sheet, id) is some(line) and line.tally is some(tally) {
+    <CountDialog
+      batch_id={sheet.batch.id}
+      line={line}
+      tally={tally}
+      key={id}
+      on.close={@counting_id = none}
+    />
+  }
+}
+
+fn line_for(sheet: Sheet, grower_id: Str) -> Line? {
+  copy sheet.lines.first_where(line => line.grower_id == grower_id)
 }
 
 view Grower(row: ReturnRow) {
@@ -100,28 +130,11 @@ view Grower(row: ReturnRow) {
       <b>{row.name}</b>
       <small class="email written muted">{row.email}</small>
       if row.is_disabled { <span class="badge danger">"Account disabled"</span> }
+      if row.has_come_short { <span class="badge warning">"Came short"</span> }
       if row.why_set_aside is some(reason) {
         <small class="written warning">"Set aside: {reason}"</small>
       }
       if not row.note.is_blank() { <small class="written muted">{row.note}</small> }
     </div>
   </div>
-}
-
-view ReceivedBox(batch_id: Text, row: ReturnRow) {
-  // The box shows the value that's being saved until the server replies.
-  live pending = Server.handover.count_in.pending
-    .last_where(call => call.args.batch_id == batch_id and call.args.grower_id == row.grower_id)
-    .map(call => call.args.came == row.hand_over)
-
-  <input
-    type="checkbox"
-    aria-label="Received from {row.distinct_name}"
-    checked={@pending else row.is_received}
-    on.change={Server.handover.count_in(
-      batch_id,
-      row.grower_id,
-      if checked { row.hand_over } else { none },
-    )}
-  />
 }

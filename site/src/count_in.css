@@ -1,0 +1,1 @@
+.received { display: inline-flex; align-items: center; gap: 0.5rem }

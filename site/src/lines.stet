@@ -1,0 +1,5 @@
+// What the views work out from a line of a librarian's sheet.
+import ../../src/desk { Line }
+
+// A grower's share of the blend. Once that's confirmed, it's what has come in, plus what's awaited.
+pub fn seeds_given(line: Line) -> Int { line.tally?.in_or_awaited() else line.hand_over }
