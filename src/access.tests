@@ -216,6 +216,7 @@ fn set_up_users(name: Str) -> Customer {
       "/_calls/exclusions/*",
       "/_calls/handover/*",
       "/_calls/reviews/*",
+      "/_calls/short_jars/*",
       "/_calls/batches/* except /_calls/batches/list_open",
     ],
     refused: [(signed_out, "/_calls/account/my_name"), (clerk, only_for_admins)],

@@ -35,7 +35,7 @@ pub fn summary(db: State, id: Str, batch: Batch, blend: Blend) -> Summary {
     variety: batch.variety,
     target: batch.target,
     instructions: batch.instructions,
-    status: status_of(batch, blend, jar),
+    status: status_of(db, id, batch, blend, jar),
     dated: if batch.stage is :confirmed(_, at) | :called_off(at) { at } else { batch.opened_at },
     totals,
   }
@@ -49,13 +49,17 @@ fn totals_of(blend: Blend) -> Totals {
   }
 }
 
-fn status_of(batch: Batch, blend: Blend, jar: Jar?) -> Status {
+fn status_of(db: State, id: Str, batch: Batch, blend: Blend, jar: Jar?) -> Status {
   match batch.stage {
     :collecting => if blend.meets_target() { :ready } else { :collecting }
     :in_review(review) => if review.is_current(batch, blend) { :in_review } else { :changed }
     :called_off(_) => :called_off
     :confirmed(_, _) if jar?.is_waiting() == true => :confirmed
-    :confirmed(_, _) => if jar?.is_short() == true { :short } else { :complete }
+    :confirmed(_, _) => if jar?.is_short() == true and not db.finished.has(id) {
+      :short
+    } else {
+      :complete
+    }
   }
 }
 

@@ -9,6 +9,7 @@ import ./account
 import ./batches { Summary }
 import ./changes
 import ./exclusions { ReturnState }
+import ./short_jars { Shortfall }
 import ./state { State, database }
 
 pub data Line {
@@ -31,7 +32,8 @@ pub data Sheet {
   lines: List<Line>,
   reviewer: Text = "",  // The name of whoever is reviewing the blend, or has confirmed it.
   is_own_review: Bool = false,
-  changes: List<Text> = [],  // What has happened since the review began.
+  changes: List<Text> = [],      // What has happened since the review began.
+  shortfall: Shortfall? = none,  // It has one while it's "Short".
 }
 
 // Every batch, with the newest first.
@@ -89,6 +91,7 @@ fn sheet_for(db: State, accounts: Members, librarian: Staff, id: Str) -> Sheet {
     }
   }
 
+  if jar is some(filling) { sheet.shortfall = short_jars.shortfall_of(db, id, filling) }
   sheet
 }
 

@@ -35,6 +35,7 @@ export mutation count_in(
   }
 
   if came == tally.came { return }
+  db.finished.remove(batch_id)
   key = (batch_id, grower_id)
   db.receipts.remove(key)
   db.counts.remove(key)

@@ -2,6 +2,7 @@
 // is after, and looks only at the rows that changed.
 import server/saved_state { Tx }
 import ../share/blend { Blend }
+import ../share/jar { Jar }
 import ./roles { Role }
 import ./state { Batch, State }
 
@@ -56,6 +57,8 @@ pub fn receipts_are_for_seed_drawn(before: State, after: State) -> Bool {
   })
 }
 
+// ## Jars
+
 pub fn counts_are_of_seed_asked_for(before: State, after: State, tx: Tx) -> Bool {
   after.counts.all_changes(before.counts, (key, _, later) => {
     some(:confirmed(review, _)) = after.batches.get(key.0)?.stage else return false
@@ -63,6 +66,19 @@ pub fn counts_are_of_seed_asked_for(before: State, after: State, tx: Tx) -> Bool
     is_librarian(tx) and asked > 0 and (later else 0) <= asked
   })
 }
+
+pub fn only_short_jars_are_finished(before: State, after: State, tx: Tx) -> Bool {
+  after.finished.all_changes(before.finished, (id, _, later) => {
+    is_librarian(tx) and (later is none or jar_in(before, id)?.is_short() == true)
+  })
+}
+
+pub fn counts_undo_finishing(before: State, after: State) -> Bool {
+  after.receipts.all_changes(before.receipts, (key, _, _) => not after.finished.has(key.0))
+    and after.counts.all_changes(before.counts, (key, _, _) => not after.finished.has(key.0))
+}
+
+fn jar_in(db: State, batch_id: Str) -> Jar? { db.jar_of(batch_id, try db.batches.get(batch_id)) }
 
 // ## What stays the same
 

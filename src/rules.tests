@@ -199,6 +199,28 @@ test "only a librarian counts seed in, and no more than was asked for" {
   expect refusal(confirmed(), user, db => db.counts.put(key, came)).contains("counts seed in")
 }
 
+fn with_count(came: Int) -> State {
+  var db = confirmed()
+  db.counts.put(("beans", "ann"), came)
+  db
+}
+
+fn finish(edit db: State) { db.finished.put("beans", Moment.epoch()) }
+
+test "only a librarian finishes a jar, and only while it's short" {
+  expect refusal(with_count(99), "lee", finish) == ""
+  expect refusal(with_count(99), "ann", finish).contains("finishes")
+  expect refusal(each(collecting(), confirmed(), with_count(100)), "lee", finish)
+    .contains("finishes")
+}
+
+test "changing a tick or a count undoes finishing" {
+  var before = with_count(99)
+  finish(edit before)
+  expect refusal(before, "lee", tick_off_ann).contains("undoes")
+  expect refusal(before, "lee", db => db.counts.remove(("beans", "ann"))).contains("undoes")
+}
+
 fn tick_off_ann(edit db: State) { db.receipts.put(("beans", "ann"), Moment.epoch()) }
 
 test "setting aside takes a librarian and an open batch, and keeps the return out" {

@@ -85,6 +85,8 @@ pub type State {
   pub receipts: store.Table<(Text, Text), Moment> = store.Table(),
   // How many seeds came, where there's no receipt. By batch id and grower id.
   pub counts: store.Table<(Text, Text), SeedsCame> = store.Table(),
+  // When each short jar was finished as it is, by batch id.
+  pub finished: store.Table<Text, Moment> = store.Table(),
 }
 
 pub State is store.Tables
@@ -111,7 +113,8 @@ pub State is saved_state.Stored {
   // nothing is saved. A `proved require` has `stet prove` show that no mutation can break it.
   fn rules(before: State, after: State, edit tx: saved_state.Tx) {
     // A new table won't compile until it's listed here. Give it a rule first.
-    State { names: _, batches: _, returns: _, exclusions: _, receipts: _, counts: _ } = after
+    State { names: _, batches: _, returns: _, exclusions: _, receipts: _, counts: _, finished: _ } =
+      after
 
     tx.guard_rule(
       "only a librarian can set someone else's name",
@@ -153,6 +156,18 @@ pub State is saved_state.Stored {
       rules.counts_are_of_seed_asked_for(before, after, tx),
     )
     proved require kept_counts
+
+    kept_finished = tx.keeps_rule(
+      "only a librarian finishes a jar, and only while it's short",
+      rules.only_short_jars_are_finished(before, after, tx),
+    )
+    proved require kept_finished
+
+    kept_undoing = tx.keeps_rule(
+      "changing a tick or a count undoes finishing",
+      rules.counts_undo_finishing(before, after),
+    )
+    proved require kept_undoing
 
     kept_variety = tx.keeps_rule(
       "a batch is never removed, and keeps its variety",

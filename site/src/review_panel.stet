@@ -2,11 +2,11 @@
 import calls { Seen }
 import locale
 import widgets/dialog
-import ../../share/blend { Blend }
 import ../../share/seeds { plants_text, seeds_text }
-import ../../src/batches { Summary }
 import ../../src/desk { Sheet }
 import ../../src/reviews
+import ./panel_words { Words }
+import ./short_jar { ShortJar, seeds_and_plants }
 
 pub view ReviewPanel(sheet: Sheet) {
   live status = sheet.batch.status
@@ -45,19 +45,15 @@ pub view ReviewPanel(sheet: Sheet) {
         }
       }
       :confirmed => <AwaitingSeed sheet={sheet}/>
-      :short => <Words title="The jar is short">
-        "{sheet.blend.seeds_drawn().with_commas()} of {seeds_text(sheet.batch.target.seeds)} have come in, from {plants_text(sheet.blend.parent_plants())}."
-      </Words>
-      :complete => <JarLabel batch={sheet.batch} blend={sheet.blend}/>
+      :short => if sheet.shortfall is some(shortfall) {
+        <ShortJar sheet={sheet} shortfall={shortfall}/>
+      }
+      :complete => <JarLabel sheet={sheet}/>
       :called_off => <Words title="Called off">
         "Nothing was blended, and the growers keep all their seed."
       </Words>
     }
   </div>
-}
-
-view Words(title: Str, children: view()) {
-  <div class="words" role="status"><h2>{title}</h2><div class="detail">children()</div></div>
 }
 
 view Waiting(sheet: Sheet) {
@@ -83,16 +79,28 @@ view AwaitingSeed(sheet: Sheet) {
   </Words>
 }
 
-view JarLabel(batch: Summary, blend: Blend) {
-  <Words title="All the seed is in">
-    "Mix it well, and label the jar: "
-    <b>
-      "{batch.variety.crop}, {batch.variety.name} · "
-      "{seeds_text(batch.target.seeds)} from {plants_text(batch.totals.parent_plants)} · "
-      if blend.is_lopsided() { "as varied as {plants_text(blend.effective_plants())} · " }
-      "{batch.totals.growers.with_noun("grower", "growers")} · {locale.moment_date(batch.dated)}"
-    </b>
-  </Words>
+// Nobody is awaited by now, so the sheet's blend is just what came in.
+view JarLabel(sheet: Sheet) {
+  live batch = sheet.batch
+  live blend = sheet.blend
+  live has_come_short = sheet.lines.any(line => line.tally?.has_come_short() == true)
+
+  if @blend.seeds_drawn() == 0 {
+    <Words title="No seed came in">"There's no jar to label."</Words>
+  } else {
+    <Words
+      title={if @blend.missing_seeds() > 0 { "Finished as it is" } else { "All the seed is in" }}
+    >
+      "Mix it well, and label the jar: "
+      <b>
+        "{@batch.variety.crop}, {@batch.variety.name} · {seeds_and_plants(@blend)} · "
+        if @has_come_short or @blend.is_lopsided() {
+          "as varied as {plants_text(@blend.effective_plants())} · "
+        }
+        "{@batch.totals.growers.with_noun("grower", "growers")} · {locale.moment_date(@batch.dated)}"
+      </b>
+    </Words>
+  }
 }
 
 view ReviewButton(sheet: Sheet, label: Str) {
