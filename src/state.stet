@@ -333,7 +333,7 @@ pub fn State.tally_of(self, batch_id: Str, confirmed: Blend, grower_id: Str) -> 
   @counted(batch_id, grower_id, Tally { asked: confirmed.drawn_from(grower_id) })
 }
 
-fn State.counted(self, batch_id: Str, grower_id: Str, tally: Tally) -> Tally {
+fn State.counted(self, batch_id: Str, grower_id: Str, take tally: Tally) -> Tally {
   if @receipts.has((batch_id, grower_id)) { return Tally { ..tally, came: tally.asked } }
   Tally { ..tally, came: @counts.get((batch_id, grower_id)).map(came => Int(came)) }
 }
