@@ -1,6 +1,6 @@
 // A blend says how many of each grower's seeds go into a batch.
 import ./apportion { Stock }
-import ./seeds { Harvest, Target }
+import ./seeds { Harvest, Target, plants_text, seeds_text }
 
 pub data Offer { grower_id: Text, harvest: Harvest }
 
@@ -102,6 +102,16 @@ pub fn Blend.meets_target(self) -> Bool {
   claim result == @is_on_target()
 
   @missing_seeds() == 0 and @missing_plants() == 0
+}
+
+// Such as "70 seeds and 8 plants", or none if it meets its target.
+pub fn Blend.what_it_lacks(self) -> Text? {
+  claim (result is none) == @is_on_target()
+
+  (seeds, plants) = (@missing_seeds(), @missing_plants())
+  if seeds == 0 and plants == 0 { return none }
+  if plants == 0 { return seeds_text(seeds) }
+  if seeds == 0 { plants_text(plants) } else { "{seeds_text(seeds)} and {plants_text(plants)}" }
 }
 
 // How many plants, all counting equally, would make a batch as varied as this one. It's one over

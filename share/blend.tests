@@ -39,6 +39,7 @@ test "rounding alone doesn't make a blend lopsided" {
 test "a blend of nothing has no plants" {
   empty = blend_of([], 600, fewest_plants: 20)
   expect (empty.missing_seeds(), empty.missing_plants()) == (600, 20)
+  expect empty.what_it_lacks() == "600 seeds and 20 plants"
   expect (empty.effective_plants(), empty.largest_even_size()) == (0, 0)
 }
 

@@ -2,6 +2,7 @@
 //
 // Seed is asked for in *rounds*. The blend is round 0, and each top-up begins another, which makes
 // all the earlier counts final.
+import json { Json }
 import ./apportion { Stock }
 import ./blend { Blend, Share }
 import ./seeds { Target }
@@ -24,11 +25,16 @@ pub fn Tally.awaited(self) -> Int {
 pub fn Tally.in_or_awaited(self) -> Int { @handed_over() + @awaited() }
 pub fn Tally.has_come_short(self) -> Bool { @was_short or (@came is some(came) and came < @asked) }
 
+pub fn Tally.was_ever_asked(self) -> Bool { @in_or_awaited() > 0 or @has_come_short() }
+
 // The share is the confirmed blend's, and never changes.
 pub data Part { share: Share, tally: Tally }
   where tally.settled + tally.asked <= share.harvest.seeds
 
 pub data Jar { target: Target, round: Int = 0, parts: List<Part> }
+
+// A librarian is sent all of a top-up, just as it would be saved.
+pub Jar is Json
 
 pub fn Jar.new(blend: Blend) -> Jar {
   parts = blend.shares.map(share => Part { share, tally: Tally { asked: share.drawn } })
@@ -78,4 +84,13 @@ fn Part.asked_for(self, more: Int) -> Part {
   }
 
   Part { share: @share, tally }
+}
+
+// All that a librarian's decision about a short jar rests on. For each of the blend's shares, it
+// has what has come in and what a top-up would ask for.
+pub data Shortfall { round: Int, seeds: List<(Int, Int)> }
+
+pub fn Shortfall.new(top_up: Jar) -> Shortfall {
+  seeds = top_up.parts.map(part => (part.tally.settled, part.tally.asked))
+  Shortfall { round: top_up.round, seeds }
 }

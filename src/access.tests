@@ -154,7 +154,9 @@ fn pry(outsider: TestClient, name: Str, librarian: TestClient, batch_id: Str) {
   _ = outsider.post_call(confirming(librarian, batch_id))
   line = sheet.lines[0]
   _ = outsider.post_call(Server.exclusions.put_back(batch_id, line.grower_id, Seen.of(line.state)))
-  _ = outsider.post_call(Server.handover.count_in(batch_id, line.grower_id, 1))
+  _ = outsider.post_call(
+    Server.handover.count_in(batch_id, line.grower_id, Seen.of(sheet.round), 1)
+  )
   _ = outsider.post_call(Server.account.rename(Edit.of(name, name)))
 
   (guest, since) = ("guest-of-{name.lower_ascii()}", checkpoint())

@@ -9,7 +9,7 @@ import ./account
 import ./batches { Summary }
 import ./changes
 import ./exclusions { ReturnState }
-import ./short_jars { Shortfall }
+import ./short_jars
 import ./state { State, database }
 
 pub data Line {
@@ -32,8 +32,9 @@ pub data Sheet {
   lines: List<Line>,
   reviewer: Text = "",  // The name of whoever is reviewing the blend, or has confirmed it.
   is_own_review: Bool = false,
-  changes: List<Text> = [],      // What has happened since the review began.
-  shortfall: Shortfall? = none,  // It has one while it's "Short".
+  changes: List<Text> = [],  // What has happened since the review began.
+  round: Int = 0,            // How many times its jar has been topped up.
+  top_up: Jar? = none,       // While it's "Short", this is the jar as a top-up would leave it.
 }
 
 // Every batch, with the newest first.
@@ -91,7 +92,11 @@ fn sheet_for(db: State, accounts: Members, librarian: Staff, id: Str) -> Sheet {
     }
   }
 
-  if jar is some(filling) { sheet.shortfall = short_jars.shortfall_of(db, id, filling) }
+  if jar is some(filling) {
+    sheet.round = filling.round
+    sheet.top_up = short_jars.draft_top_up(db, accounts, librarian, id, filling)
+  }
+
   sheet
 }
 

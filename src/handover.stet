@@ -1,33 +1,42 @@
 // Counting in the seed that growers bring once a blend is confirmed.
-import calls
+import calls { Seen }
 import server/backend { Staff, Tx }
 import ../share/seeds { SeedsCame, seeds_text }
 import ./access
 import ./state { State }
 
-// A tick is a count of all that was asked for, and none clears a tick or a count.
+// A tick is a count of all that was asked for, and none clears a tick or a count. `round` is the
+// latest that the librarian had been shown.
 export mutation count_in(
   _: Staff,
   edit db: State,
   edit tx: Tx,
   batch_id: Text,
   grower_id: Text,
+  round: Seen<Int>,
   came: SeedsCame?,
 ) {
-  claim succeeds
-    == (old db.batches.row(batch_id)?.stage is some(:confirmed(saved, _))
-      and saved.blend.drawn_from(grower_id) >= max(1, came else 0))
-  claim if succeeds {
-    (db.receipts.row((batch_id, grower_id)) is not none
-        or db.counts.row((batch_id, grower_id)) is not none)
-      == (came is not none)
+  spec asked = old db.last_asked_of(batch_id, grower_id)
+  claim if old db.is_valid() {
+    succeeds
+      == (old db.batches.row(batch_id)?.stage is some(:confirmed(_, _))
+        and round.value == (old db.top_ups.row(batch_id)?.round else 0)
+        and asked > 0
+        and (came else 0) <= asked)
   }
+
+  claim if succeeds and old db.is_valid() { db.came_from(batch_id, grower_id) == came }
 
   :confirmed(review, _) = access.batch(db, batch_id).stage
     else fail calls.invalid("Seed is only handed over once its blend is confirmed.")
+  latest = db.round_of(batch_id)
+  round.check_unchanged(
+    latest,
+    message: "This jar has just been topped up. Have another look at it.",
+  )
   tally = db.tally_of(batch_id, review.blend, grower_id)
   if tally.asked == 0 {
-    fail calls.invalid("This blend takes no seed from that grower.")
+    fail calls.invalid(if latest == 0 { takes_no_seed } else { is_final })
   }
 
   if (came else 0) > tally.asked {
@@ -36,9 +45,15 @@ export mutation count_in(
 
   if came == tally.came { return }
   db.finished.remove(batch_id)
-  key = (batch_id, grower_id)
-  db.receipts.remove(key)
-  db.counts.remove(key)
+  if latest == 0 { db.receipts.remove((batch_id, grower_id)) }
+  db.counts.remove((batch_id, latest, grower_id))
   seeds = came else return
-  if seeds == tally.asked { db.receipts.insert(key, tx.now) } else { db.counts.insert(key, seeds) }
+  if latest == 0 and seeds == tally.asked {
+    db.receipts.insert((batch_id, grower_id), tx.now)
+  } else {
+    db.counts.insert((batch_id, latest, grower_id), seeds)
+  }
 }
+
+const takes_no_seed = "This blend takes no seed from that grower."
+const is_final = "The latest top-up takes no seed from that grower, and earlier counts are final."

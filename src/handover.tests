@@ -11,7 +11,13 @@ import ./reviews { review_and_confirm, reviewing, set_target }
 
 // The call that the librarian's page would make now. A count of none clears one.
 pub fn counting(librarian: TestClient, batch_id: Str, name: Str, came: Int?) -> ExportCall<()> {
-  Server.handover.count_in(batch_id, id_of(librarian, name), came.map(seeds => SeedsCame(seeds)))
+  round = Seen.of(librarian.send(Server.desk.sheet(batch_id)).round)
+  Server.handover.count_in(
+    batch_id,
+    id_of(librarian, name),
+    round,
+    came.map(seeds => SeedsCame(seeds)),
+  )
 }
 
 pub fn line_of(librarian: TestClient, batch_id: Str, name: Str) -> Line {
@@ -65,7 +71,7 @@ test "only a librarian ticks seed off, and only what a confirmed blend takes" wi
     expect librarian.send(ticking) fails e and e.message.contains("once its blend is confirmed")
     review_and_confirm(librarian, beans)
     expect ann.send(ticking) fails e and e.kind is :forbidden
-    expect librarian.send(Server.handover.count_in(beans, "nobody", 1)) fails e
+    expect librarian.send(Server.handover.count_in(beans, "nobody", Seen.of(0), 1)) fails e
       and e.message.contains("takes no seed")
   })
 }
@@ -190,16 +196,21 @@ fn advice_at(grower: TestClient, address: Str) -> List<Text> {
 
 // ## Seed that comes short
 
-// The batch needs 600 seeds, and is confirmed with shares of 150, 300 and 150. Ann has 4,850 to
-// spare, Bo 80 and Cy none.
-pub fn confirmed_season(fewest_plants: Int = 20) -> Season {
+// The batch needs 600 seeds, in shares of 150, 300 and 150. Ann has 4,850 to spare, Bo 80 and Cy
+// none.
+pub fn unconfirmed_season(fewest_plants: Int = 20) -> Season {
   (librarian, ann, bo, cy) = (signed_in("admin"), joined("Ann"), joined("Bo"), joined("Cy"))
   beans = open_beans(librarian, fewest_plants: fewest_plants)
   ann.send(reporting(beans, 5_000, 10))
   bo.send(reporting(beans, 380, 20))
   cy.send(reporting(beans, 150, 30))
-  review_and_confirm(librarian, beans)
   Season { librarian, beans, ann, bo, cy }
+}
+
+pub fn confirmed_season(fewest_plants: Int = 20) -> Season {
+  library = unconfirmed_season(fewest_plants: fewest_plants)
+  review_and_confirm(library.librarian, library.beans)
+  library
 }
 
 pub fn count_all(librarian: TestClient, batch_id: Str, counts: [(Str, Int)]) {

@@ -5,11 +5,13 @@ import smtp
 import server/jobs
 import server/mail
 import server/saved_state { Tx }
+import ../share/jar { Jar }
 import ../share/seeds { Harvest, seeds_text }
 import ./mail_settings { Mailer }
 import ./state { State, database }
 
-data Letter { batch_id: Text, grower_id: Text }
+// Round 0 is the batch's closing, and any other is a top-up.
+data Letter { batch_id: Text, grower_id: Text, round: Int = 0 }
 Letter is Json { is_saved = true }
 
 data Letters {}
@@ -28,6 +30,15 @@ pub fn write_to_growers(db: State, edit tx: Tx, batch_id: Str) {
   }
 }
 
+// Likewise, call this in the change that saves the top-up.
+pub fn write_to_those_asked(edit tx: Tx, batch_id: Str, top_up: Jar) {
+  for part in top_up.parts {
+    if part.tally.asked == 0 { continue }
+    letter = Letter { batch_id, grower_id: part.share.grower_id, round: top_up.round }
+    Letters {}.add(edit tx, batch_id, letter)
+  }
+}
+
 // Sends the letters until the server stops. account_mail logs what's wrong with the settings.
 pub fn send_all() {
   (mailer, site_url) = (mail_settings.mailer(), mail_settings.site_url()) catch _ { return }
@@ -40,14 +51,14 @@ pub fn send_all() {
 // If this fails, it's called again later.
 fn send(mailer: Mailer, site_url: Href, job: jobs.Job<Letter>) {
   claim before mail.try_send(_, sent) {
-    last wording(_, job.value.batch_id, job.value.grower_id) returned some(checked)
+    last wording(_, job.value.batch_id, job.value.grower_id, job.value.round) returned some(checked)
       and checked.bytes.is_prefix_of(sent.text.bytes)
   }
 
-  Letter { batch_id, grower_id } = job.value
+  Letter { batch_id, grower_id, round } = job.value
   member = database.members().get(grower_id) else return
   if member.disabled { return }
-  words = wording(database.state(), batch_id, grower_id) else return
+  words = wording(database.state(), batch_id, grower_id, round) else return
   address =
     smtp.Address.parse_international(member.name) else fail jobs.give_up(error.other("bad address"))
 
@@ -64,31 +75,37 @@ fn send(mailer: Mailer, site_url: Href, job: jobs.Job<Letter>) {
   }
 }
 
-// Mail can be late, so this returns none if the grower's seed has been ticked off or counted
-// meanwhile.
-fn wording(db: State, batch_id: Str, grower_id: Str) -> Text? {
-  claim (result is none)
-    == (db.receipts.row((batch_id, grower_id)) is not none
-      or db.counts.row((batch_id, grower_id)) is not none)
-  claim if db.is_valid() and result is some(letter) { is_truthful(db, batch_id, grower_id, letter) }
+// Mail can be late, so this returns none if that round's request has been ticked off or counted
+// meanwhile. Nor is someone told to keep all their seed once a top-up has asked for some.
+fn wording(db: State, batch_id: Str, grower_id: Str, round: Int) -> Text? {
+  claim if db.is_valid() and result is some(letter) {
+    is_truthful(db, batch_id, grower_id, round, letter)
+  }
 
-  if db.receipts.has((batch_id, grower_id)) or db.counts.has((batch_id, grower_id)) { return none }
   batch = db.batches.get(batch_id) else panic("a batch is never removed")
   variety: Text = "{batch.variety.name} ({batch.variety.crop})"
   :confirmed(review, _) = batch.stage
     else return "The batch of {variety} has been called off, so all your seed is yours to keep."
 
-  if review.blend.share_of(grower_id) is some(share) and share.drawn > 0 {
-    kept = share.harvest.seeds - share.drawn
-    request: Text = """
-      The blend of {variety} is confirmed.
-      Please hand over {seeds_text(share.drawn)}, and keep {kept.with_commas()}.{advice_line(share.harvest)}
-      """
-    instructions = batch.instructions.trim_end()
-    return if instructions.is_empty() { request } else { "{request}\n\n{instructions}" }
+  tally = db.tally_of(batch_id, review.blend, grower_id)
+  if not tally.was_ever_asked() {
+    return "The blend of {variety} is confirmed. It takes none of your seed, so that's all yours to keep."
   }
 
-  "The blend of {variety} is confirmed. It takes none of your seed, so that's all yours to keep."
+  if tally.awaited() == 0 or round != db.round_of(batch_id) { return none }
+  saved = db.returns.get((batch_id, grower_id)) else panic("a closed batch keeps its returns")
+  kept = saved.harvest.seeds - tally.in_or_awaited()
+  request: Text = "{asking_for(tally.asked, variety, round)}, and keep {kept.with_commas()}.{advice_line(saved.harvest)}"
+  instructions = batch.instructions.trim_end()
+  if instructions.is_empty() { request } else { "{request}\n\n{instructions}" }
+}
+
+fn asking_for(seeds: Int, variety: Str, round: Int) -> Text {
+  if round == 0 {
+    return "The blend of {variety} is confirmed.\nPlease hand over {seeds_text(seeds)}"
+  }
+
+  "Some seed for {variety} didn't arrive. Please hand over {seeds.with_noun("more seed", "more seeds")}"
 }
 
 fn advice_line(harvest: Harvest) -> Text {
@@ -97,10 +114,10 @@ fn advice_line(harvest: Harvest) -> Text {
   if harvest.how_to_take() is some(advice) { "\n{advice}" } else { "" }
 }
 
-// The letter asks for just the grower's share, and has them keep the rest of what they saved. It
-// only asks for seed that the library is still waiting for, and from each of the plants that they
-// reported.
-spec fn is_truthful(db: State, batch_id: Str, grower_id: Str, letter: Str) -> Bool {
+// The letter asks for just what the library is still waiting for, and from each of the plants that
+// the grower reported. It has them keep all that they saved, less that and what they've handed
+// over.
+spec fn is_truthful(db: State, batch_id: Str, grower_id: Str, round: Int, letter: Str) -> Bool {
   batch = db.batches.row(batch_id) else return false
   variety = batch.variety.name.bytes + " (" + batch.variety.crop.bytes + ")"
   if batch.stage is not :confirmed(_, _) {
@@ -109,21 +126,29 @@ spec fn is_truthful(db: State, batch_id: Str, grower_id: Str, letter: Str) -> Bo
   }
 
   opening = "The blend of " + variety + " is confirmed."
-  asked = db.asked_of(batch_id, grower_id)
+  (given, asked) = (db.handed_over_by(batch_id, grower_id), db.still_asked_of(batch_id, grower_id))
   if asked == 0 {
-    return letter.bytes == opening + " It takes none of your seed, so that's all yours to keep."
+    return given == 0
+      and letter.bytes == opening + " It takes none of your seed, so that's all yours to keep."
   }
 
   saved = db.returns.row((batch_id, grower_id)) else return false
-  request = "\nPlease hand over "
-    + decimal_with_commas(asked)
-    + (if asked == 1 { " seed" } else { " seeds" })
-  rest = ", and keep " + decimal_with_commas(saved.harvest.seeds - asked) + "."
-  db.receipts.row((batch_id, grower_id)) is none
-    and 0 < asked <= saved.harvest.seeds
-    and (opening + request + rest + from_each_plant(saved.harvest.plants)).is_prefix_of(
-      letter.bytes
-    )
+  noun = if asked == 1 { " seed" } else { " seeds" }
+  request = if round == 0 {
+    opening + "\nPlease hand over " + decimal_with_commas(asked) + noun
+  } else {
+    "Some seed for "
+      + variety
+      + " didn't arrive. Please hand over "
+      + decimal_with_commas(asked)
+      + " more"
+      + noun
+  }
+
+  rest = ", and keep " + decimal_with_commas(saved.harvest.seeds - given - asked) + "."
+  round == (db.top_ups.row(batch_id)?.round else 0)
+    and 0 < asked <= saved.harvest.seeds - given
+    and (request + rest + from_each_plant(saved.harvest.plants)).is_prefix_of(letter.bytes)
 }
 
 spec fn from_each_plant(plants: Int) -> [u8] {

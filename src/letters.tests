@@ -11,7 +11,7 @@ import ./people { disabling }
 import ./handover { Lopsided, counting, lopsided }
 import ./batches { Plan }
 
-fn only_letter(since: Checkpoint, name: Str) -> Text {
+pub fn only_letter(since: Checkpoint, name: Str) -> Text {
   sent = since.outgoing_calls("MAIL {name}@example.com")
   expect sent.size == 1
   copy last_as_reply(sent).body

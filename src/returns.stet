@@ -18,7 +18,8 @@ pub type Step = waiting | in_review | hand_over | received | not_needed | called
 pub data OwnReturn {
   report: Report,
   handed_over: Int,
-  hand_over: Int,  // What's still asked of them.
+  hand_over: Int,   // What's still asked of them.
+  is_top_up: Bool,  // Whether it's a top-up that asks for that.
   keep: Int,
   step: Step,
   why_set_aside: Text?,
@@ -144,6 +145,7 @@ fn standing_in(db: State, user: User, batch_id: Str) -> Standing {
     report: report_of(user, saved),
     handed_over: tally.handed_over(),
     hand_over: tally.awaited(),
+    is_top_up: tally.awaited() > 0 and not tally.top_ups.is_empty(),
     keep: saved.harvest.seeds - tally.in_or_awaited(),
     why_set_aside: access.why_set_aside(db, user, (batch_id, user.id)),
     step: step_for(summary.status, tally.awaited() > 0, tally.handed_over() > 0),

@@ -62,9 +62,46 @@ pub fn receipts_are_for_seed_drawn(before: State, after: State) -> Bool {
 pub fn counts_are_of_seed_asked_for(before: State, after: State, tx: Tx) -> Bool {
   after.counts.all_changes(before.counts, (key, _, later) => {
     some(:confirmed(review, _)) = after.batches.get(key.0)?.stage else return false
-    asked = review.blend.drawn_from(key.1)
+    asked = before.tally_of(key.0, review.blend, key.2).asked
     is_librarian(tx) and asked > 0 and (later else 0) <= asked
   })
+}
+
+pub fn earlier_counts_are_final(before: State, after: State) -> Bool {
+  after.receipts.all_changes(before.receipts, (key, _, _) => after.round_of(key.0) == 0)
+    and after.counts.all_changes(before.counts, (key, _, _) => {
+      key.1 == before.round_of(key.0) and key.1 == after.round_of(key.0)
+    })
+}
+
+pub fn top_ups_follow_what_came(before: State, after: State, tx: Tx) -> Bool {
+  after.top_ups.all_changes(before.top_ups, (id, _, later) => {
+    next = later else return false
+    jar = jar_in(before, id) else return false
+    is_librarian(tx) and jar.is_short() and not before.finished.has(id) and follows(jar, next)
+  })
+}
+
+// It carries over just what came in, and asks nothing of anyone who has come short.
+fn follows(jar: Jar, next: Jar) -> Bool {
+  if next.round != jar.round + 1 or next.parts.size != jar.parts.size { return false }
+  for i, part in jar.parts {
+    tally = next.parts[i].tally
+    if next.parts[i].share != part.share or tally.settled != part.tally.handed_over() {
+      return false
+    }
+
+    if part.tally.has_come_short() and (tally.asked > 0 or not tally.was_short) { return false }
+  }
+
+  next.target == jar.target
+}
+
+pub fn top_ups_meet_targets(before: State, after: State) -> Bool {
+  after.top_ups.all_changes(
+    before.top_ups,
+    (_, _, later) => later?.contents().meets_target() != false,
+  )
 }
 
 pub fn only_short_jars_are_finished(before: State, after: State, tx: Tx) -> Bool {

@@ -2,6 +2,7 @@
 // rule were weakened or removed.
 import server/private_rows { Private }
 import ../share/blend { Share }
+import ../share/jar { Part, Tally }
 import ../share/seeds { Harvest, Target, Variety }
 import ./state { Return, Review }
 
@@ -189,19 +190,19 @@ test "seed is only ticked off for a grower whom the blend draws on" {
 }
 
 test "only a librarian counts seed in, and no more than was asked for" {
-  expect refusal(confirmed(), "lee", db => db.counts.put(("beans", "ann"), each(0, 99))) == ""
+  expect refusal(confirmed(), "lee", db => db.counts.put(("beans", 0, "ann"), each(0, 99))) == ""
   (user, key, came) = each(
-    ("ann", ("beans", "ann"), 99),
-    ("lee", ("beans", "ann"), 101),
-    ("lee", ("beans", "bo"), 0),
-    ("lee", ("peas", "bo"), 0),
+    ("ann", ("beans", 0, "ann"), 99),
+    ("lee", ("beans", 0, "ann"), 101),
+    ("lee", ("beans", 0, "bo"), 0),
+    ("lee", ("peas", 0, "bo"), 0),
   )
   expect refusal(confirmed(), user, db => db.counts.put(key, came)).contains("counts seed in")
 }
 
 fn with_count(came: Int) -> State {
   var db = confirmed()
-  db.counts.put(("beans", "ann"), came)
+  db.counts.put(("beans", 0, "ann"), came)
   db
 }
 
@@ -218,7 +219,73 @@ test "changing a tick or a count undoes finishing" {
   var before = with_count(99)
   finish(edit before)
   expect refusal(before, "lee", tick_off_ann).contains("undoes")
-  expect refusal(before, "lee", db => db.counts.remove(("beans", "ann"))).contains("undoes")
+  expect refusal(before, "lee", db => db.counts.remove(("beans", 0, "ann"))).contains("undoes")
+}
+
+// Ann and Bo were asked for 50 each. Hers came, and only 20 of his.
+fn short_jar() -> State {
+  var db = collecting()
+  put_return(edit db, "beans", "bo", 500, 10)
+  db = reviewed(db, [share("ann", 50), share("bo", 50)])
+  confirm(edit db)
+  tick_off_ann(edit db)
+  db.counts.put(("beans", 0, "bo"), 20)
+  db
+}
+
+fn top_up_of(ann: Tally, bo: Tally = Tally { settled: 20, was_short: true, asked: 0 }) -> Jar {
+  parts: List<Part> = [
+    Part { share: share("ann", 50), tally: ann },
+    Part { share: share("bo", 50), tally: bo },
+  ]
+  Jar { target: batch_of("Bean").target, round: 1, parts }
+}
+
+fn top_up(edit db: State) {
+  db.top_ups.put("beans", top_up_of(Tally { settled: 50, asked: 30 }))
+}
+
+test "only a librarian tops a jar up, while it's short" {
+  expect refusal(short_jar(), "lee", top_up) == ""
+  expect refusal(short_jar(), "ann", top_up).contains("tops a jar up")
+
+  var awaiting = short_jar(), finished = short_jar(), topped_up = short_jar()
+  awaiting.counts.remove(("beans", 0, "bo"))
+  finish(edit finished)
+  top_up(edit topped_up)
+  expect refusal(each(collecting(), awaiting, finished), "lee", top_up).contains("tops a jar up")
+  expect refusal(topped_up, "lee", db => db.top_ups.remove("beans")).contains("tops a jar up")
+}
+
+test "a top-up carries over what really came, and leaves out whoever came short" {
+  ann = Tally { settled: 50, asked: 30 }
+  next = each(
+    top_up_of(Tally { settled: 51, asked: 29 }),
+    top_up_of(Tally { settled: 50, asked: 29 }, bo: Tally {
+      settled: 20,
+      was_short: true,
+      asked: 1,
+    }),
+    top_up_of(ann, bo: Tally { settled: 20, asked: 0 }),
+    Jar { ..top_up_of(ann), round: 2 },
+  )
+  expect refusal(short_jar(), "lee", db => db.top_ups.put("beans", next)).contains("really came")
+}
+
+test "a top-up would give the jar its seeds" {
+  next = top_up_of(Tally { settled: 50, asked: each(29, 31) })
+  expect refusal(short_jar(), "lee", db => db.top_ups.put("beans", next)).contains("its seeds")
+}
+
+test "a top-up makes the earlier ticks and counts final" {
+  var before = short_jar()
+  top_up(edit before)
+  expect refusal(before, "lee", db => db.counts.put(("beans", 1, "ann"), 30)) == ""
+  expect refusal(before, "lee", db => db.counts.put(("beans", 1, "ann"), 31)).contains("asked for")
+  expect refusal(before, "lee", db => db.counts.put(("beans", 0, "bo"), 0)).contains("asked for")
+  expect refusal(before, "lee", db => db.counts.put(("beans", each(0, 2), "ann"), 1))
+    .contains("final")
+  expect refusal(before, "lee", db => db.receipts.remove(("beans", "ann"))).contains("final")
 }
 
 fn tick_off_ann(edit db: State) { db.receipts.put(("beans", "ann"), Moment.epoch()) }

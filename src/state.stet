@@ -81,10 +81,12 @@ pub type State {
   // Why a return is set aside, by batch id and grower id. This outlasts a withdrawal, so that
   // reporting again doesn't undo it.
   pub exclusions: store.Table<(Text, Text), Private<Reason>> = store.Table(),
-  // When each grower handed all of their share over, by batch id and grower id.
+  // When each grower handed all of their share of the blend over, by batch id and grower id.
   pub receipts: store.Table<(Text, Text), Moment> = store.Table(),
-  // How many seeds came, where there's no receipt. By batch id and grower id.
-  pub counts: store.Table<(Text, Text), SeedsCame> = store.Table(),
+  // How many seeds came of any other request, by batch id, round and grower id.
+  pub counts: store.Table<(Text, Int, Text), SeedsCame> = store.Table(),
+  // Each jar as its latest top-up left it, before any of that was counted in. By batch id.
+  pub top_ups: store.Table<Text, Jar> = store.Table(),
   // When each short jar was finished as it is, by batch id.
   pub finished: store.Table<Text, Moment> = store.Table(),
 }
@@ -113,8 +115,16 @@ pub State is saved_state.Stored {
   // nothing is saved. A `proved require` has `stet prove` show that no mutation can break it.
   fn rules(before: State, after: State, edit tx: saved_state.Tx) {
     // A new table won't compile until it's listed here. Give it a rule first.
-    State { names: _, batches: _, returns: _, exclusions: _, receipts: _, counts: _, finished: _ } =
-      after
+    State {
+      names: _,
+      batches: _,
+      returns: _,
+      exclusions: _,
+      receipts: _,
+      counts: _,
+      top_ups: _,
+      finished: _,
+    } = after
 
     tx.guard_rule(
       "only a librarian can set someone else's name",
@@ -156,6 +166,24 @@ pub State is saved_state.Stored {
       rules.counts_are_of_seed_asked_for(before, after, tx),
     )
     proved require kept_counts
+
+    kept_final = tx.keeps_rule(
+      "a top-up makes the earlier ticks and counts final",
+      rules.earlier_counts_are_final(before, after),
+    )
+    proved require kept_final
+
+    kept_top_ups = tx.keeps_rule(
+      "only a librarian tops a jar up, while it's short and from what really came",
+      rules.top_ups_follow_what_came(before, after, tx),
+    )
+    proved require kept_top_ups
+
+    kept_full = tx.keeps_rule(
+      "a top-up would give the jar its seeds and its parent plants",
+      rules.top_ups_meet_targets(before, after),
+    )
+    proved require kept_full
 
     kept_finished = tx.keeps_rule(
       "only a librarian finishes a jar, and only while it's short",
@@ -320,9 +348,10 @@ pub spec fn State.asked_of(self, batch_id: Str, grower_id: Str) -> Int {
 // A confirmed batch's jar, with all that has been ticked off or counted.
 pub fn State.jar_of(self, batch_id: Str, batch: Batch) -> Jar? {
   :confirmed(review, _) = batch.stage else return none
-  var jar = Jar(review.blend)
+  var jar = @top_ups.get(batch_id) else Jar(review.blend)
+  round = jar.round
   for edit part in jar.parts {
-    part.tally = @counted(batch_id, part.share.grower_id, part.tally)
+    part.tally.came = @came(batch_id, round, part.share.grower_id, part.tally.asked)
   }
 
   jar
@@ -330,26 +359,44 @@ pub fn State.jar_of(self, batch_id: Str, batch: Batch) -> Jar? {
 
 // One grower's tally in a confirmed batch's jar, without looking up everyone else's.
 pub fn State.tally_of(self, batch_id: Str, confirmed: Blend, grower_id: Str) -> Tally {
-  @counted(batch_id, grower_id, Tally { asked: confirmed.drawn_from(grower_id) })
+  (round, tally) = match @top_ups.get(batch_id) {
+    some(jar) => (jar.round, jar.tally_of(grower_id))
+    none => (0, Tally { asked: confirmed.drawn_from(grower_id) })
+  }
+
+  Tally { ..tally, came: @came(batch_id, round, grower_id, tally.asked) }
 }
 
-fn State.counted(self, batch_id: Str, grower_id: Str, take tally: Tally) -> Tally {
-  if @receipts.has((batch_id, grower_id)) { return Tally { ..tally, came: tally.asked } }
-  Tally { ..tally, came: @counts.get((batch_id, grower_id)).map(came => Int(came)) }
+// How many times a batch's jar has been topped up.
+pub fn State.round_of(self, batch_id: Str) -> Int { @top_ups.get(batch_id)?.round else 0 }
+
+fn State.came(self, batch_id: Str, round: Int, grower_id: Str, asked: Int) -> Int? {
+  if round == 0 and @receipts.has((batch_id, grower_id)) { return asked }
+  @counts.get((batch_id, round, grower_id)).map(came => Int(came))
 }
 
-// How many of the seeds that a grower was asked for came, if they've been ticked off or counted.
+// What the latest round asks of a grower.
+pub spec fn State.last_asked_of(self, batch_id: Str, grower_id: Str) -> Int {
+  @top_ups.row(batch_id)?.tally_of(grower_id).asked else @asked_of(batch_id, grower_id)
+}
+
+// How much of that came, if it's been ticked off or counted.
 pub spec fn State.came_from(self, batch_id: Str, grower_id: Str) -> Int? {
   if @batches.row(batch_id)?.stage is not some(:confirmed(_, _)) { return none }
-  if @receipts.row((batch_id, grower_id)) is not none { return @asked_of(batch_id, grower_id) }
-  came = try @counts.row((batch_id, grower_id))
+  round = @top_ups.row(batch_id)?.round else 0
+  if round == 0 and @receipts.row((batch_id, grower_id)) is not none {
+    return @last_asked_of(batch_id, grower_id)
+  }
+
+  came = try @counts.row((batch_id, round, grower_id))
   some(came)
 }
 
 pub spec fn State.handed_over_by(self, batch_id: Str, grower_id: Str) -> Int {
-  @came_from(batch_id, grower_id) else 0
+  (@top_ups.row(batch_id)?.tally_of(grower_id).settled else 0)
+    + (@came_from(batch_id, grower_id) else 0)
 }
 
 pub spec fn State.still_asked_of(self, batch_id: Str, grower_id: Str) -> Int {
-  if @came_from(batch_id, grower_id) is none { @asked_of(batch_id, grower_id) } else { 0 }
+  if @came_from(batch_id, grower_id) is none { @last_asked_of(batch_id, grower_id) } else { 0 }
 }

@@ -1,4 +1,5 @@
 // Ticking a grower's seed off, or counting what came of it.
+import calls { Seen }
 import widgets/dialog
 import ../../share/jar { Tally }
 import ../../share/seeds { SeedsCame, seeds_text }
@@ -6,10 +7,14 @@ import ../../src/desk { Line }
 import ../../src/handover
 import ./layout { Field }
 
-pub view Received(batch_id: Text, line: Line, tally: Tally, on.count) {
+pub view Received(batch_id: Text, round: Seen<Int>, line: Line, tally: Tally, on.count) {
   // The box shows the value that's being saved until the server replies.
   live pending = Server.handover.count_in.pending
-    .last_where(call => call.args.batch_id == batch_id and call.args.grower_id == line.grower_id)
+    .last_where(
+      call => call.args.batch_id == batch_id
+        and call.args.grower_id == line.grower_id
+        and call.args.round.value == round.value
+    )
     .map(call => call.args.came == tally.asked)
 
   <div class="received">
@@ -20,6 +25,7 @@ pub view Received(batch_id: Text, line: Line, tally: Tally, on.count) {
       on.change={Server.handover.count_in(
         batch_id,
         line.grower_id,
+        round,
         if checked { tally.asked } else { none },
       )}
     />
@@ -33,9 +39,9 @@ pub view Received(batch_id: Text, line: Line, tally: Tally, on.count) {
   </div>
 }
 
-pub view CountDialog(batch_id: Text, line: Line, tally: Tally, on.close) {
+pub view CountDialog(batch_id: Text, round: Seen<Int>, line: Line, tally: Tally, on.close) {
   fn record(came: SeedsCame?) {
-    await Server.handover.count_in(batch_id, line.grower_id, came)
+    await Server.handover.count_in(batch_id, line.grower_id, round, came)
     await on.close()
   }
 

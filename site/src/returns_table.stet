@@ -1,5 +1,6 @@
 // Every return for a batch, and how the blend divides it.
 import avatar { Avatar }
+import calls
 import fields
 import extra/data_table
 import ../../src/desk { Line, Sheet }
@@ -65,6 +66,9 @@ pub view ReturnsTable(sheet: Sheet) {
   ]
   live rows = sheet.lines.map(line => ReturnRow(line))
   live table = data_table.table(@rows, row => row.grower_id, @columns, default_sort: "name")
+
+  // A top-up changes what a tick means, so one that has only just appeared stops the next.
+  live decision = calls.deciding_on(sheet.round)
   var asking_about: Line? = none
   var counting_id: Text? = none
 
@@ -83,6 +87,7 @@ pub view ReturnsTable(sheet: Sheet) {
             and tally.asked > 0 {
           <Received
             batch_id={sheet.batch.id}
+            round={@decision.seen}
             line={line}
             tally={tally}
             on.count={@counting_id = line.grower_id}
@@ -111,6 +116,7 @@ pub view ReturnsTable(sheet: Sheet) {
   if @counting_id is some(id) and line_for(sheet, id) is some(line) and line.tally is some(tally) {
     <CountDialog
       batch_id={sheet.batch.id}
+      round={@decision.seen}
       line={line}
       tally={tally}
       key={id}

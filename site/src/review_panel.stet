@@ -45,8 +45,8 @@ pub view ReviewPanel(sheet: Sheet) {
         }
       }
       :confirmed => <AwaitingSeed sheet={sheet}/>
-      :short => if sheet.shortfall is some(shortfall) {
-        <ShortJar sheet={sheet} shortfall={shortfall}/>
+      :short => if sheet.top_up is some(top_up) {
+        <ShortJar sheet={sheet} top_up={top_up}/>
       }
       :complete => <JarLabel sheet={sheet}/>
       :called_off => <Words title="Called off">

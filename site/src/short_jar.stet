@@ -2,13 +2,14 @@
 import calls
 import widgets/dialog
 import ../../share/blend { Blend }
+import ../../share/jar { Jar, Shortfall }
 import ../../share/seeds { plants_text, seeds_text }
 import ../../src/desk { Sheet }
-import ../../src/short_jars { Shortfall }
+import ../../src/short_jars
 import ./panel_words { Words }
 
-pub view ShortJar(sheet: Sheet, shortfall: Shortfall) {
-  live decision = calls.deciding_on(shortfall)
+pub view ShortJar(sheet: Sheet, top_up: Jar) {
+  live decision = calls.deciding_on(Shortfall(top_up))
 
   action finish() {
     skip if running
