@@ -325,7 +325,7 @@ test "a count that's too large, negative, a fraction or blank is refused"
     ("151", "They were only asked for 150 seeds."),
     ("-1", "Enter a whole number of seeds, or 0 if none are coming."),
     ("1.5", "whole number"),
-    (" ", ""),
+    (" ", "This is required."),
   )
   play(() => {
     Season { librarian, beans, .. } = confirmed_season()

@@ -2,11 +2,17 @@ import calls { ExportCall }
 import test_tabs { BrowserTab, css }
 import server/scenarios { TestClient, checkpoint, power_loss, set_peer, start, wait }
 import ../share/status { Status }
+import ./account { joined, signed_in }
+import ./batches { open_beans }
 import ./desk { Season }
-import ./handover { confirmed_season, count_all, counting, enter_count, unconfirmed_season }
+import ./exclusions { setting_aside }
+import ./handover {
+  confirmed_season, count_all, counting, enter_count, figures_for, unconfirmed_season,
+}
 import ./letters { only_letter }
 import ./main { play }
-import ./people { invited }
+import ./people { disabling, enabling, invited }
+import ./returns { reporting }
 import ./reviews { review_and_confirm }
 
 fn seen_shortfall(librarian: TestClient, batch_id: Str) -> Seen<Shortfall> {
@@ -156,5 +162,209 @@ test "after an outage, a grower is only mailed the request that's still awaited"
     } else {
       expect only_letter(since, "Bo").contains("hand over 80 more seeds")
     }
+  })
+}
+
+fn asks(desk: BrowserTab) -> Text { desk.texts(css(".asks")).join("") }
+fn lacking(desk: BrowserTab) -> Text { desk.texts(css(".lacking")).join("") }
+
+fn press_top_up(desk: BrowserTab) {
+  desk.click("Top up the jar")
+  desk.click("Top it up")
+}
+
+fn tick(desk: BrowserTab, names: [Str]) {
+  for name in names { desk.click("Received from {name}") }
+}
+
+test "a librarian tops a jar up, and its growers are counted in as before"
+    with scenarios, test_tabs {
+  play(() => {
+    Season { librarian, beans, ann, cy, .. } = short_season()
+    desk = librarian.open_tab("/desk/{beans}")
+    expect asks(desk) == "A top-up would ask Ann for 70 more and Bo for 80 more."
+      and lacking(desk) == ""
+    desk.click("Top up the jar")
+    expect desk.has_text(
+      css("dialog"),
+      "The jar would have 600 seeds from 30 plants, and be as varied as 30 plants.",
+    )
+    expect desk.has_text(css("dialog"), "All the earlier ticks and counts become final.")
+    desk.click("Top it up")
+    expect desk.has_text(
+      css(".next-step"),
+      "450 of 600 seeds have come in. Still to come: Ann and Bo.",
+    )
+    expect desk.texts(css(".stats dt + dd")) == ["600", "30", "30 plants", "4,930"]
+    expect not desk.is_checked("Received from Ann") and not desk.is_visible("Received from Cy")
+
+    expect figures_for(ann, beans) == "150 70 4,780" and figures_for(cy, beans) == "0 0 150"
+    home = ann.open_tab("/")
+    expect home.is_visible("Time to hand over") and home.count(css(".due .how-to-take")) == 1
+    expect home.texts(css(".due .part"))
+      == ["Some seed didn't arrive. You've handed over 150. Hand over 70 more and keep 4,780."]
+    expect cy.open_tab("/").count(css(".due")) == 0
+
+    tick(desk, ["Ann", "Bo"])
+    expect label(desk) == "600 seeds from 30 plants · as varied as 30 plants · 2 growers"
+    expect ann.open_tab("/").texts(css(".past .outcome")) == ["You gave 220 and kept 4,780."]
+  })
+}
+
+test "a top-up that comes short is followed by another" with scenarios, test_tabs {
+  play(() => {
+    Season { librarian, beans, bo, .. } = short_season()
+    desk = librarian.open_tab("/desk/{beans}")
+    press_top_up(desk)
+    enter_count(desk, "Bo", "30")
+    for came in [some(0), some(12), none] {
+      expect librarian.send(counting(librarian, beans, "Cy", came)) fails e
+        and e.message.contains("final")
+    }
+
+    tick(desk, ["Ann"])
+    expect asks(desk) == "A top-up would ask Ann for 50 more."
+    wait(1m)
+    since = checkpoint()
+    press_top_up(desk)
+    wait(1m)
+    expect only_letter(since, "Ann").contains("hand over 50 more seeds, and keep 4,730.")
+    expect since.outgoing_calls("MAIL Bo@example.com").is_empty()
+
+    tick(desk, ["Ann"])
+    expect figures_for(bo, beans) == "330 0 50"
+    expect label(desk) == "600 seeds from 30 plants · as varied as 28 plants · 2 growers"
+    expect desk.texts(css(".hand-over")) == ["150", "300", "150"]
+    expect desk.texts(css(".top-ups")) == ["70 + 50", "80", ""]
+    expect desk.texts(css(".came")) == ["270", "330", "0"]
+  })
+}
+
+test "a top-up needs the batch's fewest plants" with scenarios, test_tabs {
+  play(() => {
+    Season { librarian, beans, .. } = confirmed_season(fewest_plants: 50)
+    count_all(librarian, beans, [("Ann", 150), ("Bo", 300), ("Cy", 0)])
+    desk = librarian.open_tab("/desk/{beans}")
+    expect lacking(desk) == "It can't be topped up, since 20 plants would be lacking."
+    expect not desk.is_visible("Top up the jar")
+    expect librarian.send(topping_up(librarian, beans)) fails e
+      and e.message.contains("20 plants would be lacking")
+
+    desk.click("Finish as it is")
+    desk.click("Finish it")
+    enter_count(desk, "Cy", "12")
+    expect lacking(desk) == "It can't be topped up, since 8 plants would be lacking."
+    enter_count(desk, "Cy", "25")
+    expect asks(desk) == "A top-up would ask Ann for 45 more and Bo for 80 more."
+    press_top_up(desk)
+    tick(desk, ["Ann", "Bo"])
+    expect label(desk) == "600 seeds from 55 plants · as varied as 33 plants · 3 growers"
+  })
+}
+
+test "a top-up asks nothing of a grower who is set aside or disabled" with scenarios, test_tabs {
+  play(() => {
+    Season { librarian, beans, .. } = unconfirmed_season()
+    joined("Di").send(reporting(beans, 9_000, 40))
+    librarian.send(setting_aside(librarian, beans, "Di"))
+    review_and_confirm(librarian, beans)
+    count_all(librarian, beans, [("Ann", 150), ("Bo", 300), ("Cy", 0)])
+    desk = librarian.open_tab("/desk/{beans}")
+    expect asks(desk) == "A top-up would ask Ann for 70 more and Bo for 80 more."
+
+    desk.click("Top up the jar")
+    librarian.send(disabling(librarian, "Ann"))
+    desk.click("Top it up")
+    wait(15s)
+    expect status(librarian, beans) is :short
+    expect lacking(desk) == "It can't be topped up, since 70 seeds would be lacking."
+
+    librarian.send(enabling(librarian, "Ann"))
+    wait(15s)
+    expect asks(desk) == "A top-up would ask Ann for 70 more and Bo for 80 more."
+      and lacking(desk) == ""
+  })
+}
+
+// Mail is down at first, so Cy's letter that all her seed is hers would come after her top-up's.
+test "a grower whose share rounded to nothing can be asked" with scenarios, test_tabs {
+  play(() => {
+    librarian = signed_in("admin")
+    beans = open_beans(librarian, seeds: 2, fewest_plants: 2)
+    for name in ["Ann", "Bo", "Cy", "Di"] { joined(name).send(reporting(beans, 100, 5)) }
+    set_peer("smtp", :down)
+    review_and_confirm(librarian, beans)
+    desk = librarian.open_tab("/desk/{beans}")
+    expect desk.texts(css(".hand-over")) == ["1", "1", "0", "0"]
+    expect librarian.send(counting(librarian, beans, "Cy", 0)) fails e
+      and e.message.contains("takes no seed")
+
+    enter_count(desk, "Ann", "0")
+    tick(desk, ["Bo"])
+    expect asks(desk) == "A top-up would ask Bo for 1 more."
+    press_top_up(desk)
+    enter_count(desk, "Bo", "0")
+    expect asks(desk) == "A top-up would ask Cy for 1 more."
+    press_top_up(desk)
+
+    since = checkpoint()
+    set_peer("smtp", :ok)
+    wait(15m)
+    expect only_letter(since, "Cy").contains("Please hand over 1 more seed, and keep 99.")
+    expect only_letter(since, "Di").contains("It takes none of your seed")
+    tick(desk, ["Cy"])
+    expect label(desk) == "2 seeds from 2 plants · as varied as 2 plants · 2 growers"
+  })
+}
+
+test "a tick or a count from a page that hasn't shown the top-up is refused"
+    with scenarios, test_tabs {
+  (is_tick, has_caught_up) = (each(true, false), each(false, true))
+  play(() => {
+    Season { librarian, beans, ann, .. } = confirmed_season()
+    desk = invited("liz", :librarian).0.open_tab("/desk/{beans}")
+    if not is_tick {
+      desk.click("Count Ann's seed")
+      desk.type("Seeds that came", "60")
+    }
+
+    if not has_caught_up { desk.set_network(:offline) }
+    count_all(librarian, beans, [("Ann", 150), ("Bo", 300), ("Cy", 0)])
+    librarian.send(topping_up(librarian, beans))
+    wait(5s)
+    expect desk.has_text(
+      css(".next-step"),
+      if has_caught_up { "450 of 600" } else { "Ann, Bo, and Cy" },
+    )
+    desk.click(if is_tick { "Received from Ann" } else { "Save the count" })
+    desk.set_network(:ok)
+    wait(20s)
+    expect figures_for(ann, beans) == "150 70 4,780"
+    expect not desk.is_checked("Received from Ann")
+    if not has_caught_up {
+      expect desk.screen().contains("This jar has just been topped up.")
+    }
+
+    // They've now been told, and can try again.
+    desk.click(if is_tick { "Received from Ann" } else { "Save the count" })
+    expect figures_for(ann, beans) == if is_tick { "220 0 4,780" } else { "210 0 4,790" }
+  })
+}
+
+test "a question that was asked before a count changed decides nothing" with scenarios, test_tabs {
+  (button, answer) = each(("Top up the jar", "Top it up"), ("Finish as it is", "Finish it"))
+  (pause, is_cleared_first) = (each(0s, 15s), each(false, true))
+  play(() => {
+    Season { librarian, beans, .. } = short_season()
+    desk = invited("liz", :librarian).0.open_tab("/desk/{beans}")
+    desk.click(button)
+    if is_cleared_first { librarian.send(counting(librarian, beans, "Cy", none)) }
+    wait(pause)
+    count_all(librarian, beans, [("Cy", 25)])
+    wait(pause)
+    if desk.is_visible(answer) { desk.click(answer) }
+    wait(15s)
+    expect status(librarian, beans) is :short
+    expect asks(desk) == "A top-up would ask Ann for 45 more and Bo for 80 more."
   })
 }

@@ -54,7 +54,13 @@ pub view CountDialog(batch_id: Text, round: Seen<Int>, line: Line, tally: Tally,
       <p class="written">{line.email}</p>
     </hgroup>
     <p class="asked">
-      "They were asked for {seeds_text(tally.asked)}. "
+      if round.value == 0 {
+        "They were asked for {seeds_text(tally.asked)}. "
+      } else if tally.asked == 0 {
+        "The latest top-up asks nothing of them, so what they've handed over is final. "
+      } else {
+        "The latest top-up asked them for {tally.asked.with_noun("more seed", "more seeds")}. Count only those. "
+      }
       if tally.came is some(came) { "It's recorded that {came.with_commas()} came." }
     </p>
     <p>"If you count fewer, the rest won't be awaited. Enter 0 if none are coming."</p>

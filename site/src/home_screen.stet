@@ -71,6 +71,12 @@ view Packet(batch: Summary, own: OwnReturn?) {
     <p class="part">
       if own?.why_set_aside is not none {
         <span class="warning">"Your return has been set aside. See why →"</span>
+      } else if own is some(saved) and saved.is_top_up {
+        "Some seed didn't arrive. You've handed over " <b>{saved.handed_over.with_commas()}</b> ". "
+        "Hand over "
+        <b>{saved.hand_over.with_commas()}</b>
+        " more and keep "
+        <b>{saved.keep.with_commas()}</b> "."
       } else if own is some(saved) {
         if batch.status.is_open() { "So far, you'd hand over " } else { "Hand over " }
         <b>{saved.hand_over.with_commas()}</b> " and keep " <b>{saved.keep.with_commas()}</b> "."

@@ -1,8 +1,9 @@
 .division { display: flex; flex-wrap: wrap; justify-content: space-between; gap: 1rem; margin: 0 }
 .division dt { color: var(--muted-foreground) }
 .division dd { margin: 0; font: 600 2.75rem/1.15 var(--font-heading) }
+.given { flex-grow: 1 }
 .given dd { color: var(--leaf) }
-.kept { text-align: end }
+.kept { margin-inline-start: auto; text-align: end }
 .kept dd { color: var(--ochre-text) }
 
 .seeds { display: grid; grid: auto auto / auto-flow 1fr; gap: 0.4rem 1.3% }

@@ -39,7 +39,7 @@ pub view OwnShare(batch: Summary, own: OwnReturn) {
         "A librarian has set your return aside, so it's all yours to keep. They said: {reason}"
       </p>
     } else {
-      <Advice step={own.step}/>
+      <Advice step={own.step} is_top_up={own.is_top_up}/>
       <HowToTake own={own}/>
     }
     if not own.report.note.is_blank() {
@@ -54,11 +54,13 @@ pub view OwnShare(batch: Summary, own: OwnReturn) {
   }
 }
 
-view Advice(step: Step) {
+view Advice(step: Step, is_top_up: Bool) {
   <p class="alert" class.success={step is :hand_over | :received} role="status">
     match step {
       :waiting => "These figures move as others report, so keep all your seed until the blend is confirmed."
       :in_review => "A librarian is reviewing the blend. You can still change your return, and they'll review it again."
+      :hand_over
+        if is_top_up => "Some seed didn't arrive, so the library is topping up its jar. Please bring in what's still asked for."
       :hand_over => "The blend is confirmed. Please bring your share in."
       :received => "The library has your seed. Thank you!"
       :called_off => "This batch was called off, so all your seed is yours to keep."

@@ -20,6 +20,7 @@ data ReturnRow {
   plants: Int,
   seeds: Int,
   hand_over: Int,
+  top_ups: Text,
   came: Int,
   per_plant: F64,
   keep: Int,
@@ -41,6 +42,7 @@ fn ReturnRow.new(line: Line) -> ReturnRow {
     plants: line.harvest.plants,
     seeds: line.harvest.seeds,
     hand_over: line.hand_over,
+    top_ups: line.tally?.top_ups.map(seeds => seeds.with_commas()).join(" + ") else "",
     came: line.tally?.handed_over() else 0,
     per_plant: F64(seeds_given(line)) / F64(line.harvest.plants),
     keep: line.harvest.seeds - seeds_given(line),
@@ -55,6 +57,13 @@ pub view ReturnsTable(sheet: Sheet) {
     data_table.column("plants", "Plants"),
     data_table.column("seeds", "Saved"),
     data_table.column("hand_over", if @is_confirmed { "Share" } else { "Hands over" }),
+    data_table.column(
+      "top_ups",
+      "Top-ups",
+      sortable: false,
+      hidden: sheet.round == 0,
+      numeric: true,
+    ),
     data_table.column("came", "Came", hidden: not @is_confirmed),
     data_table.column("per_plant", "Per plant", cell_class: "wide-only"),
     data_table.column("keep", "Keeps"),
@@ -79,6 +88,7 @@ pub view ReturnsTable(sheet: Sheet) {
         "plants" => "{row.plants.with_commas()}"
         "seeds" => "{row.seeds.with_commas()}"
         "hand_over" => <b class="hand-over">{row.hand_over.with_commas()}</b>
+        "top_ups" => <span class="top-ups">{row.top_ups}</span>
         "came" => <span class="came">{row.came.with_commas()}</span>
         "per_plant" => "{row.per_plant.to_fixed(1)}"
         "keep" => "{row.keep.with_commas()}"

@@ -1,0 +1,1 @@
+.lacking { margin-block: 0.3rem 0 }
