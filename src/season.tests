@@ -1,6 +1,7 @@
 // Plays generated seasons on the server, and on a plain model that's written from NOTES.md.
 import calls { Seen }
 import server/scenarios { TestClient, kill, start }
+import ../share/jar { Tally }
 import ../share/seeds { plants_text, seeds_text }
 import ../share/status { Status }
 import ./account { joined, signed_in }
@@ -11,6 +12,7 @@ import ./main { play }
 import ./people { disabling, enabling, invited }
 import ./returns { changing, reporting, withdrawing }
 import ./reviews { confirming, reviewing, set_target }
+import ./short_jars { finishing, topping_up }
 import ./desk
 
 // These are in the order that they join.
@@ -19,6 +21,7 @@ type Librarian = admin | liz
 
 // The numbers are small, so that shortages, ties and shares of nothing are common.
 type Count = Int where 1 <= it <= 6
+type Came = Int where 0 <= it <= 3
 
 type Action =
   | save(Grower, plants: Count, spare_seeds: Count)
@@ -31,30 +34,40 @@ type Action =
   | review(Librarian)
   | confirm(Librarian)
   | tick(Grower, is_received: Bool)
+  | count(Grower, Came)
+  | top_up
+  | finish
   | restart
 
 type Actions = List<Action> where it.size <= 12
 
 data Saved { seeds: Int, plants: Int }
 
+// One grower's part in the blend, which is round 0, or in a top-up.
+data Request { grower: Int, round: Int, asked: Int, came: Int? = none }
+
 data Model {
   size: Int = 4,
   fewest_plants: Int = 2,
-  saved: List<Saved?> = [none, none, none],  // by grower, as the next three are
+  saved: List<Saved?> = [none, none, none],  // by grower, as the next two are
   is_aside: List<Bool> = [false, false, false],
-  is_received: List<Bool> = [false, false, false],
   is_disabled: List<Bool> = [false, false, false],
   reviewer: Librarian? = none,
   has_changed: Bool = false,  // since the review began
   is_confirmed: Bool = false,
+  requests: List<Request> = [],
+  round: Int = 0,
+  is_finished: Bool = false,
 }
+
+fn Model.shares(self) -> List<Int> { divide(@size, Grower.all.map(grower => @in_blend(grower))) }
 
 // Takes all the seed of each grower who is short, divides the rest of the batch by plants, and
 // gives each odd seed to the largest remainder.
-fn Model.shares(self) -> List<Int> {
-  var shares: List<Int> = [0, 0, 0], left = @size, others = List<(Int, Saved)>()
-  for i, saved in @saved {
-    if saved is some(it) and not @is_aside[i] { others.push((i, it)) }
+fn divide(size: Int, offers: [Saved?]) -> List<Int> {
+  var shares: List<Int> = [0, 0, 0], left = size, others = List<(Int, Saved)>()
+  for i, saved in offers {
+    if saved is some(it) { others.push((i, it)) }
   }
 
   loop {
@@ -68,34 +81,77 @@ fn Model.shares(self) -> List<Int> {
   if others.is_empty() { return shares }
   plants = others.sum(it => it.1.plants)
   for (i, saved) in others { shares[i] = left * saved.plants / plants }
-  odd_seeds = @size - shares.sum()
+  odd_seeds = size - shares.sum()
   in_line = others.sorted_by(it => (-(left * it.1.plants % plants), it.0))
   for (i, _) in in_line[..odd_seeds] { shares[i] += 1 }
   shares
 }
 
+fn Model.handed_over(self, grower: Int) -> Int {
+  @requests.filter(it => it.grower == grower).sum(it => it.came else 0)
+}
+
+fn Model.still_asked(self, grower: Int) -> Int {
+  if not @is_confirmed { return @shares()[grower] }
+  @requests.filter(it => it.grower == grower and it.came is none).sum(it => it.asked)
+}
+
+fn Model.seeds(self) -> List<Int> { [0, 1, 2].map(i => @handed_over(i) + @still_asked(i)) }
+
+fn Model.has_come_short(self, grower: Int) -> Bool {
+  @requests.any(it => it.grower == grower and (it.came else it.asked) < it.asked)
+}
+
+fn Model.top_up(self) -> List<Int> {
+  offers = [0, 1, 2].map(i => {
+    saved = try @in_blend(Grower.all[i])
+    if @is_disabled[i] or @has_come_short(i) { return none }
+    some(Saved { ..saved, seeds: saved.seeds - @handed_over(i) })
+  })
+
+  divide(@size - @seeds().sum(), offers)
+}
+
+fn Model.ask(edit self, amounts: [Int]) {
+  for grower, asked in amounts {
+    if asked > 0 { @requests.push(Request { grower, round: @round, asked }) }
+  }
+}
+
+// What a tick stands for. It's 0 if the latest round asks nothing of them.
+fn Model.last_asked(self, grower: Grower) -> Int {
+  @requests.filter(it => it.grower == Int(grower) and it.round == @round).sum(it => it.asked)
+}
+
+fn Model.count(edit self, grower: Grower, came: Int?) -> Bool {
+  at = @requests.find_where(it => it.grower == Int(grower) and it.round == @round) else return false
+  if (came else 0) > @requests[at].asked { return false }
+  if came != @requests[at].came { @is_finished = false }
+  @requests[at].came = came
+  true
+}
+
 fn Model.parent_plants(self) -> Int {
-  shares = @shares()
-  [0, 1, 2].sum(i => min(shares[i], @saved[i]?.plants else 0))
+  seeds = @seeds()
+  [0, 1, 2].sum(i => min(seeds[i], @saved[i]?.plants else 0))
 }
 
 fn Model.totals(self) -> Totals {
   Totals {
-    growers: @shares().count(share => share > 0),
+    growers: @seeds().count(seeds => seeds > 0),
     seeds_saved: [0, 1, 2].sum(i => if @is_aside[i] { 0 } else { @saved[i]?.seeds else 0 }),
     parent_plants: @parent_plants(),
   }
 }
 
 fn Model.is_enough(self) -> Bool {
-  @shares().sum() == @size and @parent_plants() >= @fewest_plants
+  @seeds().sum() == @size and @parent_plants() >= @fewest_plants
 }
 
 fn Model.status(self) -> Status {
   if @is_confirmed {
-    shares = @shares()
-    is_all_in = [0, 1, 2].all(i => shares[i] == 0 or @is_received[i])
-    return if is_all_in { :complete } else { :confirmed }
+    if @requests.any(it => it.came is none) { return :confirmed }
+    return if @seeds().sum() == @size or @is_finished { :complete } else { :short }
   }
 
   if @reviewer is none {
@@ -125,11 +181,23 @@ fn Model.apply(edit self, action: Action) -> Bool {
     :confirm(librarian) => {
       if @is_confirmed or @reviewer != librarian or @has_changed { return false }
       @is_confirmed = true
+      @ask(@shares())
       return true
     }
-    :tick(grower, is_received) => {
-      if not @is_confirmed or @shares()[Int(grower)] == 0 { return false }
-      @is_received[Int(grower)] = is_received
+    :tick(grower, is_received) =>
+      return @count(grower, if is_received { @last_asked(grower) } else { none })
+    :count(grower, came) => return @count(grower, came)
+    :top_up => {
+      if @status() is not :short { return false }
+      @round += 1
+      @ask(was.top_up())
+      if @is_enough() { return true }
+      self = was
+      return false
+    }
+    :finish => {
+      if @status() is not :short { return false }
+      @is_finished = true
       return true
     }
     :disable(grower) => {
@@ -182,9 +250,12 @@ fn Library.send(edit self, action: Action, before: Model) {
     :review(librarian) => @librarians[Int(librarian)].send(reviewing(admin, @beans))
     :confirm(librarian) => @librarians[Int(librarian)].send(confirming(admin, @beans))
     :tick(grower, is_received) => {
-      came = if is_received { some(before.shares()[Int(grower)]) } else { none }
+      came = if is_received { some(before.last_asked(grower)) } else { none }
       admin.send(counting(admin, @beans, grower.name, came))
     }
+    :count(grower, came) => admin.send(counting(admin, @beans, grower.name, came))
+    :top_up => admin.send(topping_up(admin, @beans))
+    :finish => admin.send(finishing(admin, @beans))
     :restart => {
       kill()
       start([])
@@ -209,7 +280,7 @@ fn Library.play_out(edit self, edit model: Model, action: Action) {
     expect @send(action, before) fails e and e.kind is :invalid
   }
 
-  shares = model.shares()
+  (shares, seeds) = (model.shares(), model.seeds())
   for i, grower in @growers {
     if model.is_disabled[i] {
       expect grower.send(Server.returns.standing(@beans)) fails e and e.kind is :signed_out
@@ -219,9 +290,11 @@ fn Library.play_out(edit self, edit model: Model, action: Action) {
     shown = grower.send(Server.returns.standing(@beans))
     expect shown.batch.status == model.status()
     expect shown.batch.totals == model.totals()
-    expect shown.own.map(
-      own => (own.handed_over + own.hand_over, own.keep, own.why_set_aside is not none)
-    ) == model.saved[i].map(saved => (shares[i], saved.seeds - shares[i], model.is_aside[i]))
+    expect shown.own.map(own => (own.handed_over, own.hand_over, own.keep)) == model.saved[i].map(
+      saved => (model.handed_over(i), model.still_asked(i), saved.seeds - seeds[i])
+    )
+    expect shown.own.map(own => own.why_set_aside is not none)
+      == model.saved[i].map(_ => model.is_aside[i])
   }
 
   sheet = @librarians[0].send(Server.desk.sheet(@beans))
@@ -230,6 +303,14 @@ fn Library.play_out(edit self, edit model: Model, action: Action) {
     line = sheet.lines.first_where(it => it.name == grower.name)
     expect line.map(it => (it.hand_over, it.state.why_set_aside is not none, it.state.is_disabled))
       == model.saved[i].map(_ => (shares[i], model.is_aside[i], model.is_disabled[i]))
+
+    (id, tally) = (line?.grower_id else "", line?.tally else Tally { asked: 0 })
+    top_ups = model.requests.filter(it => it.grower == i and it.round > 0).map(it => it.asked)
+    expect (tally.top_ups, tally.handed_over()) == (top_ups, model.handed_over(i))
+    expect tally.has_come_short() == model.has_come_short(i)
+    expect sheet.blend.drawn_from(id) == seeds[i]
+    expect sheet.top_up?.tally_of(id).asked
+      == if model.status() is :short { some(model.top_up()[i]) } else { none }
   }
 }
 
@@ -311,6 +392,40 @@ test "the server agrees with a plain model of a season" (
     actions.extend(afterward)
     for grower in Grower.all { actions.push(:tick(grower, true)) }
     for action in actions { library.play_out(edit model, action) }
+  })
+}
+
+// Everyone who was asked is ticked off, and then one of them turns out to have come short.
+data Round { who: Came, came: Came, interruption: Action? }
+
+// Everyone has some seed to spare, or chance would seldom allow a second top-up.
+test "the server agrees with the model while a jar is topped up again and again" (
+  counts: [(Count, Count); 3],
+  size: Count,
+  rounds: [Round; 3],
+  afterward: Action,
+) with scenarios {
+  set_time_limit(2m)
+  play(() => {
+    var library = open_library()
+    var model = Model {}
+    for i, (plants, spare) in counts {
+      library.play_out(edit model, :save(Grower.all[i], plants, max(spare, 4)))
+    }
+
+    opening: [Action] = [:retarget(2, size), :review(:liz), :confirm(:liz)]
+    for action in opening { library.play_out(edit model, action) }
+    for round in rounds {
+      asked = Grower.all.filter(grower => model.last_asked(grower) > 0)
+      for grower in asked { library.play_out(edit model, :tick(grower, true)) }
+      short = asked[round.who % asked.size]
+      came = round.came % model.last_asked(short)
+      library.play_out(edit model, :count(short, came))
+      if round.interruption is some(action) { library.play_out(edit model, action) }
+      library.play_out(edit model, :top_up)
+    }
+
+    for action in [Action.finish, afterward] { library.play_out(edit model, action) }
   })
 }
 
