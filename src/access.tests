@@ -3,16 +3,18 @@ import server/access_test { Customer }
 import server/request_search
 import server/scenarios { TestClient, anonymous, checkpoint, wait }
 import server/two_worlds
+import ../share/jar { Shortfall }
 import ./account { joined, mailed_code, signed_in }
 import ./batches { Plan, open_beans }
 import ./desk { Season, season }
 import ./exclusions { putting_back, setting_aside }
-import ./handover
+import ./handover { count_all, counting }
 import ./main { play }
 import ./people { disabling, id_of, invited }
 import ./reset
 import ./returns { changing, reporting, withdrawing }
 import ./reviews { confirming, review_and_confirm, reviewing, set_target }
+import ./short_jars { finishing, topping_up }
 
 // This fails if a user can see or change what's another's, or use what's only for staff. It finds
 // each export by itself, so keep it when you replace the example. If the app is meant to share
@@ -145,6 +147,31 @@ test "a grower can't tell that they have a namesake" with scenarios {
   })
 }
 
+// Ann and Bo saved the same, so the totals are alike whichever of them came short.
+test "a grower can't tell who came short" with scenarios {
+  set_time_limit(5m)
+  is_topped_up = each(false, true)
+  two_worlds.run(play, worlds => {
+    (librarian, ann, bo, cy) = (signed_in("admin"), joined("Ann"), joined("Bo"), joined("Cy"))
+    beans = open_beans(librarian)
+    for grower in [ann, bo, cy] { grower.send(reporting(beans, 900, 30)) }
+    review_and_confirm(librarian, beans)
+    count_all(librarian, beans, [("Ann", 200), ("Bo", 200), ("Cy", 200)])
+    (of_ann, of_bo) = (counting(librarian, beans, "Ann", 20), counting(librarian, beans, "Bo", 20))
+    _ = worlds.secretly_either(
+      owner: librarian,
+      outsiders: [cy, anonymous()],
+      () => librarian.post_call(of_ann),
+      () => librarian.post_call(of_bo),
+    )
+    if is_topped_up { librarian.send(topping_up(librarian, beans)) }
+    for (outsider, name) in [(cy, "Cy"), (anonymous(), "nobody")] {
+      _ = outsider.post_call(setting_aside(librarian, beans, "Ann"))
+      pry(outsider, name, librarian, beans)
+    }
+  })
+}
+
 // Sends the writes that two_worlds can't make up arguments for, so that it compares their replies.
 fn pry(outsider: TestClient, name: Str, librarian: TestClient, batch_id: Str) {
   sheet = librarian.send(Server.desk.sheet(batch_id))
@@ -157,6 +184,9 @@ fn pry(outsider: TestClient, name: Str, librarian: TestClient, batch_id: Str) {
   _ = outsider.post_call(
     Server.handover.count_in(batch_id, line.grower_id, Seen.of(sheet.round), 1)
   )
+  guess = Seen.of(Shortfall { round: 1, seeds: [(20, 0), (200, 90), (200, 90)] })
+  _ = outsider.post_call(Server.short_jars.top_up(batch_id, guess))
+  _ = outsider.post_call(Server.short_jars.finish(batch_id, guess))
   _ = outsider.post_call(Server.account.rename(Edit.of(name, name)))
 
   (guest, since) = ("guest-of-{name.lower_ascii()}", checkpoint())
@@ -208,7 +238,7 @@ fn set_up_users(name: Str) -> Customer {
   expect signed_out.post("/_calls/sign_out", "").status() == 204
   ((clerk, _), (leaver, leaver_id)) =
     (invited("clerk-{name}", :librarian), invited("left-{name}", :librarian))
-  grow_two_batches(admin, user, name)
+  grow_batches(admin, user, name)
   Customer {
     people: [user],
     staff: [copy admin, copy clerk],  // They may see every user's data.
@@ -226,9 +256,9 @@ fn set_up_users(name: Str) -> Customer {
   }
 }
 
-// Leaves one batch in review and another confirmed. Every grower may see a variety's name, so that
-// mustn't have the user's name in it, which the test would take for a leak.
-fn grow_two_batches(librarian: TestClient, grower: TestClient, name: Str) {
+// Leaves one batch in review, one finished and one topped up. Every grower may see a variety's
+// name, so that mustn't have the user's name in it, which the test would take for a leak.
+fn grow_batches(librarian: TestClient, grower: TestClient, name: Str) {
   late = open_beans(librarian, name: "Late No. {name.size}")
   grower.send(reporting(late, 800, 25))
   grower.send(withdrawing(grower, late))
@@ -236,11 +266,23 @@ fn grow_two_batches(librarian: TestClient, grower: TestClient, name: Str) {
   set_target(librarian, late, 500, 20)
   librarian.send(reviewing(librarian, late))
 
-  // The first batch stays open, so that the test can send its requests again. Put back and Confirm
-  // only work once, and are only tried as other people if they come after the grower's requests.
-  early = open_beans(librarian, name: "Early No. {name.size}")
-  grower.send(reporting(early, 900, 30, note: "From {name}"))
-  librarian.send(setting_aside(librarian, early, name, reason: "Ask {name}"))
-  librarian.send(putting_back(librarian, early, name))
-  review_and_confirm(librarian, early)
+  // The first batch stays open, so that the test can send its requests again. That goes for Confirm
+  // too, since these are confirmed at the revision that the first has reached.
+  early = short_batch(librarian, grower, name, "Early")
+  spare = short_batch(librarian, grower, name, "Spare")
+
+  // These only work once, and are only tried as other people if no later request is about the
+  // grower.
+  for call in [finishing(librarian, early), topping_up(librarian, spare)] { librarian.send(call) }
+}
+
+fn short_batch(librarian: TestClient, grower: TestClient, name: Str, kind: Str) -> Text {
+  id = open_beans(librarian, name: "{kind} No. {name.size}")
+  grower.send(reporting(id, 900, 30, note: "From {name}"))
+  librarian.send(reporting(id, 900, 30))
+  librarian.send(setting_aside(librarian, id, name, reason: "Ask {name}"))
+  librarian.send(putting_back(librarian, id, name))
+  review_and_confirm(librarian, id)
+  count_all(librarian, id, [("admin", 300), (name, 100)])
+  id
 }

@@ -5,10 +5,12 @@ import server/scenarios { TestClient }
 import ../share/seeds { Harvest, Target }
 import ./desk { Season, season }
 import ./exclusions { putting_back, setting_aside }
+import ./handover { counting }
 import ./main { play }
-import ./people { disabling, invited }
+import ./people { disabling, enabling, invited }
 import ./returns { changing, withdrawing }
 import ./reviews { confirming, reviewing, set_target }
+import ./short_jars { finishing, short_season, topping_up }
 import ./batches
 
 type Press = set_bo_aside | put_bo_back | review | confirm | call_off
@@ -81,6 +83,61 @@ test "a late press goes through exactly when what it's about is as it was shown"
     if subject_of(press, librarian, beans) == shown { return librarian.send(call) }
     before = librarian.send(Server.desk.sheet(beans))
     expect librarian.send(call) fails e and e.kind is :invalid | :not_found
+    expect librarian.send(Server.desk.sheet(beans)) == before
+  })
+}
+
+// ## A jar that's short
+
+type JarPress = top_up | finish | count_ann
+
+table JarMeanwhile   | lets_jar_be_decided: Bool | lets_ann_be_counted: Bool {
+  nothing            | true                      | true
+  cy_is_recounted    | false                     | true
+  cy_is_cleared      | false                     | true
+  cy_counts_the_same | true                      | true
+  ann_is_disabled    | false                     | true
+  ann_is_back        | true                      | true
+  cy_is_disabled     | true                      | true
+  topped_up          | false                     | false
+  short_again        | false                     | false
+  finished           | false                     | true
+}
+
+test "a late press about a jar goes through exactly when that's as it was shown" with scenarios {
+  set_time_limit(3m)
+  press = JarPress.all[each(0..JarPress.all.size)]
+  meanwhile = JarMeanwhile.all[each(0..JarMeanwhile.all.size)]
+  play(() => {
+    Season { librarian, beans, .. } = short_season()
+    (liz, _) = invited("liz", :librarian)
+    (call, goes_through) = match press {
+      :top_up => (topping_up(librarian, beans), meanwhile.lets_jar_be_decided)
+      :finish => (finishing(librarian, beans), meanwhile.lets_jar_be_decided)
+      :count_ann => (counting(librarian, beans, "Ann", 60), meanwhile.lets_ann_be_counted)
+    }
+
+    match meanwhile {
+      :nothing => {}
+      :cy_is_recounted => liz.send(counting(liz, beans, "Cy", 1))
+      :cy_is_cleared => liz.send(counting(liz, beans, "Cy", none))
+      :cy_counts_the_same => liz.send(counting(liz, beans, "Cy", 0))
+      :ann_is_disabled => liz.send(disabling(liz, "Ann"))
+      :ann_is_back => for change in [disabling(liz, "Ann"), enabling(liz, "Ann")] {
+        liz.send(change)
+      }
+      :cy_is_disabled => liz.send(disabling(liz, "Cy"))
+      :topped_up => liz.send(topping_up(liz, beans))
+      :short_again => {
+        liz.send(topping_up(liz, beans))
+        for (name, came) in [("Ann", 70), ("Bo", 0)] { liz.send(counting(liz, beans, name, came)) }
+      }
+      :finished => liz.send(finishing(liz, beans))
+    }
+
+    if goes_through { return librarian.send(call) }
+    before = librarian.send(Server.desk.sheet(beans))
+    expect librarian.send(call) fails e and e.kind is :invalid
     expect librarian.send(Server.desk.sheet(beans)) == before
   })
 }

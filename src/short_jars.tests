@@ -1,4 +1,5 @@
 import calls { ExportCall }
+import tasks
 import test_tabs { BrowserTab, css }
 import server/scenarios { TestClient, checkpoint, power_loss, set_peer, start, wait }
 import ../share/status { Status }
@@ -12,7 +13,7 @@ import ./handover {
 import ./letters { only_letter }
 import ./main { play }
 import ./people { disabling, enabling, invited }
-import ./returns { reporting }
+import ./returns { reporting, split }
 import ./reviews { review_and_confirm }
 
 fn seen_shortfall(librarian: TestClient, batch_id: Str) -> Seen<Shortfall> {
@@ -366,5 +367,38 @@ test "a question that was asked before a count changed decides nothing" with sce
     wait(15s)
     expect status(librarian, beans) is :short
     expect asks(desk) == "A top-up would ask Ann for 45 more and Bo for 80 more."
+  })
+}
+
+test "if librarians decide about a jar at once, just one of them goes through" with scenarios {
+  set_time_limit(2m)
+  rival = each(0..3)
+  play(() => {
+    Season { librarian, beans, ann, .. } = short_season()
+    (liz, _) = invited("liz", :librarian)
+    topping = topping_up(librarian, beans)
+    rivals = [topping_up(liz, beans), finishing(liz, beans), counting(liz, beans, "Cy", 150)]
+    simulate(only: [], () => {
+      saved = tasks.map_index(2, i => {
+        reply = if i == 0 { librarian.post_call(topping) } else { liz.post_call(rivals[rival]) }
+        reply.status() == 200
+      })
+
+      expect saved[0] != saved[1]
+      expect split(ann, beans) == if saved[0] or rival == 0 { (70, 4_780) } else { (0, 4_850) }
+    })
+  })
+}
+
+test "a top-up is saved once, even if the server crashes or its disk fails" with scenarios {
+  set_time_limit(2m)
+  play(() => {
+    Season { librarian, beans, ann, .. } = short_season()
+    (same_press, call) =
+      (librarian.with_header("idempotency-key", "k1"), topping_up(librarian, beans))
+    _ = simulate(() => same_press.post_call(call))
+    same_press.send(call)
+    expect split(ann, beans) == (70, 4_780)
+    expect librarian.send(Server.desk.sheet(beans)).round == 1
   })
 }

@@ -6,10 +6,12 @@ import ./account { joined }
 import ./batches
 import ./desk { Season, season }
 import ./exclusions { setting_aside }
+import ./handover { counting }
 import ./main { play }
 import ./people { disabling, invited }
 import ./returns { reporting, withdrawing }
 import ./reviews { review_and_confirm, set_target }
+import ./short_jars { finishing, short_season, topping_up }
 
 table Form   | field: Str {
   new_batch  | "Variety's name"
@@ -71,5 +73,36 @@ test "what's typed in a form stays, whatever others do" with scenarios, test_tab
     } else {
       expect tab.is_visible(form.field) and tab.value(form.field) == "Half a thought"
     }
+  })
+}
+
+test "a count that's being typed stays, whatever others do to the jar" with scenarios, test_tabs {
+  meanwhile = each(0..4)
+  play(() => {
+    (Season { librarian, beans, .. }, (liz, _)) = (short_season(), invited("liz", :librarian))
+    tab = librarian.open_tab("/desk/{beans}")
+    tab.click("Count Cy's seed")
+    tab.type("Seeds that came", "12")
+    calls = [
+      counting(liz, beans, "Cy", 150),
+      disabling(liz, "Cy"),
+      topping_up(liz, beans),
+      finishing(liz, beans),
+    ]
+    liz.send(calls[meanwhile])
+    wait(15s)
+    expect tab.is_visible("Seeds that came") and tab.value("Seeds that came") == "12"
+  })
+}
+
+test "a count that was begun for one grower isn't offered for another" with scenarios, test_tabs {
+  play(() => {
+    Season { librarian, beans, .. } = short_season()
+    tab = librarian.open_tab("/desk/{beans}")
+    tab.click("Count Cy's seed")
+    tab.type("Seeds that came", "12")
+    tab.reload()
+    tab.click("Count Ann's seed")
+    expect tab.value("Seeds that came") == ""
   })
 }
