@@ -24,14 +24,13 @@ pub fn Tally.awaited(self) -> Int {
 
 pub fn Tally.in_or_awaited(self) -> Int { @handed_over() + @awaited() }
 pub fn Tally.has_come_short(self) -> Bool { @was_short or (@came is some(came) and came < @asked) }
-
 pub fn Tally.was_ever_asked(self) -> Bool { @in_or_awaited() > 0 or @has_come_short() }
 
 // The share is the confirmed blend's, and never changes.
 pub data Part { share: Share, tally: Tally }
   where tally.settled + tally.asked <= share.harvest.seeds
 
-pub data Jar { target: Target, round: Int = 0, parts: List<Part> }
+pub data Jar { target: Target, round: Int = 0, parts: List<Part> } where 0 <= round
 
 // A librarian is sent all of a top-up, just as it would be saved.
 pub Jar is Json
@@ -41,16 +40,31 @@ pub fn Jar.new(blend: Blend) -> Jar {
   Jar { target: blend.target, parts }
 }
 
+// It has a part for each of the blend's shares, and no round has asked for more than would fill it.
+pub spec fn Jar.fits(self, blend: Blend, size: Int) -> Bool {
+  @parts.map(part => part.share) == blend.shares
+    and @parts.sum(part => part.tally.settled + part.tally.asked) <= size
+}
+
 // Nothing is asked of someone who isn't in the blend.
 pub fn Jar.tally_of(self, grower_id: Str) -> Tally {
+  claim (any part in @parts { part.share.grower_id == grower_id and part.tally == result })
+    or (result == Tally { asked: 0 } and every part in @parts { part.share.grower_id != grower_id })
+
   @parts.first_where(part => part.share.grower_id == grower_id)?.tally else Tally { asked: 0 }
 }
 
-fn Jar.seeds_in(self) -> Int { @parts.sum(part => part.tally.handed_over()) }
 pub fn Jar.is_waiting(self) -> Bool { @parts.any(part => part.tally.awaited() > 0) }
 
 // Nobody is awaited, and it has fewer seeds than the batch's size.
-pub fn Jar.is_short(self) -> Bool { not @is_waiting() and @seeds_in() < @target.seeds }
+pub fn Jar.is_short(self) -> Bool {
+  // The rules rest on this, so only this claim would notice a mistake in it.
+  claim result
+    == ((every part in @parts { part.tally.asked == 0 or part.tally.came is not none })
+      and @parts.sum(part => part.tally.settled + (part.tally.came else 0)) < @target.seeds)
+
+  not @is_waiting() and @parts.sum(part => part.tally.handed_over()) < @target.seeds
+}
 
 // What has come in, plus what's awaited. It's measured as any blend is.
 pub fn Jar.contents(self) -> Blend {
@@ -60,12 +74,55 @@ pub fn Jar.contents(self) -> Blend {
 
 // The next round, which asks for the missing seeds, or for as many of them as can be had.
 pub fn Jar.topped_up(self, disabled: Set<Text>) -> Jar {
-  require @parts.size <= apportion.max_stocks and @is_short()
+  require @parts.size <= apportion.max_stocks and @is_short() and @round < Int.max_value()
+  claim terminates
+  claim never panics
+  claim result.target == @target and result.round == @round + 1
+  claim result.parts.size == @parts.size
+  claim every i in 0..@parts.size { result.parts[i].carries_on(@parts[i]) }
+
+  // It asks nothing of anyone who is left out, and falls short only if the rest have too little.
+  claim every i in 0..@parts.size { result.parts[i].tally.asked <= @parts[i].limit(disabled) }
+  claim result.parts.sum(part => part.tally.settled + part.tally.asked) == min(
+    @target.seeds,
+    @parts.sum(part => part.tally.handed_over()) + @parts.sum(part => part.limit(disabled)),
+  )
+
+  // Nobody is asked for more per plant than someone who could give more, give or take a seed each.
+  claim every i in 0..@parts.size {
+    every j in 0..@parts.size {
+      if result.parts[i].tally.asked < @parts[i].limit(disabled) {
+        (result.parts[j].tally.asked - 1) * @parts[i].share.harvest.plants
+          < (result.parts[i].tally.asked + 1) * @parts[j].share.harvest.plants
+      }
+    }
+  }
 
   stocks = @parts.map(part => part.stock(disabled))
-  asks = apportion.draws(stocks, @target.seeds - @seeds_in())
+  handed_over = @parts.map(part => part.tally.handed_over())
+  prove every seeds in handed_over { 0 <= seeds <= 100_000_000 }
+  asks = apportion.draws(stocks, @target.seeds - handed_over.sum())
   parts = List.filled_by(@parts.size, i => @parts[i].asked_for(asks[i]))
   Jar { target: @target, round: @round + 1, parts }
+}
+
+// The most that a top-up may ask of a grower.
+spec fn Part.limit(self, disabled: Set<Text>) -> Int {
+  came = @tally.came else @tally.asked
+  if @tally.was_short or came < @tally.asked or disabled.has(@share.grower_id) { return 0 }
+  @share.harvest.seeds - @tally.settled - came
+}
+
+// It's the same grower's part in the next round, with just what has come in, and nothing counted
+// yet.
+pub spec fn Part.carries_on(self, earlier: Part) -> Bool {
+  @share == earlier.share
+    and @tally.settled == earlier.tally.settled + (earlier.tally.came else 0)
+    and @tally.was_short
+      == (earlier.tally.was_short
+        or (earlier.tally.came else earlier.tally.asked) < earlier.tally.asked)
+    and @tally.came is none
+    and if @tally.was_short { @tally.asked == 0 }
 }
 
 // What a top-up may draw on. An empty stock has no effect on what's drawn from the others.
@@ -76,6 +133,8 @@ fn Part.stock(self, disabled: Set<Text>) -> Stock {
 }
 
 fn Part.asked_for(self, more: Int) -> Part {
+  proved require 0 <= more <= @share.harvest.seeds - @tally.handed_over()
+
   tally = Tally {
     top_ups: if more > 0 { @tally.top_ups + [more] } else { @tally.top_ups },
     settled: @tally.handed_over(),

@@ -62,6 +62,12 @@ pub fn account_of(accounts: Members, _librarian: Staff, grower_id: Str) -> Membe
   accounts.get(grower_id) else panic("only an account that was never used can be removed")
 }
 
+pub fn disabled_among(accounts: Members, librarian: Staff, grower_ids: [Text]) -> Set<Text> {
+  claim every id in grower_ids { result.has(id) == (accounts.get(id)?.disabled == true) }
+
+  Set.of(grower_ids.filter(id => account_of(accounts, librarian, id).disabled))
+}
+
 pub fn why_set_aside(db: State, reader: User, key: (Text, Text)) -> Text? {
   read_private(reader, try db.exclusions.get(key))
 }

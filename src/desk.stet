@@ -48,7 +48,9 @@ export query list(librarian: Staff, db: State) -> List<Summary> {
 export query sheet(librarian: Staff, request: Request, id: Text) -> Sheet {
   // A claim can't name what `read` passes to its closure, so this takes it from the call inside.
   claim if succeeds {
-    any sheet_for(db, _, _, _) returned _ { is_truthful(db, id, result) }
+    any sheet_for(db, _, _, _) returned _ {
+      is_truthful(db, id, result) and shows_what_came(db, id, result)
+    }
   }
 
   accounts = database.members()
@@ -62,15 +64,33 @@ spec fn is_truthful(db: State, id: Str, shown: Sheet) -> Bool {
   is_reviewable = shown.revision == saved.revision
     and if saved.is_open() { shown.blend == db.draft_blend(id, saved.target) }
 
-  // They expect from each grower what that grower is asked for.
+  // They expect from each grower what that grower is asked for, and are told what came.
   is_reviewable
     and if db.is_valid() {
-      every line in shown.lines { line.hand_over == db.asked_of(id, line.grower_id) }
+      every line in shown.lines {
+        line.hand_over == db.asked_of(id, line.grower_id)
+          and if line.tally is some(tally) { db.is_tally_of(id, line.grower_id, tally) }
+      }
+    }
+}
+
+// A confirmed batch's figures and its label are drawn from the sheet's blend. That has just what
+// has come in or is awaited, and by the time that there's a label, nothing is awaited.
+spec fn shows_what_came(db: State, id: Str, shown: Sheet) -> Bool {
+  batch = db.batches.row(id) else return false
+  if batch.stage is not :confirmed(_, _) { return shown.batch.status is not :complete }
+  if not db.is_valid() { return true }
+  db.backs(id, shown.blend)
+    and shown.blend.shares.sum(share => share.drawn) <= batch.target.seeds
+    and every share in shown.blend.shares {
+      share.drawn == db.handed_over_by(id, share.grower_id) + db.still_asked_of(id, share.grower_id)
+        and if shown.batch.status is :complete { db.still_asked_of(id, share.grower_id) == 0 }
     }
 }
 
 fn sheet_for(db: State, accounts: Members, librarian: Staff, id: Str) -> Sheet {
   claim if succeeds { is_truthful(db, id, result) }
+  claim if succeeds { shows_what_came(db, id, result) }
 
   batch = access.batch(db, id)
   blend = db.blend_of(id, batch)
@@ -110,6 +130,16 @@ fn lines_for(
 ) -> List<Line> {
   claim if succeeds and blend.has_each_grower_once() {
     every line in result { line.hand_over == blend.taken_from(line.grower_id) }
+  }
+
+  claim if succeeds {
+    every line in result {
+      if line.tally is some(tally) {
+        jar is some(filling) and any part in filling.parts {
+          part.share.grower_id == line.grower_id and part.tally == tally
+        }
+      }
+    }
   }
 
   reader = User.of_staff(librarian)

@@ -26,6 +26,13 @@ export mutation count_in(
   }
 
   claim if succeeds and old db.is_valid() { db.came_from(batch_id, grower_id) == came }
+  claim every id: Text {
+    every other: Text {
+      if id != batch_id or other != grower_id {
+        db.came_from(id, other) == old db.came_from(id, other)
+      }
+    }
+  }
 
   :confirmed(review, _) = access.batch(db, batch_id).stage
     else fail calls.invalid("Seed is only handed over once its blend is confirmed.")

@@ -78,6 +78,17 @@ fn send(mailer: Mailer, site_url: Href, job: jobs.Job<Letter>) {
 // Mail can be late, so this returns none if that round's request has been ticked off or counted
 // meanwhile. Nor is someone told to keep all their seed once a top-up has asked for some.
 fn wording(db: State, batch_id: Str, grower_id: Str, round: Int) -> Text? {
+  claim if db.is_valid()
+      and db.still_asked_of(batch_id, grower_id) > 0
+      and db.batches.row(batch_id)?.stage is some(:confirmed(_, _)) {
+    (result is none) == (round != (db.top_ups.row(batch_id)?.round else 0))
+  }
+
+  claim if db.is_valid() and db.came_from(batch_id, grower_id) is not none { result is none }
+  claim if db.top_ups.row(batch_id) is none and round == 0 {
+    (result is none) == (db.came_from(batch_id, grower_id) is not none)
+  }
+
   claim if db.is_valid() and result is some(letter) {
     is_truthful(db, batch_id, grower_id, round, letter)
   }
@@ -88,11 +99,12 @@ fn wording(db: State, batch_id: Str, grower_id: Str, round: Int) -> Text? {
     else return "The batch of {variety} has been called off, so all your seed is yours to keep."
 
   tally = db.tally_of(batch_id, review.blend, grower_id)
+  if tally.came is not none { return none }
   if not tally.was_ever_asked() {
     return "The blend of {variety} is confirmed. It takes none of your seed, so that's all yours to keep."
   }
 
-  if tally.awaited() == 0 or round != db.round_of(batch_id) { return none }
+  if tally.asked == 0 or round != db.round_of(batch_id) { return none }
   saved = db.returns.get((batch_id, grower_id)) else panic("a closed batch keeps its returns")
   kept = saved.harvest.seeds - tally.in_or_awaited()
   request: Text = "{asking_for(tally.asked, variety, round)}, and keep {kept.with_commas()}.{advice_line(saved.harvest)}"

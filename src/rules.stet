@@ -104,6 +104,45 @@ pub fn top_ups_meet_targets(before: State, after: State) -> Bool {
   )
 }
 
+pub fn jars_fit_their_blends(before: State, after: State) -> Bool {
+  after.batches.all_changes(before.batches, (id, _, _) => has_fitting_jar(after, id))
+    and after.top_ups.all_changes(before.top_ups, (id, _, _) => has_fitting_jar(after, id))
+}
+
+fn has_fitting_jar(db: State, batch_id: Str) -> Bool {
+  claim result == db.has_fitting_jar(batch_id)
+  claim never panics
+  claim terminates
+
+  batch = db.batches.get(batch_id) else return not db.top_ups.has(batch_id)
+  :confirmed(review, _) = batch.stage else return not db.top_ups.has(batch_id)
+  if review.blend.target != batch.target
+      or not are_within(review.blend.shares.map(share => share.drawn), batch.target.seeds) {
+    return false
+  }
+
+  jar = db.top_ups.get(batch_id) else return true
+  jar.target == batch.target
+    and jar.parts.map(part => part.share) == review.blend.shares
+    and are_within(jar.parts.map(part => part.tally.settled + part.tally.asked), batch.target.seeds)
+}
+
+// This can't overflow, whatever rows a start finds.
+fn are_within(amounts: [Int], size: Size) -> Bool {
+  proved require every amount in amounts { amount >= 0 }
+  claim result == (amounts.sum() <= size)
+
+  var room: Int = size
+  for done, amount in amounts {
+    invariant 0 <= room == size - amounts[..done].sum()
+
+    if amount > room { return false }
+    room -= amount
+  }
+
+  true
+}
+
 pub fn only_short_jars_are_finished(before: State, after: State, tx: Tx) -> Bool {
   after.finished.all_changes(before.finished, (id, _, later) => {
     is_librarian(tx) and (later is none or jar_in(before, id)?.is_short() == true)

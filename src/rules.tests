@@ -343,3 +343,20 @@ test "a confirmed blend's returns stay as they were" {
   if each(true, false) { after.returns.remove(("beans", "ann")) } else { set_ann_aside(edit after) }
   expect not confirmed_returns_stay(before, after)
 }
+
+// For a change, other rules come before this one.
+test "a stored jar that's too full, or isn't of its batch's blend, is noticed at a start" {
+  good = top_up_of(Tally { settled: 50, asked: 30 })
+  var db = short_jar()
+  db.top_ups.put("beans", good)
+  expect jars_fit_their_blends(State {}, db)
+
+  (id, jar) = each(
+    ("beans", top_up_of(Tally { settled: 50, asked: 31 })),
+    ("beans", Jar { ..good, parts: good.parts.reversed() }),
+    ("peas", good),
+    ("corn", good),
+  )
+  db.top_ups.put(id, jar)
+  expect not jars_fit_their_blends(State {}, db)
+}

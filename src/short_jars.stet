@@ -10,14 +10,15 @@ import ./state { State }
 
 // The top-up that a batch's jar would get now, or none unless the batch is "Short".
 pub fn draft_top_up(db: State, accounts: Members, librarian: Staff, id: Str, jar: Jar) -> Jar? {
-  if not jar.is_short() or db.finished.has(id) { return none }
-  var disabled = Set<Text>()
-  for part in jar.parts {
-    grower_id = part.share.grower_id
-    if access.account_of(accounts, librarian, grower_id).disabled { disabled.add(grower_id) }
+  claim if result is some(next) {
+    every part in next.parts {
+      if accounts.get(part.share.grower_id)?.disabled == true { part.tally.asked == 0 }
+    }
   }
 
-  jar.topped_up(disabled)
+  if not jar.is_short() or db.finished.has(id) { return none }
+  growers = jar.parts.map(part => part.share.grower_id)
+  jar.topped_up(access.disabled_among(accounts, librarian, growers))
 }
 
 export mutation top_up(
@@ -27,6 +28,18 @@ export mutation top_up(
   id: Text,
   seen: Seen<Shortfall>,
 ) {
+  claim identical(db, State { ..old db, top_ups: db.top_ups })
+  claim if succeeds {
+    db.top_ups.row(id) is some(saved)
+      and saved.round == seen.value.round
+      and saved.parts.map(part => (part.tally.settled, part.tally.asked)) == seen.value.seeds
+      and every part in saved.parts {
+        if (old tx.members).get(part.share.grower_id)?.disabled == true { part.tally.asked == 0 }
+      }
+  }
+
+  claim if succeeds { letters.write_to_those_asked(batch_id: id) returned _ }
+
   next = top_up_as_seen(db, tx.members, librarian, id, seen)
   if next.contents().what_it_lacks() is some(lacking) {
     fail calls.invalid("This jar can't be topped up, since {lacking} would be lacking.")
@@ -43,6 +56,8 @@ export mutation finish(
   id: Text,
   seen: Seen<Shortfall>,
 ) {
+  claim identical(db, State { ..old db, finished: db.finished })
+
   _ = top_up_as_seen(db, tx.members, librarian, id, seen)
   db.finished.insert(id, tx.now)
 }

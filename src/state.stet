@@ -5,7 +5,7 @@ import server/private_rows { Private }
 import server/saved_state
 import server/store
 import ../share/blend { Blend, Offer }
-import ../share/jar { Jar, Tally }
+import ../share/jar { Jar, Part, Tally }
 import ../share/seeds { Harvest, Note, Reason, SeedsCame, Target, Variety, name_key }
 import ./roles { Role }
 import ./rules
@@ -72,6 +72,9 @@ pub ReturnIndexes is store.Indexes<(Text, Text), Return> {
   fn add_keys(edit self, key: (Text, Text), _saved: Return) { @grower.add(key.1) }
 }
 
+// A jar as a top-up left it, before any of what that asked for was counted in.
+pub type TopUp = Jar where it.round > 0
+
 pub type State {
   // By user id. Only librarians see another's, and two may be the same.
   pub names: store.Table<Text, UserName, store.InMemory, NameIndexes> = store.Table(),
@@ -85,8 +88,8 @@ pub type State {
   pub receipts: store.Table<(Text, Text), Moment> = store.Table(),
   // How many seeds came of any other request, by batch id, round and grower id.
   pub counts: store.Table<(Text, Int, Text), SeedsCame> = store.Table(),
-  // Each jar as its latest top-up left it, before any of that was counted in. By batch id.
-  pub top_ups: store.Table<Text, Jar> = store.Table(),
+  // Each jar's latest top-up, by batch id.
+  pub top_ups: store.Table<Text, TopUp> = store.Table(),
   // When each short jar was finished as it is, by batch id.
   pub finished: store.Table<Text, Moment> = store.Table(),
 }
@@ -241,6 +244,13 @@ pub State is saved_state.Stored {
 
     kept_fair = tx.keeps_rule("a confirmed blend is fair", rules.blends_are_fair(before, after))
     proved require kept_fair
+
+    // `invariants` guards this, and its proof rests on the rows that a change doesn't read.
+    if not tx.skips_proof {
+      proved require if before.is_valid() {
+        every id: Text { after.has_fitting_jar(id) }
+      }
+    }
   }
 
   // These run after every change too. A new release also tests them on all the rows that it finds,
@@ -262,16 +272,39 @@ pub State is saved_state.Stored {
     )
     proved require kept_owners
 
-    // `have_passed` implies `are_saved`, but the proof for a start only finds that if it's named.
-    proved require if before.is_valid() and checks.have_passed() and are_saved { after.is_valid() }
+    do_fit = rules.jars_fit_their_blends(before, after)
+    checks.guard_rule("a jar is of its batch's blend, and never exceeds its size", do_fit)
+
+    // `have_passed` implies the other two, but the proof for a start only finds that if they're
+    // named.
+    proved require if before.is_valid() and checks.have_passed() and are_saved and do_fit {
+      after.is_valid()
+    }
   }
 }
 
 // What's true of the saved data at all times.
 pub spec fn State.is_valid(self) -> Bool {
-  every id: Text {
+  (every id: Text {
     if @batches.row(id)?.stage is some(:confirmed(review, _)) { @backs(id, review.blend) }
-  }
+  })
+    and (every id: Text {
+      if @batches.row(id) is not none { @has_fitting_jar(id) }
+    })
+    and every id: Text {
+      if @top_ups.row(id) is not none { @has_fitting_jar(id) }
+    }
+}
+
+// Only a confirmed batch is topped up, and neither its blend nor its top-up would overfill the jar.
+pub spec fn State.has_fitting_jar(self, batch_id: Str) -> Bool {
+  batch = @batches.row(batch_id) else return @top_ups.row(batch_id) is none
+  :confirmed(review, _) = batch.stage else return @top_ups.row(batch_id) is none
+  review.blend.shares.sum(share => share.drawn) <= batch.target.seeds
+    and review.blend.target == batch.target
+    and if @top_ups.row(batch_id) is some(jar) {
+      jar.target == batch.target and jar.fits(review.blend, batch.target.seeds)
+    }
 }
 
 pub proof fn new_state_is_valid() { claim State {}.is_valid() }
@@ -347,18 +380,35 @@ pub spec fn State.asked_of(self, batch_id: Str, grower_id: Str) -> Int {
 
 // A confirmed batch's jar, with all that has been ticked off or counted.
 pub fn State.jar_of(self, batch_id: Str, batch: Batch) -> Jar? {
-  :confirmed(review, _) = batch.stage else return none
-  var jar = @top_ups.get(batch_id) else Jar(review.blend)
-  round = jar.round
-  for edit part in jar.parts {
-    part.tally.came = @came(batch_id, round, part.share.grower_id, part.tally.asked)
+  claim (result is none) == (batch.stage is not :confirmed(_, _))
+  claim if result is some(found) { found.round == (@top_ups.row(batch_id)?.round else 0) }
+  claim if @is_valid() and @batches.row(batch_id) == batch and batch.stage is :confirmed(saved, _) {
+    result is some(found)
+      and found.target == batch.target
+      and found.fits(saved.blend, batch.target.seeds)
+      and every part in found.parts { @is_tally_of(batch_id, part.share.grower_id, part.tally) }
   }
 
-  jar
+  :confirmed(review, _) = batch.stage else return none
+  jar: Jar = @top_ups.get(batch_id) else Jar(review.blend)
+  parts = jar.parts.map(part => {
+    came = @came(batch_id, jar.round, part.share.grower_id, part.tally.asked)
+    Part { ..part, tally: Tally { ..part.tally, came } }
+  })
+
+  Jar { target: jar.target, round: jar.round, parts }
 }
 
 // One grower's tally in a confirmed batch's jar, without looking up everyone else's.
 pub fn State.tally_of(self, batch_id: Str, confirmed: Blend, grower_id: Str) -> Tally {
+  claim if @is_valid()
+      and @batches.row(batch_id)?.stage is some(:confirmed(review, _))
+      and review.blend == confirmed {
+    @is_tally_of(batch_id, grower_id, result)
+      and result.settled + result.asked
+        <= (@returns.row((batch_id, grower_id))?.harvest.seeds else 0)
+  }
+
   (round, tally) = match @top_ups.get(batch_id) {
     some(jar) => (jar.round, jar.tally_of(grower_id))
     none => (0, Tally { asked: confirmed.drawn_from(grower_id) })
@@ -390,6 +440,12 @@ pub spec fn State.came_from(self, batch_id: Str, grower_id: Str) -> Int? {
 
   came = try @counts.row((batch_id, round, grower_id))
   some(came)
+}
+
+pub spec fn State.is_tally_of(self, batch_id: Str, grower_id: Str, tally: Tally) -> Bool {
+  tally.asked == @last_asked_of(batch_id, grower_id)
+    and tally.came == @came_from(batch_id, grower_id)
+    and tally.settled + (tally.came else 0) == @handed_over_by(batch_id, grower_id)
 }
 
 pub spec fn State.handed_over_by(self, batch_id: Str, grower_id: Str) -> Int {
