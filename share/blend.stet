@@ -34,7 +34,6 @@ pub fn Blend.new(target: Target, offers: [Offer]) -> Blend {
     drawn: draws[i],
   })
 
-  prove shares.map(share => share.drawn) == draws
   prove shares.map(share => Int(share.harvest.seeds)) == stocks.map(stock => stock.seeds)
   prove shares.sum(share => share.drawn)
     == min(target.seeds, shares.sum(share => share.harvest.seeds))

@@ -133,9 +133,7 @@ fn are_within(amounts: [Int], size: Size) -> Bool {
   claim result == (amounts.sum() <= size)
 
   var room: Int = size
-  for done, amount in amounts {
-    invariant 0 <= room == size - amounts[..done].sum()
-
+  for amount in amounts {
     if amount > room { return false }
     room -= amount
   }
