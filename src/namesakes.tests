@@ -9,6 +9,7 @@ import ./main { play }
 import ./people { disabling, id_of }
 import ./returns { changing, own_return, reporting, withdrawing }
 import ./reviews { review_and_confirm, reviewing }
+import ./short_jars { short_season }
 
 fn rename(user: TestClient, name: Str) {
   _ = user.send(Server.account.rename(Edit.of(user.send(Server.account.my_name()), name)))
@@ -54,6 +55,19 @@ test "the dialog for setting a return aside has its grower's address" with scena
     tab = librarian.open_tab("/desk/{beans}")
     tab.click("Set aside Bo's return")
     expect tab.texts(css("dialog hgroup > *")) == ["Set aside Bo's seed?", "Bo@example.com"]
+  })
+}
+
+test "a top-up and the dialog for counting say which namesake they mean" with scenarios, test_tabs {
+  play(() => {
+    Season { librarian, beans, bo, .. } = short_season()
+    rename(bo, "Ann")
+    tab = librarian.open_tab("/desk/{beans}")
+    expect tab.texts(css(".asks")) == [
+      "A top-up would ask Ann (Ann@example.com) for 70 more and Ann (Bo@example.com) for 80 more.",
+    ]
+    tab.click("Count Ann (Bo@example.com)'s seed")
+    expect tab.texts(css("dialog hgroup > *")) == ["How much of Ann's seed came?", "Bo@example.com"]
   })
 }
 
