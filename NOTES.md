@@ -52,20 +52,20 @@
 - Disabling someone sets aside their return in every open batch, with the reason "This account was disabled." One that's already set aside keeps its reason, and calls for no new review. Disabling someone who is already disabled changes nothing, and the returns of anyone whom an earlier release disabled stay as they were.
 - Enabling someone puts nothing back. A librarian does that, and may do it while they're still disabled.
 - In every batch, open or closed, librarians see "Account disabled" on a grower's row for as long as that's so. If the blend takes seed from disabled growers, the question before Confirm names them, and says that they won't be mailed.
-- Names needn't be unique. The table of returns and the Set aside dialog always show the grower's email address. Who is still to come, whom a top-up would ask, what changed, the question before Confirm, and what a screen reader calls a row's controls add it in brackets if any other account has the same name, however that's capitalized or spaced.
-- When a batch is confirmed or called off, each grower with a return for it is mailed. A disabled grower isn't, even if their return is in the blend. Nor is one whose seed is ticked off or counted before their letter goes, or whom a top-up has asked for seed by then.
+- Names needn't be unique. The table of returns and the dialogs for setting aside and counting always show the grower's email address. Who is still to come, whom a top-up would ask, what changed, the question before Confirm, and what a screen reader calls a row's controls add it in brackets if any other account has the same name, however that's capitalized or spaced.
+- When a batch is confirmed or called off, each grower with a return for it is mailed. A disabled grower isn't, even if their return is in the blend. Nor is one whose seed is ticked off or counted before their letter goes, even if that's later cleared. A late letter that says to keep it all isn't sent to someone whom a top-up has since asked.
 - A letter that the relay refuses is tried again, every ten minutes or so, until it's taken. To stop that for a dead address, disable its grower.
 - The chart shows a column's figures whole or leaves them out. It cuts a long name short, but leaves it out if there's only room for a letter or two.
 - The numbers of plants that are suggested for common crops are only advice.
 
 ### Counting in, topping up and finishing
 - A tick means that all that was asked for came. A librarian can instead enter a smaller count, or 0. That grower has come short, and is no longer awaited. Entering the whole amount is a tick.
-- Ticks and counts can be corrected or cleared until a later top-up is confirmed. One from a page that hasn't shown the latest top-up is refused. Otherwise the last to arrive stands.
+- Ticks and counts can be corrected or cleared until a later top-up is confirmed. One from a page that hasn't shown the latest top-up is refused. So is the first one after another librarian's top-up appears on an open page, which says so and lets them press again. Otherwise the last to arrive stands.
 - Once nobody is awaited, a jar with fewer seeds than the batch's size is "Short". Any librarian can top it up, or finish it as it is.
 - A top-up draws the missing seeds as a blend's are drawn, by reported plants. Each grower's limit is what they saved, less what they've handed over. Someone whose share rounded to nothing can be asked. If it can't meet the target, the sheet says how many seeds or plants would be lacking.
 - The question before a top-up warns that earlier counts become final, and says how varied the jar would be. Only those whom it asks are mailed, and the batch then awaits them. If one comes short, there can be another.
 - The question before finishing gives the jar's seeds and plants. The batch is then "In the library", and nobody is mailed. Changing a tick or count undoes that, but entering it again as it was doesn't.
 - Topping up and finishing are both refused if any count differs from what was shown, or the top-up on offer does, as when one of its growers has been disabled.
-- A confirmed batch's figures, chart and totals of plants and growers count what has come in, plus what's awaited. Its seeds saved stay as reported. A grower's row shows their original share, any top-ups and what came.
+- A confirmed batch's figures, chart and totals of plants and growers count what has come in, plus what's awaited. Its seeds saved stay as reported. A grower's row shows their original share, any top-ups and what came, and says "Came short" if they did.
 - A grower isn't told that their figures are final. A top-up appears under "Time to hand over".
 - A label is of what came in, and has the date when the blend was confirmed. If anyone came short, it says how many plants it's as varied as. With too few plants, it says how many were wanted. An empty jar has "No seed came in" and no label.

@@ -1,6 +1,6 @@
 # Seed Pool
 
-A web app for a seed library. Growers report how many seeds of a variety they saved, and from how many plants. The app draws the library's next batch from those returns so that every plant counts about equally, and others make up any shortage. A librarian reviews the blend and confirms it. Each grower is then mailed how much to hand over and how much to keep, and the librarian ticks the seed off as it comes in.
+A web app for a seed library. Growers report how many seeds of a variety they saved, and from how many plants. The app draws the library's next batch from those returns so that every plant counts about equally, and others make up any shortage. A librarian reviews the blend and confirms it. Each grower is then mailed how much to hand over and how much to keep, and the librarian ticks the seed off as it comes in, or counts it if it comes short. A jar that's left short can be topped up from those who have seed to spare, or finished as it is. Its label is of what came in.
 
     ADMIN_EMAIL=you@example.com ADMIN_PASSWORD=a-long-password stet run --watch
 
@@ -16,11 +16,14 @@ Anyone may join, with no quota. So one account can hold up a review by editing i
 - It's fair: nobody gives more per plant than a grower who has seed left, give or take one seed each.
 - It has exactly the batch's size in seeds, and at least its fewest parent plants.
 - A librarian confirms only the blend that they reviewed, and only if no return or target has changed since.
-- A closed batch and its returns never change, even when someone is disabled or enabled.
-- Only its grower changes a return. Only a librarian runs a batch, sets a return aside or ticks seed off.
-- Seed is only ticked off for a grower whom a confirmed blend takes seed from.
+- A closed batch, its blend and its returns never change, even when seed is counted, a jar is topped up, or someone is disabled or enabled.
+- Only its grower changes a return. Only a librarian runs a batch, sets a return aside, ticks off or counts seed, or tops up or finishes a jar.
+- Seed is only ticked off or counted for a grower whom a confirmed blend or its latest top-up asks, and never as more than was asked. A top-up makes every earlier tick and count final.
+- A jar is only topped up or finished while it's short and nobody is awaited. Changing a tick or a count undoes finishing.
+- A top-up carries over just what came in, and asks nothing of anyone who is set aside or has come short. It would bring the jar to exactly the batch's size, with at least its fewest parent plants.
+- However often a jar is topped up, nobody gives more than they saved, and it never exceeds the batch's size.
 
-Those proofs are about this release's changes. On data that another release saved, a start checks that each confirmed blend takes only what was saved for its batch and isn't set aside, and that each note and reason belongs to its grower. It doesn't check the other rules.
+Those proofs are about this release's changes. On data that another release saved, a start checks that each confirmed blend takes only what was saved for its batch and isn't set aside, that each top-up is of its batch's blend and within its size, and that each note and reason belongs to its grower. It doesn't check the other rules.
 
 These are proved too, each as far as it says:
 
@@ -28,20 +31,23 @@ These are proved too, each as far as it says:
 |-|-|
 | Working out a blend always finishes, with no panic or overflow. The blend meets its target whenever its growers have enough seeds and plants between them. | It's for up to 900,000 returns in a batch, which is checked on every call. It says nothing of time, which grows with the square of the returns: Confirm took 0.14 seconds for 5,000, and the server stops a request after 10. Fetching the returns, and adding up the blend's figures, are only tested to finish. |
 | A review can be started exactly when the batch is open, is as the librarian saw it, and meets its target. It can be confirmed exactly when that's still so, and the review is their own and current. | Signing in and saving to disk are only tested. |
+| Working out a top-up always finishes, with no panic or overflow. It asks for all the missing seeds, or else all that its growers have left. Nobody is asked for more per plant than someone who could give more, give or take a seed each. | It has the same limit of 900,000 returns. Gathering the jar's counts is only tested to finish. |
+| A tick or count is taken exactly when it's for the latest request, and is of no more than that asked for. It's saved as it was sent, and changes nobody else's. A top-up that's saved has the figures that the librarian was shown, and asks nothing of anyone who is disabled. | That a top-up or finishing goes through when it should is only tested, and so is refusing to finish from a page that's behind. |
+| A librarian is sent a confirmed batch's seeds as just what has come in from each grower, plus what's awaited. Once it's "In the library", nothing is awaited, so its label's seeds all came in. | It's about the server's reply. Working out the label's plants and growers from those seeds, and its words, are only tested. |
 | Disabling a grower who wasn't already disabled takes them out of every open blend, and each blend that they leave has to be reviewed again. It sets nobody else aside, and replaces no earlier reason. Enabling someone, or disabling them again, changes no batch or return. | The reason's words are only tested, and so is that a report which is on its way as they're disabled doesn't get in. Someone whom an earlier release disabled stays in a blend until a librarian sets them aside. |
 | A new report saves the counts that were sent, and a withdrawal removes them. | That an edit saves what was typed is only tested. |
-| A grower is sent each of their returns, with just their share of its blend to hand over. That and what they keep add up to what they saved. They're told to bring it in exactly while a confirmed blend is waiting for it. A librarian is sent the same shares, and the blend that a review would save. | It's about the server's replies. That the server does reply, and that the page draws those figures, are only tested. |
-| A letter about a confirmed blend begins by asking for just its grower's share, and has them keep the rest of what they saved. If they reported several plants, it next tells them to take it evenly from that many. If that share is nothing, or the batch is called off, it tells them to keep it all. None is written for seed that's been ticked off. | What follows those words is only tested. So is that every other grower who isn't disabled gets one, at their own address, through outages and refusals. Whether the relay then delivers it isn't known. |
-| A note, or a reason for setting a return aside, can only be opened for its grower or a librarian. What a grower is sent about batches and returns doesn't depend on anyone's name. | Code could still compare two notes without opening them. That no reply to a grower depends on another's note, reason or email address, on who is disabled, or on who else has a return, is only tested. So is keeping notes and reasons out of mail and logs. |
+| A grower is sent each of their returns, with just what they've handed over and what's still asked of them. Those and what they keep add up to what they saved. They're told to bring seed in exactly while a confirmed blend or a top-up is waiting for it. A librarian's route replies with the same shares and counts, and the blend that a review would save. | It's about the server's replies. That the server does reply, and that the page draws those figures, are only tested. |
+| A letter that asks for seed begins by asking for just what the blend or the latest top-up is waiting for. It has its grower keep the rest of what they saved, less what they've handed over. If they reported several plants, it next tells them to take it evenly from that many. It only tells them to keep it all if they've given nothing and nothing is asked, or the batch is called off. None is written for a request that's been ticked off or counted. | What follows those words is only tested. So is that just the right growers get one, at their own address, through outages and refusals. Whether the relay then delivers it isn't known. |
+| A note, or a reason for setting a return aside, can only be opened for its grower or a librarian. What a grower is sent about batches and returns doesn't depend on anyone's name. | Code could still compare two notes without opening them. That no reply to a grower depends on another's note, reason or email address, on who is disabled, on who came short, or on who else has a return, is only tested. So is keeping notes and reasons out of mail and logs. |
 
-Seeds and plants are as growers report them, and a batch's parent plants are the most that its seeds could come from. Nothing can check that a return is the variety that it's said to be.
+Seeds and plants are as growers report them, what came in is as librarians record it, and a batch's parent plants are the most that its seeds could come from. Nothing can check that a return is the variety that it's said to be.
 
 The proofs take Stet's own store, sign-in and mail libraries to work as their authors say.
 
 The rest is only tested:
-- Exactly how shares are rounded, each batch's totals and status, and which changes don't call for a new review. The server is compared with a plain model, over generated seasons.
+- Exactly how shares and top-ups are rounded, each batch's totals and status, and which changes don't call for a new review. The server is compared with a plain model, over generated seasons.
 - What a librarian is told has changed during a review, and that Set aside, Put back and Call off are refused from a page that's behind.
-- The addresses and the "Account disabled" that a librarian is shown, which names have an address added, and what the question before Confirm and the jar's label say.
+- The addresses and the "Account disabled" that a librarian is shown, which names have an address added, and what the questions before confirming, topping up and finishing say.
 - That a grower is refused each librarian's route, and that no request panics. The request search can't choose a password, since that takes a mailed code, so only scenes do.
 - That a variety has one open batch, which is also checked at every save.
 - Accounts, every screen and the warning about lopsided blends, and that others' changes don't take away what's being typed.
@@ -49,7 +55,7 @@ The rest is only tested:
 
 ## Finding your way
 - NOTES.md has the rules, and the questions that the brief leaves open.
-- share/apportion.stet is the arithmetic, and share/blend.stet measures a blend.
+- share/apportion.stet is the arithmetic, share/blend.stet measures a blend, and share/jar.stet follows it through counts and top-ups.
 - src/ is the server. state.stet is what's saved, rules.stet how it may change, and access.stet who may see it. privacy.stet is only a proof. Run `stet accept` after changing a saved type.
 - site/ is the page, which starts in site/src/app.stet.
 
