@@ -141,6 +141,7 @@ spec fn is_truthful(db: State, batch_id: Str, grower_id: Str, round: Int, letter
   (given, asked) = (db.handed_over_by(batch_id, grower_id), db.still_asked_of(batch_id, grower_id))
   if asked == 0 {
     return given == 0
+      and db.top_ups.row(batch_id)?.tally_of(grower_id).was_short != true
       and letter.bytes == opening + " It takes none of your seed, so that's all yours to keep."
   }
 
