@@ -1,20 +1,22 @@
 # Notes
 
 ## Open questions
-- **Should a grower be warned that a top-up may follow?** Someone whose share rounds to nothing is still told that their seed is all theirs, and the others to keep the rest. They may have sown it or given it away by the time that they're asked. Here they're then counted as 0, and the next top-up asks someone else.
-- **What if seed turns up after its count is final?** Here it can't be recorded, and its grower is shown as keeping it. It should stay out of the jar, or the label won't be true.
+- **May a grower hold back seed that they've already been asked for?** The ticket lets them alter their number after the blend is confirmed, up to what they saved. But a confirmed blend never changes, and nobody is asked for what they hold back. So here it can then go no higher than what they keep. Someone who needs more has to hand over less, and be counted as short.
+- **What if a grower who came short holds the rest back, and their count was wrong?** Here their number stands. A librarian can't clear the count, or raise it into that seed, until the grower lowers their number.
 
 ## Rules that always hold
 ### Blends
 - A blend never takes more than a grower saved.
+- Nobody is asked for seed that they're holding back, by a blend, by a top-up or by clearing a count. What they keep always includes it.
+- When nothing is held back, every share and top-up is drawn from all that was saved.
 - A blend never mixes varieties.
 - A blend has a share for every return that isn't set aside, though a share may round to no seeds.
 - A blend isn't confirmed with too few parent plants, or with any number of seeds but the batch's size.
-- Nobody is asked for more seeds per plant than a grower who still has some left, apart from rounding to whole seeds.
+- Nobody is asked for more seeds per plant than a grower who still has some left that they weren't holding back, apart from rounding to whole seeds.
 - A librarian only confirms the blend that they reviewed. If a return or the batch's target changes meanwhile, the blend has to be reviewed again.
 - A blend that meets its target can be reviewed, and then confirmed if nothing has changed.
 - Disabling a grower takes them out of every open blend, until a librarian puts them back.
-- Once a batch is confirmed or called off, its blend and its returns never change, even if someone is disabled or enabled.
+- Once a batch is confirmed or called off, its blend and its returns never change, even if someone is disabled or enabled, or alters what they hold back.
 - A grower is shown and mailed just what the blend, or a top-up, asks of them. What they've handed over, what's still asked and what they keep add up to what they saved. They aren't asked for seed once it's ticked off or counted.
 
 ### Jars
@@ -28,7 +30,7 @@
 
 ### Who may see and do what
 - **A visitor** sees nothing, and may join as a grower.
-- **A grower** sees each batch and its totals, and their own returns and shares. Only they can report, change or withdraw their return. They never see another grower's name, email address, note or return, why that was set aside, who came short, or whose account is disabled, though someone who watches the totals can work out each return's counts.
+- **A grower** sees each batch and its totals, and their own returns and shares. Only they can report, change or withdraw their return, or alter what they hold back. They never see another grower's name, email address, note or return, what they hold back, why that was set aside, who came short, or whose account is disabled, though someone who watches the totals can work out each return's counts.
 - **A librarian** is a grower who also sees every return. Only a librarian opens a batch, sets its target, sets a return aside, reviews, confirms, calls a batch off, ticks off or counts the seed that's handed over, and tops up or finishes a jar. They can invite and disable growers.
 - **An admin** is a librarian who also gives out roles.
 
@@ -45,7 +47,7 @@
 - A batch's count of growers, which goes on its jar's label, is of those whom it takes seed from. Once it's confirmed, that's those whose seed has come in or is awaited.
 - Odd seeds are drawn from the largest remainders, and in a tie from whoever joined first.
 - A review can't begin until the blend meets its target. A batch has one reviewer at a time, and another librarian can take over.
-- A new or withdrawn return, an edited note, setting a return aside or putting it back, and a change that's then undone all call for a new review. Editing the instructions, or saving a return as it was, doesn't.
+- A new or withdrawn return, an edited note, a new number held back, setting a return aside or putting it back, and a change that's then undone all call for a new review. Editing the instructions, or saving a return as it was, doesn't.
 - A blend is lopsided if it has enough plants, but shortages leave it less varied than the target's fewest plants would be if they counted equally. It can still be confirmed. A warning, the question before Confirm and the jar's label each say how many plants it's as varied as.
 - A return that's set aside stays out until a librarian puts it back, even if its grower withdraws it and reports again. The grower sees the reason.
 - A librarian is stopped from setting a return aside or putting it back if its grower has changed it since it was shown, if they've been disabled or enabled since, or if another librarian has put it back or given a reason that they haven't seen.
@@ -58,14 +60,24 @@
 - The chart shows a column's figures whole or leaves them out. It cuts a long name short, but leaves it out if there's only room for a letter or two.
 - The numbers of plants that are suggested for common crops are only advice.
 
+### Holding seed back
+- "Seeds to hold back" is a whole number, from 0 to what was saved. Blank is 0, and 0 is shown as blank. Withdrawing a return clears it.
+- Blends and top-ups draw on the rest, and still weigh it by all the plants that were reported.
+- A grower can alter their number until the batch is called off or "In the library", and again if a changed count brings it back from the library. Once the blend is confirmed, the number can't be more than they keep, and only affects later top-ups. Altering it mails nobody.
+- The batch's page tells a grower how much of what they keep is held back, unless that's 0. Librarians have a "Held back" column whenever anyone in the batch holds some back. During a review, they're told whose number has changed.
+- An open batch's seeds saved, on every screen, and the advice on its size leave out what's held back. The advice also leaves out the plants of anyone who holds back all their seed. A closed batch's seeds saved are as reported.
+- The chart marks a grower as short if they give all that they aren't holding back.
+
 ### Counting in, topping up and finishing
 - A tick means that all that was asked for came. A librarian can instead enter a smaller count, or 0. That grower has come short, and is no longer awaited. Entering the whole amount is a tick.
-- Ticks and counts can be corrected or cleared until a later top-up is confirmed. One from a page that hasn't shown the latest top-up is refused. So is the first one after another librarian's top-up appears on an open page, which says so and lets them press again. Otherwise the last to arrive stands.
+- Ticks and counts can be corrected or cleared until a later top-up is confirmed, unless that would take seed that's now held back. One from a page that hasn't shown the latest top-up is refused. So is the first one after another librarian's top-up appears on an open page, which says so and lets them press again. Otherwise the last to arrive stands.
 - Once nobody is awaited, a jar with fewer seeds than the batch's size is "Short". Any librarian can top it up, or finish it as it is.
-- A top-up draws the missing seeds as a blend's are drawn, by reported plants. Each grower's limit is what they saved, less what they've handed over. Someone whose share rounded to nothing can be asked. If it can't meet the target, the sheet says how many seeds or plants would be lacking.
+- A top-up draws the missing seeds as a blend's are drawn, by reported plants. Each grower's limit is what they saved, less what they've handed over and what they're now holding back. Someone whose share rounded to nothing can be asked. If it can't meet the target, the sheet says how many seeds or plants would be lacking.
 - The question before a top-up warns that earlier counts become final, and says how varied the jar would be. Only those whom it asks are mailed, and the batch then awaits them. If one comes short, there can be another.
 - The question before finishing gives the jar's seeds and plants. The batch is then "In the library", and nobody is mailed. Changing a tick or count undoes that, but entering it again as it was doesn't.
-- Topping up and finishing are both refused if any count differs from what was shown, or the top-up on offer does, as when one of its growers has been disabled.
+- Topping up and finishing are both refused if any count differs from what was shown, or the top-up on offer does, as when one of its growers has been disabled or holds more back.
 - A confirmed batch's figures, chart and totals of plants and growers count what has come in, plus what's awaited. Its seeds saved stay as reported. A grower's row shows their original share, any top-ups and what came, and says "Came short" if they did.
+- Seed that turns up after its count is final stays out of the jar, and its grower is shown as keeping it.
+- While a batch is "Awaiting seed" or "Short", a grower is warned that a top-up may ask for some of what they keep, unless they hold all of that back, are set aside or have come short. That includes someone whose share rounded to nothing. It's under their share on the batch's page, and in their letters just before any instructions. A letter goes by how things stand when it's sent.
 - A grower isn't told that their figures are final. A top-up appears under "Time to hand over".
 - A label is of what came in, and has the date when the blend was confirmed. If anyone came short, it says how many plants it's as varied as. With too few plants, it says how many were wanted. An empty jar has "No seed came in" and no label.
