@@ -336,3 +336,25 @@ test "a count that's too large, negative, a fraction or blank is refused"
     expect line_of(librarian, beans, "Cy").tally?.came == 100
   })
 }
+
+test "a grower's three figures are side by side on a phone, however long they are"
+    with scenarios, test_tabs {
+  set_time_limit(2m)
+  (saved, size) = each((5_000, 150), (100_000_000, 20), (100_000_000, 50_000_000))
+  play(() => {
+    (librarian, ann) = (signed_in("admin"), joined("Ann"))
+    beans = open_beans(librarian, seeds: size)
+    ann.send(reporting(beans, saved, 20))
+    review_and_confirm(librarian, beans)
+    tab = ann.open_tab("/batches/{beans}")
+    for width in [320, 390] {
+      tab.resize(width, 800)
+      boxes = tab.bounding_boxes(css(".division dd"))
+      expect boxes.size == 3 and not tab.overflows_horizontally(css(".division"))
+      for i in 1..3 {
+        expect (boxes[i].y - boxes[0].y).abs() < 0.5
+        expect boxes[i].x > boxes[i - 1].x + boxes[i - 1].width
+      }
+    }
+  })
+}

@@ -80,8 +80,14 @@ const seeds_pictured = 50
 // The figures, over a row of seeds that's colored in the same proportion.
 view Division(own: OwnReturn, is_confirmed: Bool) {
   live given = seeds_to_color(own.handed_over + own.hand_over, own.keep)
+  live figures: List<Int> = if is_confirmed {
+    [own.handed_over, own.hand_over, own.keep]
+  } else {
+    [own.hand_over, own.keep]
+  }
 
-  <dl class="division">
+  // Each figure needs room for its digits and commas, and for two more characters beside it.
+  <dl class="division" style.--characters={@figures.sum(it => it.with_commas().size + 2)}>
     if is_confirmed {
       <div class="given"><dt>"You've handed over"</dt><dd>{own.handed_over.with_commas()}</dd></div>
     }
