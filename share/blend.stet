@@ -2,10 +2,16 @@
 import ./apportion { Stock }
 import ./seeds { Harvest, Target, plants_text, seeds_text }
 
-pub data Offer { grower_id: Text, harvest: Harvest }
+// A grower offers all of their harvest, apart from what they hold back to sow.
+pub data Offer { grower_id: Text, harvest: Harvest, held_back: Int = 0 }
+  where 0 <= held_back <= harvest.seeds
 
-// The part of a grower's harvest that's drawn for the library. They keep the rest.
-pub data Share { grower_id: Text, harvest: Harvest, drawn: Int } where 0 <= drawn <= harvest.seeds
+// The part of a grower's harvest that's drawn for the library. They keep the rest. `held_back` is
+// as it was when the blend was worked out, though they may have altered it since.
+pub data Share { grower_id: Text, harvest: Harvest, drawn: Int, held_back: Int = 0 }
+  where 0 <= drawn <= harvest.seeds and 0 <= held_back <= harvest.seeds
+
+pub fn Share.offered(self) -> Int { @harvest.seeds - @held_back }
 
 pub data Blend { target: Target, shares: List<Share> }
 
@@ -17,26 +23,34 @@ pub fn Blend.new(target: Target, offers: [Offer]) -> Blend {
   claim every i in 0..offers.size {
     result.shares[i].grower_id == offers[i].grower_id
       and result.shares[i].harvest == offers[i].harvest
+      and result.shares[i].held_back == offers[i].held_back
+      and result.shares[i].drawn + offers[i].held_back <= offers[i].harvest.seeds
   }
 
   claim result.is_fair()
 
-  // It only falls short if the growers have too few seeds, or too few plants, between them.
+  // It only falls short if the growers offer too few seeds, or seed of too few plants, between
+  // them.
   claim result.is_on_target()
-    == (result.shares.sum(share => share.harvest.seeds) >= target.seeds
-      and result.shares.sum(share => share.harvest.plants) >= target.fewest_plants)
+    == (result.shares.sum(share => share.offered()) >= target.seeds
+      and result.shares.sum(share => min(share.harvest.plants, share.offered()))
+        >= target.fewest_plants)
 
-  stocks = offers.map(offer => Stock { seeds: offer.harvest.seeds, plants: offer.harvest.plants })
+  stocks = offers.map(offer => Stock {
+    seeds: offer.harvest.seeds - offer.held_back,
+    plants: offer.harvest.plants,
+  })
+
   draws = apportion.draws(stocks, target.seeds)
   shares = List.filled_by(offers.size, i => Share {
     grower_id: offers[i].grower_id,
     harvest: offers[i].harvest,
     drawn: draws[i],
+    held_back: offers[i].held_back,
   })
 
-  prove shares.map(share => Int(share.harvest.seeds)) == stocks.map(stock => stock.seeds)
-  prove shares.sum(share => share.drawn)
-    == min(target.seeds, shares.sum(share => share.harvest.seeds))
+  prove shares.map(share => share.offered()) == stocks.map(stock => stock.seeds)
+  prove shares.sum(share => share.drawn) == min(target.seeds, shares.sum(share => share.offered()))
   Blend { target, shares }
 }
 
@@ -46,11 +60,11 @@ pub spec fn Blend.is_on_target(self) -> Bool {
     and @shares.sum(share => min(share.harvest.plants, share.drawn)) >= @target.fewest_plants
 }
 
-// Nobody gives more for each plant than someone who has seed left, give or take a seed each.
+// Nobody gives more for each plant than someone who offered more, give or take a seed each.
 pub spec fn Blend.is_fair(self) -> Bool {
   every a in @shares {
     every b in @shares {
-      if a.drawn < a.harvest.seeds {
+      if a.drawn + a.held_back < a.harvest.seeds {
         (b.drawn - 1) * a.harvest.plants < (a.drawn + 1) * b.harvest.plants
       }
     }
@@ -86,8 +100,13 @@ pub fn Blend.drawn_from(self, grower_id: Str) -> Int {
 }
 
 pub fn Blend.seeds_saved(self) -> Int { @shares.sum(share => share.harvest.seeds) }
-pub fn Blend.plants_grown(self) -> Int { @shares.sum(share => share.harvest.plants) }
+pub fn Blend.seeds_offered(self) -> Int { @shares.sum(share => share.offered()) }
 pub fn Blend.seeds_drawn(self) -> Int { @shares.sum(share => share.drawn) }
+
+// Someone who holds all their seed back offers none of their plants.
+pub fn Blend.plants_offered(self) -> Int {
+  @shares.sum(share => if share.offered() > 0 { share.harvest.plants } else { 0 })
+}
 
 // Three seeds can't stand for more than three plants.
 fn Share.parent_plants(self) -> Int { min(@harvest.plants, @drawn) }
@@ -134,8 +153,8 @@ pub fn Blend.is_lopsided(self) -> Bool {
     and @effective_plants() < @target.fewest_plants
 }
 
-// The size of the largest batch for which nobody would be short.
+// The size of the largest batch for which nobody who offers seed would be short.
 pub fn Blend.largest_even_size(self) -> Int {
-  plants = @plants_grown()
-  @shares.map(share => share.harvest.seeds * plants / share.harvest.plants).min() else 0
+  (plants, offering) = (@plants_offered(), @shares.filter(share => share.offered() > 0))
+  offering.map(share => share.offered() * plants / share.harvest.plants).min() else 0
 }

@@ -50,3 +50,41 @@ test "no plant is left out of a batch that has room for it" (counts: List<(u8, u
   )
   expect blend.parent_plants() == min(Int(size) + 1, blend.shares.sum(it => it.harvest.plants))
 }
+
+// ## Seed that's held back
+
+// Ann saved 5,000 seeds from 10 plants, Bo 380 from 20, and Cy 150 from 30.
+fn beans_holding(held_back: [Int], fewest_plants: Int = 20) -> Blend {
+  counts: [(Int, Int)] = [(5_000, 10), (380, 20), (150, 30)]
+  offers = List.filled_by(3, i => Offer {
+    grower_id: "",
+    harvest: Harvest { seeds: counts[i].0, plants: counts[i].1 },
+    held_back: held_back[i],
+  })
+
+  Blend(Target { seeds: 600, fewest_plants }, offers)
+}
+
+fn Blend.draws(self) -> List<Int> { @shares.map(share => share.drawn) }
+
+test "others make up for seed that's held back" {
+  expect beans_holding([0, 0, 0]).draws() == [150, 300, 150]
+  expect beans_holding([0, 0, 50]).draws() == [167, 333, 100]
+  expect beans_holding([0, 100, 50]).draws() == [220, 280, 100]
+  expect beans_holding([4_000, 0, 0]).draws() == [150, 300, 150]
+  expect beans_holding([0, 0, 150]).draws() == [220, 380, 0]
+  expect beans_holding([4_950, 100, 50]).what_it_lacks() == "170 seeds"
+}
+
+test "a plant doesn't count if all its seed is held back" {
+  expect beans_holding([0, 0, 138], fewest_plants: 42).meets_target()
+  expect beans_holding([0, 0, 139], fewest_plants: 42).what_it_lacks() == "1 plant"
+}
+
+test "the largest even size is of what's offered, by those who offer any" {
+  expect beans_holding([0, 0, 50]).largest_even_size() == 200
+  expect beans_holding([0, 0, 150]).largest_even_size() == 570
+  nothing = beans_holding([5_000, 380, 150])
+  expect (nothing.seeds_offered(), nothing.plants_offered(), nothing.largest_even_size())
+    == (0, 0, 0)
+}

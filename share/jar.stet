@@ -73,8 +73,15 @@ pub fn Jar.contents(self) -> Blend {
 }
 
 // The next round, which asks for the missing seeds, or for as many of them as can be had.
-pub fn Jar.topped_up(self, disabled: Set<Text>) -> Jar {
+// `held_back` has what growers hold back now, by their ids.
+pub fn Jar.topped_up(self, disabled: Set<Text>, held_back: Map<Text, Int> = Map()) -> Jar {
   require @parts.size <= apportion.max_stocks and @is_short() and @round < Int.max_value()
+  require every part in @parts {
+    0
+      <= (held_back.get(part.share.grower_id) else 0)
+      <= part.share.harvest.seeds - part.tally.handed_over()
+  }
+
   claim terminates
   claim never panics
   claim result.target == @target and result.round == @round + 1
@@ -82,23 +89,27 @@ pub fn Jar.topped_up(self, disabled: Set<Text>) -> Jar {
   claim every i in 0..@parts.size { result.parts[i].carries_on(@parts[i]) }
 
   // It asks nothing of anyone who is left out, and falls short only if the rest have too little.
-  claim every i in 0..@parts.size { result.parts[i].tally.asked <= @parts[i].limit(disabled) }
+  claim every i in 0..@parts.size {
+    result.parts[i].tally.asked <= @parts[i].limit(disabled, held_back)
+  }
+
   claim result.parts.sum(part => part.tally.settled + part.tally.asked) == min(
     @target.seeds,
-    @parts.sum(part => part.tally.handed_over()) + @parts.sum(part => part.limit(disabled)),
+    @parts.sum(part => part.tally.handed_over())
+      + @parts.sum(part => part.limit(disabled, held_back)),
   )
 
   // Nobody is asked for more per plant than someone who could give more, give or take a seed each.
   claim every i in 0..@parts.size {
     every j in 0..@parts.size {
-      if result.parts[i].tally.asked < @parts[i].limit(disabled) {
+      if result.parts[i].tally.asked < @parts[i].limit(disabled, held_back) {
         (result.parts[j].tally.asked - 1) * @parts[i].share.harvest.plants
           < (result.parts[i].tally.asked + 1) * @parts[j].share.harvest.plants
       }
     }
   }
 
-  stocks = @parts.map(part => part.stock(disabled))
+  stocks = @parts.map(part => part.stock(disabled, held_back))
   handed_over = @parts.map(part => part.tally.handed_over())
   prove every seeds in handed_over { 0 <= seeds <= 100_000_000 }
   asks = apportion.draws(stocks, @target.seeds - handed_over.sum())
@@ -107,10 +118,10 @@ pub fn Jar.topped_up(self, disabled: Set<Text>) -> Jar {
 }
 
 // The most that a top-up may ask of a grower.
-spec fn Part.limit(self, disabled: Set<Text>) -> Int {
+spec fn Part.limit(self, disabled: Set<Text>, held_back: Map<Text, Int>) -> Int {
   came = @tally.came else @tally.asked
   if @tally.was_short or came < @tally.asked or disabled.has(@share.grower_id) { return 0 }
-  @share.harvest.seeds - @tally.settled - came
+  @share.harvest.seeds - @tally.settled - came - (held_back.get(@share.grower_id) else 0)
 }
 
 // It's the same grower's part in the next round, with just what has come in, and nothing counted
@@ -126,10 +137,10 @@ pub spec fn Part.carries_on(self, earlier: Part) -> Bool {
 }
 
 // What a top-up may draw on. An empty stock has no effect on what's drawn from the others.
-fn Part.stock(self, disabled: Set<Text>) -> Stock {
+fn Part.stock(self, disabled: Set<Text>, held_back: Map<Text, Int>) -> Stock {
   is_left_out = @tally.has_come_short() or disabled.has(@share.grower_id)
-  spare = if is_left_out { 0 } else { @share.harvest.seeds - @tally.handed_over() }
-  Stock { seeds: spare, plants: @share.harvest.plants }
+  spare = @share.harvest.seeds - @tally.handed_over() - (held_back.get(@share.grower_id) else 0)
+  Stock { seeds: if is_left_out { 0 } else { spare }, plants: @share.harvest.plants }
 }
 
 fn Part.asked_for(self, more: Int) -> Part {

@@ -35,6 +35,13 @@ test "a top-up leaves out whoever is disabled, and then may not fill the jar" {
   expect next.asks() == [0, 80, 0] and next.contents().missing_seeds() == 70
 }
 
+test "a top-up draws only on what isn't held back" {
+  jar = beans().with_counts([150, 300, 0])
+  expect jar.topped_up(Set(), held_back: Map.of([("1", 50)], it => it)).asks() == [120, 30, 0]
+  next = jar.topped_up(Set(), held_back: Map.of([("0", 4_800), ("1", 50)], it => it))
+  expect next.asks() == [50, 30, 0] and next.contents().missing_seeds() == 70
+}
+
 test "whoever came short is never asked again" {
   second =
     beans().with_counts([150, 300, 0]).topped_up(Set()).with_counts([70, 30]).topped_up(Set())

@@ -290,7 +290,7 @@ fn is_fair(blend: Blend) -> Bool {
   claim result == blend.is_fair()
 
   blend.shares.all(
-    a => a.drawn == a.harvest.seeds or blend.shares.all(b => {
+    a => a.drawn >= a.offered() or blend.shares.all(b => {
       (b.drawn - 1) * a.harvest.plants < (a.drawn + 1) * b.harvest.plants
     })
   )

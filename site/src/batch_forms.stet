@@ -79,7 +79,7 @@ pub view PlanDialog(sheet: Sheet, on.close) {
     >
       <PlanFields plan={edit @draft}>
         if not @blend.shares.is_empty() {
-          "Growers have saved {seeds_text(@blend.seeds_saved())} from {plants_text(@blend.plants_grown())}. "
+          "Growers have saved {seeds_text(@blend.seeds_saved())} from {plants_text(@blend.plants_offered())}. "
           "Every plant counts equally in a batch of up to {@blend.largest_even_size().with_commas()}."
         }
       </PlanFields>
