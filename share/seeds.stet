@@ -17,6 +17,9 @@ pub type PlantCount = Int where 1 <= it <= 100_000, "Enter from 1 to 100,000 pla
 // How many of the seeds that were asked for have come.
 pub type SeedsCame = Int where 0 <= it, "Enter a whole number of seeds, or 0 if none are coming."
 
+// How many of their seeds a grower keeps to sow, which the library never asks for.
+pub type HeldBack = Int where 0 <= it, "Enter a whole number of seeds, or leave this blank."
+
 pub data Variety { crop: Name, name: Name }
 
 // Capitals, spaces and invisible marks make no difference to a key.

@@ -4,6 +4,7 @@ import calls
 import server/backend { Staff, User }
 import server/members { Member, Members }
 import server/private_rows { Private }
+import ../share/seeds { HeldBack }
 import ./roles { Role }
 import ./state { Batch, Return, Review, State }
 
@@ -41,6 +42,10 @@ pub fn own_review(librarian_id: Str, reviewed: Batch) -> Review? {
 
 pub fn own_return(db: State, user: User, batch_id: Str) -> Return? {
   db.returns.get((batch_id, user.id))
+}
+
+pub fn own_held_back(db: State, user: User, batch_id: Str) -> HeldBack {
+  db.held_back_by(batch_id, user.id)
 }
 
 // The ids of the batches that this grower has a return for.

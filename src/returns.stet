@@ -3,14 +3,20 @@ import calls { Edit, Seen }
 import server/backend { User }
 import server/private_rows { Private }
 import ../share/jar { Tally }
-import ../share/seeds { Harvest, Note }
+import ../share/seeds { Harvest, HeldBack, Note }
 import ../share/status { Status }
 import ./access
 import ./batches
 import ./state { Return, State }
 
 // What a grower types in.
-pub data Report { harvest: Harvest, note: Note }
+pub data Report { harvest: Harvest, held_back: HeldBack? = none, note: Note }
+  where (held_back else 0) <= harvest.seeds, "You can't hold back more seeds than you saved."
+
+// Holding back 0 is the same as leaving that blank.
+fn Report.tidied(take self) -> Report {
+  if @held_back == 0 { Report { ..self, held_back: none } } else { self }
+}
 
 // Where a grower's seed has got to.
 pub type Step = waiting | in_review | hand_over | received | not_needed | called_off
@@ -38,6 +44,7 @@ spec fn is_truthful(db: State, grower_id: Str, shown: Standing) -> Bool {
   is_awaited = db.batches.row(batch_id)?.stage is some(:confirmed(_, _)) and own.hand_over > 0
 
   own.report.harvest == saved.harvest
+    and (own.report.held_back else 0) == (db.held_back.row((batch_id, grower_id)) else 0)
     and own.handed_over == db.handed_over_by(batch_id, grower_id)
     and own.hand_over == db.still_asked_of(batch_id, grower_id)
     and own.handed_over >= 0
@@ -77,6 +84,7 @@ export query mine(user: User, db: State) -> List<Standing> {
 export mutation report(user: User, edit db: State, batch_id: Text, typed: Report) {
   claim if succeeds {
     db.returns.row((batch_id, user.id))?.harvest == typed.harvest
+      and (db.held_back.row((batch_id, user.id)) else 0) == (typed.held_back else 0)
   }
 
   if access.own_return(db, user, batch_id) is not none {
@@ -89,10 +97,11 @@ export mutation report(user: User, edit db: State, batch_id: Text, typed: Report
 export mutation change(user: User, edit db: State, batch_id: Text, typed: Edit<Report>) -> Report {
   claim if succeeds {
     db.returns.row((batch_id, user.id))?.harvest == result.harvest
+      and (db.held_back.row((batch_id, user.id)) else 0) == (result.held_back else 0)
   }
 
   current = existing_report(db, user, batch_id)
-  changed = typed.over(current)
+  changed = typed.over(current).tidied()
   if changed != current { save(edit db, user, batch_id, changed) }
   changed
 }
@@ -103,6 +112,7 @@ export mutation withdraw(user: User, edit db: State, batch_id: Text, seen: Seen<
   batch = access.open_batch(db, batch_id)
   seen.check_unchanged(existing_report(db, user, batch_id))
   db.returns.remove((batch_id, user.id))
+  db.held_back.remove((batch_id, user.id))
   db.batches.put(batch_id, batch.revised())
 }
 
@@ -114,16 +124,30 @@ fn save(edit db: State, user: User, batch_id: Str, typed: Report) {
     note: Private(user.id, typed.note),
     revision: batch.revision,
   })
+
+  hold_back(edit db, user, batch_id, typed.held_back else 0)
+}
+
+fn hold_back(edit db: State, user: User, batch_id: Str, seeds: HeldBack) {
+  if seeds == 0 {
+    db.held_back.remove((batch_id, user.id))
+  } else {
+    db.held_back.put((batch_id, user.id), seeds)
+  }
 }
 
 fn existing_report(db: State, user: User, batch_id: Str) -> Report {
   saved = access.own_return(db, user, batch_id)
     else fail calls.not_found("You have no return for this batch.")
-  report_of(user, saved)
+  report_of(db, user, batch_id, saved)
 }
 
-fn report_of(user: User, saved: Return) -> Report {
-  Report { harvest: saved.harvest, note: access.read_private(user, saved.note) }
+fn report_of(db: State, user: User, batch_id: Str, saved: Return) -> Report {
+  Report {
+    harvest: saved.harvest,
+    held_back: access.own_held_back(db, user, batch_id),
+    note: access.read_private(user, saved.note),
+  }.tidied()
 }
 
 fn standing_in(db: State, user: User, batch_id: Str) -> Standing {
@@ -142,7 +166,7 @@ fn standing_in(db: State, user: User, batch_id: Str) -> Standing {
   }
 
   own = OwnReturn {
-    report: report_of(user, saved),
+    report: report_of(db, user, batch_id, saved),
     handed_over: tally.handed_over(),
     hand_over: tally.awaited(),
     is_top_up: tally.awaited() > 0 and not tally.top_ups.is_empty(),

@@ -24,6 +24,12 @@ pub fn changing(
   Server.returns.change(batch_id, Edit.of(own_return(grower, batch_id).report, changed))
 }
 
+// Changes only what they hold back.
+pub fn holding(grower: TestClient, batch_id: Str, seeds: Int) -> ExportCall<Report> {
+  was = own_return(grower, batch_id).report
+  Server.returns.change(batch_id, Edit.of(was, Report { ..was, held_back: HeldBack(seeds) }))
+}
+
 pub fn withdrawing(grower: TestClient, batch_id: Str) -> ExportCall<()> {
   Server.returns.withdraw(batch_id, Seen.of(own_return(grower, batch_id).report))
 }

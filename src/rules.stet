@@ -26,6 +26,12 @@ pub fn growers_own_returns(before: State, after: State, tx: Tx) -> Bool {
   after.returns.all_changes(before.returns, (key, _, _) => key.1 == tx.user_id)
 }
 
+pub fn growers_hold_back_in_time(before: State, after: State, tx: Tx) -> Bool {
+  after.held_back.all_changes(before.held_back, (key, _, _) => {
+    key.1 == tx.user_id and is_open(before, key.0)
+  })
+}
+
 pub fn librarians_set_aside(before: State, after: State, tx: Tx) -> Bool {
   after.exclusions.all_changes(before.exclusions, (_, _, _) => is_librarian(tx))
 }
@@ -154,6 +160,33 @@ pub fn counts_undo_finishing(before: State, after: State) -> Bool {
 
 fn jar_in(db: State, batch_id: Str) -> Jar? { db.jar_of(batch_id, try db.batches.get(batch_id)) }
 
+// ## Seed that's held back
+
+pub fn held_seed_was_saved(before: State, after: State) -> Bool {
+  after.held_back.all_changes(
+    before.held_back,
+    (key, _, _) => holds_only_what_was_saved(after, key),
+  )
+    and after.returns.all_changes(
+      before.returns,
+      (key, _, _) => holds_only_what_was_saved(after, key),
+    )
+}
+
+fn holds_only_what_was_saved(db: State, key: (Text, Text)) -> Bool {
+  held = db.held_back.get(key) else return true
+  db.returns.get(key) is some(saved) and held <= saved.harvest.seeds
+}
+
+pub fn blends_spare_held_seed(before: State, after: State) -> Bool {
+  after.batches.all_changes(before.batches, (id, _, later) => {
+    some(:confirmed(review, _)) = later?.stage else return true
+    review.blend.shares.all(share => {
+      share.held_back == after.held_back_by(id, share.grower_id) and share.drawn <= share.offered()
+    })
+  })
+}
+
 // ## What stays the same
 
 pub fn varieties_are_fixed(before: State, after: State) -> Bool {
@@ -177,6 +210,10 @@ fn is_open(db: State, batch_id: Str) -> Bool {
 pub fn changes_are_counted(before: State, after: State) -> Bool {
   returns_count =
     after.returns.all_changes(before.returns, (key, _, _) => is_revised(before, after, key.0))
+  holds_count = after.held_back.all_changes(before.held_back, (key, _, _) => {
+    not is_open(before, key.0) or is_revised(before, after, key.0)
+  })
+
   exclusions_count =
     after.exclusions.all_changes(before.exclusions, (key, _, _) => is_revised(before, after, key.0))
   targets_count = after.batches.all_changes(before.batches, (id, earlier, later) => {
@@ -185,7 +222,7 @@ pub fn changes_are_counted(before: State, after: State) -> Bool {
       or (later?.target == earlier?.target and later?.revision == earlier?.revision)
   })
 
-  returns_count and exclusions_count and targets_count
+  returns_count and holds_count and exclusions_count and targets_count
 }
 
 fn is_revised(before: State, after: State, batch_id: Str) -> Bool {

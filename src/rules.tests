@@ -326,6 +326,45 @@ test "only an open batch and its returns can change" {
   })).contains("only an open")
 }
 
+// ## Seed that's held back
+
+fn hold_back(edit db: State, grower_id: Str, seeds: Int) {
+  db.held_back.put(("beans", grower_id), seeds)
+  edit_beans(edit db, beans => {
+    if beans.is_open() { beans.revision += 1 }
+  })
+}
+
+test "only its grower alters what's held back, and that makes a new revision" {
+  expect refusal(collecting(), "ann", db => hold_back(edit db, "ann", 500)) == ""
+  expect refusal(collecting(), each("bo", "lee"), db => hold_back(edit db, "ann", 1))
+    .contains("only its grower alters")
+  expect refusal(collecting(), "ann", db => db.held_back.put(("beans", "ann"), 1))
+    .contains("revision")
+}
+
+test "nobody holds back more than they saved" {
+  expect refusal(collecting(), "ann", db => hold_back(edit db, "ann", 501))
+    .contains("more than they saved")
+  expect refusal(collecting(), "bo", db => hold_back(edit db, "bo", 1))
+    .contains("more than they saved")
+
+  var before = collecting()
+  hold_back(edit before, "ann", 50)
+  expect refusal(before, "ann", db => put_return(edit db, "beans", "ann", 49, 10))
+    .contains("more than they saved")
+}
+
+test "a blend goes by what's held back, and takes none of that" {
+  (held, in_share, is_kept) =
+    each((400, 400, true), (401, 401, false), (400, 0, false), (0, 400, false))
+  var db = collecting()
+  hold_back(edit db, "ann", held)
+  reason =
+    refusal(reviewed(db, [Share { ..share("ann", 100), held_back: in_share }]), "lee", confirm)
+  expect if is_kept { reason == "" } else { reason.contains("takes none of that") }
+}
+
 // A start has no change to look at, so it tests every row as if it were new.
 test "a stored blend that takes more than was saved is noticed at a start" {
   var db = confirmed()

@@ -6,7 +6,7 @@ import server/saved_state
 import server/store
 import ../share/blend { Blend, Offer }
 import ../share/jar { Jar, Part, Tally }
-import ../share/seeds { Harvest, Note, Reason, SeedsCame, Target, Variety, name_key }
+import ../share/seeds { Harvest, HeldBack, Note, Reason, SeedsCame, Target, Variety, name_key }
 import ./roles { Role }
 import ./rules
 
@@ -81,6 +81,9 @@ pub type State {
   pub batches: store.Table<Text, Batch, store.InMemory, BatchIndexes> = store.Table(),  // by id
   // By batch id and grower id.
   pub returns: store.Table<(Text, Text), Return, store.InMemory, ReturnIndexes> = store.Table(),
+  // What growers hold back to sow, unless that's 0, by batch id and grower id. It isn't part of a
+  // return, since it can still be altered once the blend is confirmed.
+  pub held_back: store.Table<(Text, Text), HeldBack> = store.Table(),
   // Why a return is set aside, by batch id and grower id. This outlasts a withdrawal, so that
   // reporting again doesn't undo it.
   pub exclusions: store.Table<(Text, Text), Private<Reason>> = store.Table(),
@@ -122,6 +125,7 @@ pub State is saved_state.Stored {
       names: _,
       batches: _,
       returns: _,
+      held_back: _,
       exclusions: _,
       receipts: _,
       counts: _,
@@ -145,6 +149,12 @@ pub State is saved_state.Stored {
       rules.growers_own_returns(before, after, tx),
     )
     proved require kept_returns
+
+    kept_holds = tx.keeps_rule(
+      "only its grower alters what's held back, until the batch is called off or in the library",
+      rules.growers_hold_back_in_time(before, after, tx),
+    )
+    proved require kept_holds
 
     kept_exclusions = tx.keeps_rule(
       "only a librarian sets a return aside or puts it back",
@@ -242,6 +252,12 @@ pub State is saved_state.Stored {
     )
     proved require kept_everyone
 
+    kept_offers = tx.keeps_rule(
+      "a blend goes by what's held back as it's confirmed, and takes none of that",
+      rules.blends_spare_held_seed(before, after),
+    )
+    proved require kept_offers
+
     kept_fair = tx.keeps_rule("a confirmed blend is fair", rules.blends_are_fair(before, after))
     proved require kept_fair
 
@@ -271,6 +287,12 @@ pub State is saved_state.Stored {
       rules.growers_own_private_texts(before, after),
     )
     proved require kept_owners
+
+    kept_held = checks.keeps_rule(
+      "nobody holds back more than they saved",
+      rules.held_seed_was_saved(before, after),
+    )
+    proved require kept_held
 
     do_fit = rules.jars_fit_their_blends(before, after)
     checks.guard_rule("a jar is of its batch's blend, and never exceeds its size", do_fit)
@@ -332,10 +354,23 @@ pub spec fn State.leaves_nobody_out(self, batch_id: Str, blend: Blend) -> Bool {
   }
 }
 
+pub fn State.held_back_by(self, batch_id: Str, grower_id: Str) -> HeldBack {
+  @held_back.get((batch_id, grower_id)) else 0
+}
+
+// Each share goes by what its grower holds back now, and takes none of that.
+pub spec fn State.is_spared_by(self, batch_id: Str, blend: Blend) -> Bool {
+  every share in blend.shares {
+    share.held_back == (@held_back.row((batch_id, share.grower_id)) else 0)
+      and share.drawn + share.held_back <= share.harvest.seeds
+  }
+}
+
 // The blend that a batch's returns would make now, leaving out any that are set aside.
 pub fn State.draft_blend(self, batch_id: Str, target: Target) -> Blend {
   claim result.target == target and result.is_fair()
   claim @backs(batch_id, result) and @leaves_nobody_out(batch_id, result)
+  claim @is_spared_by(batch_id, result)
 
   rows = @returns.all().under(batch_id).to_list().filter(((key, _)) => not @exclusions.has(key))
   prove every i in 0..rows.size { rows[i].0.0 == batch_id }
@@ -347,8 +382,13 @@ pub fn State.draft_blend(self, batch_id: Str, target: Target) -> Blend {
     }
   }
 
-  blend =
-    Blend(target, rows.map(((key, saved)) => Offer { grower_id: key.1, harvest: saved.harvest }))
+  offers = rows.map(((key, saved)) => Offer {
+    grower_id: key.1,
+    harvest: saved.harvest,
+    held_back: @held_back_by(batch_id, key.1),
+  })
+
+  blend = Blend(target, offers)
   prove every i in 0..rows.size { blend.shares[i].grower_id == rows[i].0.1 }
   blend
 }

@@ -6,6 +6,7 @@
 .given dd { color: var(--leaf) }
 .kept { text-align: end }
 .kept dd { color: var(--ochre-text) }
+.held-back { margin-top: -0.75rem; color: var(--ochre-text); text-align: end }
 
 .seeds { display: grid; grid: auto auto / auto-flow 1fr; gap: 0.4rem 1.3% }
 .seed { aspect-ratio: 3 / 4; border-radius: 75% 15%; background: var(--ochre); transition: background 0.4s }

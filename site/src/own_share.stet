@@ -99,6 +99,9 @@ view Division(own: OwnReturn, is_confirmed: Bool) {
     </div>
     <div class="kept"><dt>"You keep"</dt><dd>{own.keep.with_commas()}</dd></div>
   </dl>
+  if own.report.held_back is some(held) {
+    <p class="held-back">"That includes {held.with_commas()} held back to sow"</p>
+  }
   <div class="seeds" aria-hidden="true">
     for i in 0..seeds_pictured { <span class="seed" class.given={i < @given}></span> }
   </div>

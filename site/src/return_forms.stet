@@ -48,6 +48,7 @@ view ReportFields(edit report: Draft<Report>) {
       value={edit @report.harvest.plants}
     />
   </div>
+  <HeldBackField report={edit @report}/>
   <div>
     <label>
       "Note for the librarian"
@@ -57,4 +58,13 @@ view ReportFields(edit report: Draft<Report>) {
       ></textarea>
     </label>
   </div>
+}
+
+view HeldBackField(edit report: Draft<Report>) {
+  <Field
+    label="Seeds to hold back"
+    inputmode="numeric"
+    placeholder="Optional. How many will you sow?"
+    value={edit @report.held_back}
+  />
 }

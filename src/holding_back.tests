@@ -1,0 +1,166 @@
+// In each of these, Ann saved 5,000 seeds from 10 plants, Bo 380 from 20, and Cy 150 from 30.
+import test_tabs { BrowserTab, css }
+import server/scenarios { TestClient, checkpoint, wait }
+import ./batches { open_beans }
+import ./desk { Season }
+import ./handover { count_all, figures_for, unconfirmed_season }
+import ./letters { only_letter }
+import ./main { play }
+import ./returns { holding, own_return, reporting, split, withdrawing }
+import ./reviews { confirming, review_and_confirm, reviewing }
+import ./short_jars { topping_up }
+
+fn season_holding(ann: Int = 0, bo: Int = 0, cy: Int = 0) -> Season {
+  library = unconfirmed_season()
+  for (grower, seeds) in [(library.ann, ann), (library.bo, bo), (library.cy, cy)] {
+    _ = grower.send(holding(grower, library.beans, seeds))
+  }
+
+  library
+}
+
+fn shares(library: Season) -> List<Int> {
+  library.librarian.send(Server.desk.sheet(library.beans)).lines.map(line => line.hand_over)
+}
+
+fn enter_held_back(tab: BrowserTab, typed: Str, button: Str = "Change my return") {
+  tab.click(button)
+  tab.type("Seeds to hold back", typed)
+  tab.click("Save")
+}
+
+test "a grower holds seed back as they report, and the others make it up"
+    with scenarios, test_tabs {
+  play(() => {
+    library = unconfirmed_season()
+    Season { beans, bo, cy, .. } = library
+    cy.send(withdrawing(cy, beans))
+    tab = cy.open_tab("/batches/{beans}")
+    tab.type("Seeds saved", "150")
+    tab.type("Plants they came from", "30")
+    tab.type("Seeds to hold back", "50")
+    tab.click("Report my seed")
+    expect shares(library) == [167, 333, 100]
+    expect tab.texts(css(".division dd")) == ["100", "50"]
+    expect tab.is_visible("That includes 50 held back to sow")
+    expect figures_for(bo, beans) == "333 47"
+    expect not bo.open_tab("/batches/{beans}").screen().contains("held back")
+  })
+}
+
+test "a number that's blanked is 0" with scenarios, test_tabs {
+  play(() => {
+    library = season_holding(bo: 100, cy: 50)
+    expect shares(library) == [220, 280, 100]
+    tab = library.cy.open_tab("/batches/{library.beans}")
+    enter_held_back(tab, each("", "0"))
+    expect shares(library) == [170, 280, 150] and not tab.screen().contains("held back")
+    tab.click("Change my return")
+    expect tab.value("Seeds to hold back") == ""
+  })
+}
+
+test "holding back seed that wasn't needed changes no share" with scenarios, test_tabs {
+  play(() => {
+    library = season_holding(ann: 4_000)
+    expect shares(library) == [150, 300, 150]
+    tab = library.ann.open_tab("/batches/{library.beans}")
+    expect tab.texts(css(".division dd")) == ["150", "4,850"]
+    expect tab.is_visible("That includes 4,000 held back to sow")
+  })
+}
+
+test "a grower holds back a whole number of seeds, up to all that they saved"
+    with scenarios, test_tabs {
+  (field, typed, message) = each(
+    ("Seeds to hold back", "151", "You can't hold back more seeds than you saved."),
+    ("Seeds to hold back", "-1", "Enter a whole number of seeds, or leave this blank."),
+    ("Seeds to hold back", "1.5", "whole number"),
+    ("Seeds saved", "40", "You can't hold back more seeds than you saved."),
+  )
+  play(() => {
+    library = season_holding(cy: 50)
+    tab = library.cy.open_tab("/batches/{library.beans}")
+    tab.click("Change my return")
+    tab.type(field, typed)
+    tab.click("Save")
+    expect tab.has_text(css("form"), message) and shares(library) == [167, 333, 100]
+
+    tab.type("Seeds saved", "150")
+    tab.type("Seeds to hold back", "150")
+    tab.click("Save")
+    expect shares(library) == [220, 380, 0]
+  })
+}
+
+// No page sends a fraction, so the server takes that for another release's page.
+test "an impossible number is refused, even without the page" with scenarios {
+  sent = each("151", "-1", "1.5", "9223372036854775807")
+  play(() => {
+    Season { beans, cy, .. } = unconfirmed_season()
+    var call = holding(cy, beans, 149)
+    call.body = call.body.replace(":149", ":{sent}")
+    if sent == "1.5" {
+      expect cy.post_call(call).status() == 400
+    } else {
+      expect cy.send(call) fails e and e.kind is :invalid
+    }
+
+    expect split(cy, beans) == (150, 0)
+  })
+}
+
+test "a number goes with its return when that's withdrawn, and is for that batch alone"
+    with scenarios {
+  play(() => {
+    Season { librarian, beans, cy, .. } = season_holding(cy: 50)
+    calypso = open_beans(librarian, name: "Calypso")
+    cy.send(reporting(calypso, 150, 30))
+    expect split(cy, calypso) == (150, 0)
+    cy.send(withdrawing(cy, beans))
+    cy.send(reporting(beans, 40, 30))
+    expect split(cy, beans) == (40, 0)
+  })
+}
+
+test "a new number calls for a new review, and the same one doesn't" with scenarios {
+  (was, now) = each((0, 0), (50, 50), (0, 50), (50, 0))
+  play(() => {
+    Season { librarian, beans, ann, .. } = season_holding(ann: was)
+    librarian.send(reviewing(librarian, beans))
+    _ = ann.send(holding(ann, beans, now))
+    if was == now { return librarian.send(confirming(librarian, beans)) }
+    expect librarian.send(confirming(librarian, beans)) fails e
+      and e.message.contains("Review it again")
+  })
+}
+
+// Ann and Bo are ticked off, and Cy is counted as 0.
+fn confirm_and_come_short(library: Season) {
+  review_and_confirm(library.librarian, library.beans)
+  expect shares(library) == [150, 300, 150]
+  count_all(library.librarian, library.beans, [("Ann", 150), ("Bo", 300), ("Cy", 0)])
+}
+
+test "a top-up asks for nothing that's held back" with scenarios {
+  play(() => {
+    library = season_holding(bo: 50)
+    Season { librarian, beans, ann, bo, .. } = library
+    confirm_and_come_short(library)
+    wait(1m)
+    since = checkpoint()
+    librarian.send(topping_up(librarian, beans))
+    wait(1m)
+    expect split(ann, beans) == (120, 4_730) and split(bo, beans) == (30, 50)
+    expect only_letter(since, "Bo").contains("hand over 30 more seeds, and keep 50.")
+  })
+}
+
+test "a top-up is refused if too much is held back" with scenarios {
+  play(() => {
+    library = season_holding(ann: 4_800, bo: 50)
+    confirm_and_come_short(library)
+    expect library.librarian.send(topping_up(library.librarian, library.beans)) fails e
+      and e.message == "This jar can't be topped up, since 70 seeds would be lacking."
+  })
+}
