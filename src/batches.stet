@@ -14,7 +14,8 @@ import ./state { Batch, State }
 pub data Plan { target: Target, instructions: Note }
 pub data NewBatch { variety: Variety, plan: Plan }
 
-// A batch's totals, which say nothing of who grew what.
+// A batch's totals, which say nothing of who grew what. While it's open, its seeds saved leave out
+// what's held back.
 pub data Totals { growers: Int, seeds_saved: Int, parent_plants: Int }
 
 pub data Summary {
@@ -29,7 +30,12 @@ pub data Summary {
 
 pub fn summary(db: State, id: Str, batch: Batch, blend: Blend) -> Summary {
   jar = db.jar_of(id, batch)
-  totals = if jar is some(filling) { totals_of(filling.contents()) } else { totals_of(blend) }
+  totals = if jar is some(filling) {
+    totals_of(batch, filling.contents())
+  } else {
+    totals_of(batch, blend)
+  }
+
   Summary {
     id,
     variety: batch.variety,
@@ -41,10 +47,10 @@ pub fn summary(db: State, id: Str, batch: Batch, blend: Blend) -> Summary {
   }
 }
 
-fn totals_of(blend: Blend) -> Totals {
+fn totals_of(batch: Batch, blend: Blend) -> Totals {
   Totals {
     growers: blend.shares.count(share => share.drawn > 0),
-    seeds_saved: blend.seeds_saved(),
+    seeds_saved: if batch.is_open() { blend.seeds_offered() } else { blend.seeds_saved() },
     parent_plants: blend.parent_plants(),
   }
 }

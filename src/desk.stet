@@ -18,6 +18,7 @@ pub data Line {
   email: Text,
   distinct_name: Text,  // This has their address too, if another account has their name.
   harvest: Harvest,
+  held_back: Int,
   note: Text,
   state: ReturnState,
   hand_over: Int,  // This is their share of the blend, whatever has come.
@@ -152,6 +153,7 @@ fn lines_for(
       email: access.account_of(accounts, librarian, grower_id).name,
       distinct_name: account.distinct_name(db, accounts, librarian, grower_id),
       harvest: saved.harvest,
+      held_back: db.held_back_by(batch_id, grower_id),
       note: access.read_private(reader, saved.note),
       state: exclusions.state_of(db, accounts, librarian, batch_id, grower_id),
       hand_over: blend.drawn_from(grower_id),

@@ -1,12 +1,14 @@
 // In each of these, Ann saved 5,000 seeds from 10 plants, Bo 380 from 20, and Cy 150 from 30.
+import calls { Edit, Seen }
 import test_tabs { BrowserTab, css }
 import server/scenarios { TestClient, checkpoint, wait }
+import ../share/seeds { Harvest }
 import ./batches { open_beans }
 import ./desk { Season }
 import ./handover { count_all, figures_for, unconfirmed_season }
 import ./letters { only_letter }
 import ./main { play }
-import ./returns { holding, own_return, reporting, split, withdrawing }
+import ./returns { Report, holding, own_return, reporting, split, withdrawing }
 import ./reviews { confirming, review_and_confirm, reviewing }
 import ./short_jars { topping_up }
 
@@ -134,6 +136,101 @@ test "a new number calls for a new review, and the same one doesn't" with scenar
       and e.message.contains("Review it again")
   })
 }
+
+// ## What a librarian sees
+
+test "a librarian sees the number on its grower's row, and that it leaves them short"
+    with scenarios, test_tabs {
+  play(() => {
+    Season { librarian, beans, cy, .. } = unconfirmed_season()
+    desk = librarian.open_tab("/desk/{beans}")
+    expect not desk.screen().contains("Held back")
+    _ = cy.send(holding(cy, beans, 50))
+    wait(15s)
+    expect desk.texts(css(".held-back")) == ["0", "0", "50"]
+    expect desk.texts(css(".hand-over")) == ["167", "333", "100"]
+    expect desk.texts(css(".column:has(.shortage) .name")) == ["Cy"]
+  })
+}
+
+test "an open batch's progress counts only seed that isn't held back" with scenarios, test_tabs {
+  play(() => {
+    Season { librarian, beans, bo, .. } = season_holding(ann: 4_950, bo: 100, cy: 50)
+    for address in [Text("/"), "/batches/{beans}"] {
+      expect bo.open_tab(address).texts(css(".gauge .figure"))
+        == ["60 of 20 needed", "430 of 600 needed"]
+    }
+
+    expect librarian.open_tab("/desk").has_text(css("tbody"), "430 / 600")
+    desk = librarian.open_tab("/desk/{beans}")
+    expect desk.has_text(css(".next-step"), "It's 170 seeds short of its size.")
+    expect not desk.is_visible("Review the blend")
+    expect librarian.send(reviewing(librarian, beans)) fails e
+      and e.message == "This blend has too few seeds. It needs 170 more."
+  })
+}
+
+fn call_off(librarian: TestClient, batch_id: Str) {
+  revision = librarian.send(Server.desk.sheet(batch_id)).revision
+  librarian.send(Server.batches.call_off(batch_id, Seen.of(revision)))
+}
+
+test "a closed batch's seeds saved are as reported" with scenarios {
+  play(() => {
+    Season { librarian, beans, .. } = season_holding(cy: 50)
+    if each(true, false) {
+      review_and_confirm(librarian, beans)
+    } else {
+      call_off(librarian, beans)
+    }
+
+    expect librarian.send(Server.desk.sheet(beans)).batch.totals.seeds_saved == 5_530
+  })
+}
+
+test "the advice on a batch's size counts only seed that isn't held back"
+    with scenarios, test_tabs {
+  (ann, bo, cy, advice) = each(
+    (
+      4_950,
+      100,
+      50,
+      "Growers have saved 430 seeds from 60 plants. Every plant counts equally in a batch of up to 200. ",
+    ),
+    (
+      0,
+      0,
+      150,
+      "Growers have saved 5,380 seeds from 30 plants. Every plant counts equally in a batch of up to 570. ",
+    ),
+    (5_000, 380, 150, ""),
+  )
+  play(() => {
+    Season { librarian, beans, .. } = season_holding(ann: ann, bo: bo, cy: cy)
+    desk = librarian.open_tab("/desk/{beans}")
+    desk.click("Edit batch")
+    expect desk.texts(css(".advice")) == ["{advice}Seed that's held back isn't counted."]
+  })
+}
+
+test "a reviewer is told whose number has changed" with scenarios {
+  (saved, told) = each(
+    (150, "Cy went from holding back 50 seeds to 80."),
+    (
+      160,
+      "Cy changed 150 seeds from 30 plants to 160 seeds from 30 plants, and went from holding back 50 seeds to 80.",
+    ),
+  )
+  play(() => {
+    Season { librarian, beans, cy, .. } = season_holding(cy: 50)
+    librarian.send(reviewing(librarian, beans))
+    changed = Report { harvest: Harvest { seeds: saved, plants: 30 }, held_back: 80, note: "" }
+    _ = cy.send(Server.returns.change(beans, Edit.of(own_return(cy, beans).report, changed)))
+    expect librarian.send(Server.desk.sheet(beans)).changes == [told]
+  })
+}
+
+// ## Once the blend is confirmed
 
 // Ann and Bo are ticked off, and Cy is counted as 0.
 fn confirm_and_come_short(library: Season) {

@@ -8,7 +8,7 @@ import ./exclusions { putting_back, setting_aside }
 import ./handover { counting }
 import ./main { play }
 import ./people { disabling, enabling, invited }
-import ./returns { changing, withdrawing }
+import ./returns { changing, holding, withdrawing }
 import ./reviews { confirming, reviewing, set_target }
 import ./short_jars { finishing, short_season, topping_up }
 import ./batches
@@ -19,6 +19,7 @@ type Meanwhile =
   | nothing
   | bo_recounts
   | bo_adds_a_note
+  | bo_holds_back
   | bo_withdraws
   | bo_is_set_aside
   | bo_is_put_back
@@ -26,8 +27,13 @@ type Meanwhile =
   | ann_recounts
   | new_target
 
-// What a press is a decision about. Each return is its counts, its note and why it's set aside.
-data Subject { target: Target?, returns: List<(Harvest, Text, Text?)>, is_about_disabled: Bool }
+// What a press is a decision about. Each return is its counts, what's held back, its note and why
+// it's set aside.
+data Subject {
+  target: Target?,
+  returns: List<(Harvest, Int, Text, Text?)>,
+  is_about_disabled: Bool,
+}
 
 fn subject_of(press: Press, librarian: TestClient, batch_id: Str) -> Subject {
   sheet = librarian.send(Server.desk.sheet(batch_id))
@@ -35,7 +41,7 @@ fn subject_of(press: Press, librarian: TestClient, batch_id: Str) -> Subject {
   lines = sheet.lines.filter(line => not is_about_bo or line.name == "Bo")
   Subject {
     target: if is_about_bo { none } else { sheet.batch.target },
-    returns: lines.map(line => (line.harvest, line.note, line.state.why_set_aside)),
+    returns: lines.map(line => (line.harvest, line.held_back, line.note, line.state.why_set_aside)),
     is_about_disabled: is_about_bo and lines.any(line => line.state.is_disabled),
   }
 }
@@ -72,6 +78,7 @@ test "a late press goes through exactly when what it's about is as it was shown"
       :nothing => {}
       :bo_recounts => _ = bo.send(changing(bo, beans, 450, 20))
       :bo_adds_a_note => _ = bo.send(changing(bo, beans, 400, 20, note: "Some had rust."))
+      :bo_holds_back => _ = bo.send(holding(bo, beans, 10))
       :bo_withdraws => bo.send(withdrawing(bo, beans))
       :bo_is_set_aside => liz.send(setting_aside(liz, beans, "Bo", reason: "Crossed"))
       :bo_is_put_back => liz.send(putting_back(liz, beans, "Bo"))

@@ -78,10 +78,11 @@ pub view PlanDialog(sheet: Sheet, on.close) {
       }
     >
       <PlanFields plan={edit @draft}>
-        if not @blend.shares.is_empty() {
-          "Growers have saved {seeds_text(@blend.seeds_saved())} from {plants_text(@blend.plants_offered())}. "
+        if @blend.seeds_offered() > 0 {
+          "Growers have saved {seeds_text(@blend.seeds_offered())} from {plants_text(@blend.plants_offered())}. "
           "Every plant counts equally in a batch of up to {@blend.largest_even_size().with_commas()}."
         }
+        if @blend.seeds_offered() < @blend.seeds_saved() { " Seed that's held back isn't counted." }
       </PlanFields>
       <footer>
         <button type="button" on.click={on.close()}>"Cancel"</button>

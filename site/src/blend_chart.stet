@@ -40,7 +40,7 @@ view Column(line: Line, level: F64) {
     data-tip="{line.name}: {@drawn.to_fixed(1)} seeds per plant"
   >
     <div class="bars">
-      if seeds_given(line) == line.harvest.seeds {
+      if seeds_given(line) + line.held_back == line.harvest.seeds {
         <div class="shortage" style.height="{level_percent}%"></div>
       }
       <div

@@ -19,6 +19,7 @@ data ReturnRow {
   has_come_short: Bool,
   plants: Int,
   seeds: Int,
+  held_back: Int,
   hand_over: Int,
   top_ups: Text,
   came: Int,
@@ -41,6 +42,7 @@ fn ReturnRow.new(line: Line) -> ReturnRow {
     has_come_short: line.tally?.has_come_short() == true,
     plants: line.harvest.plants,
     seeds: line.harvest.seeds,
+    held_back: line.held_back,
     hand_over: line.hand_over,
     top_ups: line.tally?.top_ups.map(seeds => seeds.with_commas()).join(" + ") else "",
     came: line.tally?.handed_over() else 0,
@@ -56,6 +58,11 @@ pub view ReturnsTable(sheet: Sheet) {
     data_table.column("name", "Grower", cell_class: "wrap"),
     data_table.column("plants", "Plants"),
     data_table.column("seeds", "Saved"),
+    data_table.column(
+      "held_back",
+      "Held back",
+      hidden: sheet.lines.all(line => line.held_back == 0),
+    ),
     data_table.column("hand_over", if @is_confirmed { "Share" } else { "Hands over" }),
     data_table.column(
       "top_ups",
@@ -87,6 +94,7 @@ pub view ReturnsTable(sheet: Sheet) {
         "name" => <Grower row={row}/>
         "plants" => "{row.plants.with_commas()}"
         "seeds" => "{row.seeds.with_commas()}"
+        "held_back" => <span class="held-back">{row.held_back.with_commas()}</span>
         "hand_over" => <b class="hand-over">{row.hand_over.with_commas()}</b>
         "top_ups" => <span class="top-ups">{row.top_ups}</span>
         "came" => <span class="came">{row.came.with_commas()}</span>
