@@ -12,3 +12,6 @@ pub table Status | label: Str        | tone: Literal {
 
 pub fn Status.is_open(self) -> Bool { self is :collecting | :ready | :in_review | :changed }
 pub fn Status.is_confirmed(self) -> Bool { self is :confirmed | :short | :complete }
+
+// Whether its jar may still be given seed, or be topped up.
+pub fn Status.is_filling(self) -> Bool { self is :confirmed | :short }

@@ -8,7 +8,7 @@ import ./state { State }
 // A tick is a count of all that was asked for, and none clears a tick or a count. `round` is the
 // latest that the librarian had been shown.
 export mutation count_in(
-  _: Staff,
+  librarian: Staff,
   edit db: State,
   edit tx: Tx,
   batch_id: Text,
@@ -22,7 +22,8 @@ export mutation count_in(
       == (old db.batches.row(batch_id)?.stage is some(:confirmed(_, _))
         and round.value == (old db.top_ups.row(batch_id)?.round else 0)
         and asked > 0
-        and (came else 0) <= asked)
+        and (came else 0) <= asked
+        and not takes_held_seed(old db, batch_id, grower_id, came else asked))
   }
 
   claim if succeeds and old db.is_valid() { db.came_from(batch_id, grower_id) == came }
@@ -50,6 +51,17 @@ export mutation count_in(
     fail calls.invalid("They were only asked for {seeds_text(tally.asked)}.", field: "came")
   }
 
+  // Someone who came short may since have held back some of what they didn't bring.
+  saved = access.any_return(db, librarian, batch_id, grower_id)
+  held = db.held_back_by(batch_id, grower_id)
+  spare = saved.harvest.seeds - tally.settled - held
+  if (came else tally.asked) > spare {
+    fail calls.invalid(
+      "They're now holding back {seeds_text(held)}, so no more than {spare.with_commas()} can be counted or awaited. Only they can lower that number.",
+      field: "came",
+    )
+  }
+
   if came == tally.came { return }
   db.finished.remove(batch_id)
   if latest == 0 { db.receipts.remove((batch_id, grower_id)) }
@@ -60,6 +72,13 @@ export mutation count_in(
   } else {
     db.counts.insert((batch_id, latest, grower_id), seeds)
   }
+}
+
+// Whether the latest request would take seed that's held back, if it took this many.
+spec fn takes_held_seed(db: State, batch_id: Str, grower_id: Str, seeds: Int) -> Bool {
+  held = db.held_back.row((batch_id, grower_id)) else return false
+  settled = db.top_ups.row(batch_id)?.tally_of(grower_id).settled else 0
+  held + settled + seeds > (db.returns.row((batch_id, grower_id))?.harvest.seeds else 0)
 }
 
 const takes_no_seed = "This blend takes no seed from that grower."

@@ -1,16 +1,17 @@
 // In each of these, Ann saved 5,000 seeds from 10 plants, Bo 380 from 20, and Cy 150 from 30.
 import calls { Edit, Seen }
+import tasks
 import test_tabs { BrowserTab, css }
 import server/scenarios { TestClient, checkpoint, wait }
 import ../share/seeds { Harvest }
 import ./batches { open_beans }
 import ./desk { Season }
-import ./handover { count_all, figures_for, unconfirmed_season }
+import ./handover { count_all, counting, enter_count, figures_for, unconfirmed_season }
 import ./letters { only_letter }
 import ./main { play }
-import ./returns { Report, holding, own_return, reporting, split, withdrawing }
+import ./returns { Report, changing, holding, own_return, reporting, split, withdrawing }
 import ./reviews { confirming, review_and_confirm, reviewing }
-import ./short_jars { topping_up }
+import ./short_jars { finishing, topping_up }
 
 fn season_holding(ann: Int = 0, bo: Int = 0, cy: Int = 0) -> Season {
   library = unconfirmed_season()
@@ -259,5 +260,140 @@ test "a top-up is refused if too much is held back" with scenarios {
     confirm_and_come_short(library)
     expect library.librarian.send(topping_up(library.librarian, library.beans)) fails e
       and e.message == "This jar can't be topped up, since 70 seeds would be lacking."
+  })
+}
+
+const change_number = "Change what I hold back"
+
+test "a number that's altered after confirming leaves the blend alone, and a top-up goes by it"
+    with scenarios, test_tabs {
+  (typed, asked, kept) = each(("80", 0, 80), ("10", 70, 10), ("", 80, 0))
+  play(() => {
+    library = season_holding(bo: 50)
+    Season { librarian, beans, bo, .. } = library
+    confirm_and_come_short(library)
+    before = librarian.send(Server.desk.sheet(beans))
+    enter_held_back(bo.open_tab("/batches/{beans}"), typed, button: change_number)
+    after = librarian.send(Server.desk.sheet(beans))
+    expect (after.batch, after.revision, after.blend)
+      == (before.batch, before.revision, before.blend)
+    expect after.lines.map(line => line.held_back) == [0, kept, 0]
+    librarian.send(topping_up(librarian, beans))
+    expect split(bo, beans) == (asked, kept) and split(library.ann, beans).0 == 150 - asked
+  })
+}
+
+test "a grower can't hold back seed that's been asked for or handed over"
+    with scenarios, test_tabs {
+  (is_ticked, is_topped_up) = each((false, false), (true, false), (true, true))
+  play(() => {
+    Season { librarian, beans, bo, .. } = season_holding(bo: 50)
+    review_and_confirm(librarian, beans)
+    if is_ticked {
+      count_all(librarian, beans, [("Ann", 150), ("Bo", 300), ("Cy", 0)])
+    }
+
+    if is_topped_up { librarian.send(topping_up(librarian, beans)) }
+    (kept, tab) = (if is_topped_up { 50 } else { 80 }, bo.open_tab("/batches/{beans}"))
+    enter_held_back(tab, "{kept + 1}", button: change_number)
+    expect tab.has_text(css(".field-error"), "no more than you keep, which is {kept} seeds.")
+    tab.type("Seeds to hold back", "{kept}")
+    tab.click("Save")
+    expect tab.is_visible("That includes {kept} held back to sow")
+
+    // The rest of the return stays as it was.
+    expect bo.send(changing(bo, beans, 400, 20)) fails e and e.message.contains("been confirmed")
+  })
+}
+
+test "a number that was being typed as the blend was confirmed is saved" with scenarios, test_tabs {
+  play(() => {
+    Season { librarian, beans, bo, .. } = unconfirmed_season()
+    tab = bo.open_tab("/batches/{beans}")
+    tab.click("Change my return")
+    tab.type("Seeds to hold back", "80")
+    review_and_confirm(librarian, beans)
+    wait(15s)
+    tab.click("Save")
+    expect tab.is_visible("That includes 80 held back to sow") and split(bo, beans) == (300, 80)
+  })
+}
+
+test "a number can't be altered once its batch is called off or in the library"
+    with scenarios, test_tabs {
+  (came, message) =
+    each((none, "called off"), (some(100), "in the library"), (some(0), "in the library"))
+  play(() => {
+    Season { librarian, beans, cy, .. } = season_holding(cy: 50)
+    if came is some(seeds) {
+      review_and_confirm(librarian, beans)
+      count_all(librarian, beans, [("Ann", 167), ("Bo", 333), ("Cy", seeds)])
+      if seeds == 0 { librarian.send(finishing(librarian, beans)) }
+    } else {
+      call_off(librarian, beans)
+    }
+
+    expect cy.send(holding(cy, beans, 40)) fails e and e.message.contains(message)
+    tab = cy.open_tab("/batches/{beans}")
+    expect tab.is_visible("That includes 50 held back to sow")
+    expect not tab.is_visible(change_number) and not tab.is_visible("Change my return")
+  })
+}
+
+test "a count isn't cleared or raised into seed that's since been held back"
+    with scenarios, test_tabs {
+  play(() => {
+    library = unconfirmed_season()
+    Season { librarian, beans, cy, .. } = library
+    confirm_and_come_short(library)
+    _ = cy.send(holding(cy, beans, 100))
+    for came in [none, some(51), some(150)] {
+      expect librarian.send(counting(librarian, beans, "Cy", came)) fails e
+        and e.message.contains("holding back 100 seeds, so no more than 50 can be")
+    }
+
+    desk = librarian.open_tab("/desk/{beans}")
+    desk.click("Count Cy's seed")
+    desk.click("Clear the count")
+    expect desk.screen().contains("Only they can lower that number.")
+    desk.type("Seeds that came", "50")
+    desk.click("Save the count")
+    expect figures_for(cy, beans) == "50 0 100"
+
+    _ = cy.send(holding(cy, beans, 0))
+    librarian.send(counting(librarian, beans, "Cy", none))
+    expect figures_for(cy, beans) == "0 150 0"
+  })
+}
+
+test "if seed is held back just as it's asked for, only one of those goes through" with scenarios {
+  set_time_limit(2m)
+  rival = each(0..3)
+  play(() => {
+    library = unconfirmed_season()
+    Season { librarian, beans, bo, cy, .. } = library
+    if rival == 0 {
+      librarian.send(reviewing(librarian, beans))
+    } else {
+      confirm_and_come_short(library)
+    }
+
+    (grower, seeds, asking) = match rival {
+      0 => (bo, 100, confirming(librarian, beans))
+      1 => (bo, 50, topping_up(librarian, beans))
+      else => (cy, 50, counting(librarian, beans, "Cy", none))
+    }
+
+    keeping = holding(grower, beans, seeds)
+    simulate(only: [], () => {
+      saved = tasks.map_index(2, i => {
+        reply = if i == 0 { grower.post_call(keeping) } else { librarian.post_call(asking) }
+        reply.status() == 200
+      })
+
+      own = own_return(grower, beans)
+      expect saved[0] != saved[1] and (own.keep >= seeds) == saved[0]
+      expect (own.report.held_back else 0) == if saved[0] { seeds } else { 0 }
+    })
   })
 }

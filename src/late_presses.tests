@@ -105,6 +105,8 @@ table JarMeanwhile   | lets_jar_be_decided: Bool | lets_ann_be_counted: Bool {
   cy_counts_the_same | true                      | true
   ann_is_disabled    | false                     | true
   ann_is_back        | true                      | true
+  bo_holds_back      | false                     | true
+  ann_holds_spare    | true                      | true
   cy_is_disabled     | true                      | true
   topped_up          | false                     | false
   short_again        | false                     | false
@@ -116,7 +118,7 @@ test "a late press about a jar goes through exactly when that's as it was shown"
   press = JarPress.all[each(0..JarPress.all.size)]
   meanwhile = JarMeanwhile.all[each(0..JarMeanwhile.all.size)]
   play(() => {
-    Season { librarian, beans, .. } = short_season()
+    Season { librarian, beans, ann, bo, .. } = short_season()
     (liz, _) = invited("liz", :librarian)
     (call, goes_through) = match press {
       :top_up => (topping_up(librarian, beans), meanwhile.lets_jar_be_decided)
@@ -134,6 +136,8 @@ test "a late press about a jar goes through exactly when that's as it was shown"
         liz.send(change)
       }
       :cy_is_disabled => liz.send(disabling(liz, "Cy"))
+      :bo_holds_back => _ = bo.send(holding(bo, beans, 50))
+      :ann_holds_spare => _ = ann.send(holding(ann, beans, 4_000))
       :topped_up => liz.send(topping_up(liz, beans))
       :short_again => {
         liz.send(topping_up(liz, beans))

@@ -3,7 +3,7 @@ import calls { Edit, Seen }
 import server/backend { User }
 import server/private_rows { Private }
 import ../share/jar { Tally }
-import ../share/seeds { Harvest, HeldBack, Note }
+import ../share/seeds { Harvest, HeldBack, Note, seeds_text }
 import ../share/status { Status }
 import ./access
 import ./batches
@@ -102,7 +102,30 @@ export mutation change(user: User, edit db: State, batch_id: Text, typed: Edit<R
 
   current = existing_report(db, user, batch_id)
   changed = typed.over(current).tidied()
-  if changed != current { save(edit db, user, batch_id, changed) }
+  if changed == current { return changed }
+
+  // Once the blend is confirmed, all that can change is what's held back.
+  batch = access.batch(db, batch_id)
+  if batch.stage is :confirmed(review, _)
+      and changed.harvest == current.harvest
+      and changed.note == current.note {
+    if not db.is_filling(batch_id, batch) {
+      fail calls.invalid("This batch is in the library, so it can't be changed.")
+    }
+
+    kept = current.harvest.seeds - db.tally_of(batch_id, review.blend, user.id).in_or_awaited()
+    if (changed.held_back else 0) > kept {
+      fail calls.invalid(
+        "You can hold back no more than you keep, which is {seeds_text(kept)}. The rest has been asked for already.",
+        field: "held_back",
+      )
+    }
+
+    hold_back(edit db, user, batch_id, changed.held_back else 0)
+  } else {
+    save(edit db, user, batch_id, changed)
+  }
+
   changed
 }
 

@@ -28,7 +28,8 @@ pub fn growers_own_returns(before: State, after: State, tx: Tx) -> Bool {
 
 pub fn growers_hold_back_in_time(before: State, after: State, tx: Tx) -> Bool {
   after.held_back.all_changes(before.held_back, (key, _, _) => {
-    key.1 == tx.user_id and is_open(before, key.0)
+    batch = before.batches.get(key.0) else return false
+    key.1 == tx.user_id and (batch.is_open() or before.is_filling(key.0, batch))
   })
 }
 
@@ -185,6 +186,31 @@ pub fn blends_spare_held_seed(before: State, after: State) -> Bool {
       share.held_back == after.held_back_by(id, share.grower_id) and share.drawn <= share.offered()
     })
   })
+}
+
+pub fn jars_spare_held_seed(before: State, after: State) -> Bool {
+  top_ups_do = after.top_ups.all_changes(before.top_ups, (id, _, later) => {
+    jar = later else return true
+    jar.parts.all(part => {
+      after.held_back_by(id, part.share.grower_id)
+        <= part.share.harvest.seeds - part.tally.settled - part.tally.asked
+    })
+  })
+
+  top_ups_do
+    and after.held_back.all_changes(before.held_back, (key, _, _) => keeps_held_seed(after, key))
+    and after.receipts.all_changes(before.receipts, (key, _, _) => keeps_held_seed(after, key))
+    and after.counts.all_changes(
+      before.counts,
+      (key, _, _) => keeps_held_seed(after, (key.0, key.2)),
+    )
+}
+
+fn keeps_held_seed(db: State, key: (Text, Text)) -> Bool {
+  held = db.held_back.get(key) else return true
+  some(:confirmed(review, _)) = db.batches.get(key.0)?.stage else return true
+  saved = db.returns.get(key) else return false
+  held <= saved.harvest.seeds - db.tally_of(key.0, review.blend, key.1).in_or_awaited()
 }
 
 // ## What stays the same

@@ -365,6 +365,35 @@ test "a blend goes by what's held back, and takes none of that" {
   expect if is_kept { reason == "" } else { reason.contains("takes none of that") }
 }
 
+test "what's held back is only altered until the batch is called off or in the library" {
+  var called_off = collecting(), ticked = confirmed(), finished = with_count(99)
+  edit_beans(edit called_off, beans => { beans.stage = :called_off(Moment.epoch()) })
+  tick_off_ann(edit ticked)
+  finish(edit finished)
+  expect refusal(each(confirmed(), with_count(99)), "ann", db => hold_back(edit db, "ann", 1)) == ""
+  expect refusal(each(called_off, ticked, finished), "ann", db => hold_back(edit db, "ann", 1))
+    .contains("until the batch")
+}
+
+test "a jar never asks for, or counts, seed that's held back" {
+  expect refusal(confirmed(), "ann", db => hold_back(edit db, "ann", 400)) == ""
+  expect refusal(confirmed(), "ann", db => hold_back(edit db, "ann", 401)).contains("never asks")
+
+  var counted = with_count(20)
+  hold_back(edit counted, "ann", 450)
+  expect refusal(counted, "lee", db => db.counts.put(("beans", 0, "ann"), 50)) == ""
+  expect refusal(counted, "lee", db => db.counts.put(("beans", 0, "ann"), 51))
+    .contains("never asks")
+  expect refusal(counted, "lee", db => db.counts.remove(("beans", 0, "ann"))).contains("never asks")
+  expect refusal(counted, "lee", tick_off_ann).contains("never asks")
+
+  var short = short_jar()
+  hold_back(edit short, "ann", 420)
+  expect refusal(short, "lee", top_up) == ""
+  hold_back(edit short, "ann", 421)
+  expect refusal(short, "lee", top_up).contains("never asks")
+}
+
 // A start has no change to look at, so it tests every row as if it were new.
 test "a stored blend that takes more than was saved is noticed at a start" {
   var db = confirmed()

@@ -198,6 +198,12 @@ pub State is saved_state.Stored {
     )
     proved require kept_full
 
+    kept_spared = tx.keeps_rule(
+      "a jar never asks for, or counts, seed that's held back",
+      rules.jars_spare_held_seed(before, after),
+    )
+    proved require kept_spared
+
     kept_finished = tx.keeps_rule(
       "only a librarian finishes a jar, and only while it's short",
       rules.only_short_jars_are_finished(before, after, tx),
@@ -455,6 +461,12 @@ pub fn State.tally_of(self, batch_id: Str, confirmed: Blend, grower_id: Str) -> 
   }
 
   Tally { ..tally, came: @came(batch_id, round, grower_id, tally.asked) }
+}
+
+// Whether the batch is "Awaiting seed" or "Short".
+pub fn State.is_filling(self, batch_id: Str, batch: Batch) -> Bool {
+  jar = @jar_of(batch_id, batch) else return false
+  jar.is_waiting() or (jar.is_short() and not @finished.has(batch_id))
 }
 
 // How many times a batch's jar has been topped up.

@@ -95,6 +95,25 @@ test "a count that's being typed stays, whatever others do to the jar" with scen
   })
 }
 
+test "a number to hold back that's being typed stays, whatever others do to the jar"
+    with scenarios, test_tabs {
+  meanwhile = each(0..3)
+  play(() => {
+    Season { librarian, beans, ann, .. } = short_season()
+    tab = ann.open_tab("/batches/{beans}")
+    tab.click("Change what I hold back")
+    tab.type("Seeds to hold back", "12")
+    calls = [
+      counting(librarian, beans, "Cy", 150),
+      topping_up(librarian, beans),
+      finishing(librarian, beans),
+    ]
+    librarian.send(calls[meanwhile])
+    wait(15s)
+    expect tab.is_visible("Seeds to hold back") and tab.value("Seeds to hold back") == "12"
+  })
+}
+
 test "a count that was begun for one grower isn't offered for another" with scenarios, test_tabs {
   play(() => {
     Season { librarian, beans, .. } = short_season()

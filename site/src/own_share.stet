@@ -4,12 +4,12 @@ import widgets/dialog
 import ../../share/seeds { plants_text, seeds_text }
 import ../../src/batches { Summary }
 import ../../src/returns { OwnReturn, Step }
-import ./return_forms { ReturnEditor }
+import ./return_forms { Editing, ReturnEditor }
 
 pub view OwnShare(batch: Summary, own: OwnReturn) {
   live harvest = own.report.harvest
   live decision = calls.deciding_on(own.report)
-  var is_editing = false
+  var editing: Editing? = none
 
   action withdraw() {
     skip if running
@@ -26,8 +26,8 @@ pub view OwnShare(batch: Summary, own: OwnReturn) {
     }
   }
 
-  if @is_editing {
-    <ReturnEditor batch={batch} report={own.report} on.close={@is_editing = false}/>
+  if @editing is some(part) {
+    <ReturnEditor batch={batch} report={own.report} part={part} on.close={@editing = none}/>
   } else {
     <hgroup>
       <h2>"Your share"</h2>
@@ -47,8 +47,12 @@ pub view OwnShare(batch: Summary, own: OwnReturn) {
     }
     if batch.status.is_open() {
       <div class="row">
-        <button on.click={@is_editing = true}>"Change my return"</button>
+        <button on.click={@editing = :whole_return}>"Change my return"</button>
         <button class="ghost" on.click={withdraw()}>"Withdraw"</button>
+      </div>
+    } else if batch.status.is_filling() {
+      <div class="row">
+        <button on.click={@editing = :held_back}>"Change what I hold back"</button>
       </div>
     }
   }

@@ -18,10 +18,19 @@ pub view NewReturnForm(batch: Summary) {
   </form>
 }
 
-pub view ReturnEditor(batch: Summary, report: Report, on.close) {
+// What a grower set out to change. It stays the same if the blend is confirmed as they type.
+pub type Editing = whole_return | held_back
+
+pub view ReturnEditor(batch: Summary, report: Report, part: Editing, on.close) {
   var draft = Draft.of(report)
 
-  <h2>"Change your return"</h2>
+  match part {
+    :whole_return => <h2>"Change your return"</h2>
+    :held_back => <hgroup>
+      <h2>"Change what you hold back"</h2>
+      <p>"You can hold back any of what you keep. It won't change what you've been asked for."</p>
+    </hgroup>
+  }
   <form
     edits={edit @draft}
     key={batch.id}
@@ -30,7 +39,10 @@ pub view ReturnEditor(batch: Summary, report: Report, on.close) {
       on.close()
     }
   >
-    <ReportFields report={edit @draft}/>
+    match part {
+      :whole_return => <ReportFields report={edit @draft}/>
+      :held_back => <HeldBackField report={edit @draft}/>
+    }
     <footer>
       <button type="button" on.click={on.close()}>"Cancel"</button>
       <button class="primary">"Save"</button>
