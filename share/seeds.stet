@@ -52,5 +52,8 @@ expect Harvest { seeds: 9, plants: 1 }.how_to_take() is none
 expect Harvest { seeds: 9, plants: 2 }.how_to_take()?.contains("your 2 plants.") == true
 expect Harvest { seeds: 9_000, plants: 1_200 }.how_to_take()?.contains("your 1,200 plants.") == true
 
+// What a grower is told while a further top-up could ask them for seed.
+pub const top_up_warning = "If other seed doesn't arrive, we may ask for some of what you keep, but never for what you hold back."
+
 pub fn seeds_text(count: Int) -> Text { count.with_noun("seed", "seeds") }
 pub fn plants_text(count: Int) -> Text { count.with_noun("plant", "plants") }

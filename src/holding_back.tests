@@ -2,10 +2,12 @@
 import calls { Edit, Seen }
 import tasks
 import test_tabs { BrowserTab, css }
-import server/scenarios { TestClient, checkpoint, wait }
+import server/scenarios { TestClient, checkpoint, set_peer, wait }
 import ../share/seeds { Harvest }
+import ./account { joined, signed_in }
 import ./batches { open_beans }
 import ./desk { Season }
+import ./exclusions { setting_aside }
 import ./handover { count_all, counting, enter_count, figures_for, unconfirmed_season }
 import ./letters { only_letter }
 import ./main { play }
@@ -395,5 +397,81 @@ test "if seed is held back just as it's asked for, only one of those goes throug
       expect saved[0] != saved[1] and (own.keep >= seeds) == saved[0]
       expect (own.report.held_back else 0) == if saved[0] { seeds } else { 0 }
     })
+  })
+}
+
+// ## The warning that a top-up may follow
+
+const warning = "If other seed doesn't arrive, we may ask for some of what you keep, but never for what you hold back."
+
+fn is_warned(grower: TestClient, batch_id: Str) -> Bool {
+  tab = grower.open_tab("/batches/{batch_id}")
+  is_shown = tab.is_visible(warning)
+  tab.close()
+  is_shown
+}
+
+test "only those who have more to give are warned, until the seed is all in"
+    with scenarios, test_tabs {
+  play(() => {
+    Season { librarian, beans, ann, bo, cy } = season_holding(bo: 100, cy: 50)
+    di = joined("Di")
+    di.send(reporting(beans, 9_000, 40))
+    librarian.send(setting_aside(librarian, beans, "Di"))
+    expect not is_warned(ann, beans)
+    since = checkpoint()
+    review_and_confirm(librarian, beans)
+    wait(1m)
+    expect only_letter(since, "Ann")
+      .replace("\r", "")
+      .contains("stir it well first.\n\n{warning}\n\nLeave it at the front desk.")
+    for name in ["Bo", "Cy", "Di"] {
+      expect not only_letter(since, name).contains("If other seed")
+    }
+
+    expect [ann, bo, cy, di].map(grower => is_warned(grower, beans)) == [true, false, false, false]
+
+    desk = librarian.open_tab("/desk/{beans}")
+    desk.click("Received from Ann")
+    expect is_warned(ann, beans)
+    for name in ["Bo", "Cy"] { desk.click("Received from {name}") }
+    expect not is_warned(ann, beans)
+    expect desk.has_text(css(".next-step"), "600 seeds from 60 plants · 3 growers")
+  })
+}
+
+test "a short jar's warning follows what's held back, and isn't for someone who came short"
+    with scenarios, test_tabs {
+  play(() => {
+    library = unconfirmed_season()
+    Season { librarian, beans, ann, bo, cy } = library
+    confirm_and_come_short(library)
+    expect [ann, bo, cy].map(grower => is_warned(grower, beans)) == [true, true, false]
+    for seeds in [80, 79] {
+      _ = bo.send(holding(bo, beans, seeds))
+      expect is_warned(bo, beans) == (seeds == 79)
+    }
+
+    librarian.send(finishing(librarian, beans))
+    expect not is_warned(ann, beans)
+  })
+}
+
+test "someone whose share rounded to nothing is warned, unless the jar is full before their letter goes"
+    with scenarios, test_tabs {
+  is_full = each(false, true)
+  play(() => {
+    (librarian, ann, bo) = (signed_in("admin"), joined("Ann"), joined("Bo"))
+    beans = open_beans(librarian, seeds: 1, fewest_plants: 1)
+    for grower in [ann, bo] { grower.send(reporting(beans, 100, 5)) }
+    set_peer("smtp", :down)
+    review_and_confirm(librarian, beans)
+    if is_full { count_all(librarian, beans, [("Ann", 1)]) }
+    since = checkpoint()
+    set_peer("smtp", :ok)
+    wait(15m)
+    letter = only_letter(since, "Bo")
+    expect letter.contains("It takes none of your seed") and letter.contains(warning) != is_full
+    expect is_warned(bo, beans) != is_full
   })
 }

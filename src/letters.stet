@@ -6,7 +6,7 @@ import server/jobs
 import server/mail
 import server/saved_state { Tx }
 import ../share/jar { Jar }
-import ../share/seeds { Harvest, seeds_text }
+import ../share/seeds { Harvest, seeds_text, top_up_warning }
 import ./mail_settings { Mailer }
 import ./state { State, database }
 
@@ -100,14 +100,19 @@ fn wording(db: State, batch_id: Str, grower_id: Str, round: Int) -> Text? {
 
   tally = db.tally_of(batch_id, review.blend, grower_id)
   if tally.came is not none { return none }
+
+  // If this grower is awaited, there's no need to go through the whole jar.
+  is_warned = db.has_seed_to_spare(batch_id, grower_id, tally)
+    and (tally.awaited() > 0 or db.is_filling(batch_id, batch))
+  warning: Text = if is_warned { "\n\n{top_up_warning}" } else { "" }
   if not tally.was_ever_asked() {
-    return "The blend of {variety} is confirmed. It takes none of your seed, so that's all yours to keep."
+    return "The blend of {variety} is confirmed. It takes none of your seed, so that's all yours to keep.{warning}"
   }
 
   if tally.asked == 0 or round != db.round_of(batch_id) { return none }
   saved = db.returns.get((batch_id, grower_id)) else panic("a closed batch keeps its returns")
   kept = saved.harvest.seeds - tally.in_or_awaited()
-  request: Text = "{asking_for(tally.asked, variety, round)}, and keep {kept.with_commas()}.{advice_line(saved.harvest)}"
+  request: Text = "{asking_for(tally.asked, variety, round)}, and keep {kept.with_commas()}.{advice_line(saved.harvest)}{warning}"
   instructions = batch.instructions.trim_end()
   if instructions.is_empty() { request } else { "{request}\n\n{instructions}" }
 }

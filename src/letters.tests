@@ -70,7 +70,9 @@ test "only a grower with several plants is told to take seed from each" with sce
       """)
     expect only_letter(since, "Ann")
       .replace("\r", "")
-      .contains("Please hand over 981 seeds, and keep 4,019.\n\nLeave it at the front desk.")
+      .contains(
+        "Please hand over 981 seeds, and keep 4,019.\n\n{top_up_warning}\n\nLeave it at the front desk."
+      )
   })
 }
 

@@ -27,6 +27,7 @@ pub data OwnReturn {
   hand_over: Int,   // What's still asked of them.
   is_top_up: Bool,  // Whether it's a top-up that asks for that.
   keep: Int,
+  may_be_asked_for_more: Bool,  // Whether a further top-up could ask for some of that.
   step: Step,
   why_set_aside: Text?,
 }
@@ -194,6 +195,8 @@ fn standing_in(db: State, user: User, batch_id: Str) -> Standing {
     hand_over: tally.awaited(),
     is_top_up: tally.awaited() > 0 and not tally.top_ups.is_empty(),
     keep: saved.harvest.seeds - tally.in_or_awaited(),
+    may_be_asked_for_more: summary.status.is_filling()
+      and db.has_seed_to_spare(batch_id, user.id, tally),
     why_set_aside: access.why_set_aside(db, user, (batch_id, user.id)),
     step: step_for(summary.status, tally.awaited() > 0, tally.handed_over() > 0),
   }

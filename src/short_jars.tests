@@ -132,6 +132,8 @@ test "only those whom a top-up asks are mailed" with scenarios {
       Some seed for Hidatsa (Bean) didn't arrive. Please hand over 70 more seeds, and keep 4,780.
       Take them as evenly as you can from your 10 plants. If your seed is already mixed, stir it well first.
 
+      If other seed doesn't arrive, we may ask for some of what you keep, but never for what you hold back.
+
       Leave it at the front desk.
 
       https://app.example/batches/{beans}

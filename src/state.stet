@@ -469,6 +469,13 @@ pub fn State.is_filling(self, batch_id: Str, batch: Batch) -> Bool {
   jar.is_waiting() or (jar.is_short() and not @finished.has(batch_id))
 }
 
+// Whether a grower with this tally has seed that a further top-up could ask for.
+pub fn State.has_seed_to_spare(self, batch_id: Str, grower_id: Str, tally: Tally) -> Bool {
+  saved = @returns.get((batch_id, grower_id)) else return false
+  if @exclusions.has((batch_id, grower_id)) or tally.has_come_short() { return false }
+  @held_back_by(batch_id, grower_id) < saved.harvest.seeds - tally.in_or_awaited()
+}
+
 // How many times a batch's jar has been topped up.
 pub fn State.round_of(self, batch_id: Str) -> Int { @top_ups.get(batch_id)?.round else 0 }
 

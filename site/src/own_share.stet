@@ -1,7 +1,7 @@
 // How much of a grower's return goes to the library, and how much they keep.
 import calls
 import widgets/dialog
-import ../../share/seeds { plants_text, seeds_text }
+import ../../share/seeds { plants_text, seeds_text, top_up_warning }
 import ../../src/batches { Summary }
 import ../../src/returns { OwnReturn, Step }
 import ./return_forms { Editing, ReturnEditor }
@@ -42,6 +42,7 @@ pub view OwnShare(batch: Summary, own: OwnReturn) {
       <Advice step={own.step} is_top_up={own.is_top_up}/>
       <HowToTake own={own}/>
     }
+    if own.may_be_asked_for_more { <p class="top-up-warning">{top_up_warning}</p> }
     if not own.report.note.is_blank() {
       <p class="written muted">"Your note: {own.report.note}"</p>
     }
