@@ -12,7 +12,7 @@ import ./handover { count_all, counting }
 import ./main { play }
 import ./people { disabling, id_of, invited }
 import ./reset
-import ./returns { changing, reporting, withdrawing }
+import ./returns { changing, holding, reporting, withdrawing }
 import ./reviews { confirming, review_and_confirm, reviewing, set_target }
 import ./short_jars { finishing, topping_up }
 
@@ -172,6 +172,30 @@ test "a grower can't tell who came short" with scenarios {
   })
 }
 
+// Ann and Bo saved the same, so the totals are alike whichever of them holds seed back.
+test "a grower can't tell who holds seed back" with scenarios {
+  set_time_limit(5m)
+  is_confirmed = each(false, true)
+  two_worlds.run(play, worlds => {
+    (librarian, ann, bo, cy) = (signed_in("admin"), joined("Ann"), joined("Bo"), joined("Cy"))
+    beans = open_beans(librarian)
+    for grower in [ann, bo, cy] { grower.send(reporting(beans, 900, 30)) }
+    if is_confirmed { review_and_confirm(librarian, beans) }
+    (by_ann, by_bo) = (holding(ann, beans, 700), holding(bo, beans, 700))
+    _ = worlds.secretly_either(
+      owner: ann,
+      outsiders: [cy, anonymous()],
+      () => ann.post_call(by_ann),
+      () => bo.post_call(by_bo),
+    )
+    _ = cy.send(holding(cy, beans, 50))
+    for (outsider, name) in [(cy, "Cy"), (anonymous(), "nobody")] {
+      _ = outsider.post_call(setting_aside(librarian, beans, "Ann"))
+      pry(outsider, name, librarian, beans)
+    }
+  })
+}
+
 // Sends the writes that two_worlds can't make up arguments for, so that it compares their replies.
 fn pry(outsider: TestClient, name: Str, librarian: TestClient, batch_id: Str) {
   sheet = librarian.send(Server.desk.sheet(batch_id))
@@ -284,5 +308,6 @@ fn short_batch(librarian: TestClient, grower: TestClient, name: Str, kind: Str) 
   librarian.send(putting_back(librarian, id, name))
   review_and_confirm(librarian, id)
   count_all(librarian, id, [("admin", 300), (name, 100)])
+  _ = librarian.send(holding(librarian, id, 350))
   id
 }

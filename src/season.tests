@@ -10,7 +10,7 @@ import ./exclusions { putting_back, setting_aside }
 import ./handover { counting }
 import ./main { play }
 import ./people { disabling, enabling, invited }
-import ./returns { changing, reporting, withdrawing }
+import ./returns { changing, holding, reporting, withdrawing }
 import ./reviews { confirming, reviewing, set_target }
 import ./short_jars { finishing, topping_up }
 import ./desk
@@ -22,9 +22,11 @@ type Librarian = admin | liz
 // The numbers are small, so that shortages, ties and shares of nothing are common.
 type Count = Int where 1 <= it <= 6
 type Came = Int where 0 <= it <= 3
+type Held = Int where 0 <= it <= 5
 
 type Action =
-  | save(Grower, plants: Count, spare_seeds: Count)
+  | save(Grower, plants: Count, spare_seeds: Count)  // This leaves "Seeds to hold back" blank.
+  | hold_back(Grower, Held)
   | withdraw(Grower)
   | set_aside(Grower)
   | put_back(Grower)
@@ -41,7 +43,7 @@ type Action =
 
 type Actions = List<Action> where it.size <= 12
 
-data Saved { seeds: Int, plants: Int }
+data Saved { seeds: Int, plants: Int, held_back: Int = 0 }
 
 // One grower's part in the blend, which is round 0, or in a top-up.
 data Request { grower: Int, round: Int, asked: Int, came: Int? = none }
@@ -60,7 +62,16 @@ data Model {
   is_finished: Bool = false,
 }
 
-fn Model.shares(self) -> List<Int> { divide(@size, Grower.all.map(grower => @in_blend(grower))) }
+fn Model.shares(self) -> List<Int> {
+  if @is_confirmed {
+    return [0, 1, 2].map(
+      i => @requests.filter(it => it.grower == i and it.round == 0).sum(it => it.asked)
+    )
+  }
+
+  divide(@size, Grower.all.map(grower => @in_blend(grower)
+    .map(it => Saved { ..it, seeds: it.seeds - it.held_back })))
+}
 
 // Takes all the seed of each grower who is short, divides the rest of the batch by plants, and
 // gives each odd seed to the largest remainder.
@@ -106,7 +117,7 @@ fn Model.top_up(self) -> List<Int> {
   offers = [0, 1, 2].map(i => {
     saved = try @in_blend(Grower.all[i])
     if @is_disabled[i] or @has_come_short(i) { return none }
-    some(Saved { ..saved, seeds: saved.seeds - @handed_over(i) })
+    some(Saved { ..saved, seeds: saved.seeds - saved.held_back - @handed_over(i) })
   })
 
   divide(@size - @seeds().sum(), offers)
@@ -126,9 +137,25 @@ fn Model.last_asked(self, grower: Grower) -> Int {
 fn Model.count(edit self, grower: Grower, came: Int?) -> Bool {
   at = @requests.find_where(it => it.grower == Int(grower) and it.round == @round) else return false
   if (came else 0) > @requests[at].asked { return false }
+  was = copy self
   if came != @requests[at].came { @is_finished = false }
   @requests[at].came = came
-  true
+  if @spare(Int(grower)) >= 0 { return true }
+  self = was
+  false
+}
+
+// What a grower keeps, and isn't holding back.
+fn Model.spare(self, grower: Int) -> Int {
+  saved = @saved[grower] else return 0
+  saved.seeds - saved.held_back - @seeds()[grower]
+}
+
+fn Model.is_warned(self, grower: Int) -> Bool {
+  @status() is :confirmed | :short
+    and not @is_aside[grower]
+    and not @has_come_short(grower)
+    and @spare(grower) > 0
 }
 
 fn Model.parent_plants(self) -> Int {
@@ -139,7 +166,9 @@ fn Model.parent_plants(self) -> Int {
 fn Model.totals(self) -> Totals {
   Totals {
     growers: @seeds().count(seeds => seeds > 0),
-    seeds_saved: [0, 1, 2].sum(i => if @is_aside[i] { 0 } else { @saved[i]?.seeds else 0 }),
+    seeds_saved: Grower.all
+      .filter_map(grower => @in_blend(grower))
+      .sum(it => if @is_confirmed { it.seeds } else { it.seeds - it.held_back }),
     parent_plants: @parent_plants(),
   }
 }
@@ -169,6 +198,8 @@ fn Model.apply(edit self, action: Action) -> Bool {
       seeds: plants + spare - 1,
       plants,
     }
+    :hold_back(grower, held_back) =>
+      @saved[Int(grower)] = was.saved[Int(grower)].map(it => Saved { ..it, held_back })
     :withdraw(grower) => @saved[Int(grower)] = none
     :set_aside(grower) => @is_aside[Int(grower)] = true
     :put_back(grower) => @is_aside[Int(grower)] = false
@@ -181,7 +212,7 @@ fn Model.apply(edit self, action: Action) -> Bool {
     :confirm(librarian) => {
       if @is_confirmed or @reviewer != librarian or @has_changed { return false }
       @is_confirmed = true
-      @ask(@shares())
+      @ask(was.shares())
       return true
     }
     :tick(grower, is_received) =>
@@ -218,9 +249,15 @@ fn Model.apply(edit self, action: Action) -> Bool {
   }
 
   if @is_confirmed {
-    is_same_return = action is :save(_, _, _) and self == was
+    if action is :save(grower, _, _) | :hold_back(grower, _) {
+      i = Int(grower)
+      if self == was { return true }
+      is_same_harvest = @saved[i]?.words() == was.saved[i]?.words()
+      if is_same_harvest and @status() is not :complete and @spare(i) >= 0 { return true }
+    }
+
     self = was
-    return is_same_return
+    return false
   }
 
   // Setting a return aside again gives it a new reason.
@@ -238,6 +275,8 @@ fn Library.send(edit self, action: Action, before: Model) {
       if before.saved[Int(grower)] is none { return client.send(reporting(@beans, seeds, plants)) }
       _ = client.send(changing(client, @beans, seeds, plants))
     }
+    :hold_back(grower, seeds) =>
+      _ = @growers[Int(grower)].send(holding(@growers[Int(grower)], @beans, seeds))
     :withdraw(grower) => @growers[Int(grower)].send(withdrawing(@growers[Int(grower)], @beans))
     :set_aside(grower) => admin.send(setting_aside(admin, @beans, grower.name))
     :put_back(grower) => admin.send(putting_back(admin, @beans, grower.name))
@@ -270,8 +309,16 @@ fn Library.play_out(edit self, edit model: Model, action: Action) {
     return
   }
 
+  // Its form can't be sent with more than was saved, as holding_back.tests checks.
+  if action is :hold_back(grower, seeds) and seeds > (model.saved[Int(grower)]?.seeds else -1) {
+    return
+  }
+
   // A disabled grower can't reach the page at all, as the loop below checks.
-  if action is :save(grower, _, _) | :withdraw(grower) and model.is_disabled[Int(grower)] { return }
+  if action is :save(grower, _, _) | :hold_back(grower, _) | :withdraw(grower)
+      and model.is_disabled[Int(grower)] {
+    return
+  }
 
   before = copy model
   if model.apply(action) {
@@ -295,6 +342,8 @@ fn Library.play_out(edit self, edit model: Model, action: Action) {
     )
     expect shown.own.map(own => own.why_set_aside is not none)
       == model.saved[i].map(_ => model.is_aside[i])
+    expect shown.own.map(own => (own.report.held_back else 0, own.may_be_asked_for_more))
+      == model.saved[i].map(saved => (saved.held_back, model.is_warned(i)))
   }
 
   sheet = @librarians[0].send(Server.desk.sheet(@beans))
@@ -303,6 +352,7 @@ fn Library.play_out(edit self, edit model: Model, action: Action) {
     line = sheet.lines.first_where(it => it.name == grower.name)
     expect line.map(it => (it.hand_over, it.state.why_set_aside is not none, it.state.is_disabled))
       == model.saved[i].map(_ => (shares[i], model.is_aside[i], model.is_disabled[i]))
+    expect line?.held_back == model.saved[i]?.held_back
 
     (id, tally) = (line?.grower_id else "", line?.tally else Tally { asked: 0 })
     top_ups = model.requests.filter(it => it.grower == i and it.round > 0).map(it => it.asked)
@@ -329,14 +379,21 @@ fn statements(grower: Grower, reviewed: Model, now: Model) -> List<(Text, Bool)>
   (name, i) = (grower.name, Int(grower))
   (was, saved) = (reviewed.saved[i]?.words() else "", now.saved[i]?.words() else "")
   (was_aside, is_aside) = (reviewed.is_aside[i], now.is_aside[i])
+  (was_held, held) = (reviewed.saved[i]?.held_back else 0, now.saved[i]?.held_back else 0)
+  new_number: Text = "went from holding back {seeds_text(was_held)} to {held}."
   [
     (
       "{name}'s {saved} came into the blend.",
       reviewed.in_blend(grower) is none and now.in_blend(grower) is not none,
     ),
-    ("{name} changed {was} to {saved}.", was != saved),
+    ("{name} changed {was} to {saved}.", was != saved and was_held == held),
+    ("{name} changed {was} to {saved}, and {new_number}", was != saved and was_held != held),
+    ("{name} {new_number}", was == saved and was_held != held),
     ("{name} withdrew {was}.", saved == ""),
-    ("{name}'s return was edited. Its counts are the same, so check its note.", was == saved),
+    (
+      "{name}'s return was edited. Its counts are the same, so check its note.",
+      was == saved and was_held == held,
+    ),
     ("{name}'s return was set aside.", is_aside and not was_aside),
     ("{name}'s return was put back.", was_aside and not is_aside),
     ("{name}'s return is new or edited, and is set aside.", is_aside),
@@ -396,7 +453,7 @@ test "the server agrees with a plain model of a season" (
 }
 
 // Everyone who was asked is ticked off, and then one of them turns out to have come short.
-data Round { who: Came, came: Came, interruption: Action? }
+data Round { who: Came, came: Came, held_back: (Grower, Held)?, interruption: Action? }
 
 // Everyone has some seed to spare, or chance would seldom allow a second top-up.
 test "the server agrees with the model while a jar is topped up again and again" (
@@ -421,11 +478,31 @@ test "the server agrees with the model while a jar is topped up again and again"
       short = asked[round.who % asked.size]
       came = round.came % model.last_asked(short)
       library.play_out(edit model, :count(short, came))
+      if round.held_back is some((grower, seeds)) {
+        library.play_out(edit model, :hold_back(grower, seeds))
+      }
+
       if round.interruption is some(action) { library.play_out(edit model, action) }
       library.play_out(edit model, :top_up)
     }
 
     for action in [Action.finish, afterward] { library.play_out(edit model, action) }
+  })
+}
+
+// Chance seldom has a number and a count run into each other. Ann's share is 3 of her 5 seeds.
+test "the server agrees with the model on any number, between any two counts" with scenarios {
+  set_time_limit(5m)
+  counts: [Action] = [:tick(:ann, false), :count(:ann, 0), :count(:ann, 2), :tick(:ann, true)]
+  (first, held, second) = (counts[each(0..4)], each(0..6), counts[each(0..4)])
+  play(() => {
+    var library = open_library()
+    var model = Model {}
+    actions: [Action] = [
+      :save(:ann, 3, 3), :save(:bo, 1, 6), :review(:liz), :confirm(:liz), :tick(:bo, true),
+      first, :hold_back(:ann, held), second, :top_up, :hold_back(:ann, 5),
+    ]
+    for action in actions { library.play_out(edit model, action) }
   })
 }
 
@@ -435,12 +512,14 @@ test "a librarian is told just what changed, after any two changes to a return" 
   past: [List<Action>] = [
     [],
     [:save(:bo, 2, 3)],
+    [:save(:bo, 2, 3), :hold_back(:bo, 2)],
     [:save(:bo, 2, 3), :set_aside(:bo)],
     [:save(:bo, 2, 3), :set_aside(:bo), :withdraw(:bo)],
   ]
   changes: [Action] = [
     :save(:bo, 2, 3),
     :save(:bo, 3, 3),
+    :hold_back(:bo, 1),
     :withdraw(:bo),
     :set_aside(:bo),
     :put_back(:bo),
