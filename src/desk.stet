@@ -70,6 +70,7 @@ spec fn is_truthful(db: State, id: Str, shown: Sheet) -> Bool {
     and if db.is_valid() {
       every line in shown.lines {
         line.hand_over == db.asked_of(id, line.grower_id)
+          and line.held_back == (db.held_back.row((id, line.grower_id)) else 0)
           and if line.tally is some(tally) { db.is_tally_of(id, line.grower_id, tally) }
       }
     }
@@ -131,6 +132,10 @@ fn lines_for(
 ) -> List<Line> {
   claim if succeeds and blend.has_each_grower_once() {
     every line in result { line.hand_over == blend.taken_from(line.grower_id) }
+  }
+
+  claim if succeeds {
+    every line in result { line.held_back == db.held_back_by(batch_id, line.grower_id) }
   }
 
   claim if succeeds {

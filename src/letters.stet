@@ -133,7 +133,7 @@ fn advice_line(harvest: Harvest) -> Text {
 
 // The letter asks for just what the library is still waiting for, and from each of the plants that
 // the grower reported. It has them keep all that they saved, less that and what they've handed
-// over.
+// over, and warns them if they could give more.
 spec fn is_truthful(db: State, batch_id: Str, grower_id: Str, round: Int, letter: Str) -> Bool {
   batch = db.batches.row(batch_id) else return false
   variety = batch.variety.name.bytes + " (" + batch.variety.crop.bytes + ")"
@@ -144,10 +144,14 @@ spec fn is_truthful(db: State, batch_id: Str, grower_id: Str, round: Int, letter
 
   opening = "The blend of " + variety + " is confirmed."
   (given, asked) = (db.handed_over_by(batch_id, grower_id), db.still_asked_of(batch_id, grower_id))
+  is_warned =
+    db.could_give_more(batch_id, grower_id) and (asked > 0 or db.is_filling(batch_id, batch))
+  warning: [u8] = if is_warned { "\n\n" + top_up_warning.bytes } else { [] }
   if asked == 0 {
     return given == 0
       and db.top_ups.row(batch_id)?.tally_of(grower_id).was_short != true
-      and letter.bytes == opening + " It takes none of your seed, so that's all yours to keep."
+      and letter.bytes
+        == opening + " It takes none of your seed, so that's all yours to keep." + warning
   }
 
   saved = db.returns.row((batch_id, grower_id)) else return false
@@ -166,7 +170,9 @@ spec fn is_truthful(db: State, batch_id: Str, grower_id: Str, round: Int, letter
   rest = ", and keep " + decimal_with_commas(saved.harvest.seeds - given - asked) + "."
   round == (db.top_ups.row(batch_id)?.round else 0)
     and 0 < asked <= saved.harvest.seeds - given
-    and (request + rest + from_each_plant(saved.harvest.plants)).is_prefix_of(letter.bytes)
+    and (request + rest + from_each_plant(saved.harvest.plants) + warning).is_prefix_of(
+      letter.bytes
+    )
 }
 
 spec fn from_each_plant(plants: Int) -> [u8] {

@@ -37,7 +37,7 @@ pub data Standing { batch: batches.Summary, own: OwnReturn? }
 
 // The grower is shown their own return, divided between just what they've handed over, what's still
 // asked of them and what they keep. They're told to bring seed in only while a jar is waiting for
-// it.
+// it. What they keep includes what they hold back, and they're warned if they could give more.
 spec fn is_truthful(db: State, grower_id: Str, shown: Standing) -> Bool {
   batch_id = shown.batch.id
   saved = db.returns.row((batch_id, grower_id)) else return shown.own is none
@@ -53,6 +53,9 @@ spec fn is_truthful(db: State, grower_id: Str, shown: Standing) -> Bool {
     and own.keep >= 0
     and own.handed_over + own.hand_over + own.keep == saved.harvest.seeds
     and (own.step is :hand_over) == is_awaited
+    and own.may_be_asked_for_more
+      == (shown.batch.status is :confirmed | :short and db.could_give_more(batch_id, grower_id))
+    and if db.spares_held_seed() { (own.report.held_back else 0) <= own.keep }
 }
 
 export query standing(user: User, db: State, batch_id: Text) -> Standing {

@@ -31,6 +31,15 @@ export mutation confirm(_: Staff, edit db: State, edit tx: Tx, id: Text, revisio
     db.batches.row(id)?.stage is some(:confirmed(saved, _)) and saved.blend.is_fair()
   }
 
+  claim if succeeds {
+    db.batches.row(id)?.stage is some(:confirmed(saved, _)) and every grower_id: Text {
+      taken = saved.blend.taken_from(grower_id)
+      taken == 0
+        or (db.returns.row((id, grower_id)) is some(reported)
+          and taken + db.held_back_by(id, grower_id) <= reported.harvest.seeds)
+    }
+  }
+
   claim if succeeds { letters.write_to_growers(batch_id: id) returned _ }
 
   batch = access.open_batch(db, id)
@@ -42,6 +51,7 @@ export mutation confirm(_: Staff, edit db: State, edit tx: Tx, id: Text, revisio
   if not review.is_current(batch, blend) { fail calls.invalid(must_review_again) }
   check_meets_target(blend)
 
+  prove every grower_id: Text { blend.taken_from(grower_id) == blend.drawn_from(grower_id) }
   db.batches.put(id, Batch { ..batch, stage: :confirmed(review, tx.now) })
   letters.write_to_growers(db, edit tx, id)
 }

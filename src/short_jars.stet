@@ -39,6 +39,14 @@ export mutation top_up(
       }
   }
 
+  claim if succeeds and old db.is_valid() {
+    db.top_ups.row(id) is some(saved) and every part in saved.parts {
+      db.returns.row((id, part.share.grower_id)) is some(reported)
+        and part.tally.settled + part.tally.asked + db.held_back_by(id, part.share.grower_id)
+          <= reported.harvest.seeds
+    }
+  }
+
   claim if succeeds { letters.write_to_those_asked(batch_id: id) returned _ }
 
   next = top_up_as_seen(db, tx.members, librarian, id, seen)

@@ -272,6 +272,9 @@ pub State is saved_state.Stored {
       proved require if before.is_valid() {
         every id: Text { after.has_fitting_jar(id) }
       }
+
+      // The rules about held seed each look at one kind of change, and this is what they add up to.
+      proved require if before.is_valid() and before.spares_held_seed() { after.spares_held_seed() }
     }
   }
 
@@ -335,7 +338,26 @@ pub spec fn State.has_fitting_jar(self, batch_id: Str) -> Bool {
     }
 }
 
-pub proof fn new_state_is_valid() { claim State {}.is_valid() }
+// What a grower holds back is part of what they saved, and no confirmed batch has had or awaits it.
+pub spec fn State.spares_held_seed(self) -> Bool {
+  every batch_id: Text {
+    every grower_id: Text { @keeps_held_seed(batch_id, grower_id) }
+  }
+}
+
+pub spec fn State.keeps_held_seed(self, batch_id: Str, grower_id: Str) -> Bool {
+  held = @held_back.row((batch_id, grower_id)) else return true
+  saved = @returns.row((batch_id, grower_id)) else return false
+  if held > saved.harvest.seeds { return false }
+  if @batches.row(batch_id)?.stage is not some(:confirmed(_, _)) { return true }
+
+  // No count is of more than was asked for, but a proof starts from any rows at all.
+  asked = @last_asked_of(batch_id, grower_id)
+  settled = @top_ups.row(batch_id)?.tally_of(grower_id).settled else 0
+  held + settled + min(@came_from(batch_id, grower_id) else asked, asked) <= saved.harvest.seeds
+}
+
+pub proof fn new_state_is_valid() { claim State {}.is_valid() and State {}.spares_held_seed() }
 
 // Whether each share is of a different one of the batch's returns, and takes no more than that has.
 pub spec fn State.backs(self, batch_id: Str, blend: Blend) -> Bool {
@@ -514,4 +536,17 @@ pub spec fn State.handed_over_by(self, batch_id: Str, grower_id: Str) -> Int {
 
 pub spec fn State.still_asked_of(self, batch_id: Str, grower_id: Str) -> Int {
   if @came_from(batch_id, grower_id) is none { @last_asked_of(batch_id, grower_id) } else { 0 }
+}
+
+// They aren't set aside, have never come short, and keep more than they hold back.
+pub spec fn State.could_give_more(self, batch_id: Str, grower_id: Str) -> Bool {
+  saved = @returns.row((batch_id, grower_id)) else return false
+  asked = @last_asked_of(batch_id, grower_id)
+  kept = saved.harvest.seeds
+    - @handed_over_by(batch_id, grower_id)
+    - @still_asked_of(batch_id, grower_id)
+  @has_usable_return(batch_id, grower_id)
+    and @top_ups.row(batch_id)?.tally_of(grower_id).was_short != true
+    and (@came_from(batch_id, grower_id) else asked) == asked
+    and kept > (@held_back.row((batch_id, grower_id)) else 0)
 }
