@@ -29,6 +29,9 @@ pub data Summary {
 }
 
 pub fn summary(db: State, id: Str, batch: Batch, blend: Blend) -> Summary {
+  // The rule on altering what's held back rests on `is_filling`, so that has to match what's shown.
+  claim db.is_filling(id, batch) == (result.status is :confirmed | :short)
+
   jar = db.jar_of(id, batch)
   totals = if jar is some(filling) {
     totals_of(batch, filling.contents())
