@@ -1,6 +1,6 @@
 # Seed Pool
 
-A web app for a seed library. Growers report how many seeds of a variety they saved, and from how many plants. The app draws the library's next batch from those returns so that every plant counts about equally, and others make up any shortage. A librarian reviews the blend and confirms it. Each grower is then mailed how much to hand over and how much to keep, and the librarian ticks the seed off as it comes in, or counts it if it comes short. A jar that's left short can be topped up from those who have seed to spare, or finished as it is. Its label is of what came in.
+A web app for a seed library. Growers report how many seeds of a variety they saved, from how many plants, and how many they want to hold back to sow. The app draws the library's next batch from the rest so that every plant counts about equally, and others make up any shortage. A librarian reviews the blend and confirms it. Each grower is then mailed how much to hand over and how much to keep, with a warning if a top-up could ask for more. The librarian ticks the seed off as it comes in, or counts it if it comes short. A jar that's left short can be topped up from those who have seed to spare, or finished as it is. Its label is of what came in.
 
     ADMIN_EMAIL=you@example.com ADMIN_PASSWORD=a-long-password stet run --watch
 
@@ -11,41 +11,43 @@ Anyone may join, with no quota. So one account can hold up a review by editing i
 ## What's proved and what's tested
 `stet prove` shows that no call to the server can break these, and they're also checked at every save:
 - A confirmed blend never takes more than a grower saved, and takes nothing that's set aside.
-- It draws only on the returns for its own batch, and a batch never changes its variety.
+- Nobody is asked for seed that they're holding back: not by a confirmed blend, not by a top-up, and not by clearing a count. Nobody holds back more than they saved, or seed that's been counted in or is awaited.
+- Only its grower alters what's held back, and not once the batch is called off or "In the library". While it's open, that calls for a new review.
+- A confirmed blend draws only on the returns for its own batch, and a batch never changes its variety.
 - It has a share for every return that isn't set aside, though a share may round to no seeds.
-- It's fair: nobody gives more per plant than a grower who has seed left, give or take one seed each.
+- It's fair: nobody gives more per plant than a grower who has seed left that they weren't then holding back, give or take one seed each.
 - It has exactly the batch's size in seeds, and at least its fewest parent plants.
 - A librarian confirms only the blend that they reviewed, and only if no return or target has changed since.
-- A closed batch, its blend and its returns never change, even when seed is counted, a jar is topped up, or someone is disabled or enabled.
+- A closed batch, its blend and its returns never change, even when seed is counted, a jar is topped up, a grower alters what they hold back, or someone is disabled or enabled.
 - Only its grower changes a return. Only a librarian runs a batch, sets a return aside, ticks off or counts seed, or tops up or finishes a jar.
 - Seed is only ticked off or counted for a grower whom a confirmed blend or its latest top-up asks, and never as more than was asked. A top-up makes every earlier tick and count final.
 - A jar is only topped up or finished while it's short and nobody is awaited. Changing a tick or a count undoes finishing.
 - A top-up carries over just what came in, and asks nothing of anyone who is set aside or has come short. It would bring the jar to exactly the batch's size, with at least its fewest parent plants.
 - However often a jar is topped up, nobody gives more than they saved, and it never exceeds the batch's size.
 
-Those proofs are about this release's changes. On data that another release saved, a start checks that each confirmed blend takes only what was saved for its batch and isn't set aside, that each top-up is of its batch's blend and within its size, and that each note and reason belongs to its grower. It doesn't check the other rules.
+Those proofs are about this release's changes. On data that another release saved, a start checks that each confirmed blend takes only what was saved for its batch and isn't set aside, that each top-up is of its batch's blend and within its size, that nobody holds back more than they saved, and that each note and reason belongs to its grower. It doesn't check the other rules.
 
 These are proved too, each as far as it says:
 
 | Proved | Where the proof stops |
 |-|-|
-| Working out a blend always finishes, with no panic or overflow. The blend meets its target whenever its growers have enough seeds and plants between them. | It's for up to 900,000 returns in a batch, which is checked on every call. It says nothing of time, which grows with the square of the returns: Confirm took 0.14 seconds for 5,000, and the server stops a request after 10. Fetching the returns, and adding up the blend's figures, are only tested to finish. |
+| Working out a blend always finishes, with no panic or overflow. The blend meets its target whenever its growers have enough seeds and plants between them, leaving out what's held back. | It's for up to 900,000 returns in a batch, which is checked on every call. It says nothing of time, which grows with the square of the returns: Confirm took 0.14 seconds for 5,000, and the server stops a request after 10. Fetching the returns, and adding up the blend's figures, are only tested to finish. |
 | A review can be started exactly when the batch is open, is as the librarian saw it, and meets its target. It can be confirmed exactly when that's still so, and the review is their own and current. | Signing in and saving to disk are only tested. |
-| Working out a top-up always finishes, with no panic or overflow. It asks for all the missing seeds, or else all that its growers have left. Nobody is asked for more per plant than someone who could give more, give or take a seed each. | It has the same limit of 900,000 returns. Gathering the jar's counts is only tested to finish. |
-| A tick or count is taken exactly when it's for the latest request, and is of no more than that asked for. It's saved as it was sent, and changes nobody else's. A top-up that's saved has the figures that the librarian was shown, and asks nothing of anyone who is disabled. | That a top-up or finishing goes through when it should is only tested, and so is refusing to finish from a page that's behind. |
+| Working out a top-up always finishes, with no panic or overflow. It asks for all the missing seeds, or else all that its growers have left and aren't holding back. Nobody is asked for more per plant than someone who could give more, give or take a seed each. | It has the same limit of 900,000 returns. Gathering the jar's counts is only tested to finish. That a top-up draws on seed that's no longer held back is only tested. |
+| A tick or count is taken exactly when it's for the latest request, is of no more than that asked for, and leaves its grower what they hold back. So is clearing one. It's saved as it was sent, and changes nobody else's. A top-up that's saved has the figures that the librarian was shown, and asks nothing of anyone who is disabled. | That a top-up or finishing goes through when it should is only tested, and so is refusing to finish from a page that's behind. |
 | A librarian is sent a confirmed batch's seeds as just what has come in from each grower, plus what's awaited. Once it's "In the library", nothing is awaited, so its label's seeds all came in. | It's about the server's reply. Working out the label's plants and growers from those seeds, and its words, are only tested. |
 | Disabling a grower who wasn't already disabled takes them out of every open blend, and each blend that they leave has to be reviewed again. It sets nobody else aside, and replaces no earlier reason. Enabling someone, or disabling them again, changes no batch or return. | The reason's words are only tested, and so is that a report which is on its way as they're disabled doesn't get in. Someone whom an earlier release disabled stays in a blend until a librarian sets them aside. |
-| A new report saves the counts that were sent, and a withdrawal removes them. | That an edit saves what was typed is only tested. |
-| A grower is sent each of their returns, with just what they've handed over and what's still asked of them. Those and what they keep add up to what they saved. They're told to bring seed in exactly while a confirmed blend or a top-up is waiting for it. A librarian's route replies with the same shares and counts, and the blend that a review would save. | It's about the server's replies. That the server does reply, and that the page draws those figures, are only tested. |
-| A letter that asks for seed begins by asking for just what the blend or the latest top-up is waiting for. It has its grower keep the rest of what they saved, less what they've handed over. If they reported several plants, it next tells them to take it evenly from that many. It only tells them to keep it all if they've given nothing and nothing is asked, or the batch is called off. None is written for a request that's been ticked off or counted. | What follows those words is only tested. So is that just the right growers get one, at their own address, through outages and refusals. Whether the relay then delivers it isn't known. |
-| A note, or a reason for setting a return aside, can only be opened for its grower or a librarian. What a grower is sent about batches and returns doesn't depend on anyone's name. | Code could still compare two notes without opening them. That no reply to a grower depends on another's note, reason or email address, on who is disabled, on who came short, or on who else has a return, is only tested. So is keeping notes and reasons out of mail and logs. |
+| A new report saves the counts and the number to hold back that were sent, and a withdrawal removes them. | That an edit saves what was typed is only tested, and so is that a number can be altered whenever it should be. |
+| A grower is sent each of their returns, with just what they've handed over and what's still asked of them. Those and what they keep add up to what they saved, and what they keep includes what they hold back. They're told to bring seed in exactly while a confirmed blend or a top-up is waiting for it. They're warned of a top-up exactly while the batch is "Awaiting seed" or "Short" and they keep more than they hold back, unless they're set aside or have come short. A librarian's route replies with the same shares, counts and numbers held back, and the blend that a review would save. | It's about the server's replies. That the server does reply, and that the page draws those figures, are only tested. |
+| A letter that asks for seed begins by asking for just what the blend or the latest top-up is waiting for. It has its grower keep the rest of what they saved, less what they've handed over. If they reported several plants, it next tells them to take it evenly from that many. Then it has the warning, if a further top-up could ask them for seed. It only tells them to keep it all if they've given nothing and nothing is asked, or the batch is called off, and that letter has the warning exactly when their page would. None is written for a request that's been ticked off or counted. | What follows those words is only tested, including that a request has no warning if they have no more to give. So is that just the right growers get one, at their own address, through outages and refusals. Whether the relay then delivers it isn't known. |
+| A note, or a reason for setting a return aside, can only be opened for its grower or a librarian. What a grower is sent about batches and returns doesn't depend on anyone's name. | Code could still compare two notes without opening them. That no reply to a grower depends on another's note, reason or email address, on who is disabled, on who came short or holds seed back, or on who else has a return, is only tested. So is keeping notes and reasons out of mail and logs. |
 
 Seeds and plants are as growers report them, what came in is as librarians record it, and a batch's parent plants are the most that its seeds could come from. Nothing can check that a return is the variety that it's said to be.
 
 The proofs take Stet's own store, sign-in and mail libraries to work as their authors say.
 
 The rest is only tested:
-- Exactly how shares and top-ups are rounded, each batch's totals and status, and which changes don't call for a new review. The server is compared with a plain model, over generated seasons.
+- Exactly how shares and top-ups are rounded, that they're as they used to be when nothing is held back, each batch's totals and status, the advice on its size, and which changes don't call for a new review. The server is compared with a plain model, over generated seasons.
 - What a librarian is told has changed during a review, and that Set aside, Put back and Call off are refused from a page that's behind.
 - The addresses and the "Account disabled" that a librarian is shown, which names have an address added, and what the questions before confirming, topping up and finishing say.
 - That a grower is refused each librarian's route, and that no request panics. The request search can't choose a password, since that takes a mailed code, so only scenes do.
