@@ -9,42 +9,50 @@ Open http://127.0.0.1:8081, sign in with those, and open a batch at the Blending
 Anyone may join, with no quota. So one account can hold up a review by editing its return, or use about 300 MB of memory by saving nonstop. The remedy is for a librarian to disable it on the People screen, which signs it out and sets aside its returns in every open batch.
 
 ## What's proved and what's tested
+The proofs are about the server: what it saves, replies and writes in letters. That a page shows those figures, and sends back just what its user saw and typed, is only tested. The proofs take Stet's own store, sign-in and mail libraries to work as their authors say.
+
+Seeds and plants are as growers report them, and what came in is as librarians record it. A batch's parent plants are the most that its seeds could come from. Nothing can check that a return is the variety that it's said to be.
+
 `stet prove` shows that no call to the server can break these, and they're also checked at every save:
 - A confirmed blend never takes more than a grower saved, and takes nothing that's set aside.
-- Nobody is asked for seed that they're holding back: not by a confirmed blend, not by a top-up, and not by clearing a count. Nobody holds back more than they saved, or seed that's been counted in or is awaited.
-- Only its grower alters what's held back, and not once the batch is called off or "In the library". While it's open, that calls for a new review.
 - A confirmed blend draws only on the returns for its own batch, and a batch never changes its variety.
-- It has a share for every return that isn't set aside, though a share may round to no seeds.
-- It's fair: nobody gives more per plant than a grower who has seed left that they weren't then holding back, give or take one seed each.
-- It has exactly the batch's size in seeds, and at least its fewest parent plants.
-- A librarian confirms only the blend that they reviewed, and only if no return or target has changed since.
-- A closed batch, its blend and its returns never change, even when seed is counted, a jar is topped up, a grower alters what they hold back, or someone is disabled or enabled.
-- Only its grower changes a return. Only a librarian runs a batch, sets a return aside, ticks off or counts seed, or tops up or finishes a jar.
-- Seed is only ticked off or counted for a grower whom a confirmed blend or its latest top-up asks, and never as more than was asked. A top-up makes every earlier tick and count final.
+- A confirmed blend has a share for every return that isn't set aside, though a share may round to no seeds.
+- A confirmed blend is fair: nobody is asked for more per plant than a grower who had more to offer, give or take one seed each.
+- A confirmed blend has exactly the batch's size in seeds, and at least its fewest parent plants. If seed doesn't come, the jar can still be finished with fewer of both.
+- A librarian confirms only the blend that they reviewed, and only if no return, target or number held back has changed since.
+- A closed batch, its blend and its returns never change, whatever is later counted, topped up or held back, and whoever is disabled.
+- Nobody is asked for seed that they're holding back, whether by a confirmed blend, by a top-up or by clearing a count.
+- Nobody holds back more than they saved, or seed that's been counted in or is awaited.
+- Only its grower changes a return or what's held back. That number can't be altered once the batch is called off or "In the library".
+- Only a librarian runs a batch, sets a return aside, ticks off or counts seed, or tops up or finishes a jar.
+- Seed is only ticked off or counted for a grower whom a confirmed blend or its latest top-up asks, and never as more than was asked.
 - A jar is only topped up or finished while it's short and nobody is awaited. Changing a tick or a count undoes finishing.
-- A top-up carries over just what came in, and asks nothing of anyone who is set aside or has come short. It would bring the jar to exactly the batch's size, with at least its fewest parent plants.
+- A top-up carries over just what came in, and makes every earlier tick and count final. It asks nothing of anyone who is set aside or has come short.
 - However often a jar is topped up, nobody gives more than they saved, and it never exceeds the batch's size.
 
-Those proofs are about this release's changes. On data that another release saved, a start checks that each confirmed blend takes only what was saved for its batch and isn't set aside, that each top-up is of its batch's blend and within its size, that nobody holds back more than they saved, and that each note and reason belongs to its grower. It doesn't check the other rules.
+A top-up also has to bring the jar to the batch's size, with at least its fewest parent plants. That's checked on every top-up, but gathering the figures that the check uses is only tested.
+
+On data that another release saved, a start checks just four things: that each confirmed blend takes only seed that was saved for its batch and isn't set aside, that each top-up is of its batch's blend and within its size, that nobody holds back more than they saved, and that each note and reason belongs to its grower.
 
 These are proved too, each as far as it says:
 
 | Proved | Where the proof stops |
 |-|-|
-| Working out a blend always finishes, with no panic or overflow. The blend meets its target whenever its growers have enough seeds and plants between them, leaving out what's held back. | It's for up to 900,000 returns in a batch, which is checked on every call. It says nothing of time, which grows with the square of the returns: Confirm took 0.14 seconds for 5,000, and the server stops a request after 10. Fetching the returns, and adding up the blend's figures, are only tested to finish. |
+| Working out a blend or a top-up always finishes, with no panic or overflow. | It's for up to 900,000 returns in a batch, which is checked on every call. Fetching the returns and counts, and adding up the figures, are only tested to finish. Time grows with the square of the returns: Confirm took 0.14 seconds for 5,000, and the server stops a request after 10. |
+| A blend meets its target whenever the seed that isn't held back is enough, and could come from enough plants. | This isn't so of a top-up, which may be refused for too few plants when another way of drawing it would do. |
 | A review can be started exactly when the batch is open, is as the librarian saw it, and meets its target. It can be confirmed exactly when that's still so, and the review is their own and current. | Signing in and saving to disk are only tested. |
-| Working out a top-up always finishes, with no panic or overflow. It asks for all the missing seeds, or else all that its growers have left and aren't holding back. Nobody is asked for more per plant than someone who could give more, give or take a seed each. | It has the same limit of 900,000 returns. Gathering the jar's counts is only tested to finish. That a top-up draws on seed that's no longer held back is only tested. |
-| A tick or count is taken exactly when it's for the latest request, is of no more than that asked for, and leaves its grower what they hold back. So is clearing one. It's saved as it was sent, and changes nobody else's. A top-up that's saved has the figures that the librarian was shown, and asks nothing of anyone who is disabled. | That a top-up or finishing goes through when it should is only tested, and so is refusing to finish from a page that's behind. |
-| A librarian is sent a confirmed batch's seeds as just what has come in from each grower, plus what's awaited. Once it's "In the library", nothing is awaited, so its label's seeds all came in. | It's about the server's reply. Working out the label's plants and growers from those seeds, and its words, are only tested. |
-| Disabling a grower who wasn't already disabled takes them out of every open blend, and each blend that they leave has to be reviewed again. It sets nobody else aside, and replaces no earlier reason. Enabling someone, or disabling them again, changes no batch or return. | The reason's words are only tested, and so is that a report which is on its way as they're disabled doesn't get in. Someone whom an earlier release disabled stays in a blend until a librarian sets them aside. |
-| A new report saves the counts and the number to hold back that were sent, and a withdrawal removes them. | That an edit saves what was typed is only tested, and so is that a number can be altered whenever it should be. |
-| A grower is sent each of their returns, with just what they've handed over and what's still asked of them. Those and what they keep add up to what they saved, and what they keep includes what they hold back. They're told to bring seed in exactly while a confirmed blend or a top-up is waiting for it. They're warned of a top-up exactly while the batch is "Awaiting seed" or "Short" and they keep more than they hold back, unless they're set aside or have come short. A librarian's route replies with the same shares, counts and numbers held back, and the blend that a review would save. | It's about the server's replies. That the server does reply, and that the page draws those figures, are only tested. |
-| A letter that asks for seed begins by asking for just what the blend or the latest top-up is waiting for. It has its grower keep the rest of what they saved, less what they've handed over. If they reported several plants, it next tells them to take it evenly from that many. Then it has the warning, if a further top-up could ask them for seed. It only tells them to keep it all if they've given nothing and nothing is asked, or the batch is called off, and that letter has the warning exactly when their page would. None is written for a request that's been ticked off or counted. | What follows those words is only tested, including that a request has no warning if they have no more to give. So is that just the right growers get one, at their own address, through outages and refusals. Whether the relay then delivers it isn't known. |
-| A note, or a reason for setting a return aside, can only be opened for its grower or a librarian. What a grower is sent about batches and returns doesn't depend on anyone's name. | Code could still compare two notes without opening them. That no reply to a grower depends on another's note, reason or email address, on who is disabled, on who came short or holds seed back, or on who else has a return, is only tested. So is keeping notes and reasons out of mail and logs. |
-
-Seeds and plants are as growers report them, what came in is as librarians record it, and a batch's parent plants are the most that its seeds could come from. Nothing can check that a return is the variety that it's said to be.
-
-The proofs take Stet's own store, sign-in and mail libraries to work as their authors say.
+| A top-up's arithmetic finds all the missing seeds, or else all that can be spared. Nobody is asked for more per plant than someone who could give more, give or take a seed each. | That goes by this top-up's seed alone, so the jar as a whole may be uneven. That the arithmetic is given everyone who could be asked, and all that they could spare, is only tested. |
+| A top-up that's saved has the figures that the librarian agreed to, and asks nothing of anyone who is disabled. | That topping up or finishing goes through when it should is only tested, and so is refusing to finish from a page that's behind. |
+| Seed can be ticked off, counted or cleared exactly when that's for the latest request, is no more than was asked, and leaves its grower what they hold back. It's saved as it was sent, and changes nobody else's count. | Signing in and saving to disk are only tested. |
+| Disabling a grower takes them out of every open blend, and each blend that they leave has to be reviewed again. It sets nobody else aside, and replaces no earlier reason. Enabling someone, or disabling them again, changes no batch or return. | That a report which is on its way as they're disabled doesn't get in is only tested. Someone whom an earlier release disabled stays in a blend until a librarian sets them aside. |
+| A new report that's accepted saves the counts and the number to hold back that were sent. A withdrawal removes them. | That a report, an edit or a withdrawal is accepted when it should be is only tested. So is that an edit saves what was typed, including a new number to hold back. |
+| A grower is sent each of their returns, with just what they've handed over and what's still asked. Those and what they keep add up to what they saved, and what they keep includes what they hold back. They're told to bring seed in exactly while it's awaited. | That the server does reply is only tested. |
+| A grower is warned of a top-up exactly while the batch is "Awaiting seed" or "Short" and they keep more than they hold back, unless they're set aside or have come short. | Working out a batch's status is only tested. |
+| A librarian is sent the blend that a review would save. Each share, count and number held back in their table of returns is right. | That the table has every return and every count is only tested. So are the seeds saved, plants and note on each row. |
+| A confirmed batch's seeds count only what has come in or is awaited. Once it's "In the library", its label's seeds all came in. | That they leave out no grower's seed is only tested. So are the label's plants, growers and words. |
+| A letter that asks for seed asks for just what's awaited, and says how much that leaves its grower. If they reported several plants, it says to take it evenly from that many. It has the warning if a further top-up could ask them for seed. None is written for a request that's been ticked off or counted. | The rest of the letter is only tested, including that it has no warning if they have no more to give. So is that just the right growers get a letter, at their own address, through outages and refusals. Whether the relay then delivers it isn't known. |
+| A letter only tells a grower to keep it all if they've given nothing and nothing is asked, or the batch is called off. It has the warning exactly when their page would. | Who gets one is only tested, as above. |
+| A note, or a reason for setting a return aside, can only be opened for its grower or a librarian. The batches and returns that a grower's pages load don't depend on anyone's name. | The rest of a grower's privacy is only tested: that no reply gives away another's note, reason or email address, or who is disabled, came short, holds seed back or has a return. So is keeping notes and reasons out of mail and logs. A batch's totals can give away a return's counts, and how much is held back. |
 
 The rest is only tested:
 - Exactly how shares and top-ups are rounded, that they're as they used to be when nothing is held back, each batch's totals and status, the advice on its size, and which changes don't call for a new review. The server is compared with a plain model, over generated seasons.
@@ -52,11 +60,11 @@ The rest is only tested:
 - The addresses and the "Account disabled" that a librarian is shown, which names have an address added, and what the questions before confirming, topping up and finishing say.
 - That a grower is refused each librarian's route, and that no request panics. The request search can't choose a password, since that takes a mailed code, so only scenes do.
 - That a variety has one open batch, which is also checked at every save.
-- Accounts, every screen and the warning about lopsided blends, and that others' changes don't take away what's being typed.
+- Accounts and who may give out roles, every screen and the warning about lopsided blends, and that others' changes don't take away what's being typed.
 - What happens with stale pages, races, lost replies and crashes. The simulations try only some orders and faults.
 
 ## Finding your way
-- NOTES.md has the rules, and the questions that the brief leaves open.
+- NOTES.md has the rules, and the questions that the brief leaves open. REVIEWS.md has what reviews have found.
 - share/apportion.stet is the arithmetic, share/blend.stet measures a blend, and share/jar.stet follows it through counts and top-ups.
 - src/ is the server. state.stet is what's saved, rules.stet how it may change, and access.stet who may see it. privacy.stet is only a proof. Run `stet accept` after changing a saved type.
 - site/ is the page, which starts in site/src/app.stet.
