@@ -1,5 +1,33 @@
 # Reviews
 
+## 2027-01-08, of ca17b80
+A second review of the same code, which looked where the one below didn't. I found one small bug, in the chart. I found none in upgrades, the saved data or accounts. The code hasn't changed, so the two bugs below are still open.
+
+Unless a case says otherwise, Hidatsa (Bean) wants 600 seeds and 20 plants. Ann saved 5,000 seeds from 10 plants, Bo 380 from 20, and Cy 150 from 30.
+
+### Bug
+**The chart doesn't mark a grower as short if it's their held seed that makes them so.** This was seen in Chromium. The shares and the table are right.
+- **Input:** Ann holds back 4,900, and a librarian opens the batch at the desk. The shares are 100, 350 and 150.
+- **Right answer:** Ann and Cy are both marked "Short". NOTES.md says that "the chart marks a grower as short if they give all that they aren't holding back". Ann does, and gives 10 seeds a plant to Bo's 17.5.
+- **What it did:** only Cy's column was hatched. Ann's was green and then "Kept" all the way up, so she looked like the grower with the most to spare. In the ticket's case 4, all three give all that they offer, and again only Cy's was hatched.
+
+### For the owner to decide
+The documents allow each of these. I tried them all, and each could hurt someone.
+1. **An admin who is disabled can get back in by an invitation that they sent.** Max, an admin, invites a second address of his own as an admin. The first admin disables him. His link still works, and with that account he disables the first admin. So whoever removes an admin also has to look for invitations on the People screen, which doesn't say who sent them.
+2. **A grower's last letter can tell them to keep seed that's awaited.** Ann alone reports 900 seeds from 30 plants. The batch is called off while the relay is down for 20 seconds. A new batch of Hidatsa is then opened, and she reports again before it's confirmed. She's mailed "Please hand over 600 seeds", and after that "The batch of Hidatsa (Bean) has been called off, so all your seed is yours to keep." Only the links show that these are two batches. It takes a new batch that's confirmed before the first letter is retried.
+3. **A grower who is set aside is told "it's all yours to keep" while the batch is still open.** If a librarian puts them back, they aren't mailed until the blend is confirmed and asks for their seed. They may have sown it or given it away by then.
+4. **A top-up's letter repeats the first instructions, which can't be edited once the blend is confirmed.** If they were "Bring it by 1 March.", a top-up for seed that missed that date still says so.
+5. **A grower's first screen reads as final while a top-up could still ask them.** Once Ann is ticked off, and others are still awaited, the batch is under "Your past returns", with what she "gave" and "kept". The warning is only on the batch's page and in her letter.
+
+### What I tried
+- **Upgrades:** I built 11bc475, 71a23ab and 01f498f, filled each with batches at different stages and with unsent letters, killed it, and started this release on its data. Every share, note and tick was kept, the letters went, and I could go on to confirm, hold back and top up. The old builds then refused to start, rather than lose the new rows. Two open batches that now count as one variety stop the upgrade, as cdabd1d says.
+- **Damaged data:** I removed, emptied, cut short and altered the data files, after a kill and after a clean stop. The server refused to start or lost nothing, with one exception. If it had been killed and its journal was then cut short, it started without the lost changes, and said so in its log. A second server on the folder waited, and a folder reached by a link worked. When a limit on file size stopped its writes, it refused the save, and kept all that it had accepted.
+- **Accounts:** withdrawing or inviting someone who has joined, a librarian acting on an invited admin, a disabled invitee's link, ADMIN_EMAIL set to a grower's address, and 20 races of two admins demoting each other.
+- **Mail:** control characters and long lines in a letter, international and odd addresses, and SITE_URL with a path. A relay that put off half of the addresses held up no others.
+- **With 2,000 batches of 20 returns:** each list took under 0.1 seconds on the server, and each of 30,000 letters went once.
+- **In scenes:** numbers typed in German, French and Arabic browsers, typing left over when a blend is confirmed, a shared device, losing a role or going Back with a question open, ticks made offline, the desk's search, tablets, printing and random presses.
+- **Not tried:** out/backup and the Dockerfile. `stet release` passed, but `--verify` and `stet deploy docker` need tools that this copy of Stet doesn't have.
+
 ## 2027-01-08, of 12918d7
 I found two bugs, both in what a librarian's page shows. I found none in the shares, the saved data, the mail or who may do what.
 
