@@ -26,6 +26,13 @@ claim never uses private_rows.Private.read_for_index
 // Any other way of disabling a grower would leave their seed in open blends.
 claim never uses members.disable except [people.set_disabled]
 
+// Any other way of demoting an admin would leave the invitations as they were.
+claim never uses members.set_role except [
+  people.set_role,
+  people.set_disabled,
+  people.Invitation.save,
+]
+
 fn main() {
   system.private_file_modes()  // so that this machine's other users can't read what it saves
   host = settings.host("HOST") else "127.0.0.1"

@@ -1,4 +1,5 @@
 import calls { ExportCall }
+import tasks
 import test_tabs { BrowserTab, css, open_tab }
 import server/scenarios { Checkpoint, TestClient, anonymous, checkpoint, wait }
 import ./account { mailed_code, signed_in }
@@ -120,5 +121,81 @@ test "disabling a grower or a librarian lowers no invitation" with scenarios, te
     office.click("Disable")
     expect row_of(office, "lia").ends_with("Librarian Invited")
     expect not office.screen().contains("lowered")
+  })
+}
+
+// There's an invitation for each role, and one that's disabled, which could be enabled later.
+fn invite_one_of_each(inviter: TestClient) {
+  for role in Role.all {
+    inviter.send(Server.people.invite(role.name, "new-{role.name}@example.com", role))
+  }
+
+  inviter.send(Server.people.invite("Off", "off@example.com", :admin))
+  inviter.send(disabling(inviter, "off"))
+}
+
+test "whatever is done to an account, invitations are lowered just if that removes an admin"
+    with scenarios {
+  set_time_limit(5m)
+  (role, has_joined) = (Role.all[each(0..3)], each(true, false))
+  (was_disabled, step) = (each(false, true), each(0..7))
+  play(() => {
+    (first, (amy, _), _) = (signed_in("admin"), invited("amy", :admin), invited("liz", :librarian))
+    if has_joined {
+      _ = invited("max", role)
+    } else {
+      first.send(Server.people.invite("max", "max@example.com", role))
+    }
+
+    if was_disabled { first.send(disabling(first, "max")) }
+    invite_one_of_each(amy)
+    (id, before) = (id_of(first, "max"), first.send(Server.people.list()))
+    _ = match step {
+      0..=2 => first.post_call(Server.people.set_role(id, Role.all[step]))
+      3 | 4 => first.post_call(Server.people.set_disabled(id, step == 3))
+      5 => first.post_call(Server.people.withdraw(id))
+      else => first.post_call(Server.people.invite("max", "max@example.com", :grower))
+    }
+
+    after = first.send(Server.people.list())
+    is_removed = role is :admin
+      and has_joined
+      and not after.any(
+        it => it.id == id and it.role is :admin and (was_disabled or not it.is_disabled)
+      )
+    expect after.filter(it => it.id != id) == before.filter(it => it.id != id).map(it => Person {
+      ..it,
+      role: if is_removed and it.is_invited { :grower } else { it.role },
+    })
+  })
+}
+
+test "an invitation that races its sender's removal is refused or lowered" with scenarios {
+  set_time_limit(2m)
+  (is_demoted, is_slow) = (each(false, true), each(false, true))
+  play(() => {
+    (first, (max, id)) = (signed_in("admin"), invited("max", :admin))
+    removal = if is_demoted {
+      Server.people.set_role(id, :librarian)
+    } else {
+      disabling(first, "max")
+    }
+
+    sender = if is_slow { max.with_slow_body(2s) } else { max }
+    simulate(only: [], () => {
+      saved = tasks.map_index(2, i => {
+        if i == 0 {
+          return sender.post_call(Server.people.invite("Max", "max2@example.com", :admin)).status()
+            == 200
+        }
+
+        if is_slow { wait(1s) }
+        first.post_call(removal).status() == 200
+      })
+
+      waiting = first.send(Server.people.list()).filter(it => it.is_invited)
+      expect saved[1] and waiting.size == if saved[0] { 1 } else { 0 }
+      expect waiting.all(it => it.role is :grower)
+    })
   })
 }
