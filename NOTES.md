@@ -33,9 +33,11 @@
 - **A grower** sees each batch and its totals, and their own returns and shares. Only they can report, change or withdraw their return, or alter what they hold back. They never see another grower's name, email address, note or return, what they hold back, why that was set aside, who came short, or whose account is disabled, though someone who watches the totals can work out each return's counts.
 - **A librarian** is a grower who also sees every return. Only a librarian opens a batch, sets its target, sets a return aside, reviews, confirms, calls a batch off, ticks off or counts the seed that's handed over, and tops up or finishes a jar. They can invite and disable growers.
 - **An admin** is a librarian who also gives out roles.
+- An invitation that was waiting when an admin was removed gives no more than a grower's role, unless an admin raises it again.
 
 ## Other rules
 - Anyone may join, with no quota. The remedy for an account that's abused is to disable it.
+- Disabling or demoting an admin who has joined makes a grower of everyone who is invited and hasn't accepted, whoever invited them, and even if they're disabled. Their links still work. Whoever did it gets a notice, which stays until it's dismissed, with the name and address of each one whose role was lowered. Demoting an admin who is already disabled counts too.
 - The surplus is what each grower keeps of their own return. It isn't pooled and dealt out again.
 - A batch that's short of seeds isn't confirmed. The librarian lowers its size, or waits for more returns.
 - A variety has one open batch at a time, however its name is capitalized or spaced. Accents and punctuation do count, even a curly apostrophe for a straight one. Growers can only report to an open batch, and have one return each.

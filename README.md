@@ -6,6 +6,8 @@ A web app for a seed library. Growers report how many seeds of a variety they sa
 
 Open http://127.0.0.1:8081, sign in with those, and open a batch at the Blending desk. Growers join with a mailed code, which `stet run` prints. The admin makes librarians on the People screen, and any admin can demote or disable another. This and `stet test` need Node 22.15 or later.
 
+Disabling or demoting an admin lowers every waiting invitation to a grower's, and says which those were. People who have joined keep their roles, so after you remove an admin, check the People screen for admins and librarians whom you don't know. If an earlier release removed one, check the invitations too.
+
 Anyone may join, with no quota. So one account can hold up a review by editing its return, or use about 300 MB of memory by saving nonstop. The remedy is for a librarian to disable it on the People screen, which signs it out and sets aside its returns in every open batch.
 
 ## What's proved and what's tested
@@ -60,7 +62,7 @@ The rest is only tested:
 - The addresses and the "Account disabled" that a librarian is shown, which names have an address added, and what the questions before confirming, topping up and finishing say.
 - That a grower is refused each librarian's route, and that no request panics. The request search can't choose a password, since that takes a mailed code, so only scenes do.
 - That a variety has one open batch, which is also checked at every save.
-- Accounts and who may give out roles, every screen and the warning about lopsided blends, and that others' changes don't take away what's being typed.
+- Accounts, who may give out roles and that removing an admin lowers invitations, every screen and the warning about lopsided blends, and that others' changes don't take away what's being typed.
 - What happens with stale pages, races, lost replies and crashes. The simulations try only some orders and faults.
 
 ## Finding your way

@@ -243,7 +243,7 @@ test "no request breaks a rule or panics" (seed: request_search.Seed) with scena
 fn set_up_search(name: Str) -> Customer {
   (customer, admin, guest) = (set_up_users(name), signed_in("admin"), "guest-{name}")
   admin.send(Server.people.invite("Guest", "{guest}@example.com", :grower))
-  admin.send(Server.people.set_role(id_of(admin, guest), :librarian))
+  _ = admin.send(Server.people.set_role(id_of(admin, guest), :librarian))
   admin.send(Server.people.withdraw(id_of(admin, guest)))
   admin.send(Server.people.invite("Guest", "{guest}@example.com", :grower))
   customer

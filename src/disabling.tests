@@ -28,7 +28,7 @@ test "disabling a grower during a review takes their plants out of the blend"
   play(() => {
     Pair { librarian, beans, ann, .. } = pair_in_review()
     late = confirming(librarian, beans)
-    librarian.send(disabling(librarian, "Bo"))
+    _ = librarian.send(disabling(librarian, "Bo"))
     for call in [late, confirming(librarian, beans)] {
       expect librarian.send(call) fails e and e.message.contains("Review it again.")
     }
@@ -47,13 +47,13 @@ test "a disabled grower's seed can be put back and blended, though they aren't m
     with scenarios, test_tabs {
   play(() => {
     Pair { librarian, beans, .. } = pair_in_review()
-    librarian.send(disabling(librarian, "Bo"))
+    _ = librarian.send(disabling(librarian, "Bo"))
     tab = librarian.open_tab("/desk/{beans}")
     tab.click("Put back Bo's return")
     expect tab.texts(css(".hand-over")) == ["300", "300"]
 
     put_back = librarian.send(Server.desk.sheet(beans))
-    librarian.send(disabling(librarian, "Bo"))
+    _ = librarian.send(disabling(librarian, "Bo"))
     expect librarian.send(Server.desk.sheet(beans)) == put_back
 
     since = checkpoint()
@@ -98,7 +98,7 @@ test "disabling leaves closed batches and earlier reasons alone, and enabling pu
       (0, none),
     ]
     for is_disabled in [true, false] {
-      librarian.send(Server.people.set_disabled(id_of(librarian, "Cy"), is_disabled))
+      _ = librarian.send(Server.people.set_disabled(id_of(librarian, "Cy"), is_disabled))
       sheets = ids.map(id => librarian.send(Server.desk.sheet(id)))
       expect sheets.map(it => (it.lines[1].hand_over, it.lines[1].state.why_set_aside)) == expected
       expect sheets.map(it => it.batch.status)
@@ -122,9 +122,9 @@ test "an open page follows a disabling and an enabling that change no return"
     Season { librarian, beans, .. } = season()
     review_and_confirm(librarian, beans)
     tab = librarian.open_tab("/desk/{beans}")
-    librarian.send(disabling(librarian, "Bo"))
+    _ = librarian.send(disabling(librarian, "Bo"))
     expect becomes_true(15s, () => tab.is_visible("Account disabled"))
-    librarian.send(enabling(librarian, "Bo"))
+    _ = librarian.send(enabling(librarian, "Bo"))
     expect becomes_true(15s, () => not tab.is_visible("Account disabled"))
   })
 }
@@ -147,7 +147,7 @@ test "the question before Confirm names just the disabled growers whom it takes 
     _ = cy.send(changing(cy, beans, 900, 30))
     set_target(librarian, beans, size, 2)
     for name in ["Ann", "Bo"] {
-      librarian.send(disabling(librarian, name))
+      _ = librarian.send(disabling(librarian, name))
       if put_back.contains(name) { librarian.send(putting_back(librarian, beans, name)) }
     }
 

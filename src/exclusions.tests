@@ -111,7 +111,7 @@ test "a late Put back doesn't bring back a grower who has just been disabled" wi
     (liz, _) = invited("liz", :librarian)
     librarian.send(setting_aside(librarian, beans, "Bo", reason: "The count looks high"))
     late = putting_back(librarian, beans, "Bo")
-    liz.send(disabling(liz, "Bo"))
+    _ = liz.send(disabling(liz, "Bo"))
     expect librarian.send(late) fails e and e.message == has_changed
     expect split(ann, beans) == (450, 4_550)
   })

@@ -82,7 +82,7 @@ test "a late press goes through exactly when what it's about is as it was shown"
       :bo_withdraws => bo.send(withdrawing(bo, beans))
       :bo_is_set_aside => liz.send(setting_aside(liz, beans, "Bo", reason: "Crossed"))
       :bo_is_put_back => liz.send(putting_back(liz, beans, "Bo"))
-      :bo_is_disabled => liz.send(disabling(liz, "Bo"))
+      :bo_is_disabled => _ = liz.send(disabling(liz, "Bo"))
       :ann_recounts => _ = ann.send(changing(ann, beans, 4_000, 10))
       :new_target => set_target(liz, beans, 500, 20)
     }
@@ -131,11 +131,11 @@ test "a late press about a jar goes through exactly when that's as it was shown"
       :cy_is_recounted => liz.send(counting(liz, beans, "Cy", 1))
       :cy_is_cleared => liz.send(counting(liz, beans, "Cy", none))
       :cy_counts_the_same => liz.send(counting(liz, beans, "Cy", 0))
-      :ann_is_disabled => liz.send(disabling(liz, "Ann"))
+      :ann_is_disabled => _ = liz.send(disabling(liz, "Ann"))
       :ann_is_back => for change in [disabling(liz, "Ann"), enabling(liz, "Ann")] {
-        liz.send(change)
+        _ = liz.send(change)
       }
-      :cy_is_disabled => liz.send(disabling(liz, "Cy"))
+      :cy_is_disabled => _ = liz.send(disabling(liz, "Cy"))
       :bo_holds_back => _ = bo.send(holding(bo, beans, 50))
       :ann_holds_spare => _ = ann.send(holding(ann, beans, 4_000))
       :topped_up => liz.send(topping_up(liz, beans))

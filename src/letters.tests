@@ -155,7 +155,7 @@ test "a grower whose return is set aside is told to keep it" with scenarios {
 test "growers hear that a batch is called off, unless they've been disabled" with scenarios {
   play(() => {
     Season { librarian, beans, .. } = season()
-    librarian.send(disabling(librarian, "Ann"))
+    _ = librarian.send(disabling(librarian, "Ann"))
     (sheet, since) = (librarian.send(Server.desk.sheet(beans)), checkpoint())
     librarian.send(Server.batches.call_off(beans, Seen.of(sheet.revision)))
     wait(1m)

@@ -77,7 +77,7 @@ test "what changed, and the question before Confirm, say which namesake they mea
     Season { librarian, beans, ann, bo, cy } = season()
     rename(cy, "Ann")
     librarian.send(reviewing(librarian, beans))
-    librarian.send(disabling(librarian, "Ann"))
+    _ = librarian.send(disabling(librarian, "Ann"))
     _ = bo.send(changing(bo, beans, 380, 20))
     cy.send(withdrawing(cy, beans))
     tab = librarian.open_tab("/desk/{beans}")
@@ -122,7 +122,7 @@ test "any other account is a namesake, for as long as it has the name" with scen
     rename(librarian, "Ann")
     librarian.send(Server.people.invite("Bo", "guest@example.com", :grower))
     rename(joined("Di"), "Cy")
-    librarian.send(disabling(librarian, "Di"))
+    _ = librarian.send(disabling(librarian, "Di"))
     kill()
     start([])
     expect called(librarian, beans)
@@ -152,7 +152,7 @@ test "a long address is wrapped to fit a phone" with scenarios, test_tabs {
     rename(namesake, "Ann")
     namesake.send(reporting(beans, 900, 30))
     librarian.send(reviewing(librarian, beans))
-    librarian.send(disabling(librarian, mailbox))
+    _ = librarian.send(disabling(librarian, mailbox))
     tab = librarian.open_tab("/desk/{beans}")
     tab.resize(390, 800)
     expect not tab.overflows_horizontally(css("html, .next-step, .grower"))

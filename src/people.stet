@@ -5,7 +5,7 @@
 // Nothing here sets a password or an address, since whoever can do that can sign in as anyone, and
 // read what's private to them. People choose their own passwords, by a link that's mailed to them.
 import server/backend { After, Staff, Tx }
-import server/members
+import server/members { Members }
 import server/password_reset
 import ./account
 import ./account { UserName }
@@ -75,9 +75,20 @@ export mutation withdraw(staff: Staff, edit db: State, edit tx: Tx, id: Text) {
   db.names.remove(id)
 }
 
-export mutation set_role(staff: Staff, edit _db: State, edit tx: Tx, id: Text, role: Role) {
+// An invitation that had its role taken away, because an admin was removed.
+pub data Lowered { name: Text, email: Text }
+
+export mutation set_role(
+  staff: Staff,
+  edit db: State,
+  edit tx: Tx,
+  id: Text,
+  role: Role,
+) -> List<Lowered> {
   roles.check_at_least(staff.role, :admin)
+  was_admin = is_joined_admin(tx.members, id)
   members.set_role(edit tx, id, role.rank(), members.as_staff(staff), database)
+  if was_admin and role is not :admin { lower_invitations(staff, db, edit tx) } else { [] }
 }
 
 // For someone who has left. They're signed out and can't sign in, and their rows stay. Their
@@ -88,7 +99,7 @@ export mutation set_disabled(
   edit tx: Tx,
   id: Text,
   is_disabled: Bool,
-) {
+) -> List<Lowered> {
   spec is_newly_disabled = is_disabled and old tx.members.get(id)?.disabled != true
   claim if succeeds and is_newly_disabled {
     exclusions.is_out_of_open_blends(db, id) and exclusions.only_sets_aside(old db, db, id)
@@ -96,11 +107,29 @@ export mutation set_disabled(
 
   claim if not is_newly_disabled { identical(db, old db) }
 
-  if is_disabled {
-    was_disabled = tx.members.get(id)?.disabled == true
-    members.disable(edit tx, id, members.as_staff(staff), database)
-    if not was_disabled { exclusions.set_aside_disabled(edit db, id) }
-  } else {
+  if not is_disabled {
     members.enable(edit tx, id, members.as_staff(staff), database)
+    return []
   }
+
+  was_disabled = tx.members.get(id)?.disabled == true
+  members.disable(edit tx, id, members.as_staff(staff), database)
+  if was_disabled { return [] }
+  exclusions.set_aside_disabled(edit db, id)
+  if is_joined_admin(tx.members, id) { lower_invitations(staff, db, edit tx) } else { [] }
+}
+
+fn is_joined_admin(accounts: Members, id: Str) -> Bool {
+  accounts.get(id) is some(member) and member.role >= Role.admin.rank() and not member.invited
+}
+
+// An admin who is removed may hold the link of any invitation, or have raised its role. That goes
+// for a disabled one too, which could be enabled later.
+fn lower_invitations(staff: Staff, db: State, edit tx: Tx) -> List<Lowered> {
+  raised = tx.members.list().items.filter(it => it.invited and it.role > Role.grower.rank())
+  for member in raised {
+    members.set_role(edit tx, member.id, Role.grower.rank(), members.as_staff(staff), database)
+  }
+
+  raised.map(member => Lowered { name: account.name_of(db, member.id), email: member.name })
 }

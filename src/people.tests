@@ -22,11 +22,11 @@ pub fn id_of(staff: TestClient, name: Str) -> Text {
   copy (everyone.first_where(it => it.email == "{name}@example.com") else panic("not listed")).id
 }
 
-pub fn disabling(staff: TestClient, name: Str) -> ExportCall<()> {
+pub fn disabling(staff: TestClient, name: Str) -> ExportCall<List<Lowered>> {
   Server.people.set_disabled(id_of(staff, name), true)
 }
 
-pub fn enabling(staff: TestClient, name: Str) -> ExportCall<()> {
+pub fn enabling(staff: TestClient, name: Str) -> ExportCall<List<Lowered>> {
   Server.people.set_disabled(id_of(staff, name), false)
 }
 
@@ -65,7 +65,7 @@ test "librarians can't give a role, or change their equals or an admin" with sce
 test "an admin can disable another, even the first, but not themselves" with scenarios {
   play(() => {
     ((ann, ann_id), first) = (invited("ann", :admin), signed_in("admin"))
-    ann.send(Server.people.set_disabled(id_of(ann, "admin"), true))
+    _ = ann.send(Server.people.set_disabled(id_of(ann, "admin"), true))
     expect first.send(Server.people.list()) fails e and e.kind is :signed_out
     expect ann.send(Server.people.set_disabled(ann_id, true)) fails e and e.kind is :forbidden
   })
@@ -111,6 +111,20 @@ test "a removed admin can't get back in by an invitation" with scenarios, test_t
   })
 }
 
+test "an admin is told what was lowered, even if the first reply is lost"
+    with scenarios, test_tabs {
+  play(() => {
+    (first, _) = (signed_in("admin"), invited("max", :admin))
+    first.send(Server.people.invite("Lia", "lia@example.com", :librarian))
+    office = first.open_tab("/people")
+    office.click("Manage max@example.com")
+    office.set_network(:lost_reply(1))
+    office.click("Disable")
+    wait(20s)
+    expect office.screen().contains("This invitation was lowered to grower: Lia (lia@example.com).")
+  })
+}
+
 test "disabling a grower or a librarian lowers no invitation" with scenarios, test_tabs {
   role = each(Role.grower, Role.librarian)
   play(() => {
@@ -131,7 +145,7 @@ fn invite_one_of_each(inviter: TestClient) {
   }
 
   inviter.send(Server.people.invite("Off", "off@example.com", :admin))
-  inviter.send(disabling(inviter, "off"))
+  _ = inviter.send(disabling(inviter, "off"))
 }
 
 test "whatever is done to an account, invitations are lowered just if that removes an admin"
@@ -147,14 +161,15 @@ test "whatever is done to an account, invitations are lowered just if that remov
       first.send(Server.people.invite("max", "max@example.com", role))
     }
 
-    if was_disabled { first.send(disabling(first, "max")) }
+    if was_disabled { _ = first.send(disabling(first, "max")) }
     invite_one_of_each(amy)
     (id, before) = (id_of(first, "max"), first.send(Server.people.list()))
-    _ = match step {
-      0..=2 => first.post_call(Server.people.set_role(id, Role.all[step]))
-      3 | 4 => first.post_call(Server.people.set_disabled(id, step == 3))
-      5 => first.post_call(Server.people.withdraw(id))
-      else => first.post_call(Server.people.invite("max", "max@example.com", :grower))
+    var told = List<Lowered>()
+    match step {
+      0..=2 => told = first.send(Server.people.set_role(id, Role.all[step]))
+      3 | 4 => told = first.send(Server.people.set_disabled(id, step == 3))
+      5 => _ = first.post_call(Server.people.withdraw(id))
+      else => _ = first.post_call(Server.people.invite("max", "max@example.com", :grower))
     }
 
     after = first.send(Server.people.list())
@@ -167,6 +182,8 @@ test "whatever is done to an account, invitations are lowered just if that remov
       ..it,
       role: if is_removed and it.is_invited { :grower } else { it.role },
     })
+
+    expect told.map(it => it.name).join(" ") == if is_removed { "librarian admin Off" } else { "" }
   })
 }
 

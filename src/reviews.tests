@@ -110,7 +110,7 @@ test "a librarian who is made a grower can't confirm what they reviewed" with sc
     Season { librarian, beans, .. } = season()
     (liz, liz_id) = invited("liz", :librarian)
     liz.send(reviewing(liz, beans))
-    librarian.send(Server.people.set_role(liz_id, :grower))
+    _ = librarian.send(Server.people.set_role(liz_id, :grower))
     expect liz.send(confirming(librarian, beans)) fails e and e.kind is :forbidden
   })
 }

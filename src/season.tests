@@ -280,9 +280,9 @@ fn Library.send(edit self, action: Action, before: Model) {
     :withdraw(grower) => @growers[Int(grower)].send(withdrawing(@growers[Int(grower)], @beans))
     :set_aside(grower) => admin.send(setting_aside(admin, @beans, grower.name))
     :put_back(grower) => admin.send(putting_back(admin, @beans, grower.name))
-    :disable(grower) => admin.send(disabling(admin, grower.name))
+    :disable(grower) => _ = admin.send(disabling(admin, grower.name))
     :enable(grower) => {
-      admin.send(enabling(admin, grower.name))
+      _ = admin.send(enabling(admin, grower.name))
       if before.is_disabled[Int(grower)] { @growers[Int(grower)] = signed_in(grower.name) }
     }
     :retarget(plants, spare) => set_target(admin, @beans, plants + spare - 1, plants)

@@ -276,13 +276,13 @@ test "a top-up asks nothing of a grower who is set aside or disabled" with scena
     expect asks(desk) == "A top-up would ask Ann for 70 more and Bo for 80 more."
 
     desk.click("Top up the jar")
-    librarian.send(disabling(librarian, "Ann"))
+    _ = librarian.send(disabling(librarian, "Ann"))
     desk.click("Top it up")
     wait(15s)
     expect status(librarian, beans) is :short
     expect lacking(desk) == "It can't be topped up, since 70 seeds would be lacking."
 
-    librarian.send(enabling(librarian, "Ann"))
+    _ = librarian.send(enabling(librarian, "Ann"))
     wait(15s)
     expect asks(desk) == "A top-up would ask Ann for 70 more and Bo for 80 more."
       and lacking(desk) == ""

@@ -58,7 +58,7 @@ test "what's typed in a form stays, whatever others do" with scenarios, test_tab
       :page_fills => for i in 0..25 { joined("Al{i}").send(reporting(beans, 90, 3)) }
       :cy_withdraws => cy.send(withdrawing(cy, beans))
       :cy_is_set_aside => liz.send(setting_aside(liz, beans, "Cy"))
-      :cy_is_disabled => liz.send(disabling(liz, "Cy"))
+      :cy_is_disabled => _ = liz.send(disabling(liz, "Cy"))
       :new_target => set_target(liz, beans, 500, 20)
       :confirmed => review_and_confirm(liz, beans)
       :called_off => liz.send(
@@ -83,13 +83,13 @@ test "a count that's being typed stays, whatever others do to the jar" with scen
     tab = librarian.open_tab("/desk/{beans}")
     tab.click("Count Cy's seed")
     tab.type("Seeds that came", "12")
-    calls = [
-      counting(liz, beans, "Cy", 150),
-      disabling(liz, "Cy"),
-      topping_up(liz, beans),
-      finishing(liz, beans),
-    ]
-    liz.send(calls[meanwhile])
+    match meanwhile {
+      0 => liz.send(counting(liz, beans, "Cy", 150))
+      1 => _ = liz.send(disabling(liz, "Cy"))
+      2 => liz.send(topping_up(liz, beans))
+      else => liz.send(finishing(liz, beans))
+    }
+
     wait(15s)
     expect tab.is_visible("Seeds that came") and tab.value("Seeds that came") == "12"
   })

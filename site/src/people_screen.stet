@@ -3,10 +3,12 @@
 import avatar { Avatar }
 import fields
 import icons { Icon }
+import locale
 import extra/data_table
 import widgets/menus
+import widgets/toasts
 import ../../src/account
-import ../../src/people { Person }
+import ../../src/people { Lowered, Person }
 import ../../src/roles { Role }
 import ./layout { Field, Shell }
 
@@ -96,11 +98,13 @@ view PersonMenu(person: Person, is_admin: Bool) {
   <menus.Menu class="ghost icon" aria-label="Manage {person.email}">
     view label() { <Icon name={icons.ellipsis}/> }
     for role in Role.all.filter(it => is_admin and it != person.role) key role {
-      <menus.MenuItem on.click={await Server.people.set_role(person.id, role)}>
+      <menus.MenuItem on.click={tell_of(await Server.people.set_role(person.id, role))}>
         "Make {role.name}"
       </menus.MenuItem>
     }
-    <menus.MenuItem on.click={await Server.people.set_disabled(person.id, not person.is_disabled)}>
+    <menus.MenuItem
+      on.click={tell_of(await Server.people.set_disabled(person.id, not person.is_disabled))}
+    >
       if person.is_disabled { "Enable" } else { "Disable" }
     </menus.MenuItem>
     if person.is_invited {
@@ -109,4 +113,17 @@ view PersonMenu(person: Person, is_admin: Bool) {
       </menus.MenuItem>
     }
   </menus.Menu>
+}
+
+// The notice stays until it's dismissed, since the admin may want to work through it.
+fn tell_of(lowered: [Lowered]) {
+  if lowered.is_empty() { return }
+  names = locale.list(lowered.map(it => Text("{it.name} ({it.email})")))
+  words: Text = if lowered.size == 1 {
+    "This invitation was lowered to grower: {names}. Its link still works"
+  } else {
+    "These invitations were lowered to grower: {names}. Their links still work"
+  }
+
+  toasts.show("{words}, and you can give a role again.", kind: :warning, duration: 0s)
 }
