@@ -1,0 +1,50 @@
+// Returns come and go while a librarian pages through them.
+import test_tabs { BrowserTab, css }
+import server/scenarios { TestClient, wait }
+import ./account { joined, signed_in }
+import ./batches { open_beans }
+import ./main { play }
+import ./returns { reporting, withdrawing }
+
+fn name_at(i: Int) -> Text { "G{i.zero_pad(2)}" }
+
+fn growers_of(batch_id: Str, count: Int) -> List<TestClient> {
+  var growers = List<TestClient>()
+  for i in 0..count {
+    growers.push(joined(name_at(i)))
+    growers[i].send(reporting(batch_id, 90, 3))
+  }
+
+  growers
+}
+
+fn can_press(desk: BrowserTab, button: Str) -> Bool {
+  desk.is_visible(button) and desk.is_enabled(button)
+}
+
+// The names on every page that the table's buttons lead to.
+fn reachable(desk: BrowserTab) -> List<Text> {
+  while can_press(desk, "Previous page") { desk.click("Previous page") }
+  var names = desk.texts(css(".grower b"))
+  while can_press(desk, "Next page") {
+    desk.click("Next page")
+    names.extend(desk.texts(css(".grower b")))
+  }
+
+  names
+}
+
+test "every return can still be reached when growers withdraw" with scenarios, test_tabs {
+  (page, left) = (each(3, 1), each(25, 11))
+  play(() => {
+    librarian = signed_in("admin")
+    beans = open_beans(librarian)
+    growers = growers_of(beans, 26)
+    desk = librarian.open_tab("/desk/{beans}")
+    desk.type("Rows per page", "10")
+    for _ in 1..page { desk.click("Next page") }
+    for grower in growers[left..] { grower.send(withdrawing(grower, beans)) }
+    wait(15s)
+    expect reachable(desk) == List.filled_by(left, name_at)
+  })
+}
