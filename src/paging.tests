@@ -48,3 +48,41 @@ test "every return can still be reached when growers withdraw" with scenarios, t
     expect reachable(desk) == List.filled_by(left, name_at)
   })
 }
+
+// Each count is at an end of a page, or just past one.
+const counts: List<Int> = [0, 1, 10, 11, 20, 21, 25, 26, 27]
+const page_sizes: List<Text> = ["10", "25", "50"]
+
+// The librarian may choose a page size and turn some pages, and then the number of returns changes.
+data Turn { page_size: u8?, pages_back: u8, count: u8 }
+type Turns = List<Turn> where 1 <= it.size <= 5
+
+test "every return can be reached, whatever page is shown as their number changes" (turns: Turns)
+    with scenarios, test_tabs {
+  set_time_limit(2m)
+  play(() => {
+    librarian = signed_in("admin")
+    beans = open_beans(librarian)
+    growers = growers_of(beans, 27)
+    desk = librarian.open_tab("/desk/{beans}")
+    var count = growers.size
+    for turn in turns {
+      if turn.page_size is some(size) and desk.is_visible("Rows per page") {
+        desk.type("Rows per page", page_sizes[size % page_sizes.size])
+      }
+
+      _ = reachable(desk)
+      for _ in 0..turn.pages_back % 3 {
+        if can_press(desk, "Previous page") { desk.click("Previous page") }
+      }
+
+      next = counts[turn.count % counts.size]
+      for i in next..count { growers[i].send(withdrawing(growers[i], beans)) }
+      for i in count..next { growers[i].send(reporting(beans, 90, 3)) }
+      count = next
+      wait(15s)
+      expect desk.texts(css(".grower b")).is_empty() == (count == 0)
+      expect reachable(desk) == List.filled_by(count, name_at)
+    }
+  })
+}
