@@ -59,6 +59,7 @@
 - Names needn't be unique. The table of returns and the dialogs for setting aside and counting always show the grower's email address. Who is still to come, whom a top-up would ask, what changed, the question before Confirm, and what a screen reader calls a row's controls add it in brackets if any other account has the same name, however that's capitalized or spaced.
 - When a batch is confirmed or called off, each grower with a return for it is mailed. A disabled grower isn't, even if their return is in the blend. Nor is one whose seed is ticked off or counted before their letter goes, even if that's later cleared. A late letter that says to keep it all isn't sent to someone whom a top-up has since asked.
 - A letter that the relay refuses is tried again, every ten minutes or so, until it's taken. To stop that for a dead address, disable its grower.
+- The table of returns has page buttons whenever it has more than 25 rows, or more than one page.
 - The chart shows a column's figures whole or leaves them out. It cuts a long name short, but leaves it out if there's only room for a letter or two.
 - The numbers of plants that are suggested for common crops are only advice.
 

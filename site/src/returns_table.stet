@@ -121,7 +121,9 @@ pub view ReturnsTable(sheet: Sheet) {
       }
     }
   </data_table.Table>
-  if @rows.size > 25 { <data_table.Footer table={@table}/> }
+
+  // A page size that was chosen for more rows outlasts them.
+  if @rows.size > 25 or @table.page_count > 1 { <data_table.Footer table={@table}/> }
 
   // These aren't in the return's row, which someone else's change can take off the page.
   if @asking_about is some(asked) {
