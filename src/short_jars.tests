@@ -13,8 +13,8 @@ import ./handover {
 import ./letters { only_letter }
 import ./main { play }
 import ./people { disabling, enabling, invited }
-import ./returns { reporting, split }
-import ./reviews { review_and_confirm }
+import ./returns { changing, holding, reporting, split }
+import ./reviews { review_and_confirm, set_target }
 
 fn seen_shortfall(librarian: TestClient, batch_id: Str) -> Seen<Shortfall> {
   shown = librarian.send(Server.desk.sheet(batch_id)).top_up
@@ -240,6 +240,68 @@ test "a top-up that comes short is followed by another" with scenarios, test_tab
     expect desk.texts(css(".hand-over")) == ["150", "300", "150"]
     expect desk.texts(css(".top-ups")) == ["70 + 50", "80", ""]
     expect desk.texts(css(".came")) == ["270", "330", "0"]
+  })
+}
+
+// The grower holds this many back until the blend is confirmed. Returns the librarian's page.
+fn confirm_and_release(library: Season, grower: TestClient, held_back: Int) -> BrowserTab {
+  _ = grower.send(holding(grower, library.beans, held_back))
+  review_and_confirm(library.librarian, library.beans)
+  _ = grower.send(holding(grower, library.beans, 0))
+  library.librarian.open_tab("/desk/{library.beans}")
+}
+
+test "a top-up asks nothing of someone who has already given more per plant"
+    with scenarios, test_tabs {
+  play(() => {
+    library = unconfirmed_season()
+    Season { librarian, beans, cy, .. } = library
+    _ = cy.send(changing(cy, beans, 1_500, 30))
+    desk = confirm_and_release(library, cy, 1_500)
+    expect desk.texts(css(".hand-over")) == ["220", "380", "0"]
+    count_all(librarian, beans, [("Ann", 220), ("Bo", 0)])
+    wait(1m)
+    expect asks(desk) == "A top-up would ask Cy for 380 more."
+
+    since = checkpoint()
+    desk.click("Top up the jar")
+    expect desk.has_text(
+      css("dialog"),
+      "The jar would have 600 seeds from 40 plants, and be as varied as 37 plants.",
+    )
+    desk.click("Top it up")
+    wait(1m)
+    expect only_letter(since, "Cy").contains("hand over 380 more seeds, and keep 1,120.")
+    for name in ["Ann", "Bo"] {
+      expect since.outgoing_calls("MAIL {name}@example.com").is_empty()
+    }
+  })
+}
+
+test "a top-up draws on the plants that the jar lacks" with scenarios, test_tabs {
+  play(() => {
+    library = unconfirmed_season()
+    Season { librarian, beans, ann, bo, cy } = library
+    set_target(librarian, beans, 20, 20)
+    for grower in [ann, bo, cy] { _ = grower.send(changing(grower, beans, 500, 10)) }
+    desk = confirm_and_release(library, cy, 500)
+    expect desk.texts(css(".hand-over")) == ["10", "10", "0"]
+    count_all(librarian, beans, [("Ann", 10), ("Bo", 0)])
+    wait(15s)
+    expect asks(desk) == "A top-up would ask Cy for 10 more." and lacking(desk) == ""
+    press_top_up(desk)
+    expect split(cy, beans) == (10, 490) and split(ann, beans) == (0, 490)
+  })
+}
+
+test "a top-up raises those whom it asks to one level" with scenarios, test_tabs {
+  play(() => {
+    library = unconfirmed_season()
+    desk = confirm_and_release(library, library.bo, 100)
+    expect desk.texts(css(".hand-over")) == ["170", "280", "150"]
+    count_all(library.librarian, library.beans, [("Ann", 170), ("Bo", 280), ("Cy", 70)])
+    wait(15s)
+    expect asks(desk) == "A top-up would ask Ann for 7 more and Bo for 73 more."
   })
 }
 
