@@ -109,6 +109,25 @@ pub fn Jar.topped_up(self, disabled: Set<Text>, held_back: Map<Text, Int> = Map(
     }
   }
 
+  // Counting all that they've handed over, nobody is asked to go higher per plant than someone who
+  // could give more, give or take a seed each.
+  claim every i in 0..@parts.size {
+    every j in 0..@parts.size {
+      if result.parts[i].tally.asked < @parts[i].limit(disabled, held_back)
+          and result.parts[j].tally.asked > 0 {
+        (result.parts[j].tally.in_or_awaited() - 1) * @parts[i].share.harvest.plants
+          < (result.parts[i].tally.in_or_awaited() + 1) * @parts[j].share.harvest.plants
+      }
+    }
+  }
+
+  // If any way of drawing on those who can be asked would meet the target, then this one does.
+  claim every other: Blend {
+    if @could_become(other, disabled, held_back) and other.is_on_target() {
+      result.contents().is_on_target()
+    }
+  }
+
   stocks = @parts.map(part => part.stock(disabled, held_back))
   handed_over = @parts.map(part => part.tally.handed_over())
   prove every seeds in handed_over { 0 <= seeds <= 100_000_000 }
@@ -122,6 +141,22 @@ spec fn Part.limit(self, disabled: Set<Text>, held_back: Map<Text, Int>) -> Int 
   came = @tally.came else @tally.asked
   if @tally.was_short or came < @tally.asked or disabled.has(@share.grower_id) { return 0 }
   @share.harvest.seeds - @tally.settled - came - (held_back.get(@share.grower_id) else 0)
+}
+
+// The jar would have these contents if each grower gave anything from nothing more up to their
+// limit.
+spec fn Jar.could_become(
+  self,
+  contents: Blend,
+  disabled: Set<Text>,
+  held_back: Map<Text, Int>,
+) -> Bool {
+  contents.target == @target and contents.shares.size == @parts.size and every i in 0..@parts.size {
+    contents.shares[i].harvest == @parts[i].share.harvest
+      and 0
+        <= contents.shares[i].drawn - @parts[i].tally.handed_over()
+        <= @parts[i].limit(disabled, held_back)
+  }
 }
 
 // It's the same grower's part in the next round, with just what has come in, and nothing counted
