@@ -26,6 +26,8 @@
 - Counts and top-ups never alter the confirmed blend or its returns.
 - A jar is only topped up or finished while it's short, and only as the librarian was shown it.
 - A top-up would bring the jar to the batch's size, with at least its fewest parent plants. It asks nothing of anyone who is set aside, is disabled, or has come short in that batch.
+- A top-up never asks someone for seed that would put them above another who could still give more, per plant and counting all that they've handed over, apart from rounding to whole seeds.
+- A top-up is refused for lack of seeds or plants only if no way of drawing on those who can be asked would meet the target.
 - A top-up makes every earlier tick and count final.
 
 ### Who may see and do what
@@ -75,7 +77,7 @@
 - A tick means that all that was asked for came. A librarian can instead enter a smaller count, or 0. That grower has come short, and is no longer awaited. Entering the whole amount is a tick.
 - Ticks and counts can be corrected or cleared until a later top-up is confirmed, unless that would take seed that's now held back. One from a page that hasn't shown the latest top-up is refused. So is the first one after another librarian's top-up appears on an open page, which says so and lets them press again. Otherwise the last to arrive stands.
 - Once nobody is awaited, a jar with fewer seeds than the batch's size is "Short". Any librarian can top it up, or finish it as it is.
-- A top-up draws the missing seeds as a blend's are drawn, by reported plants. Each grower's limit is what they saved, less what they've handed over and what they're now holding back. Someone whose share rounded to nothing can be asked. If it can't meet the target, the sheet says how many seeds or plants would be lacking.
+- A top-up draws first on those who have handed over fewest seeds per reported plant, and raises them to one common level, each as far as their limit. Anyone above that level is asked for nothing, and nothing is handed back. Odd seeds go as a blend's do. Each grower's limit is what they saved, less what they've handed over and what they're now holding back. Someone whose share rounded to nothing can be asked. If it can't meet the target, the sheet says how many seeds or plants would be lacking.
 - The question before a top-up warns that earlier counts become final, and says how varied the jar would be. Only those whom it asks are mailed, and the batch then awaits them. If one comes short, there can be another.
 - The question before finishing gives the jar's seeds and plants. The batch is then "In the library", and nobody is mailed. Changing a tick or count undoes that, but entering it again as it was doesn't.
 - Topping up and finishing are both refused if any count differs from what was shown, or the top-up on offer does, as when one of its growers has been disabled or holds more back.

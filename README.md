@@ -1,6 +1,6 @@
 # Seed Pool
 
-A web app for a seed library. Growers report how many seeds of a variety they saved, from how many plants, and how many they want to hold back to sow. The app draws the library's next batch from the rest so that every plant counts about equally, and others make up any shortage. A librarian reviews the blend and confirms it. Each grower is then mailed how much to hand over and how much to keep, with a warning if a top-up could ask for more. The librarian ticks the seed off as it comes in, or counts it if it comes short. A jar that's left short can be topped up from those who have seed to spare, or finished as it is. Its label is of what came in.
+A web app for a seed library. Growers report how many seeds of a variety they saved, from how many plants, and how many they want to hold back to sow. The app draws the library's next batch from the rest so that every plant counts about equally, and others make up any shortage. A librarian reviews the blend and confirms it. Each grower is then mailed how much to hand over and how much to keep, with a warning if a top-up could ask for more. The librarian ticks the seed off as it comes in, or counts it if it comes short. A jar that's left short can be topped up from those who have seed to spare, beginning with whoever has given fewest per plant, or finished as it is. Its label is of what came in.
 
     ADMIN_EMAIL=you@example.com ADMIN_PASSWORD=a-long-password stet run --watch
 
@@ -41,9 +41,9 @@ These are proved too, each as far as it says:
 | Proved | Where the proof stops |
 |-|-|
 | Working out a blend or a top-up always finishes, with no panic or overflow. | It's for up to 900,000 returns in a batch, which is checked on every call. Fetching the returns and counts, and adding up the figures, are only tested to finish. Time grows with the square of the returns: Confirm took 0.14 seconds for 5,000, and the server stops a request after 10. |
-| A blend meets its target whenever the seed that isn't held back is enough, and could come from enough plants. | This isn't so of a top-up, which may be refused for too few plants when another way of drawing it would do. |
+| A blend meets its target whenever the seed that isn't held back is enough, and could come from enough plants. | It goes by the seeds and plants that growers report. |
 | A review can be started exactly when the batch is open, is as the librarian saw it, and meets its target. It can be confirmed exactly when that's still so, and the review is their own and current. | Signing in and saving to disk are only tested. |
-| A top-up's arithmetic finds all the missing seeds, or else all that can be spared. Nobody is asked for more per plant than someone who could give more, give or take a seed each. | That goes by this top-up's seed alone, so the jar as a whole may be uneven. That the arithmetic is given everyone who could be asked, and all that they could spare, is only tested. |
+| A top-up's arithmetic finds all the missing seeds, or else all that can be spared. Counting all that they've handed over, nobody is asked to go higher per plant than someone who could give more, give or take a seed each. It meets the target whenever any way of drawing on those growers would. | Nothing is handed back, so a jar may still be uneven. That the arithmetic is given everyone who could be asked, and all that they could spare, is only tested. |
 | A top-up that's saved has the figures that the librarian agreed to, and asks nothing of anyone who is disabled. | That topping up or finishing goes through when it should is only tested, and so is refusing to finish from a page that's behind. |
 | Seed can be ticked off, counted or cleared exactly when that's for the latest request, is no more than was asked, and leaves its grower what they hold back. It's saved as it was sent, and changes nobody else's count. | Signing in and saving to disk are only tested. |
 | Disabling a grower takes them out of every open blend, and each blend that they leave has to be reviewed again. It sets nobody else aside, and replaces no earlier reason. Enabling someone, or disabling them again, changes no batch or return. | That a report which is on its way as they're disabled doesn't get in is only tested. Someone whom an earlier release disabled stays in a blend until a librarian sets them aside. |
@@ -57,7 +57,7 @@ These are proved too, each as far as it says:
 | A note, or a reason for setting a return aside, can only be opened for its grower or a librarian. The batches and returns that a grower's pages load don't depend on anyone's name. | The rest of a grower's privacy is only tested: that no reply gives away another's note, reason or email address, or who is disabled, came short, holds seed back or has a return. So is keeping notes and reasons out of mail and logs. A batch's totals can give away a return's counts, and how much is held back. |
 
 The rest is only tested:
-- Exactly how shares and top-ups are rounded, that they're as they used to be when nothing is held back, each batch's totals and status, the advice on its size, and which changes don't call for a new review. The server is compared with a plain model, over generated seasons.
+- Exactly how shares and top-ups are rounded, that they draw on all that was saved when nothing is held back, each batch's totals and status, the advice on its size, and which changes don't call for a new review. The server is compared with a plain model, over generated seasons.
 - What a librarian is told has changed during a review, and that Set aside, Put back and Call off are refused from a page that's behind.
 - The addresses and the "Account disabled" that a librarian is shown, which names have an address added, and what the questions before confirming, topping up and finishing say.
 - That a grower is refused each librarian's route, and that no request panics. The request search can't choose a password, since that takes a mailed code, so only scenes do.

@@ -74,3 +74,75 @@ test "each draw is the share that's worked out by hand, rounded" (
     expect (F64(whole[i]) - exact).abs() < 1.0
   }
 }
+
+// ## Top-ups
+
+// Each triple is what a grower has given, what they can spare, and their plants.
+fn topped_up(counts: [(Int, Int, Int)], missing: Size) -> List<Int> {
+  givers = counts.map(((given, spare, plants)) => Giver {
+    stock: Stock { seeds: given + spare, plants },
+    given,
+  })
+
+  further_draws(givers, missing)
+}
+
+test "a top-up draws first on whoever has given fewest per plant" {
+  counts: [(Int, Int, Int)] = [(90, 999, 10), (100, 999, 20), (0, 999, 30)]
+  expect topped_up(counts, 150) == [0, 0, 150]
+  expect topped_up(counts, 200) == [0, 20, 180]
+  expect topped_up(counts, 410) == [10, 100, 300]
+}
+
+test "leaving out one who is above the level can leave another above it" {
+  expect topped_up([(900, 99, 1), (50, 999, 1), (0, 999, 1)], 40) == [0, 0, 40]
+}
+
+test "a shortage can raise the level past someone who was above it" {
+  expect topped_up([(50, 999, 1), (0, 10, 1)], 40) == [30, 10]
+}
+
+test "a top-up's odd seeds go to the largest remainders, and then to the earliest" {
+  expect topped_up([(1, 99, 1), (1, 99, 2), (1, 99, 4)], 7) == [0, 2, 5]
+  expect topped_up([(9, 99, 5), (3, 99, 5), (2, 99, 5)], 2) == [0, 1, 1]
+}
+
+test "a top-up takes all that can be spared if that isn't enough" {
+  expect topped_up([(500, 3, 1), (0, 4, 50), (7, 0, 2)], each(7, 8, 9_000)) == [3, 4, 0]
+  expect topped_up([], 5).is_empty()
+}
+
+test "a top-up of the most stocks that a batch may have doesn't overflow" {
+  counts = List.filled(max_stocks - 1, (1, 99_999_999, 100_000)) + [(100_111, 9, 1)]
+  expect topped_up(counts, (max_stocks - 1) * 110) == List.filled(max_stocks - 1, 110) + [0]
+}
+
+type Few = Int where 0 <= it <= 40
+type FewPlants = Int where 1 <= it <= 4
+type FewGivers = List<(Few, Few, FewPlants)> where it.size <= 5
+
+// Finds the highest level that takes no more than is missing, by trial. It's in drops per plant,
+// and a seed has so many drops that these growers' plants, which are 20 at most, divide it evenly.
+fn poured_by_hand(counts: FewGivers, missing: Int) -> List<Int> {
+  drops = 232_792_560
+  var level = 0
+  var poured = List.filled(counts.size, 0)
+  for bit in reverse 0..36 {
+    trial = level + (1 << bit)
+    taken = counts.map(
+      ((given, spare, plants)) => (trial * plants - Int(given) * drops).clamp(0, Int(spare) * drops)
+    )
+    if taken.sum() <= missing * drops { (level, poured) = (trial, taken) }
+  }
+
+  var whole = poured.map(it => it / drops)
+  in_line = List.filled_by(counts.size, i => i).sorted_by(i => (-(poured[i] % drops), i))
+  for i in in_line[..poured.sum() / drops - whole.sum()] { whole[i] += 1 }
+  whole
+}
+
+test "each further draw is the one that's worked out by hand" (counts: FewGivers, missing: u8) {
+  within_reach = Int(missing) % (counts.sum(it => it.1) + 2)
+  expect topped_up(counts.map(it => (Int(it.0), Int(it.1), Int(it.2))), within_reach)
+    == poured_by_hand(counts, within_reach)
+}

@@ -3,7 +3,7 @@
 // Seed is asked for in *rounds*. The blend is round 0, and each top-up begins another, which makes
 // all the earlier counts final.
 import json { Json }
-import ./apportion { Stock }
+import ./apportion { Giver, Stock }
 import ./blend { Blend, Share }
 import ./seeds { Target }
 
@@ -99,24 +99,16 @@ pub fn Jar.topped_up(self, disabled: Set<Text>, held_back: Map<Text, Int> = Map(
       + @parts.sum(part => part.limit(disabled, held_back)),
   )
 
-  // Nobody is asked for more per plant than someone who could give more, give or take a seed each.
-  claim every i in 0..@parts.size {
-    every j in 0..@parts.size {
-      if result.parts[i].tally.asked < @parts[i].limit(disabled, held_back) {
-        (result.parts[j].tally.asked - 1) * @parts[i].share.harvest.plants
-          < (result.parts[i].tally.asked + 1) * @parts[j].share.harvest.plants
-      }
-    }
-  }
-
   // Counting all that they've handed over, nobody is asked to go higher per plant than someone who
   // could give more, give or take a seed each.
   claim every i in 0..@parts.size {
     every j in 0..@parts.size {
       if result.parts[i].tally.asked < @parts[i].limit(disabled, held_back)
           and result.parts[j].tally.asked > 0 {
-        (result.parts[j].tally.in_or_awaited() - 1) * @parts[i].share.harvest.plants
-          < (result.parts[i].tally.in_or_awaited() + 1) * @parts[j].share.harvest.plants
+        (@parts[j].tally.handed_over() + result.parts[j].tally.asked - 1)
+            * @parts[i].share.harvest.plants
+          < (@parts[i].tally.handed_over() + result.parts[i].tally.asked + 1)
+            * @parts[j].share.harvest.plants
       }
     }
   }
@@ -128,12 +120,59 @@ pub fn Jar.topped_up(self, disabled: Set<Text>, held_back: Map<Text, Int> = Map(
     }
   }
 
-  stocks = @parts.map(part => part.stock(disabled, held_back))
+  givers = @parts.map(part => part.giver(disabled, held_back))
   handed_over = @parts.map(part => part.tally.handed_over())
   prove every seeds in handed_over { 0 <= seeds <= 100_000_000 }
-  asks = apportion.draws(stocks, @target.seeds - handed_over.sum())
+  prove givers.map(it => it.given) == handed_over
+  prove givers.map(it => it.spare()) == @parts.map(part => part.limit(disabled, held_back))
+  asks = apportion.further_draws(givers, @target.seeds - handed_over.sum())
   parts = List.filled_by(@parts.size, i => @parts[i].asked_for(asks[i]))
-  Jar { target: @target, round: @round + 1, parts }
+  next = Jar { target: @target, round: @round + 1, parts }
+  prove every other: Blend {
+    if @could_become(other, disabled, held_back) and other.is_on_target() {
+      next.contents().is_on_target()
+    }
+  } by {
+    if @could_become(other, disabled, held_back) {
+      no_worse_than(other.shares, next.contents().shares, givers, asks)
+    }
+  }
+
+  next
+}
+
+// Compares the top-up's shares with any others that the givers could make up. Either it has as many
+// plants from each giver, or each seed that it asks for adds a plant.
+proof fn no_worse_than(other: [Share], ours: [Share], givers: [Giver], asks: [Int]) {
+  require other.size == givers.size and ours.size == givers.size and asks.size == givers.size
+  require every i in 0..givers.size {
+    other[i].harvest.plants == givers[i].stock.plants
+      and ours[i].harvest.plants == givers[i].stock.plants
+      and givers[i].given <= other[i].drawn <= givers[i].stock.seeds
+      and ours[i].drawn == givers[i].given + asks[i]
+  }
+
+  spec (seeds, other_seeds) = (ours.sum(share => share.drawn), other.sum(share => share.drawn))
+  spec plants = ours.sum(share => min(share.harvest.plants, share.drawn))
+  spec other_plants = other.sum(share => min(share.harvest.plants, share.drawn))
+  claim seeds == givers.sum(it => it.given) + asks.sum()
+  claim other_seeds <= givers.sum(it => it.given) + givers.sum(it => it.spare())
+  claim if every i in 0..asks.size {
+    givers[i].given + asks[i] >= min(givers[i].stock.plants, givers[i].stock.seeds)
+  } {
+    plants >= other_plants
+  }
+
+  claim if every i in 0..asks.size {
+    asks[i] == 0 or givers[i].given + asks[i] <= givers[i].stock.plants
+  } {
+    seeds - plants <= other_seeds - other_plants
+  }
+
+  if givers.size > 0 {
+    last = givers.size - 1
+    no_worse_than(other[..last], ours[..last], givers[..last], asks[..last])
+  }
 }
 
 // The most that a top-up may ask of a grower.
@@ -171,11 +210,13 @@ pub spec fn Part.carries_on(self, earlier: Part) -> Bool {
     and if @tally.was_short { @tally.asked == 0 }
 }
 
-// What a top-up may draw on. An empty stock has no effect on what's drawn from the others.
-fn Part.stock(self, disabled: Set<Text>, held_back: Map<Text, Int>) -> Stock {
+// What a top-up may draw on. Someone with nothing to spare has no effect on what others are asked.
+fn Part.giver(self, disabled: Set<Text>, held_back: Map<Text, Int>) -> Giver {
   is_left_out = @tally.has_come_short() or disabled.has(@share.grower_id)
-  spare = @share.harvest.seeds - @tally.handed_over() - (held_back.get(@share.grower_id) else 0)
-  Stock { seeds: if is_left_out { 0 } else { spare }, plants: @share.harvest.plants }
+  given = @tally.handed_over()
+  offered = @share.harvest.seeds - (held_back.get(@share.grower_id) else 0)
+  stock = Stock { seeds: if is_left_out { given } else { offered }, plants: @share.harvest.plants }
+  Giver { stock, given }
 }
 
 fn Part.asked_for(self, more: Int) -> Part {

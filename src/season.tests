@@ -113,14 +113,35 @@ fn Model.has_come_short(self, grower: Int) -> Bool {
   @requests.any(it => it.grower == grower and (it.came else it.asked) < it.asked)
 }
 
-fn Model.top_up(self) -> List<Int> {
-  offers = [0, 1, 2].map(i => {
-    saved = try @in_blend(Grower.all[i])
-    if @is_disabled[i] or @has_come_short(i) { return none }
-    some(Saved { ..saved, seeds: saved.seeds - saved.held_back - @handed_over(i) })
-  })
+// A seed is cut into this many crumbs, which any three growers' plants, from 1 to 18, divide
+// evenly.
+const crumbs = 12_252_240
 
-  divide(@size - @seeds().sum(), offers)
+// How many crumbs it would take to raise a grower to this many a plant, as far as they can spare.
+fn Model.crumbs_to_reach(self, grower: Int, level: Int) -> Int {
+  saved = @in_blend(Grower.all[grower]) else return 0
+  if @is_disabled[grower] or @has_come_short(grower) { return 0 }
+  (level * saved.plants - @handed_over(grower) * crumbs).clamp(0, @spare(grower) * crumbs)
+}
+
+// Finds the lowest level that would fill the jar, and gives each odd seed to the largest remainder.
+fn Model.top_up(self) -> List<Int> {
+  missing = @size - @seeds().sum()
+  var low = 0, high = 100 * crumbs
+  while low < high {
+    middle = (low + high) / 2
+    if [0, 1, 2].sum(i => @crumbs_to_reach(i, middle)) < missing * crumbs {
+      low = middle + 1
+    } else {
+      high = middle
+    }
+  }
+
+  exact = [0, 1, 2].map(i => @crumbs_to_reach(i, low))
+  var asks = exact.map(it => it / crumbs)
+  odd_seeds = exact.sum() / crumbs - asks.sum()
+  for i in [0, 1, 2].sorted_by(i => (-(exact[i] % crumbs), i))[..odd_seeds] { asks[i] += 1 }
+  asks
 }
 
 fn Model.ask(edit self, amounts: [Int]) {
@@ -459,6 +480,7 @@ data Round { who: Came, came: Came, held_back: (Grower, Held)?, interruption: Ac
 test "the server agrees with the model while a jar is topped up again and again" (
   counts: [(Count, Count); 3],
   size: Count,
+  held_at_first: (Grower, Held),
   rounds: [Round; 3],
   afterward: Action,
 ) with scenarios {
@@ -470,7 +492,15 @@ test "the server agrees with the model while a jar is topped up again and again"
       library.play_out(edit model, :save(Grower.all[i], plants, max(spare, 4)))
     }
 
-    opening: [Action] = [:retarget(2, size), :review(:liz), :confirm(:liz)]
+    // Seed that's held back until the blend is confirmed leaves the others further ahead.
+    (holder, held) = held_at_first
+    opening: [Action] = [
+      :retarget(2, size),
+      :hold_back(holder, held),
+      :review(:liz),
+      :confirm(:liz),
+      :hold_back(holder, 0),
+    ]
     for action in opening { library.play_out(edit model, action) }
     for round in rounds {
       asked = Grower.all.filter(grower => model.last_asked(grower) > 0)

@@ -351,33 +351,33 @@ test "a top-up asks nothing of a grower who is set aside or disabled" with scena
   })
 }
 
-// Mail is down at first, so Cy's letter that all her seed is hers would come after her top-up's.
+// Mail is down at first, so Di's letter that all her seed is hers would come after her top-up's.
 test "a grower whose share rounded to nothing can be asked" with scenarios, test_tabs {
   play(() => {
     librarian = signed_in("admin")
     beans = open_beans(librarian, seeds: 2, fewest_plants: 2)
-    for name in ["Ann", "Bo", "Cy", "Di"] { joined(name).send(reporting(beans, 100, 5)) }
+    for name in ["Ann", "Bo", "Cy", "Di", "Ed"] { joined(name).send(reporting(beans, 100, 5)) }
     set_peer("smtp", :down)
     review_and_confirm(librarian, beans)
     desk = librarian.open_tab("/desk/{beans}")
-    expect desk.texts(css(".hand-over")) == ["1", "1", "0", "0"]
+    expect desk.texts(css(".hand-over")) == ["1", "1", "0", "0", "0"]
     expect librarian.send(counting(librarian, beans, "Cy", 0)) fails e
       and e.message.contains("takes no seed")
 
     enter_count(desk, "Ann", "0")
     tick(desk, ["Bo"])
-    expect asks(desk) == "A top-up would ask Bo for 1 more."
-    press_top_up(desk)
-    enter_count(desk, "Bo", "0")
     expect asks(desk) == "A top-up would ask Cy for 1 more."
+    press_top_up(desk)
+    enter_count(desk, "Cy", "0")
+    expect asks(desk) == "A top-up would ask Di for 1 more."
     press_top_up(desk)
 
     since = checkpoint()
     set_peer("smtp", :ok)
     wait(15m)
-    expect only_letter(since, "Cy").contains("Please hand over 1 more seed, and keep 99.")
-    expect only_letter(since, "Di").contains("It takes none of your seed")
-    tick(desk, ["Cy"])
+    expect only_letter(since, "Di").contains("Please hand over 1 more seed, and keep 99.")
+    expect only_letter(since, "Ed").contains("It takes none of your seed")
+    tick(desk, ["Di"])
     expect label(desk) == "2 seeds from 2 plants · as varied as 2 plants · 2 growers"
   })
 }
