@@ -149,6 +149,25 @@ fn column_styles(tab: BrowserTab, part: Str) -> Text {
   [1, 2, 3].map(n => tab.attribute(css(".column:nth-child({n}){part}"), "style") else "").join(" ")
 }
 
+test "a variety or a crop with nothing visible in it is refused at its field"
+    with scenarios, test_tabs {
+  (field, place) = each(("Variety's name", ".pair > :first-child"), ("Kind of crop", ".crop-field"))
+  play(() => {
+    librarian = signed_in("admin")
+    tab = librarian.open_tab("/desk")
+    tab.click("Open a batch")
+    tab.type("Variety's name", "Hidatsa")
+    tab.type("Kind of crop", "Bean")
+    tab.type(field, "\u{200b}")
+    tab.type("Batch size, in seeds", "600")
+    tab.type("Fewest parent plants", "20")
+    tab.click("Open it")
+    expect librarian.send(Server.desk.list()).is_empty()
+    expect tab.texts(css("{place} .field-error")) == ["Enter a name that can be seen."]
+    expect tab.count(css(".field-error")) == 1
+  })
+}
+
 test "a second batch of a variety is refused at its name" with scenarios, test_tabs {
   play(() => {
     librarian = signed_in("admin")

@@ -11,7 +11,7 @@ import ./returns { changing, own_return, reporting, withdrawing }
 import ./reviews { review_and_confirm, reviewing }
 import ./short_jars { short_season }
 
-fn rename(user: TestClient, name: Str) {
+pub fn rename(user: TestClient, name: Str) {
   _ = user.send(Server.account.rename(Edit.of(user.send(Server.account.my_name()), name)))
 }
 
