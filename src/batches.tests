@@ -46,6 +46,65 @@ test "a pasted no-break space doesn't make another variety" with scenarios {
   })
 }
 
+// Spaces, controls, marks that only affect their neighbors, and characters that are drawn blank.
+const blanks: List<Text> = [
+  " ",
+  "\u{1}",
+  "\u{7f}",
+  "\u{9c}",
+  "\u{ad}",
+  "\u{34f}",
+  "\u{61c}",
+  "\u{180e}",
+  "\u{200b}",
+  "\u{200d}",
+  "\u{202e}",
+  "\u{2060}",
+  "\u{2067}",
+  "\u{2800}",
+  "\u{3000}",
+  "\u{3164}",
+  "\u{fe0f}",
+  "\u{feff}",
+  "\u{fff9}",
+  "\u{fffc}",
+  "\u{1d159}",
+  "\u{e0041}",
+]
+
+const visible: List<Text> = ["a", "7", "?", "ف", "ש", "豆", "🌽"]
+
+type Blanks = List<u8> where 1 <= it.size <= 5
+
+test "a batch is opened just if its variety and its crop each have something visible" (
+  drawn: Blanks,
+  letter: u8?,
+  is_crop: Bool,
+) with scenarios {
+  var pieces = drawn.map(it => blanks[it % blanks.size])
+  if letter is some(it) {
+    pieces.insert(it % (pieces.size + 1), visible[it % visible.size])
+  }
+
+  typed = Name.of(pieces.join("")) else return  // No form sends one that's only spaces.
+  variety = if is_crop {
+    Variety { crop: typed, name: "Early" }
+  } else {
+    Variety { crop: "Bean", name: typed }
+  }
+
+  plan = Plan { target: Target { seeds: 9, fewest_plants: 1 }, instructions: "" }
+  play(() => {
+    opening = Server.batches.open(NewBatch { variety, plan })
+    if letter is none {
+      expect signed_in("admin").send(opening) fails e
+        and e.message == "Enter a name that can be seen."
+    } else {
+      expect signed_in("admin").send(opening) succeeds
+    }
+  })
+}
+
 test "a grower sees the open batches in order" with scenarios, test_tabs {
   play(() => {
     (librarian, tab) = (signed_in("admin"), joined("ann").open_tab("/"))
