@@ -30,6 +30,9 @@
 - A top-up is refused for lack of seeds or plants only if no way of drawing on those who can be asked would meet the target.
 - A top-up makes every earlier tick and count final.
 
+### What's typed
+- Nothing that someone types reorders the words or figures around it, on a page or in a letter.
+
 ### Who may see and do what
 - **A visitor** sees nothing, and may join as a grower.
 - **A grower** sees each batch and its totals, and their own returns and shares. Only they can report, change or withdraw their return, or alter what they hold back. They never see another grower's name, email address, note or return, what they hold back, why that was set aside, who came short, or whose account is disabled, though someone who watches the totals can work out each return's counts.
@@ -43,6 +46,8 @@
 - The surplus is what each grower keeps of their own return. It isn't pooled and dealt out again.
 - A batch that's short of seeds isn't confirmed. The librarian lowers its size, or waits for more returns.
 - A variety has one open batch at a time, however its name is capitalized or spaced. Accents and punctuation do count, even a curly apostrophe for a straight one. Growers can only report to an open batch, and have one return each.
+- A new batch's variety and crop each need something visible in them. One that was saved without that still loads.
+- Arabic, Hebrew and other right-to-left text is accepted anywhere, and reads in its own direction. Marks that override or set a direction, such as U+202E, are saved but left out of what's shown. They stay in a form's field, in a form's quotation of an edit that clashes, and in a letter's instructions, where no other words follow on the line.
 - A batch's variety can't be edited, even to mend its spelling. Call it off and open another.
 - A return or a target has 1 to 100,000,000 seeds and 1 to 100,000 plants, and never more plants than seeds.
 - A batch is meant for up to several thousand returns. With tens of thousands, a request may run past the server's time limit. Beyond 900,000 its arithmetic could overflow, so the server gives an error.

@@ -63,13 +63,14 @@ The rest is only tested:
 - That a grower is refused each librarian's route, and that no request panics. The request search can't choose a password, since that takes a mailed code, so only scenes do.
 - That a variety has one open batch, which is also checked at every save.
 - Accounts, who may give out roles and that removing an admin lowers invitations, every screen and the warning about lopsided blends, and that others' changes don't take away what's being typed.
+- That what's typed doesn't reorder the words around it, and that a new variety can be seen. The tests look for Unicode's marks that keep text apart, and don't lay it out. A mail reader that ignores those marks may still reorder a letter's line.
 - What happens with stale pages, races, lost replies and crashes. The simulations try only some orders and faults.
 
 ## Finding your way
 - NOTES.md has the rules, and the questions that the brief leaves open. REVIEWS.md has what reviews have found.
 - share/apportion.stet is the arithmetic, share/blend.stet measures a blend, and share/jar.stet follows it through counts and top-ups.
 - src/ is the server. state.stet is what's saved, rules.stet how it may change, and access.stet who may see it. privacy.stet is only a proof. Run `stet accept` after changing a saved type.
-- site/ is the page, which starts in site/src/app.stet.
+- site/ is the page, which starts in site/src/app.stet. Its catalogs/en.json rewords one of Stet's messages, so that the text it quotes comes last.
 
 The page uses Stet's look, data tables, dialogs, menus, combobox, tooltips, toasts, avatars and icons. Tabs were left out, since a librarian should see a blend's figures, chart and returns together while reviewing it. The chart is drawn by hand, as Stet has no part for one.
 

@@ -34,3 +34,7 @@ test "different letters always make another variety" (one: Typing, other: Typing
   expect Variety { crop: a, name: a }.key() != Variety { crop: a, name: b }.key()
   expect Variety { crop: a, name: a }.key() != Variety { crop: b, name: a }.key()
 }
+
+test "a name that an earlier release saved still loads, whatever is in it" {
+  expect Name.of(each("\u{200b}", "\u{202e}", "\u{2800}")) is not none
+}

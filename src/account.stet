@@ -3,6 +3,7 @@ import calls { Edit }
 import server/backend { Password, Session, Staff, User }
 import server/members { Members }
 import ../share/joining { anyone_may_join }
+import ../share/reading_order { isolated }
 import ../share/seeds { name_key }
 import ./access
 import ./account_mail
@@ -14,10 +15,11 @@ pub type UserName = state.UserName
 pub fn name_of(db: State, user_id: Str) -> Text { db.names.get(user_id) else "" }
 
 // What a sentence calls a grower, so that a librarian can't take them for another of that name.
+// It's ready to be shown.
 pub fn distinct_name(db: State, accounts: Members, librarian: Staff, grower_id: Str) -> Text {
   name = name_of(db, grower_id)
-  if db.names.count_by(it => it.namesakes, name_key(name)) <= 1 { return name }
-  "{name} ({access.account_of(accounts, librarian, grower_id).name})"
+  if db.names.count_by(it => it.namesakes, name_key(name)) <= 1 { return isolated(name) }
+  "{isolated(name)} ({isolated(access.account_of(accounts, librarian, grower_id).name)})"
 }
 
 export query my_name(user: User, db: State) -> UserName {

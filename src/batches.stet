@@ -79,6 +79,8 @@ export query list_open(_: User, db: State) -> List<Summary> {
 
 export mutation open(_: Staff, edit db: State, edit tx: Tx, new: NewBatch) -> Text {
   NewBatch { variety, plan } = new
+  if not is_visible(variety.name) { fail calls.invalid(is_unseen, field: "variety.name") }
+  if not is_visible(variety.crop) { fail calls.invalid(is_unseen, field: "variety.crop") }
   if db.batches.find(it => it.open_variety, variety.key()) is not none {
     fail calls.invalid("That variety already has an open batch.", field: "variety.name")
   }
@@ -110,6 +112,21 @@ export mutation call_off(_: Staff, edit db: State, edit tx: Tx, id: Text, revisi
   db.batches.put(id, Batch { ..batch, stage: :called_off(tx.now) })
   letters.write_to_growers(db, edit tx, id)
 }
+
+// This isn't part of Name, since a batch that's already saved has to load whatever it's called.
+fn is_visible(name: Name) -> Bool {
+  name.chars.any(
+    c => not (c.is_space()
+      or unicode.is_default_ignorable(c)
+      or unicode.category(c) is :control | :format
+      or is_blank_symbol(c))
+  )
+}
+
+// Blank braille, the stand-in for an object, and the null notehead are symbols that draw nothing.
+fn is_blank_symbol(c: Char) -> Bool { c is '\u{2800}' | '\u{fffc}' | '\u{1d159}' }
+
+const is_unseen = "Enter a name that can be seen."
 
 fn trimmed(name: Name) -> Name {
   Name.of(Text(unicode.trim(name))) else panic("a name is more than spaces")

@@ -6,6 +6,7 @@ import server/jobs
 import server/mail
 import server/saved_state { Tx }
 import ../share/jar { Jar }
+import ../share/reading_order { isolated }
 import ../share/seeds { Harvest, seeds_text, top_up_warning }
 import ./mail_settings { Mailer }
 import ./state { State, database }
@@ -94,7 +95,7 @@ fn wording(db: State, batch_id: Str, grower_id: Str, round: Int) -> Text? {
   }
 
   batch = db.batches.get(batch_id) else panic("a batch is never removed")
-  variety: Text = "{batch.variety.name} ({batch.variety.crop})"
+  variety: Text = "{isolated(batch.variety.name)} ({isolated(batch.variety.crop)})"
   :confirmed(review, _) = batch.stage
     else return "The batch of {variety} has been called off, so all your seed is yours to keep."
 
@@ -136,7 +137,7 @@ fn advice_line(harvest: Harvest) -> Text {
 // over, and warns them if they could give more.
 spec fn is_truthful(db: State, batch_id: Str, grower_id: Str, round: Int, letter: Str) -> Bool {
   batch = db.batches.row(batch_id) else return false
-  variety = batch.variety.name.bytes + " (" + batch.variety.crop.bytes + ")"
+  variety = isolated(batch.variety.name).bytes + " (" + isolated(batch.variety.crop).bytes + ")"
   if batch.stage is not :confirmed(_, _) {
     return letter.bytes
       == "The batch of " + variety + " has been called off, so all your seed is yours to keep."

@@ -139,7 +139,9 @@ test "the longest name can be shared too" with scenarios {
   play(() => {
     Season { librarian, beans, ann, bo, .. } = season()
     for grower in [ann, bo] { rename(grower, name) }
-    expect called(librarian, beans) == ["{name} (Ann@example.com)", "{name} (Bo@example.com)", "Cy"]
+    shown: Text = "\u{2068}{name}\u{2069}"
+    expect called(librarian, beans)
+      == ["{shown} (Ann@example.com)", "{shown} (Bo@example.com)", "Cy"]
   })
 }
 

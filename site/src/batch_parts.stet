@@ -1,4 +1,5 @@
 // The pieces that describe a batch, on growers' screens and librarians' alike.
+import ../../share/reading_order { isolated }
 import ../../share/seeds { plants_text, seeds_text }
 import ../../share/status { Status }
 import ../../src/batches { Summary }
@@ -6,14 +7,14 @@ import ./crops { CropMark }
 
 // `children` are the screen's buttons.
 pub view BatchHeader(batch: Summary, children: view()) {
-  <title>"{batch.variety.name} · Seed Pool"</title>
+  <title>"{isolated(batch.variety.name)} · Seed Pool"</title>
   <header>
     <div class="batch-title">
       <CropMark crop={batch.variety.crop}/>
       <hgroup>
-        <h1>{batch.variety.name}</h1>
+        <h1>{isolated(batch.variety.name)}</h1>
         <p>
-          "{batch.variety.crop} · {seeds_text(batch.target.seeds)} from at least {plants_text(batch.target.fewest_plants)}"
+          "{isolated(batch.variety.crop)} · {seeds_text(batch.target.seeds)} from at least {plants_text(batch.target.fewest_plants)}"
         </p>
       </hgroup>
     </div>

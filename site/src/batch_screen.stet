@@ -1,4 +1,5 @@
 // One batch as a grower sees it, where they report their seed and find their share.
+import ../../share/reading_order { isolated }
 import ../../src/batches { Summary }
 import ../../src/returns
 import ./batch_parts { BatchHeader, Progress }
@@ -36,7 +37,7 @@ view AboutBatch(batch: Summary) {
     </p>
     if not batch.instructions.is_blank() {
       <h3>"Handing over"</h3>
-      <p class="written">{batch.instructions}</p>
+      <p class="written">{isolated(batch.instructions)}</p>
     }
   </aside>
 }

@@ -1,5 +1,6 @@
 // A picture of a blend. Each grower's column is as wide as their plants and as tall as their seeds
 // per plant, so its area is their seeds, and an even blend is level.
+import ../../share/reading_order { isolated }
 import ../../src/desk { Line }
 import ./lines { seeds_given }
 
@@ -37,7 +38,7 @@ view Column(line: Line, level: F64) {
   <div
     class="column"
     style.flex-grow={line.harvest.plants}
-    data-tip="{line.name}: {@drawn.to_fixed(1)} seeds per plant"
+    data-tip="{isolated(line.name)}: {@drawn.to_fixed(1)} seeds per plant"
   >
     <div class="bars">
       if seeds_given(line) + line.held_back == line.harvest.seeds {
@@ -50,7 +51,7 @@ view Column(line: Line, level: F64) {
       ></div>
       <div class="drawn" style.height="{(@drawn / level * level_percent).round()}%"></div>
     </div>
-    <div class="slot"><span class="name">{line.name}</span></div>
+    <div class="slot"><span class="name">{isolated(line.name)}</span></div>
     <div class="slot">
       <span class="rate muted">"{line.harvest.plants.with_commas()} × {@drawn.to_fixed(1)}"</span>
     </div>

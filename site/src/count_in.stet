@@ -2,6 +2,7 @@
 import calls { Seen }
 import widgets/dialog
 import ../../share/jar { Tally }
+import ../../share/reading_order { isolated }
 import ../../share/seeds { SeedsCame, seeds_text }
 import ../../src/desk { Line }
 import ../../src/handover
@@ -50,8 +51,8 @@ pub view CountDialog(batch_id: Text, round: Seen<Int>, line: Line, tally: Tally,
 
   <dialog.Dialog aria-label="Count this grower's seed" on.close={on.close()}>
     <hgroup>
-      <h2>"How much of {line.name}'s seed came?"</h2>
-      <p class="written">{line.email}</p>
+      <h2>"How much of {isolated(line.name)}'s seed came?"</h2>
+      <p class="written">{isolated(line.email)}</p>
     </hgroup>
     <p class="asked">
       if round.value == 0 {

@@ -3,6 +3,7 @@ import fields
 import icons { Icon }
 import locale
 import extra/data_table
+import ../../share/reading_order { isolated }
 import ../../share/status { Status }
 import ../../src/batches { Summary }
 import ../../src/desk
@@ -29,8 +30,8 @@ BatchRow is fields.Fields
 fn BatchRow.new(batch: Summary) -> BatchRow {
   BatchRow {
     id: batch.id,
-    name: batch.variety.name,
-    crop: batch.variety.crop,
+    name: isolated(batch.variety.name),
+    crop: isolated(batch.variety.crop),
     status: batch.status,
     growers: batch.totals.growers,
     plants: batch.totals.parent_plants,

@@ -1,5 +1,6 @@
 // A grower's first screen has the seed that they owe, the open batches, and their past ones.
 import locale
+import ../../share/reading_order { isolated }
 import ../../src/batches { Summary }
 import ../../src/returns { OwnReturn, Standing }
 import ./batch_parts { Progress }
@@ -57,16 +58,16 @@ view Packet(batch: Summary, own: OwnReturn?) {
     <div class="label">
       <CropMark crop={batch.variety.crop}/>
       <div>
-        <h3><a href="/batches/{batch.id}">{batch.variety.name}</a></h3>
+        <h3><a href="/batches/{batch.id}">{isolated(batch.variety.name)}</a></h3>
         <p class="muted">
-          "{batch.variety.crop} · {batch.totals.growers.with_noun("grower", "growers")}"
+          "{isolated(batch.variety.crop)} · {batch.totals.growers.with_noun("grower", "growers")}"
         </p>
       </div>
     </div>
     if batch.status.is_open() {
       <Progress batch={batch}/>
     } else {
-      <p class="written">{batch.instructions}</p>
+      <p class="written">{isolated(batch.instructions)}</p>
     }
     <p class="part">
       if own?.why_set_aside is not none {
@@ -92,8 +93,8 @@ view PastReturn(batch: Summary, own: OwnReturn) {
   <li>
     <CropMark crop={batch.variety.crop}/>
     <div>
-      <a href="/batches/{batch.id}">{batch.variety.name}</a>
-      <small>"{batch.variety.crop} · {locale.moment_date(batch.dated)}"</small>
+      <a href="/batches/{batch.id}">{isolated(batch.variety.name)}</a>
+      <small>"{isolated(batch.variety.crop)} · {locale.moment_date(batch.dated)}"</small>
     </div>
     <span class="outcome">
       "You gave {own.handed_over.with_commas()} and kept {own.keep.with_commas()}."

@@ -5,6 +5,7 @@ import router
 import widgets/dialog
 import widgets/toasts
 import widgets/tooltips
+import ../../share/reading_order { isolated }
 import ../../src/account
 import ./sign_in { SignInAgain }
 
@@ -49,7 +50,7 @@ pub view Shell(children: view()) in Layout {
       </nav>
       <div class="row">
         <a class="row account" href="/account" aria-label="Your account">
-          <Avatar name={@name}/><span class="wide-only">{@name}</span>
+          <Avatar name={@name}/><span class="wide-only">{isolated(@name)}</span>
         </a>
         <button class="ghost small" on.click={Server.sign_out("/")}>"Sign out"</button>
       </div>

@@ -1,6 +1,7 @@
 // How much of a grower's return goes to the library, and how much they keep.
 import calls
 import widgets/dialog
+import ../../share/reading_order { isolated }
 import ../../share/seeds { plants_text, seeds_text, top_up_warning }
 import ../../src/batches { Summary }
 import ../../src/returns { OwnReturn, Step }
@@ -36,7 +37,7 @@ pub view OwnShare(batch: Summary, own: OwnReturn) {
     <Division own={own} is_confirmed={batch.status.is_confirmed()}/>
     if own.why_set_aside is some(reason) {
       <p class="alert warning written">
-        "A librarian has set your return aside, so it's all yours to keep. They said: {reason}"
+        "A librarian has set your return aside, so it's all yours to keep. They said: {isolated(reason)}"
       </p>
     } else {
       <Advice step={own.step} is_top_up={own.is_top_up}/>
@@ -44,7 +45,7 @@ pub view OwnShare(batch: Summary, own: OwnReturn) {
     }
     if own.may_be_asked_for_more { <p class="top-up-warning">{top_up_warning}</p> }
     if not own.report.note.is_blank() {
-      <p class="written muted">"Your note: {own.report.note}"</p>
+      <p class="written muted">"Your note: {isolated(own.report.note)}"</p>
     }
     if batch.status.is_open() {
       <div class="row">

@@ -7,6 +7,7 @@ import locale
 import extra/data_table
 import widgets/menus
 import widgets/toasts
+import ../../share/reading_order { isolated }
 import ../../src/account
 import ../../src/people { Lowered, Person }
 import ../../src/roles { Role }
@@ -56,12 +57,12 @@ view PeopleScreen() at "/people" in Shell {
   <data_table.DataTable table={@table} label="Accounts">
     view cell(row, field) {
       match field {
-        "name" => <span class="row"><Avatar name={row.name}/><b>{row.name}</b></span>
+        "name" => <span class="row"><Avatar name={row.name}/><b>{isolated(row.name)}</b></span>
         "actions" => if @everyone.first_where(it => it.id == row.id and it.may_change)
             is some(person) {
           <PersonMenu person={person} is_admin={@is_admin}/>
         }
-        else => "{@table.cell_text(row, field)}"
+        else => "{isolated(@table.cell_text(row, field))}"
       }
     }
   </data_table.DataTable>
@@ -95,7 +96,7 @@ view InviteForm(is_admin: Bool) {
 }
 
 view PersonMenu(person: Person, is_admin: Bool) {
-  <menus.Menu class="ghost icon" aria-label="Manage {person.email}">
+  <menus.Menu class="ghost icon" aria-label="Manage {isolated(person.email)}">
     view label() { <Icon name={icons.ellipsis}/> }
     for role in Role.all.filter(it => is_admin and it != person.role) key role {
       <menus.MenuItem on.click={tell_of(await Server.people.set_role(person.id, role))}>
@@ -118,7 +119,7 @@ view PersonMenu(person: Person, is_admin: Bool) {
 // The notice stays until it's dismissed, since the admin may want to work through it.
 fn tell_of(lowered: [Lowered]) {
   if lowered.is_empty() { return }
-  names = locale.list(lowered.map(it => Text("{it.name} ({it.email})")))
+  names = locale.list(lowered.map(it => Text("{isolated(it.name)} ({isolated(it.email)})")))
   words: Text = if lowered.size == 1 {
     "This invitation was lowered to grower: {names}. Its link still works"
   } else {

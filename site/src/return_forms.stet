@@ -1,5 +1,6 @@
 // The forms that report a return and change one.
 import editing { Draft }
+import ../../share/reading_order { isolated }
 import ../../src/batches { Summary }
 import ../../src/returns { Report }
 import ./layout { Field }
@@ -9,7 +10,9 @@ pub view NewReturnForm(batch: Summary) {
 
   <hgroup>
     <h2>"Report your seed"</h2>
-    <p>"Count only {batch.variety.name}. Keep it at home until the blend is confirmed."</p>
+    <p>
+      "Count only {isolated(batch.variety.name)}. Keep it at home until the blend is confirmed."
+    </p>
     <p>"If you can, keep each plant's seed apart."</p>
   </hgroup>
   <form edits={edit @draft} key={batch.id} on.submit={await Server.returns.report(batch.id, form)}>

@@ -3,6 +3,7 @@ import avatar { Avatar }
 import calls
 import fields
 import extra/data_table
+import ../../share/reading_order { isolated }
 import ../../src/desk { Line, Sheet }
 import ./count_in { CountDialog, Received }
 import ./lines { seeds_given }
@@ -153,14 +154,14 @@ view Grower(row: ReturnRow) {
   <div class="grower">
     <Avatar name={row.name}/>
     <div>
-      <b>{row.name}</b>
-      <small class="email written muted">{row.email}</small>
+      <b>{isolated(row.name)}</b>
+      <small class="email written muted">{isolated(row.email)}</small>
       if row.is_disabled { <span class="badge danger">"Account disabled"</span> }
       if row.has_come_short { <span class="badge warning">"Came short"</span> }
       if row.why_set_aside is some(reason) {
-        <small class="written warning">"Set aside: {reason}"</small>
+        <small class="written warning">"Set aside: {isolated(reason)}"</small>
       }
-      if not row.note.is_blank() { <small class="written muted">{row.note}</small> }
+      if not row.note.is_blank() { <small class="written muted">{isolated(row.note)}</small> }
     </div>
   </div>
 }

@@ -2,6 +2,7 @@
 import calls { Seen }
 import locale
 import widgets/dialog
+import ../../share/reading_order { isolated }
 import ../../share/seeds { plants_text, seeds_text }
 import ../../src/desk { Sheet }
 import ../../src/reviews
@@ -27,7 +28,7 @@ pub view ReviewPanel(sheet: Sheet) {
         <ConfirmButton sheet={sheet} key={sheet.revision}/>
       }
       :in_review => {
-        <Words title="{sheet.reviewer} is reviewing this blend">
+        <Words title="{isolated(sheet.reviewer)} is reviewing this blend">
           "To confirm it yourself, take over the review."
         </Words>
         <ReviewButton sheet={sheet} label="Take over the review"/>
@@ -73,7 +74,7 @@ view AwaitingSeed(sheet: Sheet) {
   live received = sheet.lines.sum(line => line.tally?.handed_over() else 0)
   live awaited = sheet.lines.filter(line => line.tally is some(tally) and tally.awaited() > 0)
 
-  <Words title="Confirmed by {sheet.reviewer}">
+  <Words title="Confirmed by {isolated(sheet.reviewer)}">
     "{@received.with_commas()} of {seeds_text(sheet.batch.target.seeds)} have come in. "
     "Still to come: {locale.list(@awaited.map(line => line.distinct_name))}."
   </Words>
@@ -93,7 +94,7 @@ view JarLabel(sheet: Sheet) {
     >
       "Mix it well, and label the jar: "
       <b>
-        "{@batch.variety.crop}, {@batch.variety.name} · {seeds_and_plants(@blend)} · "
+        "{isolated(@batch.variety.crop)}, {isolated(@batch.variety.name)} · {seeds_and_plants(@blend)} · "
         if @has_come_short or @blend.is_lopsided() {
           "as varied as {plants_text(@blend.effective_plants())} · "
         }
@@ -121,7 +122,7 @@ view ConfirmButton(sheet: Sheet) {
     skip if running
 
     if await dialog.confirm(
-      "Confirm {sheet.batch.variety.name}?",
+      "Confirm {isolated(sheet.batch.variety.name)}?",
       detail: what_confirming_does(sheet),
       accept: "Confirm it",
     ) {

@@ -1,6 +1,7 @@
 // Setting a return aside, and putting it back.
 import calls
 import widgets/dialog
+import ../../share/reading_order { isolated }
 import ../../share/seeds { plants_text, seeds_text }
 import ../../src/desk { Line }
 import ../../src/exclusions
@@ -34,14 +35,16 @@ pub view SetAsideDialog(batch_id: Text, line: Line, on.close) {
 
   <dialog.Dialog aria-label="Set this return aside" on.close={on.close()}>
     <hgroup>
-      <h2>"Set aside {line.name}'s seed?"</h2>
-      <p class="written">{line.email}</p>
+      <h2>"Set aside {isolated(line.name)}'s seed?"</h2>
+      <p class="written">{isolated(line.email)}</p>
     </hgroup>
     <p>"They saved {seeds_text(line.harvest.seeds)} from {plants_text(line.harvest.plants)}."</p>
-    if not line.note.is_blank() { <p class="written muted">"Their note: {line.note}"</p> }
+    if not line.note.is_blank() {
+      <p class="written muted">"Their note: {isolated(line.note)}"</p>
+    }
     if line.state.is_disabled { <p class="warning">"Their account is disabled."</p> }
     if line.state.why_set_aside is some(reason) {
-      <p class="written warning">"It's already set aside: {reason}"</p>
+      <p class="written warning">"It's already set aside: {isolated(reason)}"</p>
     }
     <p>"None of it will go into the blend. They'll see your reason, and keep all their seed."</p>
     <form

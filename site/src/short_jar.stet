@@ -4,6 +4,7 @@ import locale
 import widgets/dialog
 import ../../share/blend { Blend }
 import ../../share/jar { Jar, Shortfall }
+import ../../share/reading_order { isolated }
 import ../../share/seeds { plants_text, seeds_text }
 import ../../src/desk { Sheet }
 import ../../src/short_jars
@@ -17,7 +18,7 @@ pub view ShortJar(sheet: Sheet, top_up: Jar) {
     skip if running
 
     if await dialog.confirm(
-      "Top up {sheet.batch.variety.name}?",
+      "Top up {isolated(sheet.batch.variety.name)}?",
       detail: what_topping_up_does(@would_be),
       accept: "Top it up",
     ) {
@@ -29,7 +30,7 @@ pub view ShortJar(sheet: Sheet, top_up: Jar) {
     skip if running
 
     if await dialog.confirm(
-      "Finish {sheet.batch.variety.name} as it is?",
+      "Finish {isolated(sheet.batch.variety.name)} as it is?",
       detail: "The jar has {seeds_and_plants(sheet.blend)}. Nobody is mailed, and changing a tick or a count undoes this.",
       accept: "Finish it",
     ) {
