@@ -23,6 +23,7 @@ h2 { font: 600 1.4rem/1.25 var(--font-heading) }
 .pair { display: grid; gap: 1rem; grid-template-columns: repeat(auto-fit, minmax(10rem, 1fr)); align-items: start }
 .written { white-space: pre-line; overflow-wrap: anywhere }
 dialog.confirm { overflow-wrap: anywhere }
+.notices { max-height: 70dvh; overflow: auto; overflow-wrap: anywhere }
 
 /* This keeps the buttons out of a line that quotes someone's edit. catalogs/en.json has its words. */
 .field-error:has(button) { display: flex; flex-wrap: wrap; align-items: center; gap: 0.3rem }

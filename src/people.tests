@@ -125,6 +125,24 @@ test "an admin is told what was lowered, even if the first reply is lost"
   })
 }
 
+test "a long list of lowered invitations fits on a phone" with scenarios, test_tabs {
+  set_time_limit(2m)
+  play(() => {
+    (first, (max, _)) = (signed_in("admin"), invited("max", :admin))
+    for i in 0..20 {
+      max.send(Server.people.invite("Zed", "{"zed".repeat(20)}{i}@example.com", :admin))
+    }
+
+    office = first.open_tab("/people")
+    office.resize(390, 800)
+    office.click("Manage max@example.com")
+    office.click("Disable")
+    expect office.has_text(css(".notices"), "zed19@example.com")
+    expect not office.overflows_horizontally(css(".notices"))
+    expect office.bounding_box(css(".notices")).y >= 0.0
+  })
+}
+
 test "disabling a grower or a librarian lowers no invitation" with scenarios, test_tabs {
   role = each(Role.grower, Role.librarian)
   play(() => {
