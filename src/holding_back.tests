@@ -156,6 +156,47 @@ test "a librarian sees the number on its grower's row, and that it leaves them s
   })
 }
 
+// How many pixels of a column's hatching have no other bar in the same place. Those that rise
+// from below it hide its foot, and any other is taken to hide it all.
+fn clear_hatching(desk: BrowserTab, name: Str) -> F64 {
+  at = desk.texts(css(".chart .name")).find(name) else panic("they have a column")
+  column: Text = ".column:nth-child({at + 1})"
+  if desk.count(css("{column} .shortage")) == 0 { return 0.0 }
+  hatching = desk.bounding_box(css("{column} .shortage"))
+  var foot = hatching.y + hatching.height
+  for bar in desk.bounding_boxes(css("{column} .bars > :not(.shortage)")) {
+    if bar.y + bar.height > hatching.y + 0.5 { foot = min(foot, bar.y) }
+  }
+
+  max(0.0, foot - hatching.y)
+}
+
+fn is_seen_short(desk: BrowserTab, name: Str) -> Bool { clear_hatching(desk, name) >= 5.0 }
+
+test "the chart shows that a grower is short because of what they hold back"
+    with scenarios, test_tabs {
+  set_time_limit(2m)
+  play(() => {
+    library = season_holding(ann: 4_900)
+    expect shares(library) == [100, 350, 150]
+    desk = library.librarian.open_tab("/desk/{library.beans}")
+    expect ["Ann", "Bo", "Cy"].map(name => is_seen_short(desk, name)) == [true, false, true]
+  })
+}
+
+test "an open batch's seeds are called offered, and a confirmed one's saved"
+    with scenarios, test_tabs {
+  play(() => {
+    Season { librarian, beans, bo, .. } = season_holding(ann: 4_900)
+    tab = bo.open_tab("/batches/{beans}")
+    expect tab.texts(css(".gauge:last-child > span")) == ["Seeds offered", "630 of 600 needed"]
+    expect librarian.open_tab("/desk").texts(css("thead th:nth-child(6)")) == ["Seeds"]
+    review_and_confirm(librarian, beans)
+    wait(15s)
+    expect tab.texts(css(".gauge:last-child > span")) == ["Seeds saved", "5,530 of 600 needed"]
+  })
+}
+
 test "an open batch's progress counts only seed that isn't held back" with scenarios, test_tabs {
   play(() => {
     Season { librarian, beans, bo, .. } = season_holding(ann: 4_950, bo: 100, cy: 50)
