@@ -184,6 +184,45 @@ test "the chart shows that a grower is short because of what they hold back"
   })
 }
 
+// Each grower's numbers leave them far below the highest draw, just below it, at it or with seed to
+// spare.
+test "whatever is held back, just those who give all the rest are seen to be short"
+    with scenarios, test_tabs {
+  set_time_limit(5m)
+  held: [Int] = [each(0, 4_826, 4_900, 5_000), each(0, 100), each(0, 50)]
+  saved: [Int] = [5_000, 380, 150]
+  play(() => {
+    library = season_holding(ann: held[0], bo: held[1], cy: held[2])
+    (desk, given) = (library.librarian.open_tab("/desk/{library.beans}"), shares(library))
+    for i, name in ["Ann", "Bo", "Cy"] {
+      expect is_seen_short(desk, name) == (given[i] + held[i] == saved[i])
+    }
+  })
+}
+
+test "at every stage, a gauge's label says which seeds it counts" with scenarios, test_tabs {
+  (held, stage) = (each(0, 4_900), each(0..5))
+  play(() => {
+    Season { librarian, beans, bo, .. } = season_holding(ann: held)
+    if stage >= 1 { librarian.send(reviewing(librarian, beans)) }
+    if stage == 2 { _ = bo.send(changing(bo, beans, 380, 20, note: "Damp")) }
+    if stage >= 3 { librarian.send(confirming(librarian, beans)) }
+    if stage == 4 {
+      count_all(librarian, beans, [("Ann", 0), ("Bo", 0), ("Cy", 0)])
+    }
+
+    (label, seeds) = if stage < 3 {
+      ("Seeds offered", 5_530 - held)
+    } else {
+      ("Seeds saved", 5_530)
+    }
+
+    gauge: Text = "{label} {seeds.with_commas()} of 600 needed"
+    expect bo.open_tab("/batches/{beans}").texts(css(".gauge:last-child")) == [gauge]
+    expect bo.open_tab("/").texts(css(".gauge:last-child")) == if stage < 3 { [gauge] } else { [] }
+  })
+}
+
 test "an open batch's seeds are called offered, and a confirmed one's saved"
     with scenarios, test_tabs {
   play(() => {
