@@ -75,8 +75,9 @@
 - Blends and top-ups draw on the rest, and still weigh it by all the plants that were reported.
 - A grower can alter their number until the batch is called off or "In the library", and again if a changed count brings it back from the library. Once the blend is confirmed, the number can't be more than they keep, and only affects later top-ups. Altering it mails nobody.
 - The batch's page tells a grower how much of what they keep is held back, unless that's 0. Librarians have a "Held back" column whenever anyone in the batch holds some back. During a review, they're told whose number has changed.
-- An open batch's seeds saved, on every screen, and the advice on its size leave out what's held back. The advice also leaves out the plants of anyone who holds back all their seed. If someone holds back nearly all, its even size can be too small to use. A closed batch's seeds saved are as reported.
-- The chart marks a grower as short if they give all that they aren't holding back.
+- An open batch's gauge says "Seeds offered", and a confirmed one's "Seeds saved". The desk's column for both is "Seeds".
+- An open batch's seeds, on every screen, and the advice on its size leave out what's held back. The advice also leaves out the plants of anyone who holds back all their seed. If someone holds back nearly all, its even size can be too small to use. A closed batch's seeds saved are as reported.
+- The chart marks a grower as short if they give all that they aren't holding back. The hatching reaches the highest draw, or is a thin band if theirs is about that high. What they hold back is drawn above it.
 
 ### Counting in, topping up and finishing
 - A tick means that all that was asked for came. A librarian can instead enter a smaller count, or 0. That grower has come short, and is no longer awaited. Entering the whole amount is a tick.

@@ -99,7 +99,8 @@ test "the chart draws each return to scale" with scenarios, test_tabs {
 
     // Fifteen seeds a plant is 70%, and they saved 500, 20 and 5 a plant.
     expect column_styles(tab, " .drawn") == "height: 70%; height: 70%; height: 23%;"
-    expect column_styles(tab, " .kept") == "height: 100%; height: 93%; height: 23%;"
+    expect column_styles(tab, " .kept")
+      == "bottom: 0%; height: 100%; bottom: 0%; height: 93%; bottom: 70%; height: 0%;"
   })
 }
 

@@ -31,9 +31,20 @@ pub view BlendChart(lines: List<Line>) {
 // The highest draw comes this far up the chart, which leaves room for some of what's kept.
 const level_percent = 70.0
 
+// A shortage is at least this tall, so that it shows even on top of the highest draw.
+const least_shortage_percent = 4.0
+
 view Column(line: Line, level: F64) {
   live drawn = per_plant(seeds_given(line), line)
+  live drawn_percent = @drawn / level * level_percent
   live saved_percent = per_plant(line.harvest.seeds, line) / level * level_percent
+  live is_short = seeds_given(line) + line.held_back == line.harvest.seeds
+
+  // The bars rise from behind one another. What a short grower holds back would hide their
+  // shortage, so it stands on top of that instead.
+  live short_percent = if @is_short { max(level_percent, @drawn_percent + least_shortage_percent).round() } else { 0.0 }
+  live kept_percent = if @is_short { @saved_percent - @drawn_percent } else { @saved_percent }
+  live room_percent = 100.0 - @short_percent
 
   <div
     class="column"
@@ -41,15 +52,14 @@ view Column(line: Line, level: F64) {
     data-tip="{isolated(line.name)}: {@drawn.to_fixed(1)} seeds per plant"
   >
     <div class="bars">
-      if seeds_given(line) + line.held_back == line.harvest.seeds {
-        <div class="shortage" style.height="{level_percent}%"></div>
-      }
+      if @is_short { <div class="shortage" style.height="{@short_percent}%"></div> }
       <div
         class="kept"
-        class.cut-off={@saved_percent > 100.0}
-        style.height="{min(@saved_percent, 100.0).round()}%"
+        class.cut-off={@kept_percent > @room_percent}
+        style.bottom="{@short_percent}%"
+        style.height="{min(@kept_percent, @room_percent).round()}%"
       ></div>
-      <div class="drawn" style.height="{(@drawn / level * level_percent).round()}%"></div>
+      <div class="drawn" style.height="{@drawn_percent.round()}%"></div>
     </div>
     <div class="slot"><span class="name">{isolated(line.name)}</span></div>
     <div class="slot">

@@ -51,7 +51,7 @@ view DeskScreen() at "/desk" in Shell {
     data_table.column("status", "Status", options: @statuses),
     data_table.column("growers", "Growers"),
     data_table.column("plants", "Parent plants"),
-    data_table.column("seeds", "Seeds saved"),
+    data_table.column("seeds", "Seeds"),
     data_table.column("dated", "Date"),
   ]
   live table = data_table.table(
