@@ -1,8 +1,7 @@
 # Notes
 
 ## Open questions
-- **May a grower hold back seed that they've already been asked for?** The ticket lets them alter their number after the blend is confirmed, up to what they saved. But a confirmed blend never changes, and nobody is asked for what they hold back. So here it can then go no higher than what they keep. Someone who needs more has to hand over less, and be counted as short.
-- **What if a grower who came short holds the rest back, and their count was wrong?** Here their number stands. A librarian can't clear the count, or raise it into that seed, until the grower lowers their number.
+None.
 
 ## Rules that always hold
 ### Blends
@@ -73,7 +72,8 @@
 ### Holding seed back
 - "Seeds to hold back" is a whole number, from 0 to what was saved. Blank is 0, and 0 is shown as blank. Withdrawing a return clears it.
 - Blends and top-ups draw on the rest, and still weigh it by all the plants that were reported.
-- A grower can alter their number until the batch is called off or "In the library", and again if a changed count brings it back from the library. Once the blend is confirmed, the number can't be more than they keep, and only affects later top-ups. Altering it mails nobody.
+- A grower can alter their number until the batch is called off or "In the library", and again if a changed count brings it back from the library. Once the blend is confirmed, the number can't be more than they keep, and only affects later top-ups. Someone who needs more has to hand over less, and be counted as short. Altering it mails nobody.
+- If a grower who came short holds the rest back, their number stands. A librarian can't clear the count, or raise it into that seed, until the grower lowers their number.
 - The batch's page tells a grower how much of what they keep is held back, unless that's 0. Librarians have a "Held back" column whenever anyone in the batch holds some back. During a review, they're told whose number has changed.
 - An open batch's gauge says "Seeds offered", and a confirmed one's "Seeds saved". The desk's column for both is "Seeds".
 - An open batch's seeds, on every screen, and the advice on its size leave out what's held back. The advice also leaves out the plants of anyone who holds back all their seed. If someone holds back nearly all, its even size can be too small to use. A closed batch's seeds saved are as reported.
