@@ -32,7 +32,11 @@ pub view Progress(batch: Summary) {
       count={batch.totals.parent_plants}
       goal={batch.target.fewest_plants}
     />
-    <Gauge label={if batch.status.is_open() { "Seeds offered" } else { "Seeds saved" }} count={batch.totals.seeds_saved} goal={batch.target.seeds}/>
+    <Gauge
+      label={if batch.status.is_open() { "Seeds offered" } else { "Seeds saved" }}
+      count={batch.totals.seeds_saved}
+      goal={batch.target.seeds}
+    />
   </div>
 }
 

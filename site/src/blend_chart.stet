@@ -42,7 +42,12 @@ view Column(line: Line, level: F64) {
 
   // The bars rise from behind one another. What a short grower holds back would hide their
   // shortage, so it stands on top of that instead.
-  live short_percent = if @is_short { max(level_percent, @drawn_percent + least_shortage_percent).round() } else { 0.0 }
+  live short_percent = if @is_short {
+    max(level_percent, @drawn_percent + least_shortage_percent).round()
+  } else {
+    0.0
+  }
+
   live kept_percent = if @is_short { @saved_percent - @drawn_percent } else { @saved_percent }
   live room_percent = 100.0 - @short_percent
 
@@ -52,7 +57,9 @@ view Column(line: Line, level: F64) {
     data-tip="{isolated(line.name)}: {@drawn.to_fixed(1)} seeds per plant"
   >
     <div class="bars">
-      if @is_short { <div class="shortage" style.height="{@short_percent}%"></div> }
+      if @is_short {
+        <div class="shortage" style.height="{@short_percent}%"></div>
+      }
       <div
         class="kept"
         class.cut-off={@kept_percent > @room_percent}
