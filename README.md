@@ -67,7 +67,7 @@ The rest is only tested:
 - What happens with stale pages, races, lost replies and crashes. The simulations try only some orders and faults.
 
 ## Finding your way
-- NOTES.md has the rules. REVIEWS.md has what each review found at the time, some of which has since been mended.
+- NOTES.md has the rules.
 - share/apportion.stet is the arithmetic, share/blend.stet measures a blend, and share/jar.stet follows it through counts and top-ups.
 - src/ is the server. state.stet is what's saved, rules.stet how it may change, and access.stet who may see it. privacy.stet is only a proof. Run `stet accept` after changing a saved type.
 - site/ is the page, which starts in site/src/app.stet. Its catalogs/en.json rewords one of Stet's messages, so that the text it quotes comes last.
