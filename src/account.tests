@@ -1,8 +1,9 @@
 // Scenes get their users from `joined`, `signed_in` and `join_by_form`, and from people.tests.
-import test_tabs { BrowserTab, open_tab }
+import test_tabs { BrowserTab, css, open_tab }
 import server/scenarios {
   Checkpoint, Reply, TestClient, anonymous, as_user, becomes_true, checkpoint, last_as_reply,
 }
+import ./handover { unconfirmed_season }
 import ./main { play }
 import ./people { invited }
 
@@ -67,6 +68,17 @@ test "signing in takes the right password, which its owner can change" with scen
     tab.type("New password", "another-password")
     tab.click("Change password")
     expect tab.is_visible("Your password has been changed.")
+  })
+}
+
+test "a visitor joins by the form, and is a grower" with scenarios, test_tabs {
+  play(() => {
+    _ = unconfirmed_season()
+    tab = open_tab("/")
+    join_by_form(tab, "Di")
+    expect tab.texts(css("h1")) == ["Your seed"] and tab.texts(css(".packet h3")) == ["Hidatsa"]
+    expect tab.texts(css(".packet .part")) == ["Grew this? Report your seed →"]
+    expect tab.texts(css("nav a")) == ["Your seed"] and not tab.is_visible("Blending desk")
   })
 }
 

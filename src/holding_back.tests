@@ -8,12 +8,14 @@ import ./account { joined, signed_in }
 import ./batches { open_beans }
 import ./desk { Season }
 import ./exclusions { setting_aside }
-import ./handover { count_all, counting, enter_count, figures_for, unconfirmed_season }
+import ./handover {
+  confirmed_season, count_all, counting, enter_count, figures_for, unconfirmed_season,
+}
 import ./letters { only_letter }
 import ./main { play }
 import ./returns { Report, changing, holding, own_return, reporting, split, withdrawing }
 import ./reviews { confirming, review_and_confirm, reviewing }
-import ./short_jars { finishing, topping_up }
+import ./short_jars { finishing, short_season, topping_up }
 
 fn season_holding(ann: Int = 0, bo: Int = 0, cy: Int = 0) -> Season {
   library = unconfirmed_season()
@@ -445,6 +447,61 @@ test "a count isn't cleared or raised into seed that's since been held back"
     _ = cy.send(holding(cy, beans, 0))
     librarian.send(counting(librarian, beans, "Cy", none))
     expect figures_for(cy, beans) == "0 150 0"
+  })
+}
+
+test "a recount brings a batch back from the library, and its numbers can be altered again"
+    with scenarios {
+  play(() => {
+    Season { librarian, beans, ann, bo, cy } = confirmed_season()
+    count_all(librarian, beans, [("Ann", 150), ("Bo", 300), ("Cy", 150)])
+    expect bo.send(holding(bo, beans, 70)) fails e
+      and e.message == "This batch is in the library, so it can't be changed."
+    expect bo.send(changing(bo, beans, 380, 20)) succeeds
+
+    count_all(librarian, beans, [("Cy", 100)])
+    expect bo.send(holding(bo, beans, 70)).held_back == 70
+    librarian.send(topping_up(librarian, beans))
+    expect [ann, bo, cy].map(grower => split(grower, beans).0) == [40, 10, 0]
+  })
+}
+
+test "a number isn't saved if it comes with a note that's too late" with scenarios {
+  play(() => {
+    Season { beans, bo, .. } = confirmed_season()
+    was = own_return(bo, beans).report
+    with_note = Edit.of(was, Report { ..was, held_back: 50, note: "Damp" })
+    expect bo.send(Server.returns.change(beans, with_note)) fails e
+      and e.message == "This batch has been confirmed, so it can't be changed."
+    expect own_return(bo, beans).report == was and was.held_back is none
+
+    _ = bo.send(holding(bo, beans, 50))
+    expect own_return(bo, beans).report == Report { ..was, held_back: 50 }
+  })
+}
+
+test "a top-up's count and what's held back each leave room for the other"
+    with scenarios, test_tabs {
+  play(() => {
+    Season { librarian, beans, bo, .. } = short_season()
+    librarian.send(topping_up(librarian, beans))
+    desk = librarian.open_tab("/desk/{beans}")
+    desk.click("Count Bo's seed")
+    expect desk.texts(css(".asked"))
+      == ["The latest top-up asked them for 80 more seeds. Count only those."]
+
+    count_all(librarian, beans, [("Bo", 30)])
+    expect bo.send(holding(bo, beans, 51)) fails e
+      and e.message.contains("no more than you keep, which is 50 seeds.")
+    _ = bo.send(holding(bo, beans, 40))
+    for came in [some(41), some(80), none] {
+      expect librarian.send(counting(librarian, beans, "Bo", came)) fails e
+        and e.message
+          == "They're now holding back 40 seeds, so no more than 40 can be counted or awaited. Only they can lower that number."
+    }
+
+    count_all(librarian, beans, [("Bo", 40)])
+    expect figures_for(bo, beans) == "340 0 40"
   })
 }
 

@@ -7,6 +7,7 @@ import ./account { joined }
 import ./batches { Plan, open_beans }
 import ./desk { Season, season }
 import ./exclusions { putting_back, setting_aside }
+import ./handover { unconfirmed_season }
 import ./main { play }
 import ./people { invited }
 import ./returns { changing, reporting, split, withdrawing }
@@ -280,6 +281,18 @@ test "a blend that falls short during its review says what it lacks" with scenar
     )
     expect tab.count(css(".next-step button")) == 0
     expect librarian.send(confirming(librarian, beans)) fails e and e.message == must_review_again
+  })
+}
+
+test "a librarian whose batch only lacks seeds is told to make it smaller"
+    with scenarios, test_tabs {
+  play(() => {
+    Season { librarian, beans, .. } = unconfirmed_season()
+    set_target(librarian, beans, 6_000, 20)
+    expect librarian.open_tab("/desk/{beans}").has_text(
+      css(".next-step"),
+      "It's 470 seeds short of its size. To blend it now, edit the batch and make it smaller.",
+    )
   })
 }
 

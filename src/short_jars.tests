@@ -327,6 +327,20 @@ test "a top-up needs the batch's fewest plants" with scenarios, test_tabs {
   })
 }
 
+test "a jar that everyone left short can only be finished" with scenarios, test_tabs {
+  play(() => {
+    Season { librarian, beans, .. } = confirmed_season()
+    count_all(librarian, beans, [("Ann", 100), ("Bo", 200), ("Cy", 0)])
+    desk = librarian.open_tab("/desk/{beans}")
+    expect asks(desk) == "Nobody can be asked for more."
+    expect lacking(desk) == "It can't be topped up, since 300 seeds would be lacking."
+    desk.click("Finish as it is")
+    desk.click("Finish it")
+    expect desk.is_visible("Finished as it is")
+    expect label(desk) == "300 seeds from 30 plants · as varied as 30 plants · 2 growers"
+  })
+}
+
 test "a top-up asks nothing of a grower who is set aside or disabled" with scenarios, test_tabs {
   play(() => {
     Season { librarian, beans, .. } = unconfirmed_season()
