@@ -1,6 +1,6 @@
 // Counting in the seed that growers bring once a blend is confirmed.
 import calls { Seen }
-import server/backend { Staff, Tx }
+import server/backend { Staff }
 import ../share/seeds { SeedsCame, seeds_text }
 import ./access
 import ./state { State }
@@ -10,7 +10,6 @@ import ./state { State }
 export mutation count_in(
   librarian: Staff,
   edit db: State,
-  edit tx: Tx,
   batch_id: Text,
   grower_id: Text,
   round: Seen<Int>,
@@ -64,13 +63,9 @@ export mutation count_in(
 
   if came == tally.came { return }
   db.finished.remove(batch_id)
-  if latest == 0 { db.receipts.remove((batch_id, grower_id)) }
-  db.counts.remove((batch_id, latest, grower_id))
-  seeds = came else return
-  if latest == 0 and seeds == tally.asked {
-    db.receipts.insert((batch_id, grower_id), tx.now)
-  } else {
-    db.counts.insert((batch_id, latest, grower_id), seeds)
+  match came {
+    some(seeds) => db.counts.put((batch_id, latest, grower_id), seeds)
+    none => db.counts.remove((batch_id, latest, grower_id))
   }
 }
 

@@ -14,6 +14,7 @@ import server/members
 import server/private_rows
 import server/saved_state
 import ./access
+import ./old_ticks
 import ./people
 import ./privacy  // so that its claim is proved
 import ./routes
@@ -42,6 +43,7 @@ fn main() {
   with saved_state.Store = database.open(state.store_options) {
     // After a deploy, a returning visitor then downloads only what has changed in the scripts.
     earlier_pages.remember(edit page, database.upload_folder().path)
+    old_ticks.move_into_counts()
     people.add_first_admin()
 
     // Up to four cores serve requests. They share what's provided above, and each has its own

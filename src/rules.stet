@@ -3,6 +3,7 @@
 import server/saved_state { Tx }
 import ../share/blend { Blend }
 import ../share/jar { Jar }
+import ../share/seeds { SeedsCame }
 import ./roles { Role }
 import ./state { Batch, State }
 
@@ -50,24 +51,10 @@ pub fn growers_own_private_texts(before: State, after: State) -> Bool {
   notes and reasons
 }
 
-pub fn receipts_follow_confirmation(before: State, after: State, tx: Tx) -> Bool {
-  after.receipts.all_changes(before.receipts, (key, _, _) => {
-    is_librarian(tx) and after.batches.get(key.0)?.stage is some(:confirmed(_, _))
-  })
-}
-
-pub fn receipts_are_for_seed_drawn(before: State, after: State) -> Bool {
-  after.receipts.all_changes(before.receipts, (key, _, later) => {
-    later is none
-      or (after.batches.get(key.0)?.stage is some(:confirmed(review, _))
-        and review.blend.shares.any(share => share.grower_id == key.1 and share.drawn > 0))
-  })
-}
-
 // ## Jars
 
 pub fn counts_are_of_seed_asked_for(before: State, after: State, tx: Tx) -> Bool {
-  after.counts.all_changes(before.counts, (key, _, later) => {
+  all_entered_counts(before, after, (key, later) => {
     some(:confirmed(review, _)) = after.batches.get(key.0)?.stage else return false
     asked = before.tally_of(key.0, review.blend, key.2).asked
     is_librarian(tx) and asked > 0 and (later else 0) <= asked
@@ -75,10 +62,9 @@ pub fn counts_are_of_seed_asked_for(before: State, after: State, tx: Tx) -> Bool
 }
 
 pub fn earlier_counts_are_final(before: State, after: State) -> Bool {
-  after.receipts.all_changes(before.receipts, (key, _, _) => after.round_of(key.0) == 0)
-    and after.counts.all_changes(before.counts, (key, _, _) => {
-      key.1 == before.round_of(key.0) and key.1 == after.round_of(key.0)
-    })
+  all_entered_counts(before, after, (key, _) => {
+    key.1 == before.round_of(key.0) and key.1 == after.round_of(key.0)
+  })
 }
 
 pub fn top_ups_follow_what_came(before: State, after: State, tx: Tx) -> Bool {
@@ -155,11 +141,35 @@ pub fn only_short_jars_are_finished(before: State, after: State, tx: Tx) -> Bool
 }
 
 pub fn counts_undo_finishing(before: State, after: State) -> Bool {
-  after.receipts.all_changes(before.receipts, (key, _, _) => not after.finished.has(key.0))
-    and after.counts.all_changes(before.counts, (key, _, _) => not after.finished.has(key.0))
+  all_entered_counts(before, after, (key, _) => not after.finished.has(key.0))
 }
 
 fn jar_in(db: State, batch_id: Str) -> Jar? { db.jar_of(batch_id, try db.batches.get(batch_id)) }
+
+// Tests each count that was entered, changed or cleared. An earlier release's tick was tested when
+// it was entered, so moving it is left to the next rule.
+fn all_entered_counts(
+  before: State,
+  after: State,
+  rule: fn((Text, Int, Text), SeedsCame?) -> Bool,
+) -> Bool {
+  after.counts.all_changes(before.counts, (key, _, later) => {
+    (batch_id, round, grower_id) = key
+    is_moved = round == 0
+      and before.old_ticks.has((batch_id, grower_id))
+      and not after.old_ticks.has((batch_id, grower_id))
+    is_moved or rule(key, later)
+  })
+}
+
+pub fn old_ticks_become_full_counts(before: State, after: State) -> Bool {
+  after.old_ticks.all_changes(before.old_ticks, (key, _, later) => {
+    some(:confirmed(review, _)) = before.batches.get(key.0)?.stage else return false
+    later is none
+      and not before.counts.has((key.0, 0, key.1))
+      and after.counts.get((key.0, 0, key.1)) == review.blend.drawn_from(key.1)
+  })
+}
 
 // ## Seed that's held back
 
@@ -199,11 +209,7 @@ pub fn jars_spare_held_seed(before: State, after: State) -> Bool {
 
   top_ups_do
     and after.held_back.all_changes(before.held_back, (key, _, _) => keeps_held_seed(after, key))
-    and after.receipts.all_changes(before.receipts, (key, _, _) => keeps_held_seed(after, key))
-    and after.counts.all_changes(
-      before.counts,
-      (key, _, _) => keeps_held_seed(after, (key.0, key.2)),
-    )
+    and all_entered_counts(before, after, (key, _) => keeps_held_seed(after, (key.0, key.2)))
 }
 
 fn keeps_held_seed(db: State, key: (Text, Text)) -> Bool {

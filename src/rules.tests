@@ -173,8 +173,8 @@ test "a confirmed blend has its seeds and its parent plants" {
 
 test "only a librarian ticks seed off, once its blend is confirmed" {
   expect refusal(confirmed(), "lee", tick_off_ann) == ""
-  expect refusal(confirmed(), "ann", tick_off_ann).contains("ticks")
-  expect refusal(collecting(), "lee", tick_off_ann).contains("ticks")
+  expect refusal(confirmed(), "ann", tick_off_ann).contains("ticks off or counts")
+  expect refusal(collecting(), "lee", tick_off_ann).contains("ticks off or counts")
 }
 
 test "seed is only ticked off for a grower whom the blend draws on" {
@@ -185,8 +185,8 @@ test "seed is only ticked off for a grower whom the blend draws on" {
   expect refusal(before, "lee", tick_off_ann) == ""
 
   // Bo has no share of the beans, and Cy's is of no seeds.
-  key = ("beans", each("bo", "cy"))
-  expect refusal(before, "lee", db => db.receipts.put(key, Moment.epoch())).contains("draws on")
+  key = ("beans", 0, each("bo", "cy"))
+  expect refusal(before, "lee", db => db.counts.put(key, 0)).contains("asked for")
 }
 
 test "only a librarian counts seed in, and no more than was asked for" {
@@ -197,7 +197,7 @@ test "only a librarian counts seed in, and no more than was asked for" {
     ("lee", ("beans", 0, "bo"), 0),
     ("lee", ("peas", 0, "bo"), 0),
   )
-  expect refusal(confirmed(), user, db => db.counts.put(key, came)).contains("counts seed in")
+  expect refusal(confirmed(), user, db => db.counts.put(key, came)).contains("ticks off or counts")
 }
 
 fn with_count(came: Int) -> State {
@@ -228,7 +228,7 @@ fn short_jar() -> State {
   put_return(edit db, "beans", "bo", 500, 10)
   db = reviewed(db, [share("ann", 50), share("bo", 50)])
   confirm(edit db)
-  tick_off_ann(edit db)
+  db.counts.put(("beans", 0, "ann"), 50)
   db.counts.put(("beans", 0, "bo"), 20)
   db
 }
@@ -285,10 +285,44 @@ test "a top-up makes the earlier ticks and counts final" {
   expect refusal(before, "lee", db => db.counts.put(("beans", 0, "bo"), 0)).contains("asked for")
   expect refusal(before, "lee", db => db.counts.put(("beans", each(0, 2), "ann"), 1))
     .contains("final")
-  expect refusal(before, "lee", db => db.receipts.remove(("beans", "ann"))).contains("final")
+  expect refusal(before, "lee", db => db.counts.remove(("beans", 0, "ann"))).contains("final")
 }
 
-fn tick_off_ann(edit db: State) { db.receipts.put(("beans", "ann"), Moment.epoch()) }
+// In `confirmed()`, her share is 100.
+fn tick_off_ann(edit db: State) { db.counts.put(("beans", 0, "ann"), 100) }
+
+fn with_old_tick(take db: State) -> State {
+  db.old_ticks.put(("beans", "ann"), Moment.epoch())
+  db
+}
+
+fn move_old_tick(edit db: State, came: Int? = 100) {
+  db.old_ticks.remove(("beans", "ann"))
+  if came is some(seeds) { db.counts.put(("beans", 0, "ann"), seeds) }
+}
+
+test "an earlier release's tick only ever becomes a count of the whole share" {
+  before = with_old_tick(confirmed())
+  expect refusal(before, "", db => move_old_tick(edit db)) == ""
+  for came in [none, some(99), some(101)] {
+    expect refusal(before, "", db => move_old_tick(edit db, came: came)).contains("earlier release")
+  }
+
+  expect refusal(with_old_tick(with_count(20)), "", db => move_old_tick(edit db))
+    .contains("earlier release")
+  expect refusal(confirmed(), "lee", db => { db = with_old_tick(copy db) })
+    .contains("earlier release")
+}
+
+test "an earlier release's tick lets no other count past the rules" {
+  before = with_old_tick(confirmed())
+  expect refusal(before, "", tick_off_ann).contains("ticks off or counts")
+  key = each(("beans", 1, "ann"), ("beans", 0, "bo"), ("peas", 0, "ann"))
+  expect refusal(before, "", db => {
+    move_old_tick(edit db)
+    db.counts.put(key, 1)
+  }).contains("ticks off or counts")
+}
 
 test "setting aside takes a librarian and an open batch, and keeps the return out" {
   expect refusal(collecting(), "lee", set_ann_aside) == ""

@@ -87,17 +87,18 @@ pub type State {
   // Why a return is set aside, by batch id and grower id. This outlasts a withdrawal, so that
   // reporting again doesn't undo it.
   pub exclusions: store.Table<(Text, Text), Private<Reason>> = store.Table(),
-  // When each grower handed all of their share of the blend over, by batch id and grower id.
-  pub receipts: store.Table<(Text, Text), Moment> = store.Table(),
-  // How many seeds came of any other request, by batch id, round and grower id.
+  // How many seeds came of each request, by batch id, round and grower id. A tick is a count of all
+  // that was asked for.
   pub counts: store.Table<(Text, Int, Text), SeedsCame> = store.Table(),
   // Each jar's latest top-up, by batch id.
   pub top_ups: store.Table<Text, TopUp> = store.Table(),
   // When each short jar was finished as it is, by batch id.
   pub finished: store.Table<Text, Moment> = store.Table(),
+  // Ticks as earlier releases saved them. old_ticks.stet empties this before any request is served.
+  pub old_ticks: store.Table<(Text, Text), Moment> = store.Table(),
 }
 
-pub State is store.Tables
+pub State is store.Tables { old_ticks as "receipts" }
 
 pub const database = saved_state.Database<State>.new()
 
@@ -127,10 +128,10 @@ pub State is saved_state.Stored {
       returns: _,
       held_back: _,
       exclusions: _,
-      receipts: _,
       counts: _,
       top_ups: _,
       finished: _,
+      old_ticks: _,
     } = after
 
     tx.guard_rule(
@@ -162,20 +163,8 @@ pub State is saved_state.Stored {
     )
     proved require kept_exclusions
 
-    kept_receipts = tx.keeps_rule(
-      "only a librarian ticks seed off, once its blend is confirmed",
-      rules.receipts_follow_confirmation(before, after, tx),
-    )
-    proved require kept_receipts
-
-    kept_ticks = tx.keeps_rule(
-      "seed is only ticked off for a grower whom the blend draws on",
-      rules.receipts_are_for_seed_drawn(before, after),
-    )
-    proved require kept_ticks
-
     kept_counts = tx.keeps_rule(
-      "only a librarian counts seed in, and no more than was asked for",
+      "only a librarian ticks off or counts seed, and only what a confirmed batch asked for",
       rules.counts_are_of_seed_asked_for(before, after, tx),
     )
     proved require kept_counts
@@ -215,6 +204,12 @@ pub State is saved_state.Stored {
       rules.counts_undo_finishing(before, after),
     )
     proved require kept_undoing
+
+    kept_old_ticks = tx.keeps_rule(
+      "an earlier release's tick only ever becomes a count of the whole share",
+      rules.old_ticks_become_full_counts(before, after),
+    )
+    proved require kept_old_ticks
 
     kept_variety = tx.keeps_rule(
       "a batch is never removed, and keeps its variety",
@@ -460,7 +455,7 @@ pub fn State.jar_of(self, batch_id: Str, batch: Batch) -> Jar? {
   :confirmed(review, _) = batch.stage else return none
   jar: Jar = @top_ups.get(batch_id) else Jar(review.blend)
   parts = jar.parts.map(part => {
-    came = @came(batch_id, jar.round, part.share.grower_id, part.tally.asked)
+    came = @came(batch_id, jar.round, part.share.grower_id)
     Part { ..part, tally: Tally { ..part.tally, came } }
   })
 
@@ -482,7 +477,7 @@ pub fn State.tally_of(self, batch_id: Str, confirmed: Blend, grower_id: Str) -> 
     none => (0, Tally { asked: confirmed.drawn_from(grower_id) })
   }
 
-  Tally { ..tally, came: @came(batch_id, round, grower_id, tally.asked) }
+  Tally { ..tally, came: @came(batch_id, round, grower_id) }
 }
 
 // Whether the batch is "Awaiting seed" or "Short".
@@ -501,8 +496,7 @@ pub fn State.has_seed_to_spare(self, batch_id: Str, grower_id: Str, tally: Tally
 // How many times a batch's jar has been topped up.
 pub fn State.round_of(self, batch_id: Str) -> Int { @top_ups.get(batch_id)?.round else 0 }
 
-fn State.came(self, batch_id: Str, round: Int, grower_id: Str, asked: Int) -> Int? {
-  if round == 0 and @receipts.has((batch_id, grower_id)) { return asked }
+fn State.came(self, batch_id: Str, round: Int, grower_id: Str) -> Int? {
   @counts.get((batch_id, round, grower_id)).map(came => Int(came))
 }
 
@@ -515,10 +509,6 @@ pub spec fn State.last_asked_of(self, batch_id: Str, grower_id: Str) -> Int {
 pub spec fn State.came_from(self, batch_id: Str, grower_id: Str) -> Int? {
   if @batches.row(batch_id)?.stage is not some(:confirmed(_, _)) { return none }
   round = @top_ups.row(batch_id)?.round else 0
-  if round == 0 and @receipts.row((batch_id, grower_id)) is not none {
-    return @last_asked_of(batch_id, grower_id)
-  }
-
   came = try @counts.row((batch_id, round, grower_id))
   some(came)
 }
