@@ -74,7 +74,7 @@ pub fn Jar.contents(self) -> Blend {
 
 // The next round, which asks for the missing seeds, or for as many of them as can be had.
 // `held_back` has what growers hold back now, by their ids.
-pub fn Jar.topped_up(self, disabled: Set<Text>, held_back: Map<Text, Int> = Map()) -> Jar {
+pub fn Jar.topped_up(self, disabled: Set<Text>, held_back: Map<Text, Int>) -> Jar {
   require @parts.size <= apportion.max_stocks and @is_short() and @round < Int.max_value()
   require every part in @parts {
     0

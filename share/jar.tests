@@ -21,30 +21,33 @@ fn Jar.asks(self) -> List<Int> { @parts.map(part => part.tally.asked) }
 fn beans() -> Jar { jar_for([(5_000, 10), (380, 20), (150, 30)], 600) }
 
 test "a top-up draws the missing seeds by plants, and others make up a shortage" {
-  expect beans().with_counts([150, 300, 120]).topped_up(Set()).asks() == [10, 20, 0]
-  expect beans().with_counts([150, 300, 0]).topped_up(Set()).asks() == [70, 80, 0]
+  expect beans().with_counts([150, 300, 120]).topped_up(Set(), Map()).asks() == [10, 20, 0]
+  expect beans().with_counts([150, 300, 0]).topped_up(Set(), Map()).asks() == [70, 80, 0]
 }
 
 test "a grower with fewer seeds left than plants is still weighed by all their plants" {
   jar = jar_for([(5_000, 10), (205, 20), (900, 30)], 600).with_counts([100, 200, 294])
-  expect jar.topped_up(Set()).asks() == [2, 4, 0]
+  expect jar.topped_up(Set(), Map()).asks() == [2, 4, 0]
 }
 
 test "a top-up leaves out whoever is disabled, and then may not fill the jar" {
-  next = beans().with_counts([150, 300, 0]).topped_up(Set.of(["0"]))
+  next = beans().with_counts([150, 300, 0]).topped_up(Set.of(["0"]), Map())
   expect next.asks() == [0, 80, 0] and next.contents().missing_seeds() == 70
 }
 
 test "a top-up draws only on what isn't held back" {
   jar = beans().with_counts([150, 300, 0])
-  expect jar.topped_up(Set(), held_back: Map.of([("1", 50)], it => it)).asks() == [120, 30, 0]
-  next = jar.topped_up(Set(), held_back: Map.of([("0", 4_800), ("1", 50)], it => it))
+  expect jar.topped_up(Set(), Map.of([("1", 50)], it => it)).asks() == [120, 30, 0]
+  next = jar.topped_up(Set(), Map.of([("0", 4_800), ("1", 50)], it => it))
   expect next.asks() == [50, 30, 0] and next.contents().missing_seeds() == 70
 }
 
 test "whoever came short is never asked again" {
-  second =
-    beans().with_counts([150, 300, 0]).topped_up(Set()).with_counts([70, 30]).topped_up(Set())
+  second = beans()
+    .with_counts([150, 300, 0])
+    .topped_up(Set(), Map())
+    .with_counts([70, 30])
+    .topped_up(Set(), Map())
   expect second.asks() == [50, 0, 0] and second.round == 2
   expect second.parts.map(part => part.tally.top_ups.size) == [2, 1, 0]
   expect second.contents().shares.map(share => share.drawn) == [270, 330, 0]
@@ -52,7 +55,7 @@ test "whoever came short is never asked again" {
 
 test "the largest counts don't overflow" {
   jar = jar_for(List.filled(500, (100_000_000, 100_000)), 100_000_000)
-  next = jar.with_counts(List.filled(250, 0) + List.filled(250, 200_000)).topped_up(Set())
+  next = jar.with_counts(List.filled(250, 0) + List.filled(250, 200_000)).topped_up(Set(), Map())
   expect next.asks() == List.filled(250, 0) + List.filled(250, 200_000)
 }
 
@@ -73,6 +76,6 @@ test "however often a jar is topped up, it's never overfull and nobody gives mor
     expect given.sum() <= Int(size) + 1
     for i, (seeds, _) in saved { expect given[i] <= seeds }
     if not jar.is_short() { return }
-    jar = jar.topped_up(Set())
+    jar = jar.topped_up(Set(), Map())
   }
 }

@@ -64,11 +64,8 @@ fn status_of(db: State, id: Str, batch: Batch, blend: Blend, jar: Jar?) -> Statu
     :in_review(review) => if review.is_current(batch, blend) { :in_review } else { :changed }
     :called_off(_) => :called_off
     :confirmed(_, _) if jar?.is_waiting() == true => :confirmed
-    :confirmed(_, _) => if jar?.is_short() == true and not db.finished.has(id) {
-      :short
-    } else {
-      :complete
-    }
+    :confirmed(_, _) if jar is some(filled) and db.is_short_and_unfinished(id, filled) => :short
+    :confirmed(_, _) => :complete
   }
 }
 

@@ -52,11 +52,10 @@ export mutation count_in(
 
   // Someone who came short may since have held back some of what they didn't bring.
   saved = access.any_return(db, librarian, batch_id, grower_id)
-  held = db.held_back_by(batch_id, grower_id)
-  spare = saved.harvest.seeds - tally.settled - held
-  if (came else tally.asked) > spare {
+  portions = db.portions_of(batch_id, grower_id, saved.harvest, tally)
+  if (came else tally.asked) > portions.most_to_count() {
     fail calls.invalid(
-      "They're now holding back {seeds_text(held)}, so no more than {spare.with_commas()} can be counted or awaited. Only they can lower that number.",
+      "They're now holding back {seeds_text(portions.held_back)}, so no more than {portions.most_to_count().with_commas()} can be counted or awaited. Only they can lower that number.",
       field: "came",
     )
   }

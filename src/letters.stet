@@ -101,9 +101,11 @@ fn wording(db: State, batch_id: Str, grower_id: Str, round: Int) -> Text? {
 
   tally = db.tally_of(batch_id, review.blend, grower_id)
   if tally.came is not none { return none }
+  saved = db.returns.get((batch_id, grower_id)) else panic("a closed batch keeps its returns")
+  portions = db.portions_of(batch_id, grower_id, saved.harvest, tally)
 
   // If this grower is awaited, there's no need to go through the whole jar.
-  is_warned = db.has_seed_to_spare(batch_id, grower_id, tally)
+  is_warned = db.has_seed_to_spare(batch_id, grower_id, portions)
     and (tally.awaited() > 0 or db.is_filling(batch_id, batch))
   warning: Text = if is_warned { "\n\n{top_up_warning}" } else { "" }
   if not tally.was_ever_asked() {
@@ -111,9 +113,7 @@ fn wording(db: State, batch_id: Str, grower_id: Str, round: Int) -> Text? {
   }
 
   if tally.asked == 0 or round != db.round_of(batch_id) { return none }
-  saved = db.returns.get((batch_id, grower_id)) else panic("a closed batch keeps its returns")
-  kept = saved.harvest.seeds - tally.in_or_awaited()
-  request: Text = "{asking_for(tally.asked, variety, round)}, and keep {kept.with_commas()}.{advice_line(saved.harvest)}{warning}"
+  request: Text = "{asking_for(tally.asked, variety, round)}, and keep {portions.kept().with_commas()}.{advice_line(saved.harvest)}{warning}"
   instructions = batch.instructions.trim_end()
   if instructions.is_empty() { request } else { "{request}\n\n{instructions}" }
 }

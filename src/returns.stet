@@ -117,7 +117,8 @@ export mutation change(user: User, edit db: State, batch_id: Text, typed: Edit<R
       fail calls.invalid("This batch is in the library, so it can't be changed.")
     }
 
-    kept = current.harvest.seeds - db.tally_of(batch_id, review.blend, user.id).in_or_awaited()
+    tally = db.tally_of(batch_id, review.blend, user.id)
+    kept = db.portions_of(batch_id, user.id, current.harvest, tally).kept()
     if (changed.held_back else 0) > kept {
       fail calls.invalid(
         "You can hold back no more than you keep, which is {seeds_text(kept)}. The rest has been asked for already.",
@@ -192,14 +193,15 @@ fn standing_in(db: State, user: User, batch_id: Str) -> Standing {
     Tally { asked: blend.drawn_from(user.id) }
   }
 
+  portions = db.portions_of(batch_id, user.id, saved.harvest, tally)
   own = OwnReturn {
     report: report_of(db, user, batch_id, saved),
     handed_over: tally.handed_over(),
     hand_over: tally.awaited(),
     is_top_up: tally.awaited() > 0 and not tally.top_ups.is_empty(),
-    keep: saved.harvest.seeds - tally.in_or_awaited(),
+    keep: portions.kept(),
     may_be_asked_for_more: summary.status.is_filling()
-      and db.has_seed_to_spare(batch_id, user.id, tally),
+      and db.has_seed_to_spare(batch_id, user.id, portions),
     why_set_aside: access.why_set_aside(db, user, (batch_id, user.id)),
     step: step_for(summary.status, tally.awaited() > 0, tally.handed_over() > 0),
   }

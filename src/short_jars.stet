@@ -16,10 +16,10 @@ pub fn draft_top_up(db: State, accounts: Members, librarian: Staff, id: Str, jar
     }
   }
 
-  if not jar.is_short() or db.finished.has(id) { return none }
+  if not db.is_short_and_unfinished(id, jar) { return none }
   growers = jar.parts.map(part => part.share.grower_id)
   held_back = Map.of(growers, grower_id => (grower_id, Int(db.held_back_by(id, grower_id))))
-  jar.topped_up(access.disabled_among(accounts, librarian, growers), held_back: held_back)
+  jar.topped_up(access.disabled_among(accounts, librarian, growers), held_back)
 }
 
 export mutation top_up(

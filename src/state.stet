@@ -6,6 +6,7 @@ import server/saved_state
 import server/store
 import ../share/blend { Blend, Offer }
 import ../share/jar { Jar, Part, Tally }
+import ../share/portions { Portions }
 import ../share/seeds { Harvest, HeldBack, Note, Reason, SeedsCame, Target, Variety, name_key }
 import ./roles { Role }
 import ./rules
@@ -480,17 +481,34 @@ pub fn State.tally_of(self, batch_id: Str, confirmed: Blend, grower_id: Str) -> 
   Tally { ..tally, came: @came(batch_id, round, grower_id) }
 }
 
+// Whether the batch is "Short", so that its jar can be topped up or finished.
+pub fn State.is_short_and_unfinished(self, batch_id: Str, jar: Jar) -> Bool {
+  // A rule and the status both rest on this, so only this claim would notice a mistake in it.
+  claim result == (jar.is_short() and @finished.row(batch_id) is none)
+
+  jar.is_short() and not @finished.has(batch_id)
+}
+
 // Whether the batch is "Awaiting seed" or "Short".
 pub fn State.is_filling(self, batch_id: Str, batch: Batch) -> Bool {
   jar = @jar_of(batch_id, batch) else return false
-  jar.is_waiting() or (jar.is_short() and not @finished.has(batch_id))
+  jar.is_waiting() or @is_short_and_unfinished(batch_id, jar)
 }
 
-// Whether a grower with this tally has seed that a further top-up could ask for.
-pub fn State.has_seed_to_spare(self, batch_id: Str, grower_id: Str, tally: Tally) -> Bool {
-  saved = @returns.get((batch_id, grower_id)) else return false
-  if @exclusions.has((batch_id, grower_id)) or tally.has_come_short() { return false }
-  @held_back_by(batch_id, grower_id) < saved.harvest.seeds - tally.in_or_awaited()
+pub fn State.portions_of(
+  self,
+  batch_id: Str,
+  grower_id: Str,
+  saved: Harvest,
+  take tally: Tally,
+) -> Portions {
+  Portions { saved: saved.seeds, held_back: @held_back_by(batch_id, grower_id), tally }
+}
+
+// Whether this grower has seed that a further top-up could ask for.
+pub fn State.has_seed_to_spare(self, batch_id: Str, grower_id: Str, portions: Portions) -> Bool {
+  if @exclusions.has((batch_id, grower_id)) or portions.tally.has_come_short() { return false }
+  portions.spare() > 0
 }
 
 // How many times a batch's jar has been topped up.

@@ -2,7 +2,7 @@
 // per plant, so its area is their seeds, and an even blend is level.
 import ../../share/reading_order { isolated }
 import ../../src/desk { Line }
-import ./lines { seeds_given }
+import ./lines { portions_of, seeds_given }
 
 pub view BlendChart(lines: List<Line>) {
   live columns =
@@ -38,7 +38,7 @@ view Column(line: Line, level: F64) {
   live drawn = per_plant(seeds_given(line), line)
   live drawn_percent = @drawn / level * level_percent
   live saved_percent = per_plant(line.harvest.seeds, line) / level * level_percent
-  live is_short = seeds_given(line) + line.held_back == line.harvest.seeds
+  live is_short = portions_of(line).spare() == 0
 
   // The bars rise from behind one another. What a short grower holds back would hide their
   // shortage, so it stands on top of that instead.

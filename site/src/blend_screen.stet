@@ -10,7 +10,7 @@ import ./batch_forms { PlanDialog }
 import ./batch_parts { BatchHeader }
 import ./blend_chart { BlendChart }
 import ./layout { Shell }
-import ./lines { seeds_given }
+import ./lines { portions_of }
 import ./returns_table { ReturnsTable }
 import ./review_panel { ReviewPanel }
 
@@ -32,10 +32,7 @@ view BlendScreen(id: Text) at "/desk/{id}" in Shell {
   <ReviewPanel sheet={@sheet}/>
   if @sheet.blend.seeds_drawn() > 0 {
     if @sheet.batch.status.is_open() { <LopsidedWarning blend={@sheet.blend}/> }
-    <Figures
-      blend={@sheet.blend}
-      surplus={@sheet.lines.sum(line => line.harvest.seeds - seeds_given(line))}
-    />
+    <Figures blend={@sheet.blend} surplus={@sheet.lines.sum(line => portions_of(line).kept())}/>
     <BlendChart lines={@counted}/>
   }
   <section>

@@ -1,5 +1,12 @@
 // What the views work out from a line of a librarian's sheet.
+import ../../share/jar { Tally }
+import ../../share/portions { Portions }
 import ../../src/desk { Line }
 
 // A grower's share of the blend. Once that's confirmed, it's what has come in, plus what's awaited.
 pub fn seeds_given(line: Line) -> Int { line.tally?.in_or_awaited() else line.hand_over }
+
+pub fn portions_of(line: Line) -> Portions {
+  tally = line.tally else Tally { asked: line.hand_over }
+  Portions { saved: line.harvest.seeds, held_back: line.held_back, tally }
+}

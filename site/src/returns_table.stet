@@ -6,7 +6,7 @@ import extra/data_table
 import ../../share/reading_order { isolated }
 import ../../src/desk { Line, Sheet }
 import ./count_in { CountDialog, Received }
-import ./lines { seeds_given }
+import ./lines { portions_of, seeds_given }
 import ./set_aside { SetAsideButton, SetAsideDialog }
 
 data ReturnRow {
@@ -48,7 +48,7 @@ fn ReturnRow.new(line: Line) -> ReturnRow {
     top_ups: line.tally?.top_ups.map(seeds => seeds.with_commas()).join(" + ") else "",
     came: line.tally?.handed_over() else 0,
     per_plant: F64(seeds_given(line)) / F64(line.harvest.plants),
-    keep: line.harvest.seeds - seeds_given(line),
+    keep: portions_of(line).kept(),
     is_received: line.tally is some(tally) and tally.came == tally.asked,
   }
 }
