@@ -26,10 +26,13 @@ pub fn open_batch(db: State, id: Str) -> Batch {
   found = batch(db, id)
   match found.stage {
     :collecting | :in_review(_) => found
-    :confirmed(_, _) => fail calls.invalid("This batch has been confirmed, so it can't be changed.")
-    :called_off(_) => fail calls.invalid("This batch has been called off, so it can't be changed.")
+    :confirmed(_, _) => fail calls.invalid(has_been_confirmed)
+    :called_off(_) => fail calls.invalid(has_been_called_off)
   }
 }
+
+pub const has_been_confirmed = "This batch has been confirmed, so it can't be changed."
+pub const has_been_called_off = "This batch has been called off, so it can't be changed."
 
 // One librarian's review doesn't let another confirm.
 pub fn own_review(librarian_id: Str, reviewed: Batch) -> Review? {

@@ -2,12 +2,13 @@
 import calls { Edit, Seen }
 import server/backend { User }
 import server/private_rows { Private }
+import ../share/blend { Blend }
 import ../share/jar { Tally }
 import ../share/seeds { Harvest, HeldBack, Note, seeds_text }
 import ../share/status { Status }
 import ./access
 import ./batches
-import ./state { Return, State }
+import ./state { Batch, Return, State }
 
 // What a grower types in.
 pub data Report { harvest: Harvest, held_back: HeldBack? = none, note: Note }
@@ -16,6 +17,10 @@ pub data Report { harvest: Harvest, held_back: HeldBack? = none, note: Note }
 // Holding back 0 is the same as leaving that blank.
 fn Report.tidied(take self) -> Report {
   if @held_back == 0 { Report { ..self, held_back: none } } else { self }
+}
+
+fn Report.differs_only_in_held_back(self, other: Report) -> Bool {
+  @harvest == other.harvest and @note == other.note
 }
 
 // Where a grower's seed has got to.
@@ -95,9 +100,11 @@ export mutation report(user: User, edit db: State, batch_id: Text, typed: Report
     fail calls.invalid("You already have a return for this batch. Change that one instead.")
   }
 
-  save(edit db, user, batch_id, typed)
+  save(edit db, user, batch_id, access.open_batch(db, batch_id), typed)
 }
 
+// A form may still be open when its blend is confirmed, so this one export takes an edit at any
+// stage. By then, all that can change is what's held back.
 export mutation change(user: User, edit db: State, batch_id: Text, typed: Edit<Report>) -> Report {
   claim if succeeds {
     db.returns.row((batch_id, user.id))?.harvest == result.harvest
@@ -108,27 +115,13 @@ export mutation change(user: User, edit db: State, batch_id: Text, typed: Edit<R
   changed = typed.over(current).tidied()
   if changed == current { return changed }
 
-  // Once the blend is confirmed, all that can change is what's held back.
   batch = access.batch(db, batch_id)
-  if batch.stage is :confirmed(review, _)
-      and changed.harvest == current.harvest
-      and changed.note == current.note {
-    if not db.is_filling(batch_id, batch) {
-      fail calls.invalid("This batch is in the library, so it can't be changed.")
-    }
-
-    tally = db.tally_of(batch_id, review.blend, user.id)
-    kept = db.portions_of(batch_id, user.id, current.harvest, tally).kept()
-    if (changed.held_back else 0) > kept {
-      fail calls.invalid(
-        "You can hold back no more than you keep, which is {seeds_text(kept)}. The rest has been asked for already.",
-        field: "held_back",
-      )
-    }
-
-    hold_back(edit db, user, batch_id, changed.held_back else 0)
-  } else {
-    save(edit db, user, batch_id, changed)
+  match batch.stage {
+    :collecting | :in_review(_) => save(edit db, user, batch_id, batch, changed)
+    :confirmed(review, _) if changed.differs_only_in_held_back(current) =>
+      alter_held_back(edit db, user, batch_id, batch, review.blend, changed)
+    :confirmed(_, _) => fail calls.invalid(access.has_been_confirmed)
+    :called_off(_) => fail calls.invalid(access.has_been_called_off)
   }
 
   changed
@@ -144,14 +137,40 @@ export mutation withdraw(user: User, edit db: State, batch_id: Text, seen: Seen<
   db.batches.put(batch_id, batch.revised())
 }
 
-fn save(edit db: State, user: User, batch_id: Str, typed: Report) {
-  batch = access.open_batch(db, batch_id).revised()
+fn save(edit db: State, user: User, batch_id: Str, open_batch: Batch, typed: Report) {
+  batch = open_batch.revised()
   db.batches.put(batch_id, batch)
   db.returns.put((batch_id, user.id), Return {
     harvest: typed.harvest,
     note: Private(user.id, typed.note),
     revision: batch.revision,
   })
+
+  hold_back(edit db, user, batch_id, typed.held_back else 0)
+}
+
+// Alters a grower's number once the blend is confirmed. That only affects later top-ups, so it
+// makes no new revision.
+fn alter_held_back(
+  edit db: State,
+  user: User,
+  batch_id: Str,
+  batch: Batch,
+  confirmed: Blend,
+  typed: Report,
+) {
+  if not db.is_filling(batch_id, batch) {
+    fail calls.invalid("This batch is in the library, so it can't be changed.")
+  }
+
+  tally = db.tally_of(batch_id, confirmed, user.id)
+  kept = db.portions_of(batch_id, user.id, typed.harvest, tally).kept()
+  if (typed.held_back else 0) > kept {
+    fail calls.invalid(
+      "You can hold back no more than you keep, which is {seeds_text(kept)}. The rest has been asked for already.",
+      field: "held_back",
+    )
+  }
 
   hold_back(edit db, user, batch_id, typed.held_back else 0)
 }
