@@ -4,17 +4,22 @@ import server/request_search
 import server/scenarios { TestClient, anonymous, checkpoint, wait }
 import server/two_worlds
 import ../share/jar { Shortfall }
-import ./account { joined, mailed_code, signed_in }
-import ./batches { Plan, open_beans }
-import ./desk { Season, season }
-import ./exclusions { putting_back, setting_aside }
-import ./handover { count_all, counting }
+import ./batches { Plan }
+import ./helpers/accounts { disabling, id_of, invited, joined, mailed_code, signed_in }
+import ./helpers/growers { changing, holding, reporting, withdrawing }
+import ./helpers/librarians {
+  confirming, count_all, counting, finishing, open_beans, putting_back, review_and_confirm,
+  reviewing, set_target, setting_aside, topping_up,
+}
+import ./helpers/seasons { Season, season }
 import ./main { play }
-import ./people { disabling, id_of, invited }
 import ./reset
-import ./returns { changing, holding, reporting, withdrawing }
-import ./reviews { confirming, review_and_confirm, reviewing, set_target }
-import ./short_jars { finishing, topping_up }
+import ./people
+import ./account
+import ./desk
+import ./exclusions
+import ./handover
+import ./short_jars
 
 // This fails if a user can see or change what's another's, or use what's only for staff. It finds
 // each export by itself, so keep it when you replace the example. If the app is meant to share

@@ -1,25 +1,10 @@
 import test_tabs { css }
 import server/scenarios { TestClient, anonymous }
-import ./account { joined, signed_in }
-import ./desk { Season, season }
+import ./helpers/accounts { joined, signed_in }
+import ./helpers/growers { withdrawing }
+import ./helpers/librarians { confirming, open_beans, reviewing }
+import ./helpers/seasons { Season, season }
 import ./main { play }
-import ./returns { withdrawing }
-import ./reviews { confirming, reviewing }
-
-// Opens a batch of beans, and returns its id.
-pub fn open_beans(
-  librarian: TestClient,
-  seeds: Int = 600,
-  fewest_plants: Int = 20,
-  name: Str = "Hidatsa",
-) -> Text {
-  plan = Plan {
-    target: Target { seeds, fewest_plants },
-    instructions: "Leave it at the front desk.",
-  }
-
-  librarian.send(Server.batches.open(NewBatch { variety: Variety { crop: "Bean", name }, plan }))
-}
 
 test "only a librarian opens a batch, and a visitor sees none" with scenarios {
   play(() => {

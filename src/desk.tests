@@ -1,27 +1,10 @@
 import test_tabs { BrowserTab, css }
 import server/scenarios { TestClient }
-import ./account { joined, signed_in }
-import ./batches { open_beans }
+import ./helpers/accounts { joined, signed_in }
+import ./helpers/growers { reporting }
+import ./helpers/librarians { open_beans }
+import ./helpers/seasons { Season, season }
 import ./main { play }
-import ./returns { reporting }
-
-pub data Season {
-  librarian: TestClient,
-  beans: Text,
-  ann: TestClient,
-  bo: TestClient,
-  cy: TestClient,
-}
-
-// The batch needs 600 seeds from 20 plants. Cy is short, so Ann, Bo and Cy give 150, 300 and 150.
-pub fn season() -> Season {
-  (librarian, ann, bo, cy) = (signed_in("admin"), joined("Ann"), joined("Bo"), joined("Cy"))
-  beans = open_beans(librarian)
-  ann.send(reporting(beans, 5_000, 10, note: "From the south plot."))
-  bo.send(reporting(beans, 400, 20))
-  cy.send(reporting(beans, 150, 30))
-  Season { librarian, beans, ann, bo, cy }
-}
 
 test "a librarian opens a batch, after a target that can't be met is explained"
     with scenarios, test_tabs {

@@ -3,14 +3,16 @@ import calls { Seen }
 import tasks
 import test_tabs { css }
 import server/scenarios { TestClient, becomes_true, checkpoint, wait }
-import ./account { joined, signed_in }
-import ./batches { open_beans }
-import ./desk { Season, season }
-import ./exclusions { putting_back, setting_aside }
+import ./helpers/accounts { disabling, enabling, id_of, invited, joined, signed_in }
+import ./helpers/growers { changing, reporting, split }
+import ./helpers/librarians {
+  confirming, open_beans, putting_back, review_and_confirm, reviewing, set_target, setting_aside,
+}
+import ./helpers/seasons { Season, season }
 import ./main { play }
-import ./people { disabling, enabling, id_of, invited }
-import ./returns { changing, reporting, split }
-import ./reviews { confirming, review_and_confirm, reviewing, set_target }
+import ./desk
+import ./batches
+import ./people
 
 data Pair { librarian: TestClient, beans: Text, ann: TestClient, bo: TestClient }
 

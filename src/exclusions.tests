@@ -1,29 +1,10 @@
-import calls { ExportCall }
 import test_tabs { css }
 import server/scenarios { TestClient, wait }
-import ./account { joined }
-import ./desk { Season, season }
+import ./helpers/accounts { disabling, invited, joined }
+import ./helpers/growers { changing, own_return, reporting, split, withdrawing }
+import ./helpers/librarians { putting_back, review_and_confirm, setting_aside }
+import ./helpers/seasons { Season, season }
 import ./main { play }
-import ./people { disabling, invited }
-import ./returns { changing, own_return, reporting, split, withdrawing }
-import ./reviews { review_and_confirm }
-
-pub fn setting_aside(
-  librarian: TestClient,
-  batch_id: Str,
-  name: Str,
-  reason: Str = "Crossed",
-) -> ExportCall<()> {
-  sheet = librarian.send(Server.desk.sheet(batch_id))
-  line = sheet.lines.first_where(it => it.name == name) else panic("they have no return")
-  Server.exclusions.set_aside(batch_id, line.grower_id, Seen.of(line.state), reason)
-}
-
-pub fn putting_back(librarian: TestClient, batch_id: Str, name: Str) -> ExportCall<()> {
-  sheet = librarian.send(Server.desk.sheet(batch_id))
-  line = sheet.lines.first_where(it => it.name == name) else panic("they have no return")
-  Server.exclusions.put_back(batch_id, line.grower_id, Seen.of(line.state))
-}
 
 test "a librarian sets a return aside, its grower is told why, and it's put back"
     with scenarios, test_tabs {

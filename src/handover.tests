@@ -1,29 +1,15 @@
 import calls { ExportCall, Seen }
 import test_tabs { BrowserTab, css }
 import server/scenarios { TestClient, becomes_true }
-import ./account { joined, signed_in }
-import ./batches { open_beans }
-import ./desk { Line, Season, season }
+import ./desk { Line }
+import ./helpers/accounts { joined, signed_in }
+import ./helpers/growers { figures_for, reporting }
+import ./helpers/librarians {
+  count_all, counting, enter_count, line_of, open_beans, review_and_confirm, reviewing, set_target,
+}
+import ./helpers/seasons { Lopsided, Season, confirmed_season, lopsided, season }
 import ./main { play }
-import ./people { id_of }
-import ./returns { reporting }
-import ./reviews { review_and_confirm, reviewing, set_target }
-
-// The call that the librarian's page would make now. A count of none clears one.
-pub fn counting(librarian: TestClient, batch_id: Str, name: Str, came: Int?) -> ExportCall<()> {
-  round = Seen.of(librarian.send(Server.desk.sheet(batch_id)).round)
-  Server.handover.count_in(
-    batch_id,
-    id_of(librarian, name),
-    round,
-    came.map(seeds => SeedsCame(seeds)),
-  )
-}
-
-pub fn line_of(librarian: TestClient, batch_id: Str, name: Str) -> Line {
-  lines = librarian.send(Server.desk.sheet(batch_id)).lines
-  copy (lines.first_where(it => it.name == name) else panic("they have no return"))
-}
+import ./batches
 
 test "a grower is told what to hand over, until the librarian ticks it off"
     with scenarios, test_tabs {
@@ -119,17 +105,6 @@ test "a jar's label only counts the growers whose seed is in it" with scenarios,
   })
 }
 
-pub data Lopsided { librarian: TestClient, beans: Text, ann: TestClient, bo: TestClient }
-
-// The batch needs 1,000 seeds from 20 plants. Ann's one plant gives 981, and Bo's 19 give one each.
-pub fn lopsided() -> Lopsided {
-  (librarian, ann, bo) = (signed_in("admin"), joined("Ann"), joined("Bo"))
-  beans = open_beans(librarian, seeds: 1_000)
-  ann.send(reporting(beans, 5_000, 1))
-  bo.send(reporting(beans, 19, 19))
-  Lopsided { librarian, beans, ann, bo }
-}
-
 test "a lopsided blend is confirmed and labeled as what it is" with scenarios, test_tabs {
   play(() => {
     Lopsided { librarian, beans, .. } = lopsided()
@@ -196,35 +171,6 @@ fn advice_at(grower: TestClient, address: Str) -> List<Text> {
 
 // ## Seed that comes short
 
-// The batch needs 600 seeds, in shares of 150, 300 and 150. Ann has 4,850 to spare, Bo 80 and Cy
-// none.
-pub fn unconfirmed_season(fewest_plants: Int = 20) -> Season {
-  (librarian, ann, bo, cy) = (signed_in("admin"), joined("Ann"), joined("Bo"), joined("Cy"))
-  beans = open_beans(librarian, fewest_plants: fewest_plants)
-  ann.send(reporting(beans, 5_000, 10))
-  bo.send(reporting(beans, 380, 20))
-  cy.send(reporting(beans, 150, 30))
-  Season { librarian, beans, ann, bo, cy }
-}
-
-pub fn confirmed_season(fewest_plants: Int = 20) -> Season {
-  library = unconfirmed_season(fewest_plants: fewest_plants)
-  review_and_confirm(library.librarian, library.beans)
-  library
-}
-
-pub fn count_all(librarian: TestClient, batch_id: Str, counts: [(Str, Int)]) {
-  for (name, came) in counts { librarian.send(counting(librarian, batch_id, name, came)) }
-}
-
-// What a grower's page says that they've handed over, are still asked for, and keep.
-pub fn figures_for(grower: TestClient, batch_id: Str) -> Text {
-  tab = grower.open_tab("/batches/{batch_id}")
-  figures = tab.texts(css(".division dd")).join(" ")
-  tab.close()
-  figures
-}
-
 test "a grower who comes short is no longer awaited, and the totals follow what came"
     with scenarios, test_tabs {
   play(() => {
@@ -279,12 +225,6 @@ test "nothing is counted in a batch that's open or called off" with scenarios {
     expect librarian.send(counting(librarian, beans, "Cy", came)) fails e
       and e.message.contains("once its blend is confirmed")
   })
-}
-
-pub fn enter_count(desk: BrowserTab, name: Str, typed: Str) {
-  desk.click("Count {name}'s seed")
-  desk.type("Seeds that came", typed)
-  desk.click("Save the count")
 }
 
 test "a librarian enters a count, corrects it and clears it, and the sheet follows"

@@ -4,18 +4,19 @@ import tasks
 import test_tabs { BrowserTab, css }
 import server/scenarios { TestClient, checkpoint, set_peer, wait }
 import ../share/seeds { Harvest }
-import ./account { joined, signed_in }
-import ./batches { open_beans }
-import ./desk { Season }
-import ./exclusions { setting_aside }
-import ./handover {
-  confirmed_season, count_all, counting, enter_count, figures_for, unconfirmed_season,
+import ./helpers/accounts { joined, signed_in }
+import ./helpers/growers {
+  changing, figures_for, holding, only_letter, own_return, reporting, split, withdrawing,
 }
-import ./letters { only_letter }
+import ./helpers/librarians {
+  confirming, count_all, counting, finishing, open_beans, review_and_confirm, reviewing,
+  setting_aside, topping_up,
+}
+import ./helpers/seasons { Season, confirmed_season, short_season, unconfirmed_season }
 import ./main { play }
-import ./returns { Report, changing, holding, own_return, reporting, split, withdrawing }
-import ./reviews { confirming, review_and_confirm, reviewing }
-import ./short_jars { finishing, short_season, topping_up }
+import ./returns { Report }
+import ./desk
+import ./batches
 
 fn season_holding(ann: Int = 0, bo: Int = 0, cy: Int = 0) -> Season {
   library = unconfirmed_season()

@@ -3,15 +3,15 @@
 import calls { ExportCall, Seen }
 import server/scenarios { TestClient }
 import ../share/seeds { Harvest, Target }
-import ./desk { Season, season }
-import ./exclusions { putting_back, setting_aside }
-import ./handover { counting }
-import ./main { play }
-import ./people { disabling, enabling, invited }
-import ./returns { changing, holding, withdrawing }
-import ./reviews { confirming, reviewing, set_target }
-import ./short_jars { finishing, short_season, topping_up }
 import ./batches
+import ./helpers/accounts { disabling, enabling, invited }
+import ./helpers/growers { changing, holding, withdrawing }
+import ./helpers/librarians {
+  confirming, counting, finishing, putting_back, reviewing, set_target, setting_aside, topping_up,
+}
+import ./helpers/seasons { Season, season, short_season }
+import ./main { play }
+import ./desk
 
 type Press = set_bo_aside | put_bo_back | review | confirm | call_off
 

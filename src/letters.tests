@@ -2,20 +2,13 @@ import calls { Edit, Seen }
 import server/scenarios {
   Checkpoint, PeerResponse, checkpoint, last_as_reply, power_loss, set_peer, start, wait,
 }
-import ./desk { Season, season }
-import ./exclusions { setting_aside }
-import ./main { play }
-import ./returns { reporting }
-import ./reviews { review_and_confirm }
-import ./people { disabling }
-import ./handover { Lopsided, counting, lopsided }
 import ./batches { Plan }
-
-pub fn only_letter(since: Checkpoint, name: Str) -> Text {
-  sent = since.outgoing_calls("MAIL {name}@example.com")
-  expect sent.size == 1
-  copy last_as_reply(sent).body
-}
+import ./helpers/accounts { disabling }
+import ./helpers/growers { only_letter, reporting }
+import ./helpers/librarians { counting, review_and_confirm, setting_aside }
+import ./helpers/seasons { Lopsided, Season, lopsided, season }
+import ./main { play }
+import ./desk
 
 test "each grower is mailed their own share of a confirmed blend" with scenarios {
   play(() => {

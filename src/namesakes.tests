@@ -2,18 +2,13 @@
 import calls { Edit }
 import test_tabs { css }
 import server/scenarios { TestClient, checkpoint, kill, start, wait }
-import ./account { joined, signed_in }
-import ./batches { open_beans }
-import ./desk { Season, season }
+import ./helpers/accounts { disabling, id_of, joined, rename, signed_in }
+import ./helpers/growers { changing, own_return, reporting, withdrawing }
+import ./helpers/librarians { open_beans, review_and_confirm, reviewing }
+import ./helpers/seasons { Season, season, short_season }
 import ./main { play }
-import ./people { disabling, id_of }
-import ./returns { changing, own_return, reporting, withdrawing }
-import ./reviews { review_and_confirm, reviewing }
-import ./short_jars { short_season }
-
-pub fn rename(user: TestClient, name: Str) {
-  _ = user.send(Server.account.rename(Edit.of(user.send(Server.account.my_name()), name)))
-}
+import ./desk
+import ./people
 
 test "two growers of one name are told apart, but only for a librarian" with scenarios, test_tabs {
   play(() => {

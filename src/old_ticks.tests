@@ -4,9 +4,10 @@
 import test_tabs { css }
 import server/scenarios { TestClient, kill, start, stored_rows }
 import ../share/status { Status }
-import ./account { signed_in }
 import ./desk
-import ./handover { count_all, counting, figures_for }
+import ./helpers/accounts { signed_in }
+import ./helpers/growers { figures_for }
+import ./helpers/librarians { count_all, counting }
 import ./main { play_on }
 
 // Commit 766e70e saved this. In "Hidatsa", Ann is ticked off and Bo is counted as 200. In "Full",

@@ -1,10 +1,10 @@
 // Returns come and go while a librarian pages through them.
 import test_tabs { BrowserTab, css }
 import server/scenarios { TestClient, wait }
-import ./account { joined, signed_in }
-import ./batches { open_beans }
+import ./helpers/accounts { joined, signed_in }
+import ./helpers/growers { reporting, withdrawing }
+import ./helpers/librarians { open_beans }
 import ./main { play }
-import ./returns { reporting, withdrawing }
 
 fn name_at(i: Int) -> Text { "G{i.zero_pad(2)}" }
 

@@ -2,33 +2,12 @@ import calls { ExportCall }
 import tasks
 import test_tabs { BrowserTab, css, open_tab }
 import server/scenarios { Checkpoint, TestClient, anonymous, checkpoint, wait }
-import ./account { mailed_code, signed_in }
+import ./desk
+import ./helpers/accounts { accept, disabling, id_of, invited, mailed_code, signed_in }
 import ./main { play }
 import ./people
 import ./reset
 import ./roles { Role }
-import ./desk
-
-// Returns someone whom the admin has invited, and their account's id.
-pub fn invited(name: Str, role: Role = :grower) -> (TestClient, Text) {
-  (admin, since) = (signed_in("admin"), checkpoint())
-  admin.send(Server.people.invite(name, "{name}@example.com", role))
-  anonymous().send(Server.reset.set_password(mailed_code(name, since), "a-password"))
-  (signed_in(name), id_of(admin, name))
-}
-
-pub fn id_of(staff: TestClient, name: Str) -> Text {
-  everyone = staff.send(Server.people.list())
-  copy (everyone.first_where(it => it.email == "{name}@example.com") else panic("not listed")).id
-}
-
-pub fn disabling(staff: TestClient, name: Str) -> ExportCall<List<Lowered>> {
-  Server.people.set_disabled(id_of(staff, name), true)
-}
-
-pub fn enabling(staff: TestClient, name: Str) -> ExportCall<List<Lowered>> {
-  Server.people.set_disabled(id_of(staff, name), false)
-}
 
 test "an admin invites a librarian, demotes them, and disables them" with scenarios, test_tabs {
   play(() => {
@@ -72,11 +51,6 @@ test "an admin can disable another, even the first, but not themselves" with sce
 }
 
 // ## Removing an admin
-
-fn accept(name: Str, since: Checkpoint) -> TestClient {
-  anonymous().send(Server.reset.set_password(mailed_code(name, since), "a-password"))
-  signed_in(name)
-}
 
 fn row_of(office: BrowserTab, name: Str) -> Text {
   office.texts(css("tbody tr", showing: "{name}@example.com")).join("")

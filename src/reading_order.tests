@@ -3,17 +3,17 @@ import calls { Seen }
 import test_tabs { BrowserTab, css, in_row }
 import server/scenarios { TestClient, checkpoint, last_as_reply, wait }
 import ../share/seeds { Target, Variety }
-import ./account { joined, signed_in }
-import ./batches { NewBatch, Plan, open_beans }
-import ./desk { Season }
-import ./handover { count_all }
-import ./main { play }
-import ./namesakes { rename }
-import ./people { disabling, invited }
-import ./returns { reporting }
-import ./reviews { confirming, review_and_confirm, reviewing }
-import ./short_jars { short_season, topping_up }
+import ./batches { NewBatch, Plan }
 import ./exclusions
+import ./helpers/accounts { disabling, invited, joined, rename, signed_in }
+import ./helpers/growers { reporting }
+import ./helpers/librarians {
+  confirming, count_all, open_beans, review_and_confirm, reviewing, topping_up,
+}
+import ./helpers/seasons { Season, short_season }
+import ./main { play }
+import ./desk
+import ./people
 
 // Shows where each isolate begins and ends, as Unicode's bidirectional algorithm (UAX 9) finds
 // them. What's in one is laid out by itself, and takes its place in the line as a picture would.

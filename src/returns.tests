@@ -1,44 +1,10 @@
 import calls { ExportCall }
 import test_tabs { css }
 import server/scenarios { TestClient, becomes_true, kill, start }
-import ./account { joined, signed_in }
-import ./batches { open_beans }
+import ./helpers/accounts { joined, signed_in }
+import ./helpers/growers { changing, reporting, split, withdrawing }
+import ./helpers/librarians { open_beans }
 import ./main { play }
-
-pub fn reporting(batch_id: Str, seeds: Int, plants: Int, note: Str = "") -> ExportCall<()> {
-  Server.returns.report(batch_id, Report { harvest: Harvest { seeds, plants }, note })
-}
-
-pub fn own_return(grower: TestClient, batch_id: Str) -> OwnReturn {
-  grower.send(Server.returns.standing(batch_id)).own else panic("they have no return")
-}
-
-pub fn changing(
-  grower: TestClient,
-  batch_id: Str,
-  seeds: Int,
-  plants: Int,
-  note: Str = "",
-) -> ExportCall<Report> {
-  changed = Report { harvest: Harvest { seeds, plants }, note }
-  Server.returns.change(batch_id, Edit.of(own_return(grower, batch_id).report, changed))
-}
-
-// Changes only what they hold back.
-pub fn holding(grower: TestClient, batch_id: Str, seeds: Int) -> ExportCall<Report> {
-  was = own_return(grower, batch_id).report
-  Server.returns.change(batch_id, Edit.of(was, Report { ..was, held_back: HeldBack(seeds) }))
-}
-
-pub fn withdrawing(grower: TestClient, batch_id: Str) -> ExportCall<()> {
-  Server.returns.withdraw(batch_id, Seen.of(own_return(grower, batch_id).report))
-}
-
-// Returns how many seeds they hand over, and how many they keep.
-pub fn split(grower: TestClient, batch_id: Str) -> (Int, Int) {
-  own = own_return(grower, batch_id)
-  (own.hand_over, own.keep)
-}
 
 test "a grower's share follows everyone's returns" with scenarios {
   play(() => {

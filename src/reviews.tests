@@ -2,39 +2,15 @@ import calls { Edit, ExportCall }
 import tasks
 import test_tabs { BrowserTab, css }
 import server/scenarios { TestClient, becomes_true, kill, wait }
-import ../share/seeds { Target }
-import ./account { joined }
-import ./batches { Plan, open_beans }
-import ./desk { Season, season }
-import ./exclusions { putting_back, setting_aside }
-import ./handover { unconfirmed_season }
+import ./helpers/accounts { invited, joined }
+import ./helpers/growers { changing, reporting, split, withdrawing }
+import ./helpers/librarians {
+  confirming, open_beans, putting_back, review_and_confirm, reviewing, set_target, setting_aside,
+}
+import ./helpers/seasons { Season, season, unconfirmed_season }
 import ./main { play }
-import ./people { invited }
-import ./returns { changing, reporting, split, withdrawing }
-
-fn seen_revision(librarian: TestClient, id: Str) -> Seen<Int> {
-  Seen.of(librarian.send(Server.desk.sheet(id)).revision)
-}
-
-pub fn reviewing(librarian: TestClient, id: Str) -> ExportCall<()> {
-  Server.reviews.start(id, seen_revision(librarian, id))
-}
-
-pub fn confirming(librarian: TestClient, id: Str) -> ExportCall<()> {
-  Server.reviews.confirm(id, seen_revision(librarian, id))
-}
-
-pub fn review_and_confirm(librarian: TestClient, id: Str) {
-  librarian.send(reviewing(librarian, id))
-  librarian.send(confirming(librarian, id))
-}
-
-pub fn set_target(librarian: TestClient, id: Str, seeds: Int, fewest_plants: Int) {
-  batch = librarian.send(Server.desk.sheet(id)).batch
-  was = Plan { target: batch.target, instructions: batch.instructions }
-  plan = Plan { target: Target { seeds, fewest_plants }, instructions: "Mail it." }
-  _ = librarian.send(Server.batches.change_plan(id, Edit.of(was, plan)))
-}
+import ./desk
+import ./people
 
 test "a blend that's one plant or one seed short can't be reviewed or confirmed" with scenarios {
   (seeds, plants, lacking) = each((5_550, 61, "parent plants"), (5_551, 60, "seeds"))

@@ -4,16 +4,16 @@ import server/scenarios { TestClient, kill, start }
 import ../share/jar { Tally }
 import ../share/seeds { plants_text, seeds_text }
 import ../share/status { Status }
-import ./account { joined, signed_in }
-import ./batches { Totals, open_beans }
-import ./exclusions { putting_back, setting_aside }
-import ./handover { counting }
-import ./main { play }
-import ./people { disabling, enabling, invited }
-import ./returns { changing, holding, reporting, withdrawing }
-import ./reviews { confirming, reviewing, set_target }
-import ./short_jars { finishing, topping_up }
+import ./batches { Totals }
 import ./desk
+import ./helpers/accounts { disabling, enabling, invited, joined, signed_in }
+import ./helpers/growers { changing, holding, reporting, withdrawing }
+import ./helpers/librarians {
+  confirming, counting, finishing, open_beans, putting_back, reviewing, set_target, setting_aside,
+  topping_up,
+}
+import ./main { play }
+import ./returns
 
 // These are in the order that they join.
 type Grower = ann | bo | cy

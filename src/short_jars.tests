@@ -3,31 +3,15 @@ import tasks
 import test_tabs { BrowserTab, css }
 import server/scenarios { TestClient, checkpoint, power_loss, set_peer, start, wait }
 import ../share/status { Status }
-import ./account { joined, signed_in }
-import ./batches { open_beans }
-import ./desk { Season }
-import ./exclusions { setting_aside }
-import ./handover {
-  confirmed_season, count_all, counting, enter_count, figures_for, unconfirmed_season,
+import ./helpers/accounts { disabling, enabling, invited, joined, signed_in }
+import ./helpers/growers { changing, figures_for, holding, only_letter, reporting, split }
+import ./helpers/librarians {
+  count_all, counting, enter_count, finishing, open_beans, review_and_confirm, set_target,
+  setting_aside, topping_up,
 }
-import ./letters { only_letter }
+import ./helpers/seasons { Season, confirmed_season, short_season, unconfirmed_season }
 import ./main { play }
-import ./people { disabling, enabling, invited }
-import ./returns { changing, holding, reporting, split }
-import ./reviews { review_and_confirm, set_target }
-
-fn seen_shortfall(librarian: TestClient, batch_id: Str) -> Seen<Shortfall> {
-  shown = librarian.send(Server.desk.sheet(batch_id)).top_up
-  Seen.of(shown.map(it => Shortfall(it)) else Shortfall { round: 1, seeds: [] })
-}
-
-pub fn topping_up(librarian: TestClient, batch_id: Str) -> ExportCall<()> {
-  Server.short_jars.top_up(batch_id, seen_shortfall(librarian, batch_id))
-}
-
-pub fn finishing(librarian: TestClient, batch_id: Str) -> ExportCall<()> {
-  Server.short_jars.finish(batch_id, seen_shortfall(librarian, batch_id))
-}
+import ./desk
 
 fn status(librarian: TestClient, batch_id: Str) -> Status {
   librarian.send(Server.desk.sheet(batch_id)).batch.status
@@ -101,13 +85,6 @@ test "an empty jar has no label" with scenarios, test_tabs {
 }
 
 // ## Topping up
-
-// Ann and Bo are ticked off and Cy is counted as 0, so a top-up would ask for 70 and 80.
-pub fn short_season() -> Season {
-  library = confirmed_season()
-  count_all(library.librarian, library.beans, [("Ann", 150), ("Bo", 300), ("Cy", 0)])
-  library
-}
 
 test "nothing is topped up or finished while a grower is awaited" with scenarios {
   play(() => {

@@ -2,16 +2,15 @@
 import calls { Seen }
 import test_tabs { BrowserTab }
 import server/scenarios { wait }
-import ./account { joined }
 import ./batches
-import ./desk { Season, season }
-import ./exclusions { setting_aside }
-import ./handover { counting }
+import ./helpers/accounts { disabling, invited, joined }
+import ./helpers/growers { reporting, withdrawing }
+import ./helpers/librarians {
+  counting, finishing, review_and_confirm, set_target, setting_aside, topping_up,
+}
+import ./helpers/seasons { Season, season, short_season }
 import ./main { play }
-import ./people { disabling, invited }
-import ./returns { reporting, withdrawing }
-import ./reviews { review_and_confirm, set_target }
-import ./short_jars { finishing, short_season, topping_up }
+import ./desk
 
 table Form   | field: Str {
   new_batch  | "Variety's name"
