@@ -4,21 +4,21 @@ import server/request_search
 import server/scenarios { TestClient, anonymous, checkpoint, wait }
 import server/two_worlds
 import ../share/jar { Shortfall }
+import ./account
 import ./batches { Plan }
+import ./desk
+import ./exclusions
+import ./handover
 import ./helpers/accounts { disabling, id_of, invited, joined, mailed_code, signed_in }
 import ./helpers/growers { changing, holding, reporting, withdrawing }
 import ./helpers/librarians {
   confirming, count_all, counting, finishing, open_beans, putting_back, review_and_confirm,
   reviewing, set_target, setting_aside, topping_up,
 }
-import ./helpers/seasons { Season, season }
+import ./helpers/seasons { Season, anns_note, open_season }
 import ./main { play }
-import ./reset
 import ./people
-import ./account
-import ./desk
-import ./exclusions
-import ./handover
+import ./reset
 import ./short_jars
 
 // This fails if a user can see or change what's another's, or use what's only for staff. It finds
@@ -75,7 +75,7 @@ test "a grower can't tell why another's return was set aside" with scenarios {
   set_time_limit(5m)
   is_confirmed = each(false, true)
   two_worlds.run(play, worlds => {
-    Season { librarian, beans, bo, cy, .. } = season()
+    Season { librarian, beans, bo, cy, .. } = open_season()
     librarian.send(setting_aside(librarian, beans, "Cy", reason: "Weevils"))
     (moldy, crossed) = (
       setting_aside(librarian, beans, "Ann", reason: "Moldy"),
@@ -108,7 +108,7 @@ test "a grower can't tell that another was disabled, and not just set aside" wit
   two_worlds.run(
     play,
     worlds => {
-      Season { librarian, beans, bo, .. } = season()
+      Season { librarian, beans, bo, .. } = open_season()
       (disabled, crossed) = (disabling(librarian, "Ann"), setting_aside(librarian, beans, "Ann"))
       _ = worlds.secretly_either(
         owner: librarian,
@@ -139,7 +139,7 @@ test "a grower can't tell that another was disabled, and not just set aside" wit
 test "a grower can't tell that they have a namesake" with scenarios {
   set_time_limit(5m)
   two_worlds.run(play, worlds => {
-    Season { librarian, beans, ann, bo, cy } = season()
+    Season { librarian, beans, ann, bo, cy } = open_season()
     _ = worlds.secretly_either(
       owner: cy,
       outsiders: [ann, bo, anonymous()],
@@ -227,13 +227,11 @@ fn pry(outsider: TestClient, name: Str, librarian: TestClient, batch_id: Str) {
 test "a note or a reason is never mailed or logged" with scenarios {
   play(() => {
     since = checkpoint()
-    Season { librarian, beans, .. } = season()
+    Season { librarian, beans, .. } = open_season()
     librarian.send(setting_aside(librarian, beans, "Cy", reason: "Full of weevils"))
     review_and_confirm(librarian, beans)
     wait(1m)
-    for secret in ["From the south plot.", "Full of weevils"] {
-      expect since.places_reached(secret).is_empty()
-    }
+    for secret in [anns_note, "Full of weevils"] { expect since.places_reached(secret).is_empty() }
 
     expect not since.places_reached("Leave it at the front desk.").is_empty()
   })

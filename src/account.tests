@@ -1,11 +1,9 @@
-import test_tabs { BrowserTab, css, open_tab }
-import server/scenarios {
-  Checkpoint, Reply, TestClient, anonymous, as_user, becomes_true, checkpoint, last_as_reply,
-}
+import test_tabs { css, open_tab }
+import server/scenarios { anonymous, checkpoint }
 import ./helpers/accounts {
   join_by_form, joined, mailed_code, post_join, sign_in_by_form, signed_in,
 }
-import ./helpers/seasons { unconfirmed_season }
+import ./helpers/seasons { open_season }
 import ./main { play }
 
 test "signing in takes the right password, which its owner can change" with scenarios, test_tabs {
@@ -24,7 +22,7 @@ test "signing in takes the right password, which its owner can change" with scen
 
 test "a visitor joins by the form, and is a grower" with scenarios, test_tabs {
   play(() => {
-    _ = unconfirmed_season()
+    _ = open_season()
     tab = open_tab("/")
     join_by_form(tab, "Di")
     expect tab.texts(css("h1")) == ["Your seed"] and tab.texts(css(".packet h3")) == ["Hidatsa"]

@@ -1,9 +1,9 @@
 import test_tabs { css }
-import server/scenarios { TestClient, anonymous }
+import server/scenarios { anonymous }
 import ./helpers/accounts { joined, signed_in }
 import ./helpers/growers { withdrawing }
 import ./helpers/librarians { confirming, open_beans, reviewing }
-import ./helpers/seasons { Season, season }
+import ./helpers/seasons { Season, Setup, open_season }
 import ./main { play }
 
 test "only a librarian opens a batch, and a visitor sees none" with scenarios {
@@ -102,7 +102,7 @@ test "a grower sees the open batches in order" with scenarios, test_tabs {
 
 test "when a batch is called off, the growers keep everything" with scenarios, test_tabs {
   play(() => {
-    Season { librarian, beans, bo, .. } = season()
+    Season { librarian, beans, bo, .. } = open_season(Setup { bo_saved: 400 })
     librarian.send(reviewing(librarian, beans))
     tab = librarian.open_tab("/desk/{beans}")
     tab.click("Call off")
@@ -118,7 +118,7 @@ test "when a batch is called off, the growers keep everything" with scenarios, t
 
 test "a batch isn't called off by a grower, or from a page that's behind" with scenarios {
   play(() => {
-    Season { librarian, beans, bo, .. } = season()
+    Season { librarian, beans, bo, .. } = open_season()
     call = Server.batches.call_off(beans, Seen.of(0))
     expect bo.send(call) fails e and e.kind is :forbidden
     expect librarian.send(call) fails e and e.message.contains("just changed")

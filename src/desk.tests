@@ -1,9 +1,9 @@
 import test_tabs { BrowserTab, css }
-import server/scenarios { TestClient }
+import server/scenarios
 import ./helpers/accounts { joined, signed_in }
 import ./helpers/growers { reporting }
 import ./helpers/librarians { open_beans }
-import ./helpers/seasons { Season, season }
+import ./helpers/seasons { Season, Setup, open_season }
 import ./main { play }
 
 test "a librarian opens a batch, after a target that can't be met is explained"
@@ -39,7 +39,7 @@ test "the desk lists each batch's totals against its target" with scenarios, tes
 
 test "the sheet shows how each return is divided" with scenarios, test_tabs {
   play(() => {
-    Season { librarian, beans, ann, .. } = season()
+    Season { librarian, beans, ann, .. } = open_season(Setup { bo_saved: 400 })
     tab = librarian.open_tab("/desk/{beans}")
     expect tab.texts(css(".grower b")) == ["Ann", "Bo", "Cy"]
       and tab.is_visible("From the south plot.")
@@ -57,7 +57,7 @@ test "the sheet shows how each return is divided" with scenarios, test_tabs {
 test "a librarian who makes the batch too large is warned that it's lopsided"
     with scenarios, test_tabs {
   play(() => {
-    Season { librarian, beans, .. } = season()
+    Season { librarian, beans, .. } = open_season(Setup { bo_saved: 400 })
     tab = librarian.open_tab("/desk/{beans}")
     tab.click("Edit batch")
     expect tab.has_text(
@@ -73,7 +73,7 @@ test "a librarian who makes the batch too large is warned that it's lopsided"
 
 test "the chart draws each return to scale" with scenarios, test_tabs {
   play(() => {
-    Season { librarian, beans, .. } = season()
+    Season { librarian, beans, .. } = open_season(Setup { bo_saved: 400 })
     tab = librarian.open_tab("/desk/{beans}")
     expect tab.texts(css(".chart .name")) == ["Ann", "Bo", "Cy"]
     expect tab.texts(css(".chart .rate")) == ["10 × 15.0", "20 × 15.0", "30 × 5.0"]

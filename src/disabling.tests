@@ -1,17 +1,16 @@
 // What disabling a grower, and enabling them again, does to the batches that they have seed in.
-import calls { Seen }
-import tasks
 import test_tabs { css }
 import server/scenarios { TestClient, becomes_true, checkpoint, wait }
+import ./desk
 import ./helpers/accounts { disabling, enabling, id_of, invited, joined, signed_in }
 import ./helpers/growers { changing, reporting, split }
 import ./helpers/librarians {
-  confirming, open_beans, putting_back, review_and_confirm, reviewing, set_target, setting_aside,
+  calling_off, confirming, open_beans, putting_back, review_and_confirm, reviewing, set_target,
+  setting_aside,
 }
-import ./helpers/seasons { Season, season }
+import ./helpers/races { race }
+import ./helpers/seasons { Season, open_season }
 import ./main { play }
-import ./desk
-import ./batches
 import ./people
 
 data Pair { librarian: TestClient, beans: Text, ann: TestClient, bo: TestClient }
@@ -87,8 +86,7 @@ test "disabling leaves closed batches and earlier reasons alone, and enabling pu
     review_and_confirm(librarian, ids[0])
     librarian.send(setting_aside(librarian, ids[1], "Cy", reason: "Weevils"))
     librarian.send(reviewing(librarian, ids[1]))
-    revision = librarian.send(Server.desk.sheet(ids[4])).revision
-    librarian.send(Server.batches.call_off(ids[4], Seen.of(revision)))
+    librarian.send(calling_off(librarian, ids[4]))
 
     tab = librarian.open_tab("/desk")
     disabled: Text? = "This account was disabled."
@@ -121,7 +119,7 @@ test "disabling leaves closed batches and earlier reasons alone, and enabling pu
 test "an open page follows a disabling and an enabling that change no return"
     with scenarios, test_tabs {
   play(() => {
-    Season { librarian, beans, .. } = season()
+    Season { librarian, beans, .. } = open_season()
     review_and_confirm(librarian, beans)
     tab = librarian.open_tab("/desk/{beans}")
     _ = librarian.send(disabling(librarian, "Bo"))
@@ -145,7 +143,7 @@ test "the question before Confirm names just the disabled growers whom it takes 
     (2, "Ann Bo", "Bo won't be mailed, since their account is disabled. Each other grower"),
   )
   play(() => {
-    Season { librarian, beans, cy, .. } = season()
+    Season { librarian, beans, cy, .. } = open_season()
     _ = cy.send(changing(cy, beans, 900, 30))
     set_target(librarian, beans, size, 2)
     for name in ["Ann", "Bo"] {
@@ -162,7 +160,7 @@ test "the question before Confirm names just the disabled growers whom it takes 
 
 test "nothing is set aside if the disabling is refused" with scenarios {
   play(() => {
-    Season { librarian, beans, ann, .. } = season()
+    Season { librarian, beans, ann, .. } = open_season()
     (liz, _) = invited("liz", :librarian)
     librarian.send(reporting(beans, 900, 30))
     before = librarian.send(Server.desk.sheet(beans))
@@ -179,15 +177,9 @@ test "if a disabling races a confirmation, the blend is either confirmed first o
     Pair { librarian, beans, ann, .. } = pair_in_review()
     (liz, _) = invited("liz", :librarian)
     (confirmation, removal) = (confirming(librarian, beans), disabling(liz, "Bo"))
-    simulate(only: [], () => {
-      saved = tasks.map_index(2, i => {
-        reply = if i == 0 { librarian.post_call(confirmation) } else { liz.post_call(removal) }
-        reply.status() == 200
-      })
-
-      expect saved[1]
-      expect split(ann, beans) == if saved[0] { (300, 600) } else { (600, 300) }
-    })
+    saved = race(librarian, confirmation, liz, removal)
+    expect saved[1]
+    expect split(ann, beans) == if saved[0] { (300, 600) } else { (600, 300) }
   })
 }
 
@@ -197,20 +189,9 @@ test "a report that races its grower's disabling doesn't get into the blend" wit
   play(() => {
     (librarian, bo) = (signed_in("admin"), joined("Bo"))
     (beans, removal) = (open_beans(librarian), disabling(librarian, "Bo"))
-    sender = if is_slow { bo.with_slow_body(2s) } else { bo }
-    simulate(only: [], () => {
-      saved = tasks.map_index(2, i => {
-        if i == 0 {
-          return sender.post_call(reporting(beans, 900, 30)).status() == 200
-        }
-
-        if is_slow { wait(1s) }
-        librarian.post_call(removal).status() == 200
-      })
-
-      sheet = librarian.send(Server.desk.sheet(beans))
-      expect saved[1] and sheet.lines.size == if saved[0] { 1 } else { 0 }
-      expect sheet.blend.shares.is_empty()
-    })
+    saved = race(bo, reporting(beans, 900, 30), librarian, removal, is_first_slow: is_slow)
+    sheet = librarian.send(Server.desk.sheet(beans))
+    expect saved[1] and sheet.lines.size == if saved[0] { 1 } else { 0 }
+    expect sheet.blend.shares.is_empty()
   })
 }

@@ -1,15 +1,15 @@
 import test_tabs { css }
-import server/scenarios { TestClient, wait }
+import server/scenarios { wait }
 import ./helpers/accounts { disabling, invited, joined }
 import ./helpers/growers { changing, own_return, reporting, split, withdrawing }
 import ./helpers/librarians { putting_back, review_and_confirm, setting_aside }
-import ./helpers/seasons { Season, season }
+import ./helpers/seasons { Season, Setup, open_season }
 import ./main { play }
 
 test "a librarian sets a return aside, its grower is told why, and it's put back"
     with scenarios, test_tabs {
   play(() => {
-    Season { librarian, beans, bo, .. } = season()
+    Season { librarian, beans, bo, .. } = open_season(Setup { bo_saved: 400 })
     tab = librarian.open_tab("/desk/{beans}")
     tab.click("Review the blend")
     tab.click("Set aside Bo's return")
@@ -35,7 +35,7 @@ test "a librarian sets a return aside, its grower is told why, and it's put back
 
 test "a grower can't get round it by withdrawing and reporting again" with scenarios {
   play(() => {
-    Season { librarian, beans, ann, bo, .. } = season()
+    Season { librarian, beans, ann, bo, .. } = open_season()
     librarian.send(setting_aside(librarian, beans, "Ann"))
     ann.send(withdrawing(ann, beans))
     ann.send(reporting(beans, 5_000, 10))
@@ -47,7 +47,7 @@ test "a grower can't get round it by withdrawing and reporting again" with scena
 
 test "a return isn't set aside by a grower, unseen, or once it's confirmed" with scenarios {
   play(() => {
-    Season { librarian, beans, ann, bo, .. } = season()
+    Season { librarian, beans, ann, bo, .. } = open_season()
     call = setting_aside(librarian, beans, "Ann")
     expect bo.send(call) fails e and e.kind is :forbidden
     _ = ann.send(changing(ann, beans, 500, 10))
@@ -60,7 +60,7 @@ test "a return isn't set aside by a grower, unseen, or once it's confirmed" with
 
 test "a return isn't put back by a grower, unseen, or once it's confirmed" with scenarios {
   play(() => {
-    Season { librarian, beans, ann, bo, .. } = season()
+    Season { librarian, beans, ann, bo, .. } = open_season()
     librarian.send(setting_aside(librarian, beans, "Bo"))
     call = putting_back(librarian, beans, "Bo")
     for grower in [ann, bo] { expect grower.send(call) fails e and e.kind is :forbidden }
@@ -75,7 +75,7 @@ test "a return isn't put back by a grower, unseen, or once it's confirmed" with 
 
 test "a late Put back doesn't undo another librarian's newer reason" with scenarios {
   play(() => {
-    Season { librarian, beans, bo, .. } = season()
+    Season { librarian, beans, bo, .. } = open_season(Setup { bo_saved: 400 })
     (liz, _) = invited("liz", :librarian)
     librarian.send(setting_aside(librarian, beans, "Bo", reason: "The count looks high"))
     late = putting_back(librarian, beans, "Bo")
@@ -88,7 +88,7 @@ test "a late Put back doesn't undo another librarian's newer reason" with scenar
 
 test "a late Put back doesn't bring back a grower who has just been disabled" with scenarios {
   play(() => {
-    Season { librarian, beans, ann, .. } = season()
+    Season { librarian, beans, ann, .. } = open_season()
     (liz, _) = invited("liz", :librarian)
     librarian.send(setting_aside(librarian, beans, "Bo", reason: "The count looks high"))
     late = putting_back(librarian, beans, "Bo")
@@ -101,7 +101,7 @@ test "a late Put back doesn't bring back a grower who has just been disabled" wi
 test "a librarian who is typing a reason is told that another has just given one"
     with scenarios, test_tabs {
   play(() => {
-    Season { librarian, beans, bo, .. } = season()
+    Season { librarian, beans, bo, .. } = open_season()
     (liz, _) = invited("liz", :librarian)
     tab = librarian.open_tab("/desk/{beans}")
     tab.click("Set aside Bo's return")
@@ -122,7 +122,7 @@ test "a reason that's being typed stays when its row moves to the next page"
     with scenarios, test_tabs {
   set_time_limit(2m)
   play(() => {
-    Season { librarian, beans, cy, .. } = season()
+    Season { librarian, beans, cy, .. } = open_season()
     for i in 0..22 { joined("Al{i}").send(reporting(beans, 90, 3)) }
     tab = librarian.open_tab("/desk/{beans}")
     tab.click("Set aside Cy's return")
@@ -138,7 +138,7 @@ test "a reason that's being typed stays when its row moves to the next page"
 
 test "a return that's withdrawn while a reason is typed isn't set aside" with scenarios, test_tabs {
   play(() => {
-    Season { librarian, beans, ann, .. } = season()
+    Season { librarian, beans, ann, .. } = open_season()
     tab = librarian.open_tab("/desk/{beans}")
     tab.click("Set aside Ann's return")
     expect tab.is_visible("They saved 5,000 seeds from 10 plants.")
@@ -154,7 +154,7 @@ test "a return that's withdrawn while a reason is typed isn't set aside" with sc
 test "a reason that was begun for one grower isn't offered for another" with scenarios, test_tabs {
   leaving = each("cancel", "reload", "back")
   play(() => {
-    Season { librarian, beans, .. } = season()
+    Season { librarian, beans, .. } = open_season()
     tab = librarian.open_tab("/desk/{beans}")
     tab.click("Set aside Ann's return")
     tab.type("Reason", "Ann's shed is damp.")

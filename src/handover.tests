@@ -1,20 +1,20 @@
-import calls { ExportCall, Seen }
-import test_tabs { BrowserTab, css }
+import calls { Seen }
+import test_tabs { css }
 import server/scenarios { TestClient, becomes_true }
-import ./desk { Line }
+import ./desk
 import ./helpers/accounts { joined, signed_in }
 import ./helpers/growers { figures_for, reporting }
 import ./helpers/librarians {
-  count_all, counting, enter_count, line_of, open_beans, review_and_confirm, reviewing, set_target,
+  calling_off, count_all, counting, enter_count, line_of, open_beans, review_and_confirm, reviewing,
+  set_target,
 }
-import ./helpers/seasons { Lopsided, Season, confirmed_season, lopsided, season }
+import ./helpers/seasons { Lopsided, Season, Setup, confirmed_season, lopsided, open_season }
 import ./main { play }
-import ./batches
 
 test "a grower is told what to hand over, until the librarian ticks it off"
     with scenarios, test_tabs {
   play(() => {
-    Season { librarian, beans, bo, .. } = season()
+    Season { librarian, beans, bo, .. } = open_season(Setup { bo_saved: 400 })
     review_and_confirm(librarian, beans)
     (home, desk) = (bo.open_tab("/"), librarian.open_tab("/desk/{beans}"))
     expect home.texts(css(".due .packet .part")) == ["Hand over 300 and keep 100."]
@@ -44,7 +44,7 @@ test "a grower is told what to hand over, until the librarian ticks it off"
 
 test "a grower is warned that a change would restart the review" with scenarios, test_tabs {
   play(() => {
-    Season { librarian, beans, bo, .. } = season()
+    Season { librarian, beans, bo, .. } = open_season()
     librarian.send(reviewing(librarian, beans))
     expect bo.open_tab("/batches/{beans}").has_text(css(".alert"), "they'll review it again")
   })
@@ -52,7 +52,7 @@ test "a grower is warned that a change would restart the review" with scenarios,
 
 test "only a librarian ticks seed off, and only what a confirmed blend takes" with scenarios {
   play(() => {
-    Season { librarian, beans, ann, .. } = season()
+    Season { librarian, beans, ann, .. } = open_season()
     ticking = counting(librarian, beans, "Ann", 150)
     expect librarian.send(ticking) fails e and e.message.contains("once its blend is confirmed")
     review_and_confirm(librarian, beans)
@@ -65,7 +65,7 @@ test "only a librarian ticks seed off, and only what a confirmed blend takes" wi
 test "a grower who was still editing when the blend was confirmed is told so"
     with scenarios, test_tabs {
   play(() => {
-    Season { librarian, beans, bo, .. } = season()
+    Season { librarian, beans, bo, .. } = open_season(Setup { bo_saved: 400 })
     tab = bo.open_tab("/batches/{beans}")
     tab.click("Change my return")
     tab.type("Seeds saved", "250")
@@ -79,7 +79,7 @@ test "a grower who was still editing when the blend was confirmed is told so"
 
 test "a batch doesn't wait for a grower whose share rounds to nothing" with scenarios, test_tabs {
   play(() => {
-    Season { librarian, beans, ann, .. } = season()
+    Season { librarian, beans, ann, .. } = open_season()
     set_target(librarian, beans, 2, 2)
     review_and_confirm(librarian, beans)
     expect librarian.send(counting(librarian, beans, "Ann", 0)) fails e
@@ -95,7 +95,7 @@ test "a batch doesn't wait for a grower whose share rounds to nothing" with scen
 
 test "a jar's label only counts the growers whose seed is in it" with scenarios, test_tabs {
   play(() => {
-    Season { librarian, beans, ann, .. } = season()
+    Season { librarian, beans, ann, .. } = open_season()
     set_target(librarian, beans, 2, 2)
     review_and_confirm(librarian, beans)
     desk = librarian.open_tab("/desk/{beans}")
@@ -133,7 +133,7 @@ test "an uneven blend is only called lopsided if it's less varied than its targe
     (49, "It's lopsided, and only as varied as 48 plants. ", "as varied as 48 plants · "),
   )
   play(() => {
-    Season { librarian, beans, .. } = season()
+    Season { librarian, beans, .. } = open_season()
     set_target(librarian, beans, 600, fewest_plants)
     desk = librarian.open_tab("/desk/{beans}")
     desk.click("Review the blend")
@@ -219,9 +219,8 @@ test "a count is of no more than was asked for, and the whole amount is a tick"
 test "nothing is counted in a batch that's open or called off" with scenarios {
   (is_called_off, came) = (each(false, true), each(some(0), some(100), none))
   play(() => {
-    Season { librarian, beans, .. } = season()
-    revision = Seen.of(librarian.send(Server.desk.sheet(beans)).revision)
-    if is_called_off { librarian.send(Server.batches.call_off(beans, revision)) }
+    Season { librarian, beans, .. } = open_season()
+    if is_called_off { librarian.send(calling_off(librarian, beans)) }
     expect librarian.send(counting(librarian, beans, "Cy", came)) fails e
       and e.message.contains("once its blend is confirmed")
   })

@@ -1,35 +1,23 @@
-// In each of these, Ann saved 5,000 seeds from 10 plants, Bo 380 from 20, and Cy 150 from 30.
-import calls { Edit, Seen }
-import tasks
+// Seed that growers hold back to sow, from reporting it to the jar's last top-up.
+import calls { Edit }
 import test_tabs { BrowserTab, css }
 import server/scenarios { TestClient, checkpoint, set_peer, wait }
 import ../share/seeds { Harvest }
+import ./desk
 import ./helpers/accounts { joined, signed_in }
 import ./helpers/growers {
   changing, figures_for, holding, only_letter, own_return, reporting, split, withdrawing,
 }
 import ./helpers/librarians {
-  confirming, count_all, counting, finishing, open_beans, review_and_confirm, reviewing,
-  setting_aside, topping_up,
+  calling_off, confirming, count_all, counting, finishing, open_beans, review_and_confirm,
+  reviewing, setting_aside, topping_up,
 }
-import ./helpers/seasons { Season, confirmed_season, short_season, unconfirmed_season }
+import ./helpers/races { race }
+import ./helpers/seasons {
+  Season, Setup, confirmed_season, count_cy_short, open_season, shares, short_season,
+}
 import ./main { play }
 import ./returns { Report }
-import ./desk
-import ./batches
-
-fn season_holding(ann: Int = 0, bo: Int = 0, cy: Int = 0) -> Season {
-  library = unconfirmed_season()
-  for (grower, seeds) in [(library.ann, ann), (library.bo, bo), (library.cy, cy)] {
-    _ = grower.send(holding(grower, library.beans, seeds))
-  }
-
-  library
-}
-
-fn shares(library: Season) -> List<Int> {
-  library.librarian.send(Server.desk.sheet(library.beans)).lines.map(line => line.hand_over)
-}
 
 fn enter_held_back(tab: BrowserTab, typed: Str, button: Str = "Change my return") {
   tab.click(button)
@@ -40,7 +28,7 @@ fn enter_held_back(tab: BrowserTab, typed: Str, button: Str = "Change my return"
 test "a grower holds seed back as they report, and the others make it up"
     with scenarios, test_tabs {
   play(() => {
-    library = unconfirmed_season()
+    library = open_season()
     Season { beans, bo, cy, .. } = library
     cy.send(withdrawing(cy, beans))
     tab = cy.open_tab("/batches/{beans}")
@@ -58,7 +46,7 @@ test "a grower holds seed back as they report, and the others make it up"
 
 test "a number that's blanked is 0" with scenarios, test_tabs {
   play(() => {
-    library = season_holding(bo: 100, cy: 50)
+    library = open_season(Setup { bo_holds: 100, cy_holds: 50 })
     expect shares(library) == [220, 280, 100]
     tab = library.cy.open_tab("/batches/{library.beans}")
     enter_held_back(tab, each("", "0"))
@@ -70,7 +58,7 @@ test "a number that's blanked is 0" with scenarios, test_tabs {
 
 test "holding back seed that wasn't needed changes no share" with scenarios, test_tabs {
   play(() => {
-    library = season_holding(ann: 4_000)
+    library = open_season(Setup { ann_holds: 4_000 })
     expect shares(library) == [150, 300, 150]
     tab = library.ann.open_tab("/batches/{library.beans}")
     expect tab.texts(css(".division dd")) == ["150", "4,850"]
@@ -87,7 +75,7 @@ test "a grower holds back a whole number of seeds, up to all that they saved"
     ("Seeds saved", "40", "You can't hold back more seeds than you saved."),
   )
   play(() => {
-    library = season_holding(cy: 50)
+    library = open_season(Setup { cy_holds: 50 })
     tab = library.cy.open_tab("/batches/{library.beans}")
     tab.click("Change my return")
     tab.type(field, typed)
@@ -105,7 +93,7 @@ test "a grower holds back a whole number of seeds, up to all that they saved"
 test "an impossible number is refused, even without the page" with scenarios {
   sent = each("151", "-1", "1.5", "9223372036854775807")
   play(() => {
-    Season { beans, cy, .. } = unconfirmed_season()
+    Season { beans, cy, .. } = open_season()
     var call = holding(cy, beans, 149)
     call.body = call.body.replace(":149", ":{sent}")
     if sent == "1.5" {
@@ -121,7 +109,7 @@ test "an impossible number is refused, even without the page" with scenarios {
 test "a number goes with its return when that's withdrawn, and is for that batch alone"
     with scenarios {
   play(() => {
-    Season { librarian, beans, cy, .. } = season_holding(cy: 50)
+    Season { librarian, beans, cy, .. } = open_season(Setup { cy_holds: 50 })
     calypso = open_beans(librarian, name: "Calypso")
     cy.send(reporting(calypso, 150, 30))
     expect split(cy, calypso) == (150, 0)
@@ -134,7 +122,7 @@ test "a number goes with its return when that's withdrawn, and is for that batch
 test "a new number calls for a new review, and the same one doesn't" with scenarios {
   (was, now) = each((0, 0), (50, 50), (0, 50), (50, 0))
   play(() => {
-    Season { librarian, beans, ann, .. } = season_holding(ann: was)
+    Season { librarian, beans, ann, .. } = open_season(Setup { ann_holds: was })
     librarian.send(reviewing(librarian, beans))
     _ = ann.send(holding(ann, beans, now))
     if was == now { return librarian.send(confirming(librarian, beans)) }
@@ -148,7 +136,7 @@ test "a new number calls for a new review, and the same one doesn't" with scenar
 test "a librarian sees the number on its grower's row, and that it leaves them short"
     with scenarios, test_tabs {
   play(() => {
-    Season { librarian, beans, cy, .. } = unconfirmed_season()
+    Season { librarian, beans, cy, .. } = open_season()
     desk = librarian.open_tab("/desk/{beans}")
     expect not desk.screen().contains("Held back")
     _ = cy.send(holding(cy, beans, 50))
@@ -180,7 +168,7 @@ test "the chart shows that a grower is short because of what they hold back"
     with scenarios, test_tabs {
   set_time_limit(2m)
   play(() => {
-    library = season_holding(ann: 4_900)
+    library = open_season(Setup { ann_holds: 4_900 })
     expect shares(library) == [100, 350, 150]
     desk = library.librarian.open_tab("/desk/{library.beans}")
     expect ["Ann", "Bo", "Cy"].map(name => is_seen_short(desk, name)) == [true, false, true]
@@ -195,7 +183,7 @@ test "whatever is held back, just those who give all the rest are seen to be sho
   held: [Int] = [each(0, 4_826, 4_900, 5_000), each(0, 100), each(0, 50)]
   saved: [Int] = [5_000, 380, 150]
   play(() => {
-    library = season_holding(ann: held[0], bo: held[1], cy: held[2])
+    library = open_season(Setup { ann_holds: held[0], bo_holds: held[1], cy_holds: held[2] })
     (desk, given) = (library.librarian.open_tab("/desk/{library.beans}"), shares(library))
     for i, name in ["Ann", "Bo", "Cy"] {
       expect is_seen_short(desk, name) == (given[i] + held[i] == saved[i])
@@ -206,7 +194,7 @@ test "whatever is held back, just those who give all the rest are seen to be sho
 test "at every stage, a gauge's label says which seeds it counts" with scenarios, test_tabs {
   (held, stage) = (each(0, 4_900), each(0..5))
   play(() => {
-    Season { librarian, beans, bo, .. } = season_holding(ann: held)
+    Season { librarian, beans, bo, .. } = open_season(Setup { ann_holds: held })
     if stage >= 1 { librarian.send(reviewing(librarian, beans)) }
     if stage == 2 { _ = bo.send(changing(bo, beans, 380, 20, note: "Damp")) }
     if stage >= 3 { librarian.send(confirming(librarian, beans)) }
@@ -229,7 +217,7 @@ test "at every stage, a gauge's label says which seeds it counts" with scenarios
 test "an open batch's seeds are called offered, and a confirmed one's saved"
     with scenarios, test_tabs {
   play(() => {
-    Season { librarian, beans, bo, .. } = season_holding(ann: 4_900)
+    Season { librarian, beans, bo, .. } = open_season(Setup { ann_holds: 4_900 })
     tab = bo.open_tab("/batches/{beans}")
     expect tab.texts(css(".gauge:last-child > span")) == ["Seeds offered", "630 of 600 needed"]
     expect librarian.open_tab("/desk").texts(css("thead th:nth-child(6)")) == ["Seeds"]
@@ -241,7 +229,8 @@ test "an open batch's seeds are called offered, and a confirmed one's saved"
 
 test "an open batch's progress counts only seed that isn't held back" with scenarios, test_tabs {
   play(() => {
-    Season { librarian, beans, bo, .. } = season_holding(ann: 4_950, bo: 100, cy: 50)
+    Season { librarian, beans, bo, .. } =
+      open_season(Setup { ann_holds: 4_950, bo_holds: 100, cy_holds: 50 })
     for address in [Text("/"), "/batches/{beans}"] {
       expect bo.open_tab(address).texts(css(".gauge .figure"))
         == ["60 of 20 needed", "430 of 600 needed"]
@@ -256,18 +245,13 @@ test "an open batch's progress counts only seed that isn't held back" with scena
   })
 }
 
-fn call_off(librarian: TestClient, batch_id: Str) {
-  revision = librarian.send(Server.desk.sheet(batch_id)).revision
-  librarian.send(Server.batches.call_off(batch_id, Seen.of(revision)))
-}
-
 test "a closed batch's seeds saved are as reported" with scenarios {
   play(() => {
-    Season { librarian, beans, .. } = season_holding(cy: 50)
+    Season { librarian, beans, .. } = open_season(Setup { cy_holds: 50 })
     if each(true, false) {
       review_and_confirm(librarian, beans)
     } else {
-      call_off(librarian, beans)
+      librarian.send(calling_off(librarian, beans))
     }
 
     expect librarian.send(Server.desk.sheet(beans)).batch.totals.seeds_saved == 5_530
@@ -292,7 +276,8 @@ test "the advice on a batch's size counts only seed that isn't held back"
     (5_000, 380, 150, ""),
   )
   play(() => {
-    Season { librarian, beans, .. } = season_holding(ann: ann, bo: bo, cy: cy)
+    Season { librarian, beans, .. } =
+      open_season(Setup { ann_holds: ann, bo_holds: bo, cy_holds: cy })
     desk = librarian.open_tab("/desk/{beans}")
     desk.click("Edit batch")
     expect desk.texts(css(".advice")) == ["{advice}Seed that's held back isn't counted."]
@@ -308,7 +293,7 @@ test "a reviewer is told whose number has changed" with scenarios {
     ),
   )
   play(() => {
-    Season { librarian, beans, cy, .. } = season_holding(cy: 50)
+    Season { librarian, beans, cy, .. } = open_season(Setup { cy_holds: 50 })
     librarian.send(reviewing(librarian, beans))
     changed = Report { harvest: Harvest { seeds: saved, plants: 30 }, held_back: 80, note: "" }
     _ = cy.send(Server.returns.change(beans, Edit.of(own_return(cy, beans).report, changed)))
@@ -318,18 +303,9 @@ test "a reviewer is told whose number has changed" with scenarios {
 
 // ## Once the blend is confirmed
 
-// Ann and Bo are ticked off, and Cy is counted as 0.
-fn confirm_and_come_short(library: Season) {
-  review_and_confirm(library.librarian, library.beans)
-  expect shares(library) == [150, 300, 150]
-  count_all(library.librarian, library.beans, [("Ann", 150), ("Bo", 300), ("Cy", 0)])
-}
-
 test "a top-up asks for nothing that's held back" with scenarios {
   play(() => {
-    library = season_holding(bo: 50)
-    Season { librarian, beans, ann, bo, .. } = library
-    confirm_and_come_short(library)
+    Season { librarian, beans, ann, bo, .. } = short_season(Setup { bo_holds: 50 })
     wait(1m)
     since = checkpoint()
     librarian.send(topping_up(librarian, beans))
@@ -341,9 +317,8 @@ test "a top-up asks for nothing that's held back" with scenarios {
 
 test "a top-up is refused if too much is held back" with scenarios {
   play(() => {
-    library = season_holding(ann: 4_800, bo: 50)
-    confirm_and_come_short(library)
-    expect library.librarian.send(topping_up(library.librarian, library.beans)) fails e
+    Season { librarian, beans, .. } = short_season(Setup { ann_holds: 4_800, bo_holds: 50 })
+    expect librarian.send(topping_up(librarian, beans)) fails e
       and e.message == "This jar can't be topped up, since 70 seeds would be lacking."
   })
 }
@@ -354,9 +329,7 @@ test "a number that's altered after confirming leaves the blend alone, and a top
     with scenarios, test_tabs {
   (typed, asked, kept) = each(("80", 0, 80), ("10", 70, 10), ("", 80, 0))
   play(() => {
-    library = season_holding(bo: 50)
-    Season { librarian, beans, bo, .. } = library
-    confirm_and_come_short(library)
+    Season { librarian, beans, ann, bo, .. } = short_season(Setup { bo_holds: 50 })
     before = librarian.send(Server.desk.sheet(beans))
     enter_held_back(bo.open_tab("/batches/{beans}"), typed, button: change_number)
     after = librarian.send(Server.desk.sheet(beans))
@@ -364,7 +337,7 @@ test "a number that's altered after confirming leaves the blend alone, and a top
       == (before.batch, before.revision, before.blend)
     expect after.lines.map(line => line.held_back) == [0, kept, 0]
     librarian.send(topping_up(librarian, beans))
-    expect split(bo, beans) == (asked, kept) and split(library.ann, beans).0 == 150 - asked
+    expect split(bo, beans) == (asked, kept) and split(ann, beans).0 == 150 - asked
   })
 }
 
@@ -372,12 +345,8 @@ test "a grower can't hold back seed that's been asked for or handed over"
     with scenarios, test_tabs {
   (is_ticked, is_topped_up) = each((false, false), (true, false), (true, true))
   play(() => {
-    Season { librarian, beans, bo, .. } = season_holding(bo: 50)
-    review_and_confirm(librarian, beans)
-    if is_ticked {
-      count_all(librarian, beans, [("Ann", 150), ("Bo", 300), ("Cy", 0)])
-    }
-
+    Season { librarian, beans, bo, .. } = confirmed_season(Setup { bo_holds: 50 })
+    if is_ticked { count_cy_short(librarian, beans) }
     if is_topped_up { librarian.send(topping_up(librarian, beans)) }
     (kept, tab) = (if is_topped_up { 50 } else { 80 }, bo.open_tab("/batches/{beans}"))
     enter_held_back(tab, "{kept + 1}", button: change_number)
@@ -393,7 +362,7 @@ test "a grower can't hold back seed that's been asked for or handed over"
 
 test "a number that was being typed as the blend was confirmed is saved" with scenarios, test_tabs {
   play(() => {
-    Season { librarian, beans, bo, .. } = unconfirmed_season()
+    Season { librarian, beans, bo, .. } = open_season()
     tab = bo.open_tab("/batches/{beans}")
     tab.click("Change my return")
     tab.type("Seeds to hold back", "80")
@@ -409,13 +378,13 @@ test "a number can't be altered once its batch is called off or in the library"
   (came, message) =
     each((none, "called off"), (some(100), "in the library"), (some(0), "in the library"))
   play(() => {
-    Season { librarian, beans, cy, .. } = season_holding(cy: 50)
+    Season { librarian, beans, cy, .. } = open_season(Setup { cy_holds: 50 })
     if came is some(seeds) {
       review_and_confirm(librarian, beans)
       count_all(librarian, beans, [("Ann", 167), ("Bo", 333), ("Cy", seeds)])
       if seeds == 0 { librarian.send(finishing(librarian, beans)) }
     } else {
-      call_off(librarian, beans)
+      librarian.send(calling_off(librarian, beans))
     }
 
     expect cy.send(holding(cy, beans, 40)) fails e and e.message.contains(message)
@@ -428,9 +397,7 @@ test "a number can't be altered once its batch is called off or in the library"
 test "a count isn't cleared or raised into seed that's since been held back"
     with scenarios, test_tabs {
   play(() => {
-    library = unconfirmed_season()
-    Season { librarian, beans, cy, .. } = library
-    confirm_and_come_short(library)
+    Season { librarian, beans, cy, .. } = short_season()
     _ = cy.send(holding(cy, beans, 100))
     for came in [none, some(51), some(150)] {
       expect librarian.send(counting(librarian, beans, "Cy", came)) fails e
@@ -510,14 +477,9 @@ test "if seed is held back just as it's asked for, only one of those goes throug
   set_time_limit(2m)
   rival = each(0..3)
   play(() => {
-    library = unconfirmed_season()
+    library = if rival == 0 { open_season() } else { short_season() }
     Season { librarian, beans, bo, cy, .. } = library
-    if rival == 0 {
-      librarian.send(reviewing(librarian, beans))
-    } else {
-      confirm_and_come_short(library)
-    }
-
+    if rival == 0 { librarian.send(reviewing(librarian, beans)) }
     (grower, seeds, asking) = match rival {
       0 => (bo, 100, confirming(librarian, beans))
       1 => (bo, 50, topping_up(librarian, beans))
@@ -525,16 +487,10 @@ test "if seed is held back just as it's asked for, only one of those goes throug
     }
 
     keeping = holding(grower, beans, seeds)
-    simulate(only: [], () => {
-      saved = tasks.map_index(2, i => {
-        reply = if i == 0 { grower.post_call(keeping) } else { librarian.post_call(asking) }
-        reply.status() == 200
-      })
-
-      own = own_return(grower, beans)
-      expect saved[0] != saved[1] and (own.keep >= seeds) == saved[0]
-      expect (own.report.held_back else 0) == if saved[0] { seeds } else { 0 }
-    })
+    saved = race(grower, keeping, librarian, asking)
+    own = own_return(grower, beans)
+    expect saved[0] != saved[1] and (own.keep >= seeds) == saved[0]
+    expect (own.report.held_back else 0) == if saved[0] { seeds } else { 0 }
   })
 }
 
@@ -552,7 +508,7 @@ fn is_warned(grower: TestClient, batch_id: Str) -> Bool {
 test "only those who have more to give are warned, until the seed is all in"
     with scenarios, test_tabs {
   play(() => {
-    Season { librarian, beans, ann, bo, cy } = season_holding(bo: 100, cy: 50)
+    Season { librarian, beans, ann, bo, cy } = open_season(Setup { bo_holds: 100, cy_holds: 50 })
     di = joined("Di")
     di.send(reporting(beans, 9_000, 40))
     librarian.send(setting_aside(librarian, beans, "Di"))
@@ -581,9 +537,7 @@ test "only those who have more to give are warned, until the seed is all in"
 test "a short jar's warning follows what's held back, and isn't for someone who came short"
     with scenarios, test_tabs {
   play(() => {
-    library = unconfirmed_season()
-    Season { librarian, beans, ann, bo, cy } = library
-    confirm_and_come_short(library)
+    Season { librarian, beans, ann, bo, cy } = short_season()
     expect [ann, bo, cy].map(grower => is_warned(grower, beans)) == [true, true, false]
     for seeds in [80, 79] {
       _ = bo.send(holding(bo, beans, seeds))

@@ -1,17 +1,17 @@
 // A page may be behind, and a request may arrive late. This tries each of a librarian's decisions
 // after each thing that someone else could have done meanwhile.
-import calls { ExportCall, Seen }
+import calls { ExportCall }
 import server/scenarios { TestClient }
 import ../share/seeds { Harvest, Target }
-import ./batches
+import ./desk
 import ./helpers/accounts { disabling, enabling, invited }
 import ./helpers/growers { changing, holding, withdrawing }
 import ./helpers/librarians {
-  confirming, counting, finishing, putting_back, reviewing, set_target, setting_aside, topping_up,
+  calling_off, confirming, counting, finishing, putting_back, reviewing, set_target, setting_aside,
+  topping_up,
 }
-import ./helpers/seasons { Season, season, short_season }
+import ./helpers/seasons { Season, Setup, open_season, short_season }
 import ./main { play }
-import ./desk
 
 type Press = set_bo_aside | put_bo_back | review | confirm | call_off
 
@@ -52,10 +52,7 @@ fn call_for(press: Press, librarian: TestClient, batch_id: Str) -> ExportCall<()
     :put_bo_back => putting_back(librarian, batch_id, "Bo")
     :review => reviewing(librarian, batch_id)
     :confirm => confirming(librarian, batch_id)
-    :call_off => Server.batches.call_off(
-      batch_id,
-      Seen.of(librarian.send(Server.desk.sheet(batch_id)).revision),
-    )
+    :call_off => calling_off(librarian, batch_id)
   }
 }
 
@@ -65,7 +62,7 @@ test "a late press goes through exactly when what it's about is as it was shown"
   meanwhile = Meanwhile.all[each(0..Meanwhile.all.size)]
   starts_set_aside = each(false, true)
   play(() => {
-    Season { librarian, beans, ann, bo, .. } = season()
+    Season { librarian, beans, ann, bo, .. } = open_season(Setup { bo_saved: 400 })
     (liz, _) = invited("liz", :librarian)
     if starts_set_aside {
       librarian.send(setting_aside(librarian, beans, "Bo", reason: "Damp"))

@@ -1,18 +1,16 @@
-import calls { Edit, Seen }
-import server/scenarios {
-  Checkpoint, PeerResponse, checkpoint, last_as_reply, power_loss, set_peer, start, wait,
-}
+import calls { Edit }
+import server/scenarios { PeerResponse, checkpoint, power_loss, set_peer, start, wait }
 import ./batches { Plan }
+import ./desk
 import ./helpers/accounts { disabling }
 import ./helpers/growers { only_letter, reporting }
-import ./helpers/librarians { counting, review_and_confirm, setting_aside }
-import ./helpers/seasons { Lopsided, Season, lopsided, season }
+import ./helpers/librarians { calling_off, counting, review_and_confirm, setting_aside }
+import ./helpers/seasons { Lopsided, Season, Setup, lopsided, open_season }
 import ./main { play }
-import ./desk
 
 test "each grower is mailed their own share of a confirmed blend" with scenarios {
   play(() => {
-    Season { librarian, beans, .. } = season()
+    Season { librarian, beans, .. } = open_season(Setup { bo_saved: 400 })
     since = checkpoint()
     review_and_confirm(librarian, beans)
     wait(1m)
@@ -27,7 +25,7 @@ test "each grower is mailed their own share of a confirmed blend" with scenarios
 test "a letter has its batch's instructions, if there are any, and then a link" with scenarios {
   (instructions, shown) = each((" By Friday.\n", " By Friday.\n\n"), ("", ""), (" \n", ""))
   play(() => {
-    Season { librarian, beans, .. } = season()
+    Season { librarian, beans, .. } = open_season()
     batch = librarian.send(Server.desk.sheet(beans)).batch
     was = Plan { target: batch.target, instructions: batch.instructions }
     _ = librarian.send(Server.batches.change_plan(beans, Edit.of(was, Plan {
@@ -71,7 +69,7 @@ test "only a grower with several plants is told to take seed from each" with sce
 
 test "every letter arrives after the relay has been down and the power has failed" with scenarios {
   play(() => {
-    Season { librarian, beans, .. } = season()
+    Season { librarian, beans, .. } = open_season()
     set_peer("smtp", :down)
     review_and_confirm(librarian, beans)
     power_loss()
@@ -87,7 +85,7 @@ test "every letter arrives after the relay has been down and the power has faile
 
 test "a letter still goes after the relay has refused it for an hour" with scenarios {
   play(() => {
-    Season { librarian, beans, .. } = season()
+    Season { librarian, beans, .. } = open_season()
     set_peer("smtp", :status(550))  // as some relays word a sending limit
     review_and_confirm(librarian, beans)
     wait(1h)
@@ -104,7 +102,7 @@ test "every letter goes once the relay recovers, however and however long it fai
   trouble: PeerResponse = each(:down, :stall, :drop, :status(421), :status(452), :status(554))
   length = each(10m, 240h)
   play(() => {
-    Season { librarian, beans, .. } = season()
+    Season { librarian, beans, .. } = open_season()
     set_peer("smtp", trouble)
     review_and_confirm(librarian, beans)
     wait(length)
@@ -120,7 +118,7 @@ test "every letter goes once the relay recovers, however and however long it fai
 test "a late letter doesn't ask for seed that's been ticked off or counted" with scenarios {
   came = each(150, 149, 0)
   play(() => {
-    Season { librarian, beans, .. } = season()
+    Season { librarian, beans, .. } = open_season()
     set_peer("smtp", :down)
     review_and_confirm(librarian, beans)
     librarian.send(counting(librarian, beans, "Ann", came))
@@ -134,7 +132,7 @@ test "a late letter doesn't ask for seed that's been ticked off or counted" with
 
 test "a grower whose return is set aside is told to keep it" with scenarios {
   play(() => {
-    Season { librarian, beans, .. } = season()
+    Season { librarian, beans, .. } = open_season()
     librarian.send(reporting(beans, 900, 10))
     librarian.send(setting_aside(librarian, beans, "Ann"))
     since = checkpoint()
@@ -147,10 +145,10 @@ test "a grower whose return is set aside is told to keep it" with scenarios {
 
 test "growers hear that a batch is called off, unless they've been disabled" with scenarios {
   play(() => {
-    Season { librarian, beans, .. } = season()
+    Season { librarian, beans, .. } = open_season()
     _ = librarian.send(disabling(librarian, "Ann"))
-    (sheet, since) = (librarian.send(Server.desk.sheet(beans)), checkpoint())
-    librarian.send(Server.batches.call_off(beans, Seen.of(sheet.revision)))
+    since = checkpoint()
+    librarian.send(calling_off(librarian, beans))
     wait(1m)
     expect only_letter(since, "Bo").contains("has been called off")
     expect since.outgoing_calls("MAIL Ann@example.com").is_empty()

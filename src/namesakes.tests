@@ -1,13 +1,12 @@
 // Anyone may take any name, so a librarian tells growers apart by their email addresses.
-import calls { Edit }
 import test_tabs { css }
 import server/scenarios { TestClient, checkpoint, kill, start, wait }
+import ./desk
 import ./helpers/accounts { disabling, id_of, joined, rename, signed_in }
 import ./helpers/growers { changing, own_return, reporting, withdrawing }
 import ./helpers/librarians { open_beans, review_and_confirm, reviewing }
-import ./helpers/seasons { Season, season, short_season }
+import ./helpers/seasons { Season, Setup, open_season, short_season }
 import ./main { play }
-import ./desk
 import ./people
 
 test "two growers of one name are told apart, but only for a librarian" with scenarios, test_tabs {
@@ -46,7 +45,7 @@ test "two growers of one name are told apart, but only for a librarian" with sce
 
 test "the dialog for setting a return aside has its grower's address" with scenarios, test_tabs {
   play(() => {
-    Season { librarian, beans, .. } = season()
+    Season { librarian, beans, .. } = open_season()
     tab = librarian.open_tab("/desk/{beans}")
     tab.click("Set aside Bo's return")
     expect tab.texts(css("dialog hgroup > *")) == ["Set aside Bo's seed?", "Bo@example.com"]
@@ -69,7 +68,7 @@ test "a top-up and the dialog for counting say which namesake they mean" with sc
 test "what changed, and the question before Confirm, say which namesake they mean"
     with scenarios, test_tabs {
   play(() => {
-    Season { librarian, beans, ann, bo, cy } = season()
+    Season { librarian, beans, ann, bo, cy } = open_season(Setup { bo_saved: 400 })
     rename(cy, "Ann")
     librarian.send(reviewing(librarian, beans))
     _ = librarian.send(disabling(librarian, "Ann"))
@@ -103,7 +102,7 @@ test "capitals and spacing don't make another name, and other letters do" with s
     ("Ann", false),
   )
   play(() => {
-    Season { librarian, beans, ann, .. } = season()
+    Season { librarian, beans, ann, .. } = open_season()
     rename(ann, "Ann Lee")
     rename(joined("Di"), other)
     expect called(librarian, beans)
@@ -113,7 +112,7 @@ test "capitals and spacing don't make another name, and other letters do" with s
 
 test "any other account is a namesake, for as long as it has the name" with scenarios {
   play(() => {
-    Season { librarian, beans, .. } = season()
+    Season { librarian, beans, .. } = open_season()
     rename(librarian, "Ann")
     librarian.send(Server.people.invite("Bo", "guest@example.com", :grower))
     rename(joined("Di"), "Cy")
@@ -132,7 +131,7 @@ test "any other account is a namesake, for as long as it has the name" with scen
 test "the longest name can be shared too" with scenarios {
   name = "\u{fb2c}".repeat(100)  // This letter is three in a name's key.
   play(() => {
-    Season { librarian, beans, ann, bo, .. } = season()
+    Season { librarian, beans, ann, bo, .. } = open_season()
     for grower in [ann, bo] { rename(grower, name) }
     shown: Text = "\u{2068}{name}\u{2069}"
     expect called(librarian, beans)
@@ -143,7 +142,7 @@ test "the longest name can be shared too" with scenarios {
 test "a long address is wrapped to fit a phone" with scenarios, test_tabs {
   set_time_limit(2m)
   play(() => {
-    Season { librarian, beans, .. } = season()
+    Season { librarian, beans, .. } = open_season()
     mailbox = "annabel".repeat(8)
     namesake = joined(mailbox)
     rename(namesake, "Ann")

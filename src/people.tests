@@ -1,12 +1,10 @@
-import calls { ExportCall }
-import tasks
-import test_tabs { BrowserTab, css, open_tab }
-import server/scenarios { Checkpoint, TestClient, anonymous, checkpoint, wait }
+import test_tabs { BrowserTab, css }
+import server/scenarios { TestClient, checkpoint, wait }
 import ./desk
-import ./helpers/accounts { accept, disabling, id_of, invited, mailed_code, signed_in }
+import ./helpers/accounts { accept, disabling, id_of, invited, signed_in }
+import ./helpers/races { race }
 import ./main { play }
 import ./people
-import ./reset
 import ./roles { Role }
 
 test "an admin invites a librarian, demotes them, and disables them" with scenarios, test_tabs {
@@ -17,9 +15,8 @@ test "an admin invites a librarian, demotes them, and disables them" with scenar
     office.type("Their email", "ann@example.com")
     office.type("Their role", "librarian")
     office.click("Invite")
-    anonymous().send(Server.reset.set_password(mailed_code("ann", since), "a-password"))
 
-    ann = signed_in("ann")
+    ann = accept("ann", since)
     expect ann.send(Server.people.list()).size == 2
     office.click("Manage ann@example.com")
     office.click("Make grower")
@@ -190,21 +187,10 @@ test "an invitation that races its sender's removal is refused or lowered" with 
       disabling(first, "max")
     }
 
-    sender = if is_slow { max.with_slow_body(2s) } else { max }
-    simulate(only: [], () => {
-      saved = tasks.map_index(2, i => {
-        if i == 0 {
-          return sender.post_call(Server.people.invite("Max", "max2@example.com", :admin)).status()
-            == 200
-        }
-
-        if is_slow { wait(1s) }
-        first.post_call(removal).status() == 200
-      })
-
-      waiting = first.send(Server.people.list()).filter(it => it.is_invited)
-      expect saved[1] and waiting.size == if saved[0] { 1 } else { 0 }
-      expect waiting.all(it => it.role is :grower)
-    })
+    invitation = Server.people.invite("Max", "max2@example.com", :admin)
+    saved = race(max, invitation, first, removal, is_first_slow: is_slow)
+    waiting = first.send(Server.people.list()).filter(it => it.is_invited)
+    expect saved[1] and waiting.size == if saved[0] { 1 } else { 0 }
+    expect waiting.all(it => it.role is :grower)
   })
 }

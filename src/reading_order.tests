@@ -4,6 +4,7 @@ import test_tabs { BrowserTab, css, in_row }
 import server/scenarios { TestClient, checkpoint, last_as_reply, wait }
 import ../share/seeds { Target, Variety }
 import ./batches { NewBatch, Plan }
+import ./desk
 import ./exclusions
 import ./helpers/accounts { disabling, invited, joined, rename, signed_in }
 import ./helpers/growers { reporting }
@@ -12,7 +13,6 @@ import ./helpers/librarians {
 }
 import ./helpers/seasons { Season, short_season }
 import ./main { play }
-import ./desk
 import ./people
 
 // Shows where each isolate begins and ends, as Unicode's bidirectional algorithm (UAX 9) finds

@@ -1,6 +1,5 @@
-import calls { ExportCall }
 import test_tabs { css }
-import server/scenarios { TestClient, becomes_true, kill, start }
+import server/scenarios { becomes_true, kill, start }
 import ./helpers/accounts { joined, signed_in }
 import ./helpers/growers { changing, reporting, split, withdrawing }
 import ./helpers/librarians { open_beans }

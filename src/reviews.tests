@@ -1,21 +1,21 @@
-import calls { Edit, ExportCall }
-import tasks
+import calls { Edit }
 import test_tabs { BrowserTab, css }
-import server/scenarios { TestClient, becomes_true, kill, wait }
+import server/scenarios { becomes_true, kill, wait }
+import ./desk
 import ./helpers/accounts { invited, joined }
 import ./helpers/growers { changing, reporting, split, withdrawing }
 import ./helpers/librarians {
   confirming, open_beans, putting_back, review_and_confirm, reviewing, set_target, setting_aside,
 }
-import ./helpers/seasons { Season, season, unconfirmed_season }
+import ./helpers/races { race }
+import ./helpers/seasons { Season, Setup, open_season }
 import ./main { play }
-import ./desk
 import ./people
 
 test "a blend that's one plant or one seed short can't be reviewed or confirmed" with scenarios {
   (seeds, plants, lacking) = each((5_550, 61, "parent plants"), (5_551, 60, "seeds"))
   play(() => {
-    Season { librarian, beans, .. } = season()
+    Season { librarian, beans, .. } = open_season(Setup { bo_saved: 400 })
     set_target(librarian, beans, seeds, plants)
     expect librarian.send(reviewing(librarian, beans)) fails e
       and e.message == "This blend has too few {lacking}. It needs 1 more."
@@ -30,7 +30,7 @@ type Interruption = recount | note | there_and_back | withdrawal | newcomer | ne
 test "any change during a review calls for another" with scenarios {
   interruption = Interruption.all[each(0..Interruption.all.size)]
   play(() => {
-    Season { librarian, beans, ann, cy, .. } = season()
+    Season { librarian, beans, ann, cy, .. } = open_season()
     (late_review, late_confirm) = (reviewing(librarian, beans), confirming(librarian, beans))
     librarian.send(late_review)
     match interruption {
@@ -57,7 +57,7 @@ test "any change during a review calls for another" with scenarios {
 test "a review outlasts a restart, new instructions, an unchanged save and other batches"
     with scenarios {
   play(() => {
-    Season { librarian, beans, bo, .. } = season()
+    Season { librarian, beans, bo, .. } = open_season(Setup { bo_saved: 400 })
     librarian.send(reviewing(librarian, beans))
     call = confirming(librarian, beans)
     _ = bo.send(changing(bo, beans, 400, 20))
@@ -72,7 +72,7 @@ test "a review outlasts a restart, new instructions, an unchanged save and other
 
 test "a grower can't start a review, or take one over" with scenarios {
   play(() => {
-    Season { librarian, beans, ann, .. } = season()
+    Season { librarian, beans, ann, .. } = open_season()
     call = reviewing(librarian, beans)
     expect ann.send(call) fails e and e.kind is :forbidden
     expect librarian.send(Server.desk.sheet(beans)).batch.status is :ready
@@ -84,7 +84,7 @@ test "a grower can't start a review, or take one over" with scenarios {
 
 test "a librarian who is made a grower can't confirm what they reviewed" with scenarios {
   play(() => {
-    Season { librarian, beans, .. } = season()
+    Season { librarian, beans, .. } = open_season()
     (liz, liz_id) = invited("liz", :librarian)
     liz.send(reviewing(liz, beans))
     _ = librarian.send(Server.people.set_role(liz_id, :grower))
@@ -94,7 +94,7 @@ test "a librarian who is made a grower can't confirm what they reviewed" with sc
 
 test "only the librarian who reviewed a blend confirms it" with scenarios {
   play(() => {
-    Season { librarian, beans, ann, .. } = season()
+    Season { librarian, beans, ann, .. } = open_season()
     (liz, _) = invited("liz", :librarian)
     librarian.send(reviewing(librarian, beans))
     expect ann.send(confirming(librarian, beans)) fails e and e.kind is :forbidden
@@ -105,7 +105,7 @@ test "only the librarian who reviewed a blend confirms it" with scenarios {
 
 test "a confirmed batch is closed, and the variety's next batch starts empty" with scenarios {
   play(() => {
-    Season { librarian, beans, ann, .. } = season()
+    Season { librarian, beans, ann, .. } = open_season()
     review_and_confirm(librarian, beans)
     closed = "This batch has been confirmed, so it can't be changed."
     expect ann.send(changing(ann, beans, 20, 10)) fails e and e.message == closed
@@ -124,25 +124,19 @@ test "a confirmed batch is closed, and the variety's next batch starts empty" wi
 test "if a recount races a confirmation, just one of them goes through" with scenarios {
   set_time_limit(2m)
   play(() => {
-    Season { librarian, beans, bo, .. } = season()
+    Season { librarian, beans, bo, .. } = open_season(Setup { bo_saved: 400 })
     librarian.send(reviewing(librarian, beans))
     (confirmation, recount) = (confirming(librarian, beans), changing(bo, beans, 100, 20))
-    simulate(only: [], () => {
-      saved = tasks.map_index(2, i => {
-        reply = if i == 0 { librarian.post_call(confirmation) } else { bo.post_call(recount) }
-        reply.status() == 200
-      })
-
-      expect saved[0] != saved[1]
-      expect split(bo, beans) == if saved[0] { (300, 100) } else { (100, 0) }
-    })
+    saved = race(librarian, confirmation, bo, recount)
+    expect saved[0] != saved[1]
+    expect split(bo, beans) == if saved[0] { (300, 100) } else { (100, 0) }
   })
 }
 
 test "a confirmation is saved once, even if the server crashes or its disk fails" with scenarios {
   set_time_limit(2m)
   play(() => {
-    Season { librarian, beans, bo, .. } = season()
+    Season { librarian, beans, bo, .. } = open_season(Setup { bo_saved: 400 })
     librarian.send(reviewing(librarian, beans))
     (same_press, call) =
       (librarian.with_header("idempotency-key", "k1"), confirming(librarian, beans))
@@ -155,7 +149,7 @@ test "a confirmation is saved once, even if the server crashes or its disk fails
 
 test "a librarian isn't told that a withdrawal was undone" with scenarios {
   play(() => {
-    Season { librarian, beans, bo, .. } = season()
+    Season { librarian, beans, bo, .. } = open_season()
     librarian.send(setting_aside(librarian, beans, "Bo"))
     librarian.send(reviewing(librarian, beans))
     bo.send(withdrawing(bo, beans))
@@ -167,7 +161,7 @@ test "a librarian isn't told that a withdrawal was undone" with scenarios {
 
 test "a librarian isn't told that a grower added seed which a colleague put back" with scenarios {
   play(() => {
-    Season { librarian, beans, bo, .. } = season()
+    Season { librarian, beans, bo, .. } = open_season(Setup { bo_saved: 400 })
     librarian.send(setting_aside(librarian, beans, "Bo"))
     librarian.send(reviewing(librarian, beans))
     _ = bo.send(changing(bo, beans, 380, 20))
@@ -186,7 +180,7 @@ fn comes_to_show(tab: BrowserTab, text: Str) -> Bool {
 
 test "a librarian is told what changed, reviews again, and confirms" with scenarios, test_tabs {
   play(() => {
-    Season { librarian, beans, ann, bo, cy } = season()
+    Season { librarian, beans, ann, bo, cy } = open_season(Setup { bo_saved: 400 })
     tab = librarian.open_tab("/desk/{beans}")
     tab.click("Review the blend")
     expect tab.is_visible("Confirm the blend")
@@ -219,7 +213,7 @@ test "a librarian is told what changed, reviews again, and confirms" with scenar
 
 test "a change that overtakes a press of Confirm stops it" with scenarios, test_tabs {
   play(() => {
-    Season { librarian, beans, bo, .. } = season()
+    Season { librarian, beans, bo, .. } = open_season()
     tab = librarian.open_tab("/desk/{beans}")
     tab.click("Review the blend")
     tab.click("Confirm the blend")
@@ -235,7 +229,7 @@ test "a change that overtakes a press of Confirm stops it" with scenarios, test_
 test "a change while the librarian is being asked takes the question away"
     with scenarios, test_tabs {
   play(() => {
-    Season { librarian, beans, bo, .. } = season()
+    Season { librarian, beans, bo, .. } = open_season()
     tab = librarian.open_tab("/desk/{beans}")
     tab.click("Review the blend")
     tab.click("Confirm the blend")
@@ -246,7 +240,7 @@ test "a change while the librarian is being asked takes the question away"
 
 test "a blend that falls short during its review says what it lacks" with scenarios, test_tabs {
   play(() => {
-    Season { librarian, beans, ann, cy, .. } = season()
+    Season { librarian, beans, ann, cy, .. } = open_season(Setup { bo_saved: 400 })
     set_target(librarian, beans, 600, 25)
     librarian.send(reviewing(librarian, beans))
     for grower in [ann, cy] { grower.send(withdrawing(grower, beans)) }
@@ -263,7 +257,7 @@ test "a blend that falls short during its review says what it lacks" with scenar
 test "a librarian whose batch only lacks seeds is told to make it smaller"
     with scenarios, test_tabs {
   play(() => {
-    Season { librarian, beans, .. } = unconfirmed_season()
+    Season { librarian, beans, .. } = open_season()
     set_target(librarian, beans, 6_000, 20)
     expect librarian.open_tab("/desk/{beans}").has_text(
       css(".next-step"),
@@ -274,7 +268,7 @@ test "a librarian whose batch only lacks seeds is told to make it smaller"
 
 test "a second librarian takes over a review, and the first is told" with scenarios, test_tabs {
   play(() => {
-    Season { librarian, beans, .. } = season()
+    Season { librarian, beans, .. } = open_season()
     first = librarian.open_tab("/desk/{beans}")
     first.click("Review the blend")
     second = invited("liz", :librarian).0.open_tab("/desk/{beans}")

@@ -1,5 +1,4 @@
 // Plays generated seasons on the server, and on a plain model that's written from NOTES.md.
-import calls { Seen }
 import server/scenarios { TestClient, kill, start }
 import ../share/jar { Tally }
 import ../share/seeds { plants_text, seeds_text }

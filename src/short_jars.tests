@@ -1,17 +1,18 @@
-import calls { ExportCall }
-import tasks
 import test_tabs { BrowserTab, css }
 import server/scenarios { TestClient, checkpoint, power_loss, set_peer, start, wait }
 import ../share/status { Status }
+import ./desk
 import ./helpers/accounts { disabling, enabling, invited, joined, signed_in }
 import ./helpers/growers { changing, figures_for, holding, only_letter, reporting, split }
 import ./helpers/librarians {
   count_all, counting, enter_count, finishing, open_beans, review_and_confirm, set_target,
   setting_aside, topping_up,
 }
-import ./helpers/seasons { Season, confirmed_season, short_season, unconfirmed_season }
+import ./helpers/races { race }
+import ./helpers/seasons {
+  Season, Setup, confirmed_season, count_cy_short, open_season, short_season,
+}
 import ./main { play }
-import ./desk
 
 fn status(librarian: TestClient, batch_id: Str) -> Status {
   librarian.send(Server.desk.sheet(batch_id)).batch.status
@@ -28,10 +29,10 @@ fn label(desk: BrowserTab) -> Text {
 test "a short jar is finished as it is, and labeled with what came in" with scenarios, test_tabs {
   (fewest_plants, wanted) = each((50, " (50 wanted)"), (31, " (31 wanted)"), (30, ""))
   play(() => {
-    Season { librarian, beans, .. } = confirmed_season(fewest_plants: fewest_plants)
+    Season { librarian, beans, .. } = confirmed_season(Setup { fewest_plants: fewest_plants })
     wait(1m)
     since = checkpoint()
-    count_all(librarian, beans, [("Ann", 150), ("Bo", 300), ("Cy", 0)])
+    count_cy_short(librarian, beans)
     desk = librarian.open_tab("/desk/{beans}")
     expect label(desk) == ""
     desk.click("Finish as it is")
@@ -61,8 +62,7 @@ test "finishing is undone by a tick or a count that changes, even if it's change
     ("Bo", 300, none, :confirmed),
   )
   play(() => {
-    Season { librarian, beans, .. } = confirmed_season()
-    count_all(librarian, beans, [("Ann", 150), ("Bo", 300), ("Cy", 0)])
+    Season { librarian, beans, .. } = short_season()
     librarian.send(finishing(librarian, beans))
     librarian.send(counting(librarian, beans, name, came))
     expect status(librarian, beans) == expected
@@ -124,10 +124,10 @@ test "only those whom a top-up asks are mailed" with scenarios {
 test "after an outage, a grower is only mailed the request that's still awaited" with scenarios {
   is_bo_in = each(false, true)
   play(() => {
-    Season { librarian, beans, .. } = unconfirmed_season()
+    Season { librarian, beans, .. } = open_season()
     set_peer("smtp", :down)
     review_and_confirm(librarian, beans)
-    count_all(librarian, beans, [("Ann", 150), ("Bo", 300), ("Cy", 0)])
+    count_cy_short(librarian, beans)
     librarian.send(topping_up(librarian, beans))
     if is_bo_in { count_all(librarian, beans, [("Bo", 30)]) }
     power_loss()
@@ -231,7 +231,7 @@ fn confirm_and_release(library: Season, grower: TestClient, held_back: Int) -> B
 test "a top-up asks nothing of someone who has already given more per plant"
     with scenarios, test_tabs {
   play(() => {
-    library = unconfirmed_season()
+    library = open_season()
     Season { librarian, beans, cy, .. } = library
     _ = cy.send(changing(cy, beans, 1_500, 30))
     desk = confirm_and_release(library, cy, 1_500)
@@ -257,7 +257,7 @@ test "a top-up asks nothing of someone who has already given more per plant"
 
 test "a top-up draws on the plants that the jar lacks" with scenarios, test_tabs {
   play(() => {
-    library = unconfirmed_season()
+    library = open_season()
     Season { librarian, beans, ann, bo, cy } = library
     set_target(librarian, beans, 20, 20)
     for grower in [ann, bo, cy] { _ = grower.send(changing(grower, beans, 500, 10)) }
@@ -273,7 +273,7 @@ test "a top-up draws on the plants that the jar lacks" with scenarios, test_tabs
 
 test "a top-up raises those whom it asks to one level" with scenarios, test_tabs {
   play(() => {
-    library = unconfirmed_season()
+    library = open_season()
     desk = confirm_and_release(library, library.bo, 100)
     expect desk.texts(css(".hand-over")) == ["170", "280", "150"]
     count_all(library.librarian, library.beans, [("Ann", 170), ("Bo", 280), ("Cy", 70)])
@@ -284,8 +284,7 @@ test "a top-up raises those whom it asks to one level" with scenarios, test_tabs
 
 test "a top-up needs the batch's fewest plants" with scenarios, test_tabs {
   play(() => {
-    Season { librarian, beans, .. } = confirmed_season(fewest_plants: 50)
-    count_all(librarian, beans, [("Ann", 150), ("Bo", 300), ("Cy", 0)])
+    Season { librarian, beans, .. } = short_season(Setup { fewest_plants: 50 })
     desk = librarian.open_tab("/desk/{beans}")
     expect lacking(desk) == "It can't be topped up, since 20 plants would be lacking."
     expect not desk.is_visible("Top up the jar")
@@ -320,11 +319,11 @@ test "a jar that everyone left short can only be finished" with scenarios, test_
 
 test "a top-up asks nothing of a grower who is set aside or disabled" with scenarios, test_tabs {
   play(() => {
-    Season { librarian, beans, .. } = unconfirmed_season()
+    Season { librarian, beans, .. } = open_season()
     joined("Di").send(reporting(beans, 9_000, 40))
     librarian.send(setting_aside(librarian, beans, "Di"))
     review_and_confirm(librarian, beans)
-    count_all(librarian, beans, [("Ann", 150), ("Bo", 300), ("Cy", 0)])
+    count_cy_short(librarian, beans)
     desk = librarian.open_tab("/desk/{beans}")
     expect asks(desk) == "A top-up would ask Ann for 70 more and Bo for 80 more."
 
@@ -385,7 +384,7 @@ test "a tick or a count from a page that hasn't shown the top-up is refused"
     }
 
     if not has_caught_up { desk.set_network(:offline) }
-    count_all(librarian, beans, [("Ann", 150), ("Bo", 300), ("Cy", 0)])
+    count_cy_short(librarian, beans)
     librarian.send(topping_up(librarian, beans))
     wait(5s)
     expect desk.has_text(
@@ -433,15 +432,9 @@ test "if librarians decide about a jar at once, just one of them goes through" w
     (liz, _) = invited("liz", :librarian)
     topping = topping_up(librarian, beans)
     rivals = [topping_up(liz, beans), finishing(liz, beans), counting(liz, beans, "Cy", 150)]
-    simulate(only: [], () => {
-      saved = tasks.map_index(2, i => {
-        reply = if i == 0 { librarian.post_call(topping) } else { liz.post_call(rivals[rival]) }
-        reply.status() == 200
-      })
-
-      expect saved[0] != saved[1]
-      expect split(ann, beans) == if saved[0] or rival == 0 { (70, 4_780) } else { (0, 4_850) }
-    })
+    saved = race(librarian, topping, liz, rivals[rival])
+    expect saved[0] != saved[1]
+    expect split(ann, beans) == if saved[0] or rival == 0 { (70, 4_780) } else { (0, 4_850) }
   })
 }
 

@@ -1,16 +1,13 @@
 // Screens follow other people's changes, and that mustn't take away what someone is typing.
-import calls { Seen }
 import test_tabs { BrowserTab }
 import server/scenarios { wait }
-import ./batches
 import ./helpers/accounts { disabling, invited, joined }
 import ./helpers/growers { reporting, withdrawing }
 import ./helpers/librarians {
-  counting, finishing, review_and_confirm, set_target, setting_aside, topping_up,
+  calling_off, counting, finishing, review_and_confirm, set_target, setting_aside, topping_up,
 }
-import ./helpers/seasons { Season, season, short_season }
+import ./helpers/seasons { Season, open_season, short_season }
 import ./main { play }
-import ./desk
 
 table Form   | field: Str {
   new_batch  | "Variety's name"
@@ -48,7 +45,7 @@ test "what's typed in a form stays, whatever others do" with scenarios, test_tab
   form = Form.all[each(0..Form.all.size)]
   meanwhile = Meanwhile.all[each(0..Meanwhile.all.size)]
   play(() => {
-    (library, (liz, _)) = (season(), invited("liz", :librarian))
+    (library, (liz, _)) = (open_season(), invited("liz", :librarian))
     Season { beans, cy, .. } = library
     tab = tab_with(form, library)
     tab.type(form.field, "Half a thought")
@@ -60,9 +57,7 @@ test "what's typed in a form stays, whatever others do" with scenarios, test_tab
       :cy_is_disabled => _ = liz.send(disabling(liz, "Cy"))
       :new_target => set_target(liz, beans, 500, 20)
       :confirmed => review_and_confirm(liz, beans)
-      :called_off => liz.send(
-        Server.batches.call_off(beans, Seen.of(liz.send(Server.desk.sheet(beans)).revision))
-      )
+      :called_off => liz.send(calling_off(liz, beans))
     }
 
     wait(15s)

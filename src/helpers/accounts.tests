@@ -42,10 +42,10 @@ pub fn signed_in(name: Str) -> TestClient {
 pub fn invited(name: Str, role: Role = :grower) -> (TestClient, Text) {
   (admin, since) = (signed_in("admin"), checkpoint())
   admin.send(Server.people.invite(name, "{name}@example.com", role))
-  anonymous().send(Server.reset.set_password(mailed_code(name, since), "a-password"))
-  (signed_in(name), id_of(admin, name))
+  (accept(name, since), id_of(admin, name))
 }
 
+// Follows the link in their invitation, and signs them in.
 pub fn accept(name: Str, since: Checkpoint) -> TestClient {
   anonymous().send(Server.reset.set_password(mailed_code(name, since), "a-password"))
   signed_in(name)

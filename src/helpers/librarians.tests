@@ -54,6 +54,10 @@ pub fn review_and_confirm(librarian: TestClient, id: Str) {
   librarian.send(confirming(librarian, id))
 }
 
+pub fn calling_off(librarian: TestClient, id: Str) -> ExportCall<()> {
+  Server.batches.call_off(id, seen_revision(librarian, id))
+}
+
 // ## Returns
 
 pub fn line_of(librarian: TestClient, batch_id: Str, name: Str) -> Line {
@@ -67,14 +71,12 @@ pub fn setting_aside(
   name: Str,
   reason: Str = "Crossed",
 ) -> ExportCall<()> {
-  sheet = librarian.send(Server.desk.sheet(batch_id))
-  line = sheet.lines.first_where(it => it.name == name) else panic("they have no return")
+  line = line_of(librarian, batch_id, name)
   Server.exclusions.set_aside(batch_id, line.grower_id, Seen.of(line.state), reason)
 }
 
 pub fn putting_back(librarian: TestClient, batch_id: Str, name: Str) -> ExportCall<()> {
-  sheet = librarian.send(Server.desk.sheet(batch_id))
-  line = sheet.lines.first_where(it => it.name == name) else panic("they have no return")
+  line = line_of(librarian, batch_id, name)
   Server.exclusions.put_back(batch_id, line.grower_id, Seen.of(line.state))
 }
 

@@ -1,7 +1,8 @@
 // The batches that most scenes start from.
 import server/scenarios { TestClient }
+import ../desk
 import ./accounts { joined, signed_in }
-import ./growers { reporting }
+import ./growers { holding, reporting }
 import ./librarians { count_all, open_beans, review_and_confirm }
 
 pub data Season {
@@ -12,38 +13,54 @@ pub data Season {
   cy: TestClient,
 }
 
-// The batch needs 600 seeds from 20 plants. Cy is short, so Ann, Bo and Cy give 150, 300 and 150.
-pub fn season() -> Season {
+// What a scene may vary.
+pub data Setup {
+  fewest_plants: Int = 20,
+  bo_saved: Int = 380,
+  ann_holds: Int = 0,
+  bo_holds: Int = 0,
+  cy_holds: Int = 0,
+}
+
+pub const anns_note = "From the south plot."
+
+// The batch needs 600 seeds. Ann saved 5,000 from 10 plants and wrote a note, Bo saved 380 from 20,
+// and Cy 150 from 30. Cy is short, so their shares are 150, 300 and 150.
+pub fn open_season(setup: Setup = Setup {}) -> Season {
   (librarian, ann, bo, cy) = (signed_in("admin"), joined("Ann"), joined("Bo"), joined("Cy"))
-  beans = open_beans(librarian)
-  ann.send(reporting(beans, 5_000, 10, note: "From the south plot."))
-  bo.send(reporting(beans, 400, 20))
+  beans = open_beans(librarian, fewest_plants: setup.fewest_plants)
+  ann.send(reporting(beans, 5_000, 10, note: anns_note))
+  bo.send(reporting(beans, setup.bo_saved, 20))
   cy.send(reporting(beans, 150, 30))
+  for (grower, seeds) in [(ann, setup.ann_holds), (bo, setup.bo_holds), (cy, setup.cy_holds)] {
+    if seeds > 0 { _ = grower.send(holding(grower, beans, seeds)) }
+  }
+
   Season { librarian, beans, ann, bo, cy }
 }
 
-// The batch needs 600 seeds, in shares of 150, 300 and 150. Ann has 4,850 to spare, Bo 80 and Cy
-// none.
-pub fn unconfirmed_season(fewest_plants: Int = 20) -> Season {
-  (librarian, ann, bo, cy) = (signed_in("admin"), joined("Ann"), joined("Bo"), joined("Cy"))
-  beans = open_beans(librarian, fewest_plants: fewest_plants)
-  ann.send(reporting(beans, 5_000, 10))
-  bo.send(reporting(beans, 380, 20))
-  cy.send(reporting(beans, 150, 30))
-  Season { librarian, beans, ann, bo, cy }
-}
-
-pub fn confirmed_season(fewest_plants: Int = 20) -> Season {
-  library = unconfirmed_season(fewest_plants: fewest_plants)
+pub fn confirmed_season(setup: Setup = Setup {}) -> Season {
+  library = open_season(setup)
   review_and_confirm(library.librarian, library.beans)
   library
 }
 
-// Ann and Bo are ticked off and Cy is counted as 0, so a top-up would ask for 70 and 80.
-pub fn short_season() -> Season {
-  library = confirmed_season()
-  count_all(library.librarian, library.beans, [("Ann", 150), ("Bo", 300), ("Cy", 0)])
+// None of Cy's seed came. If nothing is held back, a top-up would ask Ann for 70 and Bo for 80.
+pub fn short_season(setup: Setup = Setup {}) -> Season {
+  library = confirmed_season(setup)
+  expect shares(library) == [150, 300, 150]
+  count_cy_short(library.librarian, library.beans)
   library
+}
+
+// Ticks Ann and Bo off, and counts Cy as 0.
+pub fn count_cy_short(librarian: TestClient, beans: Str) {
+  count_all(librarian, beans, [("Ann", 150), ("Bo", 300), ("Cy", 0)])
+}
+
+// Each grower's share of the blend, in the order that they joined.
+pub fn shares(library: Season) -> List<Int> {
+  library.librarian.send(Server.desk.sheet(library.beans)).lines.map(line => line.hand_over)
 }
 
 pub data Lopsided { librarian: TestClient, beans: Text, ann: TestClient, bo: TestClient }
