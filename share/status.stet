@@ -5,13 +5,15 @@ pub table Status | label: Str        | tone: Literal {
   in_review      | "In review"       | "hue-2"
   ready          | "Ready to review" | "success"
   collecting     | "Collecting"      | "neutral"
-  confirmed      | "Awaiting seed"   | "primary"
+  awaiting_seed  | "Awaiting seed"   | "primary"
   complete       | "In the library"  | "neutral"
   called_off     | "Called off"      | "neutral"
 }
 
 pub fn Status.is_open(self) -> Bool { self is :collecting | :ready | :in_review | :changed }
-pub fn Status.is_confirmed(self) -> Bool { self is :confirmed | :short | :complete }
+
+// Whether its blend has been confirmed, whatever has become of the jar.
+pub fn Status.is_confirmed(self) -> Bool { self is :awaiting_seed | :short | :complete }
 
 // Whether its jar may still be given seed, or be topped up.
-pub fn Status.is_filling(self) -> Bool { self is :confirmed | :short }
+pub fn Status.is_filling(self) -> Bool { self is :awaiting_seed | :short }

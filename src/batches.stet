@@ -14,9 +14,9 @@ import ./state { Batch, State }
 pub data Plan { target: Target, instructions: Note }
 pub data NewBatch { variety: Variety, plan: Plan }
 
-// A batch's totals, which say nothing of who grew what. While it's open, its seeds saved leave out
-// what's held back.
-pub data Totals { growers: Int, seeds_saved: Int, parent_plants: Int }
+// A batch's totals, which say nothing of who grew what. `seeds` is what's offered while it's open,
+// which leaves out what's held back, and all that was saved once it has closed.
+pub data Totals { growers: Int, seeds: Int, parent_plants: Int }
 
 pub data Summary {
   key id: Text,
@@ -30,7 +30,7 @@ pub data Summary {
 
 pub fn summary(db: State, id: Str, batch: Batch, blend: Blend) -> Summary {
   // The rule on altering what's held back rests on `is_filling`, so that has to match what's shown.
-  claim db.is_filling(id, batch) == (result.status is :confirmed | :short)
+  claim db.is_filling(id, batch) == (result.status is :awaiting_seed | :short)
 
   jar = db.jar_of(id, batch)
   totals = if jar is some(filling) {
@@ -53,7 +53,7 @@ pub fn summary(db: State, id: Str, batch: Batch, blend: Blend) -> Summary {
 fn totals_of(batch: Batch, blend: Blend) -> Totals {
   Totals {
     growers: blend.shares.count(share => share.drawn > 0),
-    seeds_saved: if batch.is_open() { blend.seeds_offered() } else { blend.seeds_saved() },
+    seeds: if batch.is_open() { blend.seeds_offered() } else { blend.seeds_saved() },
     parent_plants: blend.parent_plants(),
   }
 }
@@ -63,7 +63,7 @@ fn status_of(db: State, id: Str, batch: Batch, blend: Blend, jar: Jar?) -> Statu
     :collecting => if blend.meets_target() { :ready } else { :collecting }
     :in_review(review) => if review.is_current(batch, blend) { :in_review } else { :changed }
     :called_off(_) => :called_off
-    :confirmed(_, _) if jar?.is_waiting() == true => :confirmed
+    :confirmed(_, _) if jar?.is_waiting() == true => :awaiting_seed
     :confirmed(_, _) if jar is some(filled) and db.is_short_and_unfinished(id, filled) => :short
     :confirmed(_, _) => :complete
   }

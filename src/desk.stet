@@ -21,8 +21,8 @@ pub data Line {
   held_back: Int,
   note: Text,
   state: ReturnState,
-  hand_over: Int,  // This is their share of the blend, whatever has come.
-  tally: Tally?,   // They have one if they're in a confirmed blend.
+  original_share: Int,  // What the blend asks of them, whatever has come since.
+  tally: Tally?,        // They have one if they're in a confirmed blend.
 }
 
 // All that there is to know about one batch.
@@ -69,7 +69,7 @@ spec fn is_truthful(db: State, id: Str, shown: Sheet) -> Bool {
   is_reviewable
     and if db.is_valid() {
       every line in shown.lines {
-        line.hand_over == db.asked_of(id, line.grower_id)
+        line.original_share == db.original_share_of(id, line.grower_id)
           and line.held_back == (db.held_back.row((id, line.grower_id)) else 0)
           and if line.tally is some(tally) { db.is_tally_of(id, line.grower_id, tally) }
       }
@@ -131,7 +131,7 @@ fn lines_for(
   jar: Jar?,
 ) -> List<Line> {
   claim if succeeds and blend.has_each_grower_once() {
-    every line in result { line.hand_over == blend.taken_from(line.grower_id) }
+    every line in result { line.original_share == blend.taken_from(line.grower_id) }
   }
 
   claim if succeeds {
@@ -161,7 +161,7 @@ fn lines_for(
       held_back: db.held_back_by(batch_id, grower_id),
       note: access.read_private(reader, saved.note),
       state: exclusions.state_of(db, accounts, librarian, batch_id, grower_id),
-      hand_over: blend.drawn_from(grower_id),
+      original_share: blend.drawn_from(grower_id),
       tally: tallies.get(grower_id),
     })
   }

@@ -100,9 +100,10 @@ test "disabling leaves closed batches and earlier reasons alone, and enabling pu
     for is_disabled in [true, false] {
       _ = librarian.send(Server.people.set_disabled(id_of(librarian, "Cy"), is_disabled))
       sheets = ids.map(id => librarian.send(Server.desk.sheet(id)))
-      expect sheets.map(it => (it.lines[1].hand_over, it.lines[1].state.why_set_aside)) == expected
+      expect sheets.map(it => (it.lines[1].original_share, it.lines[1].state.why_set_aside))
+        == expected
       expect sheets.map(it => it.batch.status)
-        == [:confirmed, :in_review, :ready, :ready, :called_off]
+        == [:awaiting_seed, :in_review, :ready, :ready, :called_off]
       for id in ids {
         tab.visit("/desk/{id}")
         expect tab.texts(css(".grower:has(.badge) b")).join(" ")

@@ -15,7 +15,7 @@ export mutation count_in(
   round: Seen<Int>,
   came: SeedsCame?,
 ) {
-  spec asked = old db.last_asked_of(batch_id, grower_id)
+  spec asked = old db.latest_request_of(batch_id, grower_id)
   claim if old db.is_valid() {
     succeeds
       == (old db.batches.row(batch_id)?.stage is some(:confirmed(_, _))

@@ -194,7 +194,7 @@ test "a grower who comes short is no longer awaited, and the totals follow what 
 
     librarian.send(counting(librarian, beans, "Cy", none))
     expect figures_for(cy, beans) == "0 150 0"
-    expect librarian.send(Server.desk.sheet(beans)).batch.status is :confirmed
+    expect librarian.send(Server.desk.sheet(beans)).batch.status is :awaiting_seed
   })
 }
 

@@ -184,9 +184,9 @@ test "whatever is held back, just those who give all the rest are seen to be sho
   saved: [Int] = [5_000, 380, 150]
   play(() => {
     library = open_season(Setup { ann_holds: held[0], bo_holds: held[1], cy_holds: held[2] })
-    (desk, given) = (library.librarian.open_tab("/desk/{library.beans}"), shares(library))
+    (desk, drawn) = (library.librarian.open_tab("/desk/{library.beans}"), shares(library))
     for i, name in ["Ann", "Bo", "Cy"] {
-      expect is_seen_short(desk, name) == (given[i] + held[i] == saved[i])
+      expect is_seen_short(desk, name) == (drawn[i] + held[i] == saved[i])
     }
   })
 }
@@ -254,7 +254,7 @@ test "a closed batch's seeds saved are as reported" with scenarios {
       librarian.send(calling_off(librarian, beans))
     }
 
-    expect librarian.send(Server.desk.sheet(beans)).batch.totals.seeds_saved == 5_530
+    expect librarian.send(Server.desk.sheet(beans)).batch.totals.seeds == 5_530
   })
 }
 

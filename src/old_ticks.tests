@@ -56,10 +56,10 @@ test "every jar is as it was, even if the start that moves its ticks crashes" wi
   play_on([("data/state.0", ticks_and_counts)], is_started: false, () => {
     simulate(() => start([]))
     librarian = signed_in("admin")
-    expect standing_of(librarian, "Hidatsa") == (:confirmed, [150, 200, 0])
+    expect standing_of(librarian, "Hidatsa") == (:awaiting_seed, [150, 200, 0])
     expect standing_of(librarian, "Full") == (:complete, [150, 300, 150])
     expect standing_of(librarian, "Finished") == (:complete, [150, 300, 0])
-    expect standing_of(librarian, "Topped up") == (:confirmed, [220, 300, 0])
+    expect standing_of(librarian, "Topped up") == (:awaiting_seed, [220, 300, 0])
     expect stored_rows("receipts").is_empty() and stored_rows("counts").size == 12
   })
 }
@@ -67,7 +67,7 @@ test "every jar is as it was, even if the start that moves its ticks crashes" wi
 test "data from before there were counts opens with every tick" with scenarios {
   play_on([("data/state.0", ticks_only)], () => {
     librarian = signed_in("admin")
-    expect standing_of(librarian, "Hidatsa") == (:confirmed, [150, 0, 0])
+    expect standing_of(librarian, "Hidatsa") == (:awaiting_seed, [150, 0, 0])
     expect standing_of(librarian, "Full") == (:complete, [150, 300, 150])
   })
 }

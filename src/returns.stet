@@ -29,7 +29,7 @@ pub type Step = waiting | in_review | hand_over | received | not_needed | called
 pub data OwnReturn {
   report: Report,
   handed_over: Int,
-  hand_over: Int,   // What's still asked of them.
+  still_asked: Int,
   is_top_up: Bool,  // Whether it's a top-up that asks for that.
   keep: Int,
   may_be_asked_for_more: Bool,  // Whether a further top-up could ask for some of that.
@@ -47,19 +47,19 @@ spec fn is_truthful(db: State, grower_id: Str, shown: Standing) -> Bool {
   batch_id = shown.batch.id
   saved = db.returns.row((batch_id, grower_id)) else return shown.own is none
   own = shown.own else return false
-  is_awaited = db.batches.row(batch_id)?.stage is some(:confirmed(_, _)) and own.hand_over > 0
+  is_awaited = db.batches.row(batch_id)?.stage is some(:confirmed(_, _)) and own.still_asked > 0
 
   own.report.harvest == saved.harvest
     and (own.report.held_back else 0) == (db.held_back.row((batch_id, grower_id)) else 0)
     and own.handed_over == db.handed_over_by(batch_id, grower_id)
-    and own.hand_over == db.still_asked_of(batch_id, grower_id)
+    and own.still_asked == db.still_asked_of(batch_id, grower_id)
     and own.handed_over >= 0
-    and own.hand_over >= 0
+    and own.still_asked >= 0
     and own.keep >= 0
-    and own.handed_over + own.hand_over + own.keep == saved.harvest.seeds
+    and own.handed_over + own.still_asked + own.keep == saved.harvest.seeds
     and (own.step is :hand_over) == is_awaited
     and own.may_be_asked_for_more
-      == (shown.batch.status is :confirmed | :short and db.could_give_more(batch_id, grower_id))
+      == (shown.batch.status is :awaiting_seed | :short and db.could_give_more(batch_id, grower_id))
     and if db.spares_held_seed() { (own.report.held_back else 0) <= own.keep }
 }
 
@@ -216,7 +216,7 @@ fn standing_in(db: State, user: User, batch_id: Str) -> Standing {
   own = OwnReturn {
     report: report_of(db, user, batch_id, saved),
     handed_over: tally.handed_over(),
-    hand_over: tally.awaited(),
+    still_asked: tally.awaited(),
     is_top_up: tally.awaited() > 0 and not tally.top_ups.is_empty(),
     keep: portions.kept(),
     may_be_asked_for_more: summary.status.is_filling()

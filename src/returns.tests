@@ -26,7 +26,7 @@ test "seed of another variety doesn't make up a shortage" with scenarios {
     ann.send(reporting(hidatsa, 100, 5))
     ann.send(reporting(calypso, 9_000, 50))
     shown = ann.send(Server.returns.mine()).map(it => it.batch)
-    expect shown.map(it => (it.totals.seeds_saved, it.totals.parent_plants, it.status))
+    expect shown.map(it => (it.totals.seeds, it.totals.parent_plants, it.status))
       == [(9_000, 50, :ready), (100, 5, :collecting)]
   })
 }

@@ -172,7 +172,7 @@ fn Model.spare(self, grower: Int) -> Int {
 }
 
 fn Model.is_warned(self, grower: Int) -> Bool {
-  @status() is :confirmed | :short
+  @status() is :awaiting_seed | :short
     and not @is_aside[grower]
     and not @has_come_short(grower)
     and @spare(grower) > 0
@@ -186,7 +186,7 @@ fn Model.parent_plants(self) -> Int {
 fn Model.totals(self) -> Totals {
   Totals {
     growers: @seeds().count(seeds => seeds > 0),
-    seeds_saved: Grower.all
+    seeds: Grower.all
       .filter_map(grower => @in_blend(grower))
       .sum(it => if @is_confirmed { it.seeds } else { it.seeds - it.held_back }),
     parent_plants: @parent_plants(),
@@ -199,7 +199,7 @@ fn Model.is_enough(self) -> Bool {
 
 fn Model.status(self) -> Status {
   if @is_confirmed {
-    if @requests.any(it => it.came is none) { return :confirmed }
+    if @requests.any(it => it.came is none) { return :awaiting_seed }
     return if @seeds().sum() == @size or @is_finished { :complete } else { :short }
   }
 
@@ -357,7 +357,7 @@ fn Library.play_out(edit self, edit model: Model, action: Action) {
     shown = grower.send(Server.returns.standing(@beans))
     expect shown.batch.status == model.status()
     expect shown.batch.totals == model.totals()
-    expect shown.own.map(own => (own.handed_over, own.hand_over, own.keep)) == model.saved[i].map(
+    expect shown.own.map(own => (own.handed_over, own.still_asked, own.keep)) == model.saved[i].map(
       saved => (model.handed_over(i), model.still_asked(i), saved.seeds - seeds[i])
     )
     expect shown.own.map(own => own.why_set_aside is not none)
@@ -370,8 +370,9 @@ fn Library.play_out(edit self, edit model: Model, action: Action) {
   expect sheet.batch.status == model.status()
   for i, grower in Grower.all {
     line = sheet.lines.first_where(it => it.name == grower.name)
-    expect line.map(it => (it.hand_over, it.state.why_set_aside is not none, it.state.is_disabled))
-      == model.saved[i].map(_ => (shares[i], model.is_aside[i], model.is_disabled[i]))
+    expect line.map(
+      it => (it.original_share, it.state.why_set_aside is not none, it.state.is_disabled)
+    ) == model.saved[i].map(_ => (shares[i], model.is_aside[i], model.is_disabled[i]))
     expect line?.held_back == model.saved[i]?.held_back
 
     (id, tally) = (line?.grower_id else "", line?.tally else Tally { asked: 0 })

@@ -59,7 +59,7 @@ test "finishing is undone by a tick or a count that changes, even if it's change
     ("Cy", 0, 0, :complete),
     ("Bo", 300, 300, :complete),
     ("Cy", 0, 1, :short),
-    ("Bo", 300, none, :confirmed),
+    ("Bo", 300, none, :awaiting_seed),
   )
   play(() => {
     Season { librarian, beans, .. } = short_season()

@@ -348,7 +348,7 @@ pub spec fn State.keeps_held_seed(self, batch_id: Str, grower_id: Str) -> Bool {
   if @batches.row(batch_id)?.stage is not some(:confirmed(_, _)) { return true }
 
   // No count is of more than was asked for, but a proof starts from any rows at all.
-  asked = @last_asked_of(batch_id, grower_id)
+  asked = @latest_request_of(batch_id, grower_id)
   settled = @top_ups.row(batch_id)?.tally_of(grower_id).settled else 0
   held + settled + min(@came_from(batch_id, grower_id) else asked, asked) <= saved.harvest.seeds
 }
@@ -421,7 +421,7 @@ pub fn State.draft_blend(self, batch_id: Str, target: Target) -> Blend {
 pub fn State.blend_of(self, batch_id: Str, batch: Batch) -> Blend {
   claim if @is_valid() and @batches.row(batch_id) == batch {
     @backs(batch_id, result) and every grower_id: Text {
-      result.taken_from(grower_id) == @asked_of(batch_id, grower_id)
+      result.taken_from(grower_id) == @original_share_of(batch_id, grower_id)
     }
   }
 
@@ -432,8 +432,8 @@ pub fn State.blend_of(self, batch_id: Str, batch: Batch) -> Blend {
   }
 }
 
-// How many seeds a grower is asked to hand over. Until the batch closes, that may still change.
-pub spec fn State.asked_of(self, batch_id: Str, grower_id: Str) -> Int {
+// How many seeds the blend itself asks of a grower. Until the batch closes, that may still change.
+pub spec fn State.original_share_of(self, batch_id: Str, grower_id: Str) -> Int {
   batch = @batches.row(batch_id) else return 0
   if batch.stage is :called_off(_) { return 0 }
   if batch.stage is :confirmed(review, _) { return review.blend.taken_from(grower_id) }
@@ -518,9 +518,10 @@ fn State.came(self, batch_id: Str, round: Int, grower_id: Str) -> Int? {
   @counts.get((batch_id, round, grower_id)).map(came => Int(came))
 }
 
-// What the latest round asks of a grower.
-pub spec fn State.last_asked_of(self, batch_id: Str, grower_id: Str) -> Int {
-  @top_ups.row(batch_id)?.tally_of(grower_id).asked else @asked_of(batch_id, grower_id)
+// What the latest round asks of a grower, whether or not it has come. That's their original share,
+// unless there's been a top-up.
+pub spec fn State.latest_request_of(self, batch_id: Str, grower_id: Str) -> Int {
+  @top_ups.row(batch_id)?.tally_of(grower_id).asked else @original_share_of(batch_id, grower_id)
 }
 
 // How much of that came, if it's been ticked off or counted.
@@ -532,7 +533,7 @@ pub spec fn State.came_from(self, batch_id: Str, grower_id: Str) -> Int? {
 }
 
 pub spec fn State.is_tally_of(self, batch_id: Str, grower_id: Str, tally: Tally) -> Bool {
-  tally.asked == @last_asked_of(batch_id, grower_id)
+  tally.asked == @latest_request_of(batch_id, grower_id)
     and tally.came == @came_from(batch_id, grower_id)
     and tally.settled + (tally.came else 0) == @handed_over_by(batch_id, grower_id)
 }
@@ -542,14 +543,15 @@ pub spec fn State.handed_over_by(self, batch_id: Str, grower_id: Str) -> Int {
     + (@came_from(batch_id, grower_id) else 0)
 }
 
+// The latest request, or 0 once that's been ticked off or counted.
 pub spec fn State.still_asked_of(self, batch_id: Str, grower_id: Str) -> Int {
-  if @came_from(batch_id, grower_id) is none { @last_asked_of(batch_id, grower_id) } else { 0 }
+  if @came_from(batch_id, grower_id) is none { @latest_request_of(batch_id, grower_id) } else { 0 }
 }
 
 // They aren't set aside, have never come short, and keep more than they hold back.
 pub spec fn State.could_give_more(self, batch_id: Str, grower_id: Str) -> Bool {
   saved = @returns.row((batch_id, grower_id)) else return false
-  asked = @last_asked_of(batch_id, grower_id)
+  asked = @latest_request_of(batch_id, grower_id)
   kept = saved.harvest.seeds
     - @handed_over_by(batch_id, grower_id)
     - @still_asked_of(batch_id, grower_id)

@@ -34,7 +34,7 @@ pub view Progress(batch: Summary) {
     />
     <Gauge
       label={if batch.status.is_open() { "Seeds offered" } else { "Seeds saved" }}
-      count={batch.totals.seeds_saved}
+      count={batch.totals.seeds}
       goal={batch.target.seeds}
     />
   </div>

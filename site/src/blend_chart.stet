@@ -2,7 +2,7 @@
 // per plant, so its area is their seeds, and an even blend is level.
 import ../../share/reading_order { isolated }
 import ../../src/desk { Line }
-import ./lines { portions_of, seeds_given }
+import ./lines { portions_of, seeds_drawn }
 
 pub view BlendChart(lines: List<Line>) {
   live columns =
@@ -35,7 +35,7 @@ const level_percent = 70.0
 const least_shortage_percent = 4.0
 
 view Column(line: Line, level: F64) {
-  live drawn = per_plant(seeds_given(line), line)
+  live drawn = per_plant(seeds_drawn(line), line)
   live drawn_percent = @drawn / level * level_percent
   live saved_percent = per_plant(line.harvest.seeds, line) / level * level_percent
   live is_short = portions_of(line).spare() == 0
@@ -79,6 +79,6 @@ fn per_plant(seeds: Int, line: Line) -> F64 { F64(seeds) / F64(line.harvest.plan
 
 fn highest_draw(lines: [Line]) -> F64 {
   var highest = 0.0
-  for line in lines { highest = max(highest, per_plant(seeds_given(line), line)) }
+  for line in lines { highest = max(highest, per_plant(seeds_drawn(line), line)) }
   highest
 }

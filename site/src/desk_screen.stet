@@ -36,7 +36,7 @@ fn BatchRow.new(batch: Summary) -> BatchRow {
     growers: batch.totals.growers,
     plants: batch.totals.parent_plants,
     fewest_plants: batch.target.fewest_plants,
-    seeds: batch.totals.seeds_saved,
+    seeds: batch.totals.seeds,
     size: batch.target.seeds,
     dated: batch.dated,
   }

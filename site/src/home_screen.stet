@@ -75,12 +75,12 @@ view Packet(batch: Summary, own: OwnReturn?) {
       } else if own is some(saved) and saved.is_top_up {
         "Some seed didn't arrive. You've handed over " <b>{saved.handed_over.with_commas()}</b> ". "
         "Hand over "
-        <b>{saved.hand_over.with_commas()}</b>
+        <b>{saved.still_asked.with_commas()}</b>
         " more and keep "
         <b>{saved.keep.with_commas()}</b> "."
       } else if own is some(saved) {
         if batch.status.is_open() { "So far, you'd hand over " } else { "Hand over " }
-        <b>{saved.hand_over.with_commas()}</b> " and keep " <b>{saved.keep.with_commas()}</b> "."
+        <b>{saved.still_asked.with_commas()}</b> " and keep " <b>{saved.keep.with_commas()}</b> "."
       } else {
         <span class="invitation">"Grew this? Report your seed →"</span>
       }

@@ -85,11 +85,11 @@ const seeds_pictured = 50
 
 // The figures, over a row of seeds that's colored in the same proportion.
 view Division(own: OwnReturn, is_confirmed: Bool) {
-  live given = seeds_to_color(own.handed_over + own.hand_over, own.keep)
+  live colored = seeds_to_color(own.handed_over + own.still_asked, own.keep)
   live figures: List<Int> = if is_confirmed {
-    [own.handed_over, own.hand_over, own.keep]
+    [own.handed_over, own.still_asked, own.keep]
   } else {
-    [own.hand_over, own.keep]
+    [own.still_asked, own.keep]
   }
 
   // Each figure needs room for its digits and commas, and for two more characters beside it.
@@ -101,7 +101,7 @@ view Division(own: OwnReturn, is_confirmed: Bool) {
       <dt>
         if is_confirmed { "Still asked for" } else { "You hand over" }
       </dt>
-      <dd>{own.hand_over.with_commas()}</dd>
+      <dd>{own.still_asked.with_commas()}</dd>
     </div>
     <div class="kept"><dt>"You keep"</dt><dd>{own.keep.with_commas()}</dd></div>
   </dl>
@@ -109,13 +109,13 @@ view Division(own: OwnReturn, is_confirmed: Bool) {
     <p class="held-back">"That includes {held.with_commas()} held back to sow"</p>
   }
   <div class="seeds" aria-hidden="true">
-    for i in 0..seeds_pictured { <span class="seed" class.given={i < @given}></span> }
+    for i in 0..seeds_pictured { <span class="seed" class.given={i < @colored}></span> }
   </div>
 }
 
 // A part that isn't empty always gets a seed, however small it is.
-fn seeds_to_color(hand_over: Int, keep: Int) -> Int {
-  max(hand_over * seeds_pictured / (hand_over + keep), min(1, hand_over))
+fn seeds_to_color(drawn: Int, keep: Int) -> Int {
+  max(drawn * seeds_pictured / (drawn + keep), min(1, drawn))
 }
 
 expect seeds_to_color(1, 9_999) == 1 and seeds_to_color(9_999, 1) == 49

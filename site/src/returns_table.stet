@@ -6,7 +6,7 @@ import extra/data_table
 import ../../share/reading_order { isolated }
 import ../../src/desk { Line, Sheet }
 import ./count_in { CountDialog, Received }
-import ./lines { portions_of, seeds_given }
+import ./lines { portions_of, seeds_drawn }
 import ./set_aside { SetAsideButton, SetAsideDialog }
 
 data ReturnRow {
@@ -21,7 +21,7 @@ data ReturnRow {
   plants: Int,
   seeds: Int,
   held_back: Int,
-  hand_over: Int,
+  original_share: Int,
   top_ups: Text,
   came: Int,
   per_plant: F64,
@@ -44,10 +44,10 @@ fn ReturnRow.new(line: Line) -> ReturnRow {
     plants: line.harvest.plants,
     seeds: line.harvest.seeds,
     held_back: line.held_back,
-    hand_over: line.hand_over,
+    original_share: line.original_share,
     top_ups: line.tally?.top_ups.map(seeds => seeds.with_commas()).join(" + ") else "",
     came: line.tally?.handed_over() else 0,
-    per_plant: F64(seeds_given(line)) / F64(line.harvest.plants),
+    per_plant: F64(seeds_drawn(line)) / F64(line.harvest.plants),
     keep: portions_of(line).kept(),
     is_received: line.tally is some(tally) and tally.came == tally.asked,
   }
@@ -64,7 +64,7 @@ pub view ReturnsTable(sheet: Sheet) {
       "Held back",
       hidden: sheet.lines.all(line => line.held_back == 0),
     ),
-    data_table.column("hand_over", if @is_confirmed { "Share" } else { "Hands over" }),
+    data_table.column("original_share", if @is_confirmed { "Share" } else { "Hands over" }),
     data_table.column(
       "top_ups",
       "Top-ups",
@@ -96,7 +96,7 @@ pub view ReturnsTable(sheet: Sheet) {
         "plants" => "{row.plants.with_commas()}"
         "seeds" => "{row.seeds.with_commas()}"
         "held_back" => <span class="held-back">{row.held_back.with_commas()}</span>
-        "hand_over" => <b class="hand-over">{row.hand_over.with_commas()}</b>
+        "original_share" => <b class="hand-over">{row.original_share.with_commas()}</b>
         "top_ups" => <span class="top-ups">{row.top_ups}</span>
         "came" => <span class="came">{row.came.with_commas()}</span>
         "per_plant" => "{row.per_plant.to_fixed(1)}"

@@ -45,7 +45,7 @@ pub view ReviewPanel(sheet: Sheet) {
           <Waiting sheet={sheet}/>
         }
       }
-      :confirmed => <AwaitingSeed sheet={sheet}/>
+      :awaiting_seed => <AwaitingSeed sheet={sheet}/>
       :short => if sheet.top_up is some(top_up) {
         <ShortJar sheet={sheet} top_up={top_up}/>
       }
@@ -141,7 +141,7 @@ fn what_confirming_does(sheet: Sheet) -> Text {
     words.add("It's lopsided, and only as varied as {plants_text(blend.effective_plants())}. ")
   }
 
-  unmailed = sheet.lines.filter(line => line.hand_over > 0 and line.state.is_disabled)
+  unmailed = sheet.lines.filter(line => line.original_share > 0 and line.state.is_disabled)
   if unmailed.is_empty() {
     words.add("Each grower")
   } else {

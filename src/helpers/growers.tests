@@ -38,7 +38,7 @@ pub fn own_return(grower: TestClient, batch_id: Str) -> OwnReturn {
 // Returns how many seeds they hand over, and how many they keep.
 pub fn split(grower: TestClient, batch_id: Str) -> (Int, Int) {
   own = own_return(grower, batch_id)
-  (own.hand_over, own.keep)
+  (own.still_asked, own.keep)
 }
 
 // What a grower's page says that they've handed over, are still asked for, and keep.

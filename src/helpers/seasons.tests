@@ -60,7 +60,7 @@ pub fn count_cy_short(librarian: TestClient, beans: Str) {
 
 // Each grower's share of the blend, in the order that they joined.
 pub fn shares(library: Season) -> List<Int> {
-  library.librarian.send(Server.desk.sheet(library.beans)).lines.map(line => line.hand_over)
+  library.librarian.send(Server.desk.sheet(library.beans)).lines.map(line => line.original_share)
 }
 
 pub data Lopsided { librarian: TestClient, beans: Text, ann: TestClient, bo: TestClient }
