@@ -1,4 +1,4 @@
-// Scenes run the real main on a simulated network, disk and clock. items.tests has examples.
+// Scenes run the real main on a simulated network, disk and clock. helpers/ has their usual steps.
 import server/scenarios
 import ./helpers/accounts { joined }  // so that stet eval has it
 
