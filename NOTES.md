@@ -67,12 +67,12 @@ None.
 - Seed that turns up after its count is final stays out of the jar, and its grower is shown as keeping it.
 - A top-up raises those who have handed over fewest seeds per reported plant to one common level, each as far as they can spare. Anyone above that level is asked for nothing, and nothing is handed back. Someone whose share rounded to nothing can be asked. If it can't meet the target, the sheet says how many seeds or plants would be lacking. If it comes short, there can be another.
 - The question before a top-up warns that earlier counts become final, and says how varied the jar would be. The one before finishing gives the jar's seeds and plants.
-- Any librarian can top up or finish. Both are refused if any count differs from what was shown, or the top-up on offer does, as when one of its growers has been disabled or holds more back.
+- Once nobody is awaited, a jar with fewer seeds than its batch's size is "Short", and any librarian can top it up or finish it. Both are refused if any count differs from what was shown, or the top-up on offer does, as when one of its growers has been disabled or holds more back.
 - A finished jar is "In the library". Changing a tick or count undoes that, but entering it again as it was doesn't.
 - A label has the date when the blend was confirmed. If it's lopsided or anyone came short, it says how many plants it's as varied as. With too few plants, it says how many were wanted. An empty jar has "No seed came in" and no label.
 
 ### What growers are told
-- Each grower with a return is mailed when its batch is confirmed or called off, and each one whom a top-up asks is mailed then. Nobody is mailed when they're put back, when a number held back is altered, or when a jar is finished. A disabled grower is never mailed, even if their return is in the blend.
+- Each grower with a return is mailed when its batch is confirmed or called off, and each one whom a top-up asks is mailed then. Nobody is mailed when they're put back, when a number held back is altered, or when a jar is finished. A disabled grower gets no letter, even if their return is in the blend.
 - A letter goes by how things stand when it's sent. So it's dropped if its seed has been ticked off or counted, even if that's later cleared, or if it would say to keep it all and a top-up has since asked for some.
 - A letter that the relay refuses is tried again, every ten minutes or so, until it's taken. So a late "called off" letter can follow a new batch's request for the same variety. To stop the tries for a dead address, disable its grower.
 - A top-up's letter repeats the batch's first instructions, which can't be edited once the blend is confirmed.
